@@ -1,0 +1,25 @@
+# German
+from = Von
+date = Datum | Gesendet
+to = An
+cc = Cc | Kopie | Kopie (CC)
+subject = Betreff
+other = Antwort an | Blindkopie | Wichtigkeit | Priorität | Anlage | Anlagen
+separator = Weitergeleitete Nachricht | Ursprüngliche Nachricht | Original-Nachricht
+separator = Originalnachricht | Anfang der weitergeleiteten Nachricht
+
+january = Januar | Jänner | Jan
+february = Februar | Feb
+march = März | Mär | Mrz
+april = April | Apr
+may = Mai
+june = Juni | Jun
+july = Juli | Jul
+august = August | Aug
+september = September | Sep | Sept
+october = Oktober | Okt
+november = November | Nov
+december = Dezember | Dez
+
+date-order = day-first
+zone = MEZ +0100 | MESZ +0200

@@ -1,0 +1,23 @@
+# Spanish
+from = De
+date = Fecha | Enviado | Enviado el
+to = Para
+cc = Cc
+subject = Asunto
+other = Responder a | Cco | Importancia | Datos adjuntos
+separator = Mensaje reenviado | Mensaje original | Inicio del mensaje reenviado
+
+january = enero | ene
+february = febrero | feb
+march = marzo | mar
+april = abril | abr
+may = mayo | may
+june = junio | jun
+july = julio | jul
+august = agosto | ago
+september = septiembre | setiembre | sep | sept
+october = octubre | oct
+november = noviembre | nov
+december = diciembre | dic
+
+date-order = day-first

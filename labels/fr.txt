@@ -1,0 +1,24 @@
+# French
+from = De | Expéditeur
+date = Date | Envoyé | Envoyé le
+to = À | Pour | Destinataire
+cc = Cc | Copie à
+subject = Objet | Sujet
+other = Répondre à | Cci | Importance | Pièce jointe | Pièces jointes
+separator = Message transféré | Message d'origine | Message original | Mail original
+separator = Début du message transféré | Début du message réexpédié
+
+january = janvier | janv
+february = février | févr | fév
+march = mars
+april = avril | avr
+may = mai
+june = juin
+july = juillet | juil
+august = août
+september = septembre | sept
+october = octobre | oct
+november = novembre | nov
+december = décembre | déc
+
+date-order = day-first

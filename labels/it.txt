@@ -1,0 +1,23 @@
+# Italian
+from = Da | Mittente
+date = Data | Inviato
+to = A
+cc = Cc
+subject = Oggetto
+other = Rispondi a | Ccn | Priorità | Allegati
+separator = Messaggio inoltrato | Messaggio originale | Inizio messaggio inoltrato
+
+january = gennaio | gen
+february = febbraio | feb
+march = marzo | mar
+april = aprile | apr
+may = maggio | mag
+june = giugno | giu
+july = luglio | lug
+august = agosto | ago
+september = settembre | set
+october = ottobre | ott
+november = novembre | nov
+december = dicembre | dic
+
+date-order = day-first

@@ -1,0 +1,12 @@
+# Japanese
+from = 差出人 | 送信者
+date = 送信日時 | 日付 | 日時
+to = 宛先
+cc = Cc
+subject = 件名
+other = 返信先 | 重要度 | 添付ファイル
+separator = 転送メッセージ | 転送されたメッセージ | 元のメッセージ
+
+date-order = year-first
+am = 午前
+pm = 午後

@@ -1,0 +1,23 @@
+# Dutch
+from = Van
+date = Datum | Verzonden
+to = Aan
+cc = Cc | Kopie
+subject = Onderwerp
+other = Antwoord aan | Urgentie | Bijlage | Bijlagen
+separator = Doorgestuurd bericht | Oorspronkelijk bericht | Begin doorgestuurd bericht
+
+january = januari | jan
+february = februari | feb
+march = maart | mrt
+april = april | apr
+may = mei
+june = juni | jun
+july = juli | jul
+august = augustus | aug
+september = september | sep
+october = oktober | okt
+november = november | nov
+december = december | dec
+
+date-order = day-first

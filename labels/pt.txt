@@ -1,0 +1,25 @@
+# Portuguese
+from = De
+date = Data | Enviado | Enviada | Enviada em | Enviado em
+to = Para
+cc = Cc
+subject = Assunto
+other = Responder a | Cco | Prioridade | Anexos
+separator = Mensagem encaminhada | Mensagem reencaminhada | Mensagem original
+separator = Início da mensagem encaminhada | Início da mensagem reencaminhada
+
+january = janeiro | jan
+february = fevereiro | fev
+march = março | mar
+april = abril | abr
+may = maio | mai
+june = junho | jun
+july = julho | jul
+august = agosto | ago
+september = setembro | set
+october = outubro | out
+november = novembro | nov
+december = dezembro | dez
+
+date-order = day-first
+zone = BRT -0300

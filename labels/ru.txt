@@ -1,0 +1,23 @@
+# Russian
+from = От | От кого | Отправитель
+date = Дата | Отправлено
+to = Кому
+cc = Копия
+subject = Тема
+other = Важность | Вложения
+separator = Пересылаемое сообщение | Исходное сообщение | Начало переадресованного сообщения
+
+january = января | янв
+february = февраля | февр | фев
+march = марта | мар
+april = апреля | апр
+may = мая
+june = июня | июн
+july = июля | июл
+august = августа | авг
+september = сентября | сент | сен
+october = октября | окт
+november = ноября | нояб | ноя
+december = декабря | дек
+
+date-order = day-first

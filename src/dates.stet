@@ -1,0 +1,233 @@
+// Reads a date as mail programs and people write it. Nothing is guessed here: what the text leaves
+// open stays open in the result.
+import time { Date, TimeOfDay }
+import ./labels { DateOrder, HalfDay, Labels, Offset }
+import ./tokens { Token }
+
+pub type Day =
+  | known(Date)
+  | either(day_first: Date, month_first: Date)
+  | yearless(month: time.Month, day: time.Day)
+
+// `end` is the byte offset at which the date ends, and other text may begin.
+pub data Written { day: Day, clock: TimeOfDay?, offset: Offset?, end: Size }
+
+// How many words and marks may come between two parts of a date, as in "2026 г., в 10:15".
+const max_gap = 5
+
+// Reads the date at the start of `text`. `order` is how its writer's language orders the numbers.
+pub fn read(text: Str, labels: Labels, order: DateOrder? = none) -> Written? {
+  words = tokens.split(text)
+  var parts = Parts {}, at = 0, gap = 0, end = 0
+  while at < words.size and gap <= max_gap and not parts.is_complete() {
+    used = parts.take_from(words, at, labels, order)
+    if used == 0 {
+      // Anything may come before the date, such as a weekday of several words.
+      if end > 0 { gap += 1 }
+      at += 1
+    } else {
+      at += used
+      gap = 0
+      end = words[at - 1].end
+    }
+  }
+
+  Written { day: try parts.resolved_day(), clock: parts.clock, offset: parts.offset, end }
+}
+
+// What has been read of a date so far.
+type Parts {
+  numeric: Day? = none,  // a whole date in numbers
+  year: Int? = none,
+  month: Int? = none,
+  day: Int? = none,
+  clock: TimeOfDay? = none,
+  offset: Offset? = none,
+}
+
+fn Parts.has_date(self) -> Bool {
+  @numeric is not none or (@year is not none and @month is not none and @day is not none)
+}
+
+fn Parts.is_complete(self) -> Bool { @has_date() and @clock is not none }
+
+// Takes the part that begins at `at`, and returns how many tokens it has, or 0 if there's none.
+fn Parts.take_from(edit self, words: [Token], at: Size, labels: Labels, order: DateOrder?) -> Size {
+  rest = words[at..]
+  if not @has_date() and numeric_date(rest, order) is some(day) {
+    @numeric = day
+    return 5
+  }
+
+  if @clock is none
+      and clock_at(words, at, labels, allows_dot: @has_date()) is some((clock, used)) {
+    @clock = clock
+    (offset, zone_size) = zone_at(rest[used..], labels) else return used
+    @offset = offset
+    return used + zone_size
+  }
+
+  if not @has_date() and @take_word(rest[0], labels) { 1 } else { 0 }
+}
+
+// Takes one word of a date whose month is named.
+fn Parts.take_word(edit self, word: Token, labels: Labels) -> Bool {
+  if word.kind == :word {
+    // A later name wins, since the first can be a weekday, as in "mar. 3 févr. 2026". But after
+    // the time it's more likely a sender called Jan.
+    if @month is not none and @clock is not none { return false }
+    @month = labels.month(word.text) else return false
+  } else if @year is none and word.number(4, 4) is some(year) {
+    @year = year
+  } else if @day is none and word.number(1, 2) is some(day) {
+    @day = day
+  } else if @year is none and @clock is none and word.number(2, 2) is some(year) {
+    @year = full_year(year)
+  } else {
+    return false
+  }
+
+  true
+}
+
+fn Parts.resolved_day(self) -> Day? {
+  if @numeric is some(day) { return day }
+
+  leap_year = 2000
+  date = try Date.of(@year else leap_year, try @month, try @day)
+  if @year is none { :yearless(date.month, date.day) } else { :known(date) }
+}
+
+fn full_year(two_digits: Int) -> Int {
+  two_digits + if two_digits < 70 { 2000 } else { 1900 }
+}
+
+// Reads the five tokens of a date like 03/04/2026, 3.4.26, 2026-04-03 or 2026年4月3.
+fn numeric_date(words: [Token], order: DateOrder?) -> Day? {
+  [a, mark, b, second_mark, c, ..] = words else return none
+  is_counted = mark.text == "年" and second_mark.text == "月"
+  if not is_counted and not (mark.text is "/" | "." | "-" and mark.text == second_mark.text) {
+    return none
+  }
+
+  middle = try b.number(1, 2)
+  if a.number(4, 4) is some(year) { return :known(try Date.of(year, middle, try c.number(1, 2))) }
+
+  first = try a.number(1, 2)
+  if (is_counted or order == :year_first) and c.number(1, 2) is some(day) {
+    return :known(try Date.of(full_year(first), middle, day))
+  }
+
+  year = c.number(4, 4) else full_year(try c.number(2, 2))
+  match (Date.of(year, middle, first), Date.of(year, first, middle)) {
+    (some(day_first), some(month_first)) => {
+      if order == :month_first { return :known(month_first) }
+
+      // Those who write dots put the day first.
+      if order == :day_first or mark.text == "." or first == middle { return :known(day_first) }
+      :either(day_first, month_first)
+    }
+    (some(date), none) | (none, some(date)) => :known(date)
+    (none, none) => none
+  }
+}
+
+fn text_at(words: [Token], at: Int) -> Str { words.get(at)?.text else "" }
+
+fn number_at(words: [Token], at: Int, min_digits: Int, max_digits: Int) -> Int? {
+  (try words.get(at)).number(min_digits, max_digits)
+}
+
+// Reads a time like 15:04:05, 3:04 p.m., 3pm, 15h04 or 下午3:04, and says how many tokens it has.
+// 15.04 is a time only if `allows_dot`, since it could begin a date.
+fn clock_at(words: [Token], at: Size, labels: Labels, allows_dot: Bool) -> (TimeOfDay, Size)? {
+  rest = words[at..]
+  hour = try number_at(rest, 0, 1, 2)
+  mark = text_at(rest, 1)
+  var minute = 0, second = 0, used: Size = 1
+  if (mark is ":" | "h" or (allows_dot and mark == ".")) and number_at(rest, 2, 2, 2) is some(n) {
+    minute = n
+    used = 3
+  }
+
+  if used == 3 and text_at(rest, 3) == mark and number_at(rest, 4, 2, 2) is some(n) {
+    second = n
+    has_fraction = text_at(rest, 5) == "." and rest.get(6)?.kind == :number
+    used = if has_fraction { 7 } else { 5 }
+  }
+
+  if half_day_after(rest[used..], labels) is some((half, size)) {
+    return (try TimeOfDay.of(hour_in(half, hour), minute, second), used + size)
+  }
+
+  if used == 1 { return none }
+  half = half_day_before(text_at(words, at - 1), labels)
+  (try TimeOfDay.of(half.map(each => hour_in(each, hour)) else hour, minute, second), used)
+}
+
+fn hour_in(half: HalfDay, hour: Int) -> Int {
+  match half {
+    :am => if hour == 12 { 0 } else { hour }
+    :pm => if hour < 12 { hour + 12 } else { hour }
+  }
+}
+
+fn half_day_after(words: [Token], labels: Labels) -> (HalfDay, Size)? {
+  if labels.half_day(text_at(words, 0)) is some(half) { return (half, 1) }
+
+  // This is "p.m.", or the Spanish "p. m.".
+  [first, Token { text: ".", .. }, second, ..] = words else return none
+  half = try labels.half_day(first.text + second.text)
+  (half, if text_at(words, 3) == "." { 4 } else { 3 })
+}
+
+// Chinese and Japanese put the half of the day first, perhaps joined to the weekday. An "am" in
+// that place is German for "on".
+fn half_day_before(word: Str, labels: Labels) -> HalfDay? {
+  if word.is_ascii() { return none }
+  letters = word.char_list()
+  labels.half_day(word) else labels.half_day(letters.last_items(2).map(c => "{c}").join(""))
+}
+
+// Reads a zone like +0100, CET, UTC+1, +01:00 (CET) or (GMT+01:00), and says how many tokens it
+// has.
+fn zone_at(words: [Token], labels: Labels) -> (Offset, Size)? {
+  if text_at(words, 0) != "(" { return bare_zone_at(words, labels) }
+
+  (offset, size) = try bare_zone_at(words[1..], labels)
+
+  // Windows names a zone by its winter offset all year, as in "(UTC+01:00) Amsterdam, Berlin".
+  if text_at(words, size + 1) != ")" or words.get(size + 2)?.kind == :word { return none }
+  (offset, size + 2)
+}
+
+fn bare_zone_at(words: [Token], labels: Labels) -> (Offset, Size)? {
+  name = text_at(words, 0)
+  if name is "UTC" | "GMT" and is_sign(text_at(words, 1)) {
+    (offset, size) = try offset_at(words[1..])
+    return (offset, size + 1)
+  }
+
+  if labels.zone(name) is some(offset) {
+    // Windows also has "GMT Daylight Time", and "GMT Standard Time" all year round.
+    return if text_at(words, 2) == "Time" { none } else { (offset, 1) }
+  }
+
+  (offset, size) = try offset_at(words)
+  has_comment = text_at(words, size) == "(" and text_at(words, size + 2) == ")"
+  (offset, if has_comment { size + 3 } else { size })
+}
+
+fn is_sign(text: Str) -> Bool { text is "+" | "-" | "−" }
+
+fn offset_at(words: [Token]) -> (Offset, Size)? {
+  [sign, digits, ..] = words else return none
+  if not is_sign(sign.text) or sign.end != digits.start { return none }
+
+  is_west = sign.text != "+"
+  if digits.number(3, 4) is some(n) { return (try labels.offset_of(is_west, n / 100, n % 100), 2) }
+
+  hours = try digits.number(1, 2)
+  if text_at(words, 2) != ":" { return (try labels.offset_of(is_west, hours, 0), 2) }
+  (try labels.offset_of(is_west, hours, try number_at(words, 3, 2, 2)), 4)
+}

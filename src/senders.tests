@@ -1,0 +1,39 @@
+test "the ways that mail programs write a sender" {
+  text = each(
+    "Ann Lee <ann@lee.example>",
+    `"Ann Lee" <ann@lee.example>`,
+    "'Ann Lee' < ann@lee.example >",
+    "Ann Lee [mailto:ann@lee.example]",
+    "Ann Lee <ann@lee.example<mailto:ann@lee.example>>",
+    "Ann Lee (ann@lee.example)",
+    "ann@lee.example (Ann Lee)",
+  )
+  expect read(text) == Written { name: "Ann Lee", address: "ann@lee.example" }
+}
+
+test "a sender may lack a name or an address" {
+  expect read(each("a@b.example", "<a@b.example>", "a@b.example <a@b.example>"))
+    == Written { address: "a@b.example" }
+  expect read("Lee, Ann (Sales)") == Written { name: "Lee, Ann (Sales)" }
+  expect read("Desk @ Hotel") == Written { name: "Desk @ Hotel" }
+  expect read("") == Written {}
+}
+
+expect read("bot@mail.example on behalf of Ann <a@b.example>").address == "a@b.example"
+expect ends_with_address("Ann [mailto:a@b.example] ")
+expect not ends_with_address("a@b.example I've heard nothing")
+
+fn doubts(texts: [Str]) -> List<Doubt?> {
+  identify(texts.map(text => read(text))).map(sender => sender.doubt)
+}
+
+test "a bare name is matched to its one address, and marked" {
+  found = identify([read("ANN LEE"), read("Ann Lee <Ann@lee.example>"), read("ann@lee.example")])
+  expect found[0].doubt == :address_inferred
+  expect found.all(sender => sender.key() == "ann@lee.example")
+}
+
+test "a name that two addresses share is matched to neither" {
+  expect doubts(["Desk", "Desk <a@hotel.example>", "Desk <b@air.example>", ""])
+    == [:no_address, none, none, :missing]
+}

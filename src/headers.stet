@@ -1,0 +1,141 @@
+// Finds the headers that are embedded in an email's text: a block of labelled lines, a separator
+// such as "--- Forwarded message ---", or both.
+import unicode
+import ./labels { Field, Labels }
+import ./lines { Line, skip_blanks }
+import ./senders
+
+// One field of a header, on the lines `start..end`.
+pub data Entry { field: Field, label: Text, value: Text, start: Size, end: Size }
+
+// A header on the lines `start..end`. `body_depth` is how deeply its message's text is quoted.
+pub data Header { start: Size, end: Size, body_depth: Size, entries: List<Entry> }
+
+pub fn value_of(entries: [Entry], field: Field) -> Str? {
+  entries.first_where(entry => entry.field == field)?.value
+}
+
+// Returns the header that begins at line `start`, if there is one.
+pub fn header_at(lines: [Line], start: Size, labels: Labels) -> Header? {
+  first = lines[start]
+  has_separator = is_separator(first.text, labels)
+  block_start = if has_separator or is_rule(first.text) {
+    skip_blanks(lines, start + 1)
+  } else {
+    start
+  }
+
+  entries = block_at(lines, block_start, labels)
+  if is_header(entries, has_separator) and entries.last() is some(last) {
+    return Header { start, end: last.end, body_depth: lines[block_start].depth, entries }
+  }
+
+  if not has_separator { return none }
+
+  // Something was forwarded, though its header is gone.
+  body_depth = max(first.depth, lines.get(block_start)?.depth else 0)
+  Header { start, end: start + 1, body_depth, entries: [] }
+}
+
+// Decides whether labelled lines are a header. An itinerary has From, To and Date too, so they
+// also need something that only mail has: a separator, an address or a subject.
+fn is_header(entries: [Entry], has_separator: Bool) -> Bool {
+  sender = value_of(entries, :from)
+  has_subject = entries.any(entry => entry.field == :subject)
+  others = entries.count(entry => entry.field is :date | :to | :cc | :subject)
+  if has_separator and has_subject { return true }
+  if sender is none { return false }
+  if has_separator { return true }
+
+  has_address = entries.any(entry => {
+    entry.field is :from | :to | :cc and senders.ends_with_address(entry.value)
+  })
+
+  (has_address and others >= 1) or (has_subject and others >= 2)
+}
+
+fn is_decoration(c: Char) -> Bool { c.is_space() or c is '-' | '_' | '=' | '*' | '—' | '–' }
+
+// A line like ________, which Outlook puts above a header.
+fn is_rule(text: Str) -> Bool { text.size >= 5 and text.chars.all(c => is_decoration(c)) }
+
+// The phrase needs its dashes or its colon, or it could be the end of a wrapped sentence.
+fn is_separator(text: Str, labels: Labels) -> Bool {
+  phrase = unicode.trim_where(text, c => is_decoration(c) or c is ':' | '：')
+  phrase.size < text.size and labels.is_separator(phrase)
+}
+
+// Splits "Von: Ann", "De : Ann" or "*From:* Ann" into its label and its value.
+fn split_label(text: Str) -> (Str, Str)? {
+  (label, rest) = unicode.split_prefix_where(text, c => not (c is ':' | '：'))
+  value = try (rest.strip_prefix(":") else rest.strip_prefix("："))
+  (trim_bold(label), trim_bold(value))
+}
+
+fn trim_bold(text: Str) -> Str { unicode.trim_where(text, c => c.is_space() or c == '*') }
+
+// Returns the field that begins at line `at`, if that's quoted `depth` times.
+fn entry_at(lines: [Line], at: Size, depth: Size, labels: Labels) -> Entry? {
+  line = try lines.get(at)
+  if line.depth != depth { return none }
+  (label, value) = try split_label(line.text)
+  Entry { field: try labels.field(label), label, value, start: at, end: at + 1 }
+}
+
+// Returns the fields on consecutive lines from `start`.
+fn block_at(lines: [Line], start: Size, labels: Labels) -> List<Entry> {
+  depth = lines.get(start)?.depth else return []
+  var entries = List<Entry>(), at = start, is_double_spaced = false
+  while take entry_at(lines, at, depth, labels) is some(found) {
+    if entries.any(earlier => is_repeat(earlier, found)) {
+      // Lines such as "Date: 3 May" can end the text above a header, without being part of it.
+      return if entries[0].field == :from or found.field == :from { entries } else { [] }
+    }
+
+    var entry = found
+    while is_continuation(lines, entry, labels) { entry.add_line(lines[entry.end]) }
+
+    // Text that was once HTML may have a blank line after every field.
+    at = entry.end
+    if entries.is_empty() { is_double_spaced = lines.get(at)?.is_blank() else false }
+    if is_double_spaced { at = skip_blanks(lines, at) }
+    entries.push(entry)
+  }
+
+  entries
+}
+
+fn is_repeat(earlier: Entry, later: Entry) -> Bool {
+  if later.field is :other | :technical {
+    labels.fold(earlier.label) == labels.fold(later.label)
+  } else {
+    earlier.field == later.field
+  }
+}
+
+fn Entry.add_line(edit self, line: Line) {
+  if not @value.is_empty() and not @value.ends_with("<") { @value.add(" ") }
+  @value.add(line.text)
+  @end += 1
+}
+
+// Returns whether the line after an entry is the rest of its value, which was wrapped.
+fn is_continuation(lines: [Line], entry: Entry, labels: Labels) -> Bool {
+  depth = lines[entry.start].depth
+  line = lines.get(entry.end) else return false
+  if line.is_blank() or line.depth != depth or is_rule(line.text) { return false }
+  if is_separator(line.text, labels) or entry_at(lines, entry.end, depth, labels) is not none {
+    return false
+  }
+
+  is_open = ["<", ",", ";"].any(mark => entry.value.ends_with(mark))
+  if entry.field is :from | :to | :cc and (is_open or entry.value.is_empty()) { return true }
+  if entry.field is :from | :to | :cc and line.text.starts_with("<") { return true }
+  if entry.field is :to | :cc and line.text.has('@') { return true }
+
+  // Otherwise it takes a further field to show that the header goes on. A date is too short to
+  // wrap, and a From begins the next header.
+  next = entry_at(lines, entry.end + 1, depth, labels) else return false
+  if entry.field == :from { return not entry.value.has('@') and line.text.ends_with(">") }
+  entry.field != :date and next.field != :from
+}

@@ -1,0 +1,71 @@
+fn found(text: Str) -> Header? {
+  header_at(text.lines().map(raw => Line(raw)), 0, labels.built_in)
+}
+
+// Shows a header as how many lines it has, and then its fields.
+fn shown(text: Str) -> Text {
+  header = found(text) else return "no header"
+  fields = header.entries.map(entry => "{entry.field.name}={entry.value}")
+  "{header.end}: {fields.join(" / ")}"
+}
+
+test "headers in several languages" {
+  expect shown("From: Ann <a@b>\nSent: 3 May\nSubject: Re: Hi\n\nText")
+    == "3: from=Ann <a@b> / date=3 May / subject=Re: Hi"
+  expect shown("De\u{a0}: Ann\nEnvoyé : 3 mai\nÀ : Bob\nObjet : Vol")
+    == "4: from=Ann / date=3 mai / to=Bob / subject=Vol"
+  expect shown("*Von:* a@b\n*Gesendet: *3. Mai") == "2: from=a@b / date=3. Mai"
+  expect shown("发件人：a@b\n主题：航班") == "2: from=a@b / subject=航班"
+  expect shown("Subject: Hi\nDate: 3 May\nFrom: Ann") == "3: subject=Hi / date=3 May / from=Ann"
+}
+
+test "a lone From never starts a message" {
+  text = each(
+    "From: Ann <a@b>",
+    "From: Ann <a@b>\n\nHello",
+    "From: what I hear, the flight is late.\nPlease check.",
+    "It said From: Ann <a@b>\nSent: 3 May\nSubject: Hi",
+    "From: a@b I've heard nothing.\nTo: be fair, it's Sunday.",
+    "From: Ann <a@b>\n> Sent: 3 May",
+    "From: Ann <a@b>\nImportance: high",
+    "__________\nFrom: Ann <a@b>",
+  )
+  expect found(text) is none
+}
+
+test "an itinerary isn't a header" {
+  rule = each("", "----------\n")
+  expect found("{rule}From: London (LHR)\nTo: Rome (FCO)\nDate: 3 May 2026 10:15") is none
+  expect found("{rule}Von: München\nDatum: 03.05.2026\nAn: 12:40") is none
+}
+
+test "a separator or a rule belongs to the header below it" {
+  expect shown("---------- Forwarded message ---------\nFrom: Ann\n\nHi") == "2: from=Ann"
+  expect shown("________\nFrom: a@b\nTo: Bob") == "3: from=a@b / to=Bob"
+  expect found("Début du message transféré :\n\n> De: Ann\n> Objet: Vol")?.body_depth == 1
+}
+
+test "a separator starts a message even if the header is gone" {
+  expect shown("-----Original Message-----\nYour room is ready.") == "1: "
+  expect shown("Begin forwarded message:") == "1: "
+  expect found(each("original message", "See the original message:")) is none
+}
+
+test "wrapped values are joined" {
+  expect shown("From: Ann <\na@b>\nTo: b@c,\nCy <c@d>\nSubject: A long\none\nDate: 3 May\nHi")
+    == "7: from=Ann <a@b> / to=b@c, Cy <c@d> / subject=A long one / date=3 May"
+  expect shown("From: Ann\nLee <a@b>\nTo: Bob\nRay <b@c>, Cy\nDee <c@d>")
+    == "5: from=Ann Lee <a@b> / to=Bob Ray <b@c>, Cy Dee <c@d>"
+}
+
+test "a header may be double spaced" {
+  expect shown("From: a@b\n\nSent: 3 May\n\nSubject: Hi\n\nText")
+    == "5: from=a@b / date=3 May / subject=Hi"
+}
+
+test "the text next to a header stays out of it" {
+  expect shown("From: a@b\nSubject: Hi\n\nTo: Rome") == "2: from=a@b / subject=Hi"
+  expect shown("From: a@b\nTo: Bob\nFrom: Paris\nTo: Rome") == "2: from=a@b / to=Bob"
+  expect shown("From: a@b\nSubject: Hi\nOK\nFrom: c@d\nTo: Bob") == "2: from=a@b / subject=Hi"
+  expect found("To: Rome\nDate: 9 June\nFrom: a@b\nSent: 3 May\nSubject: Hi") is none
+}

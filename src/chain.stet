@@ -1,0 +1,60 @@
+// Cuts an email into its messages, and works out which one forwards which.
+import ./headers { Entry, Header }
+import ./labels { Labels }
+import ./ledger { Place }
+import ./lines { Line }
+
+// One message. `forwarder` is the message that it's nested in, which always comes earlier in the
+// list. `depth` is how deeply its text is quoted.
+pub data Link { forwarder: Size?, entries: List<Entry>, depth: Size }
+
+// `places` has an item for each line. The first link is for the text outside every header, and may
+// have no lines.
+pub data Chain { links: List<Link>, places: List<Place> }
+
+pub fn split(lines: [Line], labels: Labels) -> Chain {
+  var chain = Chain { links: [Link { forwarder: none, entries: [], depth: 0 }], places: [] }
+
+  // The messages that may still get lines, from the outermost in. Their depths never decrease.
+  var open: List<Size> = [0]
+  var last_depth: Size = 0
+  while chain.places.size < lines.size {
+    line = lines[chain.places.size]
+    if line.is_blank() {
+      chain.places.push(:removed(:blank))
+    } else if headers.header_at(lines, chain.places.size, labels) is some(header) {
+      // A header that opens a quote of its own is part of the text above it, and not of an earlier
+      // quote of the same depth.
+      opens_quote = last_depth < line.depth and header.body_depth == line.depth
+      open.truncate(chain.count_within(open, if opens_quote { last_depth } else { line.depth }))
+      chain.add_message(lines, header, forwarder: open[open.size - 1])
+      open.push(chain.links.size - 1)
+      last_depth = header.body_depth
+    } else {
+      // Deeper messages stay open, since a reply can be written between their lines.
+      chain.places.push(:text(open[chain.count_within(open, line.depth) - 1]))
+      last_depth = line.depth
+    }
+  }
+
+  chain
+}
+
+// Counts the open messages whose text is quoted at most `depth` times.
+fn Chain.count_within(self, open: [Size], depth: Size) -> Size {
+  open.partition_point(message => @links[message].depth <= depth)
+}
+
+fn Chain.add_message(edit self, lines: [Line], header: Header, forwarder: Size?) {
+  message = @links.size
+  depth = max(header.body_depth, forwarder.map(outer => @links[outer].depth) else 0)
+  @links.push(Link { forwarder, entries: header.entries, depth })
+  for line in lines[header.start..header.end] {
+    @places.push(:removed(if line.is_blank() { :blank } else { :separator }))
+  }
+
+  for entry in header.entries {
+    place: Place = if entry.field == :technical { :removed(:technical) } else { :header(message) }
+    for at in entry.start..entry.end { @places[at] = place }
+  }
+}

@@ -1,31 +1,51 @@
-// program [FILE]
+// unchain [--labels LIST]... [--brief] [FILE]
 //
-// Reads the named file, or standard input if there's none, passes the bytes to the rules module,
-// and writes the result to standard output.
+// This is the only module that reads or writes anything.
 import cli
 import io
 import system
-import ./rules
+import extra/mime
+import ./history
+import ./labels { Labels }
+import ./report
 
-// Reads a file, and writes the result.
-data Options { file: cli.File? }
+// Separates the messages in a forwarded email, and prints them oldest first. With no FILE, or with
+// -, it reads standard input.
+data Options {
+  file: cli.FileOrDash?,
+  labels: List<cli.File>,  // add a label list to the built-in ones
+  brief: Bool,             // leave out the list of removed material
+}
 
-Options is cli.Cli { file as "FILE" }
+Options is cli.Cli {
+  file as "FILE", labels as "-l --labels LIST", brief as "-b --brief"
+}
 
 // The ways that a run can fail. Each one holds the message for the user.
-type Failure = read_failed(Text) | write_failed(Text)
+type Failure = bad_input(Text) | write_failed(Text)
 
-// This keeps the whole input in memory. If it may be large, use the reader's `each_line` instead.
-fn read_input(file: cli.File?) -> List<u8> {
-  reader = if file is some(named) { io.reader(named.path()) } else { io.stdin() }
+fn read_labels(files: [cli.File]) -> Labels {
+  var all = labels.built_in
+  for file in files {
+    list = io.read_text(file.path()) catch e { fail Failure.bad_input("{e}") }
+    all.add_list(list.trim_prefix("\u{feff}")) catch e {
+      fail Failure.bad_input("{file.text()}, line {e.line_number}: {e.problem.message}")
+    }
+  }
+
+  all
+}
+
+fn read_email(file: cli.FileOrDash?) -> List<u8> {
+  reader = io.reader_or_stdin(file?.path())
   reader.read_all()
 }
 
-// If you add commands that change saved data, have them all save through one function, and check
-// your rules about that data there (`stet doc PROVE-MORE.change`).
 fn run(options: Options) {
-  input = read_input(options.file) catch e { fail Failure.read_failed("{e}") }
-  output = rules.process(input)
+  known = read_labels(options.labels)
+  bytes = read_email(options.file) catch e { fail Failure.bad_input("{e}") }
+  text = mime.decode_web_page_lossy(bytes, "text/plain")
+  output = report.write(history.unpack(text, known), options.brief)
   io.with_stdout(printer => printer(output)) catch e {
     fail Failure.write_failed("the output is incomplete: {e.text()}")
   }
@@ -40,7 +60,7 @@ fn main() -> u8 {
   options = cli.read<Options>("unchain") catch e { return cli.report(e) }
   run(options) catch failure {
     return match failure {
-      :read_failed(message) => report_error(2, message)
+      :bad_input(message) => report_error(2, message)
       :write_failed(message) => report_error(3, message)
     }
   }

@@ -1,77 +1,79 @@
-// These tests run the real main on a simulated machine. Add your spec's examples here.
-import tasks
-import server/scenarios { CommandResult, check_concurrent, run_command, start_command }
+// These tests run the real main on a simulated machine.
+import server/scenarios { CommandResult, run_command, start_command, write_file }
 
-// Runs a test's commands on a machine that starts with these files.
+const email = """
+  Please help.
+
+  -----Original Message-----
+  From: Ann Lee <ann@lee.example>
+  Subject: Stranded
+
+  My flight is gone.
+  """
+
 fn with_tool(scene: fn()) {
-  scenarios.run(main, autostart: false, files: [("in", "a\nb\n")], scene)
+  scenarios.run(main, autostart: false, files: [("in", email)], scene)
 }
 
-// Commands that may run at the same time on the same files. List every command that writes, and one
-// that reads. The test pauses one command at each of its file operations in turn, and runs the
-// other meanwhile. If two runs never share a file, delete this table and its test.
-table Concurrent | arguments: Str {
-  read           | "in"
-}
+test "prints the history, and then the removed material" with scenarios {
+  brief = """
+    2 messages, oldest first. A ? marks what is uncertain.
 
-test "two commands at once act as if one ran after the other" (
-  first: Concurrent,
-  second: Concurrent,
-) with scenarios {
-  // `busy` lists the messages with which a command refuses to run beside another on purpose.
-  with_tool(() => check_concurrent(first.arguments, second.arguments, busy: ["it's busy"]))
-}
+    [1] Ann Lee <ann@lee.example>
+        Subject: Stranded
+        | My flight is gone.
 
-// A test like this one suits a command that writes files. It tries a kill, a power loss and a
-// failing disk at each of the command's file operations, and then runs the command again. `reads`
-// are commands that print the state. Without them, it compares the files.
-//
-//   test "whatever fails, the state is the old one or the new one" with scenarios {
-//     with_tool(() => check_all_or_nothing("append in c", reads: ["show c"]))
-//   }
+    [2] unknown sender ?
+        ? no sender is given
+        | Please help.
 
-// The generated input uses only a few words, so that the same word often appears more than once.
-table Word | text: Str {
-  a        | "a"
-  b        | "b"
-  blank    | ""
-}
+    Removed: 1 line of text and 2 blank lines.
 
-// Replace this with a model of your spec: work out the answer in a slow and obvious way, and
-// compare the whole output.
-test "matches a simple model" (words: List<Word>, ends_with_newline: Bool) with scenarios {
-  var input = words.map(word => word.text).join("\n")
-  if ends_with_newline { input += "\n" }
-  expected = input  // Compute this from `words`, as the spec describes.
+    """
+  full = "{brief}\nSeparators (line 3)\n    | -----Original Message-----\n"
   with_tool(() => {
-    expect run_command("", input: input) == CommandResult { stdout: expected }
+    expect run_command("in") == CommandResult { stdout: full }
+    expect run_command(each("", "-"), input: email) == CommandResult { stdout: full }
+    expect run_command("--brief in") == CommandResult { stdout: brief }
   })
 }
 
-// Changes one byte of a valid input, or truncates the input there. A loop that stops making
-// progress runs into the limits and fails this test.
-test "damaged input doesn't hang the program" (position: u16, new_byte: u8?) {
-  var input = copy "a\nb\n".bytes  // Use an input that has every part of your format in it.
-  index = Int(position) % input.size
-  if new_byte is some(byte) { input[index] = byte } else { input.truncate(index) }
-  _ = tasks.isolated(
-    limits: tasks.Limits { cpu: :total(1s), memory: 1 << 28 },
-    () => rules.process(input).size,
-  )
+test "an empty email has no messages" with scenarios {
+  with_tool(() => {
+    expect run_command("", input: "").stdout.starts_with("0 messages")
+  })
 }
 
-// Write one line for each case. Keep long output in a file:
-// `const expected: [u8] = embed "../test/a.out"`.
-test "the spec's examples, and each exit code" with scenarios {
+test "the user's label lists add languages" with scenarios {
+  swedish = "Från: ann@lee.example\nÄmne: Hej\n\nHej!"
   with_tool(() => {
-    expect run_command("in") == CommandResult { stdout: "a\nb\n" }
-    expect run_command("x")
+    write_file("sv", "from = Från\nsubject = Ämne\n")
+    expect run_command("", input: swedish).stdout.contains("| Från: ann@lee.example")
+    expect run_command("--labels sv", input: swedish).stdout.contains("Subject: Hej")
+  })
+}
+
+test "an email can't send commands to the terminal" with scenarios {
+  hostile = "From: \u{1b}[2J <a@b>\nSubject: \u{9b}1m\n\na\u{7}\rb\u{202e}c\td"
+  with_tool(() => {
+    output = run_command("", input: hostile).stdout
+    expect output.chars.all(c => c is '\n' | '\t' or not c.is_unsafe_to_print())
+    expect output.contains("| a\u{fffd}\u{fffd}bc\td\n")
+  })
+}
+
+test "input that can't be used ends the tool with 2" with scenarios {
+  with_tool(() => {
+    write_file("bad", "\nfrom = Von:\n")
+    expect run_command(each("x", "--labels x in"))
       == CommandResult { exit_code: 2, stderr: "unchain: \"x\": no such file or folder\n" }
-    expect run_command("--help").stdout.contains("usage")
+    expect run_command("--labels bad in") == CommandResult {
+      exit_code: 2,
+      stderr: "unchain: bad, line 2: a label is written without its colon\n",
+    }
   })
 }
 
-// To choose another code, print with `io.write_stdout`.
 test "a reader that goes away ends the tool with 141" with scenarios {
   with_tool(() => {
     process = start_command("in")

@@ -1,0 +1,97 @@
+// Writes a history for a person to read.
+import unicode
+import ./history { History, Message }
+import ./ledger { Reason }
+
+// All of the report goes through `add`, so that an email can't send commands to the terminal.
+type Page { text: Text = "" }
+
+fn Page.add(edit self, line: Str) {
+  for c in line.trim_end().chars {
+    if c == '\t' or not c.is_unsafe_to_print() {
+      @text.push_char(c)
+    } else if not unicode.is_default_ignorable(c) {
+      @text.push_char('\u{fffd}')
+    }
+  }
+
+  @text.add("\n")
+}
+
+// If `is_brief`, the removed lines are only counted.
+pub fn write(history: History, is_brief: Bool) -> Text {
+  var page = Page {}
+  page.add("{history.order.size.with_noun("message")}, oldest first. A ? marks what is uncertain.")
+  for position, at in history.order {
+    page.add("")
+    page.add_message(history, history.messages[at], position + 1)
+  }
+
+  blanks = history.removed.count(removal => removal.reason == :blank)
+  others = history.removed.size - blanks
+  page.add("")
+  page.add("Removed: {others.with_noun("line")} of text and {blanks.with_noun("blank line")}.")
+  if not is_brief { page.add_removed(history) }
+  page.text
+}
+
+fn Page.add_message(edit self, history: History, message: Message, number: Int) {
+  sender = message.sender
+  @add("[{number}] {sender.shown()}{if sender.doubt is none { "" } else { " ?" }}")
+  if sender.doubt is some(doubt) { @add("    ? {doubt.message}") }
+  for entry in message.entries {
+    match entry.field {
+      :from | :technical => {}
+      :date => @add("    Date: {entry.value}")
+      :to => @add("    To: {entry.value}")
+      :cc => @add("    Cc: {entry.value}")
+      :subject => @add("    Subject: {entry.value}")
+      :other => @add("    {entry.label}: {entry.value}")
+    }
+  }
+
+  // The bar keeps a message's text from passing for a heading.
+  for line in history.text_of(message) { @add("    | {line}") }
+}
+
+// Removed lines that are listed together. A text that recurs is shown once.
+type Group { lines: List<Size> = [], texts: Set<Text> = Set() }
+
+fn Page.add_removed(edit self, history: History) {
+  var groups = Map<Text, Group>()
+  for removal in history.removed {
+    title = title_of(removal.reason) else continue
+    edit group = groups.get_or_insert(title, Group {})
+    group.lines.push(removal.line)
+    group.texts.add(history.lines[removal.line].text)
+  }
+
+  for title, group in groups {
+    @add("")
+    @add("{title} ({line_ranges(group.lines)})")
+    for text in group.texts { @add("    | {text}") }
+  }
+}
+
+fn title_of(reason: Reason) -> Text? {
+  match reason {
+    :blank => none
+    :separator => "Separators"
+    :technical => "Technical headers"
+  }
+}
+
+// Shows rising indexes as line numbers, as in "lines 3-5, 9".
+fn line_ranges(lines: [Size]) -> Text {
+  var ranges = List<Text>(), start = 0
+  for at, line in lines {
+    if lines.get(at + 1) == line + 1 { continue }
+    ranges.push(if start == at { "{line + 1}" } else { "{lines[start] + 1}-{line + 1}" })
+    start = at + 1
+  }
+
+  "{if lines.size == 1 { "line" } else { "lines" }} {ranges.join(", ")}"
+}
+
+expect line_ranges([2, 3, 4, 8]) == "lines 3-5, 9"
+expect line_ranges([0]) == "line 1"

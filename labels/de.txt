@@ -7,6 +7,7 @@ subject = Betreff
 other = Antwort an | Blindkopie | Wichtigkeit | Priorität | Anlage | Anlagen
 separator = Weitergeleitete Nachricht | Ursprüngliche Nachricht | Original-Nachricht
 separator = Originalnachricht | Anfang der weitergeleiteten Nachricht
+reply = Am {date} schrieb {sender}: | {sender} schrieb am {date}:
 
 january = Januar | Jänner | Jan
 february = Februar | Feb

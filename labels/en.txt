@@ -8,6 +8,7 @@ other = Bcc | Reply-To | Importance | Attachment | Attachments | Sensitivity | O
 technical = Message-ID | In-Reply-To | References | Return-Path | MIME-Version | Content-Type
 technical = Content-Transfer-Encoding | X-Mailer | User-Agent
 separator = Forwarded message | Original message | Begin forwarded message | Reply message
+reply = On {date} {sender} wrote: | {sender} wrote on {date}: | {sender} wrote:
 
 january = January | Jan
 february = February | Feb

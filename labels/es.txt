@@ -6,6 +6,7 @@ cc = Cc
 subject = Asunto
 other = Responder a | Cco | Importancia | Datos adjuntos
 separator = Mensaje reenviado | Mensaje original | Inicio del mensaje reenviado
+reply = El {date} {sender} escribió:
 
 january = enero | ene
 february = febrero | feb

@@ -7,6 +7,7 @@ subject = Objet | Sujet
 other = Répondre à | Cci | Importance | Pièce jointe | Pièces jointes
 separator = Message transféré | Message d'origine | Message original | Mail original
 separator = Début du message transféré | Début du message réexpédié
+reply = Le {date} {sender} a écrit :
 
 january = janvier | janv
 february = février | févr | fév

@@ -6,6 +6,7 @@ cc = Cc
 subject = Oggetto
 other = Rispondi a | Ccn | Priorità | Allegati
 separator = Messaggio inoltrato | Messaggio originale | Inizio messaggio inoltrato
+reply = Il {date} {sender} ha scritto:
 
 january = gennaio | gen
 february = febbraio | feb

@@ -6,6 +6,7 @@ cc = Cc
 subject = 件名
 other = 返信先 | 重要度 | 添付ファイル
 separator = 転送メッセージ | 転送されたメッセージ | 元のメッセージ
+reply = {date} {sender}のメール:
 
 date-order = year-first
 am = 午前

@@ -6,6 +6,7 @@ cc = Cc | Kopie
 subject = Onderwerp
 other = Antwoord aan | Urgentie | Bijlage | Bijlagen
 separator = Doorgestuurd bericht | Oorspronkelijk bericht | Begin doorgestuurd bericht
+reply = Op {date} schreef {sender}: | Op {date} heeft {sender} het volgende geschreven:
 
 january = januari | jan
 february = februari | feb

@@ -7,6 +7,7 @@ subject = Assunto
 other = Responder a | Cco | Prioridade | Anexos
 separator = Mensagem encaminhada | Mensagem reencaminhada | Mensagem original
 separator = Início da mensagem encaminhada | Início da mensagem reencaminhada
+reply = Em {date} {sender} escreveu: | {sender} escreveu no dia {date}:
 
 january = janeiro | jan
 february = fevereiro | fev

@@ -6,6 +6,7 @@ cc = Копия
 subject = Тема
 other = Важность | Вложения
 separator = Пересылаемое сообщение | Исходное сообщение | Начало переадресованного сообщения
+reply = {date} {sender} пишет: | {date} {sender} написал(а):
 
 january = января | янв
 february = февраля | февр | фев

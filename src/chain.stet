@@ -3,6 +3,7 @@ import ./headers { Entry, Header }
 import ./labels { Labels }
 import ./ledger { Place }
 import ./lines { Line }
+import ./replies
 
 // One message. `forwarder` is the message that it's nested in, which always comes earlier in the
 // list. `depth` is how deeply its text is quoted.
@@ -22,7 +23,7 @@ pub fn split(lines: [Line], labels: Labels) -> Chain {
     line = lines[chain.places.size]
     if line.is_blank() {
       chain.places.push(:removed(:blank))
-    } else if headers.header_at(lines, chain.places.size, labels) is some(header) {
+    } else if header_at(lines, chain.places.size, labels) is some(header) {
       // A header that opens a quote of its own is part of the text above it, and not of an earlier
       // quote of the same depth.
       opens_quote = last_depth < line.depth and header.body_depth == line.depth
@@ -38,6 +39,10 @@ pub fn split(lines: [Line], labels: Labels) -> Chain {
   }
 
   chain
+}
+
+fn header_at(lines: [Line], start: Size, labels: Labels) -> Header? {
+  headers.header_at(lines, start, labels) else replies.header_at(lines, start, labels)
 }
 
 // Counts the open messages whose text is quoted at most `depth` times.

@@ -43,3 +43,15 @@ test "a header's lines are kept, apart from its separator and technical fields" 
     :text(1),
   ]
 }
+
+test "replies nest by their quote marks" {
+  text = """
+    On 3 May 2026, b@x wrote:
+    > b1
+    > On 2 May 2026, c@x wrote:
+    >> c
+    > b2
+    a
+    """
+  expect outline(text) == ["top: a", "in 0: b1 b2", "in 1: c"]
+}

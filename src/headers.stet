@@ -1,15 +1,22 @@
 // Finds the headers that are embedded in an email's text: a block of labelled lines, a separator
 // such as "--- Forwarded message ---", or both.
 import unicode
-import ./labels { Field, Labels }
+import ./labels { DateOrder, Field, Labels }
 import ./lines { Line, skip_blanks }
 import ./senders
 
 // One field of a header, on the lines `start..end`.
 pub data Entry { field: Field, label: Text, value: Text, start: Size, end: Size }
 
-// A header on the lines `start..end`. `body_depth` is how deeply its message's text is quoted.
-pub data Header { start: Size, end: Size, body_depth: Size, entries: List<Entry> }
+// A header on the lines `start..end`. `body_depth` is how deeply its message's text is quoted, and
+// `date_order` is that of its language.
+pub data Header {
+  start: Size,
+  end: Size,
+  body_depth: Size,
+  entries: List<Entry>,
+  date_order: DateOrder?,
+}
 
 pub fn value_of(entries: [Entry], field: Field) -> Str? {
   entries.first_where(entry => entry.field == field)?.value
@@ -27,14 +34,21 @@ pub fn header_at(lines: [Line], start: Size, labels: Labels) -> Header? {
 
   entries = block_at(lines, block_start, labels)
   if is_header(entries, has_separator) and entries.last() is some(last) {
-    return Header { start, end: last.end, body_depth: lines[block_start].depth, entries }
+    date_order = labels.date_order(entries.map(entry => entry.label[..]))
+    return Header {
+      start,
+      end: last.end,
+      body_depth: lines[block_start].depth,
+      entries,
+      date_order,
+    }
   }
 
   if not has_separator { return none }
 
   // Something was forwarded, though its header is gone.
   body_depth = max(first.depth, lines.get(block_start)?.depth else 0)
-  Header { start, end: start + 1, body_depth, entries: [] }
+  Header { start, end: start + 1, body_depth, entries: [], date_order: none }
 }
 
 // Decides whether labelled lines are a header. An itinerary has From, To and Date too, so they
@@ -127,6 +141,8 @@ fn is_continuation(lines: [Line], entry: Entry, labels: Labels) -> Bool {
   if is_separator(line.text, labels) or entry_at(lines, entry.end, depth, labels) is not none {
     return false
   }
+
+  if line.text.ends_with(":") { return false }
 
   is_open = ["<", ",", ";"].any(mark => entry.value.ends_with(mark))
   if entry.field is :from | :to | :cc and (is_open or entry.value.is_empty()) { return true }

@@ -3,6 +3,7 @@
 import text_search
 import time
 import unicode
+import ./templates { Template }
 
 // `other` fields are shown with their message, while `technical` ones are removed.
 pub type Field = from | date | to | cc | subject | other | technical
@@ -15,10 +16,17 @@ pub type HalfDay = am | pm
 // Minutes east of UTC.
 pub type Offset = Int where -14 * 60 <= it <= 14 * 60
 
-type Language { fields: Map<Text, Field> = Map(), date_order: DateOrder? = none }
+type Language {
+  fields: Map<Text, Field> = Map(),
+  replies: List<Template> = [],
+  date_order: DateOrder? = none,
+}
+
+pub data Reply { template: Template, date_order: DateOrder? }
 
 pub type Labels {
   languages: List<Language> = [],
+  pub readonly replies: List<Reply> = [],
   // The rest is shared by all languages, since one header often mixes two.
   fields: Map<Text, Field> = Map(),
   separators: Set<Text> = Set(),
@@ -33,6 +41,7 @@ pub table Problem | message: Str {
   empty_value     | "a value is empty"
   colon_in_label  | "a label is written without its colon"
   bad_date_order  | "expected day-first, month-first or year-first"
+  bad_reply       | "expected a pattern like `On \{date} \{sender} wrote:`"
   bad_zone        | "expected a name and an offset, like `MEZ +0100`"
 }
 
@@ -61,6 +70,10 @@ pub fn Labels.add_list(edit self, list: Str) {
     }
   }
 
+  for template in language.replies {
+    @replies.push(Reply { template, date_order: language.date_order })
+  }
+
   @languages.push(language)
 }
 
@@ -84,6 +97,7 @@ fn Labels.add_value(edit self, edit language: Language, key: Str, value: Str) {
   } else {
     match key {
       "separator" => @separators.add(folded.trim_suffix(":").trim())
+      "reply" => language.replies.push(templates.parse(value) else fail Problem.bad_reply)
       "date-order" => {
         order = DateOrder.from_name(value.replace("-", "_")) else fail Problem.bad_date_order
         language.date_order = order

@@ -51,6 +51,7 @@ test "a mistake in a list is reported with its line" {
   expect problem_in("sender = Von") == :unknown_key
   expect problem_in("from = Von |") == :empty_value
   expect problem_in("from = Von:") == :colon_in_label
+  expect problem_in("reply = Someone wrote:") == :bad_reply
   expect problem_in("date-order = dmy") == :bad_date_order
   expect problem_in("zone = X {each("", "+1500", "+0160", "0100", "+é00")}") == :bad_zone
 }

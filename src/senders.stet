@@ -19,7 +19,7 @@ pub fn read(text: Str) -> Written {
   pieces = unicode.split_where(text, is_delimiter).map(piece => piece.trim_prefix("mailto:"))
   address = pieces.last_where(piece => is_address(piece)) else return Written { name: tidy(text) }
   (before, after) = text.cut_text(address)
-  var name = tidy(before.trim_suffix("mailto:").trim_end().trim_suffix("("))
+  var name = tidy(before.trim_suffix("mailto:").trim_suffix("<").trim_suffix("("))
   if name.is_empty() and after is some(comment) and not comment.has('@') {
     name = tidy(comment).trim_chars(ascii_set("()"))
   }

@@ -1,0 +1,90 @@
+// Finds the one-line header that mail programs put above a quoted reply, such as
+// "On 3 May 2026, Ann <ann@lee.example> wrote:".
+import unicode
+import ./dates
+import ./headers { Entry, Header }
+import ./labels { DateOrder, Labels }
+import ./lines { Line, skip_blanks }
+import ./senders
+import ./templates { Template }
+
+type Attribution { date: Text, sender: Text, date_order: DateOrder? }
+
+// More words than this, with no address after them, are a sentence and not a name.
+const max_name_words = 6
+
+// Returns the header that begins at line `start`, if there is one. It may wrap onto a second line.
+pub fn header_at(lines: [Line], start: Size, labels: Labels) -> Header? {
+  if header_on(lines, start, start + 1, labels) is some(header) { return header }
+
+  next = try lines.get(start + 1)
+  if next.depth != lines[start].depth or next.is_blank() { return none }
+  header = try header_on(lines, start, start + 2, labels)
+
+  // If the second line is a header by itself, the first is the end of the text above. But the
+  // tail of a wrapped one can look like "Ann <ann@lee.example> wrote:", which has no date.
+  alone = header_on(lines, start + 1, start + 2, labels) else return header
+  if has_date(header) and not has_date(alone) { header } else { none }
+}
+
+fn has_date(header: Header) -> Bool { headers.value_of(header.entries, :date) != "" }
+
+fn header_on(lines: [Line], start: Size, end: Size, labels: Labels) -> Header? {
+  text = try templates.without_colon(lines[start..end].map(line => line.text).join(" "))
+  depth = lines[start].depth
+  is_quote_next = (lines.get(skip_blanks(lines, end))?.depth else 0) > depth
+  found = try attribution(text, is_quote_next, labels)
+  Header {
+    start,
+    end,
+    body_depth: if is_quote_next { depth + 1 } else { depth },
+    entries: [
+      Entry { field: :from, label: "", value: found.sender, start, end },
+      Entry { field: :date, label: "", value: found.date, start, end },
+    ],
+    date_order: found.date_order,
+  }
+}
+
+fn attribution(text: Str, is_quote_next: Bool, labels: Labels) -> Attribution? {
+  for reply in labels.replies {
+    (date, sender) = fill(reply.template, text, labels) else continue
+    has_address = senders.ends_with_address(sender)
+    if not has_address and unicode.words(sender).size > max_name_words { continue }
+
+    // A sentence can have the same words, so it takes two more signs.
+    signs = [has_address, is_quote_next, dates.read(date, labels) is not none]
+    if signs.count(sign => sign) >= 2 {
+      return Attribution { date, sender, date_order: reply.date_order }
+    }
+  }
+
+  // In some languages Gmail writes a date, a sender and no words, which takes all three signs.
+  (date, sender) = try split_after_date(text, labels)
+  if not is_quote_next or not senders.ends_with_address(sender) { return none }
+  Attribution { date, sender, date_order: none }
+}
+
+// Returns the date and the sender of a line that matches the template.
+fn fill(template: Template, text: Str, labels: Labels) -> (Text, Text)? {
+  inside = try template.inside(text)
+  if template.slots == :sender_only { return ("", tidy(inside)) }
+  if template.between.is_blank() {
+    if split_after_date(inside, labels) is some(parts) { return parts }
+    (date, some(sender)) = inside.cut_last(',') else return none
+    return (tidy(date), tidy(sender))
+  }
+
+  (first, some(second)) = inside.cut_text(template.between) else return none
+  match template.slots {
+    :sender_then_date => (tidy(second), tidy(first))
+    :date_then_sender | :sender_only => (tidy(first), tidy(second))
+  }
+}
+
+fn split_after_date(text: Str, labels: Labels) -> (Text, Text)? {
+  end = (try dates.read(text, labels)).end
+  (tidy(text[..end]), tidy(text[end..]))
+}
+
+fn tidy(part: Str) -> Text { unicode.trim_where(part, c => c is ' ' | ',' | '，' | '、') }

@@ -1,0 +1,54 @@
+fn found(text: Str) -> Header? {
+  header_at(text.lines().map(raw => Line(raw)), 0, labels.built_in)
+}
+
+fn shown(text: Str) -> Text {
+  header = found(text) else return "no header"
+  sender = senders.read(header.entries[0].value)
+  "{header.entries[1].value} / {sender.name} / {sender.address}"
+}
+
+test "the line above a reply, in each language" {
+  for (pattern, date) in [
+    ("On DATE Ann <a@b> wrote:", "Tue, Mar 3, 2026 at 3:15 PM"),
+    ("On DATE, Ann <a@b> wrote:", "3 Mar 2026, at 10:15"),
+    ("Ann <a@b> wrote on DATE:", "03/04/2026 10:15:00"),
+    ("Am DATE schrieb Ann <a@b>:", "Di., 3. März 2026 um 10:15 Uhr"),
+    ("Ann <a@b> schrieb am DATE:", "03.03.26 10:15"),
+    ("Le DATE, Ann <a@b> a écrit\u{a0}:", "mar. 3 mars 2026 à 10:15"),
+    ("El DATE, Ann (<a@b>) escribió:", "mar, 3 mar 2026 a las 10:15"),
+    ("Il DATE Ann <a@b> ha scritto:", "giorno mar 3 mar 2026 alle ore 10:15"),
+    ("Em DATE, Ann <a@b> escreveu:", "ter., 3 de mar. de 2026 às 10:15"),
+    ("Op DATE heeft Ann <a@b> het volgende geschreven:", "3 mrt 2026 om 10:15"),
+    ("DATE, Ann <a@b>:", "вт, 3 мар. 2026 г. в 10:15"),
+    ("DATE、Ann <a@b>のメール:", "2026/03/03 10:15"),
+    ("Ann <a@b> 于DATE写道：", "2026年3月3日周二 10:15"),
+  ] {
+    expect shown("{pattern.replace("DATE", date)}\n\n> Hi") == "{date} / Ann / a@b"
+  }
+}
+
+test "it may wrap at any space" {
+  words = "On Tue, Mar 3, 2026 at 3:15 PM Ann Lee < a@b> wrote:".words().list()
+  at = each(1..words.size)
+  expect shown("{words[..at].join(" ")}\n{words[at..].join(" ")}\n> Hi")
+    == "Tue, Mar 3, 2026 at 3:15 PM / Ann Lee / a@b"
+}
+
+test "one of the address, the date and the quote may be missing" {
+  expect shown("On 3/3/26 10:15, Ann wrote:\n> Hi") == "3/3/26 10:15 / Ann / "
+  expect shown("On Monday, Ann <a@b> wrote:\n> Hi") == "Monday / Ann / a@b"
+  expect shown("Ann <a@b> wrote:\n> Hi") == " / Ann / a@b"
+  expect found("On 3 May 2026, Ann <a@b> wrote:\nHi")?.body_depth == 0
+}
+
+test "a sentence isn't a header" {
+  text = each(
+    "On 3 May 2026 the hotel wrote:\nNo rooms.",
+    "On 3 May 2026 I asked them at a@b for a room and they wrote:\n> No rooms.",
+    "Flights on 3 May 2026 10:15, ask a@b:\nLH123",
+    "On Monday I fly.\nOn 3 May 2026, Ann <a@b> wrote:\n> Hi",
+    "See below.\nAnn <a@b> wrote:\n> Hi",
+  )
+  expect found(text) is none
+}

@@ -1,13 +1,13 @@
 // Cuts an email into its messages, and works out which one forwards which.
 import ./headers { Entry, Header }
-import ./labels { Labels }
+import ./labels { DateOrder, Labels }
 import ./ledger { Place }
 import ./lines { Line }
 import ./replies
 
 // One message. `forwarder` is the message that it's nested in, which always comes earlier in the
 // list. `depth` is how deeply its text is quoted.
-pub data Link { forwarder: Size?, entries: List<Entry>, depth: Size }
+pub data Link { forwarder: Size?, entries: List<Entry>, depth: Size, date_order: DateOrder? = none }
 
 // `places` has an item for each line. The first link is for the text outside every header, and may
 // have no lines.
@@ -53,7 +53,7 @@ fn Chain.count_within(self, open: [Size], depth: Size) -> Size {
 fn Chain.add_message(edit self, lines: [Line], header: Header, forwarder: Size?) {
   message = @links.size
   depth = max(header.body_depth, forwarder.map(outer => @links[outer].depth) else 0)
-  @links.push(Link { forwarder, entries: header.entries, depth })
+  @links.push(Link { forwarder, entries: header.entries, depth, date_order: header.date_order })
   for line in lines[header.start..header.end] {
     @places.push(:removed(if line.is_blank() { :blank } else { :separator }))
   }

@@ -1,12 +1,23 @@
 // Turns the lines of an email into the messages that they hold.
-import ./chain
+import ./chain { Link }
+import ./dates
 import ./headers { Entry, value_of }
 import ./labels { Labels }
 import ./ledger { Kept, Removal }
 import ./lines { Line }
+import ./order { Node, Sent }
 import ./senders { Sender }
+import ./times { Time }
 
-pub data Message { sender: Sender, entries: List<Entry>, kept: Kept, depth: Size }
+// `is_contradicted` says that the message is dated later than one that it's nested in.
+pub data Message {
+  sender: Sender,
+  time: Time,
+  is_contradicted: Bool,
+  entries: List<Entry>,
+  kept: Kept,
+  depth: Size,
+}
 
 // `messages` are in the order that they begin in the email, and `order` lists them oldest first.
 pub data History {
@@ -20,19 +31,36 @@ pub fn unpack(text: Str, labels: Labels) -> History {
   lines = text.lines().map(raw => Line(raw))
   chain.Chain { links, places } = chain.split(lines, labels)
   from = senders.identify(links.map(link => senders.read(value_of(link.entries, :from) else "")))
+  sent = times.settle(links.map(link => given_date(link, labels)))
+  ordering = order.arrange(List.filled_by(links.size, at => Node {
+    forwarder: links[at].forwarder,
+    sent: weighed(sent[at]),
+  }))
+
   accounts = ledger.gather(places, links.size)
   messages = List.filled_by(links.size, at => Message {
     sender: from[at],
+    time: sent[at],
+    is_contradicted: ordering.is_contradicted[at],
     entries: links[at].entries,
     kept: accounts.messages[at],
     depth: links[at].depth,
   })
 
-  var order = List.filled_by(links.size, at => Size(at)).reversed()
-
   // An email that begins with a header has no text outside it.
-  order.retain(at => at > 0 or messages[at].kept != Kept {})
-  History { lines, messages, order, removed: accounts.removed }
+  oldest_first = ordering.order.filter(at => at > 0 or messages[at].kept != Kept {})
+  History { lines, messages, order: oldest_first, removed: accounts.removed }
+}
+
+fn given_date(link: Link, labels: Labels) -> times.Given {
+  text = value_of(link.entries, :date) else return :nothing
+  if text.is_empty() { return :nothing }
+  :written(dates.read(text, labels, link.date_order) else return :unreadable)
+}
+
+fn weighed(time: Time) -> Sent {
+  seconds = time.seconds() else return :unknown
+  if time.is_certain() { :certain(seconds) } else { :estimated(seconds) }
 }
 
 // Returns a message's text, with an empty line wherever the email has other lines in between.

@@ -6,6 +6,7 @@ const email = """
 
   -----Original Message-----
   From: Ann Lee <ann@lee.example>
+  Sent: Tuesday, March 3, 2026 11:15 PM
   Subject: Stranded
 
   My flight is gone.
@@ -19,11 +20,13 @@ test "prints the history, and then the removed material" with scenarios {
   brief = """
     2 messages, oldest first. A ? marks what is uncertain.
 
-    [1] Ann Lee <ann@lee.example>
+    [1] 2026-03-03 23:15 ?  Ann Lee <ann@lee.example>
+        ? the time zone isn't known: "Tuesday, March 3, 2026 11:15 PM"
         Subject: Stranded
         | My flight is gone.
 
-    [2] unknown sender ?
+    [2] unknown time ?  unknown sender ?
+        ? no date is given
         ? no sender is given
         | Please help.
 
@@ -35,6 +38,22 @@ test "prints the history, and then the removed material" with scenarios {
     expect run_command("in") == CommandResult { stdout: full }
     expect run_command(each("", "-"), input: email) == CommandResult { stdout: full }
     expect run_command("--brief in") == CommandResult { stdout: brief }
+  })
+}
+
+fn texts_in(input: Str) -> List<Text> {
+  run_command("--brief", input: input).stdout
+    .lines()
+    .filter_map(line => line.strip_prefix("    | ").map(text => "{text}"))
+}
+
+test "zones decide the order, and without them the nesting does" with scenarios {
+  pair = "From: a@x\nDate: 3 May 2026 9:00ZONE\n\nouter\nFrom: b@x\nDate: 3 May 2026 18:00 +0900\n\ninner"
+  with_tool(() => {
+    expect texts_in(pair.replace("ZONE", each("", " IST", " -0400"))) == ["inner", "outer"]
+    expect texts_in(pair.replace("ZONE", " +0200")) == ["outer", "inner"]
+    expect run_command("", input: pair.replace("ZONE", " +0200")).stdout
+      .contains("18:00 +09:00 ?  b@x\n    ? it's dated later than a message that forwards it\n")
   })
 }
 

@@ -1,5 +1,6 @@
 // Writes a history for a person to read.
 import unicode
+import ./headers { value_of }
 import ./history { History, Message }
 import ./ledger { Reason }
 
@@ -37,12 +38,22 @@ pub fn write(history: History, is_brief: Bool) -> Text {
 
 fn Page.add_message(edit self, history: History, message: Message, number: Int) {
   sender = message.sender
-  @add("[{number}] {sender.shown()}{if sender.doubt is none { "" } else { " ?" }}")
+  when = marked(message.time.shown(), message.time.is_certain() and not message.is_contradicted)
+  @add("[{number}] {when}  {marked(sender.shown(), sender.doubt is none)}")
+  if not message.time.is_certain() {
+    doubts = message.time.doubts.map(doubt => doubt.message).join("; ")
+    written = value_of(message.entries, :date) else ""
+    @add("    ? {doubts}{if written.is_empty() { "" } else { ": \"{written}\"" }}")
+  }
+
+  if message.is_contradicted {
+    @add("    ? it's dated later than a message that forwards it")
+  }
+
   if sender.doubt is some(doubt) { @add("    ? {doubt.message}") }
   for entry in message.entries {
     match entry.field {
-      :from | :technical => {}
-      :date => @add("    Date: {entry.value}")
+      :from | :date | :technical => {}
       :to => @add("    To: {entry.value}")
       :cc => @add("    Cc: {entry.value}")
       :subject => @add("    Subject: {entry.value}")
@@ -52,6 +63,10 @@ fn Page.add_message(edit self, history: History, message: Message, number: Int) 
 
   // The bar keeps a message's text from passing for a heading.
   for line in history.text_of(message) { @add("    | {line}") }
+}
+
+fn marked(text: Str, is_certain: Bool) -> Text {
+  if is_certain { text } else { "{text} ?" }
 }
 
 // Removed lines that are listed together. A text that recurs is shown once.

@@ -1,0 +1,137 @@
+// Settles each message's time. What its date leaves open is guessed from the other messages, and
+// every guess is recorded as a doubt.
+import time { Date, TimeOfDay }
+import ./dates { Day, Written }
+import ./labels { Offset }
+
+pub table Doubt | message: Str {
+  missing       | "no date is given"
+  unreadable    | "the date can't be read"
+  day_or_month  | "the day and the month could be the other way round"
+  no_year       | "the year is a guess"
+  no_clock      | "no time of day is given"
+  no_zone       | "the time zone isn't known"
+}
+
+// What a message's header says of its date.
+pub type Given = nothing | unreadable | written(Written)
+
+pub data Time {
+  date: Date? = none,
+  clock: TimeOfDay? = none,
+  offset: Offset? = none,
+  doubts: List<Doubt>,
+}
+
+pub fn Time.is_certain(self) -> Bool { @doubts.is_empty() }
+
+// Returns seconds since 1970. Unless the time is certain, that's an estimate, which takes a missing
+// zone as UTC and a missing clock as noon.
+pub fn Time.seconds(self) -> Int? {
+  day = Int((try @date).day_number())
+  within_day = @clock.map(clock => clock.ms_since_midnight() / 1000) else (12 * 3600)
+  day * 86_400 + within_day - (@offset else 0) * 60
+}
+
+// `given` is in the email's order, where neighbors tend to be close in time.
+pub fn settle(given: [Given]) -> List<Time> {
+  var anchors = nearest_known_dates(given)
+  if anchors.all(anchor => anchor is none) { anchors = closest_reading(given) }
+  List.filled_by(given.size, at => settled(given[at], anchors[at]))
+}
+
+fn settled(given: Given, anchor: Date?) -> Time {
+  // A time is certain just when its header gives one whole date, a clock and a zone, and it's then
+  // the time that's given.
+  claim result.is_certain()
+    == (given is :written(Written { day: :known(_), clock: some(_), offset: some(_), .. }))
+  claim if result.is_certain()
+      and given is :written(Written { day: :known(date), clock, offset, .. }) {
+    result.date == date and result.clock == clock and result.offset == offset
+  }
+
+  written = match given {
+    :nothing => return Time { doubts: [:missing] }
+    :unreadable => return Time { doubts: [:unreadable] }
+    :written(each) => each
+  }
+
+  date = date_near(written.day, anchor) else return Time { doubts: [:unreadable] }
+  var doubts: List<Doubt> = match written.day {
+    :known(_) => []
+    :either(_, _) => [:day_or_month]
+    :yearless(_, _) => [:no_year]
+  }
+
+  if written.clock is none {
+    doubts.push(:no_clock)
+  } else if written.offset is none {
+    doubts.push(:no_zone)
+  }
+
+  Time { date, clock: written.clock, offset: written.offset, doubts }
+}
+
+// Returns the reading of a day that's closest to the anchor.
+fn date_near(day: Day, anchor: Date?) -> Date? {
+  match day {
+    :known(date) => date
+    :either(day_first, month_first) => closest([day_first, month_first], try anchor)
+    :yearless(month, number) => {
+      near = try anchor
+      closest([0, -1, 1].filter_map(step => Date.of(near.year + step, month, number)), near)
+    }
+  }
+}
+
+fn closest(dates: [Date], anchor: Date) -> Date? {
+  dates.min_by(date => time.days_between(anchor, date).abs())
+}
+
+// Returns for each message the nearest date in the email that has just one reading.
+fn nearest_known_dates(given: [Given]) -> List<Date?> {
+  var known = List<(Int, Date)>()
+  for at, each in given {
+    if each is :written(Written { day: :known(date), .. }) { known.push((at, date)) }
+  }
+
+  List.filled_by(given.size, at => {
+    next = known.partition_point(each => each.0 < at)
+    known[max(next - 1, 0)..min(next + 1, known.size)].min_by(each => (each.0 - at).abs())?.1
+  })
+}
+
+// With no date to go by, this reads all the dates the way that keeps them closest together, and
+// returns the first of them for each message.
+fn closest_reading(given: [Given]) -> List<Date?> {
+  var day_first = List<Date>(), month_first = List<Date>()
+  for each in given {
+    :written(Written { day: :either(one, other), .. }) = each else continue
+    day_first.push(one)
+    month_first.push(other)
+  }
+
+  reading = if span(month_first) < span(day_first) { month_first } else { day_first }
+  List.filled(given.size, reading.first())
+}
+
+fn span(dates: [Date]) -> Int {
+  days = dates.map(date => Int(date.day_number()))
+  (days.max() else 0) - (days.min() else 0)
+}
+
+// Shows the time by the clock that it was written in, as in "2026-03-03 10:15 +01:00".
+pub fn Time.shown(self) -> Text {
+  var text = "{@date else return "unknown time"}"
+  if @clock is some(clock) {
+    text.add(" {clock.hour.zero_pad(2)}:{clock.minute.zero_pad(2)}")
+  }
+
+  if @offset is some(offset) { text.add(" {offset_text(offset)}") }
+  text
+}
+
+fn offset_text(offset: Offset) -> Text {
+  minutes = offset.abs()
+  "{if offset < 0 { "-" } else { "+" }}{(minutes / 60).zero_pad(2)}:{(minutes % 60).zero_pad(2)}"
+}

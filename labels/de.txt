@@ -8,6 +8,8 @@ other = Antwort an | Blindkopie | Wichtigkeit | Priorität | Anlage | Anlagen
 separator = Weitergeleitete Nachricht | Ursprüngliche Nachricht | Original-Nachricht
 separator = Originalnachricht | Anfang der weitergeleiteten Nachricht
 reply = Am {date} schrieb {sender}: | {sender} schrieb am {date}:
+closing = Mit freundlichen Grüßen | Freundliche Grüße | Viele Grüße | Beste Grüße
+closing = Herzliche Grüße | Liebe Grüße | Gruß | MfG
 
 january = Januar | Jänner | Jan
 february = Februar | Feb

@@ -8,6 +8,8 @@ other = Répondre à | Cci | Importance | Pièce jointe | Pièces jointes
 separator = Message transféré | Message d'origine | Message original | Mail original
 separator = Début du message transféré | Début du message réexpédié
 reply = Le {date} {sender} a écrit :
+closing = Cordialement | Bien cordialement | Bien à vous | Sincères salutations
+closing = Meilleures salutations | Merci
 
 january = janvier | janv
 february = février | févr | fév

@@ -7,6 +7,7 @@ subject = 件名
 other = 返信先 | 重要度 | 添付ファイル
 separator = 転送メッセージ | 転送されたメッセージ | 元のメッセージ
 reply = {date} {sender}のメール:
+closing = よろしくお願いいたします | よろしくお願いします | 敬具
 
 date-order = year-first
 am = 午前

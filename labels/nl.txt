@@ -7,6 +7,7 @@ subject = Onderwerp
 other = Antwoord aan | Urgentie | Bijlage | Bijlagen
 separator = Doorgestuurd bericht | Oorspronkelijk bericht | Begin doorgestuurd bericht
 reply = Op {date} schreef {sender}: | Op {date} heeft {sender} het volgende geschreven:
+closing = Met vriendelijke groet | Met vriendelijke groeten | Groeten | Hoogachtend
 
 january = januari | jan
 february = februari | feb

@@ -7,6 +7,7 @@ subject = Тема
 other = Важность | Вложения
 separator = Пересылаемое сообщение | Исходное сообщение | Начало переадресованного сообщения
 reply = {date} {sender} пишет: | {date} {sender} написал(а):
+closing = С уважением | С наилучшими пожеланиями | Спасибо
 
 january = января | янв
 february = февраля | февр | фев

@@ -7,6 +7,7 @@ subject = 主题 | 主旨
 other = 重要性 | 附件
 separator = 转发的邮件 | 转发邮件 | 原始邮件 | 邮件原件 | 轉寄的郵件 | 原始郵件
 reply = {sender} 于{date}写道： | 在 {date} {sender} 写道：
+closing = 此致 | 此致敬礼 | 顺祝商祺 | 祝好 | 谢谢
 
 date-order = year-first
 am = 上午 | 凌晨 | 早上

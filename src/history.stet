@@ -3,10 +3,11 @@ import ./chain { Link }
 import ./dates
 import ./headers { Entry, value_of }
 import ./labels { Labels }
-import ./ledger { Kept, Removal }
+import ./ledger { Kept, Place, Removal }
 import ./lines { Line }
 import ./order { Node, Sent }
 import ./senders { Sender }
+import ./signatures { Letter }
 import ./times { Time }
 
 // `is_contradicted` says that the message is dated later than one that it's nested in.
@@ -37,7 +38,7 @@ pub fn unpack(text: Str, labels: Labels) -> History {
     sent: weighed(sent[at]),
   }))
 
-  accounts = ledger.gather(places, links.size)
+  accounts = ledger.gather(without_signatures(places, from, lines, labels), links.size)
   messages = List.filled_by(links.size, at => Message {
     sender: from[at],
     time: sent[at],
@@ -50,6 +51,26 @@ pub fn unpack(text: Str, labels: Labels) -> History {
   // An email that begins with a header has no text outside it.
   oldest_first = ordering.order.filter(at => at > 0 or messages[at].kept != Kept {})
   History { lines, messages, order: oldest_first, removed: accounts.removed }
+}
+
+fn without_signatures(
+  take places: List<Place>,
+  from: [Sender],
+  lines: [Line],
+  labels: Labels,
+) -> List<Place> {
+  kept = ledger.gather(places, from.size).messages
+  letters = List.filled_by(from.size, at => Letter {
+    sender: from[at].key(),
+    name: from[at].name,
+    lines: kept[at].text,
+  })
+
+  for message, found in signatures.find(letters, lines, labels) {
+    for line in found { places[line] = :removed(:signature(message)) }
+  }
+
+  places
 }
 
 fn given_date(link: Link, labels: Labels) -> times.Given {

@@ -30,6 +30,7 @@ pub type Labels {
   // The rest is shared by all languages, since one header often mixes two.
   fields: Map<Text, Field> = Map(),
   separators: Set<Text> = Set(),
+  closings: Set<Text> = Set(),
   months: Map<Text, time.Month> = Map(),
   half_days: Map<Text, HalfDay> = Map(),
   zones: Map<Text, Offset> = Map(),
@@ -97,6 +98,7 @@ fn Labels.add_value(edit self, edit language: Language, key: Str, value: Str) {
   } else {
     match key {
       "separator" => @separators.add(folded.trim_suffix(":").trim())
+      "closing" => @closings.add(folded)
       "reply" => language.replies.push(templates.parse(value) else fail Problem.bad_reply)
       "date-order" => {
         order = DateOrder.from_name(value.replace("-", "_")) else fail Problem.bad_date_order
@@ -132,6 +134,8 @@ pub fn offset_of(is_west: Bool, hours: Int, minutes: Int) -> Offset? {
 pub fn Labels.field(self, label: Str) -> Field? { @fields.get(fold(label)) }
 
 pub fn Labels.is_separator(self, phrase: Str) -> Bool { @separators.has(fold(phrase)) }
+
+pub fn Labels.is_closing(self, phrase: Str) -> Bool { @closings.has(fold(phrase)) }
 
 pub fn Labels.month(self, word: Str) -> time.Month? { @months.get(fold(word)) }
 

@@ -3,7 +3,7 @@
 // Messages are numbered in the order that they begin in the email.
 pub type Place = header(message: Size) | text(message: Size) | removed(Reason)
 
-pub type Reason = blank | separator | technical
+pub type Reason = blank | separator | technical | signature(message: Size)
 
 pub data Removal { line: Size, reason: Reason }
 

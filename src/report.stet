@@ -75,7 +75,7 @@ type Group { lines: List<Size> = [], texts: Set<Text> = Set() }
 fn Page.add_removed(edit self, history: History) {
   var groups = Map<Text, Group>()
   for removal in history.removed {
-    title = title_of(removal.reason) else continue
+    title = title_of(removal.reason, history) else continue
     edit group = groups.get_or_insert(title, Group {})
     group.lines.push(removal.line)
     group.texts.add(history.lines[removal.line].text)
@@ -88,11 +88,12 @@ fn Page.add_removed(edit self, history: History) {
   }
 }
 
-fn title_of(reason: Reason) -> Text? {
+fn title_of(reason: Reason, history: History) -> Text? {
   match reason {
     :blank => none
     :separator => "Separators"
     :technical => "Technical headers"
+    :signature(message) => "Signature or footer of {history.messages[message].sender.shown()}"
   }
 }
 

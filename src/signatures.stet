@@ -1,0 +1,180 @@
+// Finds the signatures and legal footers that a sender repeats at the end of their messages.
+//
+// Only repetition gets a line removed. The other tests here all hold it back, because people also
+// repeat what matters most, such as the time of a flight.
+import unicode
+import ./dates
+import ./labels { Labels, fold }
+import ./lines { Line }
+import ./tokens { Token }
+
+// One message. `sender` is the same for all of a sender's messages, and `lines` are the indexes of
+// the lines of its text, none of which is blank.
+pub data Letter { sender: Text?, name: Text, lines: List<Size> }
+
+// Returns for each letter the lines to remove.
+pub fn find(letters: [Letter], lines: [Line], labels: Labels) -> List<List<Size>> {
+  endings = letters.map(letter => ending_of(letter, lines, labels))
+  repeated = repeats_in(endings)
+  endings.map(ending => ending.removable(repeated, lines, labels))
+}
+
+// The part of a letter where a signature could be. `whole` is the key of all of the letter's text.
+type Ending { sender: Text?, whole: Text, paragraphs: List<Paragraph> }
+
+// `line_keys` has a key for each line if the paragraph comes after the sender has signed off, and
+// is empty otherwise. `is_contact` says that it's the one with the sender's name and details.
+type Paragraph { lines: List<Size>, key: Text, line_keys: List<Text>, is_contact: Bool }
+
+// A key ignores case, bold marks and wrapping, which change as a message is forwarded.
+fn key_of(indexes: [Size], lines: [Line]) -> Text {
+  indexes.map(at => fold(lines[at].text).replace(" ", "").replace("*", "")).join("")
+}
+
+// How a line can show that the sender is signing off.
+type Mark = closing | dashes | name
+
+fn marks_of(letter: Letter, lines: [Line], labels: Labels) -> List<Mark?> {
+  name = fold(letter.name)
+  List.filled_by(letter.lines.size, at => {
+    text = lines[letter.lines[at]].text
+    phrase = unicode.trim_where(text, c => c.is_space() or unicode.is_punctuation_or_symbol(c))
+    if text == "--" { return Mark.dashes }
+    if labels.is_closing(phrase) { return Mark.closing }
+
+    // Below "Passengers:", the sender's name is part of the message.
+    is_listed = at > 0 and lines[letter.lines[at - 1]].text.ends_with(":")
+    if not is_listed and not name.is_empty() and fold(phrase) == name { Mark.name } else { none }
+  })
+}
+
+// Counts the lines that always stay: the first, and the one after a greeting like "Dear Ann,".
+fn opening_size(letter: Letter, lines: [Line]) -> Size {
+  first = lines[letter.lines.first() else return 0].text
+  is_greeting = [",", "，", ":", "："].any(mark => first.ends_with(mark))
+  min(if is_greeting { 2 } else { 1 }, letter.lines.size)
+}
+
+// Returns where the sender signs off, and whether that's by a closing like "Kind regards".
+fn sign_off(marks: [Mark?], opening: Size) -> (Size, Bool) {
+  rest = marks[opening..]
+  closing = rest.find_last_where(mark => mark == :closing)
+  var at = closing
+    else rest.find_where(mark => mark == :dashes)
+    else rest.find_last_where(mark => mark == :name)
+    else rest.size
+  while 0 < at < rest.size and rest[at - 1] is not none { at -= 1 }
+  (opening + at, closing is not none)
+}
+
+fn ending_of(letter: Letter, lines: [Line], labels: Labels) -> Ending {
+  own = letter.lines
+  marks = marks_of(letter, lines, labels)
+  opening = opening_size(letter, lines)
+  (signed_at, has_closing) = sign_off(marks, opening)
+
+  // What comes before a closing is the message itself, however often it's repeated.
+  first = if has_closing { signed_at } else { opening }
+  var paragraphs = List<Paragraph>(), start: Size = 0
+  for end in 1..=own.size {
+    goes_on = end < own.size and own[end] == own[end - 1] + 1
+    if goes_on and end != signed_at and not is_postscript(lines[own[end]]) { continue }
+    if start >= first {
+      is_signed = start >= signed_at
+      paragraphs.push(Paragraph {
+        lines: own[start..end],
+        key: key_of(own[start..end], lines),
+        line_keys: if is_signed { own[start..end].map(at => key_of([at], lines)) } else { [] },
+        is_contact: marks[start..end].any(mark => mark is not none)
+          or marks[start - 1] is some(:closing | :dashes),
+      })
+    }
+
+    start = end
+  }
+
+  Ending { sender: letter.sender, whole: key_of(own, lines), paragraphs }
+}
+
+// The pairs of a sender and a key that are in the endings of two different messages.
+type Repeats = Set<(Text, Text)>
+
+fn repeats_in(endings: [Ending]) -> Repeats {
+  var wholes = Set<(Text, Text)>(), first_seen = Map<(Text, Text), Int>(), repeats = Repeats()
+  for at, ending in endings {
+    sender = ending.sender else continue
+
+    // A second copy of one message says nothing about which part is the signature.
+    if not wholes.add((sender, ending.whole)) { continue }
+    for paragraph in ending.paragraphs {
+      for key in paragraph.line_keys + [paragraph.key] {
+        if first_seen.get_or_insert((sender, key), at) != at { repeats.add((sender, key)) }
+      }
+    }
+  }
+
+  repeats
+}
+
+fn Ending.removable(self, repeats: Repeats, lines: [Line], labels: Labels) -> List<Size> {
+  sender = @sender else return []
+  var found = List<Size>(), is_at_end = true
+  for paragraph in reverse @paragraphs {
+    is_signed = not paragraph.line_keys.is_empty()
+    if not is_signed and not is_at_end { break }
+
+    if paragraph.must_stay(lines, labels) {
+      is_at_end = false
+    } else if repeats.has((sender, paragraph.key)) {
+      found.extend(paragraph.lines)
+    } else {
+      is_at_end = false
+      for at, key in paragraph.line_keys {
+        if repeats.has((sender, key)) { found.push(paragraph.lines[at]) }
+      }
+    }
+  }
+
+  found
+}
+
+fn is_postscript(line: Line) -> Bool {
+  word = line.text.words().first() else return false
+  word.replace(".", "").trim_suffix(":").upper_ascii() is "PS" | "PPS" | "NB"
+}
+
+// From this many words on, one date or code may just be part of the small print.
+const small_print_words = 30
+
+// A postscript stays, and so do the details of a trip. Opening hours below a name aren't those.
+fn Paragraph.must_stay(self, lines: [Line], labels: Labels) -> Bool {
+  if is_postscript(lines[@lines[0]]) { return true }
+  if @is_contact { return false }
+
+  text = @lines.map(at => lines[at].text).join(" ")
+  words = unicode.split_where(text, c => not (c is '0'..='9') and not unicode.is_letter(c))
+  details = [
+    @lines.any(at => dates.read(lines[at].text, labels) is not none),
+    has_clock(text),
+    words.any(word => is_booking_code(word)),
+  ]
+  is_long = unicode.words(text).size >= small_print_words
+  details.count(is_there => is_there) >= if is_long { 2 } else { 1 }
+}
+
+fn has_clock(text: Str) -> Bool {
+  parts = tokens.split(text)
+  for at in 0..parts.size {
+    [hour, Token { text: ":" | "h", .. }, minute, ..] = parts[at..] else continue
+    if hour.number(1, 2) is not none and minute.number(2, 2) is not none { return true }
+  }
+
+  false
+}
+
+// A flight number or a reference, such as LH1234 or X7K9QP.
+fn is_booking_code(word: Str) -> Bool {
+  digits = word.bytes.count(byte => byte.is_digit())
+  capitals = word.bytes.count(byte => byte is 'A'..='Z')
+  5 <= word.size <= 8 and digits > 0 and capitals > 0 and digits + capitals == word.size
+}

@@ -1,0 +1,120 @@
+// Returns what is left of each text, with its lines joined by slashes. Each comes with its sender.
+fn left_of_each(written: [(Str, Str)]) -> List<Text> {
+  var lines = List<Line>(), letters = List<Letter>()
+  for (sender, text) in written {
+    var own = List<Size>()
+    for raw in text.lines() {
+      if not raw.is_blank() { own.push(lines.size) }
+      lines.push(Line(raw))
+    }
+
+    letters.push(Letter {
+      sender: if sender == "" { none } else { sender },
+      name: "Ann Lee",
+      lines: own,
+    })
+  }
+
+  found = find(letters, lines, labels.built_in)
+  List.filled_by(letters.size, at => {
+    letters[at].lines
+      .filter(line => not found[at].has(line))
+      .map(line => lines[line].text)
+      .join("/")
+  })
+}
+
+fn left_of(first: Str, second: Str) -> List<Text> {
+  left_of_each([("ann", first), ("ann", second)])
+}
+
+test "a repeated ending is removed from every message" {
+  ending = each(
+    "\n\nSent from my phone",
+    "\nKind regards,\nReservations\nOpen 9:00-17:00\n\nThis email is confidential.",
+    "\n\nMit freundlichen Grüßen\n\nEmpfang\nHRB12345",
+    "\n-- \nThe desk",
+    "\nAnn Lee\nTel 123",
+    "\n\nYours ever\n\nFront desk\nAnn Lee\nTel 123",
+  )
+  expect left_of("One{ending}", "Two{ending}") == ["One", "Two"]
+}
+
+test "an ending stays unless the same sender repeats it" {
+  (first, second) = each(("ann", "bob"), ("", ""))
+  expect left_of_each([(first, "One\n\nRegards\nDesk"), (second, "Two\n\nRegards\nDesk")])
+    == ["One/Regards/Desk", "Two/Regards/Desk"]
+}
+
+test "a footer is known however it's wrapped" {
+  expect left_of("One\n\nThis email is\nconfidential.", "Two\n\n*This email*\nis confidential.")
+    == ["One", "Two"]
+}
+
+test "what varies in a signature stays" {
+  expect left_of(
+    "One\nRegards\nMia\nHotel Rex\n\nNo liability.",
+    "Two\nRegards\nTom\nHotel Rex\n\nNo liability.",
+  ) == ["One/Mia", "Two/Tom"]
+}
+
+test "repeated text above a closing stays" {
+  ending = "\n\nPlease call us.\n\nRegards\nDesk"
+  expect left_of("One{ending}", "Two{ending}") == ["One/Please call us.", "Two/Please call us."]
+}
+
+test "a trip's details and a postscript stay, even at the end" {
+  detail = each("It leaves at 10:15.", "Check-in: 3 May", "Reference X7K9QP", "P.S. No lift.")
+  closing = each("", "\nRegards\nDesk")
+  ending = "{closing}\n\n{detail}\n\nNo liability."
+  expect left_of("One{ending}", "Two{ending}") == ["One/{detail}", "Two/{detail}"]
+}
+
+test "one date doesn't save the small print" {
+  ending = "\n\nWe follow the regulation of 27 April 2016{" and so on".repeat(9)}."
+  expect left_of("One{ending}", "Two{ending}") == ["One", "Two"]
+}
+
+test "part of a paragraph, or a passenger's name, isn't a signature" {
+  expect left_of("Hi\n\nGate 1\nCancelled", "Hi\n\nGate 2\nCancelled")
+    == ["Hi/Gate 1/Cancelled", "Hi/Gate 2/Cancelled"]
+  expect left_of("One\nFor:\nAnn Lee", "Two\nFor:\nAnn Lee")
+    == ["One/For:/Ann Lee", "Two/For:/Ann Lee"]
+}
+
+test "a message keeps its first words, even after a greeting" {
+  expect left_of("Dear Bo,\n\nNo rooms.\n\nDesk", "Dear Cy,\n\nNo rooms.\n\nDesk")
+    == ["Dear Bo,/No rooms.", "Dear Cy,/No rooms."]
+}
+
+test "two copies of one message aren't a repetition" {
+  text = "Hello\n\nNo rooms.\n\nDesk"
+  expect left_of(text, text) == ["Hello/No rooms./Desk", "Hello/No rooms./Desk"]
+}
+
+table Phrase | text: Str {
+  blank      | ""
+  news       | "news"
+  more       | "more"
+  closing    | "Regards"
+  dashes     | "--"
+  name       | "Ann Lee"
+}
+
+test "only what the sender repeats is removed, and never all" (drawn: List<(Bool, List<Phrase>)>) {
+  texts = drawn.map(each => each.1.map(phrase => phrase.text).join("\n"))
+  left = left_of_each(
+    List.filled_by(drawn.size, at => (if drawn[at].0 { "ann" } else { "bob" }, texts[at][..]))
+  )
+  for at, (is_ann, phrases) in drawn {
+    first = phrases.first_where(phrase => phrase != :blank) else continue
+    expect left[at].starts_with(first.text)
+    for phrase in Phrase.all {
+      if phrase == :blank or left[at].count(phrase.text) == phrases.count(p => p == phrase) {
+        continue
+      }
+
+      expect drawn.count(other => other.0 == is_ann and other.1.has(phrase)) >= 2
+    }
+  }
+}

@@ -4,41 +4,58 @@ import ./labels { DateOrder, Labels }
 import ./ledger { Place }
 import ./lines { Line }
 import ./replies
+import ./source { Mail }
 
 // One message. `forwarder` is the message that it's nested in, which always comes earlier in the
 // list. `depth` is how deeply its text is quoted.
 pub data Link { forwarder: Size?, entries: List<Entry>, depth: Size, date_order: DateOrder? = none }
 
-// `places` has an item for each line. The first link is for the text outside every header, and may
-// have no lines.
+// `places` has an item for each line. The first link is for the email itself, and has no lines if
+// that's pasted text which begins with a header.
 pub data Chain { links: List<Link>, places: List<Place> }
 
-pub fn split(lines: [Line], labels: Labels) -> Chain {
-  var chain = Chain { links: [Link { forwarder: none, entries: [], depth: 0 }], places: [] }
-
-  // The messages that may still get lines, from the outermost in. Their depths never decrease.
-  var open: List<Size> = [0]
-  var last_depth: Size = 0
-  while chain.places.size < lines.size {
-    line = lines[chain.places.size]
-    if line.is_blank() {
-      chain.places.push(:removed(:blank))
-    } else if header_at(lines, chain.places.size, labels) is some(header) {
-      // A header that opens a quote of its own is part of the text above it, and not of an earlier
-      // quote of the same depth.
-      opens_quote = last_depth < line.depth and header.body_depth == line.depth
-      open.truncate(chain.count_within(open, if opens_quote { last_depth } else { line.depth }))
-      chain.add_message(lines, header, forwarder: open[open.size - 1])
-      open.push(chain.links.size - 1)
-      last_depth = header.body_depth
-    } else {
-      // Deeper messages stay open, since a reply can be written between their lines.
-      chain.places.push(:text(open[chain.count_within(open, line.depth) - 1]))
-      last_depth = line.depth
+pub fn split(lines: [Line], mails: [Mail], labels: Labels) -> Chain {
+  var chain = Chain { links: [], places: [] }, mail_links = List<Size>()
+  for mail in mails {
+    mail_links.push(chain.links.size)
+    header = Header {
+      start: mail.start,
+      end: mail.body_start,
+      body_depth: 0,
+      entries: mail.entries,
+      date_order: none,
     }
+
+    chain.add_message(lines, header, forwarder: mail.outer.map(outer => mail_links[outer]))
+    chain.add_body(lines[..mail.end], labels)
   }
 
   chain
+}
+
+// Places the rest of `lines`, which are the body of the message that was added last.
+fn Chain.add_body(edit self, lines: [Line], labels: Labels) {
+  // The messages that may still get lines, from the outermost in. Their depths never decrease.
+  var open: List<Size> = [@links.size - 1]
+  var last_depth: Size = 0
+  while @places.size < lines.size {
+    line = lines[@places.size]
+    if line.is_blank() {
+      @places.push(:removed(:blank))
+    } else if header_at(lines, @places.size, labels) is some(header) {
+      // A header that opens a quote of its own is part of the text above it, and not of an earlier
+      // quote of the same depth.
+      opens_quote = last_depth < line.depth and header.body_depth == line.depth
+      open.truncate(@count_within(open, if opens_quote { last_depth } else { line.depth }))
+      @add_message(lines, header, forwarder: open[open.size - 1])
+      open.push(@links.size - 1)
+      last_depth = header.body_depth
+    } else {
+      // Deeper messages stay open, since a reply can be written between their lines.
+      @places.push(:text(open[@count_within(open, line.depth) - 1]))
+      last_depth = line.depth
+    }
+  }
 }
 
 fn header_at(lines: [Line], start: Size, labels: Labels) -> Header? {

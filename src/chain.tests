@@ -1,7 +1,15 @@
+fn split_pasted(lines: [Line]) -> Chain {
+  split(
+    lines,
+    [Mail { start: 0, body_start: 0, end: lines.size, entries: [], outer: none }],
+    labels.built_in,
+  )
+}
+
 // Shows each message as its forwarder's number and its text.
 fn outline(text: Str) -> List<Text> {
   lines = text.lines().map(raw => Line(raw))
-  chain = split(lines, labels.built_in)
+  chain = split_pasted(lines)
   kept = ledger.gather(chain.places, chain.links.size).messages
   List.filled_by(kept.size, at => {
     forwarder = chain.links[at].forwarder.map(outer => "in {outer}") else "top"
@@ -34,7 +42,7 @@ test "a quote with no header stays in its message, with its marks" {
 
 test "a header's lines are kept, apart from its separator and technical fields" {
   text = "--- Forwarded message ---\n\nFrom: b@x\nMessage-ID: <1@x>\nTo: a@x\nHi"
-  expect split(text.lines().map(raw => Line(raw)), labels.built_in).places == [
+  expect split_pasted(text.lines().map(raw => Line(raw))).places == [
     :removed(:separator),
     :removed(:blank),
     :header(1),

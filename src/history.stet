@@ -8,6 +8,7 @@ import ./lines { Line }
 import ./order { Node, Sent }
 import ./senders { Sender }
 import ./signatures { Letter }
+import ./source { Source }
 import ./times { Time }
 
 // `is_contradicted` says that the message is dated later than one that it's nested in.
@@ -28,9 +29,9 @@ pub data History {
   removed: List<Removal>,
 }
 
-pub fn unpack(text: Str, labels: Labels) -> History {
-  lines = text.lines().map(raw => Line(raw))
-  chain.Chain { links, places } = chain.split(lines, labels)
+pub fn unpack(source: Source, labels: Labels) -> History {
+  lines = source.lines.map(raw => Line(raw))
+  chain.Chain { links, places } = chain.split(lines, source.mails, labels)
   from = senders.identify(links.map(link => senders.read(value_of(link.entries, :from) else "")))
   sent = times.settle(links.map(link => given_date(link, labels)))
   ordering = order.arrange(List.filled_by(links.size, at => Node {
@@ -48,7 +49,7 @@ pub fn unpack(text: Str, labels: Labels) -> History {
     depth: links[at].depth,
   })
 
-  // An email that begins with a header has no text outside it.
+  // Pasted text that begins with a header has no text outside it.
   oldest_first = ordering.order.filter(at => at > 0 or messages[at].kept != Kept {})
   History { lines, messages, order: oldest_first, removed: accounts.removed }
 }

@@ -4,10 +4,10 @@
 import cli
 import io
 import system
-import extra/mime
 import ./history
 import ./labels { Labels }
 import ./report
+import ./source
 
 // Separates the messages in a forwarded email, and prints them oldest first. With no FILE, or with
 // -, it reads standard input.
@@ -22,7 +22,7 @@ Options is cli.Cli {
 }
 
 // The ways that a run can fail. Each one holds the message for the user.
-type Failure = bad_input(Text) | write_failed(Text)
+type Failure = damaged(Text) | bad_input(Text) | write_failed(Text)
 
 fn read_labels(files: [cli.File]) -> Labels {
   var all = labels.built_in
@@ -44,10 +44,17 @@ fn read_email(file: cli.FileOrDash?) -> List<u8> {
 fn run(options: Options) {
   known = read_labels(options.labels)
   bytes = read_email(options.file) catch e { fail Failure.bad_input("{e}") }
-  text = mime.decode_web_page_lossy(bytes, "text/plain")
-  output = report.write(history.unpack(text, known), options.brief)
+  email = source.decode(bytes, known) catch _ {
+    fail Failure.bad_input("the input is neither text nor an email in .eml format")
+  }
+
+  output = report.write(history.unpack(email, known), options.brief)
   io.with_stdout(printer => printer(output)) catch e {
     fail Failure.write_failed("the output is incomplete: {e.text()}")
+  }
+
+  if not email.damage.is_empty() {
+    fail Failure.damaged("the email is damaged, so text may be missing: {email.damage.join("; ")}")
   }
 }
 
@@ -60,6 +67,7 @@ fn main() -> u8 {
   options = cli.read<Options>("unchain") catch e { return cli.report(e) }
   run(options) catch failure {
     return match failure {
+      :damaged(message) => report_error(1, message)
       :bad_input(message) => report_error(2, message)
       :write_failed(message) => report_error(3, message)
     }

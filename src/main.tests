@@ -66,6 +66,36 @@ test "a repeated signature is listed once, with all of its lines' numbers" with 
   })
 }
 
+test "an attached email is nested in the one that it's attached to" with scenarios {
+  saved = """
+    From: a@x
+    Content-Type: multipart/mixed; boundary=B
+
+    --B
+
+    outer
+
+    From: b@x
+    Date: 5 May 2026 9:00
+
+    inline
+    --B
+    Content-Type: message/rfc822
+
+    From: c@x
+    Date: 6 May 2026 9:00
+
+    attached
+    --B--
+    """
+  with_tool(() => {
+    expect texts_in(saved) == ["inline", "attached", "outer"]
+    truncated = run_command("", input: saved.trim_suffix("--B--"))
+    expect truncated.exit_code == 1 and truncated.stdout.contains("| attached")
+    expect truncated.stderr.starts_with("unchain: the email is damaged")
+  })
+}
+
 test "an empty email has no messages" with scenarios {
   with_tool(() => {
     expect run_command("", input: "").stdout.starts_with("0 messages")
@@ -95,6 +125,7 @@ test "input that can't be used ends the tool with 2" with scenarios {
     write_file("bad", "\nfrom = Von:\n")
     expect run_command(each("x", "--labels x in"))
       == CommandResult { exit_code: 2, stderr: "unchain: \"x\": no such file or folder\n" }
+    expect run_command("", input: "\u{0}").exit_code == 2
     expect run_command("--labels bad in") == CommandResult {
       exit_code: 2,
       stderr: "unchain: bad, line 2: a label is written without its colon\n",

@@ -1,0 +1,164 @@
+// Decodes the input to lines of text. It may be a saved email, or text that was pasted from one.
+import extra/mime
+import ./headers { Entry }
+import ./labels { Field, Labels }
+
+// An email or an attached one, on the lines `start..end`. Its own header has the `entries`, and
+// ends at `body_start`. `outer` is the index of the earlier mail that it's attached to.
+pub data Mail { start: Size, body_start: Size, end: Size, entries: List<Entry>, outer: Size? }
+
+// The mails cover all of the lines, in order. `damage` says what couldn't be decoded in full.
+pub type Source {
+  pub readonly lines: List<Text> = [],
+  pub readonly mails: List<Mail> = [],
+  pub readonly damage: List<Text> = [],
+}
+
+pub data NotText {}
+
+// Attached emails are read by recursion, so their depth needs a limit. This is the library's own.
+const max_depth = mime.Limits {}.max_depth
+
+pub fn decode(bytes: [u8], labels: Labels) -> Source {
+  var source = Source {}
+  content = bytes.strip_prefix("\u{feff}") else bytes
+  if is_saved_email(mime.Headers.parse(content)) {
+    source.add_encoded_mail(content, none, 0, labels)
+  } else {
+    text = as_text(bytes)
+    if text.has('\u{0}') { fail NotText {} }
+    source.add_text(text)
+    source.mails.push(Mail {
+      start: 0,
+      body_start: 0,
+      end: source.lines.size,
+      entries: [],
+      outer: none,
+    })
+  }
+
+  source
+}
+
+// Text is taken as UTF-8, as UTF-16 if it has that mark, or else as Windows-1252.
+fn as_text(bytes: [u8]) -> Text { mime.decode_web_page_lossy(bytes, "text/plain") }
+
+// Pasted text can begin with From and Subject too, but lacks the fields that only programs read.
+fn is_saved_email(header: mime.Headers) -> Bool {
+  names = header.fields().map(field => field.name.lower_ascii())
+  if names.any(name => name is "mime-version" | "content-type") { return true }
+  names.has("from") and names.any(name => {
+    name is "received" | "message-id" | "content-transfer-encoding" or name.starts_with("x-")
+  })
+}
+
+fn Source.add_text(edit self, text: Str) {
+  for line in text.lines() { @lines.push(line) }
+}
+
+fn Source.add_encoded_mail(edit self, bytes: [u8], outer: Size?, depth: Int, labels: Labels) {
+  (message, problems) = mime.parse(bytes, mime.Limits {})
+  for problem in problems { @damage.push_unique("{problem}") }
+  @add_mail(message, outer, depth, labels)
+}
+
+fn Source.add_mail(edit self, message: mime.Part, outer: Size?, depth: Int, labels: Labels) {
+  start = @lines.size
+  var entries = @add_header(message.headers, labels)
+  attached = message.attachments()
+  for part in attached {
+    if is_mail(part) or is_broken_multipart(part) { continue }
+    name = part.headers.file_name() else part.headers.content_type()
+    entries.push(Entry {
+      field: :other,
+      label: "Attachment",
+      value: name,
+      start: @lines.size,
+      end: @lines.size + 1,
+    })
+
+    @lines.push("Attachment: {name}")
+  }
+
+  body_start = @lines.size
+  for part in message.body_parts("text/plain") { @add_body(part) }
+  for part in attached {
+    if is_broken_multipart(part) { @add_text(as_text(part.body)) }
+  }
+
+  index = @mails.size
+  @mails.push(Mail { start, body_start, end: @lines.size, entries, outer })
+  for part in attached {
+    if is_mail(part) { @add_attached_mail(part, index, depth + 1, labels) }
+  }
+}
+
+fn is_mail(part: mime.Part) -> Bool {
+  part.headers.content_type() is "message/rfc822" | "message/global"
+    or (part.headers.file_name() else "").lower_ascii().ends_with(".eml")
+}
+
+// Its parts can't be told apart, so it's shown as it is.
+fn is_broken_multipart(part: mime.Part) -> Bool {
+  part.headers.content_type().starts_with("multipart/")
+}
+
+fn Source.add_attached_mail(edit self, part: mime.Part, outer: Size, depth: Int, labels: Labels) {
+  if depth > max_depth {
+    @damage.push_unique("{mime.RecoverableError.too_deep}")
+  } else if part.parts.first() is some(message) {
+    @add_mail(message, outer, depth, labels)
+  } else {
+    bytes = part.decoded_body_strict() catch e {
+      @damage.push_unique("{e}")
+      part.decoded_body_lossy()
+    }
+
+    @add_encoded_mail(bytes, outer, depth, labels)
+  }
+}
+
+fn Source.add_body(edit self, part: mime.Part) {
+  text = part.text_strict() catch e {
+    // Much real mail names no charset, and is read well enough by guessing one.
+    guessed = part.text_lossy()
+    if e is mime.DecodeError(_) or guessed.contains("\u{fffd}") { @damage.push_unique("{e}") }
+    guessed
+  }
+
+  @add_text(text)
+}
+
+// Adds a header's lines as they were sent, and returns its fields, decoded.
+fn Source.add_header(edit self, header: mime.Headers, labels: Labels) -> List<Entry> {
+  var entries = List<Entry>(), seen = Set<Field>(), rest = header.raw[..]
+  for each in header.fields() {
+    // A mailbox file has a line before the first field.
+    (before, some(after)) = rest.cut_bytes(each.raw) else panic("a field is in its header")
+    rest = after
+    @add_text(as_text(before))
+
+    // A second From or Date can't stand for the message, but it's worth seeing.
+    var field = labels.field(each.name) else :technical
+    if field != :technical and not seen.add(field) { field = :other }
+
+    start = @lines.size
+    @add_text(as_text(each.raw))
+    value = if field is :technical | :other {
+      each.unfolded_value()
+    } else {
+      header.get(each.name) else panic("the header has this field")
+    }
+
+    entries.push(Entry {
+      field,
+      label: each.name,
+      value: mime.decode_header_text(value),
+      start,
+      end: @lines.size,
+    })
+  }
+
+  @add_text(as_text(rest))
+  entries
+}

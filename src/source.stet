@@ -1,6 +1,7 @@
 // Decodes the input to lines of text. It may be a saved email, or text that was pasted from one.
 import extra/mime
 import ./headers { Entry }
+import ./html_text
 import ./labels { Field, Labels }
 
 // An email or an attached one, on the lines `start..end`. Its own header has the `entries`, and
@@ -126,7 +127,11 @@ fn Source.add_body(edit self, part: mime.Part) {
     guessed
   }
 
-  @add_text(text)
+  if part.headers.content_type() == "text/html" {
+    @lines.append(html_text.convert(text))
+  } else {
+    @add_text(text)
+  }
 }
 
 // Adds a header's lines as they were sent, and returns its fields, decoded.

@@ -78,3 +78,10 @@ test "emails that are attached too deeply are reported" {
   expect decoded("{wrapper.repeat(50)}\nHi").lines.has("Hi")
   expect decoded("{wrapper.repeat(300)}\nHi").damage.size == 1
 }
+
+test "HTML is read if there's no plain version" {
+  html = "Content-Type: text/html\n\n<p>In <b>HTML</b>"
+  both = "Content-Type: multipart/alternative; boundary=B\n\n--B\n\nPlain\n--B\n{html}\n--B--"
+  expect decoded(html).lines.last() == "In HTML"
+  expect decoded(both).lines.last() == "Plain"
+}

@@ -1,0 +1,111 @@
+// Turns an HTML email into the plain text that a mail program would send in its place.
+import html { Tag }
+
+pub fn convert(page: Str) -> List<Text> {
+  var writer = Writer {}, tokens = html.tokenizer(page)
+  while tokens.next() is some(token) {
+    match token {
+      :start(tag) => writer.open(tag)
+      :end(name) => writer.close(name)
+      :text(text) => if not writer.is_hidden { writer.add(text) }
+      :comment(_) => {}
+    }
+  }
+
+  writer.end_line()
+  writer.lines
+}
+
+type Writer {
+  lines: List<Text> = [],
+  line: Text = "",
+  quote_depth: Size = 0,
+  is_hidden: Bool = false,
+  is_preformatted: Bool = false,
+  is_spaced_paragraph: Bool = false,
+  link: Text? = none,  // the address of the link that's open
+}
+
+// Deeper quotes get no more marks, or a small page could grow into gigabytes of them.
+const max_quote_marks = 200
+
+table is_block(name: Str) -> Bool {
+  "div" or "tr" or "li" or "dt" or "dd" or "table" or "ul" or "ol" or "address" => true
+  "h1" or "h2" or "h3" or "h4" or "h5" or "h6" or "section" or "header" or "footer" => true
+  else => false
+}
+
+fn Writer.open(edit self, tag: Tag) {
+  match tag.name {
+    "script" | "style" | "title" => @is_hidden = not tag.is_self_closing
+    "br" => @break_line()
+    "td" | "th" => @add(" ")
+    "img" => @add(tag.get("alt") else "")
+    "a" => @link = tag.get("href")
+    "hr" => {
+      @end_line()
+      @add("__________")
+      @end_line()
+    }
+    "p" => {
+      // Outlook makes every line a paragraph, with no space around it.
+      @is_spaced_paragraph = not (tag.get("class") else "").contains("Mso")
+      @end_paragraph()
+    }
+    "pre" => {
+      @end_line()
+      @is_preformatted = true
+    }
+    "blockquote" => {
+      @end_line()
+      @quote_depth += 1
+    }
+    else => if is_block(tag.name) { @end_line() }
+  }
+}
+
+fn Writer.close(edit self, name: Str) {
+  match name {
+    "script" | "style" | "title" => @is_hidden = false
+    "p" => @end_paragraph()
+    "a" => if @link.take() is some(address) and address.starts_with("http") {
+      if not @line.ends_with(address.trim_suffix("/")) { @add(" <{address}>") }
+    }
+    "pre" => {
+      @end_line()
+      @is_preformatted = false
+    }
+    "blockquote" => {
+      @end_line()
+      if @quote_depth > 0 { @quote_depth -= 1 }
+    }
+    else => if is_block(name) { @end_line() }
+  }
+}
+
+fn Writer.add(edit self, text: Str) {
+  for c in text.chars {
+    if @is_preformatted and c == '\n' {
+      @break_line()
+    } else if @is_preformatted or not (c is ' ' | '\t' | '\r' | '\n') {
+      @line.push_char(c)
+    } else if not @line.is_empty() and not @line.ends_with(" ") {
+      @line.add(" ")
+    }
+  }
+}
+
+fn Writer.break_line(edit self) {
+  @lines.push("> ".repeat(min(@quote_depth, max_quote_marks)) + @line.trim_end())
+  @line.clear()
+}
+
+fn Writer.end_line(edit self) {
+  if not @line.is_empty() { @break_line() }
+}
+
+fn Writer.end_paragraph(edit self) {
+  @end_line()
+  is_after_text = @lines.last() is some(last) and not last.bytes.all(byte => byte is '>' | ' ')
+  if @is_spaced_paragraph and is_after_text { @break_line() }
+}

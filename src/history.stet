@@ -13,6 +13,7 @@ import ./times { Time }
 
 // `is_contradicted` says that the message is dated later than one that it's nested in.
 pub data Message {
+  forwarder: Size?,
   sender: Sender,
   time: Time,
   is_contradicted: Bool,
@@ -41,6 +42,7 @@ pub fn unpack(source: Source, labels: Labels) -> History {
 
   accounts = ledger.gather(without_signatures(places, from, lines, labels), links.size)
   messages = List.filled_by(links.size, at => Message {
+    forwarder: links[at].forwarder,
     sender: from[at],
     time: sent[at],
     is_contradicted: ordering.is_contradicted[at],

@@ -1,10 +1,11 @@
-// unchain [--labels LIST]... [--brief] [FILE]
+// unchain [--labels LIST]... [--brief | --json] [FILE]
 //
 // This is the only module that reads or writes anything.
 import cli
 import io
 import system
 import ./history
+import ./json_report
 import ./labels { Labels }
 import ./report
 import ./source
@@ -15,7 +16,8 @@ data Options {
   file: cli.FileOrDash?,
   labels: List<cli.File>,  // add a label list to the built-in ones
   brief: Bool,             // leave out the list of removed material
-}
+  json: Bool,              // print JSON, which has every line and its number
+} where not (brief and json), "--brief and --json can't be used together"
 
 Options is cli.Cli {
   file as "FILE", labels as "-l --labels LIST", brief as "-b --brief"
@@ -48,7 +50,13 @@ fn run(options: Options) {
     fail Failure.bad_input("the input is neither text nor an email in .eml format")
   }
 
-  output = report.write(history.unpack(email, known), options.brief)
+  unpacked = history.unpack(email, known)
+  output = if options.json {
+    json_report.write(unpacked)
+  } else {
+    report.write(unpacked, options.brief)
+  }
+
   io.with_stdout(printer => printer(output)) catch e {
     fail Failure.write_failed("the output is incomplete: {e.text()}")
   }

@@ -114,9 +114,10 @@ test "the user's label lists add languages" with scenarios {
 test "an email can't send commands to the terminal" with scenarios {
   hostile = "From: \u{1b}[2J <a@b>\nSubject: \u{9b}1m\n\na\u{7}\rb\u{202e}c\td"
   with_tool(() => {
-    output = run_command("", input: hostile).stdout
+    output = run_command(each("", "--json"), input: hostile).stdout
     expect output.chars.all(c => c is '\n' | '\t' or not c.is_unsafe_to_print())
-    expect output.contains("| a\u{fffd}\u{fffd}bc\td\n")
+    expect run_command("--json", input: hostile).stdout.contains(`b\u202ec`)
+    expect run_command("", input: hostile).stdout.contains("| a\u{fffd}\u{fffd}bc\td\n")
   })
 }
 
@@ -126,6 +127,7 @@ test "input that can't be used ends the tool with 2" with scenarios {
     expect run_command(each("x", "--labels x in"))
       == CommandResult { exit_code: 2, stderr: "unchain: \"x\": no such file or folder\n" }
     expect run_command("", input: "\u{0}").exit_code == 2
+    expect run_command("--brief --json in").exit_code == 2
     expect run_command("--labels bad in") == CommandResult {
       exit_code: 2,
       stderr: "unchain: bad, line 2: a label is written without its colon\n",

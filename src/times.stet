@@ -131,6 +131,14 @@ pub fn Time.shown(self) -> Text {
   text
 }
 
+// Has only the parts that are known, as in "2026-03-03T10:15:00+01:00" or "2026-03-03".
+pub fn Time.iso_8601(self) -> Text? {
+  var text = "{try @date}"
+  if @clock is some(clock) { text.add("T{clock}") }
+  if @offset is some(offset) { text.add(offset_text(offset)) }
+  text
+}
+
 fn offset_text(offset: Offset) -> Text {
   minutes = offset.abs()
   "{if offset < 0 { "-" } else { "+" }}{(minutes / 60).zero_pad(2)}:{(minutes % 60).zero_pad(2)}"

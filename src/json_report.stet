@@ -1,0 +1,97 @@
+// Writes a history for another program to read. Each line of the email is given whole.
+import json { Json }
+import ./history { History, Message }
+import ./ledger
+
+pub data Report { messages: List<Item>, removed: List<Removed> }
+
+// Messages are numbered from 1, oldest first.
+pub data Item {
+  number: Int,
+  forwarded_in: Int?,
+  name: Text,
+  address: Text,
+  sender_doubt: Text?,
+  time: Text?,
+  time_doubts: List<Text>,
+  fields: List<Field>,
+  text: Text,
+  header_lines: List<Numbered>,
+  text_lines: List<Numbered>,
+}
+
+pub data Field { kind: Text, label: Text, value: Text }
+pub data Numbered { line: Int, text: Text }
+
+// `message` is the one that a signature was removed from.
+pub data Removed { line: Int, text: Text, reason: Text, message: Int? }
+
+pub Report is Json
+Item is Json { writes_null = true }
+
+pub fn write(history: History) -> Text {
+  var numbers = Map<Int, Int>()
+  for position, at in history.order { numbers[at] = position + 1 }
+
+  report = Report {
+    messages: history.order.map(at => item_of(history, at, numbers)),
+    removed: history.removed.map(removal => Removed {
+      line: removal.line + 1,
+      text: history.lines[removal.line].raw,
+      reason: reason_name(removal.reason),
+      message: if removal.reason is :signature(at) { numbers.get(at) } else { none },
+    }),
+  }
+
+  escape_for_terminal(json.pretty(json.encode(report))) + "\n"
+}
+
+table reason_name(reason: ledger.Reason) -> Str {
+  :blank        => "blank"
+  :separator    => "separator"
+  :technical    => "technical"
+  :signature(_) => "signature"
+}
+
+fn item_of(history: History, at: Size, numbers: Map<Int, Int>) -> Item {
+  message = history.messages[at]
+  Item {
+    number: numbers.get(at) else panic("every message that's listed has a number"),
+    forwarded_in: if message.forwarder is some(outer) { numbers.get(outer) } else { none },
+    name: message.sender.name,
+    address: message.sender.address,
+    sender_doubt: message.sender.doubt.map(doubt => "{doubt.name}"),
+    time: message.time.iso_8601(),
+    time_doubts: time_doubts(message),
+    fields: message.entries
+      .filter(entry => entry.field != :technical)
+      .map(entry => Field { kind: entry.field.name, label: entry.label, value: entry.value }),
+    text: history.text_of(message).join("\n"),
+    header_lines: numbered(history, message.kept.header),
+    text_lines: numbered(history, message.kept.text),
+  }
+}
+
+fn time_doubts(message: Message) -> List<Text> {
+  var doubts = message.time.doubts.map(doubt => "{doubt.name}")
+  if message.is_contradicted { doubts.push("later_than_forwarder") }
+  doubts
+}
+
+fn numbered(history: History, lines: [Size]) -> List<Numbered> {
+  lines.map(at => Numbered { line: at + 1, text: history.lines[at].raw })
+}
+
+// JSON itself only escapes the controls below a space, but a terminal acts on others too.
+fn escape_for_terminal(encoded: Str) -> Text {
+  var text = ""
+  for c in encoded.chars {
+    if c > '~' and c.is_unsafe_to_print() and Int(c) <= 0xffff {
+      text.add("\\u{Int(c).hex(4)}")
+    } else {
+      text.push_char(c)
+    }
+  }
+
+  text
+}

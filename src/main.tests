@@ -96,6 +96,16 @@ test "an attached email is nested in the one that it's attached to" with scenari
   })
 }
 
+const example: Str = embed "../examples/stranded.txt"
+const example_history: Str = embed "../examples/stranded.out"
+
+test "the example, which has three languages and three mail programs" with scenarios {
+  with_tool(() => {
+    input = example.replace("\n", each("\n", "\r\n"))
+    expect run_command("", input: input) == CommandResult { stdout: example_history }
+  })
+}
+
 test "an empty email has no messages" with scenarios {
   with_tool(() => {
     expect run_command("", input: "").stdout.starts_with("0 messages")

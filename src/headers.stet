@@ -106,6 +106,9 @@ fn block_at(lines: [Line], start: Size, labels: Labels) -> List<Entry> {
       return if entries[0].field == :from or found.field == :from { entries } else { [] }
     }
 
+    // A blank line after the first field alone means that it's the end of the text above.
+    if is_double_spaced and entries.last()?.end == at { return [] }
+
     var entry = found
     while is_continuation(lines, entry, labels) { entry.add_line(lines[entry.end]) }
 

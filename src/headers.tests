@@ -68,5 +68,6 @@ test "the text next to a header stays out of it" {
   expect shown("From: a@b\nTo: Bob\nFrom: Paris\nTo: Rome") == "2: from=a@b / to=Bob"
   expect shown("From: a@b\nSubject: Hi\nOK\nFrom: c@d\nTo: Bob") == "2: from=a@b / subject=Hi"
   expect shown("From: a@b\nTo: Bob\nCy <c@d> wrote:") == "2: from=a@b / to=Bob"
+  expect found("From: Paris\n\nSubject: Hi\nDate: 3 May\nFrom: a@b") is none
   expect found("To: Rome\nDate: 9 June\nFrom: a@b\nSent: 3 May\nSubject: Hi") is none
 }

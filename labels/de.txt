@@ -1,6 +1,7 @@
 # German
 from = Von
-date = Datum | Gesendet
+date = Datum
+sent = Gesendet
 to = An
 cc = Cc | Kopie | Kopie (CC)
 subject = Betreff

@@ -1,6 +1,7 @@
 # English. The format of these lists is described in README.md.
 from = From
-date = Date | Sent
+date = Date
+sent = Sent
 to = To
 cc = Cc
 subject = Subject

@@ -1,6 +1,7 @@
 # Spanish
 from = De
-date = Fecha | Enviado | Enviado el
+date = Fecha
+sent = Enviado | Enviado el
 to = Para
 cc = Cc
 subject = Asunto

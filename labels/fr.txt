@@ -1,6 +1,7 @@
 # French
 from = De | Expéditeur
-date = Date | Envoyé | Envoyé le
+date = Date
+sent = Envoyé | Envoyé le
 to = À | Pour | Destinataire
 cc = Cc | Copie à
 subject = Objet | Sujet

@@ -1,6 +1,7 @@
 # Italian
 from = Da | Mittente
-date = Data | Inviato
+date = Data
+sent = Inviato
 to = A
 cc = Cc
 subject = Oggetto

@@ -1,6 +1,7 @@
 # Japanese
 from = 差出人 | 送信者
-date = 送信日時 | 日付 | 日時
+date = 日付 | 日時
+sent = 送信日時
 to = 宛先
 cc = Cc
 subject = 件名

@@ -1,6 +1,7 @@
 # Dutch
 from = Van
-date = Datum | Verzonden
+date = Datum
+sent = Verzonden
 to = Aan
 cc = Cc | Kopie
 subject = Onderwerp

@@ -1,6 +1,7 @@
 # Portuguese
 from = De
-date = Data | Enviado | Enviada | Enviada em | Enviado em
+date = Data
+sent = Enviado | Enviada | Enviada em | Enviado em
 to = Para
 cc = Cc
 subject = Assunto

@@ -1,6 +1,7 @@
 # Russian
 from = От | От кого | Отправитель
-date = Дата | Отправлено
+date = Дата
+sent = Отправлено
 to = Кому
 cc = Копия
 subject = Тема

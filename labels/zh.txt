@@ -1,6 +1,7 @@
 # Chinese
 from = 发件人 | 寄件者 | 寄件人
-date = 发送时间 | 日期 | 时间 | 寄件日期
+date = 日期 | 时间
+sent = 发送时间 | 寄件日期
 to = 收件人 | 收件者
 cc = 抄送 | 副本
 subject = 主题 | 主旨

@@ -33,7 +33,7 @@ pub fn header_at(lines: [Line], start: Size, labels: Labels) -> Header? {
   }
 
   entries = block_at(lines, block_start, labels)
-  if is_header(entries, has_separator) and entries.last() is some(last) {
+  if is_header(entries, has_separator, labels) and entries.last() is some(last) {
     date_order = labels.date_order(entries.map(entry => entry.label[..]))
     return Header {
       start,
@@ -52,14 +52,15 @@ pub fn header_at(lines: [Line], start: Size, labels: Labels) -> Header? {
 }
 
 // Decides whether labelled lines are a header. An itinerary has From, To and Date too, so they
-// also need something that only mail has: a separator, an address or a subject.
-fn is_header(entries: [Entry], has_separator: Bool) -> Bool {
+// also need something that only mail has: a separator, an address, a "Sent" or a subject.
+fn is_header(entries: [Entry], has_separator: Bool, labels: Labels) -> Bool {
   sender = value_of(entries, :from)
   has_subject = entries.any(entry => entry.field == :subject)
   others = entries.count(entry => entry.field is :date | :to | :cc | :subject)
   if has_separator and has_subject { return true }
   if sender is none { return false }
   if has_separator { return true }
+  if entries.any(entry => entry.field == :date and labels.is_sent(entry.label)) { return true }
 
   has_address = entries.any(entry => {
     entry.field is :from | :to | :cc and senders.ends_with_address(entry.value)

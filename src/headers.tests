@@ -39,6 +39,10 @@ test "an itinerary isn't a header" {
   expect found("{rule}Von: München\nDatum: 03.05.2026\nAn: 12:40") is none
 }
 
+test "a Sent label shows that it's mail, even with no address or subject" {
+  expect shown("From: Hotel Rex\nSent: 3 May") == "2: from=Hotel Rex / date=3 May"
+}
+
 test "a separator or a rule belongs to the header below it" {
   expect shown("---------- Forwarded message ---------\nFrom: Ann\n\nHi") == "2: from=Ann"
   expect shown("________\nFrom: a@b\nTo: Bob") == "3: from=a@b / to=Bob"

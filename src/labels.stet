@@ -29,6 +29,7 @@ pub type Labels {
   pub readonly replies: List<Reply> = [],
   // The rest is shared by all languages, since one header often mixes two.
   fields: Map<Text, Field> = Map(),
+  sent_labels: Set<Text> = Set(),
   separators: Set<Text> = Set(),
   closings: Set<Text> = Set(),
   months: Map<Text, time.Month> = Map(),
@@ -58,8 +59,10 @@ fn read_built_in() -> Labels {
   labels
 }
 
-// Words are compared without regard to case, accents or the kind of space between them.
-pub fn fold(text: Str) -> Text { unicode.words(text_search.fold(text)).join(" ") }
+// Words are compared without regard to case, accents, or the kind of space or apostrophe.
+pub fn fold(text: Str) -> Text {
+  unicode.words(text_search.fold(text).replace("’", "'")).join(" ")
+}
 
 // Adds the list of one language. Where it disagrees with an earlier list, it wins.
 pub fn Labels.add_list(edit self, list: Str) {
@@ -87,7 +90,10 @@ fn Labels.add_value(edit self, edit language: Language, key: Str, value: Str) {
   folded = fold(value)
   if folded.is_empty() { fail Problem.empty_value }
 
-  if Field.from_name(key) is some(field) {
+  if key == "sent" {
+    @sent_labels.add(folded)
+    @add_value(edit language, "date", value)
+  } else if Field.from_name(key) is some(field) {
     if folded.has(':') { fail Problem.colon_in_label }
     language.fields[folded] = field
     @fields[folded] = field
@@ -132,6 +138,9 @@ pub fn offset_of(is_west: Bool, hours: Int, minutes: Int) -> Offset? {
 }
 
 pub fn Labels.field(self, label: Str) -> Field? { @fields.get(fold(label)) }
+
+// "Sent" labels a date as "Date" does, but only in a mail's header.
+pub fn Labels.is_sent(self, label: Str) -> Bool { @sent_labels.has(fold(label)) }
 
 pub fn Labels.is_separator(self, phrase: Str) -> Bool { @separators.has(fold(phrase)) }
 

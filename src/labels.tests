@@ -5,6 +5,7 @@ test "labels match whatever their case, accents and spaces" {
   expect built_in.field("件名") == :subject
   expect built_in.field("Flight") is none
   expect built_in.is_separator("ursprüngliche nachricht")
+  expect built_in.is_separator("Message d’origine")
   expect built_in.month("MÄRZ") == 3
 }
 

@@ -19,12 +19,12 @@ pub fn read(text: Str) -> Written {
   pieces = unicode.split_where(text, is_delimiter).map(piece => piece.trim_prefix("mailto:"))
   address = pieces.last_where(piece => is_address(piece)) else return Written { name: tidy(text) }
   (before, after) = text.cut_text(address)
-  var name = tidy(before.trim_suffix("mailto:").trim_suffix("<").trim_suffix("("))
-  if name.is_empty() and after is some(comment) and not comment.has('@') {
-    name = tidy(comment).trim_chars(ascii_set("()"))
-  }
+  name = tidy(before.trim_suffix("mailto:").trim_suffix("<").trim_suffix("("))
 
-  Written { name, address }
+  // What follows the address, such as "on behalf of the front desk", is kept in the name.
+  (_, comment) = unicode.split_suffix_where(after else "", c => c != '>' and c != ']')
+  note = tidy(comment).trim_chars(ascii_set("()"))
+  Written { name: tidy("{name} {note}"), address }
 }
 
 fn is_delimiter(c: Char) -> Bool {

@@ -9,6 +9,7 @@ other = Antwort an | Blindkopie | Wichtigkeit | Priorität | Anlage | Anlagen
 separator = Weitergeleitete Nachricht | Ursprüngliche Nachricht | Original-Nachricht
 separator = Originalnachricht | Anfang der weitergeleiteten Nachricht
 reply = Am {date} schrieb {sender}: | {sender} schrieb am {date}:
+greeting = Sehr | Liebe | Lieber | Hallo | Guten
 closing = Mit freundlichen Grüßen | Freundliche Grüße | Viele Grüße | Beste Grüße
 closing = Herzliche Grüße | Liebe Grüße | Gruß | MfG
 

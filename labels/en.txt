@@ -10,6 +10,7 @@ technical = Message-ID | In-Reply-To | References | Return-Path | MIME-Version |
 technical = Content-Transfer-Encoding | X-Mailer | User-Agent
 separator = Forwarded message | Original message | Begin forwarded message | Reply message
 reply = On {date} {sender} wrote: | {sender} wrote on {date}: | {sender} wrote:
+greeting = Dear | Hi | Hello | Good
 closing = Regards | Kind regards | Best regards | Warm regards | With kind regards | Best wishes
 closing = Best | Sincerely | Yours sincerely | Yours faithfully | Cheers | Thanks | Many thanks
 closing = Thank you | Thanks and regards

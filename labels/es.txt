@@ -8,6 +8,7 @@ subject = Asunto
 other = Responder a | Cco | Importancia | Datos adjuntos
 separator = Mensaje reenviado | Mensaje original | Inicio del mensaje reenviado
 reply = El {date} {sender} escribió:
+greeting = Hola | Estimado | Estimada | Buenos | Buenas
 closing = Saludos | Un saludo | Saludos cordiales | Un cordial saludo | Atentamente | Gracias
 
 january = enero | ene

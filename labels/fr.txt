@@ -9,6 +9,7 @@ other = Répondre à | Cci | Importance | Pièce jointe | Pièces jointes
 separator = Message transféré | Message d'origine | Message original | Mail original
 separator = Début du message transféré | Début du message réexpédié
 reply = Le {date} {sender} a écrit :
+greeting = Bonjour | Bonsoir | Cher | Chère | Madame | Monsieur
 closing = Cordialement | Bien cordialement | Bien à vous | Sincères salutations
 closing = Meilleures salutations | Merci
 

@@ -8,6 +8,7 @@ subject = Oggetto
 other = Rispondi a | Ccn | Priorità | Allegati
 separator = Messaggio inoltrato | Messaggio originale | Inizio messaggio inoltrato
 reply = Il {date} {sender} ha scritto:
+greeting = Gentile | Buongiorno | Buonasera | Salve | Ciao
 closing = Cordiali saluti | Distinti saluti | Saluti | Cordialmente | Grazie
 
 january = gennaio | gen

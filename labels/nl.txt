@@ -8,6 +8,7 @@ subject = Onderwerp
 other = Antwoord aan | Urgentie | Bijlage | Bijlagen
 separator = Doorgestuurd bericht | Oorspronkelijk bericht | Begin doorgestuurd bericht
 reply = Op {date} schreef {sender}: | Op {date} heeft {sender} het volgende geschreven:
+greeting = Beste | Geachte | Hallo
 closing = Met vriendelijke groet | Met vriendelijke groeten | Groeten | Hoogachtend
 
 january = januari | jan

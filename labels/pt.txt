@@ -9,6 +9,7 @@ other = Responder a | Cco | Prioridade | Anexos
 separator = Mensagem encaminhada | Mensagem reencaminhada | Mensagem original
 separator = Início da mensagem encaminhada | Início da mensagem reencaminhada
 reply = Em {date} {sender} escreveu: | {sender} escreveu no dia {date}:
+greeting = Olá | Prezado | Prezada | Caro | Cara
 closing = Atenciosamente | Cumprimentos | Com os melhores cumprimentos | Obrigado | Obrigada
 
 january = janeiro | jan

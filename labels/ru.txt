@@ -8,6 +8,7 @@ subject = Тема
 other = Важность | Вложения
 separator = Пересылаемое сообщение | Исходное сообщение | Начало переадресованного сообщения
 reply = {date} {sender} пишет: | {date} {sender} написал(а):
+greeting = Здравствуйте | Уважаемый | Уважаемая | Добрый
 closing = С уважением | С наилучшими пожеланиями | Спасибо
 
 january = января | янв

@@ -31,6 +31,7 @@ pub type Labels {
   fields: Map<Text, Field> = Map(),
   sent_labels: Set<Text> = Set(),
   separators: Set<Text> = Set(),
+  greetings: Set<Text> = Set(),
   closings: Set<Text> = Set(),
   months: Map<Text, time.Month> = Map(),
   half_days: Map<Text, HalfDay> = Map(),
@@ -104,6 +105,7 @@ fn Labels.add_value(edit self, edit language: Language, key: Str, value: Str) {
   } else {
     match key {
       "separator" => @separators.add(folded.trim_suffix(":").trim())
+      "greeting" => @greetings.add(folded)
       "closing" => @closings.add(folded)
       "reply" => language.replies.push(templates.parse(value) else fail Problem.bad_reply)
       "date-order" => {
@@ -143,6 +145,8 @@ pub fn Labels.field(self, label: Str) -> Field? { @fields.get(fold(label)) }
 pub fn Labels.is_sent(self, label: Str) -> Bool { @sent_labels.has(fold(label)) }
 
 pub fn Labels.is_separator(self, phrase: Str) -> Bool { @separators.has(fold(phrase)) }
+
+pub fn Labels.is_greeting(self, word: Str) -> Bool { @greetings.has(fold(word)) }
 
 pub fn Labels.is_closing(self, phrase: Str) -> Bool { @closings.has(fold(phrase)) }
 

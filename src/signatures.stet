@@ -44,15 +44,23 @@ fn marks_of(letter: Letter, lines: [Line], labels: Labels) -> List<Mark?> {
 
     // Below "Passengers:", the sender's name is part of the message.
     is_listed = at > 0 and lines[letter.lines[at - 1]].text.ends_with(":")
-    if not is_listed and not name.is_empty() and fold(phrase) == name { Mark.name } else { none }
+    (lead, _) = unicode.split_prefix_where(phrase, c => not (c is '|' | '·' | '•'))
+    if not is_listed and not name.is_empty() and fold(lead) == name { Mark.name } else { none }
   })
 }
 
 // Counts the lines that always stay: the first, and the one after a greeting like "Dear Ann,".
-fn opening_size(letter: Letter, lines: [Line]) -> Size {
+fn opening_size(letter: Letter, lines: [Line], labels: Labels) -> Size {
   first = lines[letter.lines.first() else return 0].text
-  is_greeting = [",", "，", ":", "："].any(mark => first.ends_with(mark))
-  min(if is_greeting { 2 } else { 1 }, letter.lines.size)
+  min(if is_greeting(first, labels) { 2 } else { 1 }, letter.lines.size)
+}
+
+fn is_greeting(text: Str, labels: Labels) -> Bool {
+  if [",", "，", ":", "："].any(mark => text.ends_with(mark)) { return true }
+
+  // "Hi, any news?" is already the message.
+  (word, rest) = unicode.split_prefix_where(text, c => unicode.is_letter(c))
+  labels.is_greeting(word) and not rest.ends_with("?") and not rest.ends_with(".")
 }
 
 // Returns where the sender signs off, and whether that's by a closing like "Kind regards".
@@ -70,7 +78,7 @@ fn sign_off(marks: [Mark?], opening: Size) -> (Size, Bool) {
 fn ending_of(letter: Letter, lines: [Line], labels: Labels) -> Ending {
   own = letter.lines
   marks = marks_of(letter, lines, labels)
-  opening = opening_size(letter, lines)
+  opening = opening_size(letter, lines, labels)
   (signed_at, has_closing) = sign_off(marks, opening)
 
   // What comes before a closing is the message itself, however often it's repeated.

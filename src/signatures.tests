@@ -35,6 +35,7 @@ test "a repeated ending is removed from every message" {
     "\n\nMit freundlichen Grüßen\n\nEmpfang\nHRB12345",
     "\n-- \nThe desk",
     "\nAnn Lee\nTel 123",
+    "\n\nAnn Lee | Sales\nOpen 9:00-17:00",
     "\n\nYours ever\n\nFront desk\nAnn Lee\nTel 123",
   )
   expect left_of("One{ending}", "Two{ending}") == ["One", "Two"]
@@ -85,6 +86,8 @@ test "part of a paragraph, or a passenger's name, isn't a signature" {
 test "a message keeps its first words, even after a greeting" {
   expect left_of("Dear Bo,\n\nNo rooms.\n\nDesk", "Dear Cy,\n\nNo rooms.\n\nDesk")
     == ["Dear Bo,/No rooms.", "Dear Cy,/No rooms."]
+  expect left_of("Hi Bo\n\nNo rooms.\n\nDesk", "Hi, any news?\n\nNo rooms.\n\nDesk")
+    == ["Hi Bo/No rooms.", "Hi, any news?/No rooms."]
 }
 
 test "two copies of one message aren't a repetition" {

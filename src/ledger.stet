@@ -12,10 +12,27 @@ pub data Kept { header: List<Size> = [], text: List<Size> = [] }
 
 pub data Ledger { messages: List<Kept>, removed: List<Removal> }
 
+pub spec fn times_kept(kept: Kept, line: Int) -> Int {
+  kept.header.count(each => each == line) + kept.text.count(each => each == line)
+}
+
+// Counts how often a line is listed, in any message or as removed.
+pub spec fn times_listed(messages: [Kept], removed: [Removal], line: Int) -> Int {
+  messages.sum(kept => times_kept(kept, line)) + removed.count(removal => removal.line == line)
+}
+
 // Lists each line under its place.
 pub fn gather(places: [Place], message_count: Size) -> Ledger {
+  claim result.messages.size == message_count
+  claim every line in 0..places.size { times_listed(result.messages, result.removed, line) == 1 }
+
   var messages = List.filled(message_count, Kept {}), removed = List<Removal>()
   for line, place in places {
+    invariant messages.size == message_count
+    invariant every other in 0..places.size {
+      times_listed(messages, removed, other) == if other < line { 1 } else { 0 }
+    }
+
     match place {
       :header(message) => messages[message].header.push(line)
       :text(message) => messages[message].text.push(line)

@@ -24,6 +24,12 @@ pub fn value_of(entries: [Entry], field: Field) -> Str? {
 
 // Returns the header that begins at line `start`, if there is one.
 pub fn header_at(lines: [Line], start: Size, labels: Labels) -> Header? {
+  // Without a separator above it, a From needs another field beside it.
+  claim if result is some(header) and not is_separator(lines[start].text, labels) {
+    header.entries.any(entry => entry.field == :from)
+      and header.entries.any(entry => entry.field is :date | :to | :cc | :subject)
+  }
+
   first = lines[start]
   has_separator = is_separator(first.text, labels)
   block_start = if has_separator or is_rule(first.text) {

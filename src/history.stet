@@ -31,8 +31,17 @@ pub data History {
 }
 
 pub fn unpack(source: Source, labels: Labels) -> History {
+  // Each line is listed exactly once, and a message that has any is shown.
+  claim every line in 0..source.lines.size {
+    ledger.times_listed(result.messages.map(message => message.kept), result.removed, line) == 1
+  }
+
+  claim every at, message in result.messages { message.kept == Kept {} or result.order.has(at) }
+
   lines = source.lines.map(raw => Line(raw))
   chain.Chain { links, places } = chain.split(lines, source.mails, labels)
+  if places.size != lines.size { panic("the mails cover all of the lines") }
+
   from = senders.identify(links.map(link => senders.read(value_of(link.entries, :from) else "")))
   sent = times.settle(links.map(link => given_date(link, labels)))
   ordering = order.arrange(List.filled_by(links.size, at => Node {
@@ -62,6 +71,8 @@ fn without_signatures(
   lines: [Line],
   labels: Labels,
 ) -> List<Place> {
+  claim result.size == (old places).size
+
   kept = ledger.gather(places, from.size).messages
   letters = List.filled_by(from.size, at => Letter {
     sender: from[at].key(),

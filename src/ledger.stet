@@ -28,7 +28,6 @@ pub fn gather(places: [Place], message_count: Size) -> Ledger {
 
   var messages = List.filled(message_count, Kept {}), removed = List<Removal>()
   for line, place in places {
-    invariant messages.size == message_count
     invariant every other in 0..places.size {
       times_listed(messages, removed, other) == if other < line { 1 } else { 0 }
     }

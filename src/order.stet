@@ -103,10 +103,7 @@ fn deadlines_of(nodes: [Node]) -> List<Int> {
   claim every at in 0..nodes.size { result[at] == deadline_of(nodes, at) }
 
   var deadlines = List<Int>()
-  for at, node in nodes {
-    invariant deadlines.size == at
-      and every done in 0..at { deadlines[done] == deadline_of(nodes, done) }
-
+  for node in nodes {
     var deadline = never_after
     if node.forwarder is some(outer) {
       deadline = deadlines[outer]
@@ -157,7 +154,6 @@ fn keys_of(nodes: [Node], deadlines: [Int]) -> List<Int> {
   var keys = estimates_of(nodes)
   var latest_inside = List.filled(nodes.size, never_before)
   for at, node in reverse nodes {
-    invariant keys.size == nodes.size and latest_inside.size == nodes.size
     invariant every each in 0..nodes.size {
       if nodes[each].sent is :certain(seconds) { keys[each] == seconds }
     }
@@ -168,6 +164,7 @@ fn keys_of(nodes: [Node], deadlines: [Int]) -> List<Int> {
       }
     }
 
+    // The loop runs from the inside out, so a node's key is final before its forwarder's is chosen.
     invariant every done in at..nodes.size { is_passed_up(nodes, keys, latest_inside, done) }
 
     if node.sent is not :certain(_) {

@@ -17,3 +17,42 @@
 6. Text is removed as a signature or footer only if the same sender repeats it, and that never
    empties a message.
 7. Nothing in an email can send commands to my terminal.
+
+## Other rules
+**Lines**
+- A saved email's lines are those of its decoded text, so their numbers may differ from the file's.
+  Its plain version is read if it has one, and otherwise its HTML. Attached files are only named.
+- The plain report shows a header by what it says, lists a removed text once however often it
+  recurs, and only counts blank lines. `--json` has every line as it was written.
+- Emails attached more than 100 deep, or with over 10,000 parts or a 1 MB header, count as damaged.
+  HTML quotes nested over 200 deep count as 200 deep.
+
+**Messages**
+- A header needs a From and a date, recipient or subject. It also needs an address, a "Sent", or a
+  subject and a third field. Below a separator, a From or a subject is enough.
+- A separator with no header below it starts a message with an unknown sender and time. So does
+  pasted text above the first header.
+- A line like "On ..., Ann wrote:" starts a message if it has two of these: a readable date, an
+  address, and a quote below it.
+- Text below a quote, or between its lines, belongs to the message that quotes it. Without quote
+  marks, a message runs to the next header, so a footer added at the very bottom falls to the last.
+- A message that was forwarded twice is shown twice.
+
+**Times and senders**
+- A time is shown in the zone that it was written in. Zone names with several meanings, such as CST,
+  IST and BST, count as no zone unless a label list defines them.
+- 03/04/2026 is read by the header's language, and 03.04.2026 day first. In English, the reading
+  closest to the neighboring dates is taken, and marked. A missing year is guessed the same way.
+- Where neither the nesting nor certain times decide, messages go by their clocks as written, and
+  an undated one goes just before its forwarder. On a tie, the one further down is the older.
+- A sender with only a name gets the address of the other senders with that name, if they have just
+  one, and is marked.
+
+**Signatures and footers**
+- They're removed from every message, the first included. It takes two different messages from one
+  known sender, so two copies of a message don't count.
+- After a closing, `--` or the sender's name, any repeated line goes. Otherwise only whole repeated
+  paragraphs at the very end do. Nothing above a closing goes.
+- A message's first line always stays, as do the line after a greeting and a postscript.
+- So does a paragraph with a date, a clock time or a booking code, unless it's the sender's contact
+  details. In a paragraph of 30 words or more it takes two of those three.

@@ -1,0 +1,18 @@
+# Swedish, as an example of a list for --labels.
+from = Från
+date = Datum
+sent = Skickat
+to = Till
+cc = Kopia
+subject = Ämne
+separator = Vidarebefordrat meddelande | Ursprungligt meddelande
+reply = Den {date} skrev {sender}:
+greeting = Hej
+closing = Med vänliga hälsningar | Mvh
+
+# The other months are spelled as in a built-in language.
+march = mars
+may = maj
+august = augusti
+
+date-order = year-first

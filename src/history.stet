@@ -9,7 +9,7 @@ import ./order { Node, Sent }
 import ./senders { Sender }
 import ./signatures { Letter }
 import ./source { Source }
-import ./times { Time }
+import ./times { Time, is_surely_later }
 
 // `is_contradicted` says that the message is dated later than one that it's nested in.
 pub data Message {
@@ -30,6 +30,32 @@ pub data History {
   removed: List<Removal>,
 }
 
+// Says whether the message `inner` is nested in `outer`, however deeply.
+spec fn is_inside(messages: [Message], inner: Int, outer: Int) -> Bool {
+  decreases max(inner, 0)
+  claim if result { 0 <= outer < inner < messages.size }
+
+  if not (0 <= inner < messages.size) { return false }
+  next = messages[inner].forwarder else return false
+  next < inner and (next == outer or is_inside(messages, next, outer))
+}
+
+// Says whether the message `first` may be shown above `second`.
+spec fn may_precede(messages: [Message], first: Int, second: Int) -> Bool {
+  0 <= first < messages.size
+    and 0 <= second < messages.size
+    and first != second
+    // Certain times go oldest first.
+    and not is_surely_later(messages[first].time, messages[second].time)
+    // Only certain times can put a message above one that it forwards.
+    and if is_inside(messages, second, first) {
+      any outer in 0..messages.size {
+        (outer == first or is_inside(messages, first, outer))
+          and is_surely_later(messages[second].time, messages[outer].time)
+      }
+    }
+}
+
 pub fn unpack(source: Source, labels: Labels) -> History {
   // Each line is listed exactly once, and a message that has any is shown.
   claim every line in 0..source.lines.size {
@@ -38,16 +64,33 @@ pub fn unpack(source: Source, labels: Labels) -> History {
 
   claim every at, message in result.messages { message.kept == Kept {} or result.order.has(at) }
 
+  // The messages are in order, by the times that they're shown with and by their nesting.
+  claim every j in 0..result.order.size {
+    every i in 0..j {
+      may_precede(result.messages, result.order[i], result.order[j])
+    }
+  }
+
+  // A message is flagged just when it's surely later than one that it's nested in.
+  claim every at, message in result.messages {
+    message.is_contradicted == any outer in 0..at {
+      is_inside(result.messages, at, outer)
+        and is_surely_later(message.time, result.messages[outer].time)
+    }
+  }
+
   lines = source.lines.map(raw => Line(raw))
   chain.Chain { links, places } = chain.split(lines, source.mails, labels)
   if places.size != lines.size { panic("the mails cover all of the lines") }
 
   from = senders.identify(links.map(link => senders.read(value_of(link.entries, :from) else "")))
   sent = times.settle(links.map(link => given_date(link, labels)))
-  ordering = order.arrange(List.filled_by(links.size, at => Node {
+  nodes = List.filled_by(links.size, at => Node {
     forwarder: links[at].forwarder,
     sent: weighed(sent[at]),
-  }))
+  })
+
+  ordering = order.arrange(nodes)
 
   accounts = ledger.gather(without_signatures(places, from, lines, labels), links.size)
   messages = List.filled_by(links.size, at => Message {
@@ -60,9 +103,39 @@ pub fn unpack(source: Source, labels: Labels) -> History {
     depth: links[at].depth,
   })
 
+  prove every inner in 0..links.size {
+    every outer in 0..links.size {
+      is_inside(messages, inner, outer) == order.is_inside(nodes, inner, outer)
+    }
+  } by {
+    nests_alike(messages, nodes, inner, outer)
+  }
+
+  prove every one in 0..links.size {
+    every other in 0..links.size {
+      is_surely_later(messages[one].time, messages[other].time)
+        == order.is_surely_later(nodes[one], nodes[other])
+    }
+  }
+
+  prove every j in 0..links.size {
+    every i in 0..j { may_precede(messages, ordering.order[i], ordering.order[j]) }
+  }
+
   // Pasted text that begins with a header has no text outside it.
   oldest_first = ordering.order.filter(at => at > 0 or messages[at].kept != Kept {})
   History { lines, messages, order: oldest_first, removed: accounts.removed }
+}
+
+proof fn nests_alike(messages: [Message], nodes: [Node], inner: Size, outer: Size) {
+  require nodes.size == messages.size and inner < nodes.size
+  require every at, node in nodes { node.forwarder == messages[at].forwarder }
+  decreases inner
+  claim is_inside(messages, inner, outer) == order.is_inside(nodes, inner, outer)
+
+  if nodes[inner].forwarder is some(next) and next < inner {
+    nests_alike(messages, nodes, next, outer)
+  }
 }
 
 fn without_signatures(
@@ -94,6 +167,12 @@ fn given_date(link: Link, labels: Labels) -> times.Given {
 }
 
 fn weighed(time: Time) -> Sent {
+  claim if time.is_whole_or_doubted() { (result is :certain(_)) == time.doubts.is_empty() }
+  claim if result is :certain(seconds)
+      and (time.date, time.clock, time.offset) is (some(date), some(clock), some(offset)) {
+    seconds == times.instant(date, clock, offset)
+  }
+
   seconds = time.seconds() else return :unknown
   if time.is_certain() { :certain(seconds) } else { :estimated(seconds) }
 }

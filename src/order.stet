@@ -20,7 +20,7 @@ fn is_nested(nodes: [Node]) -> Bool {
 }
 
 // Says whether `inner` is nested in `outer`, however deeply.
-spec fn is_inside(nodes: [Node], inner: Int, outer: Int) -> Bool {
+pub spec fn is_inside(nodes: [Node], inner: Int, outer: Int) -> Bool {
   decreases max(inner, 0)
   claim if result { 0 <= outer < inner < nodes.size }
 
@@ -30,7 +30,7 @@ spec fn is_inside(nodes: [Node], inner: Int, outer: Int) -> Bool {
 }
 
 // Says whether both times are certain, and the first is the later one.
-spec fn is_surely_later(one: Node, other: Node) -> Bool {
+pub spec fn is_surely_later(one: Node, other: Node) -> Bool {
   one.sent is :certain(a) and other.sent is :certain(b) and a > b
 }
 
@@ -41,6 +41,9 @@ pub fn arrange(nodes: [Node]) -> Ordering {
   claim result.order.size == nodes.size and result.is_contradicted.size == nodes.size
   claim every at in 0..nodes.size { result.order.has(at) }
   claim every at in result.order { at < nodes.size }
+  claim every j in 0..nodes.size {
+    every i in 0..j { result.order[i] != result.order[j] }
+  }
 
   // Certain times are never out of order.
   claim every j in 0..nodes.size {
@@ -54,6 +57,18 @@ pub fn arrange(nodes: [Node]) -> Ordering {
     every i in 0..j {
       if is_inside(nodes, result.order[j], result.order[i]) {
         result.is_contradicted[result.order[j]]
+      }
+    }
+  }
+
+  // Even then, it comes before a forwarder if no certain time from there outwards is against that.
+  claim every j in 0..nodes.size {
+    every i in 0..j {
+      if is_inside(nodes, result.order[j], result.order[i]) {
+        any outer in 0..nodes.size {
+          (outer == result.order[i] or is_inside(nodes, result.order[i], outer))
+            and is_surely_later(nodes[result.order[j]], nodes[outer])
+        }
       }
     }
   }

@@ -25,9 +25,33 @@ pub data Time {
 
 pub fn Time.is_certain(self) -> Bool { @doubts.is_empty() }
 
+// The second at which a clock that's `offset` minutes ahead of UTC shows this date and time.
+pub spec fn instant(date: Date, clock: TimeOfDay, offset: Int) -> Int {
+  ((date.day_number() * 24 + clock.hour) * 60 + clock.minute - offset) * 60 + clock.second
+}
+
+// Says whether both times are certain, and the first is the later one.
+pub spec fn is_surely_later(one: Time, other: Time) -> Bool {
+  one.doubts.is_empty()
+    and other.doubts.is_empty()
+    and (one.date, one.clock, one.offset) is (some(date), some(clock), some(offset))
+    and (other.date, other.clock, other.offset)
+      is (some(its_date), some(its_clock), some(its_offset))
+    and instant(date, clock, offset) > instant(its_date, its_clock, its_offset)
+}
+
+// Says whether a time has all of its parts, unless it has a doubt.
+pub spec fn Time.is_whole_or_doubted(self) -> Bool {
+  (@date, @clock, @offset) is (some(_), some(_), some(_)) or not @doubts.is_empty()
+}
+
 // Returns seconds since 1970. Unless the time is certain, that's an estimate, which takes a missing
 // zone as UTC and a missing clock as noon.
 pub fn Time.seconds(self) -> Int? {
+  claim if (@date, @clock, @offset) is (some(date), some(clock), some(offset)) {
+    result is some(seconds) and seconds == instant(date, clock, offset)
+  }
+
   day = Int((try @date).day_number())
   within_day = @clock.map(clock => clock.ms_since_midnight() / 1000) else (12 * 3600)
   day * 86_400 + within_day - (@offset else 0) * 60
@@ -35,6 +59,9 @@ pub fn Time.seconds(self) -> Int? {
 
 // `given` is in the email's order, where neighbors tend to be close in time.
 pub fn settle(given: [Given]) -> List<Time> {
+  claim result.size == given.size
+  claim every each in result { each.is_whole_or_doubted() }
+
   var anchors = nearest_known_dates(given)
   if anchors.all(anchor => anchor is none) { anchors = closest_reading(given) }
   List.filled_by(given.size, at => settled(given[at], anchors[at]))

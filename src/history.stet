@@ -1,8 +1,8 @@
 // Turns the lines of an email into the messages that they hold.
-import ./chain { Link }
+import ./chain
 import ./dates
 import ./headers { Entry, value_of }
-import ./labels { Labels }
+import ./labels { DateOrder, Labels }
 import ./ledger { Kept, Place, Removal }
 import ./lines { Line }
 import ./order { Node, Sent }
@@ -18,6 +18,7 @@ pub data Message {
   time: Time,
   is_contradicted: Bool,
   entries: List<Entry>,
+  date_order: DateOrder?,
   kept: Kept,
   depth: Size,
 }
@@ -79,12 +80,18 @@ pub fn unpack(source: Source, labels: Labels) -> History {
     }
   }
 
+  // A time or a sender is certain only by what the message's own header says.
+  claim every message in result.messages {
+    message.sender.is_true_to(written_sender(message.entries))
+      and message.time.is_true_to(given_date(message.entries, message.date_order, labels))
+  }
+
   lines = source.lines.map(raw => Line(raw))
   chain.Chain { links, places } = chain.split(lines, source.mails, labels)
   if places.size != lines.size { panic("the mails cover all of the lines") }
 
-  from = senders.identify(links.map(link => senders.read(value_of(link.entries, :from) else "")))
-  sent = times.settle(links.map(link => given_date(link, labels)))
+  from = senders.identify(links.map(link => written_sender(link.entries)))
+  sent = times.settle(links.map(link => given_date(link.entries, link.date_order, labels)))
   nodes = List.filled_by(links.size, at => Node {
     forwarder: links[at].forwarder,
     sent: weighed(sent[at]),
@@ -99,6 +106,7 @@ pub fn unpack(source: Source, labels: Labels) -> History {
     time: sent[at],
     is_contradicted: ordering.is_contradicted[at],
     entries: links[at].entries,
+    date_order: links[at].date_order,
     kept: accounts.messages[at],
     depth: links[at].depth,
   })
@@ -160,10 +168,14 @@ fn without_signatures(
   places
 }
 
-fn given_date(link: Link, labels: Labels) -> times.Given {
-  text = value_of(link.entries, :date) else return :nothing
+fn written_sender(entries: [Entry]) -> senders.Written {
+  senders.read(value_of(entries, :from) else "")
+}
+
+fn given_date(entries: [Entry], date_order: DateOrder?, labels: Labels) -> times.Given {
+  text = value_of(entries, :date) else return :nothing
   if text.is_empty() { return :nothing }
-  :written(dates.read(text, labels, link.date_order) else return :unreadable)
+  :written(dates.read(text, labels, date_order) else return :unreadable)
 }
 
 fn weighed(time: Time) -> Sent {

@@ -48,9 +48,20 @@ pub fn ends_with_address(text: Str) -> Bool {
   is_address(last else return false)
 }
 
+// A sender is certain just when its own header gives an address, which is then the one shown. The
+// name is always its header's.
+pub spec fn Sender.is_true_to(self, written: Written) -> Bool {
+  @name == written.name
+    and (@doubt is none) == not written.address.is_empty()
+    and if @doubt is none { @address == written.address }
+}
+
 // Returns a sender for each one that's written. A bare name gets an address if all the others
 // with that name have the same one.
 pub fn identify(written: [Written]) -> List<Sender> {
+  claim result.size == written.size
+  claim every at, sender in result { sender.is_true_to(written[at]) }
+
   var addresses = Map<Text, Set<Text>>()
   for each in written {
     if each.name.is_empty() or each.address.is_empty() { continue }
@@ -61,9 +72,7 @@ pub fn identify(written: [Written]) -> List<Sender> {
 }
 
 fn identified(written: Written, addresses: Map<Text, Set<Text>>) -> Sender {
-  // A sender is certain just when its own header gives an address, which is then the one shown.
-  claim (result.doubt is none) == not written.address.is_empty()
-  claim if result.doubt is none { result.address == written.address }
+  claim result.is_true_to(written)
 
   name = written.name
   if not written.address.is_empty() {

@@ -57,10 +57,22 @@ pub fn Time.seconds(self) -> Int? {
   day * 86_400 + within_day - (@offset else 0) * 60
 }
 
+// A time is certain just when its header gives one whole date, a clock and a zone, and it's then
+// the time that's given.
+pub spec fn Time.is_true_to(self, given: Given) -> Bool {
+  if given
+      is :written(Written { day: :known(date), clock: some(clock), offset: some(offset), .. }) {
+    @doubts.is_empty() and @date == date and @clock == clock and @offset == offset
+  } else {
+    not @doubts.is_empty()
+  }
+}
+
 // `given` is in the email's order, where neighbors tend to be close in time.
 pub fn settle(given: [Given]) -> List<Time> {
   claim result.size == given.size
   claim every each in result { each.is_whole_or_doubted() }
+  claim every at, each in result { each.is_true_to(given[at]) }
 
   var anchors = nearest_known_dates(given)
   if anchors.all(anchor => anchor is none) { anchors = closest_reading(given) }
@@ -68,14 +80,7 @@ pub fn settle(given: [Given]) -> List<Time> {
 }
 
 fn settled(given: Given, anchor: Date?) -> Time {
-  // A time is certain just when its header gives one whole date, a clock and a zone, and it's then
-  // the time that's given.
-  claim result.is_certain()
-    == (given is :written(Written { day: :known(_), clock: some(_), offset: some(_), .. }))
-  claim if result.is_certain()
-      and given is :written(Written { day: :known(date), clock, offset, .. }) {
-    result.date == date and result.clock == clock and result.offset == offset
-  }
+  claim result.is_true_to(given)
 
   written = match given {
     :nothing => return Time { doubts: [:missing] }

@@ -30,10 +30,28 @@ pub Report is Json
 Item is Json { writes_null = true }
 
 pub fn write(history: History) -> Text {
+  escape_for_terminal(json.pretty(json.encode(report_on(history)))) + "\n"
+}
+
+// Says whether an item has its message's time and sender, with a doubt just where that has one.
+spec fn Item.stands_for(self, message: Message) -> Bool {
+  @time_doubts.is_empty() == (message.time.doubts.is_empty() and not message.is_contradicted)
+    and (@sender_doubt is none) == (message.sender.doubt is none)
+    and (@name, @address) == (message.sender.name, message.sender.address)
+}
+
+fn report_on(history: History) -> Report {
+  claim result.messages.size == history.order.size
+  claim every position, at in history.order {
+    history.messages.get(at) is some(message)
+      and result.messages[position].stands_for(message)
+      and result.messages[position].time == message.time.iso_8601()
+  }
+
   var numbers = Map<Int, Int>()
   for position, at in history.order { numbers[at] = position + 1 }
 
-  report = Report {
+  Report {
     messages: history.order.map(at => item_of(history, at, numbers)),
     removed: history.removed.map(removal => Removed {
       line: removal.line + 1,
@@ -42,8 +60,6 @@ pub fn write(history: History) -> Text {
       message: if removal.reason is :signature(at) { numbers.get(at) } else { none },
     }),
   }
-
-  escape_for_terminal(json.pretty(json.encode(report))) + "\n"
 }
 
 table reason_name(reason: ledger.Reason) -> Str {

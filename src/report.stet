@@ -21,6 +21,15 @@ fn Page.add(edit self, line: Str) {
 
 // If `is_brief`, the removed lines are only counted.
 pub fn write(history: History, is_brief: Bool) -> Text {
+  // The messages are written in the history's order, numbered from 1, and none is left out.
+  claim before Page.add_message(_, _, message, number) {
+    number == Page.add_message.calls.size + 1
+      and number <= history.order.size
+      and history.messages.get(history.order[number - 1]) == message
+  }
+
+  claim Page.add_message.calls.size == history.order.size
+
   var page = Page {}
   page.add("{history.order.size.with_noun("message")}, oldest first. A ? marks what is uncertain.")
   for position, at in history.order {
@@ -37,9 +46,9 @@ pub fn write(history: History, is_brief: Bool) -> Text {
 }
 
 fn Page.add_message(edit self, history: History, message: Message, number: Int) {
-  sender = message.sender
-  when = marked(message.time.shown(), message.time.is_certain() and not message.is_contradicted)
-  @add("[{number}] {when}  {marked(sender.shown(), sender.doubt is none)}")
+  claim any Page.add(_, line) returned _ { line == heading(message, number) }
+
+  @add(heading(message, number))
   if not message.time.is_certain() {
     doubts = message.time.doubts.map(doubt => doubt.message).join("; ")
     written = value_of(message.entries, :date) else ""
@@ -50,7 +59,7 @@ fn Page.add_message(edit self, history: History, message: Message, number: Int) 
     @add("    ? it's dated later than a message that forwards it")
   }
 
-  if sender.doubt is some(doubt) { @add("    ? {doubt.message}") }
+  if message.sender.doubt is some(doubt) { @add("    ? {doubt.message}") }
   for entry in message.entries {
     match entry.field {
       :from | :date | :technical => {}
@@ -63,6 +72,22 @@ fn Page.add_message(edit self, history: History, message: Message, number: Int) 
 
   // The bar keeps a message's text from passing for a heading.
   for line in history.text_of(message) { @add("    | {line}") }
+}
+
+fn heading(message: Message, number: Int) -> Text {
+  // A ? follows the time, and the sender, just when it's in doubt.
+  spec time_mark = if message.time.doubts.is_empty() and not message.is_contradicted {
+    ""
+  } else {
+    " ?"
+  }
+
+  spec sender_mark = if message.sender.doubt is none { "" } else { " ?" }
+  claim result
+    == "[{number}] {message.time.shown()}{time_mark}  {message.sender.shown()}{sender_mark}"
+
+  when = marked(message.time.shown(), message.time.is_certain() and not message.is_contradicted)
+  "[{number}] {when}  {marked(message.sender.shown(), message.sender.doubt is none)}"
 }
 
 fn marked(text: Str, is_certain: Bool) -> Text {

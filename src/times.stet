@@ -154,6 +154,10 @@ fn span(dates: [Date]) -> Int {
 
 // Shows the time by the clock that it was written in, as in "2026-03-03 10:15 +01:00".
 pub fn Time.shown(self) -> Text {
+  claim if (@date, @clock, @offset) is (some(date), some(clock), some(offset)) {
+    result == "{date} {clock.hour.zero_pad(2)}:{clock.minute.zero_pad(2)} {offset_text(offset)}"
+  }
+
   var text = "{@date else return "unknown time"}"
   if @clock is some(clock) {
     text.add(" {clock.hour.zero_pad(2)}:{clock.minute.zero_pad(2)}")
@@ -165,6 +169,10 @@ pub fn Time.shown(self) -> Text {
 
 // Has only the parts that are known, as in "2026-03-03T10:15:00+01:00" or "2026-03-03".
 pub fn Time.iso_8601(self) -> Text? {
+  claim if (@date, @clock, @offset) is (some(date), some(clock), some(offset)) {
+    result is some(text) and text == "{date}T{clock}{offset_text(offset)}"
+  }
+
   var text = "{try @date}"
   if @clock is some(clock) { text.add("T{clock}") }
   if @offset is some(offset) { text.add(offset_text(offset)) }
@@ -172,6 +180,16 @@ pub fn Time.iso_8601(self) -> Text? {
 }
 
 fn offset_text(offset: Offset) -> Text {
+  claim every hours in 0..=14 {
+    every minutes in 0..60 {
+      if offset == hours * 60 + minutes {
+        result == "+{hours.zero_pad(2)}:{minutes.zero_pad(2)}"
+      } else if offset == -(hours * 60 + minutes) {
+        result == "-{hours.zero_pad(2)}:{minutes.zero_pad(2)}"
+      }
+    }
+  }
+
   minutes = offset.abs()
   "{if offset < 0 { "-" } else { "+" }}{(minutes / 60).zero_pad(2)}:{(minutes % 60).zero_pad(2)}"
 }

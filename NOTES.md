@@ -46,7 +46,7 @@
 - Where neither the nesting nor certain times decide, messages go by their clocks as written, and
   an undated one goes just before its forwarder. On a tie, the one further down is the older.
 - A sender with only a name gets the address of the other senders with that name, if they have just
-  one, and is marked.
+  one, and is marked. The title of a removed signature is marked if any of its senders is.
 
 **Signatures and footers**
 - They're removed from every message, the first included. It takes two different messages from one

@@ -31,7 +31,7 @@
 
 Removed: 17 lines of text and 15 blank lines.
 
-Signature or footer of Ann Lee <ann@lee.example> (lines 8-10, 30-32)
+Signature or footer of Ann Lee <ann@lee.example> ? (lines 8-10, 30-32)
     | Kind regards,
     | Ann Lee
     | +44 20 7946 0000

@@ -94,8 +94,9 @@ fn marked(text: Str, is_certain: Bool) -> Text {
   if is_certain { text } else { "{text} ?" }
 }
 
-// Removed lines that are listed together. A text that recurs is shown once.
-type Group { lines: List<Size> = [], texts: Set<Text> = Set() }
+// Removed lines that are listed together. A text that recurs is shown once. `is_certain` says that
+// none of them comes from a sender who's in doubt.
+type Group { lines: List<Size> = [], texts: Set<Text> = Set(), is_certain: Bool = true }
 
 fn Page.add_removed(edit self, history: History) {
   var groups = Map<Text, Group>()
@@ -104,11 +105,14 @@ fn Page.add_removed(edit self, history: History) {
     edit group = groups.get_or_insert(title, Group {})
     group.lines.push(removal.line)
     group.texts.add(history.lines[removal.line].text)
+    if removal.reason is :signature(at) and history.messages[at].sender.doubt is not none {
+      group.is_certain = false
+    }
   }
 
   for title, group in groups {
     @add("")
-    @add("{title} ({line_ranges(group.lines)})")
+    @add("{marked(title, group.is_certain)} ({line_ranges(group.lines)})")
     for text in group.texts { @add("    | {text}") }
   }
 }

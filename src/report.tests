@@ -1,0 +1,79 @@
+import ./labels
+import ./source
+
+fn printed(text: Str) -> Text {
+  write(history.unpack(source.decode(text, labels.built_in), labels.built_in), false)
+}
+
+// A date as it's written and as it's shown. `utc` is a certain one's hour and minute, counted from
+// the start of 13 May.
+table When   | written: Str                 | shown: Str                | utc: Int? = none {
+  tokyo      | "14 May 2026 07:00 +0900"    | "2026-05-14 07:00 +09:00" | 2200
+  delhi      | "14 May 2026 03:29 +0530"    | "2026-05-14 03:29 +05:30" | 2159
+  st_johns   | "May 13, 2026 7:31 PM -0230" | "2026-05-13 19:31 -02:30" | 2201
+  munich     | "14.05.2026 00:00 MESZ"      | "2026-05-14 00:00 +02:00" | 2200
+  far_future | "1 Jan 9999 00:00 UTC"       | "9999-01-01 00:00 +00:00" | 99_999
+  long_ago   | "31 Dec 1969 23:59 -0100"    | "1969-12-31 23:59 -01:00" | -99_999
+  no_zone    | "15 May 2026 09:00"          | "2026-05-15 09:00"
+  vague_zone | "12 May 2026 09:00 IST"      | "2026-05-12 09:00"
+  no_clock   | "13 May 2026"                | "2026-05-13"
+  unreadable | "last night"                 | "unknown time"
+  missing    | ""                           | "unknown time"
+}
+
+table Who   | written: Str | shown: Str {
+  addressed | "Ann <a@x>"  | "Ann <a@x>"
+  named     | "Bo"         | "Bo ?"
+  missing   | ""           | "unknown sender ?"
+}
+
+// How many quotes end above a message.
+type Closed = Int where 0 <= it <= 2
+
+test "the printed order and marks are those of the email" (drawn: List<(Closed, When, Who)>) {
+  // Each message is quoted in the one that forwards it, and its text is its index.
+  var email = "", open = List<Int>(), forwarders = List<List<Int>>()
+  for at, (closed, when, who) in drawn {
+    open.truncate(max(open.size - closed, 0))
+    forwarders.push(open)
+    email.add("{"> ".repeat(open.size)}Begin forwarded message:\n")
+    open.push(at)
+    for line in ["Subject: Hi", "Date: {when.written}", "From: {who.written}", "", "{at}"] {
+      email.add("{"> ".repeat(open.size)}{line}\n")
+    }
+  }
+
+  lines = printed(email).lines().map(line => "{line}")
+  headings = lines.filter(line => line.starts_with("["))
+  order = lines.filter_map(line => (try line.strip_prefix("    | ")).to_int())
+  expect order.sorted() == List.filled_by(drawn.size, at => at) and headings.size == drawn.size
+
+  for position, at in order {
+    (_, when, who) = drawn[at]
+    is_contradicted = forwarders[at].any(outer => is_later(when, drawn[outer].1))
+    mark = if when.utc is none or is_contradicted { " ?" } else { "" }
+    expect headings[position] == "[{position + 1}] {when.shown}{mark}  {who.shown}"
+    for earlier in order[..position] {
+      expect not is_later(drawn[earlier].1, when)
+      expect is_contradicted or not forwarders[at].has(earlier)
+    }
+  }
+}
+
+fn is_later(one: When, other: When) -> Bool {
+  one.utc is some(a) and other.utc is some(b) and a > b
+}
+
+test "a guessed day, year or address is marked" {
+  known = "From: Ann <a@x>\nDate: 13 May 2026 9:00 +0000\n\nTwo\n"
+  date = each("05/06/2026", "6 May")
+  expect printed("{known}From: Ann\nSent: {date} 9:00 +0000\n\nOne")
+    .contains("[1] 2026-05-06 09:00 +00:00 ?  Ann <a@x> ?\n")
+}
+
+test "a guessed sender is marked in the list of removed material too" {
+  first = each("Ann <a@x>", "Ann")
+  email = "From: Ann <a@x>\nTo: b@x\n\nThree\n\nFrom: {first}\nTo: b@x\n\nTwo\n\nTel 1\n\n"
+  expect printed("{email}From: Ann\nTo: b@x\n\nOne\n\nTel 1")
+    .ends_with("Signature or footer of Ann <a@x> ? (lines 11, 18)\n    | Tel 1\n")
+}

@@ -2,6 +2,7 @@
 import json { Json }
 import ./history { History, Message }
 import ./ledger
+import ./terminal_text { is_safe }
 
 pub data Report { messages: List<Item>, removed: List<Removed> }
 
@@ -30,7 +31,9 @@ pub Report is Json
 Item is Json { writes_null = true }
 
 pub fn write(history: History) -> Text {
-  escape_for_terminal(json.pretty(json.encode(report_on(history)))) + "\n"
+  claim is_safe(result)
+
+  escape_for_terminal(json.pretty(json.encode(report_on(history))) + "\n")
 }
 
 // Says whether an item has its message's time and sender, with a doubt just where that has one.
@@ -100,9 +103,13 @@ fn numbered(history: History, lines: [Size]) -> List<Numbered> {
 
 // JSON itself only escapes the controls below a space, but a terminal acts on others too.
 fn escape_for_terminal(encoded: Str) -> Text {
+  claim is_safe(result)
+
   var text = ""
   for c in encoded.chars {
-    if c > '~' and c.is_unsafe_to_print() and Int(c) <= 0xffff {
+    invariant is_safe(text)
+
+    if c != '\n' and c.is_unsafe_to_print() and Int(c) <= 0xffff {
       text.add("\\u{Int(c).hex(4)}")
     } else {
       text.push_char(c)

@@ -9,6 +9,11 @@ import ./json_report
 import ./labels { Labels }
 import ./report
 import ./source
+import ./terminal_text { is_safe }
+
+// Apart from help with the command line, all output is a safe report or an escaped error message.
+claim never uses Stdout except [print, cli.read, cli.report]
+claim never uses Log except [report_error, cli.read, cli.report]
 
 // Separates the messages in a forwarded email, and prints them oldest first. With no FILE, or with
 // -, it reads standard input.
@@ -43,6 +48,13 @@ fn read_email(file: cli.FileOrDash?) -> List<u8> {
   reader.read_all()
 }
 
+fn print(output: Str) {
+  proved require is_safe(output)
+  claim if succeeds { io.printed() == output.bytes }
+
+  io.with_stdout(printer => printer(output))
+}
+
 fn run(options: Options) {
   known = read_labels(options.labels)
   bytes = read_email(options.file) catch e { fail Failure.bad_input("{e}") }
@@ -57,7 +69,7 @@ fn run(options: Options) {
     report.write(unpacked, options.brief)
   }
 
-  io.with_stdout(printer => printer(output)) catch e {
+  print(output) catch e {
     fail Failure.write_failed("the output is incomplete: {e.text()}")
   }
 

@@ -1,4 +1,5 @@
 // These tests run the real main on a simulated machine.
+import json
 import server/scenarios { CommandResult, run_command, start_command, write_file }
 
 const email = """
@@ -128,6 +129,77 @@ test "an email can't send commands to the terminal" with scenarios {
     expect output.chars.all(c => c is '\n' | '\t' or not c.is_unsafe_to_print())
     expect run_command("--json", input: hostile).stdout.contains(`b\u202ec`)
     expect run_command("", input: hostile).stdout.contains("| a\u{fffd}\u{fffd}bc\td\n")
+  })
+}
+
+// Returns a saved email that has `mark` in every place that text can come from, each time after the
+// place's name.
+fn hostile_email(mark: Char) -> Text {
+  quoted = "{mark}".bytes.map(byte => "={Int(byte).hex(2).upper_ascii()}").join("")
+  """
+    From: =?utf-8?Q?name{quoted}[?= <address{mark}@x>
+    Date: =?utf-8?Q?date{quoted}[?=
+    Subject: =?utf-8?Q?subject{quoted}[?=
+    X-Note: technical{mark}
+    Content-Type: multipart/mixed; boundary=B
+
+    --B
+    Content-Type: text/plain; charset=utf-8
+    Content-Transfer-Encoding: quoted-printable
+
+    body{quoted}
+
+    From: Bo <sender{quoted}@x>
+    Importance: other{quoted}
+    Subject: 1
+
+    One
+
+    footer{quoted}.
+
+    From: Bo <sender{quoted}@x>
+    Subject: 2
+
+    Two
+
+    footer{quoted}.
+    --B
+    Content-Type: text/html; charset=utf-8
+
+    html&#{Int(mark)};{mark}<img alt="alt{mark}"> <a href="https://link{mark}">go</a>
+    --B
+    Content-Type: application/pdf; name*=utf-8''file{quoted.replace("=", "%")}.pdf
+
+    %PDF
+    --B
+    Content-Type: text/plain; charset="charset{mark}"
+    Content-Transfer-Encoding: encoding{mark}
+
+    last
+    --B--
+    """
+}
+
+const places = "name address date subject technical body sender other footer html alt link last"
+
+test "no part of an email can send commands, or pass for a heading" with scenarios {
+  with_tool(() => {
+    for mark in "\u{1b}\u{7}\u{8}\r\n\u{7f}\u{85}\u{9b}\u{61c}\u{2028}\u{202e}\u{2066}".chars {
+      plain = run_command("", input: hostile_email(mark))
+      as_json = run_command("--json", input: hostile_email(mark))
+      for result in [plain, as_json] {
+        expect result.exit_code == 1 and result.stderr.starts_with("unchain: the email is damaged")
+        expect (result.stdout + result.stderr).chars.all(
+          c => c == '\n' or not c.is_unsafe_to_print()
+        )
+        for place in places.words() { expect result.stdout.contains(place) }
+        expect result.stdout.contains("pdf")
+      }
+
+      found = json.decode<json_report.Report>(as_json.stdout)
+      expect plain.stdout.lines().count(line => line.starts_with("[")) == found.messages.size
+      expect found.messages.any(item => item.fields.any(field => field.value == "subject{mark}["))
+    }
   })
 }
 

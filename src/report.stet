@@ -3,12 +3,16 @@ import unicode
 import ./headers { value_of }
 import ./history { History, Message }
 import ./ledger { Reason }
+import ./terminal_text { is_safe }
 
 // All of the report goes through `add`, so that an email can't send commands to the terminal.
 type Page { text: Text = "" }
+  claim is_safe(@text)
 
 fn Page.add(edit self, line: Str) {
   for c in line.trim_end().chars {
+    invariant is_safe(@text)
+
     if c == '\t' or not c.is_unsafe_to_print() {
       @text.push_char(c)
     } else if not unicode.is_default_ignorable(c) {
@@ -21,6 +25,8 @@ fn Page.add(edit self, line: Str) {
 
 // If `is_brief`, the removed lines are only counted.
 pub fn write(history: History, is_brief: Bool) -> Text {
+  claim is_safe(result)
+
   // The messages are written in the history's order, numbered from 1, and none is left out.
   claim before Page.add_message(_, _, message, number) {
     number == Page.add_message.calls.size + 1

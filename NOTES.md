@@ -51,6 +51,8 @@
 **Signatures and footers**
 - They're removed from every message, the first included. It takes two different messages from one
   known sender, so two copies of a message don't count.
+- A sender is known by its address, or by its name if it has none. A bare name that goes with
+  several addresses elsewhere in the email is no known sender.
 - After a closing, `--` or the sender's name, any repeated line goes. Otherwise only whole repeated
   paragraphs at the very end do. Nothing above a closing goes.
 - A message's first line always stays, as do the line after a greeting and a postscript.

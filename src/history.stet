@@ -156,7 +156,7 @@ fn without_signatures(
 
   kept = ledger.gather(places, from.size).messages
   letters = List.filled_by(from.size, at => Letter {
-    sender: from[at].key(),
+    sender: from[at].key,
     name: from[at].name,
     lines: kept[at].text,
   })

@@ -11,7 +11,11 @@ pub table Doubt    | message: Str {
   address_inferred | "the address comes from another message with the same name"
 }
 
-pub data Sender { name: Text, address: Text, doubt: Doubt? }
+// What a sender is known by. A name is never taken for an address, however it's spelled.
+pub type Key = address(Text) | name(Text)
+
+// `key` is the same for all of a sender's messages, and is none if it's not known who that is.
+pub data Sender { name: Text, address: Text, doubt: Doubt?, key: Key? }
 
 // Reads `Ann <a@b>`, `Ann [mailto:a@b]`, `Ann <a@b<mailto:a@b>>`, `a@b (Ann)`, `a@b` or `Ann`. In
 // "A <a@b> on behalf of C <c@d>" the last address is the author's.
@@ -56,14 +60,40 @@ pub spec fn Sender.is_true_to(self, written: Written) -> Bool {
     and if @doubt is none { @address == written.address }
 }
 
+// Says whether a sender is written with an address, and with the name that folds to `name`.
+spec fn Written.has_address_for(self, name: Text) -> Bool {
+  not @address.is_empty() and not @name.is_empty() and labels.fold(@name) == name
+}
+
+// A sender is known by its own address, or else by the only one that's written with its name. It's
+// known by the name only if there's no such address.
+pub spec fn Sender.is_rightly_known(self, own: Written, all: [Written]) -> Bool {
+  if not own.address.is_empty() {
+    return @key is some(:address(key)) and key == unicode.lower(own.address)
+  }
+
+  name = labels.fold(own.name)
+  match @key {
+    none => true
+    some(:name(key)) =>
+      not own.name.is_empty() and key == name and not all.any(other => other.has_address_for(name))
+    some(:address(key)) => @address == key
+      and all.any(other => other.has_address_for(name))
+      and all.all(other => not other.has_address_for(name) or unicode.lower(other.address) == key)
+  }
+}
+
 // Returns a sender for each one that's written. A bare name gets an address if all the others
 // with that name have the same one.
 pub fn identify(written: [Written]) -> List<Sender> {
   claim result.size == written.size
   claim every at, sender in result { sender.is_true_to(written[at]) }
+  claim every at, sender in result { sender.is_rightly_known(written[at], written) }
 
   var addresses = Map<Text, Set<Text>>()
-  for each in written {
+  for at, each in written {
+    invariant lists_addresses(addresses, written[..at])
+
     if each.name.is_empty() or each.address.is_empty() { continue }
     addresses.get_or_insert(labels.fold(each.name), Set()).add(unicode.lower(each.address))
   }
@@ -71,26 +101,36 @@ pub fn identify(written: [Written]) -> List<Sender> {
   written.map(each => identified(each, addresses))
 }
 
-fn identified(written: Written, addresses: Map<Text, Set<Text>>) -> Sender {
-  claim result.is_true_to(written)
-
-  name = written.name
-  if not written.address.is_empty() {
-    return Sender { name, address: written.address, doubt: none }
-  }
-
-  if name.is_empty() { return Sender { name, address: "", doubt: :missing } }
-  if addresses.get(labels.fold(name)) is some(known) and known.size == 1 {
-    return Sender { name, address: known.keys()[0], doubt: :address_inferred }
-  }
-
-  Sender { name, address: "", doubt: :no_address }
+// Says whether the map has just the names that are written with an address, and all the addresses.
+spec fn lists_addresses(addresses: Map<Text, Set<Text>>, all: [Written]) -> Bool {
+  (every name, _ in addresses { all.any(each => each.has_address_for(name)) })
+    and every each in all {
+      if each.has_address_for(labels.fold(each.name)) {
+        addresses.get(labels.fold(each.name)) is some(known)
+          and known.has(unicode.lower(each.address))
+      }
+    }
 }
 
-// Returns a key that's the same for all of a sender's messages, or none if the sender is unknown.
-pub fn Sender.key(self) -> Text? {
-  if not @address.is_empty() { return unicode.lower(@address) }
-  if @name.is_empty() { none } else { labels.fold(@name) }
+fn identified(written: Written, addresses: Map<Text, Set<Text>>) -> Sender {
+  claim result.is_true_to(written)
+  claim every all: List<Written> {
+    if lists_addresses(addresses, all) { result.is_rightly_known(written, all) }
+  }
+
+  Written { name, address } = written
+  if not address.is_empty() {
+    return Sender { name, address, doubt: none, key: :address(unicode.lower(address)) }
+  }
+
+  if name.is_empty() { return Sender { name, address, doubt: :missing, key: none } }
+  folded = labels.fold(name)
+  known = addresses.get(folded)
+    else return Sender { name, address, doubt: :no_address, key: :name(folded) }
+
+  // If a hotel and an airline are both "Reservations", that name alone could be either.
+  [only] = known.keys() else return Sender { name, address, doubt: :no_address, key: none }
+  Sender { name, address: only, doubt: :address_inferred, key: :address(only) }
 }
 
 pub fn Sender.shown(self) -> Text {

@@ -31,10 +31,16 @@ fn doubts(texts: [Str]) -> List<Doubt?> {
 test "a bare name is matched to its one address, and marked" {
   found = identify([read("ANN LEE"), read("Ann Lee <Ann@lee.example>"), read("ann@lee.example")])
   expect found[0].doubt == :address_inferred
-  expect found.all(sender => sender.key() == "ann@lee.example")
+  expect found.all(sender => sender.key == :address("ann@lee.example"))
 }
 
 test "a name that two addresses share is matched to neither" {
   expect doubts(["Desk", "Desk <a@hotel.example>", "Desk <b@air.example>", ""])
     == [:no_address, none, none, :missing]
+}
+
+test "a name that two addresses share isn't one sender, and a name isn't an address" {
+  expect identify(["Desk", "Desk <a@x>", "Desk <b@x>", "ａ＠ｘ", ""].map(text => read(text)))
+      .map(sender => sender.key)
+    == [none, :address("a@x"), :address("b@x"), :name("a@x"), none]
 }

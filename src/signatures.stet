@@ -6,11 +6,12 @@ import unicode
 import ./dates
 import ./labels { Labels, fold }
 import ./lines { Line }
+import ./senders
 import ./tokens { Token }
 
 // One message. `sender` is the same for all of a sender's messages, and `lines` are the indexes of
 // the lines of its text, none of which is blank.
-pub data Letter { sender: Text?, name: Text, lines: List<Size> }
+pub data Letter { sender: senders.Key?, name: Text, lines: List<Size> }
 
 // Returns for each letter the lines to remove.
 pub fn find(letters: [Letter], lines: [Line], labels: Labels) -> List<List<Size>> {
@@ -20,7 +21,7 @@ pub fn find(letters: [Letter], lines: [Line], labels: Labels) -> List<List<Size>
 }
 
 // The part of a letter where a signature could be. `whole` is the key of all of the letter's text.
-type Ending { sender: Text?, whole: Text, paragraphs: List<Paragraph> }
+type Ending { sender: senders.Key?, whole: Text, paragraphs: List<Paragraph> }
 
 // `line_keys` has a key for each line if the paragraph comes after the sender has signed off, and
 // is empty otherwise. `is_contact` says that it's the one with the sender's name and details.
@@ -105,10 +106,11 @@ fn ending_of(letter: Letter, lines: [Line], labels: Labels) -> Ending {
 }
 
 // The pairs of a sender and a key that are in the endings of two different messages.
-type Repeats = Set<(Text, Text)>
+type Repeats = Set<(senders.Key, Text)>
 
 fn repeats_in(endings: [Ending]) -> Repeats {
-  var wholes = Set<(Text, Text)>(), first_seen = Map<(Text, Text), Int>(), repeats = Repeats()
+  var wholes = Set<(senders.Key, Text)>(), first_seen = Map<(senders.Key, Text), Int>()
+  var repeats = Repeats()
   for at, ending in endings {
     sender = ending.sender else continue
 

@@ -9,7 +9,7 @@ fn left_of_each(written: [(Str, Str)]) -> List<Text> {
     }
 
     letters.push(Letter {
-      sender: if sender == "" { none } else { sender },
+      sender: if sender == "" { none } else { :name(sender) },
       name: "Ann Lee",
       lines: own,
     })

@@ -13,8 +13,44 @@ import ./tokens { Token }
 // the lines of its text, none of which is blank.
 pub data Letter { sender: senders.Key?, name: Text, lines: List<Size> }
 
+// Says whether `own[start..end]` is some of a letter's lines below its first, and has this key.
+spec fn is_passage(own: [Size], start: Int, end: Int, lines: [Line], key: Text) -> Bool {
+  1 <= start < end <= own.size and key_of(own[start..end], lines) == key
+}
+
+// Says whether a line is in a passage of the letter `at` that a different letter from the same
+// known sender has too.
+pub spec fn is_repeated(letters: [Letter], lines: [Line], at: Int, line: Size) -> Bool {
+  0 <= at < letters.size and letters[at].sender is not none and any key: Text {
+    letters[at].has_line_in(line, lines, key) and any other in letters {
+      other.sender == letters[at].sender
+        and key_of(other.lines, lines) != key_of(letters[at].lines, lines)
+        and other.has_passage(lines, key)
+    }
+  }
+}
+
+spec fn Letter.has_passage(self, lines: [Line], key: Text) -> Bool {
+  any line in @lines { @has_line_in(line, lines, key) }
+}
+
+spec fn Letter.has_line_in(self, line: Size, lines: [Line], key: Text) -> Bool {
+  claim if result { @lines.size > 1 and @lines[1..].has(line) }
+
+  any start in 0..@lines.size {
+    any end in 0..=@lines.size {
+      is_passage(@lines, start, end, lines, key) and @lines[start..end].has(line)
+    }
+  }
+}
+
 // Returns for each letter the lines to remove.
 pub fn find(letters: [Letter], lines: [Line], labels: Labels) -> List<List<Size>> {
+  claim result.size == letters.size
+  claim every at, found in result {
+    every line in found { is_repeated(letters, lines, at, line) }
+  }
+
   endings = letters.map(letter => ending_of(letter, lines, labels))
   repeated = repeats_in(endings)
   endings.map(ending => ending.removable(repeated, lines, labels))
@@ -26,6 +62,20 @@ type Ending { sender: senders.Key?, whole: Text, paragraphs: List<Paragraph> }
 // `line_keys` has a key for each line if the paragraph comes after the sender has signed off, and
 // is empty otherwise. `is_contact` says that it's the one with the sender's name and details.
 type Paragraph { lines: List<Size>, key: Text, line_keys: List<Text>, is_contact: Bool }
+
+// Says whether a line is removed if the sender repeats this key.
+spec fn Paragraph.files_under(self, line: Size, key: Text) -> Bool {
+  (@key == key and @lines.has(line))
+    or any at, each in @line_keys { each == key and @lines.get(at) == line }
+}
+
+spec fn Ending.files_under(self, line: Size, key: Text) -> Bool {
+  any paragraph in @paragraphs { paragraph.files_under(line, key) }
+}
+
+spec fn Ending.has_key(self, key: Text) -> Bool {
+  any paragraph in @paragraphs { paragraph.key == key or paragraph.line_keys.has(key) }
+}
 
 // A key ignores case, bold marks and wrapping, which change as a message is forwarded.
 fn key_of(indexes: [Size], lines: [Line]) -> Text {
@@ -76,7 +126,25 @@ fn sign_off(marks: [Mark?], opening: Size) -> (Size, Bool) {
   (opening + at, closing is not none)
 }
 
+spec fn Paragraph.is_from(self, letter: Letter, lines: [Line]) -> Bool {
+  @lines.size > 0
+    and @line_keys.size <= @lines.size
+    and (every line in @lines { letter.has_line_in(line, lines, @key) })
+    and every at, key in @line_keys { letter.has_line_in(@lines[at], lines, key) }
+}
+
 fn ending_of(letter: Letter, lines: [Line], labels: Labels) -> Ending {
+  claim result.sender == letter.sender and result.whole == key_of(letter.lines, lines)
+  claim every line: Size {
+    every key: Text {
+      if result.files_under(line, key) { letter.has_line_in(line, lines, key) }
+    }
+  }
+
+  claim every key: Text {
+    if result.has_key(key) { letter.has_passage(lines, key) }
+  }
+
   own = letter.lines
   marks = marks_of(letter, lines, labels)
   opening = opening_size(letter, lines, labels)
@@ -85,15 +153,24 @@ fn ending_of(letter: Letter, lines: [Line], labels: Labels) -> Ending {
   // What comes before a closing is the message itself, however often it's repeated.
   first = if has_closing { signed_at } else { opening }
   var paragraphs = List<Paragraph>(), start: Size = 0
-  for end in 1..=own.size {
+  for end in 1..own.size + 1 {
+    invariant start < end
+    invariant every paragraph in paragraphs { paragraph.is_from(letter, lines) }
+
     goes_on = end < own.size and own[end] == own[end - 1] + 1
     if goes_on and end != signed_at and not is_postscript(lines[own[end]]) { continue }
     if start >= first {
       is_signed = start >= signed_at
+      prove every at in start..end {
+        letter.has_line_in(own[at], lines, key_of(own[start..end], lines))
+      } by {
+        in_passage(letter, start, end, at, lines, key_of(own[start..end], lines))
+      }
+
       paragraphs.push(Paragraph {
         lines: own[start..end],
         key: key_of(own[start..end], lines),
-        line_keys: if is_signed { own[start..end].map(at => key_of([at], lines)) } else { [] },
+        line_keys: if is_signed { keys_by_line(letter, start, end, lines) } else { [] },
         is_contact: marks[start..end].any(mark => mark is not none)
           or marks[start - 1] is some(:closing | :dashes),
       })
@@ -105,21 +182,78 @@ fn ending_of(letter: Letter, lines: [Line], labels: Labels) -> Ending {
   Ending { sender: letter.sender, whole: key_of(own, lines), paragraphs }
 }
 
+fn keys_by_line(letter: Letter, start: Size, end: Size, lines: [Line]) -> List<Text> {
+  proved require 1 <= start <= end <= letter.lines.size
+  claim result.size == end - start
+  claim every at, key in result { letter.has_line_in(letter.lines[start + at], lines, key) }
+
+  var keys = List<Text>()
+  for at in start..end {
+    key = key_of(letter.lines[at..at + 1], lines)
+    proof in_passage(letter, at, at + 1, at, lines, key)
+    keys.push(key)
+  }
+
+  keys
+}
+
+proof fn in_passage(letter: Letter, start: Int, end: Int, at: Int, lines: [Line], key: Text) {
+  require start <= at < end and is_passage(letter.lines, start, end, lines, key)
+  claim letter.has_line_in(letter.lines[at], lines, key)
+
+  prove letter.lines[start..end][at - start] == letter.lines[at]
+}
+
 // The pairs of a sender and a key that are in the endings of two different messages.
 type Repeats = Set<(senders.Key, Text)>
 
+spec fn is_in_two(endings: [Ending], sender: senders.Key, key: Text) -> Bool {
+  any one in endings {
+    any other in endings {
+      one.sender == sender
+        and other.sender == sender
+        and one.whole != other.whole
+        and one.has_key(key)
+        and other.has_key(key)
+    }
+  }
+}
+
+fn Ending.keys(self) -> List<Text> {
+  claim every key in result { @has_key(key) }
+
+  @paragraphs.flat_map(paragraph => paragraph.line_keys + [paragraph.key])
+}
+
 fn repeats_in(endings: [Ending]) -> Repeats {
+  claim every (sender, key) in result { is_in_two(endings, sender, key) }
+
   var wholes = Set<(senders.Key, Text)>(), first_seen = Map<(senders.Key, Text), Int>()
   var repeats = Repeats()
   for at, ending in endings {
+    invariant every (sender, key) in repeats { is_in_two(endings, sender, key) }
+    invariant every (sender, key), first in first_seen {
+      0 <= first < at
+        and endings[first].sender == sender
+        and endings[first].has_key(key)
+        and wholes.has((sender, endings[first].whole))
+    }
+
     sender = ending.sender else continue
 
     // A second copy of one message says nothing about which part is the signature.
     if not wholes.add((sender, ending.whole)) { continue }
-    for paragraph in ending.paragraphs {
-      for key in paragraph.line_keys + [paragraph.key] {
-        if first_seen.get_or_insert((sender, key), at) != at { repeats.add((sender, key)) }
+    for key in ending.keys() {
+      invariant every (who, what) in repeats { is_in_two(endings, who, what) }
+      invariant every (who, what), first in first_seen {
+        0 <= first <= at
+          and endings[first].sender == who
+          and endings[first].has_key(what)
+          and wholes.has((who, endings[first].whole))
+          and (first == at or who != sender or endings[first].whole != ending.whole)
       }
+
+      if first_seen.get_or_insert((sender, key), at) != at { repeats.add((sender, key)) }
     }
   }
 
@@ -127,6 +261,11 @@ fn repeats_in(endings: [Ending]) -> Repeats {
 }
 
 fn Ending.removable(self, repeats: Repeats, lines: [Line], labels: Labels) -> List<Size> {
+  claim every line in result {
+    @sender is some(sender)
+      and any key: Text { @files_under(line, key) and repeats.has((sender, key)) }
+  }
+
   sender = @sender else return []
   var found = List<Size>(), is_at_end = true
   for paragraph in reverse @paragraphs {

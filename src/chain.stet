@@ -15,6 +15,8 @@ pub data Link { forwarder: Size?, entries: List<Entry>, depth: Size, date_order:
 pub data Chain { links: List<Link>, places: List<Place> }
 
 pub fn split(lines: [Line], mails: [Mail], labels: Labels) -> Chain {
+  claim every place in result.places { place is not :removed(:signature(_)) }
+
   var chain = Chain { links: [], places: [] }, mail_links = List<Size>()
   for mail in mails {
     mail_links.push(chain.links.size)

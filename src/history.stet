@@ -57,6 +57,23 @@ spec fn may_precede(messages: [Message], first: Int, second: Int) -> Bool {
     }
 }
 
+// Says whether the letters are the messages as they were before their signatures were removed.
+spec fn History.was_written_as(self, letters: [Letter]) -> Bool {
+  letters.size == @messages.size and every at, letter in letters {
+    letter.sender == @messages[at].sender.key
+      and ledger.is_rising(letter.lines)
+      and every line: Size {
+        letter.lines.has(line) == (@messages[at].kept.text.has(line) or @is_signature(line, at))
+      }
+  }
+}
+
+spec fn History.is_signature(self, line: Size, at: Int) -> Bool {
+  any removal in @removed {
+    removal.line == line and removal.reason is :signature(its) and its == at
+  }
+}
+
 pub fn unpack(source: Source, labels: Labels) -> History {
   // Each line is listed exactly once, and a message that has any is shown.
   claim every line in 0..source.lines.size {
@@ -86,11 +103,30 @@ pub fn unpack(source: Source, labels: Labels) -> History {
       and message.time.is_true_to(given_date(message.entries, message.date_order, labels))
   }
 
+  // A line is only removed as a signature if its sender repeats it, and its message keeps some
+  // text.
+  claim every message in result.messages {
+    message.sender.is_rightly_known(
+      written_sender(message.entries),
+      written_senders(result.messages),
+    )
+  }
+
+  claim any letters: List<Letter> {
+    result.was_written_as(letters) and every removal in result.removed {
+      if removal.reason is :signature(at) {
+        signatures.is_repeated(letters, result.lines, at, removal.line)
+          and not result.messages[at].kept.text.is_empty()
+      }
+    }
+  }
+
   lines = source.lines.map(raw => Line(raw))
   chain.Chain { links, places } = chain.split(lines, source.mails, labels)
   if places.size != lines.size { panic("the mails cover all of the lines") }
 
-  from = senders.identify(links.map(link => written_sender(link.entries)))
+  written = links.map(link => written_sender(link.entries))
+  from = senders.identify(written)
   sent = times.settle(links.map(link => given_date(link.entries, link.date_order, labels)))
   nodes = List.filled_by(links.size, at => Node {
     forwarder: links[at].forwarder,
@@ -99,7 +135,8 @@ pub fn unpack(source: Source, labels: Labels) -> History {
 
   ordering = order.arrange(nodes)
 
-  accounts = ledger.gather(without_signatures(places, from, lines, labels), links.size)
+  letters = letters_of(places, from)
+  accounts = ledger.gather(without_signatures(places, letters, lines, labels), links.size)
   messages = List.filled_by(links.size, at => Message {
     forwarder: links[at].forwarder,
     sender: from[at],
@@ -132,7 +169,17 @@ pub fn unpack(source: Source, labels: Labels) -> History {
 
   // Pasted text that begins with a header has no text outside it.
   oldest_first = ordering.order.filter(at => at > 0 or messages[at].kept != Kept {})
-  History { lines, messages, order: oldest_first, removed: accounts.removed }
+  history = History { lines, messages, order: oldest_first, removed: accounts.removed }
+  prove identical(written_senders(history.messages), written)
+  prove history.was_written_as(letters)
+  prove every removal in history.removed {
+    if removal.reason is :signature(at) {
+      signatures.is_repeated(letters, history.lines, at, removal.line)
+        and history.messages[at].kept.text.has(letters[at].lines[0])
+    }
+  }
+
+  history
 }
 
 proof fn nests_alike(messages: [Message], nodes: [Node], inner: Size, outer: Size) {
@@ -146,26 +193,63 @@ proof fn nests_alike(messages: [Message], nodes: [Node], inner: Size, outer: Siz
   }
 }
 
-fn without_signatures(
-  take places: List<Place>,
-  from: [Sender],
-  lines: [Line],
-  labels: Labels,
-) -> List<Place> {
-  claim result.size == (old places).size
+// Says whether each letter has, in order, just the lines that are placed as its message's text.
+spec fn are_placed(letters: [Letter], places: [Place]) -> Bool {
+  every at, letter in letters {
+    ledger.is_rising(letter.lines) and every line: Size {
+      letter.lines.has(line) == (line < places.size and places[line] is :text(its) and its == at)
+    }
+  }
+}
+
+fn letters_of(places: [Place], from: [Sender]) -> List<Letter> {
+  claim result.size == from.size and are_placed(result, places)
+  claim every at, letter in result { letter.sender == from[at].key }
 
   kept = ledger.gather(places, from.size).messages
-  letters = List.filled_by(from.size, at => Letter {
+  List.filled_by(from.size, at => Letter {
     sender: from[at].key,
     name: from[at].name,
     lines: kept[at].text,
   })
+}
+
+fn without_signatures(
+  take places: List<Place>,
+  letters: [Letter],
+  lines: [Line],
+  labels: Labels,
+) -> List<Place> {
+  proved require are_placed(letters, places)
+  claim result.size == (old places).size
+  claim every line, place in result { may_become((old places)[line], place, letters, lines, line) }
 
   for message, found in signatures.find(letters, lines, labels) {
-    for line in found { places[line] = :removed(:signature(message)) }
+    invariant every line, place in places {
+      may_become((old places)[line], place, letters, lines, line)
+    }
+
+    for removed in found {
+      invariant every line, place in places {
+        may_become((old places)[line], place, letters, lines, line)
+      }
+
+      places[removed] = :removed(:signature(message))
+    }
   }
 
   places
+}
+
+spec fn may_become(was: Place, now: Place, letters: [Letter], lines: [Line], line: Size) -> Bool {
+  now == was
+    or (now is :removed(:signature(at))
+      and was == :text(at)
+      and signatures.is_repeated(letters, lines, at, line))
+}
+
+fn written_senders(messages: [Message]) -> List<senders.Written> {
+  messages.map(message => written_sender(message.entries))
 }
 
 fn written_sender(entries: [Entry]) -> senders.Written {

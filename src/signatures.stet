@@ -21,6 +21,10 @@ spec fn is_passage(own: [Size], start: Int, end: Int, lines: [Line], key: Text) 
 // Says whether a line is in a passage of the letter `at` that a different letter from the same
 // known sender has too.
 pub spec fn is_repeated(letters: [Letter], lines: [Line], at: Int, line: Size) -> Bool {
+  claim if result {
+    0 <= at < letters.size and letters[at].lines.size > 1 and letters[at].lines[1..].has(line)
+  }
+
   0 <= at < letters.size and letters[at].sender is not none and any key: Text {
     letters[at].has_line_in(line, lines, key) and any other in letters {
       other.sender == letters[at].sender

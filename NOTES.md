@@ -30,6 +30,8 @@
 **Messages**
 - A header needs a From and a date, recipient or subject. It also needs an address, a "Sent", or a
   subject and a third field. Below a separator, a From or a subject is enough.
+- A recipient's address only counts for that if it's on the field's own line, or wraps at its `<`.
+  A To or a Date that directly follows an itinerary's From stays with the itinerary.
 - A separator with no header below it starts a message with an unknown sender and time. So does
   pasted text above the first header.
 - A line like "On ..., Ann wrote:" starts a message if it has two of these: a readable date, an

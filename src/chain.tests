@@ -63,3 +63,78 @@ test "replies nest by their quote marks" {
     """
   expect outline(text) == ["top: a", "in 0: b1 b2", "in 1: c"]
 }
+
+test "the end of an itinerary isn't the start of the header below it" {
+  gap = each("\n", "\n\n")
+  text = "From: Paris\nFlight: 1\nTo: Rome\nDate: 9 June\nFrom: a@x\nCc: b@x\nHi"
+  expect outline(text.replace("\n", gap))
+    == ["top: From: Paris Flight: 1 To: Rome Date: 9 June", "in 0: Hi"]
+}
+
+test "a header may still begin with its date" {
+  (above, kept) = each(
+    ("From: Paris\nTo: Rome\n\n", "From: Paris To: Rome"),
+    ("From: Paris\nDate: 9 June\n", "From: Paris Date: 9 June"),
+    ("See: below\n", "See: below"),
+  )
+  expect outline("{above}Date: 3 May\nFrom: a@x\nCc: b@x\nHi") == ["top: {kept}", "in 0: Hi"]
+}
+
+// The labels of an itinerary's From, To and Date, and of a header's subject.
+table Language | from: Str  | to: Str    | date: Str | subject: Str {
+  english      | "From:"    | "To:"      | "Date:"   | "Subject:"
+  bold         | "*From:*"  | "*To:*"    | "*Date:*" | "*Subject:*"
+  german       | "Von:"     | "An:"      | "Datum:"  | "Betreff:"
+  french       | "De :"     | "À :"      | "Date :"  | "Objet :"
+  italian      | "Da:"      | "A:"       | "Data:"   | "Oggetto:"
+  russian      | "От:"      | "Кому:"    | "Дата:"   | "Тема:"
+  chinese      | "发件人：" | "收件人：" | "日期："  | "主题："
+}
+
+// What else an itinerary may have, among its fields or around them.
+table Detail | text: Str {
+  blank      | ""
+  rule       | "----------"
+  flight     | "Flight: LH1234"
+  words      | "Have a good trip"
+  passenger  | "Passenger: Ann Lee <ann@lee.example>"
+  contact    | "Questions? Write to help@air.example"
+  address    | "help@air.example"
+  sentence   | "It came From: Ann <a@x>"
+}
+
+type ItineraryLine = from | to | date | detail(Detail)
+
+fn ItineraryLine.text(self, language: Language) -> Text {
+  match self {
+    :from => "{language.from} Paris (CDG)"
+    :to => "{language.to} Rome @ 12:20"
+    :date => "{language.date} 9 June 2026 10:15 CET"
+    :detail(detail) => detail.text
+  }
+}
+
+test "no itinerary starts a message" (
+  language: Language,
+  drawn: List<ItineraryLine>,
+  is_quoted: Bool,
+) {
+  marks = if is_quoted { "> " } else { "" }
+  expect outline(drawn.map(line => marks + line.text(language)).join("\n")).size == 1
+}
+
+test "an itinerary stays whole between two headers" (language: Language, detail: Detail) {
+  (one, two, three) = each(
+    (ItineraryLine.from, ItineraryLine.to, ItineraryLine.date),
+    (:from, :date, :to),
+    (:date, :from, :to),
+    (:to, :date, :from),
+  )
+  trip = [one, two, three].map(line => line.text(language))
+  header = "{language.from} a@x\n{language.subject} Hi"
+  below = each("\n", "\n\n", "\n{detail.text}\n")
+  found = outline("{header}\n\n{trip.join("\n")}{below}{header}\n\nBye")
+  expect found.size == 3
+    and found[1].starts_with("in 0: {trip.join(" ")}")
+    and found[2] == "in 1: Bye"
+}

@@ -39,7 +39,7 @@ pub fn header_at(lines: [Line], start: Size, labels: Labels) -> Header? {
   }
 
   entries = block_at(lines, block_start, labels)
-  if is_header(entries, has_separator, labels) and entries.last() is some(last) {
+  if is_header(entries, lines, has_separator, labels) and entries.last() is some(last) {
     date_order = labels.date_order(entries.map(entry => entry.label[..]))
     return Header {
       start,
@@ -59,20 +59,50 @@ pub fn header_at(lines: [Line], start: Size, labels: Labels) -> Header? {
 
 // Decides whether labelled lines are a header. An itinerary has From, To and Date too, so they
 // also need something that only mail has: a separator, an address, a "Sent" or a subject.
-fn is_header(entries: [Entry], has_separator: Bool, labels: Labels) -> Bool {
+fn is_header(entries: [Entry], lines: [Line], has_separator: Bool, labels: Labels) -> Bool {
   sender = value_of(entries, :from)
   has_subject = entries.any(entry => entry.field == :subject)
   others = entries.count(entry => entry.field is :date | :to | :cc | :subject)
   if has_separator and has_subject { return true }
   if sender is none { return false }
   if has_separator { return true }
-  if entries.any(entry => entry.field == :date and labels.is_sent(entry.label)) { return true }
 
-  has_address = entries.any(entry => {
-    entry.field is :from | :to | :cc and senders.ends_with_address(entry.value)
-  })
+  is_mail = entries.any(entry => entry.field == :date and labels.is_sent(entry.label))
+    or (others >= 1 and entries.any(entry => entry.has_own_address(lines)))
+    or (others >= 2 and has_subject)
+  is_mail and not ends_itinerary(lines, entries[0], labels)
+}
 
-  (has_address and others >= 1) or (has_subject and others >= 2)
+// A line like "Questions? Write to a@b" below "To: Rome" can pass for the rest of the recipients.
+// So their address has to be on the field's own line, or wrapped right at its bracket.
+fn Entry.has_own_address(self, lines: [Line]) -> Bool {
+  if @field is not :from | :to | :cc or not senders.ends_with_address(@value) { return false }
+
+  own = lines[@start].text
+  @field == :from
+    or not senders.read(split_label(own)?.1 else "").address.is_empty()
+    or own.ends_with("<")
+    or (@start + 1 < @end and lines[@start + 1].text.starts_with("<"))
+}
+
+// Returns whether a block's first field is really the To or the Date of an itinerary, whose From is
+// among the labelled lines just above it.
+fn ends_itinerary(lines: [Line], first: Entry, labels: Labels) -> Bool {
+  if first.field is not :to | :date or labels.is_sent(first.label) { return false }
+
+  is_double_spaced = lines.get(first.end)?.is_blank() else false
+  var seen: List<Field> = [first.field]
+  for line in reverse lines[..first.start] {
+    if line.is_blank() and is_double_spaced { continue }
+    if line.depth != lines[first.start].depth { return false }
+    (label, value) = split_label(line.text) else return false
+    field = labels.field(label) else continue
+    if field == :from { return not senders.ends_with_address(value) }
+    if field is not :to | :date or seen.has(field) { return false }
+    seen.push(field)
+  }
+
+  false
 }
 
 fn is_decoration(c: Char) -> Bool { c.is_space() or c is '-' | '_' | '=' | '*' | '—' | '–' }
@@ -162,6 +192,11 @@ fn is_continuation(lines: [Line], entry: Entry, labels: Labels) -> Bool {
   // Otherwise it takes a further field to show that the header goes on. A date is too short to
   // wrap, and a From begins the next header.
   next = entry_at(lines, entry.end + 1, depth, labels) else return false
-  if entry.field == :from { return not entry.value.has('@') and line.text.ends_with(">") }
+  if entry.field == :from {
+    // "Passenger: Ann <a@b>" isn't the rest of a name.
+    (name, _) = line.text.cut('<')
+    return not entry.value.has('@') and line.text.ends_with(">") and split_label(name) is none
+  }
+
   entry.field != :date and next.field != :from
 }

@@ -75,3 +75,19 @@ test "the text next to a header stays out of it" {
   expect found("From: Paris\n\nSubject: Hi\nDate: 3 May\nFrom: a@b") is none
   expect found("To: Rome\nDate: 9 June\nFrom: a@b\nSent: 3 May\nSubject: Hi") is none
 }
+
+test "an address near an itinerary doesn't make it a header" {
+  text = each(
+    "From: Paris\nDate: 3 May\nTo: Rome\nQuestions? Write to help@air.example",
+    "From: Paris\nTo: Rome\nEmail: ann@lee.example\nDate: 3 May",
+    "From: Paris\nPassenger: Ann <ann@lee.example>\nTo: Rome",
+    "From: Paris\nTo: Rome @ 12:20\nPassenger: Ann <ann@lee.example>",
+    "From: CDG@10:15\nTo: FCO@12:20\nDate: 3 May",
+  )
+  expect found(text) is none
+}
+
+test "a recipient's address shows that it's mail, even if it's wrapped" {
+  to = each("Bob <b@c>", "Bob <\nb@c>", "Bob\n<b@c>", "d@c,\nBob <b@c>")
+  expect found("From: Ann\nTo: {to}")?.entries.size == 2
+}

@@ -37,7 +37,9 @@ fn is_delimiter(c: Char) -> Bool {
 
 fn is_address(word: Str) -> Bool {
   (user, some(host)) = word.cut('@') else return false
-  not user.is_empty() and not host.is_empty() and not host.has('@')
+
+  // The colon rules out a departure like CDG@10:15.
+  not user.is_empty() and not host.is_empty() and not host.has('@') and not host.has(':')
 }
 
 fn tidy(name: Str) -> Text {

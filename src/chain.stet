@@ -37,6 +37,13 @@ pub fn split(lines: [Line], mails: [Mail], labels: Labels) -> Chain {
 
 // Places the rest of `lines`, which are the body of the message that was added last.
 fn Chain.add_body(edit self, lines: [Line], labels: Labels) {
+  // Nothing but a warranted header or the line above a reply starts a message.
+  claim before Chain.add_message(_, _, header, _) {
+    header.is_warranted(lines, labels) or replies.is_reply_line(header, lines)
+  }
+
+  claim @links.size == old @links.size + Chain.add_message.calls.size
+
   // The messages that may still get lines, from the outermost in. Their depths never decrease.
   var open: List<Size> = [@links.size - 1]
   var last_depth: Size = 0

@@ -22,13 +22,37 @@ pub fn value_of(entries: [Entry], field: Field) -> Str? {
   entries.first_where(entry => entry.field == field)?.value
 }
 
+// Says whether an entry's first line begins with its label, and that's a label of its field.
+spec fn Entry.is_written_in(self, lines: [Line], labels: Labels) -> Bool {
+  @start < lines.size
+    and split_label(lines[@start].text) is some((label, _))
+    and label == @label
+    and labels.field(label) == @field
+}
+
+// Says whether a field is one that an itinerary's From, To and Date never are.
+spec fn Entry.is_sign_of_mail(self, labels: Labels) -> Bool {
+  match @field {
+    :subject => true
+    :date => labels.is_sent(@label)
+    :from | :to | :cc => senders.ends_with_address(@value)
+    :other | :technical => false
+  }
+}
+
+// Says whether a header is a separator, or else has a From, a second field and a sign of mail.
+pub spec fn Header.is_warranted(self, lines: [Line], labels: Labels) -> Bool {
+  @start < lines.size
+    and (every entry in @entries { entry.is_written_in(lines, labels) })
+    and (is_separator(lines[@start].text, labels)
+      or (@entries.any(entry => entry.field == :from)
+        and @entries.any(entry => entry.field is :date | :to | :cc | :subject)
+        and @entries.any(entry => entry.is_sign_of_mail(labels))))
+}
+
 // Returns the header that begins at line `start`, if there is one.
 pub fn header_at(lines: [Line], start: Size, labels: Labels) -> Header? {
-  // Without a separator above it, a From needs another field beside it.
-  claim if result is some(header) and not is_separator(lines[start].text, labels) {
-    header.entries.any(entry => entry.field == :from)
-      and header.entries.any(entry => entry.field is :date | :to | :cc | :subject)
-  }
+  claim if result is some(header) { header.start == start and header.is_warranted(lines, labels) }
 
   first = lines[start]
   has_separator = is_separator(first.text, labels)
@@ -135,6 +159,8 @@ fn entry_at(lines: [Line], at: Size, depth: Size, labels: Labels) -> Entry? {
 
 // Returns the fields on consecutive lines from `start`.
 fn block_at(lines: [Line], start: Size, labels: Labels) -> List<Entry> {
+  claim every entry in result { entry.is_written_in(lines, labels) }
+
   depth = lines.get(start)?.depth else return []
   var entries = List<Entry>(), at = start, is_double_spaced = false
   while take entry_at(lines, at, depth, labels) is some(found) {

@@ -13,8 +13,16 @@ type Attribution { date: Text, sender: Text, date_order: DateOrder? }
 // More words than this, with no address after them, are a sentence and not a name.
 const max_name_words = 6
 
+// Says whether a header is one or two lines that end with a colon.
+pub spec fn is_reply_line(header: Header, lines: [Line]) -> Bool {
+  header.start < header.end <= min(header.start + 2, lines.size)
+    and (lines[header.end - 1].text.ends_with(":") or lines[header.end - 1].text.ends_with("："))
+}
+
 // Returns the header that begins at line `start`, if there is one. It may wrap onto a second line.
 pub fn header_at(lines: [Line], start: Size, labels: Labels) -> Header? {
+  claim if result is some(header) { header.start == start and is_reply_line(header, lines) }
+
   if header_on(lines, start, start + 1, labels) is some(header) { return header }
 
   next = try lines.get(start + 1)
@@ -30,6 +38,9 @@ pub fn header_at(lines: [Line], start: Size, labels: Labels) -> Header? {
 fn has_date(header: Header) -> Bool { headers.value_of(header.entries, :date) != "" }
 
 fn header_on(lines: [Line], start: Size, end: Size, labels: Labels) -> Header? {
+  proved require start < end <= start + 2
+  claim if result is some(header) { header.start == start and is_reply_line(header, lines) }
+
   text = try templates.without_colon(lines[start..end].map(line => line.text).join(" "))
   depth = lines[start].depth
   is_quote_next = (lines.get(skip_blanks(lines, end))?.depth else 0) > depth

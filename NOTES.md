@@ -22,6 +22,8 @@
 **Lines**
 - A saved email's lines are those of its decoded text, so their numbers may differ from the file's.
   Its plain version is read if it has one, and otherwise its HTML. Attached files are only named.
+- Of HTML, comments, styles, scripts and the title aren't text, and only a web link shows its
+  address. From a tag or a comment that's never closed, the rest is shown as it was written.
 - The plain report shows a header by what it says, lists a removed text once however often it
   recurs, and only counts blank lines. `--json` has every line as it was written.
 - Emails attached more than 100 deep, or with over 10,000 parts or a 1 MB header, count as damaged.

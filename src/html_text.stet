@@ -2,18 +2,27 @@
 import html { Tag }
 
 pub fn convert(page: Str) -> List<Text> {
-  var writer = Writer {}, tokens = html.tokenizer(page)
+  var writer = Writer {}, tokens = html.tokenizer(page), read_to = 0
   while tokens.next() is some(token) {
     match token {
       :start(tag) => writer.open(tag)
       :end(name) => writer.close(name)
       :text(text) => if not writer.is_hidden { writer.add(text) }
-      :comment(_) => {}
+      :comment(_) => if is_open_comment(page[read_to..tokens.position]) { break }
     }
+
+    if not writer.is_hidden { read_to = tokens.position }
   }
 
+  // A tag, a comment or a style that's never closed would hide the rest, so that's shown as it is.
+  writer.add(page[read_to..])
+  writer.end_link()
   writer.end_line()
   writer.lines
+}
+
+fn is_open_comment(markup: Str) -> Bool {
+  markup.starts_with("<!--") and not markup.ends_with("-->") and not markup.ends_with("--!>")
 }
 
 type Writer {
@@ -32,16 +41,21 @@ const max_quote_marks = 200
 table is_block(name: Str) -> Bool {
   "div" or "tr" or "li" or "dt" or "dd" or "table" or "ul" or "ol" or "address" => true
   "h1" or "h2" or "h3" or "h4" or "h5" or "h6" or "section" or "header" or "footer" => true
+  "article" or "aside" or "main" or "nav" or "center" or "caption" or "figure" or "option" => true
   else => false
 }
 
 fn Writer.open(edit self, tag: Tag) {
+  @is_hidden = false
   match tag.name {
     "script" | "style" | "title" => @is_hidden = not tag.is_self_closing
     "br" => @break_line()
     "td" | "th" => @add(" ")
     "img" => @add(tag.get("alt") else "")
-    "a" => @link = tag.get("href")
+    "a" => {
+      @end_link()
+      @link = tag.get("href")
+    }
     "hr" => {
       @end_line()
       @add("__________")
@@ -60,17 +74,18 @@ fn Writer.open(edit self, tag: Tag) {
       @end_line()
       @quote_depth += 1
     }
+    // Some programs forget to escape the brackets in "Ann <ann@lee.example>".
+    _ if tag.name.has('@') => @add("<{tag.name}>")
     else => if is_block(tag.name) { @end_line() }
   }
 }
 
 fn Writer.close(edit self, name: Str) {
+  // Hidden text has no tags in it, so any tag ends it. In SVG that may be the picture's own.
+  @is_hidden = false
   match name {
-    "script" | "style" | "title" => @is_hidden = false
     "p" => @end_paragraph()
-    "a" => if @link.take() is some(address) and address.starts_with("http") {
-      if not @line.ends_with(address.trim_suffix("/")) { @add(" <{address}>") }
-    }
+    "a" => @end_link()
     "pre" => {
       @end_line()
       @is_preformatted = false
@@ -80,6 +95,13 @@ fn Writer.close(edit self, name: Str) {
       if @quote_depth > 0 { @quote_depth -= 1 }
     }
     else => if is_block(name) { @end_line() }
+  }
+}
+
+fn Writer.end_link(edit self) {
+  address = @link.take() else return
+  if address.lower_ascii().starts_with("http") and not @line.ends_with(address.trim_suffix("/")) {
+    @add(" <{address}>")
   }
 }
 

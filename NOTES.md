@@ -21,7 +21,9 @@
 ## Other rules
 **Lines**
 - A saved email's lines are those of its decoded text, so their numbers may differ from the file's.
-  Its plain version is read if it has one, and otherwise its HTML. Attached files are only named.
+  Its plain version is read if it has one that isn't blank, and otherwise its HTML. Attached files
+  are only named. Text above its first part is removed as technical, and text below its last is
+  read as the end of its body.
 - Of HTML, comments, styles, scripts and the title aren't text, and only a web link shows its
   address. From a tag or a comment that's never closed, the rest is shown as it was written.
 - The plain report shows a header by what it says, lists a removed text once however often it

@@ -1,4 +1,5 @@
 // Decodes the input to lines of text. It may be a saved email, or text that was pasted from one.
+import unicode
 import extra/mime
 import ./headers { Entry }
 import ./html_text
@@ -81,17 +82,65 @@ fn Source.add_mail(edit self, message: mime.Part, outer: Size?, depth: Int, labe
     @lines.push("Attachment: {name}")
   }
 
+  var margins = Margins {}
+  margins.add_from(message)
+  for preamble in margins.preambles { entries.push(@add_preamble(preamble)) }
+
   body_start = @lines.size
-  for part in message.body_parts("text/plain") { @add_body(part) }
+  for part in versions_to_read(message) { @add_body(part) }
   for part in attached {
     if is_broken_multipart(part) { @add_text(as_text(part.body)) }
   }
+
+  for epilogue in margins.epilogues { @add_text(epilogue) }
 
   index = @mails.size
   @mails.push(Mail { start, body_start, end: @lines.size, entries, outer })
   for part in attached {
     if is_mail(part) { @add_attached_mail(part, index, depth + 1, labels) }
   }
+}
+
+// Returns the parts that hold a message's text. Some senders leave the plain version blank.
+fn versions_to_read(message: mime.Part) -> List<mime.Part> {
+  var parts = message.body_parts("text/plain")
+  in_html = message.body_parts("text/html")
+  shared = Set.of(in_html.map(part => part.start))
+  if parts.any(part => not shared.has(part.start) and unicode.trim(part.text_lossy()).is_empty()) {
+    chosen = Set.of(parts.map(part => part.start))
+    parts.append(in_html.filter(part => not chosen.has(part.start)))
+    parts.sort_by(part => part.start)
+  }
+
+  parts
+}
+
+// The text that's before a multipart's first boundary, or after its last. Mail programs show
+// neither, but a gateway may add its note at the end, and a mailbox file has its next email there.
+type Margins { preambles: List<Text> = [], epilogues: List<Text> = [] }
+
+fn Margins.add_from(edit self, part: mime.Part) {
+  if not part.is_multipart { return }
+  first = part.parts.first() else return
+  last = part.parts.last() else return
+
+  // Each of these has its boundary's line too.
+  (before, boundary) = part.body[..first.start - part.body_start].trim_end().cut_last('\n')
+  (_, after) = part.body[last.end - part.body_start..].trim_start().cut('\n')
+  if boundary is not none and not before.trim().is_empty() {
+    @preambles.push(as_text(before.trim()))
+  }
+
+  for inner in part.parts { @add_from(inner) }
+  if after is some(text) and not text.trim().is_empty() { @epilogues.push(as_text(text)) }
+}
+
+// A preamble is nearly always a note to old mail programs, so it's listed with the technical
+// fields.
+fn Source.add_preamble(edit self, text: Str) -> Entry {
+  start = @lines.size
+  @add_text(text)
+  Entry { field: :technical, label: "", value: text, start, end: @lines.size }
 }
 
 fn is_mail(part: mime.Part) -> Bool {

@@ -1,3 +1,7 @@
+import codec
+import ./history
+import ./report
+
 fn decoded(bytes: [u8]) -> Source { decode(bytes, labels.built_in) }
 
 test "pasted text is taken as it is" {
@@ -84,4 +88,106 @@ test "HTML is read if there's no plain version" {
   both = "Content-Type: multipart/alternative; boundary=B\n\n--B\n\nPlain\n--B\n{html}\n--B--"
   expect decoded(html).lines.last() == "In HTML"
   expect decoded(both).lines.last() == "Plain"
+}
+
+test "HTML is read if the plain version is blank" {
+  plain = "Content-Type: text/plain\n\n{each("", " \r\n", "\u{a0}")}"
+  html = "Content-Type: text/html\n\n<p>In HTML"
+  both = "Content-Type: multipart/alternative; boundary=B\n\n--B\n{plain}\n--B\n{html}\n--B--"
+  expect decoded(both).lines.last() == "In HTML"
+}
+
+test "text outside a multipart's boundaries is kept" {
+  source = decoded("Content-Type: multipart/mixed; boundary=B\n\nAbove\n--B\n\nIn\n--B--\nBelow\n")
+  expect source.lines[2..] == ["Above", "In", "Below"] and source.mails[0].body_start == 3
+  expect source.mails[0].entries.last()?.field == :technical
+  expect decoded("Content-Type: multipart/mixed; boundary=B\n\nAbove\n--B--\nBelow\n").lines
+      .filter(line => line is "Above" | "Below")
+    == ["Above", "Below"]
+}
+
+test "text in an unknown charset is guessed, and reported if some is lost" {
+  guessed = decoded(concat(["Content-Type: text/plain\n\nG", [0xfc]]))
+  expect guessed.lines.last() == "Gü" and guessed.damage.is_empty()
+  lossy = decoded(concat(["Content-Type: text/plain; charset=utf-8\n\nG", [0xfc], "ate"]))
+  expect lossy.lines.last() == "G\u{fffd}ate" and lossy.damage.size == 1
+}
+
+type Encoding = none_at_all | base64 | quoted_printable
+
+// A part of a saved email.
+type Shape =
+  | plain(Encoding)
+  | in_html(Encoding)
+  | both_versions(is_plain_blank: Bool)
+  | file
+  | unnamed_file
+  | mixed(Shape, List<Shape>, has_margins: Bool)
+  | related(Encoding)
+  | attached(Shape)
+  | attached_as_file(Shape)
+
+// Writes an email in which each piece of text is a different word. `words` has those that have to
+// be read.
+type Composer { words: List<Text> = [], boundaries: Int = 0 }
+
+fn Composer.word(edit self) -> Text {
+  @words.push("w{@words.size}é")
+  @words[@words.size - 1]
+}
+
+fn leaf(kind: Str, encoding: Encoding, text: Str) -> Text {
+  (name, body) = match encoding {
+    :none_at_all => ("8bit", "{text}")
+    :base64 => ("base64", codec.base64(text))
+    :quoted_printable => ("quoted-printable", text.replace("é", "=C3=\n=A9"))
+  }
+
+  "Content-Type: {kind}; charset=utf-8\nContent-Transfer-Encoding: {name}\n\n{body}"
+}
+
+fn Composer.multipart(edit self, kind: Str, parts: [Text], has_margins: Bool = false) -> Text {
+  @boundaries += 1
+  boundary = "B{@boundaries}B"
+  (above, below) = if has_margins { ("{@word()}\n", "\n{@word()}") } else { ("", "") }
+  inside = parts.map(part => "--{boundary}\n{part}\n").join("")
+  "Content-Type: multipart/{kind}; boundary={boundary}\n\n{above}{inside}--{boundary}--{below}"
+}
+
+fn Composer.part(edit self, shape: Shape) -> Text {
+  match shape {
+    :plain(encoding) => leaf("text/plain", encoding, "{@word()}\n\n> {@word()}")
+    :in_html(encoding) => leaf("text/html", encoding, "<p>{@word()}<br>{@word()}")
+    :both_versions(is_plain_blank) => {
+      word = @word()
+      plain = leaf("text/plain", :none_at_all, if is_plain_blank { "" } else { word })
+      @multipart("alternative", [plain, leaf("text/html", :none_at_all, "<b>{word}")])
+    }
+    :file => "Content-Type: application/pdf; name=\"{@word()}.pdf\"\n\n%PDF"
+    :unnamed_file => "Content-Type: image/png\n\nPNG"
+    :mixed(first, others, has_margins) => {
+      var parts: List<Text> = [@part(first)]
+      for other in others { parts.push(@part(other)) }
+      @multipart("mixed", parts, has_margins)
+    }
+    :related(encoding) => {
+      parts = [@part(:in_html(encoding)), @part(:unnamed_file)]
+      @multipart("related", parts)
+    }
+    :attached(inner) => "Content-Type: message/rfc822\n\n{@mail(inner)}"
+    :attached_as_file(inner) => leaf("a/b; name=mail.eml", :base64, @mail(inner))
+  }
+}
+
+fn Composer.mail(edit self, shape: Shape) -> Text {
+  "From: {@word()} <a@x>\nX-Note: {@word()}\nSubject:\n {@word()}\n{@part(shape)}"
+}
+
+test "every word of a saved email is decoded, and printed" (shape: Shape, has_returns: Bool) {
+  var composer = Composer {}
+  source = decoded(composer.mail(shape).replace("\n", if has_returns { "\r\n" } else { "\n" }))
+  expect source.damage.is_empty()
+  text = source.lines.join("\n")
+  printed = report.write(history.unpack(source, labels.built_in), false)
+  for word in composer.words { expect text.contains(word) and printed.contains(word) }
 }

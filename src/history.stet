@@ -75,6 +75,9 @@ spec fn History.is_signature(self, line: Size, at: Int) -> Bool {
 }
 
 pub fn unpack(source: Source, labels: Labels) -> History {
+  claim result.lines.size == source.lines.size
+  claim every at, line in result.lines { line.raw == source.lines[at] }
+
   // Each line is listed exactly once, and a message that has any is shown.
   claim every line in 0..source.lines.size {
     ledger.times_listed(result.messages.map(message => message.kept), result.removed, line) == 1
@@ -275,6 +278,10 @@ fn weighed(time: Time) -> Sent {
 
 // Returns a message's text, with an empty line wherever the email has other lines in between.
 pub fn History.text_of(self, message: Message) -> List<Str> {
+  claim every line in message.kept.text {
+    line < @lines.size and result.has(@lines[line].unquoted(message.depth))
+  }
+
   var text = List<Str>()
   for at, line in message.kept.text {
     if at > 0 and message.kept.text[at - 1] + 1 < line { text.push("") }

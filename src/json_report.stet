@@ -43,6 +43,14 @@ spec fn Item.stands_for(self, message: Message) -> Bool {
     and (@name, @address) == (message.sender.name, message.sender.address)
 }
 
+spec fn gives(given: [Numbered], lines: [Size], history: History) -> Bool {
+  given.size == lines.size and every at, line in lines {
+    line < history.lines.size
+      and given[at].line == line + 1
+      and given[at].text == history.lines[line].raw
+  }
+}
+
 fn report_on(history: History) -> Report {
   claim result.messages.size == history.order.size
   claim every position, at in history.order {
@@ -50,6 +58,19 @@ fn report_on(history: History) -> Report {
       and result.messages[position].stands_for(message)
       and result.messages[position].time == message.time.iso_8601()
   }
+
+  // Every line is given whole, with its number.
+  claim every position, at in history.order {
+    history.messages.get(at) is some(message)
+      and gives(result.messages[position].header_lines, message.kept.header, history)
+      and gives(result.messages[position].text_lines, message.kept.text, history)
+  }
+
+  claim gives(
+    result.removed.map(each => Numbered { line: each.line, text: each.text }),
+    history.removed.map(removal => removal.line),
+    history,
+  )
 
   var numbers = Map<Int, Int>()
   for position, at in history.order { numbers[at] = position + 1 }

@@ -43,3 +43,10 @@ test "quote marks may have spaces among them" {
   expect line.unquoted(2) == ">   a > b"
   expect Line("> \u{a0}\u{200b}").is_blank()
 }
+
+test "unquoting takes off nothing but marks and spaces" (marks: List<Bool>, depth: u8) {
+  lead = marks.map(is_mark => if is_mark { ">" } else { " " }).join("")
+  rest = Line("{lead}a > b").unquoted(depth)
+  expect rest.ends_with("a > b") and "{lead}a > b".ends_with(rest)
+  expect rest.count(">") == max(lead.count(">") - depth, 0) + 1
+}

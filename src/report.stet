@@ -3,15 +3,25 @@ import unicode
 import ./headers { value_of }
 import ./history { History, Message }
 import ./ledger { Reason }
-import ./terminal_text { is_safe }
+import ./terminal_text { is_harmless, is_safe }
 
 // All of the report goes through `add`, so that an email can't send commands to the terminal.
 type Page { text: Text = "" }
   claim is_safe(@text)
 
+spec fn visible(text: [u8]) -> [Int] { utf8_chars(text).filter(c => is_visible(c)) }
+
+// Leaves out spaces, and the characters that may be replaced or stand in for those. The last plane
+// of Unicode has the code points for a file name's invalid bytes.
+spec fn is_visible(c: Int) -> Bool { c > ' ' and is_harmless(c) and c != 0xfffd and c < 0x10_0000 }
+
 fn Page.add(edit self, line: Str) {
+  // Nothing that's already on the page is changed, and no visible character of the line is dropped.
+  claim visible(@text) == visible(old @text) + visible(line.trim_end())
+
   for c in line.trim_end().chars {
     invariant is_safe(@text)
+    invariant visible(@text) + visible(_rest) == visible(old @text) + visible(line.trim_end())
 
     if c == '\t' or not c.is_unsafe_to_print() {
       @text.push_char(c)
@@ -53,6 +63,9 @@ pub fn write(history: History, is_brief: Bool) -> Text {
 
 fn Page.add_message(edit self, history: History, message: Message, number: Int) {
   claim any Page.add(_, line) returned _ { line == heading(message, number) }
+  claim every text in history.text_of(message) {
+    any Page.add(_, line) returned _ { line == "    | {text}" }
+  }
 
   @add(heading(message, number))
   if not message.time.is_certain() {

@@ -77,3 +77,27 @@ test "a guessed sender is marked in the list of removed material too" {
   expect printed("{email}From: Ann\nTo: b@x\n\nOne\n\nTel 1")
     .ends_with("Signature or footer of Ann <a@x> ? (lines 11, 18)\n    | Tel 1\n")
 }
+
+test "every removed line's text is listed, under its own sender" {
+  email = ["a", "b", "a", "b"].map(
+    who => "From: {who}@x\nTo: c@x\nX-Mailer: {who}\n\nTEXT\n\n--\nBy {who}\n"
+  )
+  text = List.filled_by(email.size, at => email[at].replace("TEXT", "{at}")).join("")
+  (_, removed) = printed(text).cut_text("Removed: ")
+  expect removed == """
+    12 lines of text and 8 blank lines.
+
+    Technical headers (lines 3, 11, 19, 27)
+        | X-Mailer: a
+        | X-Mailer: b
+
+    Signature or footer of a@x (lines 7-8, 23-24)
+        | --
+        | By a
+
+    Signature or footer of b@x (lines 15-16, 31-32)
+        | --
+        | By b
+
+    """
+}

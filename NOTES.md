@@ -46,7 +46,9 @@
 
 **Times and senders**
 - A time is shown in the zone that it was written in. Zone names with several meanings, such as CST,
-  IST and BST, count as no zone unless a label list defines them.
+  IST and BST, count as no zone unless a label list defines them. So do the end of a range like
+  10:15-11:30, and a name with another offset after it, like CET+2.
+- A year of two digits is from 1970 to 2069, and comes last unless the language puts it first.
 - 03/04/2026 is read by the header's language, and 03.04.2026 day first. In English, the reading
   closest to the neighboring dates is taken, and marked. A missing year is guessed the same way.
 - Where neither the nesting nor certain times decide, messages go by their clocks as written, and

@@ -62,12 +62,19 @@ fn Parts.take_from(edit self, words: [Token], at: Size, labels: Labels, order: D
   if @clock is none
       and clock_at(words, at, labels, allows_dot: @has_date()) is some((clock, used)) {
     @clock = clock
+    if is_range(words, at) { return used }
     (offset, zone_size) = zone_at(rest[used..], labels) else return used
     @offset = offset
     return used + zone_size
   }
 
   if not @has_date() and @take_word(rest[0], labels) { 1 } else { 0 }
+}
+
+// In 10:15-11:30, the second time isn't a zone. After the T of an ISO date, it is.
+fn is_range(words: [Token], at: Size) -> Bool {
+  [_, _, minute, dash, _, Token { text: ":", .. }, ..] = words[at..] else return false
+  dash.text == "-" and dash.start == minute.end and text_at(words, at - 1) != "T"
 }
 
 // Takes one word of a date whose month is named.
@@ -209,6 +216,8 @@ fn bare_zone_at(words: [Token], labels: Labels) -> (Offset, Size)? {
   }
 
   if labels.zone(name) is some(offset) {
+    if offset_at(words[1..]) is some((other, _)) and other != offset { return none }
+
     // Windows also has "GMT Daylight Time", and "GMT Standard Time" all year round.
     return if text_at(words, 2) == "Time" { none } else { (offset, 1) }
   }

@@ -88,3 +88,34 @@ test "reads back what the library formats" (second: Second, offset: Offset) {
   expect written.clock == time.time_of_day(local)
   expect written.offset == offset
 }
+
+test "what only looks like a zone isn't one" {
+  expect shown("3 Jul 2026 10:15{each("-11:30", " CET+2", " UT+1", " EST -0400")}")
+    == "2026-07-03 10:15"
+  expect shown(
+    each(
+      "2026-07-03T10:15-05:00",
+      "3 Jul 2026 10:15 -05:00",
+      "3 Jul 2026 10:15:00-05:00",
+      "3 Jul 2026 10:15 EST -0500",
+    )
+  ) == "2026-07-03 10:15 -300"
+}
+
+test "two numbers that could be swapped are never taken as known" {
+  mark = each("/", "-")
+  for first in 1..=31 {
+    for second in 1..=31 {
+      text = "{first}{mark}{second}{mark}2026 10:15 +0100"
+      readings = Set.of(
+        [Date.of(2026, first, second), Date.of(2026, second, first)].filter_map(date => date)
+      )
+      day = read(text, labels.built_in)?.day
+      expect match readings.keys() {
+        [] => day is none
+        [only] => day == :known(only)
+        [month_first, day_first, ..] => day == :either(day_first, month_first)
+      }
+    }
+  }
+}

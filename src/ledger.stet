@@ -60,8 +60,6 @@ pub fn gather(places: [Place], message_count: Size) -> Ledger {
       times_listed(messages, removed, other) == if other < line { 1 } else { 0 }
     }
 
-    invariant lists(messages, removed, places[..line])
-
     match place {
       :header(message) => messages[message].header.push(line)
       :text(message) => messages[message].text.push(line)

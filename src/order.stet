@@ -169,10 +169,12 @@ fn keys_of(nodes: [Node], deadlines: [Int]) -> List<Int> {
   var keys = estimates_of(nodes)
   var latest_inside = List.filled(nodes.size, never_before)
   for at, node in reverse nodes {
+    // A certain time is never moved.
     invariant every each in 0..nodes.size {
       if nodes[each].sent is :certain(seconds) { keys[each] == seconds }
     }
 
+    // Any other goes after what's inside it, as far as its deadline allows.
     invariant every done in at..nodes.size {
       if nodes[done].sent is not :certain(_) {
         min(latest_inside[done], deadlines[done]) <= keys[done] <= deadlines[done]

@@ -204,8 +204,6 @@ fn keys_by_line(letter: Letter, start: Size, end: Size, lines: [Line]) -> List<T
 proof fn in_passage(letter: Letter, start: Int, end: Int, at: Int, lines: [Line], key: Text) {
   require start <= at < end and is_passage(letter.lines, start, end, lines, key)
   claim letter.has_line_in(letter.lines[at], lines, key)
-
-  prove letter.lines[start..end][at - start] == letter.lines[at]
 }
 
 // The pairs of a sender and a key that are in the endings of two different messages.
@@ -235,7 +233,6 @@ fn repeats_in(endings: [Ending]) -> Repeats {
   var wholes = Set<(senders.Key, Text)>(), first_seen = Map<(senders.Key, Text), Int>()
   var repeats = Repeats()
   for at, ending in endings {
-    invariant every (sender, key) in repeats { is_in_two(endings, sender, key) }
     invariant every (sender, key), first in first_seen {
       0 <= first < at
         and endings[first].sender == sender

@@ -19,3 +19,14 @@ for line in 'From: a\n' 'To: a@x.example,\n' 'a@x.example,\n' '_____\n\n' '3 May
   timeout 60 "$PROGRAM" odd > out
   head -n 1 out | grep -q '^1 message,'
 done
+
+# Each of these headers looks back for an itinerary, over the labelled lines above it.
+repeat 50000 'Note: %d\nDate: 3 May 2026\nFrom: a@x.example\nSubject: Hi\n\n' > dated
+timeout 60 "$PROGRAM" --brief dated > out
+head -n 1 out | grep -q '^50,001 messages,'
+
+for markup in '<title>' '<!-- ' '<a href="http://x">'; do
+  { printf 'Content-Type: text/html\n\n'; repeat 200000 "$markup"; echo 'Last words'; } > page
+  timeout 60 "$PROGRAM" page > out
+  grep -q 'Last words' out
+done

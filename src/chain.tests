@@ -76,6 +76,7 @@ test "a header may still begin with its date" {
     ("From: Paris\nTo: Rome\n\n", "From: Paris To: Rome"),
     ("From: Paris\nDate: 9 June\n", "From: Paris Date: 9 June"),
     ("See: below\n", "See: below"),
+    ("From: c@x\nSee: below\nand here: too\n", "From: c@x See: below and here: too"),
   )
   expect outline("{above}Date: 3 May\nFrom: a@x\nCc: b@x\nHi") == ["top: {kept}", "in 0: Hi"]
 }

@@ -106,8 +106,7 @@ pub fn unpack(source: Source, labels: Labels) -> History {
       and message.time.is_true_to(given_date(message.entries, message.date_order, labels))
   }
 
-  // A line is only removed as a signature if its sender repeats it, and its message keeps some
-  // text.
+  // Senders are told apart by their own From fields.
   claim every message in result.messages {
     message.sender.is_rightly_known(
       written_sender(message.entries),
@@ -115,6 +114,7 @@ pub fn unpack(source: Source, labels: Labels) -> History {
     )
   }
 
+  // A signature is something that its sender repeats, and its message keeps some text.
   claim any letters: List<Letter> {
     result.was_written_as(letters) and every removal in result.removed {
       if removal.reason is :signature(at) {

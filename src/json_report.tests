@@ -17,6 +17,13 @@ test "a message has its time, its doubts and its forwarder" {
   expect outer.forwarded_in is none
 }
 
+test "a message has all of its text, and says if it's later than its forwarder" {
+  text =
+    "From: a@x\nDate: 3 May 2026 9:00 Z\n\nFrom: b@x\nDate: 4 May 2026 9:00 Z\n\nOne\n Two\n\nThree"
+  [_, inner] = report_of(text).messages else panic("there are two messages")
+  expect inner.time_doubts == ["later_than_forwarder"] and inner.text == "One\n Two\n\nThree"
+}
+
 table Sample | text: Str                         | is_header: Bool = false {
   blank      | ""
   words      | "Some words"

@@ -101,3 +101,19 @@ test "every removed line's text is listed, under its own sender" {
 
     """
 }
+
+test "a date in numbers is only certain if its header's language says how to read it" {
+  (header, time) = each(
+    ("Von: a@x\nDatum: DATE", "2026-04-03 09:00 +00:00"),
+    ("Am DATE schrieb a@x:", "2026-04-03 09:00 +00:00"),
+    ("From: a@x\nDate: DATE", "2026-04-03 09:00 +00:00 ?"),
+    ("On DATE, a@x wrote:", "2026-04-03 09:00 +00:00 ?"),
+  )
+  expect printed("{header.replace("DATE", "03/04/2026 9:00 +0000")}\n\nHi")
+    .contains("[1] {time}  a@x\n")
+}
+
+test "every field of a header is shown" {
+  expect printed("From: a@x\nAn: b@x\nKopie: c@x\nBetreff: Hi\nAnlage: d.pdf\n\nHello")
+    .contains("    To: b@x\n    Cc: c@x\n    Subject: Hi\n    Anlage: d.pdf\n    | Hello\n")
+}

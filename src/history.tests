@@ -98,6 +98,6 @@ test "only what a person repeats is removed, and never a first line" (
 
 test "endings that differ in one letter, digit or sign aren't a repetition" {
   signs = "0123456789abcdefghijklmnopqrstuvwxyz+-.,€$ж東".char_list()
-  parts = parts_of_each(signs.map(sign => (From.ann, "Hello {Int(sign)}\n\nGate {sign} now")))
+  parts = parts_of_each(signs.map(sign => (From.ann, "Note {Int(sign)}\n\nGate {sign} now")))
   expect parts.all(((left, removed)) => left.size == 2 and removed.is_empty())
 }

@@ -6,6 +6,9 @@
 - **What if dates with time zones contradict the nesting?** The dates win, since forwards that were
   pasted one below another only look nested. The message that is dated later than its forwarder is
   marked.
+- **Is a From, To and Date right below a separator a header or an itinerary?** With no address or
+  subject, they look the same. They're taken as the header, so a flight's time can be shown as the
+  message's. The sender is then marked.
 
 ## Rules that must always hold
 1. No line is lost: each one is in exactly one message, or in the list of removed material.

@@ -52,6 +52,7 @@ pub spec fn Header.is_warranted(self, lines: [Line], labels: Labels) -> Bool {
 
 // Returns the header that begins at line `start`, if there is one.
 pub fn header_at(lines: [Line], start: Size, labels: Labels) -> Header? {
+  require start < lines.size
   claim if result is some(header) { header.start == start and header.is_warranted(lines, labels) }
 
   first = lines[start]

@@ -21,6 +21,7 @@ pub spec fn is_reply_line(header: Header, lines: [Line]) -> Bool {
 
 // Returns the header that begins at line `start`, if there is one. It may wrap onto a second line.
 pub fn header_at(lines: [Line], start: Size, labels: Labels) -> Header? {
+  require start < lines.size
   claim if result is some(header) { header.start == start and is_reply_line(header, lines) }
 
   if header_on(lines, start, start + 1, labels) is some(header) { return header }

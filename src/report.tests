@@ -117,3 +117,21 @@ test "every field of a header is shown" {
   expect printed("From: a@x\nAn: b@x\nKopie: c@x\nBetreff: Hi\nAnlage: d.pdf\n\nHello")
     .contains("    To: b@x\n    Cc: c@x\n    Subject: Hi\n    Anlage: d.pdf\n    | Hello\n")
 }
+
+test "a time that's only partly understood is marked" {
+  date = each(
+    "3 Jul 2026 10h15-11h30",
+    "3 Jul 2026 10:15 GMT–5",
+    "3 Jul 2026 10:15 UTC+5.5",
+    "July 3-14 2026 10:15 +0000",
+    "3 Jul 2026 10:15 +0100, flight cancelled",
+  )
+  report = printed("From: a@x\nSent: {date}\n\nHi")
+  expect report.contains(" ?  a@x\n") and report.contains(date)
+}
+
+test "the start of a sender's name isn't a zone" {
+  name = each("Z Hotels", "MSK Travel", "+1 555 0100")
+  expect printed("On Tue, Mar 3, 2026 at 3:15 PM {name} <a@x> wrote:\n> Hi")
+    .contains("[1] 2026-03-03 15:15 ?  {name} <a@x>\n")
+}

@@ -135,3 +135,68 @@ test "the start of a sender's name isn't a zone" {
   expect printed("On Tue, Mar 3, 2026 at 3:15 PM {name} <a@x> wrote:\n> Hi")
     .contains("[1] 2026-03-03 15:15 ?  {name} <a@x>\n")
 }
+
+// Ways to write a quarter past three in the afternoon.
+table Clock  | text: Str {
+  colon      | "15:15"
+  seconds    | "15:15:00"
+  letter     | "15h15"
+  dot        | "15.15"
+  half_after | "3:15pm"
+  half_first | "PM 3:15"
+}
+
+// What may follow a clock, and the zone that its writer meant, if any. `is_plain` says that it has
+// to be understood.
+table Tail     | text: Str                 | zone: Str? = none | is_plain: Bool = false {
+  offset       | " +0530"                  | "+05:30"          | true
+  with_colon   | " -05:00"                 | "-05:00"          | true
+  from_gmt     | " GMT-5"                  | "-05:00"          | true
+  named        | " CET,"                   | "+01:00"          | true
+  both         | " EST -0500"              | "-05:00"          | true
+  explained    | " +0100 (W. Europe Time)" | "+01:00"          | true
+  long_dash    | " GMT–5"                  | "-05:00"
+  wide_plus    | " GMT＋9"                 | "+09:00"
+  decimal      | " UTC+5.5"                | "+05:30"
+  in_hours     | " UTC+5h30"               | "+05:30"
+  shifted      | " CET + 2"                | "+03:00"
+  either       | " GMT/BST"
+  with_summer  | " EST5EDT"
+  summer       | " GMT Daylight Time"
+  next_day     | " +1"
+  next_day_too | " (+1)"
+  phone        | " +353 1 555 0100"
+}
+
+// Returns the heading of a message with this date, in a labelled header or above a reply.
+fn heading_with(date: Str, is_reply: Bool) -> Text {
+  email = if is_reply {
+    "On {date} Ann <a@x> wrote:\n> Hi"
+  } else {
+    "From: a@x\nSent: {date}\n\nHi"
+  }
+
+  printed(email).lines()[2]
+}
+
+test "a time with no mark is the one that was meant" {
+  (clock, tail) = (each(Clock.all), each(Tail.all))
+  heading = heading_with("3 Jul 2026 {clock.text}{tail.text}", each(false, true))
+  is_right = tail.zone is some(zone) and heading.starts_with("[1] 2026-07-03 15:15 {zone}  ")
+  expect is_right or (not tail.is_plain and heading.contains(" ?  "))
+}
+
+test "no range of times is certain" {
+  range = "{each(Clock.all).text}-{each("11:30", "11:30:00", "11h30", "11.30", "11pm", "1130")}"
+
+  // After seconds, these two are how a zone is written.
+  if range is "15:15:00-11:30" | "15:15:00-1130" { return }
+  expect heading_with("3 Jul 2026 {range}", each(false, true)).contains(" ?  ")
+}
+
+test "a date with a number too many is never certain" {
+  words = "Fri, 3 Jul 2026 15:15:00 +0100".words().list()
+  at = each(0..=words.size)
+  date = "{words[..at].join(" ")} {each("4", "14", "2025")} {words[at..].join(" ")}"
+  expect heading_with(date, false).contains(" ?  ")
+}

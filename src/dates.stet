@@ -9,8 +9,9 @@ pub type Day =
   | either(day_first: Date, month_first: Date)
   | yearless(month: time.Month, day: time.Day)
 
-// `end` is the byte offset at which the date ends, and other text may begin.
-pub data Written { day: Day, clock: TimeOfDay?, offset: Offset?, end: Size }
+// `end` is the byte offset at which the date ends, and other text may begin. `is_all_read` says
+// that no number was skipped, and that nothing but a comment follows.
+pub data Written { day: Day, clock: TimeOfDay?, offset: Offset?, end: Size, is_all_read: Bool }
 
 // How many words and marks may come between two parts of a date, as in "2026 г., в 10:15".
 const max_gap = 5
@@ -18,12 +19,13 @@ const max_gap = 5
 // Reads the date at the start of `text`. `order` is how its writer's language orders the numbers.
 pub fn read(text: Str, labels: Labels, order: DateOrder? = none) -> Written? {
   words = tokens.split(text)
-  var parts = Parts {}, at = 0, gap = 0, end = 0
+  var parts = Parts {}, at = 0, gap = 0, end = 0, has_skipped_number = false
   while at < words.size and gap <= max_gap and not parts.is_complete() {
     used = parts.take_from(words, at, labels, order)
     if used == 0 {
       // Anything may come before the date, such as a weekday of several words.
       if end > 0 { gap += 1 }
+      if words[at].kind == :number { has_skipped_number = true }
       at += 1
     } else {
       at += used
@@ -32,7 +34,19 @@ pub fn read(text: Str, labels: Labels, order: DateOrder? = none) -> Written? {
     }
   }
 
-  Written { day: try parts.resolved_day(), clock: parts.clock, offset: parts.offset, end }
+  Written {
+    day: try parts.resolved_day(),
+    clock: parts.clock,
+    offset: parts.offset,
+    end,
+    is_all_read: not has_skipped_number and is_comment(words[at..]),
+  }
+}
+
+// Returns whether there's nothing here but marks, or one remark like "(W. Europe Time)".
+fn is_comment(words: [Token]) -> Bool {
+  words.all(word => word.kind == :mark)
+    or (text_at(words, 0) == "(" and words.find_where(word => word.text == ")") == words.size - 1)
 }
 
 // What has been read of a date so far.
@@ -62,8 +76,7 @@ fn Parts.take_from(edit self, words: [Token], at: Size, labels: Labels, order: D
   if @clock is none
       and clock_at(words, at, labels, allows_dot: @has_date()) is some((clock, used)) {
     @clock = clock
-    if is_range(words, at) { return used }
-    (offset, zone_size) = zone_at(rest[used..], labels) else return used
+    (offset, zone_size) = zone_after_clock(words, at, used, labels) else return used
     @offset = offset
     return used + zone_size
   }
@@ -71,10 +84,34 @@ fn Parts.take_from(edit self, words: [Token], at: Size, labels: Labels, order: D
   if not @has_date() and @take_word(rest[0], labels) { 1 } else { 0 }
 }
 
-// In 10:15-11:30, the second time isn't a zone. After the T of an ISO date, it is.
-fn is_range(words: [Token], at: Size) -> Bool {
-  [_, _, minute, dash, _, Token { text: ":", .. }, ..] = words[at..] else return false
-  dash.text == "-" and dash.start == minute.end and text_at(words, at - 1) != "T"
+// Reads the zone that follows the clock at `at`, which has `clock_size` tokens.
+fn zone_after_clock(words: [Token], at: Size, clock_size: Size, labels: Labels) -> (Offset, Size)? {
+  start = at + clock_size
+  (offset, size) = try zone_at(words[start..], labels)
+  if runs_on(words, start + size) { return none }
+
+  // Programs that write a zone write seconds too, or the T of an ISO date. Without either, this may
+  // be the range 10:15-11:30, or the sender in "10:15 Z Hotels".
+  has_seconds = clock_size >= 5 and text_at(words, at + 3) == text_at(words, at + 1)
+  if not has_seconds and text_at(words, at - 1) != "T" {
+    if text_at(words, start) == "-" and is_joined(words, start) { return none }
+    if size == 1 and words.get(start + 1)?.kind == :word { return none }
+  }
+
+  (offset, size)
+}
+
+// Returns whether the token at `at` goes on with what looked like a whole zone, as in UTC+5.5.
+fn runs_on(words: [Token], at: Size) -> Bool {
+  next = words.get(at) else return false
+  if is_sign(next.text) { return true }
+  if not is_joined(words, at) or next.text is "," | "，" | "、" | "(" { return false }
+  next.kind != :mark or is_joined(words, at + 1)
+}
+
+// Returns whether a token follows the one before it with no space.
+fn is_joined(words: [Token], at: Size) -> Bool {
+  words.get(at) is some(word) and words.get(at - 1)?.end == word.start
 }
 
 // Takes one word of a date whose month is named.
@@ -188,10 +225,13 @@ fn half_day_after(words: [Token], labels: Labels) -> (HalfDay, Size)? {
   (half, if text_at(words, 3) == "." { 4 } else { 3 })
 }
 
-// Chinese and Japanese put the half of the day first, perhaps joined to the weekday. An "am" in
-// that place is German for "on".
+// Chinese and Japanese put the half of the day first, perhaps joined to the weekday or written as
+// PM. An "am" in that place is German for "on".
 fn half_day_before(word: Str, labels: Labels) -> HalfDay? {
-  if word.is_ascii() { return none }
+  if word.is_ascii() {
+    return if word == word.upper_ascii() { labels.half_day(word) } else { none }
+  }
+
   letters = word.char_list()
   labels.half_day(word) else labels.half_day(letters.last_items(2).map(c => "{c}").join(""))
 }
@@ -216,13 +256,17 @@ fn bare_zone_at(words: [Token], labels: Labels) -> (Offset, Size)? {
   }
 
   if labels.zone(name) is some(offset) {
-    if offset_at(words[1..]) is some((other, _)) and other != offset { return none }
+    if offset_at(words[1..]) is some((other, size)) {
+      return if other == offset { (offset, size + 1) } else { none }
+    }
 
     // Windows also has "GMT Daylight Time", and "GMT Standard Time" all year round.
     return if text_at(words, 2) == "Time" { none } else { (offset, 1) }
   }
 
+  // A bare +1 or +353 is the next day, or the start of a phone number.
   (offset, size) = try offset_at(words)
+  if size == 2 and words[1].text.size is 1 | 3 { return none }
   has_comment = text_at(words, size) == "(" and text_at(words, size + 2) == ")"
   (offset, if has_comment { size + 3 } else { size })
 }

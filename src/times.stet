@@ -11,6 +11,7 @@ pub table Doubt | message: Str {
   no_year       | "the year is a guess"
   no_clock      | "no time of day is given"
   no_zone       | "the time zone isn't known"
+  partly_read   | "part of the date isn't understood"
 }
 
 // What a message's header says of its date.
@@ -57,11 +58,13 @@ pub fn Time.seconds(self) -> Int? {
   day * 86_400 + within_day - (@offset else 0) * 60
 }
 
-// A time is certain just when its header gives one whole date, a clock and a zone, and it's then
-// the time that's given.
+// A time is certain just when its header gives one whole date, a clock, a zone and nothing else,
+// and it's then the time that's given.
 pub spec fn Time.is_true_to(self, given: Given) -> Bool {
-  if given
-      is :written(Written { day: :known(date), clock: some(clock), offset: some(offset), .. }) {
+  if given is :written(written)
+      and written.is_all_read
+      and (written.day, written.clock, written.offset)
+        is (:known(date), some(clock), some(offset)) {
     @doubts.is_empty() and @date == date and @clock == clock and @offset == offset
   } else {
     not @doubts.is_empty()
@@ -99,6 +102,8 @@ fn settled(given: Given, anchor: Date?) -> Time {
     doubts.push(:no_clock)
   } else if written.offset is none {
     doubts.push(:no_zone)
+  } else if not written.is_all_read {
+    doubts.push(:partly_read)
   }
 
   Time { date, clock: written.clock, offset: written.offset, doubts }

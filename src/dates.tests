@@ -119,3 +119,8 @@ test "two numbers that could be swapped are never taken as known" {
     }
   }
 }
+
+test "a date as Windows Mail writes it, with invisible marks" {
+  text = "^Tuesday^, ^March^ ^3^, ^2026 ^10^:^15^ ^PM".replace("^", "\u{200e}")
+  expect shown(text) == "2026-03-03 22:15"
+}

@@ -124,3 +124,13 @@ test "a date as Windows Mail writes it, with invisible marks" {
   text = "^Tuesday^, ^March^ ^3^, ^2026 ^10^:^15^ ^PM".replace("^", "\u{200e}")
   expect shown(text) == "2026-03-03 22:15"
 }
+
+test "an invisible mark between two parts of a date changes nothing" {
+  text = each("3/14/2026 10:15 PM", "Mar 3, 2026 3:15:00 p.m. GMT+2", "3 Mar 2026 10:15-11:30")
+  mark = each("\u{200e}", "\u{200f}", "\u{202a}", "\u{200b}")
+  for token in tokens.split(text) {
+    for at in [token.start, token.end] {
+      expect shown("{text[..at]}{mark}{text[at..]}") == shown(text)
+    }
+  }
+}

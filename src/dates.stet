@@ -109,10 +109,7 @@ fn runs_on(words: [Token], at: Size) -> Bool {
   next.kind != :mark or is_joined(words, at + 1)
 }
 
-// Returns whether a token follows the one before it with no space.
-fn is_joined(words: [Token], at: Size) -> Bool {
-  words.get(at) is some(word) and words.get(at - 1)?.end == word.start
-}
+fn is_joined(words: [Token], at: Size) -> Bool { words.get(at)?.is_joined else false }
 
 // Takes one word of a date whose month is named.
 fn Parts.take_word(edit self, word: Token, labels: Labels) -> Bool {
@@ -275,7 +272,7 @@ fn is_sign(text: Str) -> Bool { text is "+" | "-" | "−" }
 
 fn offset_at(words: [Token]) -> (Offset, Size)? {
   [sign, digits, ..] = words else return none
-  if not is_sign(sign.text) or sign.end != digits.start { return none }
+  if not is_sign(sign.text) or not digits.is_joined { return none }
 
   is_west = sign.text != "+"
   if digits.number(3, 4) is some(n) { return (try labels.offset_of(is_west, n / 100, n % 100), 2) }

@@ -134,3 +134,8 @@ test "an invisible mark between two parts of a date changes nothing" {
     }
   }
 }
+
+test "a zone may come before the clock, as Apple Mail writes it in Chinese" {
+  expect shown("2026年7月3日 GMT+8 下午3:15:00") == "2026-07-03 15:15 480"
+  expect shown("3 Jul 2026 (GMT+01:00) 10:15") == "2026-07-03 10:15 60"
+}

@@ -139,3 +139,11 @@ test "a zone may come before the clock, as Apple Mail writes it in Chinese" {
   expect shown("2026年7月3日 GMT+8 下午3:15:00") == "2026-07-03 15:15 480"
   expect shown("3 Jul 2026 (GMT+01:00) 10:15") == "2026-07-03 10:15 60"
 }
+
+test "a zone's digits are never taken for the clock" {
+  name = each("GMT+8", "GMT+08:00", "(UTC+08:00)", "+08:00", "+0800")
+  (clock, meant) = each(("15:15", "15:15"), ("下午3:15", "15:15"), ("上午9:15:00", "9:15"))
+  expect shown(each("3 Jul 2026 {name} {clock}", "3 Jul 2026 {clock} {name}"))
+    .starts_with("2026-07-03 {meant}")
+  expect shown("3 Jul 2026 {name}") == "2026-07-03"
+}

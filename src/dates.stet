@@ -37,7 +37,7 @@ pub fn read(text: Str, labels: Labels, order: DateOrder? = none) -> Written? {
   Written {
     day: try parts.resolved_day(),
     clock: parts.clock,
-    offset: parts.offset,
+    offset: if parts.clock is none { none } else { parts.offset },
     end,
     is_all_read: not has_skipped_number and is_comment(words[at..]),
   }
@@ -73,15 +73,29 @@ fn Parts.take_from(edit self, words: [Token], at: Size, labels: Labels, order: D
     return 5
   }
 
+  // Only a zone with digits is looked for before the clock, where those could be taken for it.
+  is_before_clock = @has_date() and @clock is none and @offset is none
+  if is_before_clock and zone_before_clock(words, at, labels) is some((offset, size)) {
+    @offset = offset
+    return size
+  }
+
   if @clock is none
       and clock_at(words, at, labels, allows_dot: @has_date()) is some((clock, used)) {
     @clock = clock
     (offset, zone_size) = zone_after_clock(words, at, used, labels) else return used
-    @offset = offset
+    @offset = if @offset is some(earlier) and earlier != offset { none } else { offset }
     return used + zone_size
   }
 
   if not @has_date() and @take_word(rest[0], labels) { 1 } else { 0 }
+}
+
+// A bare minus there may just be a dash, as in 2026-07-03-10:15.
+fn zone_before_clock(words: [Token], at: Size, labels: Labels) -> (Offset, Size)? {
+  (offset, size) = try zone_at(words[at..], labels)
+  if size == 1 or text_at(words, at) is "-" | "−" or runs_on(words, at + size) { return none }
+  (offset, size)
 }
 
 // Reads the zone that follows the clock at `at`, which has `clock_size` tokens.
@@ -241,7 +255,9 @@ fn zone_at(words: [Token], labels: Labels) -> (Offset, Size)? {
   (offset, size) = try bare_zone_at(words[1..], labels)
 
   // Windows names a zone by its winter offset all year, as in "(UTC+01:00) Amsterdam, Berlin".
-  if text_at(words, size + 1) != ")" or words.get(size + 2)?.kind == :word { return none }
+  is_place_next =
+    words.get(size + 2) is some(next) and next.kind == :word and labels.half_day(next.text) is none
+  if text_at(words, size + 1) != ")" or is_place_next { return none }
   (offset, size + 2)
 }
 

@@ -52,3 +52,9 @@ test "a sentence isn't a header" {
   )
   expect found(text) is none
 }
+
+test "a date doesn't run on into its sender" {
+  expect shown("On 3 March, Jan Smit <j@x> wrote:\n> Hi") == "3 March / Jan Smit / j@x"
+  expect shown("On Mar 3, at 10:15, Ann <ann1984@x> wrote:\n> Hi")
+    == "Mar 3, at 10:15 / Ann / ann1984@x"
+}

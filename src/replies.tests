@@ -58,3 +58,14 @@ test "a date doesn't run on into its sender" {
   expect shown("On Mar 3, at 10:15, Ann <ann1984@x> wrote:\n> Hi")
     == "Mar 3, at 10:15 / Ann / ann1984@x"
 }
+
+test "a reply line gives back its date and its sender, however alike they look" {
+  date = each("Monday", "3 March", "Mar 3", "Mar 3, at 10:15", "3 May 2026", "mar. 3 févr. 9:00")
+  name = each("", "Ann", "Jan Smit", "May 12 Tours", "Hotel 1898")
+  address = each("a@x", "jan12@x", "ann1984@x", "desk.10.30@x", "1984@x")
+  sender = if name == "" { address } else { "{name} <{address}>" }
+
+  // This one does hold a date, and no other.
+  if (date, name) == ("Monday", "May 12 Tours") { return }
+  expect shown("On {date}, {sender} wrote:\n> Hi") == "{date} / {name} / {address}"
+}

@@ -1,6 +1,7 @@
 // Reads a date as mail programs and people write it. Nothing is guessed here: what the text leaves
 // open stays open in the result.
 import time { Date, TimeOfDay }
+import unicode
 import ./labels { DateOrder, HalfDay, Labels, Offset }
 import ./tokens { Token }
 
@@ -21,6 +22,7 @@ pub fn read(text: Str, labels: Labels, order: DateOrder? = none) -> Written? {
   words = tokens.split(text)
   var parts = Parts {}, at = 0, gap = 0, end = 0, has_skipped_number = false
   while at < words.size and gap <= max_gap and not parts.is_complete() {
+    if parts.may_be_name(words, at) { parts.is_past_date = true }
     used = parts.take_from(words, at, labels, order)
     if used == 0 {
       // Anything may come before the date, such as a weekday of several words.
@@ -57,6 +59,7 @@ type Parts {
   day: Int? = none,
   clock: TimeOfDay? = none,
   offset: Offset? = none,
+  is_past_date: Bool = false,  // only a time of day can still follow
 }
 
 fn Parts.has_date(self) -> Bool {
@@ -65,10 +68,21 @@ fn Parts.has_date(self) -> Bool {
 
 fn Parts.is_complete(self) -> Bool { @has_date() and @clock is not none }
 
+// Once there's a day and a month, a word like "Jan" or "Hotel" is more likely the sender's name.
+// But right after the day it's the month, as in "Mar 3 Févr", where the first word was a weekday.
+fn Parts.may_be_name(self, words: [Token], at: Size) -> Bool {
+  if @day is none or @month is none { return false }
+  if @clock is none and words[at - 1].kind == :number { return false }
+  words[at].text.char_list() is [first, second, ..]
+    and unicode.is_upper(first)
+    and unicode.is_lower(second)
+}
+
 // Takes the part that begins at `at`, and returns how many tokens it has, or 0 if there's none.
 fn Parts.take_from(edit self, words: [Token], at: Size, labels: Labels, order: DateOrder?) -> Size {
   rest = words[at..]
-  if not @has_date() and numeric_date(rest, order) is some(day) {
+  needs_date = not @has_date() and not @is_past_date
+  if needs_date and numeric_date(rest, order) is some(day) {
     @numeric = day
     return 5
   }
@@ -88,7 +102,7 @@ fn Parts.take_from(edit self, words: [Token], at: Size, labels: Labels, order: D
     return used + zone_size
   }
 
-  if not @has_date() and @take_word(rest[0], labels) { 1 } else { 0 }
+  if needs_date and @take_word(rest[0], labels) { 1 } else { 0 }
 }
 
 // A bare minus there may just be a dash, as in 2026-07-03-10:15.

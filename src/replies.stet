@@ -95,8 +95,14 @@ fn fill(template: Template, text: Str, labels: Labels) -> (Text, Text)? {
 }
 
 fn split_after_date(text: Str, labels: Labels) -> (Text, Text)? {
-  end = (try dates.read(text, labels)).end
+  end = (try dates.read(before_address(text), labels)).end
   (tidy(text[..end]), tidy(text[end..]))
+}
+
+// An address like jan12@x could supply whatever the date lacks.
+fn before_address(text: Str) -> Str {
+  (head, some(_)) = text.cut('@') else return text
+  unicode.split_suffix_where(head, c => c is '!'..='~' and not (c is ',' | '<')).0
 }
 
 fn tidy(part: Str) -> Text { unicode.trim_where(part, c => c is ' ' | ',' | '，' | '、') }

@@ -69,3 +69,14 @@ test "a reply line gives back its date and its sender, however alike they look" 
   if (date, name) == ("Monday", "May 12 Tours") { return }
   expect shown("On {date}, {sender} wrote:\n> Hi") == "{date} / {name} / {address}"
 }
+
+test "a sentence that has a date and an address isn't a header" {
+  text = each(
+    "Please rebook my flight of 3 May 2026 10:15 CET, see this from desk@hotel.example:",
+    "3 May 2026 10:15 CET. This is from desk@hotel.example:",
+    "On 3 May 2026 10:15 CET my flight left without me, and this is what <a@b> wrote:",
+    "On 5 May I fly to Rome.\nAnn <a@b> wrote:",
+    "On arrival, I need a wheelchair.\nAnn <a@b> wrote:",
+  )
+  expect found("{text}\n> No rooms.") is none
+}

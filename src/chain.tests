@@ -139,3 +139,33 @@ test "an itinerary stays whole between two headers" (language: Language, detail:
     and found[1].starts_with("in 0: {trip.join(" ")}")
     and found[2] == "in 1: Bye"
 }
+
+// A traveler's sentence, in three parts.
+table Opening | text: Str {
+  on          | "On"
+  request     | "Please rebook my flight of"
+  german      | "Am"
+}
+
+table When | text: Str {
+  word     | "arrival,"
+  day      | "5 May"
+  date     | "5 May 2026,"
+  time     | "5 May 2026 10:15 CET"
+}
+
+fn sentence(opening: Opening, when: When) -> Text {
+  "{opening.text} {when.text} {each("I fly to Rome.", "I need a bed, as the hotel is full.")}"
+}
+
+test "a sentence stays in its message, whatever reply line is below it" {
+  above = sentence(each(Opening.all), each(When.all))
+  reply = each("Ann <a@b> wrote:", "On 3 May 2026, Ann <a@b> wrote:", "3 May 2026 9:00 Ann <a@b>:")
+  expect outline("{above}\n{reply}\n> Hi") == ["top: {above}", "in 0: Hi"]
+}
+
+test "a sentence stays in its message, even if it ends like a reply line" {
+  text = sentence(each(Opening.all), each(When.all))
+    + each(" Here is what a@b wrote:", " This is from Desk <a@b>:", " See a@b:")
+  expect outline("{text}\n> Hi") == ["top: {text} > Hi"]
+}

@@ -11,7 +11,7 @@ pub type Day =
   | yearless(month: time.Month, day: time.Day)
 
 // `end` is the byte offset at which the date ends, and other text may begin. `is_all_read` says
-// that no number was skipped, and that nothing but a comment follows.
+// that no number was skipped, that no sentence comes first, and that nothing but a comment follows.
 pub data Written { day: Day, clock: TimeOfDay?, offset: Offset?, end: Size, is_all_read: Bool }
 
 // How many words and marks may come between two parts of a date, as in "2026 г., в 10:15".
@@ -41,8 +41,14 @@ pub fn read(text: Str, labels: Labels, order: DateOrder? = none) -> Written? {
     clock: parts.clock,
     offset: if parts.clock is none { none } else { parts.offset },
     end,
-    is_all_read: not has_skipped_number and is_comment(words[at..]),
+    is_all_read: not has_skipped_number and not has_long_lead(text) and is_comment(words[at..]),
   }
+}
+
+// Returns whether more words come before the first number than in "on Tuesday, March 3".
+pub fn has_long_lead(text: Str) -> Bool {
+  (lead, _) = unicode.split_prefix_where(text, c => not c.is_digit())
+  unicode.words(lead).size > 3
 }
 
 // Returns whether there's nothing here but marks, or one remark like "(W. Europe Time)".

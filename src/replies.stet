@@ -33,10 +33,30 @@ pub fn header_at(lines: [Line], start: Size, labels: Labels) -> Header? {
   // If the second line is a header by itself, the first is the end of the text above. But the
   // tail of a wrapped one can look like "Ann <ann@lee.example> wrote:", which has no date.
   alone = header_on(lines, start + 1, start + 2, labels) else return header
-  if has_date(header) and not has_date(alone) { header } else { none }
+  if date_of(header).is_empty() or not date_of(alone).is_empty() { return none }
+  if headers.value_of(header.entries, :from) == headers.value_of(alone.entries, :from) {
+    return header
+  }
+
+  // The first line has more than a date. That's the start of the name, or else it's a sentence.
+  has_clock = dates.read(date_of(header), labels)?.clock is not none
+  if has_clock and not ends_sentence(lines[start].text) { header } else { none }
 }
 
-fn has_date(header: Header) -> Bool { headers.value_of(header.entries, :date) != "" }
+fn date_of(header: Header) -> Str { headers.value_of(header.entries, :date) else "" }
+
+fn ends_sentence(text: Str) -> Bool { [".", "!", "?"].any(mark => text.ends_with(mark)) }
+
+// Even with an address after it, a name has only so many words in lower case. After one of those,
+// a full stop is the end of a sentence, unless it's in a word like "St." or ends the name.
+fn is_sentence(sender: Str) -> Bool {
+  words = unicode.words(sender).filter(word => not word.has('@') and word != "<")
+  first_lower = words.find_where(word => is_lower(word)) else return false
+  words.count(word => is_lower(word)) > max_name_words
+    or words[first_lower..words.size - 1].any(word => word.size > 4 and ends_sentence(word))
+}
+
+fn is_lower(word: Str) -> Bool { word.char_list() is [first, ..] and unicode.is_lower(first) }
 
 fn header_on(lines: [Line], start: Size, end: Size, labels: Labels) -> Header? {
   proved require start < end <= start + 2
@@ -62,6 +82,7 @@ fn attribution(text: Str, is_quote_next: Bool, labels: Labels) -> Attribution? {
   for reply in labels.replies {
     (date, sender) = fill(reply.template, text, labels) else continue
     has_address = senders.ends_with_address(sender)
+    if is_sentence(sender) { continue }
     if not has_address and unicode.words(sender).size > max_name_words { continue }
 
     // A sentence can have the same words, so it takes two more signs.
@@ -74,6 +95,12 @@ fn attribution(text: Str, is_quote_next: Bool, labels: Labels) -> Attribution? {
   // In some languages Gmail writes a date, a sender and no words, which takes all three signs.
   (date, sender) = try split_after_date(text, labels)
   if not is_quote_next or not senders.ends_with_address(sender) { return none }
+
+  // An address with no brackets comes alone, or after one word for "from".
+  if is_sentence(sender) or not (sender.ends_with(">") or unicode.words(sender).size <= 2) {
+    return none
+  }
+
   Attribution { date, sender, date_order: none }
 }
 
@@ -95,6 +122,7 @@ fn fill(template: Template, text: Str, labels: Labels) -> (Text, Text)? {
 }
 
 fn split_after_date(text: Str, labels: Labels) -> (Text, Text)? {
+  if dates.has_long_lead(text) { return none }
   end = (try dates.read(before_address(text), labels)).end
   (tidy(text[..end]), tidy(text[end..]))
 }

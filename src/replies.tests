@@ -80,3 +80,20 @@ test "a sentence that has a date and an address isn't a header" {
   )
   expect found("{text}\n> No rooms.") is none
 }
+
+test "a long name isn't taken for a sentence" {
+  name = each(
+    "Service client de la compagnie",
+    "Prof. dr. Jan de Vries",
+    "Hotel de St. Germain",
+    "Smith and Sons Corp.",
+    "Rex on behalf of the front desk",
+  )
+  expect shown(each("On 3 May 2026, {name} <a@b> wrote:\n> Hi", "3 May 2026, {name} <a@b>:\n> Hi"))
+    == "3 May 2026 / {name} / a@b"
+}
+
+expect shown("3 марта 2026, 10:15 +03:00 от a@b:\n> Hi").ends_with(" / a@b")
+
+expect shown("On 3 May 2026, 3:15 p.m.\nAnn <a@b> wrote:\n> Hi")
+  == "3 May 2026, 3:15 p.m. / Ann / a@b"

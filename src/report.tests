@@ -125,6 +125,7 @@ test "a time that's only partly understood is marked" {
     "3 Jul 2026 10:15 UTC+5.5",
     "July 3-14 2026 10:15 +0000",
     "3 Jul 2026 10:15 +0100, flight cancelled",
+    "after the flight of 3 Jul 2026 10:15 +0100",
   )
   report = printed("From: a@x\nSent: {date}\n\nHi")
   expect report.contains(" ?  a@x\n") and report.contains(date)

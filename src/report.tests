@@ -201,3 +201,14 @@ test "a date with a number too many is never certain" {
   date = "{words[..at].join(" ")} {each("4", "14", "2025")} {words[at..].join(" ")}"
   expect heading_with(date, false).contains(" ?  ")
 }
+
+test "someone else's address in a From isn't shown as the sender's" {
+  from = each(
+    "Ann <ann@x>To: Bob <bob@y>Sent: Tuesday, March 3, 2026, 10:15:00 AM GMT+1Subject: Hi",
+    "Ann <ann@x> Date: 3/3/26 10:15 (GMT+01:00) To: Bob <bob@y> Subject: Hi",
+    "Ann <ann@x> (reply to bob@y)",
+  )
+  expect printed("----- Forwarded Message -----\nFrom: {from}\n\nHi")
+    .lines()[2]
+    .ends_with("<ann@x>")
+}

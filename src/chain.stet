@@ -28,7 +28,7 @@ pub fn split(lines: [Line], mails: [Mail], labels: Labels) -> Chain {
       date_order: none,
     }
 
-    chain.add_message(lines, header, forwarder: mail.outer.map(outer => mail_links[outer]))
+    chain.add_message(lines, header, mail.entries, mail.outer.map(outer => mail_links[outer]))
     chain.add_body(lines[..mail.end], labels)
   }
 
@@ -38,7 +38,7 @@ pub fn split(lines: [Line], mails: [Mail], labels: Labels) -> Chain {
 // Places the rest of `lines`, which are the body of the message that was added last.
 fn Chain.add_body(edit self, lines: [Line], labels: Labels) {
   // Nothing but a warranted header or the line above a reply starts a message.
-  claim before Chain.add_message(_, _, header, _) {
+  claim before Chain.add_message(_, _, header, _, _) {
     header.is_warranted(lines, labels) or replies.is_reply_line(header, lines)
   }
 
@@ -56,7 +56,7 @@ fn Chain.add_body(edit self, lines: [Line], labels: Labels) {
       // quote of the same depth.
       opens_quote = last_depth < line.depth and header.body_depth == line.depth
       open.truncate(@count_within(open, if opens_quote { last_depth } else { line.depth }))
-      @add_message(lines, header, forwarder: open[open.size - 1])
+      @add_message(lines, header, headers.untangled(header.entries, labels), open[open.size - 1])
       open.push(@links.size - 1)
       last_depth = header.body_depth
     } else {
@@ -76,10 +76,11 @@ fn Chain.count_within(self, open: [Size], depth: Size) -> Size {
   open.partition_point(message => @links[message].depth <= depth)
 }
 
-fn Chain.add_message(edit self, lines: [Line], header: Header, forwarder: Size?) {
+// `entries` are the header's, as the message is to have them.
+fn Chain.add_message(edit self, lines: [Line], header: Header, entries: [Entry], forwarder: Size?) {
   message = @links.size
   depth = max(header.body_depth, forwarder.map(outer => @links[outer].depth) else 0)
-  @links.push(Link { forwarder, entries: header.entries, depth, date_order: header.date_order })
+  @links.push(Link { forwarder, entries, depth, date_order: header.date_order })
   for line in lines[header.start..header.end] {
     @places.push(:removed(if line.is_blank() { :blank } else { :separator }))
   }

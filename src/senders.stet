@@ -18,21 +18,55 @@ pub type Key = address(Text) | name(Text)
 pub data Sender { name: Text, address: Text, doubt: Doubt?, key: Key? }
 
 // Reads `Ann <a@b>`, `Ann [mailto:a@b]`, `Ann <a@b<mailto:a@b>>`, `a@b (Ann)`, `a@b` or `Ann`. In
-// "A <a@b> on behalf of C <c@d>" the last address is the author's.
+// "A <a@b> on behalf of C <c@d>" the last address is the author's, but not in "a@b (via c@d)".
 pub fn read(text: Str) -> Written {
-  pieces = unicode.split_where(text, is_delimiter).map(piece => piece.trim_prefix("mailto:"))
-  address = pieces.last_where(piece => is_address(piece)) else return Written { name: tidy(text) }
-  (before, after) = text.cut_text(address)
-  name = tidy(before.trim_suffix("mailto:").trim_suffix("<").trim_suffix("("))
+  head = if text.ends_with(")") { text.cut_last('(').0 } else { text }
+  address = last_address(head) else last_address(text) else return Written { name: tidy(text) }
 
-  // What follows the address, such as "on behalf of the front desk", is kept in the name.
-  (_, comment) = unicode.split_suffix_where(after else "", c => c != '>' and c != ']')
-  note = tidy(comment).trim_chars(ascii_set("()"))
+  // The rest is the name, even what follows the address, such as "on behalf of the front desk".
+  after = text.split_text(address).list().last() else panic("a split has a last part")
+  name = name_before(text[..text.size - after.size - address.size], address)
+  (_, note) = unicode.split_prefix_where(after, c => is_padding(c) and not is_opening(c))
+  if name.is_empty() {
+    return Written { name: tidy(note.trim_chars(ascii_set("()"))), address }
+  }
+
   Written { name: tidy("{name} {note}"), address }
 }
 
+fn last_address(text: Str) -> Str? {
+  unicode.split_where(text, is_delimiter).map(piece => bare(piece)).last_where(is_address)
+}
+
+// Takes the quotes, and a mailto: or an SMTP:, off a word.
+fn bare(word: Str) -> Str {
+  trimmed = unicode.trim_where(word, is_padding)
+  (scheme, some(rest)) = trimmed.cut(':') else return trimmed
+  if scheme.lower_ascii() is "mailto" | "smtp" { rest } else { trimmed }
+}
+
+// Returns the text before an address, without the brackets and repeats that lead up to it.
+fn name_before(text: Str, address: Str) -> Text {
+  var name = text
+  loop {
+    (trimmed, _) = unicode.split_suffix_where(name, c => is_padding(c) and not (c is ')' | '）'))
+    (rest, word) = unicode.split_suffix_where(trimmed, c => not is_delimiter(c))
+    if word.is_empty() or not (bare(word).is_empty() or bare(word) == address) {
+      return tidy(trimmed)
+    }
+
+    name = rest
+  }
+}
+
+fn is_opening(c: Char) -> Bool { c is '<' | '[' | '(' | '＜' | '（' }
+
 fn is_delimiter(c: Char) -> Bool {
-  c.is_space() or c is '<' | '>' | '[' | ']' | '(' | ')' | '"' | ',' | ';'
+  c.is_space() or is_opening(c) or c is '>' | ']' | ')' | '＞' | '）' | '"' | ',' | ';'
+}
+
+fn is_padding(c: Char) -> Bool {
+  is_delimiter(c) or c == '\'' or unicode.is_default_ignorable(c)
 }
 
 fn is_address(word: Str) -> Bool {

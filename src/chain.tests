@@ -169,3 +169,11 @@ test "a sentence stays in its message, even if it ends like a reply line" {
     + each(" Here is what a@b wrote:", " This is from Desk <a@b>:", " See a@b:")
   expect outline("{text}\n> Hi") == ["top: {text} > Hi"]
 }
+
+test "an itinerary may touch a header that begins with its subject" {
+  trip = "From: Paris\nTo: Rome\nDate: 9 June"
+  header = "Subject: Hi\nDate: 3 May\nFrom: a@x\nTo: b@x"
+  expect outline("{trip}\n{header}\n\nText")
+    == ["top: From: Paris To: Rome Date: 9 June", "in 0: Text"]
+  expect outline("{header}\nDate: 9 June\nFlight: 1") == ["top: ", "in 0: Date: 9 June Flight: 1"]
+}

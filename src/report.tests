@@ -248,3 +248,21 @@ test "a header says the same whether or not its fields run together" {
       "    | Hi",
     ]
 }
+
+test "an itinerary next to a header changes nothing in its heading" {
+  (from, date, to, subject) = ("From: a@x", "Date: 3 May 2026 9:00 +0000", "To: b@x", "Subject: Hi")
+  header = each(
+    [from, date, to, subject],
+    [from, date, subject, to],
+    [from, subject, date, to],
+    [subject, date, from, to],
+    [subject, from, to, date],
+  ).join("\n")
+  (origin, goal, flight) = ("From: Paris", "To: Rome", "Date: 9 June 2026 10:15 CET")
+  trip = each([origin, goal, flight], [origin, flight, goal], [flight, origin, goal]).join("\n")
+  email = each("Help\n{trip}\n{header}\n\nText", "Help\n{header}\n{trip}\n\nText")
+  report = printed(email.replace("\n", each("\n", "\n\n")))
+  expect report.lines().filter(line => line.starts_with("["))
+    == ["[1] 2026-05-03 09:00 +00:00  a@x", "[2] unknown time ?  unknown sender ?"]
+  expect trip.lines().all(line => report.contains("    | {line}\n"))
+}

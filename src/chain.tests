@@ -177,3 +177,8 @@ test "an itinerary may touch a header that begins with its subject" {
     == ["top: From: Paris To: Rome Date: 9 June", "in 0: Text"]
   expect outline("{header}\nDate: 9 June\nFlight: 1") == ["top: ", "in 0: Date: 9 June Flight: 1"]
 }
+
+test "a header with no address and no text keeps its subject" {
+  text = "From: Bo\nTo: Cy\nSubject: Fw\n\nFrom: a@x\nTo: Bo\nSubject: Hi\n\nText"
+  expect outline(text.replace("\n", each("\n", "\n\n"))) == ["top: ", "in 0: ", "in 1: Text"]
+}

@@ -94,8 +94,14 @@ fn is_header(entries: [Entry], lines: [Line], has_separator: Bool, labels: Label
 
   is_mail = entries.any(entry => entry.field == :date and labels.is_sent(entry.label))
     or (others >= 1 and entries.any(entry => entry.has_own_address(lines)))
-    or (others >= 2 and has_subject)
+    or (others >= 2 and has_subject and not has_borrowed_subject(entries, lines, labels))
   is_mail and not ends_itinerary(lines, entries[0], labels)
+}
+
+// Returns whether a block's subject is really the start of the header below, which has an address.
+fn has_borrowed_subject(entries: [Entry], lines: [Line], labels: Labels) -> Bool {
+  subject = entries.first_where(entry => entry.field == :subject) else return false
+  senders.ends_with_address(value_of(block_at(lines, subject.start, labels), :from) else "")
 }
 
 // A line like "Questions? Write to a@b" below "To: Rome" can pass for the rest of the recipients.
@@ -218,7 +224,11 @@ fn block_at(lines: [Line], start: Size, labels: Labels) -> List<Entry> {
   while take entry_at(lines, at, depth, labels) is some(found) {
     if entries.any(earlier => is_repeat(earlier, found)) {
       // Lines such as "Date: 3 May" can end the text above a header, without being part of it.
-      return if entries[0].field == :from or found.field == :from { entries } else { [] }
+      // An itinerary has no subject, so a block that begins with its only one is a header too.
+      first = entries[0].field
+      is_whole =
+        first == :from or found.field == :from or (first == :subject and found.field != :subject)
+      return if is_whole { entries } else { [] }
     }
 
     // A blank line after the first field alone means that it's the end of the text above.

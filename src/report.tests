@@ -266,3 +266,8 @@ test "an itinerary next to a header changes nothing in its heading" {
     == ["[1] 2026-05-03 09:00 +00:00  a@x", "[2] unknown time ?  unknown sender ?"]
   expect trip.lines().all(line => report.contains("    | {line}\n"))
 }
+
+test "a flight's time right below a separator is marked" {
+  expect printed("--- Forwarded message ---\nFrom: Paris\nTo: Rome\nDate: 9 June 2026 10:15 CET")
+    .contains("[1] 2026-06-09 10:15 +01:00 ?  Paris ?\n")
+}

@@ -271,3 +271,24 @@ test "a flight's time right below a separator is marked" {
   expect printed("--- Forwarded message ---\nFrom: Paris\nTo: Rome\nDate: 9 June 2026 10:15 CET")
     .contains("[1] 2026-06-09 10:15 +01:00 ?  Paris ?\n")
 }
+
+table Near   | text: Str {
+  nothing    | ""
+  separator  | "--- Forwarded message ---\n"
+  subject    | "Subject: Your trip\n"
+  words      | "Have a good trip\n"
+  attachment | "Attachment: ticket.pdf\n"
+}
+
+test "a flight's time is never shown as certain, whatever is around it" {
+  (origin, goal, flight) = ("From: Paris\n", "To: Rome\n", "Date: 9 June 2026 10:15 CET\n")
+  trip = each([origin, goal, flight], [flight, origin, goal], [origin, flight, goal]).join("")
+  email = "{each(Near.all).text}{each(Near.all).text}{trip}{each(Near.all).text}"
+  expect not printed(email).contains("10:15 +01:00  ")
+}
+
+test "an address or a Sent shows that a date is the message's" {
+  fields = each("From: a@x\nDate", "From: Ann\nTo: b@x\nDate", "From: Ann\nSent")
+  expect printed("{fields}: 9 June 2026 10:15 CET").contains("10:15 +01:00  ")
+  expect printed("On 9 June 2026 10:15 CET, Ann wrote:\n> Hi").contains("10:15 +01:00  ")
+}

@@ -22,6 +22,19 @@ pub fn value_of(entries: [Entry], field: Field) -> Str? {
   entries.first_where(entry => entry.field == field)?.value
 }
 
+// Returns whether these could be an itinerary's From, To and Date, with a separator or a subject
+// that only happens to be next to them.
+pub fn may_be_itinerary(entries: [Entry], labels: Labels) -> Bool {
+  value_of(entries, :from) is not none
+    and value_of(entries, :to) is not none
+    and entries.all(entry => match entry.field {
+      :from | :to | :cc => senders.read(entry.value).address.is_empty()
+      :date => not labels.is_sent(entry.label)
+      :subject | :other => true
+      :technical => false
+    })
+}
+
 // Says whether an entry's first line begins with its label, and that's a label of its field.
 spec fn Entry.is_written_in(self, lines: [Line], labels: Labels) -> Bool {
   @start < lines.size

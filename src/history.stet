@@ -262,7 +262,8 @@ fn written_sender(entries: [Entry]) -> senders.Written {
 fn given_date(entries: [Entry], date_order: DateOrder?, labels: Labels) -> times.Given {
   text = value_of(entries, :date) else return :nothing
   if text.is_empty() { return :nothing }
-  :written(dates.read(text, labels, date_order) else return :unreadable)
+  written = dates.read(text, labels, date_order) else return :unreadable
+  :written(written, headers.may_be_itinerary(entries, labels))
 }
 
 fn weighed(time: Time) -> Sent {

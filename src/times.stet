@@ -12,10 +12,11 @@ pub table Doubt | message: Str {
   no_clock      | "no time of day is given"
   no_zone       | "the time zone isn't known"
   partly_read   | "part of the date isn't understood"
+  itinerary     | "it could be the date of a trip, and not of the message"
 }
 
-// What a message's header says of its date.
-pub type Given = nothing | unreadable | written(Written)
+// What a message's header says of its date, and whether that header may really be an itinerary.
+pub type Given = nothing | unreadable | written(Written, may_be_itinerary: Bool)
 
 pub data Time {
   date: Date? = none,
@@ -58,10 +59,10 @@ pub fn Time.seconds(self) -> Int? {
   day * 86_400 + within_day - (@offset else 0) * 60
 }
 
-// A time is certain just when its header gives one whole date, a clock, a zone and nothing else,
-// and it's then the time that's given.
+// A time is certain just when what's surely its header gives one whole date, a clock, a zone and
+// nothing else. It's then the time that's given.
 pub spec fn Time.is_true_to(self, given: Given) -> Bool {
-  if given is :written(written)
+  if given is :written(written, false)
       and written.is_all_read
       and (written.day, written.clock, written.offset)
         is (:known(date), some(clock), some(offset)) {
@@ -85,10 +86,10 @@ pub fn settle(given: [Given]) -> List<Time> {
 fn settled(given: Given, anchor: Date?) -> Time {
   claim result.is_true_to(given)
 
-  written = match given {
+  (written, may_be_itinerary) = match given {
     :nothing => return Time { doubts: [:missing] }
     :unreadable => return Time { doubts: [:unreadable] }
-    :written(each) => each
+    :written(each, may_be_itinerary) => (each, may_be_itinerary)
   }
 
   date = date_near(written.day, anchor) else return Time { doubts: [:unreadable] }
@@ -106,6 +107,7 @@ fn settled(given: Given, anchor: Date?) -> Time {
     doubts.push(:partly_read)
   }
 
+  if may_be_itinerary { doubts.push(:itinerary) }
   Time { date, clock: written.clock, offset: written.offset, doubts }
 }
 
@@ -129,7 +131,7 @@ fn closest(dates: [Date], anchor: Date) -> Date? {
 fn nearest_known_dates(given: [Given]) -> List<Date?> {
   var known = List<(Int, Date)>()
   for at, each in given {
-    if each is :written(Written { day: :known(date), .. }) { known.push((at, date)) }
+    if each is :written(Written { day: :known(date), .. }, _) { known.push((at, date)) }
   }
 
   List.filled_by(given.size, at => {
@@ -143,7 +145,7 @@ fn nearest_known_dates(given: [Given]) -> List<Date?> {
 fn closest_reading(given: [Given]) -> List<Date?> {
   var day_first = List<Date>(), month_first = List<Date>()
   for each in given {
-    :written(Written { day: :either(one, other), .. }) = each else continue
+    :written(Written { day: :either(one, other), .. }, _) = each else continue
     day_first.push(one)
     month_first.push(other)
   }

@@ -1,7 +1,7 @@
 fn settled_texts(texts: [Str]) -> List<Time> {
   settle(texts.map(text => {
     if dates.read(text, labels.built_in) is some(written) {
-      Given.written(written)
+      Given.written(written, false)
     } else {
       Given.unreadable
     }

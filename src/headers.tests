@@ -91,3 +91,12 @@ test "a recipient's address shows that it's mail, even if it's wrapped" {
   to = each("Bob <b@c>", "Bob <\nb@c>", "Bob\n<b@c>", "d@c,\nBob <b@c>")
   expect found("From: Ann\nTo: {to}")?.entries.size == 2
 }
+
+test "a header goes on after a long date or subject, or a Sender" {
+  expect shown("From: a@b\nSent: 3 May 9:00 (UTC+01:00) Amsterdam,\nVienna\nSubject: Hi")
+    == "4: from=a@b / date=3 May 9:00 (UTC+01:00) Amsterdam, Vienna / subject=Hi"
+  expect shown("From: a@b\nSubject: one\ntwo\nthree\nDate: 3 May")
+    == "5: from=a@b / subject=one two three / date=3 May"
+  expect shown("From: a@b\nSender: list@b\nSent: 3 May")
+    == "3: from=a@b / other=list@b / date=3 May"
+}

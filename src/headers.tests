@@ -100,3 +100,40 @@ test "a header goes on after a long date or subject, or a Sender" {
   expect shown("From: a@b\nSender: list@b\nSent: 3 May")
     == "3: from=a@b / other=list@b / date=3 May"
 }
+
+// Breaks a line at its spaces, as a mail program does.
+fn wrapped(line: Str, width: Int) -> Text {
+  var lines: List<Text> = [""]
+  for word in line.words() {
+    edit last = lines[lines.size - 1]
+    if last.is_empty() {
+      last.add(word)
+    } else if last.size + 1 + word.size <= width {
+      last.add(" {word}")
+    } else {
+      lines.push(word)
+    }
+  }
+
+  lines.join("\n")
+}
+
+test "a header has the same fields at any usual width" {
+  from = "From: Hotel Isartor Reservations and Guest Relations <empfang@isartor.example>"
+  to = "To: Ann Lee <ann@lee.example>, Night desk <night@agency.example>, Bo Ray <bo@ray.example>"
+  sent =
+    "Sent: Tuesday, March 3, 2026 10:15:00 AM (UTC+01:00) Amsterdam, Berlin, Bern, Rome, Vienna"
+  date = "Date: Tue, 3 Mar 2026 10:15:00 +0100"
+  long = "Subject:{" Fwd - Booking 12345 for Ann Lee in Munich".repeat(4)}"
+  subject = long[..]
+  fields = each(
+    [from, sent, to, "Subject: Hi"],
+    [from, date, subject, to],
+    [from, subject, date, to],
+    [subject, date, from, to],
+  )
+  width = each(56..=80)
+  text = "--- Forwarded message ---\n{fields.map(line => wrapped(line, width)).join("\n")}\n\nHi"
+  expect found(text)?.entries.map(entry => "{entry.label}: {entry.value}").join("\n")
+    == fields.join("\n")
+}

@@ -6,6 +6,7 @@ to = To
 cc = Cc
 subject = Subject
 other = Bcc | Reply-To | Importance | Attachment | Attachments | Sensitivity | Organization
+other = Sender | Resent-From | Resent-Date | Resent-To
 technical = Message-ID | In-Reply-To | References | Return-Path | MIME-Version | Content-Type
 technical = Content-Transfer-Encoding | X-Mailer | User-Agent
 separator = Forwarded message | Original message | Begin forwarded message | Reply message

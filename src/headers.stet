@@ -248,7 +248,7 @@ fn block_at(lines: [Line], start: Size, labels: Labels) -> List<Entry> {
     if is_double_spaced and entries.last()?.end == at { return [] }
 
     var entry = found
-    while is_continuation(lines, entry, labels) { entry.add_line(lines[entry.end]) }
+    while is_continuation(lines, entry, entries, labels) { entry.add_line(lines[entry.end]) }
 
     // Text that was once HTML may have a blank line after every field.
     at = entry.end
@@ -274,30 +274,49 @@ fn Entry.add_line(edit self, line: Line) {
   @end += 1
 }
 
-// Returns whether the line after an entry is the rest of its value, which was wrapped.
-fn is_continuation(lines: [Line], entry: Entry, labels: Labels) -> Bool {
+// Returns whether line `at` is plain text, quoted `depth` times, which could be part of a value.
+fn is_plain(lines: [Line], at: Size, depth: Size, labels: Labels) -> Bool {
+  line = lines.get(at) else return false
+  not (line.is_blank() or line.depth != depth or is_rule(line.text) or line.text.ends_with(":"))
+    and not is_separator(line.text, labels)
+    and entry_at(lines, at, depth, labels) is none
+}
+
+// Mail programs cut a subject at about 255 characters, which wrap onto this many lines.
+const max_subject_lines = 5
+
+// Returns whether the line after an entry is the rest of its value, which was wrapped. `earlier`
+// has the header's fields above it.
+fn is_continuation(lines: [Line], entry: Entry, earlier: [Entry], labels: Labels) -> Bool {
   depth = lines[entry.start].depth
-  line = lines.get(entry.end) else return false
-  if line.is_blank() or line.depth != depth or is_rule(line.text) { return false }
-  if is_separator(line.text, labels) or entry_at(lines, entry.end, depth, labels) is not none {
-    return false
-  }
+  if not is_plain(lines, entry.end, depth, labels) { return false }
 
-  if line.text.ends_with(":") { return false }
-
+  line = lines[entry.end]
   is_open = ["<", ",", ";"].any(mark => entry.value.ends_with(mark))
   if entry.field is :from | :to | :cc and (is_open or entry.value.is_empty()) { return true }
   if entry.field is :from | :to | :cc and line.text.starts_with("<") { return true }
   if entry.field is :to | :cc and line.text.has('@') { return true }
 
-  // Otherwise it takes a further field to show that the header goes on. A date is too short to
-  // wrap, and a From begins the next header.
-  next = entry_at(lines, entry.end + 1, depth, labels) else return false
+  // Otherwise it takes a further field to show that the header goes on.
+  var after = entry.end + 1
+  while entry.field == :subject
+      and after < entry.start + max_subject_lines
+      and is_plain(lines, after, depth, labels) {
+    after += 1
+  }
+
+  next = entry_at(lines, after, depth, labels) else return false
+  if after > entry.end + 1 {
+    return next.field is :date | :to and value_of(earlier, next.field) is none
+  }
+
   if entry.field == :from {
     // "Passenger: Ann <a@b>" isn't the rest of a name.
     (name, _) = line.text.cut('<')
     return not entry.value.has('@') and line.text.ends_with(">") and split_label(name) is none
   }
 
-  entry.field != :date and next.field != :from
+  // A date is too short to wrap, unless Outlook names its zone. A From begins the next header.
+  is_long = entry.field != :date or (labels.is_sent(entry.label) and entry.value.has('('))
+  is_long and next.field != :from
 }

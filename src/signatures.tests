@@ -121,3 +121,14 @@ test "only what the sender repeats is removed, and never all" (drawn: List<(Bool
     }
   }
 }
+
+test "a flight's details stay below a thank you or the sender's name" {
+  ending = "\n\nThanks!\n\nYour flight LH1234 leaves at 10:15."
+  expect left_of("One{ending}", "Two{ending}").all(left => left.contains("LH1234"))
+  expect left_of(
+    "One\n\nAnn Lee\nLH1234 3 May\nis cancelled",
+    "Two\n\nAnn Lee\nLH1236 4 May\nis cancelled",
+  ).all(left => left.ends_with("is cancelled"))
+  expect left_of("One\nRegards\nPS:No lift", "Two\nRegards\nPS:No lift")
+    == ["One/PS:No lift", "Two/PS:No lift"]
+}

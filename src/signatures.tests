@@ -132,3 +132,18 @@ test "a flight's details stay below a thank you or the sender's name" {
   expect left_of("One\nRegards\nPS:No lift", "Two\nRegards\nPS:No lift")
     == ["One/PS:No lift", "Two/PS:No lift"]
 }
+
+test "what a traveler needs stays, wherever it is among the lines of a signature" {
+  detail = each(
+    "It leaves at 10:15.",
+    "LH1234 on 3 May",
+    "LH1234 10:15-12:20",
+    "3 May, 10:15 to 12:20",
+    "PS:No lift",
+    "P.S.-No lift",
+  )
+  signature = [each("Thanks!", "--", "Ann Lee"), "Front desk", "No liability."]
+  at = each(0..=signature.size)
+  ending = (signature[..at] + [detail] + signature[at..]).join(each("\n", "\n\n"))
+  expect left_of("One\n\n{ending}", "Two\n\n{ending}").all(left => left.contains(detail))
+}

@@ -289,37 +289,42 @@ fn Ending.removable(self, repeats: Repeats, lines: [Line], labels: Labels) -> Li
 }
 
 fn is_postscript(line: Line) -> Bool {
-  word = line.text.words().first() else return false
-  word.replace(".", "").trim_suffix(":").upper_ascii() is "PS" | "PPS" | "NB"
+  (word, _) = unicode.split_prefix_where(line.text, c => c == '.' or unicode.is_letter(c))
+  word.replace(".", "").upper_ascii() is "PS" | "PPS" | "NB"
 }
 
 // From this many words on, one date or code may just be part of the small print.
 const small_print_words = 30
 
-// A postscript stays, and so do the details of a trip. Opening hours below a name aren't those.
+// A postscript stays, and so do the details of a trip.
 fn Paragraph.must_stay(self, lines: [Line], labels: Labels) -> Bool {
   if is_postscript(lines[@lines[0]]) { return true }
-  if @is_contact { return false }
 
   text = @lines.map(at => lines[at].text).join(" ")
   words = unicode.split_where(text, c => not (c is '0'..='9') and not unicode.is_letter(c))
+  clocks = count_clocks(text)
   details = [
     @lines.any(at => dates.read(lines[at].text, labels) is not none),
-    has_clock(text),
+    clocks > 0,
     words.any(word => is_booking_code(word)),
   ]
   is_long = unicode.words(text).size >= small_print_words
-  details.count(is_there => is_there) >= if is_long { 2 } else { 1 }
+  found = details.count(is_there => is_there)
+  if is_long { return found >= 2 }
+
+  // Contact details may have a company's number, or opening hours, which take two clocks.
+  if @is_contact { found >= 2 or clocks == 1 } else { found >= 1 }
 }
 
-fn has_clock(text: Str) -> Bool {
+fn count_clocks(text: Str) -> Int {
   parts = tokens.split(text)
+  var count = 0
   for at in 0..parts.size {
     [hour, Token { text: ":" | "h", .. }, minute, ..] = parts[at..] else continue
-    if hour.number(1, 2) is not none and minute.number(2, 2) is not none { return true }
+    if hour.number(1, 2) is not none and minute.number(2, 2) is not none { count += 1 }
   }
 
-  false
+  count
 }
 
 // A flight number or a reference, such as LH1234 or X7K9QP.

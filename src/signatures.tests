@@ -147,3 +147,8 @@ test "what a traveler needs stays, wherever it is among the lines of a signature
   ending = (signature[..at] + [detail] + signature[at..]).join(each("\n", "\n\n"))
   expect left_of("One\n\n{ending}", "Two\n\n{ending}").all(left => left.contains(detail))
 }
+
+test "a copy with a warning on top isn't a repetition" {
+  text = "Dear Ann,\n\nWe have news.\n\nYour room is cancelled."
+  expect left_of("CAUTION: external.\n\n{text}", text).all(left => left.ends_with("cancelled."))
+}

@@ -152,3 +152,32 @@ test "a copy with a warning on top isn't a repetition" {
   text = "Dear Ann,\n\nWe have news.\n\nYour room is cancelled."
   expect left_of("CAUTION: external.\n\n{text}", text).all(left => left.ends_with("cancelled."))
 }
+
+type Paragraphs = Int where 0 <= it <= 3
+
+fn paragraphs(word: Str, count: Paragraphs) -> Text {
+  List.filled_by(count, at => "{word} {at}\n\n").join("")
+}
+
+test "what's added around a copy takes nothing from the message" {
+  text = "Dear Ann,\n\nNews\n\n{paragraphs("Point", each(1..=3))}"
+  wrapped = paragraphs("Warning", each(0..=2)) + text + paragraphs("Footer", each(0..=2))
+  (first, second) = each((text[..], wrapped[..]), (wrapped[..], text[..]))
+  for left in left_of(first, second) { expect left.contains(text.trim().replace("\n\n", "/")) }
+}
+
+test "a footer still goes if a third message has it, whatever their order" {
+  (one, copied, other) =
+    ("One\n\nNo liability.", "Warning\n\nOne\n\nNo liability.", "Two\n\nNo liability.")
+  texts = each([one, copied, other], [copied, other, one], [other, one, copied])
+  expect left_of_each(texts.map(text => ("ann", text))).all(left => not left.contains("liability"))
+}
+
+test "a footer still goes if one message has nothing else" {
+  footer = "The Rex\n\nNo liability."
+  expect left_of_each([
+    ("ann", footer),
+    ("ann", "One\n\n{footer}"),
+    ("ann", "Two\n\n{footer}"),
+  ])[1..] == ["One", "Two"]
+}

@@ -57,7 +57,8 @@ pub fn find(letters: [Letter], lines: [Line], labels: Labels) -> List<List<Size>
 
   endings = letters.map(letter => ending_of(letter, lines, labels))
   repeated = repeats_in(endings)
-  endings.map(ending => ending.removable(repeated, lines, labels))
+  only_copied = repeated.difference(shared_by_originals(endings))
+  endings.map(ending => ending.removable(repeated, only_copied, lines, labels))
 }
 
 // The part of a letter where a signature could be. `whole` is the key of all of the letter's text.
@@ -261,7 +262,40 @@ fn repeats_in(endings: [Ending]) -> Repeats {
   repeats
 }
 
-fn Ending.removable(self, repeats: Repeats, lines: [Line], labels: Labels) -> List<Size> {
+// A message that holds all of another may be its copy, with a gateway's warning or a forwarder's
+// footer added. This returns the keys in two messages of which neither holds the other.
+fn shared_by_originals(endings: [Ending]) -> Repeats {
+  var longest_seen = Map<(senders.Key, Text), Int>(), shared = Repeats()
+  for at, ending in endings {
+    sender = ending.sender else continue
+
+    // Two messages are compared once, however many paragraphs they share.
+    var copies = Map<Int, Bool>()
+    for key in ending.keys() {
+      if shared.has((sender, key)) { continue }
+
+      edit earlier = longest_seen.get_or_insert((sender, key), at)
+      other = endings[earlier].whole
+      is_copy = copies.get_or_insert_by(earlier, () => {
+        ending.whole.contains(other) or other.contains(ending.whole)
+      })
+
+      if not is_copy { shared.add((sender, key)) }
+      if ending.whole.size > other.size { earlier = at }
+    }
+  }
+
+  shared
+}
+
+// Without a sign-off to show where the message ends, a paragraph that's `only_copied` stays.
+fn Ending.removable(
+  self,
+  repeats: Repeats,
+  only_copied: Repeats,
+  lines: [Line],
+  labels: Labels,
+) -> List<Size> {
   claim every line in result {
     @sender is some(sender)
       and any key: Text { @files_under(line, key) and repeats.has((sender, key)) }
@@ -271,7 +305,7 @@ fn Ending.removable(self, repeats: Repeats, lines: [Line], labels: Labels) -> Li
   var found = List<Size>(), is_at_end = true
   for paragraph in reverse @paragraphs {
     is_signed = not paragraph.line_keys.is_empty()
-    if not is_signed and not is_at_end { break }
+    if not is_signed and (not is_at_end or only_copied.has((sender, paragraph.key))) { break }
 
     if paragraph.must_stay(lines, labels) {
       is_at_end = false

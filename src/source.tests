@@ -191,3 +191,7 @@ test "every word of a saved email is decoded, and printed" (shape: Shape, has_re
   printed = report.write(history.unpack(source, labels.built_in), false)
   for word in composer.words { expect text.contains(word) and printed.contains(word) }
 }
+
+test "text that's cut off in a character is still read as UTF-8" {
+  expect decoded("Envoyé : 3 févr.\nGrüße é".bytes.first_items(28)).lines[0] == "Envoyé : 3 févr."
+}

@@ -195,3 +195,14 @@ test "every word of a saved email is decoded, and printed" (shape: Shape, has_re
 test "text that's cut off in a character is still read as UTF-8" {
   expect decoded("Envoyé : 3 févr.\nGrüße é".bytes.first_items(28)).lines[0] == "Envoyé : 3 févr."
 }
+
+test "a stray byte spoils nothing around it" {
+  (above, below) = ("От: Jürg", "件名 été")
+  header = each("", "Content-Type: text/plain\n\n", "Content-Type: text/html\n\n")
+  text = decoded(concat([header, above, [u8(each(0x80..=0xff))], below])).lines.last() else ""
+  expect text.starts_with(above) and text.ends_with(below)
+}
+
+test "Windows-1252 is still read as that, even where two bytes look like UTF-8" {
+  expect decoded([0x47, 0xfc, 0xe9, 0x20, 0xc9, 0xbb]).lines == ["Güé É»"]
+}

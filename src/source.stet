@@ -43,7 +43,30 @@ pub fn decode(bytes: [u8], labels: Labels) -> Source {
 }
 
 // Text is taken as UTF-8, as UTF-16 if it has that mark, or else as Windows-1252.
-fn as_text(bytes: [u8]) -> Text { mime.decode_web_page_lossy(bytes, "text/plain") }
+fn as_text(bytes: [u8]) -> Text { mended_utf8(bytes) else guess_text(bytes) }
+
+fn guess_text(bytes: [u8]) -> Text { mime.decode_web_page_lossy(bytes, "text/plain") }
+
+// Reads UTF-8 that has a few stray bytes, which are taken as Windows-1252. Returns none if there
+// are no such bytes, or as many of them as of whole characters beyond ASCII.
+fn mended_utf8(bytes: [u8]) -> Text? {
+  if bytes.utf8() is not none { return none }
+
+  var text = "", at = 0, balance = 0
+  while at < bytes.size {
+    if bytes.decode_char(at) is some((c, size)) {
+      text.push_char(c)
+      if size > 1 { balance += 1 }
+      at += size
+    } else {
+      text.add(guess_text(bytes[at..at + 1]))
+      balance -= 1
+      at += 1
+    }
+  }
+
+  if balance > 0 and not text.has('\u{0}') { text.trim_prefix("\u{feff}") } else { none }
+}
 
 // Pasted text can begin with From and Subject too, but lacks the fields that only programs read.
 fn is_saved_email(header: mime.Headers) -> Bool {
@@ -171,7 +194,9 @@ fn Source.add_attached_mail(edit self, part: mime.Part, outer: Size, depth: Int,
 fn Source.add_body(edit self, part: mime.Part) {
   text = part.text_strict() catch e {
     // Much real mail names no charset, and is read well enough by guessing one.
-    guessed = part.text_lossy()
+    is_named = part.headers.param_lossy("content-type", "charset") is not none
+    mended = if is_named { none } else { mended_utf8(part.decoded_body_lossy()) }
+    guessed = mended else part.text_lossy()
     if e is mime.DecodeError(_) or guessed.contains("\u{fffd}") { @damage.push_unique("{e}") }
     guessed
   }

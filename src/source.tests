@@ -206,3 +206,12 @@ test "a stray byte spoils nothing around it" {
 test "Windows-1252 is still read as that, even where two bytes look like UTF-8" {
   expect decoded([0x47, 0xfc, 0xe9, 0x20, 0xc9, 0xbb]).lines == ["Güé É»"]
 }
+
+const mailbox_line = "From a@x Tue Mar  3 10:00:00 2026\n"
+
+test "a mailbox file's second email is read" {
+  first = "From: a@x\nContent-Type: {each("application/pdf", "text/html", "text/plain")}\n\nOne\n\n"
+  second = "From: b@x\nContent-Transfer-Encoding: base64\n\nVHdv\n"
+  source = decoded("{mailbox_line}{first}{mailbox_line}{second}")
+  expect source.lines.last() == "Two" and source.mails.map(mail => mail.outer) == [none, none]
+}

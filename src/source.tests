@@ -215,3 +215,23 @@ test "a mailbox file's second email is read" {
   source = decoded("{mailbox_line}{first}{mailbox_line}{second}")
   expect source.lines.last() == "Two" and source.mails.map(mail => mail.outer) == [none, none]
 }
+
+test "each email of a mailbox file is read as it is alone" (
+  shapes: List<Shape>,
+  has_returns: Bool,
+) {
+  var composer = Composer {}, emails = List<Text>()
+  for shape in shapes {
+    email = "{mailbox_line}{composer.mail(shape)}\n\n"
+    emails.push(email.replace("\n", if has_returns { "\r\n" } else { "\n" }))
+  }
+
+  whole = decoded(emails.join(""))
+  expect whole.lines == emails.flat_map(email => decoded(email).lines) and whole.damage.is_empty()
+  expect whole.mails.count(mail => mail.outer is none) == max(emails.size, 1)
+}
+
+test "a line that begins with From doesn't end an email" {
+  below = each("From here we walk.\n", "From Paris\nTo: Rome\n", "From Ann:\nFrom: b@x\nTo: c@x\n")
+  expect decoded("{mailbox_line}From: a@x\nReceived: x\n\nOne\n\n{below}").mails.size == 1
+}

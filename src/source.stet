@@ -25,7 +25,7 @@ pub fn decode(bytes: [u8], labels: Labels) -> Source {
   var source = Source {}
   content = bytes.strip_prefix("\u{feff}") else bytes
   if is_saved_email(mime.Headers.parse(content)) {
-    source.add_encoded_mail(content, none, 0, labels)
+    for email in emails_in(content) { source.add_encoded_mail(email, none, 0, labels) }
   } else {
     text = as_text(bytes)
     if text.has('\u{0}') { fail NotText {} }
@@ -40,6 +40,28 @@ pub fn decode(bytes: [u8], labels: Labels) -> Source {
   }
 
   source
+}
+
+// In a mailbox file, each email begins with a line like "From a@b Tue Mar 3 10:00:00 2026", and a
+// blank line comes between two. Any other file is one email.
+fn emails_in(content: [u8]) -> List<[u8]> {
+  if not content.starts_with("From ") { return [content] }
+
+  var emails = List<[u8]>(), start = 0, at = 0, is_after_blank = false
+  for line in content.split('\n') {
+    if is_after_blank
+        and line.starts_with("From ")
+        and is_saved_email(mime.Headers.parse(content[at..])) {
+      emails.push(content[start..at])
+      start = at
+    }
+
+    is_after_blank = line.trim().is_empty()
+    at += line.size + 1
+  }
+
+  emails.push(content[start..])
+  emails
 }
 
 // Text is taken as UTF-8, as UTF-16 if it has that mark, or else as Windows-1252.

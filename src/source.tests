@@ -235,3 +235,11 @@ test "a line that begins with From doesn't end an email" {
   below = each("From here we walk.\n", "From Paris\nTo: Rome\n", "From Ann:\nFrom: b@x\nTo: c@x\n")
   expect decoded("{mailbox_line}From: a@x\nReceived: x\n\nOne\n\n{below}").mails.size == 1
 }
+
+test "parts after a closing boundary are shown, and the warning says so" {
+  source =
+    decoded("Content-Type: multipart/mixed; boundary=B\n\n--B\n\nOne\n--B--\n--B\n\nTwo\n--B--")
+  expect source.lines.has("Two")
+  expect source.damage
+    == ["a message has more parts after its closing boundary, which are shown undecoded"]
+}

@@ -105,8 +105,14 @@ fn Source.add_text(edit self, text: Str) {
 
 fn Source.add_encoded_mail(edit self, bytes: [u8], outer: Size?, depth: Int, labels: Labels) {
   (message, problems) = mime.parse(bytes, mime.Limits {})
-  for problem in problems { @damage.push_unique("{problem}") }
+  for problem in problems { @damage.push_unique(describe(problem)) }
   @add_mail(message, outer, depth, labels)
+}
+
+// The library leaves out what follows a closing boundary, and says so, but it's kept here.
+fn describe(problem: mime.RecoverableError) -> Text {
+  if problem is not :early_final_boundary { return "{problem}" }
+  "a message has more parts after its closing boundary, which are shown undecoded"
 }
 
 fn Source.add_mail(edit self, message: mime.Part, outer: Size?, depth: Int, labels: Labels) {

@@ -95,3 +95,8 @@ test "a page that's cut off anywhere keeps the words up to there" {
   text = convert(head).join("\n")
   expect ["ONE", "TWO", "THREE"].all(word => text.count(word) == head.count(word))
 }
+
+test "a link is kept even if its brackets aren't escaped" {
+  expect convert("Rebook at <https://x.example/Re?id=1> now")
+    == ["Rebook at <https://x.example/Re?id=1> now"]
+}

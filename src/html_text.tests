@@ -100,3 +100,11 @@ test "a link is kept even if its brackets aren't escaped" {
   expect convert("Rebook at <https://x.example/Re?id=1> now")
     == ["Rebook at <https://x.example/Re?id=1> now"]
 }
+
+test "any address in brackets is kept as it's written, and no tag is" {
+  address =
+    each("Ann@Lee.example", "mailto:a@x", "http://x", "HTTPS://x/A/", "tel:+4412", "www.x.example")
+  markup = each(Markup.all).text
+  expect convert("<o:p>{markup}<{address}></o:p><v:shape id=a>").join("").contains("<{address}>")
+  expect convert("<o:p></o:p><st1:place w:st=on><a href=\"tel:1\" title=a@x>").is_empty()
+}

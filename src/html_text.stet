@@ -2,15 +2,19 @@
 import html { Tag }
 
 pub fn convert(page: Str) -> List<Text> {
-  var writer = Writer {}, tokens = html.tokenizer(page), read_to = 0
+  var writer = Writer {}, tokens = html.tokenizer(page), read_to = 0, token_start = 0
   while tokens.next() is some(token) {
     match token {
-      :start(tag) => writer.open(tag)
+      :start(tag) => {
+        writer.open(tag)
+        if is_address(tag.name) { writer.add(page[token_start..tokens.position]) }
+      }
       :end(name) => writer.close(name)
       :text(text) => if not writer.is_hidden { writer.add(text) }
       :comment(_) => if is_open_comment(page[read_to..tokens.position]) { break }
     }
 
+    token_start = tokens.position
     if not writer.is_hidden { read_to = tokens.position }
   }
 
@@ -19,6 +23,12 @@ pub fn convert(page: Str) -> List<Text> {
   writer.end_link()
   writer.end_line()
   writer.lines
+}
+
+// Some programs forget to escape the brackets in "Ann <ann@lee.example>" or "<https://x.example>",
+// which then look like a tag with this name.
+fn is_address(name: Str) -> Bool {
+  name.has('@') or ["http:", "https:", "tel:", "www."].any(start => name.starts_with(start))
 }
 
 fn is_open_comment(markup: Str) -> Bool {
@@ -74,8 +84,6 @@ fn Writer.open(edit self, tag: Tag) {
       @end_line()
       @quote_depth += 1
     }
-    // Some programs forget to escape the brackets in "Ann <ann@lee.example>".
-    _ if tag.name.has('@') => @add("<{tag.name}>")
     else => if is_block(tag.name) { @end_line() }
   }
 }

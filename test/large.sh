@@ -30,3 +30,8 @@ for markup in '<title>' '<!-- ' '<a href="http://x">'; do
   timeout 60 "$PROGRAM" page > out
   grep -q 'Last words' out
 done
+
+# One name with many addresses, which is also used bare.
+repeat 100000 'From: Desk <d%d@x.example>\nSent: 3 May\n\nFrom: Desk\nSent: 3 May\n\n' > names
+timeout 60 "$PROGRAM" --brief names > out
+head -n 1 out | grep -q '^200,000 messages,'

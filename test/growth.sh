@@ -1,0 +1,45 @@
+#!/bin/sh
+# Runs the built program, $PROGRAM, on emails that have one very long thing and then many short
+# ones. Each takes about a second, or minutes if every short one goes back over the long one.
+set -eu
+
+# Prints a text many times. In the text, %d is a number that counts down.
+repeat() {
+  awk -v count="$1" -v text="$2" 'BEGIN { for (n = count; n > 0; n--) printf text, n }'
+}
+
+failed=0
+check() {
+  timeout 60 "$PROGRAM" email > out || { echo "failed or too slow: $1"; failed=1; }
+}
+
+header='From: a@x.example\nSent: 3 May\n\n'
+
+{
+  printf 'From: '; repeat 4000000 N; printf ' <a@x.example>\nSent: 3 May\n\nOne\n--\n'
+  repeat 300000 'l%d\n'; printf "${header}Two\n--\n"; repeat 300000 'l%d\n'
+} > email
+check 'a long name, with a long signature'
+
+{
+  printf 'Content-Type: text/html\n\n<pre>'; repeat 1000000 '&gt; '; printf '</pre>'
+  repeat 200000 '<p class=MsoNormal>'
+} > email
+check 'a long line of HTML, with many empty paragraphs'
+
+{
+  printf "${header}Warning\n\n"; repeat 100000 'Point %d\n\n'
+  printf "$header"; repeat 100000 'Point %d\n\n'
+} > email
+check 'two copies of a message with many paragraphs'
+
+{ printf 'From: a@x.example '; repeat 100000 'Note %d: '; printf '\nSent: 3 May\n'; } > email
+check 'a From with many colons'
+
+{ printf 'From: '; repeat 200000 '<a@x.example> '; printf '\nSent: 3 May\n'; } > email
+check 'a From that repeats its address'
+
+{ printf 'From a\nFrom: a@x.example\nReceived: x\n\n'; repeat 200000 'From %d\n\n'; } > email
+check 'a mailbox file with many lines that begin with From'
+
+exit $failed

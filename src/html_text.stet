@@ -42,7 +42,8 @@ type Writer {
   is_hidden: Bool = false,
   is_preformatted: Bool = false,
   is_spaced_paragraph: Bool = false,
-  link: Text? = none,  // the address of the link that's open
+  is_after_text: Bool = false,  // the last of `lines` has more than quote marks
+  link: Text? = none,           // the address of the link that's open
 }
 
 // Deeper quotes get no more marks, or a small page could grow into gigabytes of them.
@@ -127,6 +128,7 @@ fn Writer.add(edit self, text: Str) {
 
 fn Writer.break_line(edit self) {
   @lines.push("> ".repeat(min(@quote_depth, max_quote_marks)) + @line.trim_end())
+  @is_after_text = not @line.trim_end().bytes.all(byte => byte is '>' | ' ')
   @line.clear()
 }
 
@@ -136,6 +138,5 @@ fn Writer.end_line(edit self) {
 
 fn Writer.end_paragraph(edit self) {
   @end_line()
-  is_after_text = @lines.last() is some(last) and not last.bytes.all(byte => byte is '>' | ' ')
-  if @is_spaced_paragraph and is_after_text { @break_line() }
+  if @is_spaced_paragraph and @is_after_text { @break_line() }
 }

@@ -119,12 +119,18 @@ type Group { lines: List<Size> = [], texts: Set<Text> = Set(), is_certain: Bool 
 
 fn Page.add_removed(edit self, history: History) {
   var groups = Map<Text, Group>()
-  for removal in history.removed {
-    title = title_of(removal.reason, history) else continue
-    edit group = groups.get_or_insert(title, Group {})
-    group.lines.push(removal.line)
-    group.texts.add(history.lines[removal.line].text)
-    if removal.reason is :signature(at) and history.messages[at].sender.doubt is not none {
+
+  // A title can be long, so it's looked up once for each run of lines.
+  listed = history.removed.filter(removal => removal.reason != :blank)
+  for run in listed.chunks_by(removal => removal.reason) {
+    reason = run[0].reason
+    edit group = groups.get_or_insert(title_of(reason, history), Group {})
+    for removal in run {
+      group.lines.push(removal.line)
+      group.texts.add(history.lines[removal.line].text)
+    }
+
+    if reason is :signature(at) and history.messages[at].sender.doubt is not none {
       group.is_certain = false
     }
   }
@@ -136,9 +142,9 @@ fn Page.add_removed(edit self, history: History) {
   }
 }
 
-fn title_of(reason: Reason, history: History) -> Text? {
+fn title_of(reason: Reason, history: History) -> Text {
   match reason {
-    :blank => none
+    :blank => "Blank lines"
     :separator => "Separators"
     :technical => "Technical headers"
     :signature(message) => "Signature or footer of {history.messages[message].sender.shown()}"

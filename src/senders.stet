@@ -165,7 +165,11 @@ fn identified(written: Written, addresses: Map<Text, Set<Text>>) -> Sender {
     else return Sender { name, address, doubt: :no_address, key: :name(folded) }
 
   // If a hotel and an airline are both "Reservations", that name alone could be either.
-  [only] = known.keys() else return Sender { name, address, doubt: :no_address, key: none }
+  if known.size != 1 {
+    return Sender { name, address, doubt: :no_address, key: none }
+  }
+
+  only = known.key_at(0)
   Sender { name, address: only, doubt: :address_inferred, key: :address(only) }
 }
 

@@ -24,9 +24,9 @@ pub fn read(text: Str) -> Written {
   address = last_address(head) else last_address(text) else return Written { name: tidy(text) }
 
   // The rest is the name, even what follows the address, such as "on behalf of the front desk".
-  after = text.split_text(address).list().last() else panic("a split has a last part")
-  name = name_before(text[..text.size - after.size - address.size], address)
-  (_, note) = unicode.split_prefix_where(after, c => is_padding(c) and not is_opening(c))
+  (before, after) = text.cut_last_text(address)
+  name = name_before(before, address)
+  (_, note) = unicode.split_prefix_where(after else "", c => is_padding(c) and not is_opening(c))
   if name.is_empty() {
     return Written { name: tidy(note.trim_chars(ascii_set("()"))), address }
   }

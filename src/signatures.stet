@@ -304,6 +304,10 @@ fn Ending.removable(
   sender = @sender else return []
   var found = List<Size>(), is_at_end = true
   for paragraph in reverse @paragraphs {
+    invariant every line in found {
+      any key: Text { @files_under(line, key) and repeats.has((sender, key)) }
+    }
+
     is_signed = not paragraph.line_keys.is_empty()
     if not is_signed and (not is_at_end or only_copied.has((sender, paragraph.key))) { break }
 
@@ -314,6 +318,10 @@ fn Ending.removable(
     } else {
       is_at_end = false
       for at, key in paragraph.line_keys {
+        invariant every line in found {
+          any its: Text { @files_under(line, its) and repeats.has((sender, its)) }
+        }
+
         if repeats.has((sender, key)) { found.push(paragraph.lines[at]) }
       }
     }

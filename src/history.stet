@@ -174,6 +174,8 @@ pub fn unpack(source: Source, labels: Labels) -> History {
   oldest_first = ordering.order.filter(at => at > 0 or messages[at].kept != Kept {})
   history = History { lines, messages, order: oldest_first, removed: accounts.removed }
   prove identical(written_senders(history.messages), written)
+
+  // These are the letters that the claim on signatures asks for.
   prove history.was_written_as(letters)
   prove every removal in history.removed {
     if removal.reason is :signature(at) {

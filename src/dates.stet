@@ -300,6 +300,7 @@ fn bare_zone_at(words: [Token], labels: Labels) -> (Offset, Size)? {
   // A bare +1 or +353 is the next day, or the start of a phone number.
   (offset, size) = try offset_at(words)
   if size == 2 and words[1].text.size is 1 | 3 { return none }
+  if labels.zone(text_at(words, size)) == offset { return (offset, size + 1) }
   has_comment = text_at(words, size) == "(" and text_at(words, size + 2) == ")"
   (offset, if has_comment { size + 3 } else { size })
 }

@@ -40,7 +40,8 @@ pub fn header_at(lines: [Line], start: Size, labels: Labels) -> Header? {
 
   // The first line has more than a date. That's the start of the name, or else it's a sentence.
   has_clock = dates.read(date_of(header), labels)?.clock is not none
-  if has_clock and not ends_sentence(lines[start].text) { header } else { none }
+  is_cut_in_sender = next.text.starts_with("<") or not ends_sentence(lines[start].text)
+  if has_clock and is_cut_in_sender { header } else { none }
 }
 
 fn date_of(header: Header) -> Str { headers.value_of(header.entries, :date) else "" }

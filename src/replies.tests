@@ -97,3 +97,6 @@ expect shown("3 марта 2026, 10:15 +03:00 от a@b:\n> Hi").ends_with(" / a@
 
 expect shown("On 3 May 2026, 3:15 p.m.\nAnn <a@b> wrote:\n> Hi")
   == "3 May 2026, 3:15 p.m. / Ann / a@b"
+
+expect shown("On 3 May 2026 9:00 Rex Inc.\n<a@b> wrote:\n> Hi")
+  == "3 May 2026 9:00 / Rex Inc. / a@b"

@@ -156,6 +156,7 @@ table Tail     | text: Str                 | zone: Str? = none | is_plain: Bool 
   named        | " CET,"                   | "+01:00"          | true
   both         | " EST -0500"              | "-05:00"          | true
   explained    | " +0100 (W. Europe Time)" | "+01:00"          | true
+  named_after  | " +0000 GMT"              | "+00:00"          | true
   long_dash    | " GMT–5"                  | "-05:00"
   wide_plus    | " GMT＋9"                 | "+09:00"
   decimal      | " UTC+5.5"                | "+05:30"

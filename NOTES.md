@@ -7,8 +7,16 @@
   pasted one below another only look nested. The message that is dated later than its forwarder is
   marked.
 - **Is a From, To and Date right below a separator a header or an itinerary?** With no address or
-  subject, they look the same. They're taken as the header, so a flight's time can be shown as the
-  message's. The sender is then marked.
+  subject, they look the same. They're taken as the header, as they are next to a stray Subject
+  line, and both the time and the sender are marked. They could stay in the text instead.
+- **Should a closing paragraph go if it's repeated, but nothing shows that it's a signature?** It
+  does, as SPEC.md says, which catches footers and "Sent from my phone". But a repeated "Your room is
+  cancelled" goes too, as does the end of two copies of a message that each had something different
+  added. Asking for a closing first would keep those, and leave more footers in.
+- **Should an unknown word inside a date make it uncertain?** It doesn't, since dates have words
+  like "at" and "um" that no list names. So a word for "afternoon" that the lists lack is ignored,
+  and 中午11:30 and 晚上12:30 count as plain PM. With a zone, such a time is twelve hours out and
+  unmarked. The lists could name every word that a date may have.
 
 ## Rules that must always hold
 1. No line is lost: each one is in exactly one message, or in the list of removed material.
@@ -26,9 +34,13 @@
 - A saved email's lines are those of its decoded text, so their numbers may differ from the file's.
   Its plain version is read if it has one that isn't blank, and otherwise its HTML. Attached files
   are only named. Text above its first part is removed as technical, and text below its last is
-  read as the end of its body.
+  read as the end of its body. Lines that were sent as `format=flowed` aren't joined again.
+- The emails of a mailbox file stand side by side, and none forwards another.
+- Text that names no charset is UTF-8 if most of what's beyond ASCII is valid as that. Any other
+  byte is Windows-1252. A line ends at a line feed, and not at a carriage return alone.
 - Of HTML, comments, styles, scripts and the title aren't text, and only a web link shows its
-  address. From a tag or a comment that's never closed, the rest is shown as it was written.
+  address. From a tag or a comment that's never closed, the rest is shown as it was written. Text
+  that's struck out, or hidden by its style, is shown like any other.
 - The plain report shows a header by what it says, lists a removed text once however often it
   recurs, and only counts blank lines. `--json` has every line as it was written.
 - Emails attached more than 100 deep, or with over 10,000 parts or a 1 MB header, count as damaged.
@@ -38,11 +50,14 @@
 - A header needs a From and a date, recipient or subject. It also needs an address, a "Sent", or a
   subject and a third field. Below a separator, a From or a subject is enough.
 - A recipient's address only counts for that if it's on the field's own line, or wraps at its `<`.
-  A To or a Date that directly follows an itinerary's From stays with the itinerary.
-- A separator with no header below it starts a message with an unknown sender and time. So does
-  pasted text above the first header.
+  A To or a Date that directly follows an itinerary's From stays with the itinerary. But a header
+  takes in a field that it lacks from an itinerary that touches its end.
+- A field that no label list has can end a header. Fields that run together after the From, on its
+  line, are split if that's a header by the rules above.
+- A separator with no labelled header below it starts a message with an unknown sender and time,
+  even if that has no text. So does pasted text above the first header.
 - A line like "On ..., Ann wrote:" starts a message if it has two of these: a readable date, an
-  address, and a quote below it.
+  address, and a quote below it. It doesn't if its sender reads like a sentence.
 - Text below a quote, or between its lines, belongs to the message that quotes it. Without quote
   marks, a message runs to the next header, so a footer added at the very bottom falls to the last.
 - A message that was forwarded twice is shown twice.
@@ -50,22 +65,29 @@
 **Times and senders**
 - A time is shown in the zone that it was written in. Zone names with several meanings, such as CST,
   IST and BST, count as no zone unless a label list defines them. So do the end of a range like
-  10:15-11:30, and a name with another offset after it, like CET+2.
+  10:15-11:30, a bare +1, and a name with more after it, like CET+2. After a clock with no seconds,
+  a name with a word after it is taken for the sender's, as in "10:15 Z Hotels".
+- A time is marked if its date has a number too many, or words after its zone that aren't in
+  brackets. So is the time of a header that has a From and a To, but no address and no "Sent".
 - A year of two digits is from 1970 to 2069, and comes last unless the language puts it first.
 - 03/04/2026 is read by the header's language, and 03.04.2026 day first. In English, the reading
   closest to the neighboring dates is taken, and marked. A missing year is guessed the same way.
 - Where neither the nesting nor certain times decide, messages go by their clocks as written, and
   an undated one goes just before its forwarder. On a tie, the one further down is the older.
+- Of several addresses in a From, the last is the sender's, unless it's in a closing remark like
+  "(via desk@hotel.example)".
 - A sender with only a name gets the address of the other senders with that name, if they have just
   one, and is marked. The title of a removed signature is marked if any of its senders is.
 
 **Signatures and footers**
 - They're removed from every message, the first included. It takes two different messages from one
-  known sender, so two copies of a message don't count.
+  known sender, so two copies of a message don't count. Nor, above a sign-off, does a message that
+  holds all of the other.
 - A sender is known by its address, or by its name if it has none. A bare name that goes with
   several addresses elsewhere in the email is no known sender.
 - After a closing, `--` or the sender's name, any repeated line goes. Otherwise only whole repeated
   paragraphs at the very end do. Nothing above a closing goes.
 - A message's first line always stays, as do the line after a greeting and a postscript.
-- So does a paragraph with a date, a clock time or a booking code, unless it's the sender's contact
-  details. In a paragraph of 30 words or more it takes two of those three.
+- So does a paragraph with a date, a clock time or a booking code. In a paragraph of 30 words or
+  more it takes two of those three. In the one with the sender's sign-off, or just below it, it
+  takes two of them or a single clock time, since opening hours have two.

@@ -10,9 +10,9 @@
   subject, they look the same. They're taken as the header, as they are next to a stray Subject
   line, and both the time and the sender are marked. They could stay in the text instead.
 - **Should a closing paragraph go if it's repeated, but nothing shows that it's a signature?** It
-  does, as SPEC.md says, which catches footers and "Sent from my phone". But a repeated "Your room is
-  cancelled" goes too, as does the end of two copies of a message that each had something different
-  added. Asking for a closing first would keep those, and leave more footers in.
+  does, as SPEC.md says, which catches footers and "Sent from my phone". But a repeated "Your room
+  is cancelled" goes too, as does the end of two copies of a message that each had something
+  different added. Asking for a closing first would keep those, and leave more footers in.
 - **Should an unknown word inside a date make it uncertain?** It doesn't, since dates have words
   like "at" and "um" that no list names. So a word for "afternoon" that the lists lack is ignored,
   and 中午11:30 and 晚上12:30 count as plain PM. With a zone, such a time is twelve hours out and
@@ -81,8 +81,8 @@
 
 **Signatures and footers**
 - They're removed from every message, the first included. It takes two different messages from one
-  known sender, so two copies of a message don't count. Nor, above a sign-off, does a message that
-  holds all of the other.
+  known sender, so two copies of a message don't count. Unless the text follows a sign-off, nor do
+  two of which one holds all of the other.
 - A sender is known by its address, or by its name if it has none. A bare name that goes with
   several addresses elsewhere in the email is no known sender.
 - After a closing, `--` or the sender's name, any repeated line goes. Otherwise only whole repeated

@@ -1,5 +1,6 @@
 import ./labels
 import ./source
+import ./tokens
 
 fn printed(text: Str) -> Text {
   write(history.unpack(source.decode(text, labels.built_in), labels.built_in), false)
@@ -292,4 +293,101 @@ test "an address or a Sent shows that a date is the message's" {
   fields = each("From: a@x\nDate", "From: Ann\nTo: b@x\nDate", "From: Ann\nSent")
   expect printed("{fields}: 9 June 2026 10:15 CET").contains("10:15 +01:00  ")
   expect printed("On 9 June 2026 10:15 CET, Ann wrote:\n> Hi").contains("10:15 +01:00  ")
+}
+
+// Dates as the mail programs of the built-in languages write them. DAY stands for each weekday.
+table Mailed       | text: Str                                     | weekdays: Str {
+  english          | "DAY, March 3rd, 2026 at 3:15:00 p.m. CET"    | "Monday Tuesday Wednesday Thursday Friday Saturday Sunday"
+  english_short    | "DAY, 3 Mar 2026 15:15:00 +0100 (CET)"        | "Mon Tue Tues Wed Thu Thur Thurs Fri Sat Sun"
+  year_last        | "DAY Mar 3 15:15:00 +0100 (CET) 2026"         | "Tue"
+  iso              | "DAY2026-03-03T15:15:00+01:00"                | ""
+  german           | "DAY, den 3. März 2026 um 15:15:00 MEZ"       | "Montag Dienstag Mittwoch Donnerstag Freitag Samstag Sonnabend Sonntag"
+  german_short     | "am DAY., 03.03.2026, 15:15:00 +0100"         | "Mo Di Mi Do Fr Sa So"
+  french           | "le DAY 3 mars 2026 à 15h15 UTC+1"            | "lundi mardi mercredi jeudi vendredi samedi dimanche"
+  french_short     | "DAY. 3 mars 2026, 15:15:00 UTC+1"            | "lun mar mer jeu ven sam dim"
+  spanish          | "DAY, 3 de marzo de 2026, 3:15:00 p. m. CET"  | "lunes martes miércoles jueves viernes sábado domingo"
+  spanish_short    | "el DAY, 3 mar 2026 a las 15:15:00 CET"       | "lun mar mié jue vie sáb dom"
+  italian          | "DAY 3 marzo 2026 15:15:00 CET"               | "lunedì martedì mercoledì giovedì venerdì sabato domenica"
+  italian_short    | "giorno DAY 3 mar 2026 alle ore 15:15:00 CET" | "lun mar mer gio ven sab dom"
+  portuguese       | "DAY, 3 de março de 2026 às 15:15:00 GMT+1"   | "segunda-feira terça-feira quarta-feira quinta-feira sexta-feira sábado domingo"
+  portuguese_short | "DAY., 3/03/2026 à(s) 15:15:00 GMT+1"         | "seg ter qua qui sex sáb dom terça"
+  dutch            | "DAY 3 maart 2026 om 15:15:00 CET"            | "maandag dinsdag woensdag donderdag vrijdag zaterdag zondag"
+  dutch_short      | "op DAY 3 mrt. 2026 15:15:00 CET"             | "ma di wo do vr za zo"
+  russian          | "DAY, 3 марта 2026 года, 15:15 +01:00"        | "понедельник вторник среда четверг пятница суббота воскресенье"
+  russian_short    | "DAY, 3 мар. 2026 г. в 15:15:00 GMT+1"        | "пн вт ср чт пт сб вс"
+  japanese         | "2026年3月3日DAY 午後3:15:00 GMT+1"           | "月曜日 火曜日 水曜日 木曜日 金曜日 土曜日 日曜日"
+  japanese_short   | "2026年3月3日(DAY) 15:15:00 GMT+1"            | "月 火 水 木 金 土 日"
+  chinese          | "2026年3月3日 DAY GMT+1 下午3:15:00"          | "星期一 星期二 星期三 星期四 星期五 星期六 星期日 星期天"
+  chinese_short    | "2026年3月3日DAY下午3:15:00 +0100"            | "周一 周二 周三 周四 周五 周六 周日 週一 週二 週三 週四 週五 週六 週日"
+}
+
+fn Mailed.on_each_weekday(self) -> List<Text> {
+  @weekdays.split(' ').map(weekday => @text.replace("DAY", weekday))
+}
+
+test "the dates that mail programs write are certain" {
+  for date in each(Mailed.all).on_each_weekday() {
+    expect heading_with(date, false) == "[1] 2026-03-03 15:15 +01:00  a@x"
+  }
+}
+
+test "an unknown word anywhere before or inside a date is never passed over" {
+  date = each(Mailed.all).on_each_weekday()[0]
+  word = each("오후 ", " evening ", "昨天", " (ÖS) ")
+  for token in tokens.split(date.trim_suffix(" (CET)")) {
+    expect heading_with("{date[..token.start]}{word}{date[token.start..]}", false).contains(" ?  ")
+  }
+}
+
+// A word for a part of the day, and the hours that are surely meant by it.
+table Daytime | word: Str | first: Int | last: Int {
+  am          | "AM"      | 0          | 11
+  lower_am    | "am"      | 0          | 11
+  pm          | "PM"      | 12         | 23
+  dotted_pm   | "p.m."    | 12         | 23
+  japanese_pm | "午後"    | 12         | 23
+  dawn        | "清晨"    | 4          | 8
+  noon        | "中午"    | 10         | 14
+  dusk        | "傍晚"    | 16         | 19
+  night       | "晚上"    | 17         | 23
+}
+
+test "wherever a part of the day is written, the hour is right or it's marked" {
+  daytime = each(Daytime.all)
+  pattern = each(
+    "2026-03-04 GMT+8 WORD CLOCK",
+    "2026-03-04 CLOCK WORD GMT+8",
+    "2026-03-04 WORD GMT+8 CLOCK",
+    "WORD 2026-03-04 CLOCK GMT+8",
+  )
+
+  // Before anything but a clock, this is the German for "on".
+  if daytime.word is "am" | "AM"
+      and not pattern.contains("WORD CLOCK")
+      and not pattern.contains("CLOCK WORD") {
+    return
+  }
+
+  for hour in daytime.first..=daytime.last {
+    clock = "{(hour + 11) % 12 + 1}:30"
+    heading = heading_with(pattern.replace("WORD", daytime.word).replace("CLOCK", clock), false)
+    is_right = heading == "[1] 2026-03-04 {hour.zero_pad(2)}:30 +08:00  a@x"
+    expect is_right or (not pattern.contains("CLOCK WORD") and heading.contains(" ?  "))
+  }
+}
+
+test "the small hours of a night are on the written date, and marked" {
+  (written, hour) = each((12, 0), (0, 0), (1, 1), (2, 2), (3, 3), (4, 4))
+  clock = each("晚上{written}:30", "周三晚上{written}:30", "{written}:30 晚上")
+  expect printed("From: a@x\nSent: 2026年3月4日 GMT+8 {clock}\n\nHi")
+    .contains("[1] 2026-03-04 0{hour}:30 +08:00 ?  a@x\n    ? part of the date isn't understood")
+}
+
+test "a second month or zone in a date is never passed over" {
+  date = each(
+    "June 3 March 2026 15:15 +0100",
+    "June 2026-03-03 15:15 +0100",
+    "3 Mar 2026 EST 15:15 +0100",
+  )
+  expect heading_with(date, false).contains(" ?  ")
 }

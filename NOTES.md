@@ -13,10 +13,6 @@
   does, as SPEC.md says, which catches footers and "Sent from my phone". But a repeated "Your room
   is cancelled" goes too, as does the end of two copies of a message that each had something
   different added. Asking for a closing first would keep those, and leave more footers in.
-- **Should an unknown word inside a date make it uncertain?** It doesn't, since dates have words
-  like "at" and "um" that no list names. So a word for "afternoon" that the lists lack is ignored,
-  and 中午11:30 and 晚上12:30 count as plain PM. With a zone, such a time is twelve hours out and
-  unmarked. The lists could name every word that a date may have.
 
 ## Rules that must always hold
 1. No line is lost: each one is in exactly one message, or in the list of removed material.
@@ -69,6 +65,10 @@
   a name with a word after it is taken for the sender's, as in "10:15 Z Hotels".
 - A time is marked if its date has a number too many, or words after its zone that aren't in
   brackets. So is the time of a header that has a From and a To, but no address and no "Sent".
+- A time is also marked if a month, a zone or a part of the day disagrees with what was read. A
+  `date-word` of several words, like "a las", names each of them.
+- 中午 is from 10:00 to 17:59, and 晚上 from 17:00 to 23:59. With an hour of 12, or 0 to 4, 晚上 is in
+  the small hours of the written date, and marked. 中午 with 6 to 9 is shown as written, and marked.
 - A year of two digits is from 1970 to 2069, and comes last unless the language puts it first.
 - 03/04/2026 is read by the header's language, and 03.04.2026 day first. In English, the reading
   closest to the neighboring dates is taken, and marked. A missing year is guessed the same way.

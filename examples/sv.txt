@@ -15,4 +15,7 @@ march = mars
 may = maj
 august = augusti
 
+date-word = måndag | tisdag | onsdag | torsdag | fredag | lördag | söndag
+date-word = mån | tis | ons | tor | tors | fre | lör | sön | den | kl.
+
 date-order = year-first

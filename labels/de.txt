@@ -26,5 +26,9 @@ october = Oktober | Okt
 november = November | Nov
 december = Dezember | Dez
 
+date-word = Montag | Dienstag | Mittwoch | Donnerstag | Freitag | Samstag | Sonnabend | Sonntag
+date-word = Mo | Di | Mi | Do | Fr | Sa | So | Mon | Die | Mit | Don | Fre | Sam | Son
+date-word = um | am | den | dem | der | Uhr
+
 date-order = day-first
 zone = MEZ +0100 | MESZ +0200

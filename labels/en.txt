@@ -29,6 +29,10 @@ october = October | Oct
 november = November | Nov
 december = December | Dec
 
+date-word = Monday | Tuesday | Wednesday | Thursday | Friday | Saturday | Sunday
+date-word = Mon | Tue | Tues | Wed | Weds | Thu | Thur | Thurs | Fri | Sat | Sun
+date-word = at | on | of | the | st | nd | rd | th | T
+
 am = AM
 pm = PM
 

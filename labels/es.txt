@@ -24,4 +24,8 @@ october = octubre | oct
 november = noviembre | nov
 december = diciembre | dic
 
+date-word = lunes | martes | miércoles | jueves | viernes | sábado | domingo
+date-word = lun | mar | mié | jue | vie | sáb | dom | lu | ma | mi | ju | vi | sá | do
+date-word = el | día | de | del | a la | a las | º
+
 date-order = day-first

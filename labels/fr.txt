@@ -26,4 +26,8 @@ october = octobre | oct
 november = novembre | nov
 december = décembre | déc
 
+date-word = lundi | mardi | mercredi | jeudi | vendredi | samedi | dimanche
+date-word = lun | mar | mer | jeu | ven | sam | dim
+date-word = à | le | er | h
+
 date-order = day-first

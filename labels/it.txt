@@ -24,4 +24,8 @@ october = ottobre | ott
 november = novembre | nov
 december = dicembre | dic
 
+date-word = lunedì | martedì | mercoledì | giovedì | venerdì | sabato | domenica
+date-word = lun | mar | mer | gio | ven | sab | dom
+date-word = il | giorno | alle | ore | º
+
 date-order = day-first

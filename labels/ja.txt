@@ -10,6 +10,9 @@ separator = 転送メッセージ | 転送されたメッセージ | 元のメ�
 reply = {date} {sender}のメール:
 closing = よろしくお願いいたします | よろしくお願いします | 敬具
 
+date-word = 月曜日 | 火曜日 | 水曜日 | 木曜日 | 金曜日 | 土曜日 | 日曜日
+date-word = 月 | 火 | 水 | 木 | 金 | 土 | 日
+
 date-order = year-first
 am = 午前
 pm = 午後

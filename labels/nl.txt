@@ -24,4 +24,8 @@ october = oktober | okt
 november = november | nov
 december = december | dec
 
+date-word = maandag | dinsdag | woensdag | donderdag | vrijdag | zaterdag | zondag
+date-word = ma | di | wo | do | vr | za | zo
+date-word = op | om | uur
+
 date-order = day-first

@@ -25,5 +25,9 @@ october = outubro | out
 november = novembro | nov
 december = dezembro | dez
 
+date-word = segunda-feira | terça-feira | quarta-feira | quinta-feira | sexta-feira
+date-word = sábado | domingo | seg | ter | qua | qui | sex | sáb | dom
+date-word = em | no | dia | de | às | à(s) | º
+
 date-order = day-first
 zone = BRT -0300

@@ -24,4 +24,8 @@ october = октября | окт
 november = ноября | нояб | ноя
 december = декабря | дек
 
+date-word = понедельник | вторник | среда | четверг | пятница | суббота | воскресенье
+date-word = пн | вт | ср | чт | пт | сб | вс | пнд | втр | срд | чтв | птн | сбт | вск
+date-word = в | г. | года
+
 date-order = day-first

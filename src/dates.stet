@@ -2,7 +2,7 @@
 // open stays open in the result.
 import time { Date, TimeOfDay }
 import unicode
-import ./labels { DateOrder, HalfDay, Labels, Offset }
+import ./labels { DateOrder, DayPart, Labels, Offset }
 import ./tokens { Token }
 
 pub type Day =
@@ -11,7 +11,8 @@ pub type Day =
   | yearless(month: time.Month, day: time.Day)
 
 // `end` is the byte offset at which the date ends, and other text may begin. `is_all_read` says
-// that no number was skipped, that no sentence comes first, and that nothing but a comment follows.
+// that no number was skipped, that each word is understood, that no sentence comes first, and that
+// nothing but a comment follows.
 pub data Written { day: Day, clock: TimeOfDay?, offset: Offset?, end: Size, is_all_read: Bool }
 
 // How many words and marks may come between two parts of a date, as in "2026 г., в 10:15".
@@ -36,12 +37,16 @@ pub fn read(text: Str, labels: Labels, order: DateOrder? = none) -> Written? {
     }
   }
 
+  day = try parts.resolved_day()
   Written {
-    day: try parts.resolved_day(),
+    day,
     clock: parts.clock,
     offset: if parts.clock is none { none } else { parts.offset },
     end,
-    is_all_read: not has_skipped_number and not has_long_lead(text) and is_comment(words[at..]),
+    is_all_read: not has_skipped_number
+      and not has_long_lead(text)
+      and is_comment(words[at..])
+      and parts.explains(words[..at], day, labels),
   }
 }
 
@@ -73,6 +78,50 @@ fn Parts.has_date(self) -> Bool {
 }
 
 fn Parts.is_complete(self) -> Bool { @has_date() and @clock is not none }
+
+// Returns whether each word of a date changes nothing, or agrees with what was read.
+fn Parts.explains(self, words: [Token], day: Day, labels: Labels) -> Bool {
+  // The last zone may have a remark, as in "+0530 (IST)".
+  end = if text_at(words, words.size - 1) == ")" { words.size - 2 } else { words.size }
+  var at: Size = 0
+  while at < end {
+    if day_part_after(words[at..], labels) is some((part, size)) and @is_in(part) {
+      at += size
+    } else if words[at].kind != :word or @explains_word(words, at, day, labels) {
+      at += 1
+    } else {
+      return false
+    }
+  }
+
+  true
+}
+
+fn Parts.explains_word(self, words: [Token], at: Size, day: Day, labels: Labels) -> Bool {
+  word = words[at].text
+
+  // In capitals or right before a clock, an "am" may not be the German for "on".
+  is_day_part = labels.day_part(word) is not none
+    and (word == word.upper_ascii()
+      or clock_at(words, at + 1, labels, allows_dot: false) is not none)
+  if labels.is_date_word(word) and not is_day_part { return true }
+  if labels.month(word) is some(month) { return day.may_be_in(month) }
+  if labels.zone(word) is some(offset) { return offset == @offset or word is "UTC" | "GMT" }
+  (weekday, part) = joined_day_part(word, labels) else return false
+  labels.is_date_word(weekday) and @is_in(part)
+}
+
+fn Parts.is_in(self, part: DayPart) -> Bool {
+  @clock is some(clock) and part.first_hour <= clock.hour <= part.last_hour
+}
+
+fn Day.may_be_in(self, month: time.Month) -> Bool {
+  match self {
+    :known(date) => date.month == month
+    :either(day_first, month_first) => day_first.month == month or month_first.month == month
+    :yearless(its, _) => its == month
+  }
+}
 
 // Once there's a day and a month, a word like "Jan" or "Hotel" is more likely the sender's name.
 // But right after the day it's the month, as in "Mar 3 Févr", where the first word was a weekday.
@@ -231,40 +280,47 @@ fn clock_at(words: [Token], at: Size, labels: Labels, allows_dot: Bool) -> (Time
     used = if has_fraction { 7 } else { 5 }
   }
 
-  if half_day_after(rest[used..], labels) is some((half, size)) {
-    return (try TimeOfDay.of(hour_in(half, hour), minute, second), used + size)
+  if day_part_after(rest[used..], labels) is some((part, size)) {
+    return (try TimeOfDay.of(hour_in(part, hour), minute, second), used + size)
   }
 
   if used == 1 { return none }
-  half = half_day_before(text_at(words, at - 1), labels)
-  (try TimeOfDay.of(half.map(each => hour_in(each, hour)) else hour, minute, second), used)
+  part = day_part_before(text_at(words, at - 1), labels)
+  (try TimeOfDay.of(part.map(each => hour_in(each, hour)) else hour, minute, second), used)
 }
 
-fn hour_in(half: HalfDay, hour: Int) -> Int {
-  match half {
-    :am => if hour == 12 { 0 } else { hour }
-    :pm => if hour < 12 { hour + 12 } else { hour }
-  }
+// A night runs on into the small hours, though they may then be those of the next date.
+table hour_in(part: DayPart, hour: Int) -> Int {
+  :am or :night | 12     => 0
+  :pm           | 0..=11 => hour + 12
+  :noon         | 0..=5  => hour + 12
+  :night        | 5..=11 => hour + 12
+  _             | _      => hour
 }
 
-fn half_day_after(words: [Token], labels: Labels) -> (HalfDay, Size)? {
-  if labels.half_day(text_at(words, 0)) is some(half) { return (half, 1) }
+fn day_part_after(words: [Token], labels: Labels) -> (DayPart, Size)? {
+  if labels.day_part(text_at(words, 0)) is some(part) { return (part, 1) }
 
   // This is "p.m.", or the Spanish "p. m.".
   [first, Token { text: ".", .. }, second, ..] = words else return none
-  half = try labels.half_day(first.text + second.text)
-  (half, if text_at(words, 3) == "." { 4 } else { 3 })
+  part = try labels.day_part(first.text + second.text)
+  (part, if text_at(words, 3) == "." { 4 } else { 3 })
 }
 
-// Chinese and Japanese put the half of the day first, perhaps joined to the weekday or written as
+// Chinese and Japanese put the part of the day first, perhaps joined to the weekday or written as
 // PM. An "am" in that place is German for "on".
-fn half_day_before(word: Str, labels: Labels) -> HalfDay? {
+fn day_part_before(word: Str, labels: Labels) -> DayPart? {
   if word.is_ascii() {
-    return if word == word.upper_ascii() { labels.half_day(word) } else { none }
+    return if word == word.upper_ascii() { labels.day_part(word) } else { none }
   }
 
-  letters = word.char_list()
-  labels.half_day(word) else labels.half_day(letters.last_items(2).map(c => "{c}").join(""))
+  labels.day_part(word) else joined_day_part(word, labels)?.1
+}
+
+// Splits a word like 周三下午 before its last two letters, if those are a part of the day.
+fn joined_day_part(word: Str, labels: Labels) -> (Str, DayPart)? {
+  ending = word.char_list().last_items(2).map(c => "{c}").join("")
+  (word.trim_suffix(ending), try labels.day_part(ending))
 }
 
 // Reads a zone like +0100, CET, UTC+1, +01:00 (CET) or (GMT+01:00), and says how many tokens it
@@ -276,7 +332,7 @@ fn zone_at(words: [Token], labels: Labels) -> (Offset, Size)? {
 
   // Windows names a zone by its winter offset all year, as in "(UTC+01:00) Amsterdam, Berlin".
   is_place_next =
-    words.get(size + 2) is some(next) and next.kind == :word and labels.half_day(next.text) is none
+    words.get(size + 2) is some(next) and next.kind == :word and labels.day_part(next.text) is none
   if text_at(words, size + 1) != ")" or is_place_next { return none }
   (offset, size + 2)
 }

@@ -4,6 +4,7 @@ import text_search
 import time
 import unicode
 import ./templates { Template }
+import ./tokens
 
 // `other` fields are shown with their message, while `technical` ones are removed.
 pub type Field = from | date | to | cc | subject | other | technical
@@ -11,7 +12,13 @@ pub type Field = from | date | to | cc | subject | other | technical
 // How a language writes a date in numbers alone. English has no one way.
 pub type DateOrder = day_first | month_first | year_first
 
-pub type HalfDay = am | pm
+// A part of the day, and the hours that its word surely means.
+pub table DayPart | first_hour: Int | last_hour: Int {
+  am              | 0               | 11
+  pm              | 12              | 23
+  noon            | 10              | 17
+  night           | 17              | 23
+}
 
 // Minutes east of UTC.
 pub type Offset = Int where -14 * 60 <= it <= 14 * 60
@@ -34,7 +41,8 @@ pub type Labels {
   greetings: Set<Text> = Set(),
   closings: Set<Text> = Set(),
   months: Map<Text, time.Month> = Map(),
-  half_days: Map<Text, HalfDay> = Map(),
+  day_parts: Map<Text, DayPart> = Map(),
+  date_words: Set<Text> = Set(),
   zones: Map<Text, Offset> = Map(),
 }
 
@@ -100,13 +108,17 @@ fn Labels.add_value(edit self, edit language: Language, key: Str, value: Str) {
     @fields[folded] = field
   } else if month_of_key(key) is some(month) {
     @months[folded.trim_suffix(".")] = month
-  } else if HalfDay.from_name(key) is some(half) {
-    @half_days[folded.trim_suffix(".")] = half
+  } else if DayPart.from_name(key) is some(part) {
+    @day_parts[folded.trim_suffix(".")] = part
   } else {
     match key {
       "separator" => @separators.add(folded.trim_suffix(":").trim())
       "greeting" => @greetings.add(folded)
       "closing" => @closings.add(folded)
+      "date-word" => {
+        // A date is read a token at a time, and "terça-feira" or 星期日 has several.
+        for token in tokens.split(value) { @date_words.add(fold(token.text)) }
+      }
       "reply" => language.replies.push(templates.parse(value) else fail Problem.bad_reply)
       "date-order" => {
         order = DateOrder.from_name(value.replace("-", "_")) else fail Problem.bad_date_order
@@ -152,7 +164,10 @@ pub fn Labels.is_closing(self, phrase: Str) -> Bool { @closings.has(fold(phrase)
 
 pub fn Labels.month(self, word: Str) -> time.Month? { @months.get(fold(word)) }
 
-pub fn Labels.half_day(self, word: Str) -> HalfDay? { @half_days.get(fold(word)) }
+pub fn Labels.day_part(self, word: Str) -> DayPart? { @day_parts.get(fold(word)) }
+
+// A weekday, or a word like "at", which changes nothing in a date.
+pub fn Labels.is_date_word(self, word: Str) -> Bool { @date_words.has(fold(word)) }
 
 // A zone's name has to match in case too, so that "West" in a name isn't taken for WEST.
 pub fn Labels.zone(self, name: Str) -> Offset? { @zones.get(name) }

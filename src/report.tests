@@ -302,7 +302,7 @@ table Mailed       | text: Str                                     | weekdays: S
   year_last        | "DAY Mar 3 15:15:00 +0100 (CET) 2026"         | "Tue"
   iso              | "DAY2026-03-03T15:15:00+01:00"                | ""
   german           | "DAY, den 3. März 2026 um 15:15:00 MEZ"       | "Montag Dienstag Mittwoch Donnerstag Freitag Samstag Sonnabend Sonntag"
-  german_short     | "am DAY., 03.03.2026, 15:15:00 +0100"         | "Mo Di Mi Do Fr Sa So"
+  german_short     | "DAY., am 03.03.2026, 15:15:00 +0100"         | "Mo Di Mi Do Fr Sa So"
   french           | "le DAY 3 mars 2026 à 15h15 UTC+1"            | "lundi mardi mercredi jeudi vendredi samedi dimanche"
   french_short     | "DAY. 3 mars 2026, 15:15:00 UTC+1"            | "lun mar mer jeu ven sam dim"
   spanish          | "DAY, 3 de marzo de 2026, 3:15:00 p. m. CET"  | "lunes martes miércoles jueves viernes sábado domingo"
@@ -362,7 +362,7 @@ test "wherever a part of the day is written, the hour is right or it's marked" {
   )
 
   // Before anything but a clock, this is the German for "on".
-  if daytime.word is "am" | "AM"
+  if daytime.word == "am"
       and not pattern.contains("WORD CLOCK")
       and not pattern.contains("CLOCK WORD") {
     return

@@ -339,3 +339,32 @@ test "the user's lists name the words of a date" with scenarios {
     expect run_command("--brief --labels ko.txt", input: input) == CommandResult { stdout }
   })
 }
+
+test "text that's struck out is marked" with scenarios {
+  input = """
+    From: Air <ops@air.example>
+    Date: Wed, 4 Mar 2026 20:00:00 +0100
+    Subject: Schedule change
+    MIME-Version: 1.0
+    Content-Type: text/html; charset=utf-8
+
+    <div>You leave at <s>10:15</s> 14:40.</div><div>Gate <span style="color:red; text-decoration: line-through">B2 <del>or</del> <span>B7</span> west</span> C4<s> </s></div><div><strike>Seat 4A<br>Meal included</strike></div><div>Seat 9C</div>
+    """
+  stdout = """
+    1 message, oldest first. A ? marks what is uncertain.
+
+    [1] 2026-03-04 20:00 +01:00  Air <ops@air.example>
+        Subject: Schedule change
+        | You leave at [struck out: 10:15] 14:40.
+        | Gate [struck out: B2 or B7 west] C4
+        | [struck out: Seat 4A]
+        | [struck out: Meal included]
+        | Seat 9C
+
+    Removed: 2 lines of text and 1 blank line.
+
+    """
+  with_tool(() => {
+    expect run_command("--brief", input: input) == CommandResult { stdout }
+  })
+}

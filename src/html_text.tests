@@ -1,3 +1,5 @@
+import unicode
+
 test "blocks and breaks make lines, and other whitespace doesn't" {
   expect convert("<style>p\{}</style><div>a\n  <b>b</b> &amp;<br><br>c</div><p>d</p><p>e")
     == ["a b &", "", "c", "", "d", "", "e"]
@@ -107,4 +109,115 @@ test "any address in brackets is kept as it's written, and no tag is" {
   markup = each(Markup.all).text
   expect convert("<o:p>{markup}<{address}></o:p><v:shape id=a>").join("").contains("<{address}>")
   expect convert("<o:p></o:p><st1:place w:st=on><a href=\"tel:1\" title=a@x>").is_empty()
+}
+
+// An element that may be around some words.
+table Wrapper | start: Str                    | end: Str                             | strikes: Bool = false {
+  s           | "<s>"                         | "</s>"                               | true
+  strike      | "<STRIKE>"                    | "</STRIKE>"                          | true
+  del         | "<del>"                       | "</del>"                             | true
+  struck_span | `<span style="color:red;text-decoration:line-through">` | "</span>"  | true
+  struck_font | `<font style="TEXT-DECORATION: underline LINE-THROUGH">` | "</font>" | true
+  struck_div  | `<div style="text-decoration-line:line-through">` | "</div>"         | true
+  struck_row  | `<table><tr style="text-decoration:line-through"><td>` | "</table>"  | true
+  struck_item | `<ul><li style="text-decoration:line-through">` | "</ul>"            | true
+  span        | `<span class="line-through">` | "</span>"
+  plain_span  | `<span style="text-decoration:none;text-line-through:none">` | "</span>"
+  div         | "<div>"                       | "</div>"
+  cell        | "<table><tr><td>"             | "</td></tr></table>"
+  item        | "<ul><li>"                    | "</li></ul>"
+  quote       | "<blockquote>"                | "</blockquote>"
+}
+
+// What may come between two words, and neither strikes them out nor ends that.
+table Filler | text: Str {
+  space      | " "
+  hard_space | "&nbsp;"
+  line_break | "<br>"
+  rule       | "<hr>"
+  picture    | `<img style="text-decoration:line-through">`
+  stray_end  | "</i>"
+}
+
+type Step = open(Wrapper) | close | word | fill(Filler)
+
+// Returns each word of the lines, and whether it's in a mark. A mark has to end on its own line,
+// and to have words and no other mark in it.
+fn marked_words(lines: [Text]) -> List<(Text, Bool)> {
+  var found = List<(Text, Bool)>()
+  for line in lines {
+    var is_marked = false, count = 0
+    for word in unicode.words(line.replace("[struck out: ", " [ ").replace("]", " ] ")) {
+      if word is "[" | "]" {
+        expect is_marked == (word == "]") and (word == "[" or count > 0)
+        is_marked = not is_marked
+        count = 0
+      } else if word.starts_with("w") {
+        found.push((word, is_marked))
+        count += 1
+      }
+    }
+
+    expect not is_marked
+  }
+
+  found
+}
+
+test "a word is marked just when an element around it strikes it out" (steps: List<Step>) {
+  var page = "", open = List<Wrapper>(), expected = List<(Text, Bool)>()
+  for at, step in steps {
+    match step {
+      :open(wrapper) => {
+        page.add(wrapper.start)
+        open.push(wrapper)
+      }
+      :close => if open.pop() is some(wrapper) { page.add(wrapper.end) }
+      :word => {
+        page.add(" w{at} ")
+        expected.push(("w{at}", open.any(wrapper => wrapper.strikes)))
+      }
+      :fill(filler) => page.add(filler.text)
+    }
+  }
+
+  expect marked_words(convert(page)) == expected
+}
+
+test "a strike ends where a browser ends it, even with no end tag" {
+  page = each(
+    "<p STRUCK>w1<p>w2",
+    "<p STRUCK>w1<div>w2",
+    "<ul><li STRUCK>w1<li>w2",
+    "<ul><li STRUCK><ol><li>w1</ol><li>w2",
+    "<dl><dt STRUCK>w1<dd>w2",
+    "<table><tr><td STRUCK>w1<th>w2",
+    "<table><tr STRUCK><td><table><tr><td>w1</table><tr><td>w2",
+    "<table><tr><td><s>w1</td><td>w2",
+    "<table><tr><td><s>w1<td>w2",
+    "<div STRUCK><table><tr><td></div>w1</table></div>w2",
+    "<div><span STRUCK>w1</div>w2",
+    "<div><del>w1</div>w2",
+    "<p><s></p><p>w1</s> w2",
+    "<b><s></b>w1</s> w2",
+    "</s><s>w1</s></s> w2",
+    `<img STRUCK alt="w1"> w2`,
+    "<svg><text STRUCK>w1</text><path STRUCK /></svg> w2",
+  )
+  expect marked_words(convert(page.replace("STRUCK", `style="text-decoration:line-through"`)))
+    == [("w1", true), ("w2", false)]
+}
+
+test "a mark holds the struck text, and not the spaces or quote marks around it" {
+  expect convert("at<s> 10:15 </s>14:40<s>&nbsp;</s>.") == ["at [struck out: 10:15] 14:40\u{a0}."]
+  expect convert("<s>a<del>b</del></s> <s>c</s>") == ["[struck out: ab] [struck out: c]"]
+  expect convert("<pre><s>&gt; a\n&gt;\n  b</s></pre>")
+    == ["> [struck out: a]", ">", "  [struck out: b]"]
+  expect convert("a <s>&gt; b</s>") == ["a [struck out: > b]"]
+}
+
+test "a link that's struck out has its address once" {
+  expect convert(`<a href="http://x" style="text-decoration:line-through">Pay</a> now`)
+    == ["[struck out: Pay <http://x>] now"]
+  expect convert(`<a href="http://x"><s>http://x</s></a>`) == ["[struck out: http://x]"]
 }

@@ -36,7 +36,9 @@
   byte is Windows-1252. A line ends at a line feed, and not at a carriage return alone.
 - Of HTML, comments, styles, scripts and the title aren't text, and only a web link shows its
   address. From a tag or a comment that's never closed, the rest is shown as it was written. Text
-  that's struck out, or hidden by its style, is shown like any other.
+  that's hidden by its style is shown like any other.
+- A strike whose end tag is missing ends with the element around it. But an `s` or a `strike` goes
+  on to the end of its table cell or of the page, as in a browser. Quote marks stay outside a mark.
 - The plain report shows a header by what it says, lists a removed text once however often it
   recurs, and only counts blank lines. `--json` has every line as it was written.
 - Emails attached more than 100 deep, or with over 10,000 parts or a 1 MB header, count as damaged.

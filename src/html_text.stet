@@ -1,19 +1,30 @@
 // Turns an HTML email into the plain text that a mail program would send in its place.
 import html { Tag }
+import unicode
+import ./elements { OpenElements, is_block }
+import ./lines { is_invisible }
 
 pub fn convert(page: Str) -> List<Text> {
   var writer = Writer {}, tokens = html.tokenizer(page), read_to = 0, token_start = 0
+  var open = OpenElements.new()
   while tokens.next() is some(token) {
     match token {
       :start(tag) => {
+        open.start(tag)
+        writer.set_struck(open.is_struck())
         writer.open(tag)
         if is_address(tag.name) { writer.add(page[token_start..tokens.position]) }
+        if html.is_void(tag.name) or (tag.foreign and tag.is_self_closing) { open.end(tag.name) }
       }
-      :end(name) => writer.close(name)
+      :end(name) => {
+        writer.close(name)
+        open.end(name)
+      }
       :text(text) => if not writer.is_hidden { writer.add(text) }
       :comment(_) => if is_open_comment(page[read_to..tokens.position]) { break }
     }
 
+    writer.set_struck(open.is_struck())
     token_start = tokens.position
     if not writer.is_hidden { read_to = tokens.position }
   }
@@ -42,19 +53,14 @@ type Writer {
   is_hidden: Bool = false,
   is_preformatted: Bool = false,
   is_spaced_paragraph: Bool = false,
-  is_after_text: Bool = false,  // the last of `lines` has more than quote marks
-  link: Text? = none,           // the address of the link that's open
+  is_after_text: Bool = false,      // the last of `lines` has more than quote marks
+  link: Text? = none,               // the address of the link that's open
+  struck: List<(Size, Size)> = [],  // where each strike in `line` starts and ends
+  struck_from: Size? = none,        // the start of one that hasn't ended
 }
 
 // Deeper quotes get no more marks, or a small page could grow into gigabytes of them.
 const max_quote_marks = 200
-
-table is_block(name: Str) -> Bool {
-  "div" or "tr" or "li" or "dt" or "dd" or "table" or "ul" or "ol" or "address" => true
-  "h1" or "h2" or "h3" or "h4" or "h5" or "h6" or "section" or "header" or "footer" => true
-  "article" or "aside" or "main" or "nav" or "center" or "caption" or "figure" or "option" => true
-  else => false
-}
 
 fn Writer.open(edit self, tag: Tag) {
   @is_hidden = false
@@ -69,6 +75,9 @@ fn Writer.open(edit self, tag: Tag) {
     }
     "hr" => {
       @end_line()
+
+      // A rule isn't text, so it's never struck out.
+      @set_struck(false)
       @add("__________")
       @end_line()
     }
@@ -126,10 +135,39 @@ fn Writer.add(edit self, text: Str) {
   }
 }
 
+fn Writer.set_struck(edit self, is_struck: Bool) {
+  if is_struck {
+    @struck_from = @struck_from else @line.size
+  } else if @struck_from.take() is some(start) {
+    @struck.push((start, @line.size))
+  }
+}
+
+// Quote marks stay at the start of the line, where they say whose text it is.
+fn with_strikes_marked(line: Str, struck: [(Size, Size)]) -> Text {
+  (quote_marks, _) = unicode.split_prefix_where(line, c => c == '>' or is_invisible(c))
+  var marked = "{quote_marks}", done = quote_marks.size
+  for (start, end) in struck {
+    if end <= done { continue }
+    (_, rest) = unicode.split_prefix_where(line[max(start, done)..end], is_invisible)
+    (text, after) = unicode.split_suffix_where(rest, is_invisible)
+    if text.is_empty() { continue }
+    marked.add("{line[done..end - rest.size]}[struck out: {text}]")
+    done = end - after.size
+  }
+
+  marked + line[done..]
+}
+
 fn Writer.break_line(edit self) {
-  @lines.push("> ".repeat(min(@quote_depth, max_quote_marks)) + @line.trim_end())
+  is_struck = @struck_from is not none
+  @set_struck(false)
+  text = with_strikes_marked(@line, @struck)
+  @lines.push("> ".repeat(min(@quote_depth, max_quote_marks)) + text.trim_end())
   @is_after_text = not @line.trim_end().bytes.all(byte => byte is '>' | ' ')
   @line.clear()
+  @struck.clear()
+  @set_struck(is_struck)
 }
 
 fn Writer.end_line(edit self) {

@@ -194,6 +194,7 @@ test "a strike ends where a browser ends it, even with no end tag" {
     "<table><tr><td STRUCK>w1<th>w2",
     "<table><tr STRUCK><td><table><tr><td>w1</table><tr><td>w2",
     "<table><tr><td><s>w1</td><td>w2",
+    "<table><thead STRUCK><tr><td>w1<tbody><tr><td>w2",
     "<table><tr><td><s>w1<td>w2",
     "<div STRUCK><table><tr><td></div>w1</table></div>w2",
     "<div><span STRUCK>w1</div>w2",

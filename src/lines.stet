@@ -14,7 +14,7 @@ pub fn Line.new(raw: Str) -> Line {
   Line { raw, depth, text: trim(text) }
 }
 
-fn is_invisible(c: Char) -> Bool { c.is_space() or unicode.is_default_ignorable(c) }
+pub fn is_invisible(c: Char) -> Bool { c.is_space() or unicode.is_default_ignorable(c) }
 
 fn trim(text: Str) -> Str { unicode.trim_where(text, is_invisible) }
 

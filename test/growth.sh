@@ -28,6 +28,12 @@ check 'a long name, with a long signature'
 check 'a long line of HTML, with many empty paragraphs'
 
 {
+  printf 'Content-Type: text/html\n\n'; repeat 200000 '<div><del>'; repeat 200000 '</b><li>'
+  repeat 200000 '</div>'; repeat 200000 '<s>a</s> '
+} > email
+check 'deeply nested HTML, with many stray tags and many strikes on one line'
+
+{
   printf "${header}Warning\n\n"; repeat 100000 'Point %d\n\n'
   printf "$header"; repeat 100000 'Point %d\n\n'
 } > email

@@ -368,3 +368,53 @@ test "text that's struck out is marked" with scenarios {
     expect run_command("--brief", input: input) == CommandResult { stdout }
   })
 }
+
+test "a repeated instruction stays in the last message" with scenarios {
+  input = """
+    From: Air <ops@air.example>
+    Date: Wed, 4 Mar 2026 20:00:00 +0100
+    Subject: Update
+
+    Dear Mr Reed,
+
+    Your flight is delayed again.
+
+    Do not go to the airport. Wait at your hotel for our call.
+
+    From: Air <ops@air.example>
+    Date: Wed, 4 Mar 2026 18:00:00 +0100
+    Subject: Update
+
+    Dear Mr Reed,
+
+    Your flight is delayed.
+
+    Do not go to the airport. Wait at your hotel for our call.
+    """
+  stdout = """
+    2 messages, oldest first. A ? marks what is uncertain.
+
+    [1] 2026-03-04 18:00 +01:00  Air <ops@air.example>
+        Subject: Update
+        | Dear Mr Reed,
+        |
+        | Your flight is delayed.
+
+    [2] 2026-03-04 20:00 +01:00  Air <ops@air.example>
+        Subject: Update
+        | Dear Mr Reed,
+        |
+        | Your flight is delayed again.
+        |
+        | Do not go to the airport. Wait at your hotel for our call.
+
+    Removed: 1 line of text and 7 blank lines.
+
+    Signature or footer of Air <ops@air.example> (line 19)
+        | Do not go to the airport. Wait at your hotel for our call.
+
+    """
+  with_tool(() => {
+    expect run_command("", input: input) == CommandResult { stdout }
+  })
+}

@@ -101,3 +101,44 @@ test "endings that differ in one letter, digit or sign aren't a repetition" {
   parts = parts_of_each(signs.map(sign => (From.ann, "Note {Int(sign)}\n\nGate {sign} now")))
   expect parts.all(((left, removed)) => left.size == 2 and removed.is_empty())
 }
+
+// A paragraph that may end a message, and what may stand above it.
+table Last    | text: Str                              | words: Int {
+  instruction | "Do not go to the airport. Wait here." | 8
+  phone       | "Sent from\nmy phone"                  | 4
+  longest     | "a b c d e f g h i j k l m n o p q r s t u v w x y z a b c" | 29
+  small_print | "z y x w v u t s r q p o n m l k j i h g f e d c b a z y x w" | 30
+}
+
+table SignOff | text: Str {
+  closing     | "Regards\n\n"
+  touching    | "Regards\n"
+  dashes      | "--\n"
+  name        | "Desk\n\n"
+}
+
+type Hour = Int where 1 <= it <= 4
+
+data Ended { is_airline: Bool, hour: Hour, sign_off: SignOff?, last: Last }
+
+test "a short ending that's never below a sign-off is still read, where it's latest" (
+  drawn: List<Ended>,
+) {
+  var text = ""
+  for at, each in drawn {
+    from = if each.is_airline { From.airline } else { From.hotel }
+    text.add("From: {from.written}\nSent: 3 May 2026 {each.hour}:00 +0000\n\nNews {at}.\n\n")
+    text.add("{each.sign_off?.text else ""}{each.last.text}\n\n")
+  }
+
+  history = unpack(source.decode(text, labels.built_in), labels.built_in)
+  for position, message in history.order {
+    own = drawn[message - 1]
+    alike = drawn.filter(each => each.is_airline == own.is_airline and each.last == own.last)
+    is_latest = not history.order[position + 1..].any(later => alike.has(drawn[later - 1]))
+    may_be_news = own.last.words < 30 and alike.all(each => each.sign_off is none)
+    (left, _) = history.parts_of(message)
+    expect left.join("\n").ends_with(own.last.text)
+      == (alike.size == 1 or (may_be_news and is_latest))
+  }
+}

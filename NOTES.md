@@ -9,10 +9,6 @@
 - **Is a From, To and Date right below a separator a header or an itinerary?** With no address or
   subject, they look the same. They're taken as the header, as they are next to a stray Subject
   line, and both the time and the sender are marked. They could stay in the text instead.
-- **Should a closing paragraph go if it's repeated, but nothing shows that it's a signature?** It
-  does, as SPEC.md says, which catches footers and "Sent from my phone". But a repeated "Your room
-  is cancelled" goes too, as does the end of two copies of a message that each had something
-  different added. Asking for a closing first would keep those, and leave more footers in.
 
 ## Rules that must always hold
 1. No line is lost: each one is in exactly one message, or in the list of removed material.
@@ -82,13 +78,16 @@
   one, and is marked. The title of a removed signature is marked if any of its senders is.
 
 **Signatures and footers**
-- They're removed from every message, the first included. It takes two different messages from one
+- They're removed from every message, the first included, except for the short paragraph that
+  README.md says stays once. It takes two different messages from one
   known sender, so two copies of a message don't count. Unless the text follows a sign-off, nor do
   two of which one holds all of the other.
 - A sender is known by its address, or by its name if it has none. A bare name that goes with
   several addresses elsewhere in the email is no known sender.
 - After a closing, `--` or the sender's name, any repeated line goes. Otherwise only whole repeated
   paragraphs at the very end do. Nothing above a closing goes.
+- For that short paragraph, the sign-off is a message's last closing, or else its first `--`, or else
+  the sender's name. A first line is none, and lines above the name are a paragraph of their own.
 - A message's first line always stays, as do the line after a greeting and a postscript.
 - So does a paragraph with a date, a clock time or a booking code. In a paragraph of 30 words or
   more it takes two of those three. In the one with the sender's sign-off, or just below it, it

@@ -139,7 +139,8 @@ pub fn unpack(source: Source, labels: Labels) -> History {
   ordering = order.arrange(nodes)
 
   letters = letters_of(places, from)
-  accounts = ledger.gather(without_signatures(places, letters, lines, labels), links.size)
+  accounts =
+    ledger.gather(without_signatures(places, letters, ordering.order, lines, labels), links.size)
   messages = List.filled_by(links.size, at => Message {
     forwarder: links[at].forwarder,
     sender: from[at],
@@ -222,6 +223,7 @@ fn letters_of(places: [Place], from: [Sender]) -> List<Letter> {
 fn without_signatures(
   take places: List<Place>,
   letters: [Letter],
+  oldest_first: [Size],
   lines: [Line],
   labels: Labels,
 ) -> List<Place> {
@@ -229,7 +231,7 @@ fn without_signatures(
   claim result.size == (old places).size
   claim every line, place in result { may_become((old places)[line], place, letters, lines, line) }
 
-  for message, found in signatures.find(letters, lines, labels) {
+  for message, found in signatures.find(letters, oldest_first, lines, labels) {
     invariant every line, place in places {
       may_become((old places)[line], place, letters, lines, line)
     }

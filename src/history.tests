@@ -41,7 +41,7 @@ fn History.parts_of(self, at: Size) -> (List<Text>, List<Text>) {
 
 test "a footer goes just when one known person wrote both messages" {
   (one, other) = (each(From.all), each(From.all))
-  footer = "No liability."
+  footer = "No liability{" and so on".repeat(10)}."
   parts = parts_of_each([(one, "One\n\n{footer}"), (other, "Two\n\n{footer}")])
   is_same = one.person is not none and one.person == other.person
   for at, first in ["One", "Two"] {
@@ -105,7 +105,7 @@ test "endings that differ in one letter, digit or sign aren't a repetition" {
 // A paragraph that may end a message, and what may stand above it.
 table Last    | text: Str                              | words: Int {
   instruction | "Do not go to the airport. Wait here." | 8
-  phone       | "Sent from\nmy phone"                  | 4
+  phone       | "Sent from my phone"                   | 4
   longest     | "a b c d e f g h i j k l m n o p q r s t u v w x y z a b c" | 29
   small_print | "z y x w v u t s r q p o n m l k j i h g f e d c b a z y x w" | 30
 }

@@ -59,11 +59,11 @@ test "zones decide the order, and without them the nesting does" with scenarios 
 }
 
 test "a repeated signature is listed once, with all of its lines' numbers" with scenarios {
-  input = "From: a@x\nTo: b@x\n\nTwo\n\nAnn\nTel 1\n\nFrom: a@x\nTo: b@x\n\nOne\n\nAnn\nTel 1"
+  input = "From: a@x\nTo: b@x\n\nTwo\n\n--\nTel 1\n\nFrom: a@x\nTo: b@x\n\nOne\n\n--\nTel 1"
   with_tool(() => {
     expect texts_in(input) == ["One", "Two"]
     expect run_command("", input: input).stdout
-      .ends_with("Signature or footer of a@x (lines 6-7, 14-15)\n    | Ann\n    | Tel 1\n")
+      .ends_with("Signature or footer of a@x (lines 6-7, 14-15)\n    | --\n    | Tel 1\n")
   })
 }
 

@@ -74,9 +74,9 @@ test "a guessed day, year or address is marked" {
 
 test "a guessed sender is marked in the list of removed material too" {
   first = each("Ann <a@x>", "Ann")
-  email = "From: Ann <a@x>\nTo: b@x\n\nThree\n\nFrom: {first}\nTo: b@x\n\nTwo\n\nTel 1\n\n"
-  expect printed("{email}From: Ann\nTo: b@x\n\nOne\n\nTel 1")
-    .ends_with("Signature or footer of Ann <a@x> ? (lines 11, 18)\n    | Tel 1\n")
+  email = "From: Ann <a@x>\nTo: b@x\n\nThree\n\nFrom: {first}\nTo: b@x\n\nTwo\nAnn\nTel 1\n\n"
+  expect printed("{email}From: Ann\nTo: b@x\n\nOne\nAnn\nTel 1")
+    .ends_with("Signature or footer of Ann <a@x> ? (lines 10-11, 17-18)\n    | Ann\n    | Tel 1\n")
 }
 
 test "every removed line's text is listed, under its own sender" {

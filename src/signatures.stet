@@ -48,8 +48,8 @@ spec fn Letter.has_line_in(self, line: Size, lines: [Line], key: Text) -> Bool {
   }
 }
 
-// Returns for each letter the lines to remove.
-pub fn find(letters: [Letter], lines: [Line], labels: Labels) -> List<List<Size>> {
+// Returns for each letter the lines to remove. `order` has the letters' indexes, oldest first.
+pub fn find(letters: [Letter], order: [Size], lines: [Line], labels: Labels) -> List<List<Size>> {
   claim result.size == letters.size
   claim every at, found in result {
     every line in found { is_repeated(letters, lines, at, line) }
@@ -58,7 +58,9 @@ pub fn find(letters: [Letter], lines: [Line], labels: Labels) -> List<List<Size>
   endings = letters.map(letter => ending_of(letter, lines, labels))
   repeated = repeats_in(endings)
   only_copied = repeated.difference(shared_by_originals(endings))
-  endings.map(ending => ending.removable(repeated, only_copied, lines, labels))
+  removable = endings.map(ending => ending.removable(repeated, only_copied, lines, labels))
+  spared = last_instructions(endings, removable, order, lines)
+  removable.map(found => found.filter(line => not spared.has(line)))
 }
 
 // The part of a letter where a signature could be. `whole` is the key of all of the letter's text.
@@ -67,6 +69,8 @@ type Ending { sender: senders.Key?, whole: Text, paragraphs: List<Paragraph> }
 // `line_keys` has a key for each line if the paragraph comes after the sender has signed off, and
 // is empty otherwise. `is_contact` says that it's the one with the sender's name and details.
 type Paragraph { lines: List<Size>, key: Text, line_keys: List<Text>, is_contact: Bool }
+
+fn Paragraph.is_signed(self) -> Bool { not @line_keys.is_empty() }
 
 // Says whether a line is removed if the sender repeats this key.
 spec fn Paragraph.files_under(self, line: Size, key: Text) -> Bool {
@@ -308,8 +312,9 @@ fn Ending.removable(
       any key: Text { @files_under(line, key) and repeats.has((sender, key)) }
     }
 
-    is_signed = not paragraph.line_keys.is_empty()
-    if not is_signed and (not is_at_end or only_copied.has((sender, paragraph.key))) { break }
+    if not paragraph.is_signed() and (not is_at_end or only_copied.has((sender, paragraph.key))) {
+      break
+    }
 
     if paragraph.must_stay(lines, labels) {
       is_at_end = false
@@ -330,13 +335,60 @@ fn Ending.removable(
   found
 }
 
+// A short paragraph that never follows a sign-off could be an instruction as well as a footer. This
+// returns its lines in the last letter that would lose it, where it stays.
+fn last_instructions(
+  endings: [Ending],
+  removable: [List<Size>],
+  order: [Size],
+  lines: [Line],
+) -> Set<Size> {
+  lost = Set.of(removable.join([]))
+  signed = keys_after_sign_offs(endings)
+  var latest = Map<(senders.Key, Text), Size>(), spared = Set<Size>()
+  for at in reverse order {
+    sender = endings[at].sender else continue
+    for paragraph in endings[at].paragraphs {
+      if paragraph.is_signed() or not lost.has(paragraph.lines[0]) or paragraph.is_long(lines) {
+        continue
+      }
+
+      // Elsewhere it may touch a closing, and so be only some lines of a paragraph.
+      is_footer = signed.has((sender, paragraph.key))
+        or paragraph.lines.all(line => signed.has((sender, key_of([line], lines))))
+      if not is_footer and latest.get_or_insert((sender, paragraph.key), at) == at {
+        spared.extend(paragraph.lines)
+      }
+    }
+  }
+
+  spared
+}
+
+fn keys_after_sign_offs(endings: [Ending]) -> Set<(senders.Key, Text)> {
+  var keys = Set<(senders.Key, Text)>()
+  for ending in endings {
+    sender = ending.sender else continue
+    for paragraph in ending.paragraphs {
+      if not paragraph.is_signed() { continue }
+      for key in paragraph.line_keys + [paragraph.key] { keys.add((sender, key)) }
+    }
+  }
+
+  keys
+}
+
 fn is_postscript(line: Line) -> Bool {
   (word, _) = unicode.split_prefix_where(line.text, c => c == '.' or unicode.is_letter(c))
   word.replace(".", "").upper_ascii() is "PS" | "PPS" | "NB"
 }
 
-// From this many words on, one date or code may just be part of the small print.
+// From this many words on, a paragraph may be small print, even if it has one date or code.
 const small_print_words = 30
+
+fn Paragraph.is_long(self, lines: [Line]) -> Bool {
+  @lines.sum(at => unicode.words(lines[at].text).size) >= small_print_words
+}
 
 // A postscript stays, and so do the details of a trip.
 fn Paragraph.must_stay(self, lines: [Line], labels: Labels) -> Bool {
@@ -350,9 +402,8 @@ fn Paragraph.must_stay(self, lines: [Line], labels: Labels) -> Bool {
     clocks > 0,
     words.any(word => is_booking_code(word)),
   ]
-  is_long = unicode.words(text).size >= small_print_words
   found = details.count(is_there => is_there)
-  if is_long { return found >= 2 }
+  if @is_long(lines) { return found >= 2 }
 
   // Contact details may have a company's number, or opening hours, which take two clocks.
   if @is_contact { found >= 2 or clocks == 1 } else { found >= 1 }

@@ -1,4 +1,5 @@
-// Returns what is left of each text, with its lines joined by slashes. Each comes with its sender.
+// Returns what is left of each text, with its lines joined by slashes. Each comes with its sender,
+// and the oldest is first.
 fn left_of_each(written: [(Str, Str)]) -> List<Text> {
   var lines = List<Line>(), letters = List<Letter>()
   for (sender, text) in written {
@@ -15,7 +16,7 @@ fn left_of_each(written: [(Str, Str)]) -> List<Text> {
     })
   }
 
-  found = find(letters, lines, labels.built_in)
+  found = find(letters, List.filled_by(letters.size, at => Size(at)), lines, labels.built_in)
   List.filled_by(letters.size, at => {
     letters[at].lines
       .filter(line => not found[at].has(line))
@@ -30,15 +31,41 @@ fn left_of(first: Str, second: Str) -> List<Text> {
 
 test "a repeated ending is removed from every message" {
   ending = each(
-    "\n\nSent from my phone",
+    "\n\nNo liability{" and so on".repeat(10)}.",
     "\nKind regards,\nReservations\nOpen 9:00-17:00\n\nThis email is confidential.",
     "\n\nMit freundlichen Grüßen\n\nEmpfang\nHRB12345",
     "\n-- \nThe desk",
     "\nAnn Lee\nTel 123",
     "\n\nAnn Lee | Sales\nOpen 9:00-17:00",
-    "\n\nYours ever\n\nFront desk\nAnn Lee\nTel 123",
   )
   expect left_of("One{ending}", "Two{ending}") == ["One", "Two"]
+}
+
+test "a short ending with no sign-off above it stays in the last message" {
+  (ending, left) = each(
+    ("Sent from my phone", "Sent from my phone"),
+    ("Yours ever\n\nFront desk\nAnn Lee\nTel 123", "Yours ever/Front desk"),
+    ("Wait here.\n\nNo liability{" and so on".repeat(10)}.", "Wait here."),
+    ("No liability{" and so on".repeat(10)}.\n\nWait here.", "Wait here."),
+  )
+  expect left_of("One\n\n{ending}", "Two\n\n{ending}") == ["One", "Two/{left}"]
+}
+
+test "it stays in the last message that would lose it, even if a later one keeps it" {
+  texts = ["One\n\nWait here.", "Two\n\nWait here.", "Three\n\nWait here.\n\nMore"]
+  expect left_of_each(texts.map(text => ("ann", text)))
+    == ["One", "Two/Wait here.", "Three/Wait here./More"]
+}
+
+test "it goes from all if its sender ever puts it below a sign-off" {
+  signed = "One\nRegards{each("\n", "\n\n")}Sent from\nmy phone"
+  (sender, left) = each(("ann", "Three"), ("bob", "Three/Sent from/my phone"))
+  texts = [
+    (sender, signed[..]),
+    ("ann", "Two\n\nSent from\nmy phone"),
+    ("ann", "Three\n\nSent from\nmy phone"),
+  ]
+  expect left_of_each(texts)[1..] == ["Two", left]
 }
 
 test "an ending stays unless the same sender repeats it" {
@@ -49,7 +76,7 @@ test "an ending stays unless the same sender repeats it" {
 
 test "a footer is known however it's wrapped" {
   expect left_of("One\n\nThis email is\nconfidential.", "Two\n\n*This email*\nis confidential.")
-    == ["One", "Two"]
+    == ["One", "Two/*This email*/is confidential."]
 }
 
 test "what varies in a signature stays" {
@@ -66,9 +93,9 @@ test "repeated text above a closing stays" {
 
 test "a trip's details and a postscript stay, even at the end" {
   detail = each("It leaves at 10:15.", "Check-in: 3 May", "Reference X7K9QP", "P.S. No lift.")
-  closing = each("", "\nRegards\nDesk")
+  (closing, footer) = each(("", "/No liability."), ("\nRegards\nDesk", ""))
   ending = "{closing}\n\n{detail}\n\nNo liability."
-  expect left_of("One{ending}", "Two{ending}") == ["One/{detail}", "Two/{detail}"]
+  expect left_of("One{ending}", "Two{ending}") == ["One/{detail}", "Two/{detail}{footer}"]
 }
 
 test "one date doesn't save the small print" {
@@ -85,9 +112,9 @@ test "part of a paragraph, or a passenger's name, isn't a signature" {
 
 test "a message keeps its first words, even after a greeting" {
   expect left_of("Dear Bo,\n\nNo rooms.\n\nDesk", "Dear Cy,\n\nNo rooms.\n\nDesk")
-    == ["Dear Bo,/No rooms.", "Dear Cy,/No rooms."]
+    == ["Dear Bo,/No rooms.", "Dear Cy,/No rooms./Desk"]
   expect left_of("Hi Bo\n\nNo rooms.\n\nDesk", "Hi, any news?\n\nNo rooms.\n\nDesk")
-    == ["Hi Bo/No rooms.", "Hi, any news?/No rooms."]
+    == ["Hi Bo/No rooms.", "Hi, any news?/No rooms./Desk"]
 }
 
 test "two copies of one message aren't a repetition" {
@@ -170,7 +197,8 @@ test "a footer still goes if a third message has it, whatever their order" {
   (one, copied, other) =
     ("One\n\nNo liability.", "Warning\n\nOne\n\nNo liability.", "Two\n\nNo liability.")
   texts = each([one, copied, other], [copied, other, one], [other, one, copied])
-  expect left_of_each(texts.map(text => ("ann", text))).all(left => not left.contains("liability"))
+  expect left_of_each(texts.map(text => ("ann", text))).map(left => left.contains("liability"))
+    == [false, false, true]
 }
 
 test "a footer still goes if one message has nothing else" {
@@ -179,5 +207,5 @@ test "a footer still goes if one message has nothing else" {
     ("ann", footer),
     ("ann", "One\n\n{footer}"),
     ("ann", "Two\n\n{footer}"),
-  ])[1..] == ["One", "Two"]
+  ])[1..] == ["One", "Two/The Rex/No liability."]
 }

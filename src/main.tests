@@ -418,3 +418,55 @@ test "a repeated instruction stays in the last message" with scenarios {
     expect run_command("", input: input) == CommandResult { stdout }
   })
 }
+
+test "a field that no list names doesn't hide a message" with scenarios {
+  input = """
+    From: Tom <tom@reed.example>
+    Date: Wed, 4 Mar 2026 20:00:00 +0100
+    Subject: Fwd
+
+    See below
+
+    From: Hotel <desk@hotel.example>
+    Priority: High
+    Sent: Wednesday, March 4, 2026 9:00 AM
+    Categories: Travel
+    To: Tom <tom@reed.example>
+    Subject: Room
+
+    Your room is gone. Your trip was:
+
+    From: Lisbon
+    Flight: AZ1822
+    To: Paris
+    Contact: care@air.example
+    Date: 5 March 2026
+    """
+  stdout = """
+    2 messages, oldest first. A ? marks what is uncertain.
+
+    [1] 2026-03-04 09:00 ?  Hotel <desk@hotel.example>
+        ? the time zone isn't known: "Wednesday, March 4, 2026 9:00 AM"
+        Priority: High
+        Categories: Travel
+        To: Tom <tom@reed.example>
+        Subject: Room
+        | Your room is gone. Your trip was:
+        |
+        | From: Lisbon
+        | Flight: AZ1822
+        | To: Paris
+        | Contact: care@air.example
+        | Date: 5 March 2026
+
+    [2] 2026-03-04 20:00 +01:00  Tom <tom@reed.example>
+        Subject: Fwd
+        | See below
+
+    Removed: 0 lines of text and 4 blank lines.
+
+    """
+  with_tool(() => {
+    expect run_command("--brief", input: input) == CommandResult { stdout }
+  })
+}

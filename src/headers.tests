@@ -137,3 +137,74 @@ test "a header has the same fields at any usual width" {
   expect found(text)?.entries.map(entry => "{entry.label}: {entry.value}").join("\n")
     == fields.join("\n")
 }
+
+const unlisted = ["Priority: High", "*X-MS-Has-Attach:* yes", "优先级：高", "Ref. no.: 10:15"]
+
+test "up to three unlisted fields in a row are part of a header, wherever they are below its From" {
+  (from, sent, to) = ("From: Ann <a@b>", "Sent: 3 May", "To: b@c")
+  listed = each(
+    [from, sent, to, "Subject: Hi"],
+    [from, to, "Importance: low", sent],
+    ["Subject: Hi", from, "Message-ID: <1>", sent],
+  )
+  at = each(1..listed.size)
+  extra = unlisted[each(0..unlisted.size)..].first_items(3)
+  if not listed[..at].has(from) { return }
+
+  all = listed[..at] + extra + listed[at..]
+  gap = each("\n", "\n\n")
+  lead = each("", "> ")
+  header = found(all.map(line => lead + line).join(gap) + "\n\nText") else panic("it's a header")
+  expect header.end == all.join(gap).lines().size
+
+  // One line after a value that can wrap is the rest of that value.
+  is_wrapped = gap == "\n" and extra.size == 1 and listed[at - 1] != from and listed[at - 1] != sent
+  is_extra = all.map(line => extra.has(line))
+  if is_wrapped {
+    expect header.entries.size == listed.size and header.entries[at - 1].value.ends_with(extra[0])
+  } else {
+    expect header.entries.size == all.size
+    for index, entry in header.entries {
+      expect not is_extra[index] or (entry.field == :other and all[index].ends_with(entry.value))
+    }
+  }
+}
+
+test "other lines that aren't listed still end a header" {
+  rest = each(
+    "W: 1\nX: 2\nY: 3\nZ: 4\nTo: Bob",
+    "Flight: AZ1\nDate: 9 June",
+    "Flight: AZ1\nFrom: Paris",
+    "Flight: AZ1\n\nTo: Rome",
+    "Flight: AZ1\n> To: Rome",
+    "Flight: AZ1\nIt's full\nTo: Rome",
+    "Flight: AZ1",
+    "Your trip：\nTo: Rome",
+    "It leaves at 10:15\nTo: Rome",
+    "See https://x.example\nTo: Rome",
+    "Gate [struck out: B2] C4\nTo: Rome",
+  )
+  expect shown("From: a@b\nSent: 3 May\n{rest}") == "2: from=a@b / date=3 May"
+}
+
+test "unlisted fields need a From with an address above them, and make no header" {
+  text = each(
+    "From: Ann\nPriority: High\nSent: 3 May",
+    "From: Paris\nContact: a@b\nTo: Rome\nDate: 3 May\nSubject: Hi",
+    "Subject: Hi\nX: 1\nY: 2\nFrom: a@b",
+    "From: a@b\nPriority: High\nCategories: Travel",
+    "From: a@b\nPriority: High\nImportance: High",
+  )
+  expect found(text) is none
+}
+
+test "unlisted fields don't lead a header into the text below it" {
+  below = each(
+    "Flight: AZ1\n\nDate: 9 June",
+    "Flight: AZ1\n\nTo: Rome",
+    "Note: 1\n\nSent: 3 May\nTo: Bob",
+  )
+  expect shown("From: a@b\n\nSubject: Hi\n\n{below}") == "3: from=a@b / subject=Hi"
+  expect found("--- Forwarded message ---\nFrom: <a@b>Sent: 3 May\nFlight: AZ1\nDate: 9 June")?.end
+    == 2
+}

@@ -46,8 +46,14 @@
 - A recipient's address only counts for that if it's on the field's own line, or wraps at its `<`.
   A To or a Date that directly follows an itinerary's From stays with the itinerary. But a header
   takes in a field that it lacks from an itinerary that touches its end.
-- A field that no label list has can end a header. Fields that run together after the From, on its
-  line, are split if that's a header by the rules above.
+- Below a From that has an address, up to three `Label: value` lines in a row that no list names are
+  shown as fields, if a listed field that the header lacks comes directly after them. They don't
+  count toward making a header, and a line that can be the rest of a wrapped value is read as that.
+  Any other unlisted field ends a header. The colon of a clock or a link doesn't make a label.
+- That goes for a header with a blank line after every field too, unless the field after them is a
+  Date, or a To with no address.
+- Fields that run together after the From, on its line, are split if that's a header by the rules
+  above.
 - A separator with no labelled header below it starts a message with an unknown sender and time,
   even if that has no text. So does pasted text above the first header.
 - A line like "On ..., Ann wrote:" starts a message if it has two of these: a readable date, an

@@ -76,9 +76,15 @@ test "a header may still begin with its date" {
     ("From: Paris\nTo: Rome\n\n", "From: Paris To: Rome"),
     ("From: Paris\nDate: 9 June\n", "From: Paris Date: 9 June"),
     ("See: below\n", "See: below"),
-    ("From: c@x\nSee: below\nand here: too\n", "From: c@x See: below and here: too"),
+    ("From: c@x\nW: 1\nX: 2\nY: 3\nZ: 4\n", "From: c@x W: 1 X: 2 Y: 3 Z: 4"),
   )
   expect outline("{above}Date: 3 May\nFrom: a@x\nCc: b@x\nHi") == ["top: {kept}", "in 0: Hi"]
+}
+
+test "a date between two senders is the first one's, even below its unlisted fields" {
+  between = each("", "See: below\nand here: too\n")
+  expect outline("From: c@x\n{between}Date: 3 May\nFrom: a@x\nCc: b@x\nHi")
+    == ["top: ", "in 0: ", "in 1: Hi"]
 }
 
 // The labels of an itinerary's From, To and Date, and of a header's subject.

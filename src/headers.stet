@@ -35,12 +35,13 @@ pub fn may_be_itinerary(entries: [Entry], labels: Labels) -> Bool {
     })
 }
 
-// Says whether an entry's first line begins with its label, and that's a label of its field.
+// Says whether an entry's first line begins with its label, and that's a label of its field. One
+// that no list names can only be an `other` field.
 spec fn Entry.is_written_in(self, lines: [Line], labels: Labels) -> Bool {
   @start < lines.size
     and split_label(lines[@start].text) is some((label, _))
     and label == @label
-    and labels.field(label) == @field
+    and (labels.field(label) else :other) == @field
 }
 
 // Says whether a field is one that an itinerary's From, To and Date never are.
@@ -234,18 +235,25 @@ fn block_at(lines: [Line], start: Size, labels: Labels) -> List<Entry> {
 
   depth = lines.get(start)?.depth else return []
   var entries = List<Entry>(), at = start, is_double_spaced = false
-  while take entry_at(lines, at, depth, labels) is some(found) {
+  loop {
+    found = entry_at(lines, at, depth, labels) else {
+      (unlisted, next) = unlisted_at(lines, at, entries, is_double_spaced, labels) else break
+      entries.append(unlisted)
+      at = next
+      continue
+    }
+
     if entries.any(earlier => is_repeat(earlier, found)) {
       // Lines such as "Date: 3 May" can end the text above a header, without being part of it.
       // An itinerary has no subject, so a block that begins with its only one is a header too.
       first = entries[0].field
       is_whole =
         first == :from or found.field == :from or (first == :subject and found.field != :subject)
-      return if is_whole { entries } else { [] }
+      return if is_whole { entries } else { above_unlisted(entries, labels) }
     }
 
     // A blank line after the first field alone means that it's the end of the text above.
-    if is_double_spaced and entries.last()?.end == at { return [] }
+    if is_double_spaced and entries.last()?.end == at { return above_unlisted(entries, labels) }
 
     var entry = found
     while is_continuation(lines, entry, entries, labels) { entry.add_line(lines[entry.end]) }
@@ -258,6 +266,62 @@ fn block_at(lines: [Line], start: Size, labels: Labels) -> List<Entry> {
   }
 
   entries
+}
+
+// Returns what stands of a block that turns out to be no header. If it had unlisted fields, they
+// were the start of the text below one.
+fn above_unlisted(entries: [Entry], labels: Labels) -> List<Entry> {
+  entries[..entries.find_where(entry => labels.field(entry.label) is none) else 0]
+}
+
+// How many fields that no list names a header may have in a row.
+const max_unlisted = 3
+
+// Returns the unlisted fields that begin at line `start`, and the line after them, if that has a
+// field which the header still lacks. `earlier` has its fields so far.
+fn unlisted_at(
+  lines: [Line],
+  start: Size,
+  earlier: [Entry],
+  is_double_spaced: Bool,
+  labels: Labels,
+) -> (List<Entry>, Size)? {
+  claim if result is some((found, _)) {
+    every entry in found { entry.is_written_in(lines, labels) }
+  }
+
+  depth = lines[(try earlier.first()).start].depth
+  var unlisted = List<Entry>(), at = start
+  while unlisted.size < max_unlisted
+      and unlisted_entry_at(lines, at, depth, labels) is some(entry) {
+    unlisted.push(entry)
+    at = if is_double_spaced { skip_blanks(lines, at + 1) } else { at + 1 }
+  }
+
+  next = try entry_at(lines, at, depth, labels)
+  fields = untangled(earlier, labels)
+  if senders.read(try value_of(fields, :from)).address.is_empty() { return none }
+  if fields.any(field => is_repeat(field, next)) { return none }
+
+  // After a blank line, a bare To or Date is as likely an itinerary's, in the message's text.
+  is_bare =
+    next.field is :to | :date and not labels.is_sent(next.label) and not next.has_own_address(lines)
+  if is_double_spaced and is_bare { none } else { (unlisted, at) }
+}
+
+// Reads a line like "Priority: High". A colon in a clock, a link or "[struck out: …]" ends no
+// label.
+fn unlisted_entry_at(lines: [Line], at: Size, depth: Size, labels: Labels) -> Entry? {
+  if not is_plain(lines, at, depth, labels) { return none }
+  text = lines[at].text
+  (label, value) = try split_label(text)
+  if label.is_empty() or value.is_empty() or value.starts_with("//") { return none }
+
+  is_clock = label.bytes[label.size - 1].is_digit()
+    and value.bytes[0].is_digit()
+    and text.contains("{label}:{value}")
+  if is_clock or label.has('[') { return none }
+  Entry { field: :other, label, value, start: at, end: at + 1 }
 }
 
 fn is_repeat(earlier: Entry, later: Entry) -> Bool {

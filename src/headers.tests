@@ -205,6 +205,8 @@ test "unlisted fields don't lead a header into the text below it" {
     "Note: 1\n\nSent: 3 May\nTo: Bob",
   )
   expect shown("From: a@b\n\nSubject: Hi\n\n{below}") == "3: from=a@b / subject=Hi"
+  expect shown("Date: 3 May\nFrom: a@b\nFlight: AZ1\nTo: Rome\nDate: 9 June")
+    == "2: date=3 May / from=a@b"
   expect found("--- Forwarded message ---\nFrom: <a@b>Sent: 3 May\nFlight: AZ1\nDate: 9 June")?.end
     == 2
 }

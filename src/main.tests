@@ -470,3 +470,30 @@ test "a field that no list names doesn't hide a message" with scenarios {
     expect run_command("--brief", input: input) == CommandResult { stdout }
   })
 }
+
+test "a date that touches an itinerary is marked" with scenarios {
+  input = """
+    From: Air <ops@air.example>
+    To: Tom <tom@reed.example>
+    Subject: Your flight
+    Date: 9 March 2026 10:15 +0100
+    From: Lisbon
+    To: Paris
+    """
+  stdout = """
+    1 message, oldest first. A ? marks what is uncertain.
+
+    [1] 2026-03-09 10:15 +01:00 ?  Air <ops@air.example>
+        ? it could be the date of a trip, and not of the message: "9 March 2026 10:15 +0100"
+        To: Tom <tom@reed.example>
+        Subject: Your flight
+        | From: Lisbon
+        | To: Paris
+
+    Removed: 0 lines of text and 0 blank lines.
+
+    """
+  with_tool(() => {
+    expect run_command("--brief", input: input) == CommandResult { stdout }
+  })
+}

@@ -391,3 +391,44 @@ test "a second month or zone in a date is never passed over" {
   )
   expect heading_with(date, false).contains(" ?  ")
 }
+
+const trip_doubt = "    ? it could be the date of a trip, and not of the message"
+
+// The labels of a header, and of the itinerary that touches it.
+table Labelled | from: Str  | to: Str    | date: Str | sent: Str    | subject: Str {
+  english      | "From:"    | "To:"      | "Date:"   | "Sent:"      | "Subject:"
+  bold         | "*From:*"  | "*To:*"    | "*Date:*" | "*Sent:*"    | "*Subject:*"
+  french       | "De :"     | "À :"      | "Date :"  | "Envoyé :"   | "Objet :"
+  chinese      | "发件人：" | "收件人：" | "日期："  | "发送时间：" | "主题："
+}
+
+test "a header's last date is in doubt just when an itinerary's From or To goes on from it" {
+  its = each(Labelled.all)
+  (from, to, subject) = ("{its.from} a@x", "{its.to} b@x", "{its.subject} Hi")
+  above = each("{from}\n{to}", "{subject}\n{from}\n{to}", "{from}\nX: 1\n{to}\nY: 2\nZ: 3")
+  label = each(its.date, its.sent)
+  (below, is_trip) = each(
+    ("{its.from} Lisbon\n{its.to} Paris", true),
+    ("{its.from} Lisbon", true),
+    ("{its.to} Paris\n{its.from} Lisbon", true),
+    ("\n{its.from} Lisbon\n{its.to} Paris", false),
+    ("Your trip\n{its.from} Lisbon\n{its.to} Paris", false),
+    ("{its.from} c@x\n{its.sent} 1 March 2026\n\nOlder", false),
+  )
+
+  marks = each("", "> ")
+  email = "{above}\n{label} 9 March 2026 10:15 +0100\n{below}"
+  report = printed(email.lines().map(line => marks + line).join("\n"))
+  expected = if is_trip and label == its.date { " ?  a@x\n{trip_doubt}" } else { "  a@x\n" }
+  expect report.contains("] 2026-03-09 10:15 +01:00{expected}")
+}
+
+test "a date isn't a trip's if the From below it is someone else's text, or it's in a sentence" {
+  email = each(
+    "> From: a@x\n> Date: 9 March 2026 10:15 +0100\nFrom: Lisbon\nTo: Paris",
+    "On 9 March 2026 10:15 +0100, a@x wrote:\n> From: Lisbon\n> To: Paris",
+    "From: a@x\nDate: 9 March 2026 10:15 +0100\nTo: b@x\nFrom: Lisbon\nTo: Paris",
+    "MIME-Version: 1.0\nFrom: a@x\nDate: 9 March 2026 10:15 +0100\n\nFrom: Lisbon\nTo: Paris",
+  )
+  expect printed(email).contains("] 2026-03-09 10:15 +01:00  a@x\n")
+}

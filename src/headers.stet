@@ -35,6 +35,16 @@ pub fn may_be_itinerary(entries: [Entry], labels: Labels) -> Bool {
     })
 }
 
+// Returns whether a header's last field could be the Date of an itinerary that goes on in `next`,
+// the first line of its text. The line above a reply has no label, and its date is its own.
+pub fn may_begin_itinerary(last: Entry, next: Line, labels: Labels) -> Bool {
+  last.field == :date
+    and not last.label.is_empty()
+    and not labels.is_sent(last.label)
+    and split_label(next.text) is some((label, _))
+    and labels.field(label) is some(:from | :to)
+}
+
 // Says whether an entry's first line begins with its label, and that's a label of its field. One
 // that no list names can only be an `other` field.
 spec fn Entry.is_written_in(self, lines: [Line], labels: Labels) -> Bool {

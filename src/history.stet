@@ -12,6 +12,7 @@ import ./source { Source }
 import ./times { Time, is_surely_later }
 
 // `is_contradicted` says that the message is dated later than one that it's nested in.
+// `touches_itinerary` says that its header's date could be the first line of one in its text.
 pub data Message {
   forwarder: Size?,
   sender: Sender,
@@ -19,6 +20,7 @@ pub data Message {
   is_contradicted: Bool,
   entries: List<Entry>,
   date_order: DateOrder?,
+  touches_itinerary: Bool,
   kept: Kept,
   depth: Size,
 }
@@ -103,7 +105,18 @@ pub fn unpack(source: Source, labels: Labels) -> History {
   // A time or a sender is certain only by what the message's own header says.
   claim every message in result.messages {
     message.sender.is_true_to(written_sender(message.entries))
-      and message.time.is_true_to(given_date(message.entries, message.date_order, labels))
+      and message.time.is_true_to(
+        given_date(message.entries, message.date_order, message.touches_itinerary, labels)
+      )
+  }
+
+  // It's never certain if the message's text goes on from that date as an itinerary would.
+  claim every message in result.messages {
+    if message.entries.last() is some(last)
+        and message.kept.text.has(last.end)
+        and headers.may_begin_itinerary(last, result.lines[last.end], labels) {
+      not message.time.doubts.is_empty()
+    }
   }
 
   // Senders are told apart by their own From fields.
@@ -130,7 +143,16 @@ pub fn unpack(source: Source, labels: Labels) -> History {
 
   written = links.map(link => written_sender(link.entries))
   from = senders.identify(written)
-  sent = times.settle(links.map(link => given_date(link.entries, link.date_order, labels)))
+  touches_itinerary = List.filled_by(links.size, at => {
+    links[at].entries.last() is some(last)
+      and places.get(last.end) == :text(at)
+      and headers.may_begin_itinerary(last, lines[last.end], labels)
+  })
+
+  sent = times.settle(List.filled_by(links.size, at => {
+    given_date(links[at].entries, links[at].date_order, touches_itinerary[at], labels)
+  }))
+
   nodes = List.filled_by(links.size, at => Node {
     forwarder: links[at].forwarder,
     sent: weighed(sent[at]),
@@ -148,6 +170,7 @@ pub fn unpack(source: Source, labels: Labels) -> History {
     is_contradicted: ordering.is_contradicted[at],
     entries: links[at].entries,
     date_order: links[at].date_order,
+    touches_itinerary: touches_itinerary[at],
     kept: accounts.messages[at],
     depth: links[at].depth,
   })
@@ -263,11 +286,16 @@ fn written_sender(entries: [Entry]) -> senders.Written {
   senders.read(value_of(entries, :from) else "")
 }
 
-fn given_date(entries: [Entry], date_order: DateOrder?, labels: Labels) -> times.Given {
+fn given_date(
+  entries: [Entry],
+  date_order: DateOrder?,
+  touches_itinerary: Bool,
+  labels: Labels,
+) -> times.Given {
   text = value_of(entries, :date) else return :nothing
   if text.is_empty() { return :nothing }
   written = dates.read(text, labels, date_order) else return :unreadable
-  :written(written, headers.may_be_itinerary(entries, labels))
+  :written(written, touches_itinerary or headers.may_be_itinerary(entries, labels))
 }
 
 fn weighed(time: Time) -> Sent {

@@ -251,7 +251,7 @@ test "a header says the same whether or not its fields run together" {
     ]
 }
 
-test "an itinerary next to a header changes nothing in its heading" {
+test "an itinerary next to a header changes nothing in its heading, but may add a doubt" {
   (from, date, to, subject) = ("From: a@x", "Date: 3 May 2026 9:00 +0000", "To: b@x", "Subject: Hi")
   header = each(
     [from, date, to, subject],
@@ -263,9 +263,13 @@ test "an itinerary next to a header changes nothing in its heading" {
   (origin, goal, flight) = ("From: Paris", "To: Rome", "Date: 9 June 2026 10:15 CET")
   trip = each([origin, goal, flight], [origin, flight, goal], [flight, origin, goal]).join("\n")
   email = each("Help\n{trip}\n{header}\n\nText", "Help\n{header}\n{trip}\n\nText")
-  report = printed(email.replace("\n", each("\n", "\n\n")))
+  spaced = email.replace("\n", each("\n", "\n\n"))
+  report = printed(spaced)
+
+  // Here nothing says whose date it is.
+  mark = if spaced.contains("{date}\n{origin}") { " ?" } else { "" }
   expect report.lines().filter(line => line.starts_with("["))
-    == ["[1] 2026-05-03 09:00 +00:00  a@x", "[2] unknown time ?  unknown sender ?"]
+    == ["[1] 2026-05-03 09:00 +00:00{mark}  a@x", "[2] unknown time ?  unknown sender ?"]
   expect trip.lines().all(line => report.contains("    | {line}\n"))
 }
 

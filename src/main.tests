@@ -497,3 +497,37 @@ test "a date that touches an itinerary is marked" with scenarios {
     expect run_command("--brief", input: input) == CommandResult { stdout }
   })
 }
+
+test "a separator and the reply line below it start one message" with scenarios {
+  input = """
+    From: Tom <tom@reed.example>
+    Date: Wed, 4 Mar 2026 20:00:00 +0100
+    Subject: Fwd
+
+    See below
+
+    -----Original Message-----
+    On Wed, Mar 4, 2026 at 9:00 AM Hotel <h@h.example> wrote:
+    > Room is gone.
+    """
+  stdout = """
+    2 messages, oldest first. A ? marks what is uncertain.
+
+    [1] 2026-03-04 09:00 ?  Hotel <h@h.example>
+        ? the time zone isn't known: "Wed, Mar 4, 2026 at 9:00 AM"
+        | Room is gone.
+
+    [2] 2026-03-04 20:00 +01:00  Tom <tom@reed.example>
+        Subject: Fwd
+        | See below
+
+    Removed: 1 line of text and 2 blank lines.
+
+    Separators (line 7)
+        | -----Original Message-----
+
+    """
+  with_tool(() => {
+    expect run_command("", input: input) == CommandResult { stdout }
+  })
+}

@@ -188,3 +188,49 @@ test "a header with no address and no text keeps its subject" {
   text = "From: Bo\nTo: Cy\nSubject: Fw\n\nFrom: a@x\nTo: Bo\nSubject: Hi\n\nText"
   expect outline(text.replace("\n", each("\n", "\n\n"))) == ["top: ", "in 0: ", "in 1: Text"]
 }
+
+// A way to start a message, whose text is quoted `quotes` more times.
+table Start | text: Str                                    | quotes: Size = 0 {
+  labelled  | "From: a@x\nSent: 3 May\n"
+  reply     | "On 3 May 2026, Ann <a@x> wrote:"            | 1
+  unquoted  | "On 3 May 2026, Ann <a@x> wrote:"
+  wrapped   | "Am 03.05.2026 um 9:00 schrieb Ann <\na@x>:" | 1
+  undated   | "Ann <a@x> wrote:"                           | 1
+}
+
+table Lead  | text: Str {
+  nothing   | ""
+  separator | "-----Original Message-----\n"
+  spaced    | "Begin forwarded message:\n\n\n"
+}
+
+test "each header starts one message, with or without a separator" (drawn: List<(Lead, Start)>) {
+  var email = "top\n", depth: Size = 0, expected: List<Text> = ["top: top"], separators = 0
+  for at, (lead, start) in drawn {
+    for line in "{lead.text}{start.text}\n".lines() { email.add("{">".repeat(depth)}{line}\n") }
+    depth += start.quotes
+    email.add("{">".repeat(depth)}text {at}\n")
+    expected.push("in {at}: text {at}")
+    if lead != :nothing { separators += 1 }
+  }
+
+  expect outline(email) == expected
+  places = split_pasted(email.lines().map(raw => Line(raw))).places
+  expect places.count(place => place == :removed(:separator)) == separators
+}
+
+test "a reply line nests as it should if its separator is quoted more or less" {
+  reply = "On 3 May 2026, Ann <a@x> wrote:"
+  second = each(
+    "--- Original message ---\n> {reply}\n>> c",
+    "--- Original message ---\n\n> {reply}\n> c",
+    "> --- Original message ---\n{reply}\n> c",
+    "> --- Original message ---\n{reply}\nc",
+  )
+  expect outline("a\n{reply}\n> b\n{second}") == ["top: a", "in 0: b", "in 0: c"]
+}
+
+test "text between a separator and a reply line is a message of its own" {
+  expect outline("--- Original message ---\nb\nOn 3 May 2026, Ann <a@x> wrote:\n> c")
+    == ["top: ", "in 0: b", "in 1: c"]
+}

@@ -54,8 +54,9 @@
   Date, or a To with no address.
 - Fields that run together after the From, on its line, are split if that's a header by the rules
   above.
-- A separator with no labelled header below it starts a message with an unknown sender and time,
-  even if that has no text. So does pasted text above the first header.
+- A separator and a line like "On ..., Ann wrote:" start one message, if nothing but blank lines is
+  between them. A separator with neither that nor a labelled header below it starts a message with
+  an unknown sender and time, even if that has no text. So does pasted text above the first header.
 - A line like "On ..., Ann wrote:" starts a message if it has two of these: a readable date, an
   address, and a quote below it. It doesn't if its sender reads like a sentence.
 - Text below a quote, or between its lines, belongs to the message that quotes it. Without quote

@@ -2,7 +2,7 @@
 import ./headers { Entry, Header }
 import ./labels { DateOrder, Labels }
 import ./ledger { Place }
-import ./lines { Line }
+import ./lines { Line, skip_blanks }
 import ./replies
 import ./source { Mail }
 
@@ -56,9 +56,14 @@ fn Chain.add_body(edit self, lines: [Line], labels: Labels) {
       // quote of the same depth.
       opens_quote = last_depth < line.depth and header.body_depth == line.depth
       open.truncate(@count_within(open, if opens_quote { last_depth } else { line.depth }))
+      last_depth = header.body_depth
+      if leads_to_reply(header, lines, labels) {
+        @places.push(:removed(:separator))
+        continue
+      }
+
       @add_message(lines, header, headers.untangled(header.entries, labels), open[open.size - 1])
       open.push(@links.size - 1)
-      last_depth = header.body_depth
     } else {
       // Deeper messages stay open, since a reply can be written between their lines.
       @places.push(:text(open[@count_within(open, line.depth) - 1]))
@@ -69,6 +74,13 @@ fn Chain.add_body(edit self, lines: [Line], labels: Labels) {
 
 fn header_at(lines: [Line], start: Size, labels: Labels) -> Header? {
   headers.header_at(lines, start, labels) else replies.header_at(lines, start, labels)
+}
+
+// Returns whether a header is only a separator, whose message begins with the reply line below it.
+fn leads_to_reply(header: Header, lines: [Line], labels: Labels) -> Bool {
+  if not header.entries.is_empty() { return false }
+  next = skip_blanks(lines, header.end)
+  next < lines.size and replies.header_at(lines, next, labels) is not none
 }
 
 // Counts the open messages whose text is quoted at most `depth` times.

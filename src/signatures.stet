@@ -59,6 +59,10 @@ pub fn find(letters: [Letter], order: [Size], lines: [Line], labels: Labels) -> 
   repeated = repeats_in(endings)
   only_copied = repeated.difference(shared_by_originals(endings))
   removable = endings.map(ending => ending.removable(repeated, only_copied, lines, labels))
+  prove every at, found in removable {
+    every line in found { is_repeated(letters, lines, at, line) }
+  }
+
   spared = last_instructions(endings, removable, order, lines)
   removable.map(found => found.filter(line => not spared.has(line)))
 }

@@ -25,6 +25,7 @@ november = ноября | нояб | ноя
 december = декабря | дек
 
 date-word = понедельник | вторник | среда | четверг | пятница | суббота | воскресенье
+date-word = среду | пятницу | субботу | во
 date-word = пн | вт | ср | чт | пт | сб | вс | пнд | втр | срд | чтв | птн | сбт | вск
 date-word = в | г. | года
 

@@ -46,7 +46,7 @@ pub fn read(text: Str, labels: Labels, order: DateOrder? = none) -> Written? {
     is_all_read: not has_skipped_number
       and not has_long_lead(text)
       and is_comment(words[at..])
-      and parts.explains(words[..at], day, labels),
+      and parts.explains(words[..at - gap], day, labels),
   }
 }
 
@@ -85,9 +85,11 @@ fn Parts.explains(self, words: [Token], day: Day, labels: Labels) -> Bool {
   end = if text_at(words, words.size - 1) == ")" { words.size - 2 } else { words.size }
   var at: Size = 0
   while at < end {
-    if day_part_after(words[at..], labels) is some((part, size)) and @is_in(part) {
+    if words[at].kind != :word {
+      at += 1
+    } else if day_part_after(words[at..], labels) is some((part, size)) and @is_in(part) {
       at += size
-    } else if words[at].kind != :word or @explains_word(words, at, day, labels) {
+    } else if @explains_word(words, at, day, labels) {
       at += 1
     } else {
       return false

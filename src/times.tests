@@ -42,3 +42,7 @@ test "a missing year comes from a neighbor, even across New Year" {
   expect shown(["1 Jan 2027", "Dec 31, 23:50"])[1] == "2026-12-31 23:50 [no_year, no_zone]"
   expect shown(["Dec 31, 23:50"]) == ["unknown time [unreadable]"]
 }
+
+test "a remark after a date with no year is no second doubt" {
+  expect shown(["1 Jan 2027", "2 Jan 9:00:00 +0100 (Rome Time)"])[1].ends_with(" [no_year]")
+}

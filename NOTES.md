@@ -1,14 +1,10 @@
 # Notes
 
 ## Open questions
-- **Who supplies the label lists?** SPEC.md says "supplied label lists". Both readings work: some
-  lists come with the program, and the user can add more.
-- **What if dates with time zones contradict the nesting?** The dates win, since forwards that were
-  pasted one below another only look nested. The message that is dated later than its forwarder is
-  marked.
-- **Is a From, To and Date right below a separator a header or an itinerary?** With no address or
-  subject, they look the same. They're taken as the header, as they are next to a stray Subject
-  line, and both the time and the sender are marked. They could stay in the text instead.
+- **Should unlisted fields lead a header on to a bare Date?** They do, like any listed field that it
+  lacks. So a From with an address, `Flight: AZ1822` and a flight's `Date:` are a header, whose time
+  is certain unless a From or a To comes next. The Date may also be the first line of a header that
+  touches it. Such a time could be marked instead, at the cost of marking some real ones.
 
 ## Rules that must always hold
 1. No line is lost: each one is in exactly one message, or in the list of removed material.
@@ -26,10 +22,10 @@
 - A saved email's lines are those of its decoded text, so their numbers may differ from the file's.
   Its plain version is read if it has one that isn't blank, and otherwise its HTML. Attached files
   are only named. Text above its first part is removed as technical, and text below its last is
-  read as the end of its body. Lines that were sent as `format=flowed` aren't joined again.
+  read as the end of its body.
 - The emails of a mailbox file stand side by side, and none forwards another.
 - Text that names no charset is UTF-8 if most of what's beyond ASCII is valid as that. Any other
-  byte is Windows-1252. A line ends at a line feed, and not at a carriage return alone.
+  byte is Windows-1252.
 - Of HTML, comments, styles, scripts and the title aren't text, and only a web link shows its
   address. From a tag or a comment that's never closed, the rest is shown as it was written. Text
   that's hidden by its style is shown like any other.
@@ -46,6 +42,8 @@
 - A recipient's address only counts for that if it's on the field's own line, or wraps at its `<`.
   A To or a Date that directly follows an itinerary's From stays with the itinerary. But a header
   takes in a field that it lacks from an itinerary that touches its end.
+- A bare From, To and Date right below a separator, or next to a stray Subject line, are a header,
+  and both its time and its sender are marked.
 - Below a From that has an address, up to three `Label: value` lines in a row that no list names are
   shown as fields, if a listed field that the header lacks comes directly after them. They don't
   count toward making a header, and a line that can be the rest of a wrapped value is read as that.
@@ -77,6 +75,8 @@
 - A year of two digits is from 1970 to 2069, and comes last unless the language puts it first.
 - 03/04/2026 is read by the header's language, and 03.04.2026 day first. In English, the reading
   closest to the neighboring dates is taken, and marked. A missing year is guessed the same way.
+- Certain times win over the nesting, since forwards that were pasted one below another only look
+  nested. A message that's dated later than its forwarder is marked.
 - Where neither the nesting nor certain times decide, messages go by their clocks as written, and
   an undated one goes just before its forwarder. On a tie, the one further down is the older.
 - Of several addresses in a From, the last is the sender's, unless it's in a closing remark like
@@ -86,9 +86,9 @@
 
 **Signatures and footers**
 - They're removed from every message, the first included, except for the short paragraph that
-  README.md says stays once. It takes two different messages from one
-  known sender, so two copies of a message don't count. Unless the text follows a sign-off, nor do
-  two of which one holds all of the other.
+  README.md says stays once. It takes two different messages from one known sender, so two copies of
+  a message don't count. Unless the text follows a sign-off, nor do two of which one holds all of
+  the other.
 - A sender is known by its address, or by its name if it has none. A bare name that goes with
   several addresses elsewhere in the email is no known sender.
 - After a closing, `--` or the sender's name, any repeated line goes. Otherwise only whole repeated

@@ -48,8 +48,8 @@
   shown as fields, if a listed field that the header lacks comes directly after them. They don't
   count toward making a header, and a line that can be the rest of a wrapped value is read as that.
   Any other unlisted field ends a header. The colon of a clock or a link doesn't make a label.
-- That goes for a header with a blank line after every field too, unless the field after them is a
-  Date, or a To with no address.
+- A header with a blank line after every field takes in unlisted ones too, unless the field after
+  them is a Date, or a To with no address.
 - Fields that run together after the From, on its line, are split if that's a header by the rules
   above.
 - A separator and a line like "On ..., Ann wrote:" start one message, if nothing but blank lines is
@@ -93,8 +93,9 @@
   several addresses elsewhere in the email is no known sender.
 - After a closing, `--` or the sender's name, any repeated line goes. Otherwise only whole repeated
   paragraphs at the very end do. Nothing above a closing goes.
-- For that short paragraph, the sign-off is a message's last closing, or else its first `--`, or else
-  the sender's name. A first line is none, and lines above the name are a paragraph of their own.
+- For the short paragraph that stays once, a message's sign-off is its last closing, or else its
+  first `--`, or else the sender's name. A first line like "Thanks!" is none. Lines just above the
+  name count as a paragraph of their own.
 - A message's first line always stays, as do the line after a greeting and a postscript.
 - So does a paragraph with a date, a clock time or a booking code. In a paragraph of 30 words or
   more it takes two of those three. In the one with the sender's sign-off, or just below it, it

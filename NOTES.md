@@ -1,10 +1,10 @@
 # Notes
 
 ## Open questions
-- **Should unlisted fields lead a header on to a bare Date?** They do, like any listed field that it
-  lacks. So a From with an address, `Flight: AZ1822` and a flight's `Date:` are a header, whose time
-  is certain unless a From or a To comes next. The Date may also be the first line of a header that
-  touches it. Such a time could be marked instead, at the cost of marking some real ones.
+- **Should a single unlisted field below a To or a Subject mark the Date after it?** It doesn't,
+  since that line is read as the rest of a wrapped value, and so is no field. With `Subject: Trip`,
+  `Flight: AZ1822` and a flight's `Date:`, the time is still certain. Marking it would also mark the
+  real date below a wrapped subject that has a colon.
 
 ## Rules that must always hold
 1. No line is lost: each one is in exactly one message, or in the list of removed material.
@@ -16,6 +16,9 @@
 6. Text is removed as a signature or footer only if the same sender repeats it, and that never
    empties a message.
 7. Nothing in an email can send commands to my terminal.
+8. A time on the desk's clock is the same moment as the one that was written, in its written or
+   assumed zone. A time with neither is never converted.
+9. A time with an assumed zone is never shown as certain, and never overrules the nesting.
 
 ## Other rules
 **Lines**
@@ -62,10 +65,13 @@
 - A message that was forwarded twice is shown twice.
 
 **Times and senders**
-- A time is shown in the zone that it was written in. Zone names with several meanings, such as CST,
-  IST and BST, count as no zone unless a label list defines them. So do the end of a range like
-  10:15-11:30, a bare +1, and a name with more after it, like CET+2. After a clock with no seconds,
-  a name with a word after it is taken for the sender's, as in "10:15 Z Hotels".
+- Without `--clock`, a time is shown in the zone that it was written in.
+- Zone names with several meanings, such as CST, IST and BST, count as no zone unless a label list
+  defines them. So do the end of a range like 10:15-11:30, a bare +1, and a name with more after it,
+  like CET+2. After a clock with no seconds, a name with a word after it is taken for the sender's,
+  as in "10:15 Z Hotels".
+- A date that isn't a "Sent", and that a header reaches directly after unlisted fields, is marked as
+  possibly a trip's. A saved email's own header is exempt.
 - A time is marked if its date has a number too many, or words after its zone that aren't in
   brackets. So is the time of a header that has a From and a To, but no address and no "Sent".
 - A time is also marked if a month, a zone or a part of the day disagrees with what was read. A
@@ -77,12 +83,32 @@
   closest to the neighboring dates is taken, and marked. A missing year is guessed the same way.
 - Certain times win over the nesting, since forwards that were pasted one below another only look
   nested. A message that's dated later than its forwarder is marked.
-- Where neither the nesting nor certain times decide, messages go by their clocks as written, and
-  an undated one goes just before its forwarder. On a tie, the one further down is the older.
+- Where neither the nesting nor certain times decide, messages go by their times in their written or
+  assumed zones, and a time with neither counts as UTC. An undated message goes just before its
+  forwarder. On a tie, the one further down is the older.
 - Of several addresses in a From, the last is the sender's, unless it's in a closing remark like
   "(via desk@hotel.example)".
 - A sender with only a name gets the address of the other senders with that name, if they have just
   one, and is marked. The title of a removed signature is marked if any of its senders is.
+
+**The desk's clock** (only with `--clock`)
+- A time with a date and a clock but no zone takes the first of these: the desk's zone, if no
+  message in the history forwards it; the zone given for the address that's shown for its forwarder,
+  or else for that domain; the offset of its forwarder's time, if that's certain and nothing
+  forwards that message; the zone for anyone else. If that zone's clocks skip the time or show it
+  twice, it takes none, and keeps the doubts that it has without `--clock`.
+- The doubt about the zone names the one that was assumed, and "part of the date isn't understood"
+  follows it where that's so. If no zone applies, it names the forwarder's address, if there is one.
+- Each time with a written or assumed zone is shown with the desk's offset at that moment. If that
+  changes its offset and no doubt quotes its date, a line with `=` gives the original. Any other
+  time with a date is followed by `(as written)`.
+- A converted time that's a later minute than its direct forwarder's converted time is marked as
+  seeming later, unless it's flagged as dated later. That moves no message.
+- A zone's name is case-sensitive, and follows the last `=` of a `--zone`. A wrong `--zone` is
+  refused even if a later one replaces it.
+- A time that would fall outside the years 0 to 9999 on the desk's clock is shown as written.
+- Where the desk's offset had seconds, as many did a century ago, the nearest whole minute is used
+  for both the clock and the offset, so the moment stays exact.
 
 **Signatures and footers**
 - They're removed from every message, the first included, except for the short paragraph that

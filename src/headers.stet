@@ -45,6 +45,16 @@ pub fn may_begin_itinerary(last: Entry, next: Line, labels: Labels) -> Bool {
     and labels.field(label) is some(:from | :to)
 }
 
+// Returns whether a header only reaches its Date by way of unlisted fields, such as a flight
+// number. A saved email's own header has none, since what no list names there is technical.
+pub fn has_date_after_unlisted(entries: [Entry], labels: Labels) -> Bool {
+  at = entries.find_where(entry => entry.field == :date) else return false
+  above = entries.get(at - 1) else return false
+  above.field == :other
+    and labels.field(above.label) is none
+    and not labels.is_sent(entries[at].label)
+}
+
 // Says whether an entry's first line begins with its label, and that's a label of its field. One
 // that no list names can only be an `other` field.
 spec fn Entry.is_written_in(self, lines: [Line], labels: Labels) -> Bool {

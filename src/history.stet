@@ -295,7 +295,10 @@ fn given_date(
   text = value_of(entries, :date) else return :nothing
   if text.is_empty() { return :nothing }
   written = dates.read(text, labels, date_order) else return :unreadable
-  :written(written, touches_itinerary or headers.may_be_itinerary(entries, labels))
+  may_be_trip = touches_itinerary
+    or headers.may_be_itinerary(entries, labels)
+    or headers.has_date_after_unlisted(entries, labels)
+  :written(written, may_be_trip)
 }
 
 fn weighed(time: Time) -> Sent {

@@ -531,3 +531,28 @@ test "a separator and the reply line below it start one message" with scenarios 
     expect run_command("", input: input) == CommandResult { stdout }
   })
 }
+
+test "a date right after a field that no list names is marked" with scenarios {
+  input = """
+    From: ops@air.example
+    Flight: AZ1822
+    Date: 9 March 2026 10:15 +0100
+
+    Is it right?
+    """
+  stdout = """
+    1 message, oldest first. A ? marks what is uncertain.
+
+    [1] 2026-03-09 10:15 +01:00 ?  ops@air.example
+        ? it could be the date of a trip, and not of the message: "9 March 2026 10:15 +0100"
+        Flight: AZ1822
+        | Is it right?
+
+    Removed: 0 lines of text and 1 blank line.
+
+    """
+  options = "--brief"
+  with_tool(() => {
+    expect run_command(options, input: input) == CommandResult { stdout }
+  })
+}

@@ -406,10 +406,16 @@ table Labelled | from: Str  | to: Str    | date: Str | sent: Str    | subject: S
   chinese      | "发件人：" | "收件人：" | "日期："  | "发送时间：" | "主题："
 }
 
-test "a header's last date is in doubt just when an itinerary's From or To goes on from it" {
+test "a last date is in doubt just when a From or To goes on from it, or it follows unlisted fields" {
   its = each(Labelled.all)
   (from, to, subject) = ("{its.from} a@x", "{its.to} b@x", "{its.subject} Hi")
-  above = each("{from}\n{to}", "{subject}\n{from}\n{to}", "{from}\nX: 1\n{to}\nY: 2\nZ: 3")
+  (above, ends_unlisted) = each(
+    ("{from}\n{to}", false),
+    ("{subject}\n{from}\n{to}", false),
+    ("{from}\nX: 1\n{to}", false),
+    ("{from}\nX: 1\n{to}\nY: 2\nZ: 3", true),
+  )
+
   label = each(its.date, its.sent)
   (below, is_trip) = each(
     ("{its.from} Lisbon\n{its.to} Paris", true),
@@ -423,7 +429,8 @@ test "a header's last date is in doubt just when an itinerary's From or To goes 
   marks = each("", "> ")
   email = "{above}\n{label} 9 March 2026 10:15 +0100\n{below}"
   report = printed(email.lines().map(line => marks + line).join("\n"))
-  expected = if is_trip and label == its.date { " ?  a@x\n{trip_doubt}" } else { "  a@x\n" }
+  is_doubted = (is_trip or ends_unlisted) and label == its.date
+  expected = if is_doubted { " ?  a@x\n{trip_doubt}" } else { "  a@x\n" }
   expect report.contains("] 2026-03-09 10:15 +01:00{expected}")
 }
 
@@ -435,4 +442,33 @@ test "a date isn't a trip's if the From below it is someone else's text, or it's
     "MIME-Version: 1.0\nFrom: a@x\nDate: 9 March 2026 10:15 +0100\n\nFrom: Lisbon\nTo: Paris",
   )
   expect printed(email).contains("] 2026-03-09 10:15 +01:00  a@x\n")
+}
+
+test "a date is in doubt if it comes directly after unlisted fields, unless it's a Sent" {
+  its = each(Labelled.all)
+  (between, is_after_unlisted) = each(
+    ("Flight: AZ1", true),
+    ("Flight: AZ1\nSeat: 4A\nGate: B2", true),
+    ("Importance: high\nFlight: AZ1\nSeat: 4A", true),
+    ("Importance: high", false),
+    ("Flight: AZ1\nImportance: high", false),
+    ("Flight: AZ1\n{its.to} b@x", false),
+  )
+
+  label = each(its.date, its.sent)
+  below = each("", "{its.subject} Hi\n", "Seat: 4A\n{its.subject} Hi\n")
+  report = printed("{its.from} a@x\n{between}\n{label} 9 March 2026 10:15 +0100\n{below}\nText")
+  expected = if is_after_unlisted and label == its.date {
+    " ?  a@x\n{trip_doubt}: "
+  } else {
+    "  a@x\n"
+  }
+
+  expect report.contains("] 2026-03-09 10:15 +01:00{expected}")
+}
+
+test "a saved email's own date is certain after any field" {
+  header = "MIME-Version: 1.0\nFrom: a@x\n{each("Flight: AZ1", "From: b@x")}\nDate: 9 March 2026 10:15 +0100"
+  attached = "From: c@x\nContent-Type: message/rfc822\n\n{header}"
+  expect printed("{each(header, attached)}\n\nHi").contains("] 2026-03-09 10:15 +01:00  a@x\n")
 }

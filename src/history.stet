@@ -1,6 +1,7 @@
 // Turns the lines of an email into the messages that they hold.
 import ./chain
 import ./dates
+import ./desk { Desk, DeskTime }
 import ./headers { Entry, value_of }
 import ./labels { DateOrder, Labels }
 import ./ledger { Kept, Place, Removal }
@@ -17,6 +18,7 @@ pub data Message {
   forwarder: Size?,
   sender: Sender,
   time: Time,
+  desk_time: DeskTime?,
   is_contradicted: Bool,
   entries: List<Entry>,
   date_order: DateOrder?,
@@ -26,7 +28,9 @@ pub data Message {
 }
 
 // `messages` are in the order that they begin in the email, and `order` lists them oldest first.
+// `clock` names the desk's zone, if one was given.
 pub data History {
+  clock: Text?,
   lines: List<Line>,
   messages: List<Message>,
   order: List<Size>,
@@ -76,7 +80,7 @@ spec fn History.is_signature(self, line: Size, at: Int) -> Bool {
   }
 }
 
-pub fn unpack(source: Source, labels: Labels) -> History {
+pub fn unpack(source: Source, labels: Labels, desk: Desk? = none) -> History {
   claim result.lines.size == source.lines.size
   claim every at, line in result.lines { line.raw == source.lines[at] }
 
@@ -160,6 +164,8 @@ pub fn unpack(source: Source, labels: Labels) -> History {
 
   ordering = order.arrange(nodes)
 
+  desk_times = sent.map(each => if desk is some(its) { its.convert(each) } else { none })
+
   letters = letters_of(places, from)
   accounts =
     ledger.gather(without_signatures(places, letters, ordering.order, lines, labels), links.size)
@@ -167,6 +173,7 @@ pub fn unpack(source: Source, labels: Labels) -> History {
     forwarder: links[at].forwarder,
     sender: from[at],
     time: sent[at],
+    desk_time: desk_times[at],
     is_contradicted: ordering.is_contradicted[at],
     entries: links[at].entries,
     date_order: links[at].date_order,
@@ -196,7 +203,14 @@ pub fn unpack(source: Source, labels: Labels) -> History {
 
   // Pasted text that begins with a header has no text outside it.
   oldest_first = ordering.order.filter(at => at > 0 or messages[at].kept != Kept {})
-  history = History { lines, messages, order: oldest_first, removed: accounts.removed }
+  history = History {
+    clock: desk?.clock.name,
+    lines,
+    messages,
+    order: oldest_first,
+    removed: accounts.removed,
+  }
+
   prove identical(written_senders(history.messages), written)
 
   // These are the letters that the claim on signatures asks for.

@@ -6,7 +6,7 @@ import ./terminal_text { is_safe }
 
 pub data Report { messages: List<Item>, removed: List<Removed> }
 
-// Messages are numbered from 1, oldest first.
+// Messages are numbered from 1, oldest first. Without a desk's clock, a `Text??` is left out.
 pub data Item {
   number: Int,
   forwarded_in: Int?,
@@ -14,6 +14,7 @@ pub data Item {
   address: Text,
   sender_doubt: Text?,
   time: Text?,
+  desk_time: Text??,
   time_doubts: List<Text>,
   fields: List<Field>,
   text: Text,
@@ -102,6 +103,7 @@ fn item_of(history: History, at: Size, numbers: Map<Int, Int>) -> Item {
     address: message.sender.address,
     sender_doubt: message.sender.doubt.map(doubt => "{doubt.name}"),
     time: message.time.iso_8601(),
+    desk_time: history.clock.map(_ => message.desk_time?.iso_8601()),
     time_doubts: time_doubts(message),
     fields: message.entries
       .filter(entry => entry.field != :technical)

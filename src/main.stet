@@ -1,9 +1,10 @@
-// unchain [--labels LIST]... [--brief | --json] [FILE]
+// unchain [--labels LIST]... [--clock ZONE] [--brief | --json] [FILE]
 //
 // This is the only module that reads or writes anything.
 import cli
 import io
 import system
+import ./desk { Desk }
 import ./history
 import ./json_report
 import ./labels { Labels }
@@ -20,12 +21,13 @@ claim never uses Log except [report_error, cli.read, cli.report]
 data Options {
   file: cli.FileOrDash?,
   labels: List<cli.File>,  // add a label list to the built-in ones
+  clock: Text?,            // show times in the desk's zone, such as Europe/London
   brief: Bool,             // leave out the list of removed material
   json: Bool,              // print JSON, which has every line and its number
 } where not (brief and json), "--brief and --json can't be used together"
 
 Options is cli.Cli {
-  file as "FILE", labels as "-l --labels LIST", brief as "-b --brief"
+  file as "FILE", labels as "-l --labels LIST", clock as "--clock ZONE", brief as "-b --brief"
 }
 
 // The ways that a run can fail. Each one holds the message for the user.
@@ -43,6 +45,15 @@ fn read_labels(files: [cli.File]) -> Labels {
   all
 }
 
+fn read_desk(options: Options) -> Desk? {
+  clock = try options.clock
+  Desk(clock) catch problem {
+    fail Failure.bad_input(match problem {
+      :unknown_zone(name) => "\"{name}\" isn't a known time zone, such as Europe/London"
+    })
+  }
+}
+
 fn read_email(file: cli.FileOrDash?) -> List<u8> {
   reader = io.reader_or_stdin(file?.path())
   reader.read_all()
@@ -56,13 +67,14 @@ fn print(output: Str) {
 }
 
 fn run(options: Options) {
+  clocks = read_desk(options)
   known = read_labels(options.labels)
   bytes = read_email(options.file) catch e { fail Failure.bad_input("{e}") }
   email = source.decode(bytes, known) catch _ {
     fail Failure.bad_input("the input is neither text nor an email in .eml format")
   }
 
-  unpacked = history.unpack(email, known)
+  unpacked = history.unpack(email, known, clocks)
   output = if options.json {
     json_report.write(unpacked)
   } else {

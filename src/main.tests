@@ -556,3 +556,70 @@ test "a date right after a field that no list names is marked" with scenarios {
     expect run_command(options, input: input) == CommandResult { stdout }
   })
 }
+
+test "--clock converts each time that has a zone, and shows the others as written" with scenarios {
+  input = """
+    From: a@x
+    Sent: 4 June 2026 19:40:00 -0500
+
+    four
+
+    From: b@x
+    Sent: 4 June 2026 12:00:00 +0100
+
+    three
+
+    From: c@x
+    Sent: 3 June 12:00:00 +0200
+
+    two
+
+    From: d@x
+    Sent: 2 June 2026
+
+    one
+    """
+  stdout = """
+    4 messages, oldest first, on the clock of Europe/London. A ? marks what is uncertain.
+
+    [1] 2026-06-02 (as written) ?  d@x
+        ? no time of day is given: "2 June 2026"
+        | one
+
+    [2] 2026-06-03 11:00 +01:00 ?  c@x
+        ? the year is a guess: "3 June 12:00:00 +0200"
+        | two
+
+    [3] 2026-06-04 12:00 +01:00  b@x
+        | three
+
+    [4] 2026-06-05 01:40 +01:00  a@x
+        = 2026-06-04 19:40 -05:00
+        | four
+
+    Removed: 0 lines of text and 7 blank lines.
+
+    """
+  with_tool(() => {
+    expect run_command("--brief --clock Europe/London", input: input) == CommandResult { stdout }
+  })
+}
+
+test "the JSON has the desk's time only with --clock" with scenarios {
+  input = "Help\n\nFrom: a@x\nSent: 4 June 2026 19:40:30 -0500\n\nHi"
+  with_tool(() => {
+    expect not run_command("--json", input: input).stdout.contains("desk_time")
+    output = run_command("--json --clock UTC", input: input).stdout
+    expect output.contains(`"desk_time": "2026-06-05T00:40:30+00:00",`)
+    expect output.contains(`"desk_time": null,`)
+  })
+}
+
+test "a wrong zone ends the tool with 2, and is named" with scenarios {
+  with_tool(() => {
+    expect run_command("--clock Europe/Lisboa in") == CommandResult {
+      exit_code: 2,
+      stderr: "unchain: \"Europe/Lisboa\" isn't a known time zone, such as Europe/London\n",
+    }
+  })
+}

@@ -47,7 +47,9 @@ pub fn write(history: History, is_brief: Bool) -> Text {
   claim Page.add_message.calls.size == history.order.size
 
   var page = Page {}
-  page.add("{history.order.size.with_noun("message")}, oldest first. A ? marks what is uncertain.")
+  count = history.order.size.with_noun("message")
+  clock = history.clock.map(name => ", on the clock of {name}") else ""
+  page.add("{count}, oldest first{clock}. A ? marks what is uncertain.")
   for position, at in history.order {
     page.add("")
     page.add_message(history, history.messages[at], position + 1)
@@ -62,16 +64,21 @@ pub fn write(history: History, is_brief: Bool) -> Text {
 }
 
 fn Page.add_message(edit self, history: History, message: Message, number: Int) {
-  claim any Page.add(_, line) returned _ { line == heading(message, number) }
+  claim any Page.add(_, line) returned _ {
+    line == heading(message, number, history.clock is not none)
+  }
+
   claim every text in history.text_of(message) {
     any Page.add(_, line) returned _ { line == "    | {text}" }
   }
 
-  @add(heading(message, number))
+  @add(heading(message, number, history.clock is not none))
   if not message.time.is_certain() {
     doubts = message.time.doubts.map(doubt => doubt.message).join("; ")
     written = value_of(message.entries, :date) else ""
     @add("    ? {doubts}{if written.is_empty() { "" } else { ": \"{written}\"" }}")
+  } else if message.desk_time is some(converted) and converted.offset != message.time.offset {
+    @add("    = {message.time.shown()}")
   }
 
   if message.is_contradicted {
@@ -93,7 +100,7 @@ fn Page.add_message(edit self, history: History, message: Message, number: Int) 
   for line in history.text_of(message) { @add("    | {line}") }
 }
 
-fn heading(message: Message, number: Int) -> Text {
+fn heading(message: Message, number: Int, has_clock: Bool) -> Text {
   // A ? follows the time, and the sender, just when it's in doubt.
   spec time_mark = if message.time.doubts.is_empty() and not message.is_contradicted {
     ""
@@ -103,10 +110,19 @@ fn heading(message: Message, number: Int) -> Text {
 
   spec sender_mark = if message.sender.doubt is none { "" } else { " ?" }
   claim result
-    == "[{number}] {message.time.shown()}{time_mark}  {message.sender.shown()}{sender_mark}"
+    == "[{number}] {shown_time(message, has_clock)}{time_mark}  {message.sender.shown()}{sender_mark}"
 
-  when = marked(message.time.shown(), message.time.is_certain() and not message.is_contradicted)
+  when = marked(
+    shown_time(message, has_clock),
+    message.time.is_certain() and not message.is_contradicted,
+  )
   "[{number}] {when}  {marked(message.sender.shown(), message.sender.doubt is none)}"
+}
+
+fn shown_time(message: Message, has_clock: Bool) -> Text {
+  if message.desk_time is some(converted) { return converted.shown() }
+  written = message.time.shown()
+  if has_clock and message.time.date is not none { "{written} (as written)" } else { written }
 }
 
 fn marked(text: Str, is_certain: Bool) -> Text {

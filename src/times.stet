@@ -186,8 +186,8 @@ pub fn Time.iso_8601(self) -> Text? {
   text
 }
 
-fn offset_text(offset: Offset) -> Text {
-  claim every hours in 0..=14 {
+pub fn offset_text(offset: Int) -> Text {
+  claim every hours in 0..24 {
     every minutes in 0..60 {
       if offset == hours * 60 + minutes {
         result == "+{hours.zero_pad(2)}:{minutes.zero_pad(2)}"

@@ -1,8 +1,9 @@
-// Puts times on the clock of the desk that reads them.
+// Puts times on the clock of the desk that reads them, and assumes a zone for those that have none.
 import time { Date, TimeOfDay }
 import tzdata
 import zone
-import ./times { Time, offset_text }
+import ./labels { Offset }
+import ./times { Assumed, Given, Time, offset_text }
 
 pub data Zone { name: Text, rules: zone.Zone }
 
@@ -17,12 +18,53 @@ fn zone_named(name: Str) -> Zone {
   Zone { name, rules }
 }
 
+// The clock by which someone's mail program writes the dates that it quotes.
+type Basis = in_zone(read Zone) | at_offset(Offset)
+
+// Returns the times, with a zone assumed wherever one is lacking and can be. `forwarders` has for
+// each message the one in the history that it's directly nested in.
+pub fn Desk.with_zones(self, sent: [Time], given: [Given], forwarders: [Size?]) -> List<Time> {
+  bases = List.filled_by(sent.size, at => basis_of(sent[at], forwarders[at] is none))
+  List.filled_by(sent.size, at => {
+    basis: Basis? = if forwarders[at] is some(outer) { bases[outer] } else { :in_zone(@clock) }
+    with_zone(sent[at], given[at], basis)
+  })
+}
+
+// Returns the clock for the dates of the messages that this one forwards.
+fn basis_of(sent: Time, is_outermost: Bool) -> Basis? {
+  if is_outermost and sent.is_certain() and sent.offset is some(offset) {
+    return :at_offset(offset)
+  }
+
+  none
+}
+
+fn with_zone(take sent: Time, given: Given, basis: Basis?) -> Time {
+  (some(date), some(clock), none) = (sent.date, sent.clock, sent.offset) else return sent
+  known = basis else return Time { ..sent, lacks_given_zone: true }
+  if known.assumed_at(date, clock) is some(assumed) { sent.assume(assumed, given) }
+  sent
+}
+
+// Returns none for a time that the clock skips, or shows twice.
+fn Basis.assumed_at(self, date: Date, clock: TimeOfDay) -> Assumed? {
+  match self {
+    :at_offset(offset) => Assumed { name: offset_text(offset), seconds_ahead: offset * 60 }
+    :in_zone(its) => {
+      :unique(moment) = its.rules.to_moment(zone.LocalTime { date, time: clock }) else return none
+      Assumed { name: its.name, seconds_ahead: its.rules.offset_at(moment).seconds }
+    }
+  }
+}
+
 // A moment as the desk's clock shows it, which is then `offset` minutes ahead of UTC.
 pub data DeskTime { date: Date, clock: TimeOfDay, offset: Int }
 
-// Returns none for a time with no zone, or one that would leave the years 0 to 9999.
+// Returns none for a time with no written or assumed zone, or one that would leave the years 0 to
+// 9999.
 pub fn Desk.convert(self, written: Time) -> DeskTime? {
-  if written.offset is none { return none }
+  if written.seconds_ahead() is none { return none }
   seconds = try written.seconds()
 
   // An old offset can have seconds. They're rounded before the clock is set, to keep the moment.

@@ -153,9 +153,14 @@ pub fn unpack(source: Source, labels: Labels, desk: Desk? = none) -> History {
       and headers.may_begin_itinerary(last, lines[last.end], labels)
   })
 
-  sent = times.settle(List.filled_by(links.size, at => {
+  given = List.filled_by(links.size, at => {
     given_date(links[at].entries, links[at].date_order, touches_itinerary[at], labels)
-  }))
+  })
+
+  var sent = times.settle(given)
+  if desk is some(its) {
+    sent = its.with_zones(sent, given, shown_forwarders(links, places))
+  }
 
   nodes = List.filled_by(links.size, at => Node {
     forwarder: links[at].forwarder,
@@ -223,6 +228,12 @@ pub fn unpack(source: Source, labels: Labels, desk: Desk? = none) -> History {
   }
 
   history
+}
+
+// The email itself forwards nothing if it has no lines, since it's then left out of the history.
+fn shown_forwarders(links: [chain.Link], places: [Place]) -> List<Size?> {
+  is_first_shown = places.any(place => place is :header(0) | :text(0))
+  links.map(link => if link.forwarder == 0 and not is_first_shown { none } else { link.forwarder })
 }
 
 proof fn nests_alike(messages: [Message], nodes: [Node], inner: Size, outer: Size) {

@@ -15,6 +15,7 @@ pub data Item {
   sender_doubt: Text?,
   time: Text?,
   desk_time: Text??,
+  assumed_zone: Text??,
   time_doubts: List<Text>,
   fields: List<Field>,
   text: Text,
@@ -104,6 +105,7 @@ fn item_of(history: History, at: Size, numbers: Map<Int, Int>) -> Item {
     sender_doubt: message.sender.doubt.map(doubt => "{doubt.name}"),
     time: message.time.iso_8601(),
     desk_time: history.clock.map(_ => message.desk_time?.iso_8601()),
+    assumed_zone: history.clock.map(_ => message.time.assumed.map(assumed => "{assumed.name}")),
     time_doubts: time_doubts(message),
     fields: message.entries
       .filter(entry => entry.field != :technical)

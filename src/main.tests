@@ -605,13 +605,14 @@ test "--clock converts each time that has a zone, and shows the others as writte
   })
 }
 
-test "the JSON has the desk's time only with --clock" with scenarios {
+test "the JSON has the desk's time and the assumed zone only with --clock" with scenarios {
   input = "Help\n\nFrom: a@x\nSent: 4 June 2026 19:40:30 -0500\n\nHi"
   with_tool(() => {
-    expect not run_command("--json", input: input).stdout.contains("desk_time")
+    expect not run_command("--json", input: input).stdout
+      .contains(each("desk_time", "assumed_zone"))
     output = run_command("--json --clock UTC", input: input).stdout
     expect output.contains(`"desk_time": "2026-06-05T00:40:30+00:00",`)
-    expect output.contains(`"desk_time": null,`)
+    expect output.contains(`"desk_time": null,`) and output.contains(`"assumed_zone": null,`)
   })
 }
 

@@ -4,6 +4,7 @@ import ./headers { value_of }
 import ./history { History, Message }
 import ./ledger { Reason }
 import ./terminal_text { is_harmless, is_safe }
+import ./times { Doubt }
 
 // All of the report goes through `add`, so that an email can't send commands to the terminal.
 type Page { text: Text = "" }
@@ -74,7 +75,7 @@ fn Page.add_message(edit self, history: History, message: Message, number: Int) 
 
   @add(heading(message, number, history.clock is not none))
   if not message.time.is_certain() {
-    doubts = message.time.doubts.map(doubt => doubt.message).join("; ")
+    doubts = message.time.doubts.map(doubt => worded(doubt, message, history)).join("; ")
     written = value_of(message.entries, :date) else ""
     @add("    ? {doubts}{if written.is_empty() { "" } else { ": \"{written}\"" }}")
   } else if message.desk_time is some(converted) and converted.offset != message.time.offset {
@@ -98,6 +99,20 @@ fn Page.add_message(edit self, history: History, message: Message, number: Int) 
 
   // The bar keeps a message's text from passing for a heading.
   for line in history.text_of(message) { @add("    | {line}") }
+}
+
+// A doubt about the zone names the one that was assumed, or else whose zone would settle it.
+fn worded(doubt: Doubt, message: Message, history: History) -> Text {
+  if doubt == :assumed_zone and message.time.assumed is some(assumed) {
+    return "{doubt.message} {assumed.name}"
+  }
+
+  if doubt == :no_zone and message.time.lacks_given_zone and message.forwarder is some(outer) {
+    address = history.messages[outer].sender.address
+    if not address.is_empty() { return "the time zone of {address} isn't known" }
+  }
+
+  doubt.message
 }
 
 fn heading(message: Message, number: Int, has_clock: Bool) -> Text {

@@ -1,3 +1,4 @@
+import ./desk { Desk }
 import ./labels
 import ./source
 import ./tokens
@@ -471,4 +472,63 @@ test "a saved email's own date is certain after any field" {
   header = "MIME-Version: 1.0\nFrom: a@x\n{each("Flight: AZ1", "From: b@x")}\nDate: 9 March 2026 10:15 +0100"
   attached = "From: c@x\nContent-Type: message/rfc822\n\n{header}"
   expect printed("{each(header, attached)}\n\nHi").contains("] 2026-03-09 10:15 +01:00  a@x\n")
+}
+
+// Returns the heading of the oldest message and the line below it, on London's clock.
+fn oldest_in_london(text: Str) -> Text {
+  email = source.decode(text, labels.built_in)
+  write(history.unpack(email, labels.built_in, Desk("Europe/London")), true)
+    .lines()[2..4]
+    .join("\n")
+}
+
+const zoneless = "From: a@x\nSent: 4 June 2026 09:00\n\nHi"
+
+test "a time that no message in the history forwards is in the desk's zone" {
+  above =
+    each("", "\n", "--- Forwarded message ---\n", "MIME-Version: 1.0\n", "MIME-Version: 1.0\n\n")
+  expect oldest_in_london(above + zoneless).starts_with(
+    "[1] 2026-06-04 09:00 +01:00 ?  a@x\n    ? the time zone is assumed to be Europe/London: "
+  )
+}
+
+test "text outside the first header is a forwarder, whose zone isn't known" {
+  email = each("Help\n{zoneless}", "{zoneless.lines().map(line => "> {line}\n").join("")}Help")
+  expect oldest_in_london(email)
+    .starts_with("[1] 2026-06-04 09:00 (as written) ?  a@x\n    ? the time zone isn't known: ")
+}
+
+test "a forwarder lends its offset only if its time is certain, and nothing forwards it" {
+  (above, date, is_lent) = each(
+    ("", "5 June 2026 9:00:00 +0530", true),
+    ("MIME-Version: 1.0\n", "5 June 2026 9:00:00 +0530", true),
+    ("Help\n", "5 June 2026 9:00:00 +0530", false),
+    ("", "5 June 2026 9:00:00 +0530 or so", false),
+    ("", "5 June 2026 9:00:00", false),
+  )
+
+  expected = if is_lent {
+    "[1] 2026-06-04 04:30 +01:00 ?  a@x\n    ? the time zone is assumed to be +05:30: "
+  } else {
+    "[1] 2026-06-04 09:00 (as written) ?  a@x\n    ? the time zone of b@x isn't known: "
+  }
+
+  expect oldest_in_london("{above}From: b@x\nDate: {date}\n\n{zoneless}").starts_with(expected)
+}
+
+test "a time that the clocks skip or show twice takes no zone, and keeps its doubts" {
+  date = "{each("29 March", "25 October")} 2026 {each("01:00", "01:59:59", "01:30:00 BST")}"
+  expect oldest_in_london("From: a@x\nSent: {date}\n\nHi")
+    .ends_with(" (as written) ?  a@x\n    ? the time zone isn't known: \"{date}\"")
+}
+
+test "the other doubts stay around an assumed zone" {
+  doubts = [
+    "the day and the month could be the other way round",
+    "the time zone is assumed to be Europe/London",
+    "part of the date isn't understood",
+    "it could be the date of a trip, and not of the message",
+  ]
+  expect oldest_in_london("From: a@x\nFlight: AZ1\nDate: 05/06/2026 09:00:00 BST\n\nHi")
+    .starts_with("[1] 2026-06-05 09:00 +01:00 ?  a@x\n    ? {doubts.join("; ")}: ")
 }

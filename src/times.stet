@@ -11,6 +11,7 @@ pub table Doubt | message: Str {
   no_year       | "the year is a guess"
   no_clock      | "no time of day is given"
   no_zone       | "the time zone isn't known"
+  assumed_zone  | "the time zone is assumed to be"
   partly_read   | "part of the date isn't understood"
   itinerary     | "it could be the date of a trip, and not of the message"
 }
@@ -18,14 +19,26 @@ pub table Doubt | message: Str {
 // What a message's header says of its date, and whether that header may really be an itinerary.
 pub type Given = nothing | unreadable | written(Written, may_be_itinerary: Bool)
 
+// The zone that a time with none is taken to be in, and how far ahead of UTC that then was.
+pub data Assumed { name: Text, seconds_ahead: Int }
+
+// `offset` is only ever the written one. `lacks_given_zone` says that a zone would have been
+// assumed, if the forwarder's had been given.
 pub data Time {
   date: Date? = none,
   clock: TimeOfDay? = none,
   offset: Offset? = none,
+  assumed: Assumed? = none,
+  lacks_given_zone: Bool = false,
   doubts: List<Doubt>,
 }
 
 pub fn Time.is_certain(self) -> Bool { @doubts.is_empty() }
+
+// Returns how far the written or assumed zone is ahead of UTC.
+pub fn Time.seconds_ahead(self) -> Int? {
+  if @offset is some(offset) { offset * 60 } else { @assumed?.seconds_ahead }
+}
 
 // The second at which a clock that's `offset` minutes ahead of UTC shows this date and time.
 pub spec fn instant(date: Date, clock: TimeOfDay, offset: Int) -> Int {
@@ -47,8 +60,8 @@ pub spec fn Time.is_whole_or_doubted(self) -> Bool {
   (@date, @clock, @offset) is (some(_), some(_), some(_)) or not @doubts.is_empty()
 }
 
-// Returns seconds since 1970. Unless the time is certain, that's an estimate, which takes a missing
-// zone as UTC and a missing clock as noon.
+// Returns seconds since 1970. Unless the time is certain, that's an estimate, which takes a zone
+// that's neither written nor assumed as UTC, and a missing clock as noon.
 pub fn Time.seconds(self) -> Int? {
   claim if (@date, @clock, @offset) is (some(date), some(clock), some(offset)) {
     result is some(seconds) and seconds == instant(date, clock, offset)
@@ -56,7 +69,7 @@ pub fn Time.seconds(self) -> Int? {
 
   day = Int((try @date).day_number())
   within_day = @clock.map(clock => clock.ms_since_midnight() / 1000) else (12 * 3600)
-  day * 86_400 + within_day - (@offset else 0) * 60
+  day * 86_400 + within_day - (@seconds_ahead() else 0)
 }
 
 // A time is certain just when what's surely its header gives one whole date, a clock, a zone and
@@ -109,6 +122,17 @@ fn settled(given: Given, anchor: Date?) -> Time {
 
   if may_be_itinerary { doubts.push(:itinerary) }
   Time { date, clock: written.clock, offset: written.offset, doubts }
+}
+
+// Takes a time that has a date and a clock, but no zone, to be in an assumed one.
+pub fn Time.assume(edit self, take assumed: Assumed, given: Given) {
+  at = @doubts.find(:no_zone) else panic("a time with no zone has that doubt")
+  @doubts[at] = :assumed_zone
+  if given is :written(written, _) and not written.is_all_read {
+    @doubts.insert(at + 1, :partly_read)
+  }
+
+  @assumed = assumed
 }
 
 // Returns the reading of a day that's closest to the anchor.

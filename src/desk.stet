@@ -1,17 +1,34 @@
 // Puts times on the clock of the desk that reads them, and assumes a zone for those that have none.
 import time { Date, TimeOfDay }
 import tzdata
+import unicode
 import zone
 import ./labels { Offset }
+import ./senders { Sender }
 import ./times { Assumed, Given, Time, offset_text }
 
 pub data Zone { name: Text, rules: zone.Zone }
 
-pub data Desk { clock: Zone }
+// The keys of `people` are addresses and @domains, in lower case. `others` is for anyone else.
+pub data Desk { clock: Zone, people: Map<Text, Zone> = Map(), others: Zone? = none }
 
-pub type Problem = unknown_zone(Text)
+pub type Problem = unknown_zone(Text) | not_an_address(Text)
 
-pub fn Desk.new(clock: Str) -> Desk { Desk { clock: zone_named(clock) } }
+// Each of `zones` is WHO=ZONE, or a bare ZONE.
+pub fn Desk.new(clock: Str, zones: [Text] = []) -> Desk {
+  var desk = Desk { clock: zone_named(clock) }
+  for each in zones {
+    // An address can have an = of its own.
+    if each.cut_last('=') is (who, some(name)) {
+      if not who.has('@') { fail Problem.not_an_address(who) }
+      desk.people[unicode.lower(who)] = zone_named(name)
+    } else {
+      desk.others = zone_named(each)
+    }
+  }
+
+  desk
+}
 
 fn zone_named(name: Str) -> Zone {
   rules = tzdata.load(name) else fail Problem.unknown_zone(name)
@@ -23,21 +40,35 @@ type Basis = in_zone(read Zone) | at_offset(Offset)
 
 // Returns the times, with a zone assumed wherever one is lacking and can be. `forwarders` has for
 // each message the one in the history that it's directly nested in.
-pub fn Desk.with_zones(self, sent: [Time], given: [Given], forwarders: [Size?]) -> List<Time> {
-  bases = List.filled_by(sent.size, at => basis_of(sent[at], forwarders[at] is none))
+pub fn Desk.with_zones(
+  self,
+  sent: [Time],
+  given: [Given],
+  from: [Sender],
+  forwarders: [Size?],
+) -> List<Time> {
+  // An address can be long, so it's looked up once, however many messages its sender forwards.
+  bases =
+    List.filled_by(sent.size, at => @basis_of(from[at].address, sent[at], forwarders[at] is none))
   List.filled_by(sent.size, at => {
     basis: Basis? = if forwarders[at] is some(outer) { bases[outer] } else { :in_zone(@clock) }
     with_zone(sent[at], given[at], basis)
   })
 }
 
-// Returns the clock for the dates of the messages that this one forwards.
-fn basis_of(sent: Time, is_outermost: Bool) -> Basis? {
+// Returns the clock for the dates that a message forwards, from its own address and time.
+fn Desk.basis_of(self, address: Str, sent: Time, is_outermost: Bool) -> Basis? {
+  if @zone_for(address) is some(its) { return :in_zone(its) }
   if is_outermost and sent.is_certain() and sent.offset is some(offset) {
     return :at_offset(offset)
   }
 
-  none
+  if @others is some(its) { :in_zone(its) } else { none }
+}
+
+fn Desk.zone_for(self, address: Str) -> read Zone? {
+  key = unicode.lower(address)
+  @people.get(key) else @people.get("@{try key.cut('@').1}")
 }
 
 fn with_zone(take sent: Time, given: Given, basis: Basis?) -> Time {

@@ -33,3 +33,24 @@ test "only IANA's names are zones" {
   name = each("Europe/Lisboa", "europe/london", "", "+01:00", "Europe", "../UTC")
   expect Desk(name) fails Problem.unknown_zone(_)
 }
+
+test "an address comes before its exact domain, and of two for the same people the last counts" {
+  zones: List<Text> = [
+    "Ann@X.example=Asia/Tokyo",
+    "ann@x.EXAMPLE=Europe/Paris",
+    "@x.example=Asia/Dubai",
+    "@X.Example=Europe/Rome",
+    "list+a=b@x.example=Asia/Seoul",
+    "Ülo@y.example=Europe/Tallinn",
+    "Asia/Baku",
+    "UTC",
+  ]
+  given = Desk("UTC", zones)
+  expect given.others?.name == "UTC"
+  expect given.zone_for("ANN@x.example")?.name == "Europe/Paris"
+  expect given.zone_for(each("joann@x.example", "bo@X.EXAMPLE"))?.name == "Europe/Rome"
+  expect given.zone_for("list+a=b@x.example")?.name == "Asia/Seoul"
+  expect given.zone_for("üLO@y.example")?.name == "Europe/Tallinn"
+  expect given.zone_for(each("", "ann@mail.x.example", "ann@ax.example", "ann@x.example.net"))
+    is none
+}

@@ -159,7 +159,7 @@ pub fn unpack(source: Source, labels: Labels, desk: Desk? = none) -> History {
 
   var sent = times.settle(given)
   if desk is some(its) {
-    sent = its.with_zones(sent, given, shown_forwarders(links, places))
+    sent = its.with_zones(sent, given, from, shown_forwarders(links, places))
   }
 
   nodes = List.filled_by(links.size, at => Node {

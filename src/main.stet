@@ -1,4 +1,4 @@
-// unchain [--labels LIST]... [--clock ZONE] [--brief | --json] [FILE]
+// unchain [--labels LIST]... [--clock ZONE [--zone [WHO=]ZONE]...] [--brief | --json] [FILE]
 //
 // This is the only module that reads or writes anything.
 import cli
@@ -22,12 +22,19 @@ data Options {
   file: cli.FileOrDash?,
   labels: List<cli.File>,  // add a label list to the built-in ones
   clock: Text?,            // show times in the desk's zone, such as Europe/London
+  zones: List<Text>,       // the zone of an address, an @domain or anyone else
   brief: Bool,             // leave out the list of removed material
   json: Bool,              // print JSON, which has every line and its number
-} where not (brief and json), "--brief and --json can't be used together"
+}
+  where not (brief and json), "--brief and --json can't be used together",
+    clock is not none or zones.is_empty(), "--zone needs --clock"
 
 Options is cli.Cli {
-  file as "FILE", labels as "-l --labels LIST", clock as "--clock ZONE", brief as "-b --brief"
+  file as "FILE",
+  labels as "-l --labels LIST",
+  clock as "--clock ZONE",
+  zones as "--zone [WHO=]ZONE",
+  brief as "-b --brief"
 }
 
 // The ways that a run can fail. Each one holds the message for the user.
@@ -47,9 +54,10 @@ fn read_labels(files: [cli.File]) -> Labels {
 
 fn read_desk(options: Options) -> Desk? {
   clock = try options.clock
-  Desk(clock) catch problem {
+  Desk(clock, options.zones) catch problem {
     fail Failure.bad_input(match problem {
       :unknown_zone(name) => "\"{name}\" isn't a known time zone, such as Europe/London"
+      :not_an_address(who) => "\"{who}\" in --zone has no @, so it isn't an address or an @domain"
     })
   }
 }

@@ -617,10 +617,236 @@ test "the JSON has the desk's time and the assumed zone only with --clock" with 
 }
 
 test "a wrong zone ends the tool with 2, and is named" with scenarios {
+  unknown = `"Europe/Lisboa" isn't a known time zone, such as Europe/London`
+  (options, message) = each(
+    ("--clock Europe/Lisboa", unknown),
+    ("--clock Europe/London --zone tom@reed.example=Europe/Lisboa", unknown),
+    ("--clock UTC --zone Europe/Lisboa --zone UTC", unknown),
+    (
+      "--clock UTC --zone reed.example=UTC",
+      `"reed.example" in --zone has no @, so it isn't an address or an @domain`,
+    ),
+    ("--clock UTC --zone =UTC", `"" in --zone has no @, so it isn't an address or an @domain`),
+    ("--zone UTC", "--zone needs --clock (see --help)"),
+  )
+
   with_tool(() => {
-    expect run_command("--clock Europe/Lisboa in") == CommandResult {
-      exit_code: 2,
-      stderr: "unchain: \"Europe/Lisboa\" isn't a known time zone, such as Europe/London\n",
-    }
+    result =
+      run_command(options, input: "From: Tom <tom@reed.example>\nSent: 4 March 2026 19:40\n\none\n")
+    expect result == CommandResult { exit_code: 2, stderr: "unchain: {message}\n" }
+  })
+}
+
+test "a quoted date is read by its forwarder's clock" with scenarios {
+  input = """
+    From: Tom <tom@reed.example>
+    Date: Wed, 4 Mar 2026 19:40:00 -0500
+    Subject: Fwd: Room
+
+    They gave my room away.
+
+    From: Hotel <desk@isartor.example>
+    Sent: Wednesday, March 4, 2026 5:55 PM
+    Subject: Room
+
+    We are now full.
+
+    Am 04.03.2026 um 18:10 schrieb Tom <tom@reed.example>:
+    > I will be a day late.
+    >
+    > From: Air <ops@air.example>
+    > Date: 4 March 2026 at 16:02:00 CET
+    > Subject: Cancelled
+    >
+    > Your flight is cancelled.
+    """
+  stdout = """
+    4 messages, oldest first, on the clock of Europe/London. A ? marks what is uncertain.
+
+    [1] 2026-03-04 15:02 +00:00  Air <ops@air.example>
+        = 2026-03-04 16:02 +01:00
+        Subject: Cancelled
+        | Your flight is cancelled.
+
+    [2] 2026-03-04 17:10 +00:00 ?  Tom <tom@reed.example>
+        ? the time zone is assumed to be Europe/Berlin: "04.03.2026 um 18:10"
+        | I will be a day late.
+
+    [3] 2026-03-04 22:55 +00:00 ?  Hotel <desk@isartor.example>
+        ? the time zone is assumed to be -05:00: "Wednesday, March 4, 2026 5:55 PM"
+        Subject: Room
+        | We are now full.
+
+    [4] 2026-03-05 00:40 +00:00  Tom <tom@reed.example>
+        = 2026-03-04 19:40 -05:00
+        Subject: Fwd: Room
+        | They gave my room away.
+
+    Removed: 0 lines of text and 6 blank lines.
+
+    """
+  options = "--brief --clock Europe/London --zone @isartor.example=Europe/Berlin"
+  with_tool(() => {
+    expect run_command(options, input: input) == CommandResult { stdout }
+  })
+}
+
+test "a doubt names the forwarder whose zone is needed" with scenarios {
+  input = """
+    From: Tom <tom@reed.example>
+    Date: Wed, 4 Mar 2026 19:40:00 -0500
+    Subject: Fwd: Room
+
+    They gave my room away.
+
+    From: Hotel <desk@isartor.example>
+    Sent: Wednesday, March 4, 2026 5:55 PM
+    Subject: Room
+
+    We are now full.
+
+    Am 04.03.2026 um 18:10 schrieb Tom <tom@reed.example>:
+    > I will be a day late.
+    >
+    > From: Air <ops@air.example>
+    > Date: 4 March 2026 at 16:02:00 CET
+    > Subject: Cancelled
+    >
+    > Your flight is cancelled.
+    """
+  stdout = """
+    4 messages, oldest first, on the clock of Europe/London. A ? marks what is uncertain.
+
+    [1] 2026-03-04 15:02 +00:00  Air <ops@air.example>
+        = 2026-03-04 16:02 +01:00
+        Subject: Cancelled
+        | Your flight is cancelled.
+
+    [2] 2026-03-04 18:10 (as written) ?  Tom <tom@reed.example>
+        ? the time zone of desk@isartor.example isn't known: "04.03.2026 um 18:10"
+        | I will be a day late.
+
+    [3] 2026-03-04 22:55 +00:00 ?  Hotel <desk@isartor.example>
+        ? the time zone is assumed to be -05:00: "Wednesday, March 4, 2026 5:55 PM"
+        Subject: Room
+        | We are now full.
+
+    [4] 2026-03-05 00:40 +00:00  Tom <tom@reed.example>
+        = 2026-03-04 19:40 -05:00
+        Subject: Fwd: Room
+        | They gave my room away.
+
+    Removed: 0 lines of text and 6 blank lines.
+
+    """
+  options = "--brief --clock Europe/London --zone tom@other.example=Asia/Tokyo"
+  with_tool(() => {
+    expect run_command(options, input: input) == CommandResult { stdout }
+  })
+}
+
+test "a zone is given for an address, a domain or anyone else" with scenarios {
+  input = """
+    Please see below.
+
+    From: Desk <DESK@hotel.example>
+    Sent: 4 June 2026 15:00
+
+    three
+
+    From: Sales <sales@hotel.example>
+    Sent: 4 June 2026 at 12:00:00 BST
+
+    two
+
+    From: Air <ops@air.example>
+    Sent: 4 June 2026 02:00
+
+    one
+    """
+  stdout = """
+    4 messages, oldest first, on the clock of Asia/Kolkata. A ? marks what is uncertain.
+
+    [1] 2026-06-03 22:30 +05:30 ?  Air <ops@air.example>
+        ? the time zone is assumed to be Asia/Tokyo: "4 June 2026 02:00"
+        | one
+
+    [2] 2026-06-04 16:30 +05:30 ?  Sales <sales@hotel.example>
+        ? the time zone is assumed to be Europe/London; part of the date isn't understood: "4 June 2026 at 12:00:00 BST"
+        | two
+
+    [3] 2026-06-05 00:30 +05:30 ?  Desk <DESK@hotel.example>
+        ? the time zone is assumed to be America/New_York: "4 June 2026 15:00"
+        | three
+
+    [4] unknown time ?  unknown sender ?
+        ? no date is given
+        ? no sender is given
+        | Please see below.
+
+    Removed: 0 lines of text and 6 blank lines.
+
+    """
+  options = "--brief --clock Asia/Kolkata --zone Desk@Hotel.example=Europe/Paris --zone desk@hotel.example=Europe/London --zone @HOTEL.example=Asia/Tokyo --zone America/New_York"
+  with_tool(() => {
+    expect run_command(options, input: input) == CommandResult { stdout }
+  })
+}
+
+test "summer time counts, and a time that's skipped isn't converted" with scenarios {
+  input = """
+    From: Tom <tom@reed.example>
+    Sent: 29 March 2026 09:00
+
+    five
+
+    From: Air <ops@air.example>
+    Sent: 29 March 2026 02:30
+
+    four
+
+    From: Air <ops@air.example>
+    Sent: 29 March 2026 01:00:00 +0000
+
+    three
+
+    From: Air <ops@air.example>
+    Sent: 29 March 2026 00:59:00 +0000
+
+    two
+
+    From: Air <ops@air.example>
+    Sent: 28 March 2026
+
+    one
+    """
+  stdout = """
+    5 messages, oldest first, on the clock of Europe/London. A ? marks what is uncertain.
+
+    [1] 2026-03-28 (as written) ?  Air <ops@air.example>
+        ? no time of day is given: "28 March 2026"
+        | one
+
+    [2] 2026-03-29 00:59 +00:00  Air <ops@air.example>
+        | two
+
+    [3] 2026-03-29 02:00 +01:00  Air <ops@air.example>
+        = 2026-03-29 01:00 +00:00
+        | three
+
+    [4] 2026-03-29 02:30 (as written) ?  Air <ops@air.example>
+        ? the time zone isn't known: "29 March 2026 02:30"
+        | four
+
+    [5] 2026-03-29 09:00 +01:00 ?  Tom <tom@reed.example>
+        ? the time zone is assumed to be Europe/London: "29 March 2026 09:00"
+        | five
+
+    Removed: 0 lines of text and 9 blank lines.
+
+    """
+  options = "--brief --clock Europe/London --zone Europe/Berlin"
+  with_tool(() => {
+    expect run_command(options, input: input) == CommandResult { stdout }
   })
 }

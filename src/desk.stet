@@ -108,6 +108,14 @@ pub fn Desk.convert(self, written: Time) -> DeskTime? {
   }
 }
 
+// Seconds don't count, since most quoted dates have none.
+pub fn DeskTime.is_later_minute_than(self, other: DeskTime) -> Bool { @minutes() > other.minutes() }
+
+// Returns whole minutes since 1970.
+fn DeskTime.minutes(self) -> Int {
+  (Int(@date.day_number()) * 24 + @clock.hour) * 60 + @clock.minute - @offset
+}
+
 pub fn DeskTime.shown(self) -> Text {
   "{@date} {@clock.hour.zero_pad(2)}:{@clock.minute.zero_pad(2)} {offset_text(@offset)}"
 }

@@ -13,6 +13,7 @@ import ./source { Source }
 import ./times { Time, is_surely_later }
 
 // `is_contradicted` says that the message is dated later than one that it's nested in.
+// `seems_later` says that, short of that, the desk's clock has it later than its forwarder.
 // `touches_itinerary` says that its header's date could be the first line of one in its text.
 pub data Message {
   forwarder: Size?,
@@ -20,6 +21,7 @@ pub data Message {
   time: Time,
   desk_time: DeskTime?,
   is_contradicted: Bool,
+  seems_later: Bool,
   entries: List<Entry>,
   date_order: DateOrder?,
   touches_itinerary: Bool,
@@ -180,6 +182,10 @@ pub fn unpack(source: Source, labels: Labels, desk: Desk? = none) -> History {
     time: sent[at],
     desk_time: desk_times[at],
     is_contradicted: ordering.is_contradicted[at],
+    seems_later: not ordering.is_contradicted[at]
+      and links[at].forwarder is some(outer)
+      and (desk_times[at], desk_times[outer]) is (some(own), some(forwarders))
+      and own.is_later_minute_than(forwarders),
     entries: links[at].entries,
     date_order: links[at].date_order,
     touches_itinerary: touches_itinerary[at],

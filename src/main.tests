@@ -850,3 +850,197 @@ test "summer time counts, and a time that's skipped isn't converted" with scenar
     expect run_command(options, input: input) == CommandResult { stdout }
   })
 }
+
+test "assumed zones order messages that are side by side, and never overrule the nesting"
+    with scenarios {
+  input = """
+    From: Tom <tom@reed.example>
+    Date: Wed, 4 Mar 2026 23:00:00 +0000
+    Subject: Fwd
+
+    Here they all are.
+
+    > From: Air <ops@air.example>
+    > Sent: 4 March 2026 19:00:00 +0000
+    >
+    > Cancelled.
+
+    And this:
+
+    > From: Rail <info@rail.example>
+    > Sent: 4 March 2026 17:00
+    >
+    > Sold out.
+
+    And these:
+
+    From: Hotel <desk@hotel.example>
+    Sent: 4 March 2026 15:00
+
+    Confirmed.
+
+    From: Cars <hire@cars.example>
+    Sent: 4 March 2026 21:00
+
+    No car left.
+    """
+  stdout = """
+    5 messages, oldest first, on the clock of UTC. A ? marks what is uncertain.
+
+    [1] 2026-03-04 19:00 +00:00  Air <ops@air.example>
+        | Cancelled.
+
+    [2] 2026-03-04 21:00 +00:00 ?  Cars <hire@cars.example>
+        ? the time zone is assumed to be Europe/Lisbon: "4 March 2026 21:00"
+        ? it seems to be later than the message that forwards it
+        | No car left.
+
+    [3] 2026-03-04 20:00 +00:00 ?  Hotel <desk@hotel.example>
+        ? the time zone is assumed to be America/New_York: "4 March 2026 15:00"
+        | Confirmed.
+
+    [4] 2026-03-04 22:00 +00:00 ?  Rail <info@rail.example>
+        ? the time zone is assumed to be America/New_York: "4 March 2026 17:00"
+        | Sold out.
+
+    [5] 2026-03-04 23:00 +00:00  Tom <tom@reed.example>
+        Subject: Fwd
+        | Here they all are.
+        |
+        | And this:
+        |
+        | And these:
+
+    Removed: 0 lines of text and 11 blank lines.
+
+    """
+  options = "--brief --clock UTC --zone tom@reed.example=America/New_York --zone @hotel.example=Europe/Lisbon"
+  with_tool(() => {
+    expect run_command(options, input: input) == CommandResult { stdout }
+  })
+}
+
+test "the JSON has the written time, the desk's and the new doubts" with scenarios {
+  input = """
+    From: Tom <tom@reed.example>
+    Sent: 4 March 2026 19:40:30 -0500
+
+    two
+
+    From: Air <ops@air.example>
+    Sent: 4 March 2026 19:41
+
+    one
+    """
+  stdout = """
+    \{
+      "messages": [
+        \{
+          "number": 1,
+          "forwarded_in": 2,
+          "name": "Air",
+          "address": "ops@air.example",
+          "sender_doubt": null,
+          "time": "2026-03-04T19:41:00",
+          "desk_time": "2026-03-05T01:41:00+01:00",
+          "assumed_zone": "-05:00",
+          "time_doubts": [
+            "assumed_zone",
+            "seems_later_than_forwarder"
+          ],
+          "fields": [
+            \{
+              "kind": "from",
+              "label": "From",
+              "value": "Air <ops@air.example>"
+            },
+            \{
+              "kind": "date",
+              "label": "Sent",
+              "value": "4 March 2026 19:41"
+            }
+          ],
+          "text": "one",
+          "header_lines": [
+            \{
+              "line": 6,
+              "text": "From: Air <ops@air.example>"
+            },
+            \{
+              "line": 7,
+              "text": "Sent: 4 March 2026 19:41"
+            }
+          ],
+          "text_lines": [
+            \{
+              "line": 9,
+              "text": "one"
+            }
+          ]
+        },
+        \{
+          "number": 2,
+          "forwarded_in": null,
+          "name": "Tom",
+          "address": "tom@reed.example",
+          "sender_doubt": null,
+          "time": "2026-03-04T19:40:30-05:00",
+          "desk_time": "2026-03-05T01:40:30+01:00",
+          "assumed_zone": null,
+          "time_doubts": [],
+          "fields": [
+            \{
+              "kind": "from",
+              "label": "From",
+              "value": "Tom <tom@reed.example>"
+            },
+            \{
+              "kind": "date",
+              "label": "Sent",
+              "value": "4 March 2026 19:40:30 -0500"
+            }
+          ],
+          "text": "two",
+          "header_lines": [
+            \{
+              "line": 1,
+              "text": "From: Tom <tom@reed.example>"
+            },
+            \{
+              "line": 2,
+              "text": "Sent: 4 March 2026 19:40:30 -0500"
+            }
+          ],
+          "text_lines": [
+            \{
+              "line": 4,
+              "text": "two"
+            }
+          ]
+        }
+      ],
+      "removed": [
+        \{
+          "line": 3,
+          "text": "",
+          "reason": "blank"
+        },
+        \{
+          "line": 5,
+          "text": "",
+          "reason": "blank"
+        },
+        \{
+          "line": 8,
+          "text": "",
+          "reason": "blank"
+        }
+      ]
+    }
+
+    """
+  options = "--json --clock Europe/Paris"
+  with_tool(() => {
+    expect run_command(options, input: input) == CommandResult { stdout }
+  })
+}

@@ -84,6 +84,8 @@ fn Page.add_message(edit self, history: History, message: Message, number: Int) 
 
   if message.is_contradicted {
     @add("    ? it's dated later than a message that forwards it")
+  } else if message.seems_later {
+    @add("    ? it seems to be later than the message that forwards it")
   }
 
   if message.sender.doubt is some(doubt) { @add("    ? {doubt.message}") }
@@ -117,7 +119,9 @@ fn worded(doubt: Doubt, message: Message, history: History) -> Text {
 
 fn heading(message: Message, number: Int, has_clock: Bool) -> Text {
   // A ? follows the time, and the sender, just when it's in doubt.
-  spec time_mark = if message.time.doubts.is_empty() and not message.is_contradicted {
+  spec time_mark = if message.time.doubts.is_empty()
+      and not message.is_contradicted
+      and not message.seems_later {
     ""
   } else {
     " ?"
@@ -127,10 +131,8 @@ fn heading(message: Message, number: Int, has_clock: Bool) -> Text {
   claim result
     == "[{number}] {shown_time(message, has_clock)}{time_mark}  {message.sender.shown()}{sender_mark}"
 
-  when = marked(
-    shown_time(message, has_clock),
-    message.time.is_certain() and not message.is_contradicted,
-  )
+  is_flagged = message.is_contradicted or message.seems_later
+  when = marked(shown_time(message, has_clock), message.time.is_certain() and not is_flagged)
   "[{number}] {when}  {marked(message.sender.shown(), message.sender.doubt is none)}"
 }
 

@@ -532,3 +532,32 @@ test "the other doubts stay around an assumed zone" {
   expect oldest_in_london("From: a@x\nFlight: AZ1\nDate: 05/06/2026 09:00:00 BST\n\nHi")
     .starts_with("[1] 2026-06-05 09:00 +01:00 ?  a@x\n    ? {doubts.join("; ")}: ")
 }
+
+// Returns the lines between the heading and the text of a message with the date `inner`, which is
+// forwarded by one with the date `outer`.
+fn notes_on(inner: Str, outer: Str) -> Text {
+  text = "From: a@x\nSent: {outer}\n\nouter\n\nFrom: b@x\nSent: {inner}\n\ninner"
+  email = source.decode(text, labels.built_in)
+  report = write(history.unpack(email, labels.built_in, Desk("Europe/London")), true)
+  (report.cut_text("  b@x\n").1 else panic("it has a heading")).cut_text("    | ").0
+}
+
+const seems_later = "    ? it seems to be later than the message that forwards it\n"
+
+test "a time seems later only from the next minute, and by its moment" {
+  expect notes_on("4 March 2026 19:40:59 +0000", "4 March 2026 19:40") == ""
+  expect notes_on("4 March 2026 19:41:00 +0000", "4 March 2026 19:40:59") == seems_later
+
+  // The desk's clock goes back between these two.
+  (first, second) = ("25 October 2026 01:50:00 +0100", "25 October 2026 01:10:00 +0000")
+  expect notes_on(first, "{second} or so") == ""
+  expect notes_on(second, "{first} or so") == seems_later
+}
+
+test "a time has one flag at most, below its original, and none against an unconverted time" {
+  (inner, original) = ("4 March 2026 19:00:00 -0500", "    = 2026-03-04 19:00 -05:00\n")
+  expect notes_on(inner, "4 March 2026 20:00") == original + seems_later
+  expect notes_on(inner, "4 March 2026 20:00:00 +0000")
+    == original + "    ? it's dated later than a message that forwards it\n"
+  expect notes_on(inner, each("3 March 2026", "26 October 2025 01:30", "soon")) == original
+}

@@ -125,6 +125,31 @@ pub fn unpack(source: Source, labels: Labels, desk: Desk? = none) -> History {
     }
   }
 
+  // A time on the desk's clock is the moment that was written, and nothing is converted without
+  // one.
+  claim every message in result.messages {
+    if message.desk_time is some(converted) {
+      desk is not none and converted.is_moment_of(message.time)
+    }
+  }
+
+  // An assumed zone is always a doubt, so the claim on the order keeps it from overruling the
+  // nesting.
+  claim every message in result.messages {
+    if message.time.assumed is not none {
+      desk is not none and message.time.doubts.has(:assumed_zone)
+    }
+  }
+
+  // With a desk's clock, every time that has a zone is converted, unless its year is 0 or 9999.
+  claim every message in result.messages {
+    if desk is not none
+        and (message.time.date, message.time.clock) is (some(date), some(_))
+        and 0 < date.year < 9999 {
+      (message.desk_time is none) == (message.time.offset is none and message.time.assumed is none)
+    }
+  }
+
   // Senders are told apart by their own From fields.
   claim every message in result.messages {
     message.sender.is_rightly_known(

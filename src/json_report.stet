@@ -62,6 +62,8 @@ fn report_on(history: History) -> Report {
     history.messages.get(at) is some(message)
       and result.messages[position].stands_for(message)
       and result.messages[position].time == message.time.iso_8601()
+      and result.messages[position].desk_time
+        == if history.clock is none { none } else { some(message.desk_time?.iso_8601()) }
   }
 
   // Every line is given whole, with its number.

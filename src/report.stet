@@ -137,6 +137,13 @@ fn heading(message: Message, number: Int, has_clock: Bool) -> Text {
 }
 
 fn shown_time(message: Message, has_clock: Bool) -> Text {
+  claim match message.desk_time {
+    some(converted) => result == converted.shown()
+    none if has_clock and message.time.date is not none =>
+      result == "{message.time.shown()} (as written)"
+    none => result == message.time.shown()
+  }
+
   if message.desk_time is some(converted) { return converted.shown() }
   written = message.time.shown()
   if has_clock and message.time.date is not none { "{written} (as written)" } else { written }

@@ -1,6 +1,7 @@
 // Settles each message's time. What its date leaves open is guessed from the other messages, and
 // every guess is recorded as a doubt.
 import time { Date, TimeOfDay }
+import zone
 import ./dates { Day, Written }
 import ./labels { Offset }
 
@@ -20,7 +21,7 @@ pub table Doubt | message: Str {
 pub type Given = nothing | unreadable | written(Written, may_be_itinerary: Bool)
 
 // The zone that a time with none is taken to be in, and how far ahead of UTC that then was.
-pub data Assumed { name: Text, seconds_ahead: Int }
+pub data Assumed { name: Text, seconds_ahead: zone.OffsetSeconds }
 
 // `offset` is only ever the written one. `lacks_given_zone` says that a zone would have been
 // assumed, if the forwarder's had been given.
@@ -89,7 +90,7 @@ pub spec fn Time.is_true_to(self, given: Given) -> Bool {
 pub fn settle(given: [Given]) -> List<Time> {
   claim result.size == given.size
   claim every each in result { each.is_whole_or_doubted() }
-  claim every at, each in result { each.is_true_to(given[at]) }
+  claim every at, each in result { each.is_true_to(given[at]) and each.assumed is none }
 
   var anchors = nearest_known_dates(given)
   if anchors.all(anchor => anchor is none) { anchors = closest_reading(given) }
@@ -97,7 +98,7 @@ pub fn settle(given: [Given]) -> List<Time> {
 }
 
 fn settled(given: Given, anchor: Date?) -> Time {
-  claim result.is_true_to(given)
+  claim result.is_true_to(given) and result.assumed is none
 
   (written, may_be_itinerary) = match given {
     :nothing => return Time { doubts: [:missing] }

@@ -561,3 +561,111 @@ test "a time has one flag at most, below its original, and none against an uncon
     == original + "    ? it's dated later than a message that forwards it\n"
   expect notes_on(inner, each("3 March 2026", "26 October 2025 01:30", "soon")) == original
 }
+
+// Times in June 2026. `minute` is the written clock, counted from the start of the 4th, and
+// `offset` is the written one.
+table Stamp   | written: Str                       | minute: Int? = none | offset: Int? = none | is_certain: Bool = false {
+  early       | "4 June 2026 02:00"                | 120
+  noon        | "4 June 2026 12:00"                | 720
+  late        | "4 June 2026 23:30"                | 1410
+  in_delhi    | "4 June 2026 16:30:30 +0530"       | 990                 | 330                 | true
+  in_lima     | "4 June 2026 15:00:00 -0500"       | 900                 | -300                | true
+  partly_read | "4 June 2026 09:00:00 +0200 or so" | 540                 | 120
+  no_clock    | "4 June 2026"
+}
+
+// `ahead` is the June offset of the zone that the test below gives for this sender.
+table Person | written: Str          | ahead: Int? = none {
+  by_address | "Ann <ANN@x.example>" | 540
+  by_name    | "Ann"                 | 540
+  by_domain  | "bo@X.example"        | -240
+  elsewhere  | "cy@sub.x.example"
+  no_address | "Di"
+}
+
+// Returns a message's minute in UTC, by the four rules on whose clock it's written in.
+fn modelled_minute(
+  drawn: [(Closed, Stamp, Person)],
+  forwarders: [List<Int>],
+  at: Int,
+  others: Int?,
+) -> Int? {
+  stamp = drawn[at].1
+  minute = try stamp.minute
+  if stamp.offset is some(offset) { return minute - offset }
+  outer = forwarders[at].last() else return minute - 60
+  (_, its, person) = drawn[outer]
+  has_address = person != :by_name or drawn.any(each => each.2 == :by_address)
+  if has_address and person.ahead is some(ahead) { return minute - ahead }
+  if its.is_certain and forwarders[outer].is_empty() { return minute - (try its.offset) }
+  minute - (try others)
+}
+
+test "the times, flags and order on the desk's clock are those of a plain model" (
+  drawn: List<(Closed, Stamp, Person)>,
+  has_others: Bool,
+) {
+  // Each message is quoted in the one that forwards it, and its text is its index.
+  var email = "", open = List<Int>(), forwarders = List<List<Int>>()
+  for at, (closed, stamp, person) in drawn {
+    open.truncate(max(open.size - closed, 0))
+    forwarders.push(open)
+    email.add("{"> ".repeat(open.size)}Begin forwarded message:\n")
+    open.push(at)
+    for line in ["From: {person.written}", "Sent: {stamp.written}", "", "{at}"] {
+      email.add("{"> ".repeat(open.size)}{line}\n")
+    }
+  }
+
+  var zones: List<Text> = ["ann@x.example=Asia/Tokyo", "@x.example=America/New_York"]
+  if has_others { zones.push("Europe/Athens") }
+  others: Int? = if has_others { 180 } else { none }
+  minutes = List.filled_by(drawn.size, at => modelled_minute(drawn, forwarders, at, others))
+
+  decoded = source.decode(email, labels.built_in)
+  report = write(history.unpack(decoded, labels.built_in, Desk("Europe/London", zones)), true)
+  blocks = report.split_text("\n\n").map(block => "{block}").filter(block => block.starts_with("["))
+  order = report.lines().filter_map(line => (try line.strip_prefix("    | ")).to_int())
+  expect order.sorted() == List.filled_by(drawn.size, at => at) and blocks.size == drawn.size
+
+  // These are later than a certain time of a message that they're nested in.
+  is_late = List.filled_by(drawn.size, at => forwarders[at].any(outer => {
+    drawn[outer].1.is_certain and is_after(minutes[at], minutes[outer])
+  }))
+
+  for position, at in order {
+    stamp = drawn[at].1
+    is_contradicted = stamp.is_certain and is_late[at]
+    is_suspect = not is_contradicted
+      and forwarders[at].last() is some(outer)
+      and is_after(minutes[at], minutes[outer])
+    shown = match (minutes[at], stamp.minute) {
+      (some(minute), _) => "{june_clock(minute + 60)} +01:00"
+      (none, some(minute)) => "{june_clock(minute)} (as written)"
+      (none, none) => "2026-06-04 (as written)"
+    }
+
+    mark = if stamp.is_certain and not is_contradicted and not is_suspect { "" } else { " ?" }
+    expect blocks[position].starts_with("[{position + 1}] {shown}{mark}  ")
+    expect blocks[position].contains(seems_later) == is_suspect
+    expect blocks[position].contains("    = ") == stamp.is_certain
+    expect blocks[position].contains("is assumed")
+      == (stamp.offset is none and minutes[at] is not none)
+
+    for earlier in order[..position] {
+      expect is_contradicted or not forwarders[at].has(earlier)
+
+      // The moments decide, unless the nesting moves one message up or the other down.
+      may_be_moved = is_late[earlier] or forwarders.any(outers => outers.has(at))
+      expect may_be_moved or not is_after(minutes[earlier], minutes[at])
+    }
+  }
+}
+
+fn is_after(one: Int?, other: Int?) -> Bool { one is some(a) and other is some(b) and a > b }
+
+// Shows a minute that's counted from the start of 4 June.
+fn june_clock(minute: Int) -> Text {
+  (day, rest) = (4 + minute.floor_div(1440), minute.floor_mod(1440))
+  "2026-06-0{day} {(rest / 60).zero_pad(2)}:{(rest % 60).zero_pad(2)}"
+}

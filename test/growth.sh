@@ -10,7 +10,9 @@ repeat() {
 
 failed=0
 check() {
-  timeout 60 "$PROGRAM" email > out || { echo "failed or too slow: $1"; failed=1; }
+  name=$1
+  shift
+  timeout 60 "$PROGRAM" "$@" email > out || { echo "failed or too slow: $name"; failed=1; }
 }
 
 header='From: a@x.example\nSent: 3 May\n\n'
@@ -47,5 +49,15 @@ check 'a From that repeats its address'
 
 { printf 'From a\nFrom: a@x.example\nReceived: x\n\n'; repeat 200000 'From %d\n\n'; } > email
 check 'a mailbox file with many lines that begin with From'
+
+# The closing keeps the text above it out of the search for signatures, which copies the address
+# for each paragraph that it looks at.
+{
+  printf 'From: a@'; repeat 2000000 x; printf '\nSent: 3 May 2026 9:00\n\n'
+  repeat 100000 '> From: b@x.example\n> Sent: 3 May 2026 8:00\n\nAnd %d\n\n'
+  printf 'Regards\n'
+} > email
+check 'a long address that forwards many messages' --clock UTC --zone Europe/Paris
+check 'the same as JSON, with no zone for it' --json --clock UTC --zone @y.example=Europe/Paris
 
 exit $failed

@@ -35,3 +35,8 @@ done
 repeat 100000 'From: Desk <d%d@x.example>\nSent: 3 May\n\nFrom: Desk\nSent: 3 May\n\n' > names
 timeout 60 "$PROGRAM" --brief names > out
 head -n 1 out | grep -q '^200,000 messages,'
+
+# The long chain again, with every time converted from an assumed zone.
+timeout 60 "$PROGRAM" --brief --clock Asia/Tokyo --zone @x.example=Europe/Paris chain > out
+grep '^    |' out | cmp - expected
+test "$(grep -c '^\[[0-9]*\] 2026-05-03 16:00 +09:00 ?  a@x.example$' out)" = 49999

@@ -125,16 +125,15 @@ pub fn unpack(source: Source, labels: Labels, desk: Desk? = none) -> History {
     }
   }
 
-  // A time on the desk's clock is the moment that was written, and nothing is converted without
-  // one.
+  // Times are only converted for a desk, which the history names, and stay the same moment.
+  claim result.clock == desk?.clock.name
   claim every message in result.messages {
     if message.desk_time is some(converted) {
       desk is not none and converted.is_moment_of(message.time)
     }
   }
 
-  // An assumed zone is always a doubt, so the claim on the order keeps it from overruling the
-  // nesting.
+  // An assumed zone is always a doubt, so by the claim on the order it can't overrule the nesting.
   claim every message in result.messages {
     if message.time.assumed is not none {
       desk is not none and message.time.doubts.has(:assumed_zone)

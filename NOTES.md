@@ -1,10 +1,11 @@
 # Notes
 
 ## Open questions
-- **Should a single unlisted field below a To or a Subject mark the Date after it?** It doesn't,
-  since that line is read as the rest of a wrapped value, and so is no field. With `Subject: Trip`,
-  `Flight: AZ1822` and a flight's `Date:`, the time is still certain. Marking it would also mark the
-  real date below a wrapped subject that has a colon.
+- **Should a `footer` phrase remove a notice that its sender doesn't repeat, or that's all of a
+  message?** It doesn't. The ticket asks for every such paragraph to go, but doesn't name rule 6,
+  which forbids those two. So a notice stays if it's in just one of a sender's messages, if its
+  wording differs each time, or if its sender isn't known. Removing them takes a change to rule 6.
+  The risk is that real news which begins like a notice, or touches one, would then go too.
 
 ## Rules that must always hold
 1. No line is lost: each one is in exactly one message, or in the list of removed material.
@@ -19,6 +20,9 @@
 8. A time on the desk's clock is the same moment as the one that was written, in its written or
    assumed zone. A time with neither is never converted.
 9. A time with an assumed zone is never shown as certain, and never overrules the nesting.
+10. A notice, which is a paragraph that begins with a `footer` phrase, goes whole or not at all, and
+    takes no other paragraph with it.
+11. The `footer` phrases change no message's sender, time, doubts or place in the order.
 
 ## Other rules
 **Lines**
@@ -110,7 +114,7 @@
 - Where the desk's offset had seconds, as many did a century ago, the nearest whole minute is used
   for both the clock and the offset, so the moment stays exact.
 
-**Signatures and footers**
+**Signatures and footers** (other than notices)
 - They're removed from every message, the first included, except for the short paragraph that
   README.md says stays once. It takes two different messages from one known sender, so two copies of
   a message don't count. Unless the text follows a sign-off, nor do two of which one holds all of
@@ -126,3 +130,13 @@
 - So does a paragraph with a date, a clock time or a booking code. In a paragraph of 30 words or
   more it takes two of those three. In the one with the sender's sign-off, or just below it, it
   takes two of them or a single clock time, since opening hours have two.
+
+**Notices**
+- A notice goes wherever it stands, whatever it holds and however short it is, if a message with
+  different text from the same known sender has its text too. There it may be any whole lines, even
+  ones that touch other text. It also goes if all of its lines would go without the phrases. Any
+  other stays whole, even if some of its lines would go.
+- If a message would lose all of its text, its first notice stays.
+- A phrase may end in the middle of a word, and doesn't reach over a blank line.
+- Paragraphs are found before any signature is removed. A quoted message that interrupts a text ends
+  a paragraph, as a blank line does.

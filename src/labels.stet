@@ -40,6 +40,7 @@ pub type Labels {
   separators: Set<Text> = Set(),
   greetings: Set<Text> = Set(),
   closings: Set<Text> = Set(),
+  pub readonly footers: Set<Text> = Set(),
   months: Map<Text, time.Month> = Map(),
   day_parts: Map<Text, DayPart> = Map(),
   date_words: Set<Text> = Set(),
@@ -115,6 +116,7 @@ fn Labels.add_value(edit self, edit language: Language, key: Str, value: Str) {
       "separator" => @separators.add(folded.trim_suffix(":").trim())
       "greeting" => @greetings.add(folded)
       "closing" => @closings.add(folded)
+      "footer" => @footers.add(folded)
       "date-word" => {
         // A date is read a token at a time, and "terça-feira" or 星期日 has several.
         for token in tokens.split(value) { @date_words.add(fold(token.text)) }
@@ -161,6 +163,11 @@ pub fn Labels.is_separator(self, phrase: Str) -> Bool { @separators.has(fold(phr
 pub fn Labels.is_greeting(self, word: Str) -> Bool { @greetings.has(fold(word)) }
 
 pub fn Labels.is_closing(self, phrase: Str) -> Bool { @closings.has(fold(phrase)) }
+
+pub fn Labels.begins_with_footer(self, text: Str) -> Bool {
+  folded = fold(text)
+  @footers.any(phrase => folded.starts_with(phrase))
+}
 
 pub fn Labels.month(self, word: Str) -> time.Month? { @months.get(fold(word)) }
 

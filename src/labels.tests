@@ -37,6 +37,20 @@ test "a user's list adds a language" {
   expect labels.date_order(["Från"]) == :year_first
 }
 
+test "a footer's phrase begins a text, whatever its case, accents and spaces" {
+  var labels = built_in
+  expect labels.footers.is_empty()
+  labels.add_list("footer = CAUTION: This | esta  MENSAGEM e\nfooter = 本邮件")
+  labels.add_list("footer = a = b")
+  for text in ["Caution:\u{a0} this", "Esta mensagem é sua", "本邮件保密", "A = B."] {
+    expect labels.begins_with_footer(text)
+  }
+
+  for text in ["", "CAUTION:", "CAUTION:This", "Use CAUTION: This"] {
+    expect not labels.begins_with_footer(text)
+  }
+}
+
 fn problem_in(line: Str) -> Problem? {
   var labels = Labels {}
   labels.add_list("to = Till\n{line}") catch e {
@@ -51,6 +65,7 @@ test "a mistake in a list is reported with its line" {
   expect problem_in("from Von") == :no_equals
   expect problem_in("sender = Von") == :unknown_key
   expect problem_in("from = Von |") == :empty_value
+  expect problem_in("footer ={each("", " Sent from my |", " a | \u{a0} | b")}") == :empty_value
   expect problem_in("from = Von:") == :colon_in_label
   expect problem_in("reply = Someone wrote:") == :bad_reply
   expect problem_in("date-order = dmy") == :bad_date_order

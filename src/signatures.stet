@@ -91,7 +91,7 @@ spec fn Ending.has_key(self, key: Text) -> Bool {
 }
 
 // A key ignores case, bold marks and wrapping, which change as a message is forwarded.
-fn key_of(indexes: [Size], lines: [Line]) -> Text {
+pub fn key_of(indexes: [Size], lines: [Line]) -> Text {
   indexes.map(at => fold(lines[at].text).replace(" ", "").replace("*", "")).join("")
 }
 

@@ -6,6 +6,7 @@ import ./headers { Entry, value_of }
 import ./labels { DateOrder, Labels }
 import ./ledger { Kept, Place, Removal }
 import ./lines { Line }
+import ./notices
 import ./order { Node, Sent }
 import ./senders { Sender }
 import ./signatures { Letter }
@@ -309,7 +310,8 @@ fn without_signatures(
   claim result.size == (old places).size
   claim every line, place in result { may_become((old places)[line], place, letters, lines, line) }
 
-  for message, found in signatures.find(letters, oldest_first, lines, labels) {
+  signed = signatures.find(letters, oldest_first, lines, labels)
+  for message, found in notices.with_notices(signed, letters, lines, labels) {
     invariant every line, place in places {
       may_become((old places)[line], place, letters, lines, line)
     }

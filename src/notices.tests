@@ -57,3 +57,15 @@ test "a quoted message ends a paragraph, and so does a blank line inside a phras
   expect left_of("Take\n\ncare\n\nOne", "Take\n\ncare\n\nTwo")
     == ["Take//care//One", "Take//care//Two"]
 }
+
+test "a notice that's removed still gives its doubt to the date that it touches" {
+  header = "From: a@x\nTo: b@x\nSubject: Hi\nDate: 3 May 2026 9:00 +0100\nTo: be read with care"
+  email = "{header}\n\nOne\n\n{header}\n\nTwo"
+  var known = labels.built_in
+  known.add_list("footer = To: be read")
+  before = history.unpack(source.decode(email, labels.built_in), labels.built_in)
+  after = history.unpack(source.decode(email, known), known)
+  expect after.text_of(after.messages[2]) == ["Two"] and before.messages[2].kept.text.size == 2
+  expect after.messages[2].time == before.messages[2].time
+  expect not after.messages[2].time.is_certain()
+}

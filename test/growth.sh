@@ -60,4 +60,17 @@ check 'a mailbox file with many lines that begin with From'
 check 'a long address that forwards many messages' --clock UTC --zone Europe/Paris
 check 'the same as JSON, with no zone for it' --json --clock UTC --zone @y.example=Europe/Paris
 
+echo 'footer = Take care' > desk.txt
+{
+  printf "${header}One\n\n"; repeat 100000 'Take care\n'
+  printf "\n${header}Two\n"; repeat 300000 'Take care\n'
+} > email
+check 'a long notice, which another message has at many places' --labels desk.txt
+
+{
+  printf "${header}Hello\n\n"; repeat 100000 'Take care %d\n\n'; printf 'Regards\nOne\n\n'
+  printf "${header}Hello\n\n"; repeat 100000 'Take care %d\n\n'; printf 'Regards\nTwo\n'
+} > email
+check 'two messages with many notices, which differ only at their ends' --labels desk.txt
+
 exit $failed

@@ -40,3 +40,10 @@ head -n 1 out | grep -q '^200,000 messages,'
 timeout 60 "$PROGRAM" --brief --clock Asia/Tokyo --zone @x.example=Europe/Paris chain > out
 grep '^    |' out | cmp - expected
 test "$(grep -c '^\[[0-9]*\] 2026-05-03 16:00 +09:00 ?  a@x.example$' out)" = 49999
+
+# A long chain with a notice on top of each message, and one below it that's never repeated.
+echo 'footer = CAUTION: | Case' > desk.txt
+repeat 50000 'From: a@x.example\nSent: 3 May 2026 9:00\n\nCAUTION: external\n\nCase %d\n\n' > chain
+timeout 60 "$PROGRAM" --brief --labels desk.txt chain > out
+repeat 50000 '    | Case %d\n' | tac > expected
+grep '^    |' out | cmp - expected

@@ -8,6 +8,7 @@ import ./ledger { Kept, Place, Removal }
 import ./lines { Line }
 import ./notices
 import ./order { Node, Sent }
+import ./passages { Passage }
 import ./senders { Sender }
 import ./signatures { Letter }
 import ./source { Source }
@@ -81,6 +82,12 @@ spec fn History.is_signature(self, line: Size, at: Int) -> Bool {
   any removal in @removed {
     removal.line == line and removal.reason is :signature(its) and its == at
   }
+}
+
+// Says whether a line of the letter `at` is in a repeated ending, or in a repeated notice.
+spec fn is_footer(letters: [Letter], lines: [Line], labels: Labels, at: Int, line: Size) -> Bool {
+  signatures.is_repeated(letters, lines, at, line)
+    or notices.is_repeated(letters, lines, labels, at, line)
 }
 
 pub fn unpack(source: Source, labels: Labels, desk: Desk? = none) -> History {
@@ -162,8 +169,22 @@ pub fn unpack(source: Source, labels: Labels, desk: Desk? = none) -> History {
   claim any letters: List<Letter> {
     result.was_written_as(letters) and every removal in result.removed {
       if removal.reason is :signature(at) {
-        signatures.is_repeated(letters, result.lines, at, removal.line)
+        is_footer(letters, result.lines, labels, at, removal.line)
           and not result.messages[at].kept.text.is_empty()
+      }
+    }
+  }
+
+  // A message keeps all of a notice or none of it.
+  claim any letters: List<Letter> {
+    result.was_written_as(letters) and every notice: Passage {
+      if notice.letter < letters.size
+          and notices.is_notice(notice, letters[notice.letter].lines, result.lines, labels) {
+        notices.is_whole(
+          notice,
+          letters[notice.letter].lines,
+          result.messages[notice.letter].kept.text,
+        )
       }
     }
   }
@@ -199,8 +220,20 @@ pub fn unpack(source: Source, labels: Labels, desk: Desk? = none) -> History {
   desk_times = sent.map(each => if desk is some(its) { its.convert(each) } else { none })
 
   letters = letters_of(places, from)
-  accounts =
-    ledger.gather(without_signatures(places, letters, ordering.order, lines, labels), links.size)
+  footers = footers_of(letters, ordering.order, lines, labels)
+  accounts = ledger.gather(without_signatures(places, footers), links.size)
+  prove every removal in accounts.removed {
+    if removal.reason is :signature(at) { at < footers.size and footers[at].has(removal.line) }
+  }
+
+  prove every at, letter in letters {
+    every line in letter.lines {
+      footers[at].has(line) != accounts.messages[at].text.has(line)
+    }
+  }
+
+  prove every at, lost in footers { lost.is_empty() or not accounts.messages[at].text.is_empty() }
+
   messages = List.filled_by(links.size, at => Message {
     forwarder: links[at].forwarder,
     sender: from[at],
@@ -253,8 +286,8 @@ pub fn unpack(source: Source, labels: Labels, desk: Desk? = none) -> History {
   prove history.was_written_as(letters)
   prove every removal in history.removed {
     if removal.reason is :signature(at) {
-      signatures.is_repeated(letters, history.lines, at, removal.line)
-        and history.messages[at].kept.text.has(letters[at].lines[0])
+      is_footer(letters, history.lines, labels, at, removal.line)
+        and not history.messages[at].kept.text.is_empty()
     }
   }
 
@@ -299,27 +332,51 @@ fn letters_of(places: [Place], from: [Sender]) -> List<Letter> {
   })
 }
 
-fn without_signatures(
-  take places: List<Place>,
+// Returns for each letter the lines that go as its signature or as notices.
+fn footers_of(
   letters: [Letter],
   oldest_first: [Size],
   lines: [Line],
   labels: Labels,
-) -> List<Place> {
-  proved require are_placed(letters, places)
-  claim result.size == (old places).size
-  claim every line, place in result { may_become((old places)[line], place, letters, lines, line) }
+) -> List<List<Size>> {
+  proved require every letter in letters { ledger.is_rising(letter.lines) }
+  claim result.size == letters.size
+  claim every at, lost in result {
+    every line in lost {
+      letters[at].lines.has(line)
+        and is_footer(letters, lines, labels, at, line)
+        and any other in letters[at].lines { not lost.has(other) }
+    }
+  }
+
+  claim every notice: Passage {
+    if notice.letter < letters.size
+        and notices.is_notice(notice, letters[notice.letter].lines, lines, labels) {
+      notices.is_whole(notice, letters[notice.letter].lines, result[notice.letter])
+    }
+  }
 
   signed = signatures.find(letters, oldest_first, lines, labels)
-  for message, found in notices.with_notices(signed, letters, lines, labels) {
-    invariant every line, place in places {
-      may_become((old places)[line], place, letters, lines, line)
-    }
+  notices.with_notices(signed, letters, lines, labels)
+}
 
-    for removed in found {
-      invariant every line, place in places {
-        may_become((old places)[line], place, letters, lines, line)
-      }
+fn without_signatures(take places: List<Place>, footers: [List<Size>]) -> List<Place> {
+  proved require every at, lost in footers {
+    every line in lost { places.get(line) == :text(at) }
+  }
+
+  claim result.size == (old places).size
+  claim every line, place in result { may_become((old places)[line], place, footers, line) }
+  claim are_removed(footers, result)
+
+  for message, found in footers {
+    invariant are_removed(footers[..message], places)
+    invariant every line, place in places { may_become((old places)[line], place, footers, line) }
+
+    for done, removed in found {
+      invariant are_removed(footers[..message], places)
+      invariant every line in found[..done] { places.get(line) is some(:removed(_)) }
+      invariant every line, place in places { may_become((old places)[line], place, footers, line) }
 
       places[removed] = :removed(:signature(message))
     }
@@ -328,11 +385,18 @@ fn without_signatures(
   places
 }
 
-spec fn may_become(was: Place, now: Place, letters: [Letter], lines: [Line], line: Size) -> Bool {
+spec fn are_removed(footers: [List<Size>], places: [Place]) -> Bool {
+  every lost in footers {
+    every line in lost { places.get(line) is some(:removed(_)) }
+  }
+}
+
+spec fn may_become(was: Place, now: Place, footers: [List<Size>], line: Size) -> Bool {
   now == was
     or (now is :removed(:signature(at))
       and was == :text(at)
-      and signatures.is_repeated(letters, lines, at, line))
+      and at < footers.size
+      and footers[at].has(line))
 }
 
 fn written_senders(messages: [Message]) -> List<senders.Written> {

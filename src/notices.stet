@@ -2,9 +2,47 @@
 //
 // Like any footer, a notice goes only if its sender repeats it, and never empties a message.
 import ./labels { Labels }
+import ./ledger { is_rising }
 import ./lines { Line }
 import ./passages { Passage }
 import ./signatures { Letter }
+
+// Says whether one paragraph ends, and another begins, before this position in a letter's lines.
+spec fn is_break(own: [Size], at: Int) -> Bool {
+  not (0 < at < own.size) or own[at] != own[at - 1] + 1
+}
+
+// Says whether a passage is one whole paragraph of `own`, and begins with a phrase.
+pub spec fn is_notice(passage: Passage, own: [Size], lines: [Line], labels: Labels) -> Bool {
+  passage.start < passage.end <= own.size
+    and is_break(own, passage.start)
+    and is_break(own, passage.end)
+    and (every at in passage.start + 1..passage.end { not is_break(own, at) })
+    and begins_with_phrase(own[passage.start..passage.end], lines, labels)
+}
+
+// Says whether a line is in a notice of the letter `at`, which its sender repeats.
+pub spec fn is_repeated(
+  letters: [Letter],
+  lines: [Line],
+  labels: Labels,
+  at: Int,
+  line: Size,
+) -> Bool {
+  0 <= at < letters.size and any notice: Passage {
+    notice.letter == at
+      and is_notice(notice, letters[at].lines, lines, labels)
+      and notice.is_repeated(letters, lines)
+      and any position in notice.start..notice.end { letters[at].lines[position] == line }
+  }
+}
+
+// Says whether all of a notice's lines are among `listed`, or none is.
+pub spec fn is_whole(notice: Passage, own: [Size], listed: [Size]) -> Bool {
+  notice.end <= own.size and every at in notice.start..notice.end {
+    listed.has(own[at]) == listed.has(own[notice.start])
+  }
+}
 
 // Returns for each letter the lines to remove. `signed` has those that go without the phrases.
 pub fn with_notices(
@@ -13,6 +51,40 @@ pub fn with_notices(
   lines: [Line],
   labels: Labels,
 ) -> List<List<Size>> {
+  proved require signed.size == letters.size
+  proved require every at, letter in letters {
+    is_rising(letter.lines)
+      and every line in signed[at] { letter.lines.size > 1 and letter.lines[1..].has(line) }
+  }
+
+  claim result.size == letters.size
+
+  // Nothing more goes but repeated notices, and a letter that loses a line keeps another.
+  claim every at, lost in result {
+    every line in lost {
+      letters[at].lines.has(line)
+        and ((old signed)[at].has(line) or is_repeated(letters, lines, labels, at, line))
+        and any other in letters[at].lines { not lost.has(other) }
+    }
+  }
+
+  // A notice goes whole or not at all.
+  claim every notice: Passage {
+    if notice.letter < letters.size
+        and is_notice(notice, letters[notice.letter].lines, lines, labels) {
+      is_whole(notice, letters[notice.letter].lines, result[notice.letter])
+    }
+  }
+
+  // A line that's in no notice stays or goes as it would have.
+  claim every at, letter in letters {
+    every position, line in letter.lines {
+      result[at].has(line) == (old signed)[at].has(line) or any notice: Passage {
+        is_notice(notice, letter.lines, lines, labels) and notice.start <= position < notice.end
+      }
+    }
+  }
+
   if labels.footers.is_empty() { return signed }
 
   notices = List.filled_by(letters.size, at => notices_in(at, letters, lines, labels))
@@ -20,10 +92,35 @@ pub fn with_notices(
   List.filled_by(letters.size, at => lost_by(letters[at].lines, signed[at], notices[at], repeated))
 }
 
+// Says whether the passages are in order, with no line in common, among the first `size` lines.
+spec fn are_apart(notices: [Passage], size: Int) -> Bool {
+  every j, notice in notices {
+    notice.start < notice.end <= size and every i in 0..j { notices[i].end <= notice.start }
+  }
+}
+
 fn notices_in(letter: Size, letters: [Letter], lines: [Line], labels: Labels) -> List<Passage> {
+  proved require letter < letters.size
+  claim every notice: Passage {
+    result.has(notice)
+      == (notice.letter == letter and is_notice(notice, letters[letter].lines, lines, labels))
+  }
+
+  claim are_apart(result, letters[letter].lines.size)
+
   own = letters[letter].lines
   var notices = List<Passage>(), start: Size = 0
   for end in 1..own.size + 1 {
+    invariant start < end and is_break(own, start)
+    invariant every at in start + 1..end { not is_break(own, at) }
+    invariant are_apart(notices, start)
+    invariant every notice: Passage {
+      notices.has(notice)
+        == (notice.letter == letter
+          and notice.start < start
+          and is_notice(notice, own, lines, labels))
+    }
+
     if end < own.size and own[end] == own[end - 1] + 1 { continue }
     if begins_with_phrase(own[start..end], lines, labels) {
       notices.push(Passage { letter, start, end })
@@ -41,9 +138,33 @@ fn begins_with_phrase(paragraph: [Size], lines: [Line], labels: Labels) -> Bool 
 
 // Returns which of one letter's lines go.
 fn lost_by(own: [Size], signed: [Size], notices: [Passage], repeated: Set<Passage>) -> List<Size> {
+  proved require is_rising(own) and are_apart(notices, own.size)
+  claim every line in result { own.has(line) }
+  claim every notice in notices { is_whole(notice, own, result) }
+  claim every at, line in own {
+    result.has(line) == signed.has(line) or any notice in notices {
+      notice.start <= at < notice.end and (signed.has(line) or repeated.has(notice))
+    }
+  }
+
+  claim if own.size > 0 and not signed.has(own[0]) {
+    any line in own { not result.has(line) }
+  }
+
   signature = Set.of(signed)
   var goes = own.map(line => signature.has(line))
-  for notice in notices {
+  for done, notice in notices {
+    invariant goes.size == own.size
+    invariant every each in notices[..done] {
+      every at in each.start..each.end { goes[at] == goes[each.start] }
+    }
+
+    invariant every at, line in own {
+      goes[at] == signed.has(line) or any each in notices[..done] {
+        each.start <= at < each.end and (signed.has(line) or repeated.has(each))
+      }
+    }
+
     // Below a sign-off, lines go one by one, which mustn't leave part of a notice behind.
     is_all_signature = own[notice.start..notice.end].all(line => signature.has(line))
     goes[notice.start..notice.end].fill(is_all_signature or repeated.has(notice))
@@ -53,8 +174,20 @@ fn lost_by(own: [Size], signed: [Size], notices: [Passage], repeated: Set<Passag
     goes[first.start..first.end].fill(false)
   }
 
+  prove if own.size > 0 and not signed.has(own[0]) { goes.has(false) }
+  chosen(own, goes)
+}
+
+fn chosen(own: [Size], goes: [Bool]) -> List<Size> {
+  proved require is_rising(own) and goes.size == own.size
+  claim every line in result { own.has(line) }
+  claim every at, line in own { result.has(line) == goes[at] }
+
   var lost = List<Size>()
   for at, line in own {
+    invariant every each in lost { own[..at].has(each) }
+    invariant every i in 0..at { lost.has(own[i]) == goes[i] }
+
     if goes[at] { lost.push(line) }
   }
 

@@ -7,8 +7,24 @@ pub data Passage { letter: Size, start: Size, end: Size }
 
 pub fn Passage.lines_in(self, letters: [Letter]) -> [Size] { letters[@letter].lines[@start..@end] }
 
-// Returns the passages that a letter with different text from the same known sender has too.
+spec fn Passage.is_in(self, letters: [Letter]) -> Bool {
+  @letter < letters.size and @start <= @end <= letters[@letter].lines.size
+}
+
+// Says whether a letter with different text from the same known sender has the passage too.
+pub spec fn Passage.is_repeated(self, letters: [Letter], lines: [Line]) -> Bool {
+  @is_in(letters) and letters[@letter].sender is not none and any other: Passage {
+    other.is_in(letters)
+      and letters[other.letter].sender == letters[@letter].sender
+      and key_of(letters[other.letter].lines, lines) != key_of(letters[@letter].lines, lines)
+      and key_of(other.lines_in(letters), lines) == key_of(@lines_in(letters), lines)
+  }
+}
+
+// Returns those of the wanted passages that are repeated.
 pub fn repeated(wanted: [Passage], letters: [Letter], lines: [Line]) -> Set<Passage> {
+  claim every passage in result { passage.is_repeated(letters, lines) }
+
   sender_ids = ids_of(letters.map(letter => letter.sender))
   text_ids = ids_of(letters.map(letter => key_of(letter.lines, lines)))
   sightings = search(wanted, letters, lines, sender_ids, text_ids)
@@ -31,8 +47,20 @@ pub fn repeated(wanted: [Passage], letters: [Letter], lines: [Line]) -> Set<Pass
 
 // Gives equal values the same number, so that long ones aren't compared again and again.
 fn ids_of<T: Key + Copy>(values: [T]) -> List<Size> {
+  claim result.size == values.size
+  claim every i in 0..values.size {
+    every j in 0..values.size { (result[i] == result[j]) == (values[i] == values[j]) }
+  }
+
   var first_seen = Map<T, Size>(), ids = List<Size>()
-  for at, value in values { ids.push(first_seen.get_or_insert(value, at)) }
+  for at, value in values {
+    invariant ids.size == at
+    invariant every key, first in first_seen { first < at and values[first] == key }
+    invariant every i, id in ids { first_seen.get(values[i]) == id }
+
+    ids.push(first_seen.get_or_insert(value, at))
+  }
+
   ids
 }
 

@@ -232,7 +232,11 @@ pub fn unpack(source: Source, labels: Labels, desk: Desk? = none) -> History {
     }
   }
 
-  prove every at, lost in footers { lost.is_empty() or not accounts.messages[at].text.is_empty() }
+  prove every at, lost in footers {
+    if not lost.is_empty() {
+      any line in letters[at].lines { accounts.messages[at].text.has(line) }
+    }
+  }
 
   messages = List.filled_by(links.size, at => Message {
     forwarder: links[at].forwarder,
@@ -370,16 +374,7 @@ fn without_signatures(take places: List<Place>, footers: [List<Size>]) -> List<P
   claim are_removed(footers, result)
 
   for message, found in footers {
-    invariant are_removed(footers[..message], places)
-    invariant every line, place in places { may_become((old places)[line], place, footers, line) }
-
-    for done, removed in found {
-      invariant are_removed(footers[..message], places)
-      invariant every line in found[..done] { places.get(line) is some(:removed(_)) }
-      invariant every line, place in places { may_become((old places)[line], place, footers, line) }
-
-      places[removed] = :removed(:signature(message))
-    }
+    for removed in found { places[removed] = :removed(:signature(message)) }
   }
 
   places

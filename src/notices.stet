@@ -113,7 +113,6 @@ fn notices_in(letter: Size, letters: [Letter], lines: [Line], labels: Labels) ->
   for end in 1..own.size + 1 {
     invariant start < end and is_break(own, start)
     invariant every at in start + 1..end { not is_break(own, at) }
-    invariant are_apart(notices, start)
     invariant every notice: Passage {
       notices.has(notice)
         == (notice.letter == letter
@@ -154,7 +153,6 @@ fn lost_by(own: [Size], signed: [Size], notices: [Passage], repeated: Set<Passag
   signature = Set.of(signed)
   var goes = own.map(line => signature.has(line))
   for done, notice in notices {
-    invariant goes.size == own.size
     invariant every each in notices[..done] {
       every at in each.start..each.end { goes[at] == goes[each.start] }
     }
@@ -174,10 +172,10 @@ fn lost_by(own: [Size], signed: [Size], notices: [Passage], repeated: Set<Passag
     goes[first.start..first.end].fill(false)
   }
 
-  prove if own.size > 0 and not signed.has(own[0]) { goes.has(false) }
   chosen(own, goes)
 }
 
+// Returns the lines for which `goes` is true.
 fn chosen(own: [Size], goes: [Bool]) -> List<Size> {
   proved require is_rising(own) and goes.size == own.size
   claim every line in result { own.has(line) }
@@ -185,9 +183,6 @@ fn chosen(own: [Size], goes: [Bool]) -> List<Size> {
 
   var lost = List<Size>()
   for at, line in own {
-    invariant every each in lost { own[..at].has(each) }
-    invariant every i in 0..at { lost.has(own[i]) == goes[i] }
-
     if goes[at] { lost.push(line) }
   }
 

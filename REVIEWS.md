@@ -165,3 +165,236 @@ Each of these follows README.md or NOTES.md, was seen, and could hurt a user.
 - **Messages pasted oldest first come out newest first** if they have no zones, even days apart.
   With `--clock`, each also takes the zone of the sender above it.
 - **A forwarder's postscript at the very bottom** is shown as the words of the last sender above it.
+
+## 2027-01-09, second review, at 3dcacf4
+
+The code is as it was for the review above, so its bugs stand. This one looked elsewhere, in the
+built program: several quotes in one message, sentences that resemble a reply line, copies that
+differ a little, names and postscripts at a sign-off, HTML tables, rarer MIME layouts, plain mailbox
+files, label lists in other scripts, and wrong options and files. `--clock` agreed with Python's
+zoneinfo on about 6,000 random times in 150 pairs of zones. A 40 MB email, a mailbox of 30,000
+emails with notices, and 50,000 recipients each took under a second. Nothing panicked.
+
+### Bugs, worst first
+Each input is a whole file, run with no options unless one is named. Every run exits with 0.
+
+**8. A message that's forwarded twice can lose its news from both copies.** Here one copy has the
+`<mailto:…>` that Outlook adds to a link.
+
+    From: Ann Lee <ann@lee.example>
+    Date: Wed, 4 Mar 2026 23:40:00 +0000
+
+    On 3 Mar 2026 at 09:15, Hotel Tejo <desk@tejo.example> wrote:
+    > About your mail to desk@tejo.example.
+    >
+    > We are sorry to say that a burst pipe has closed the hotel, so your booking
+    > is cancelled. Please do not come here. Go to the Hotel Sol across the
+    > square, which is holding a room for you.
+
+    On 3 Mar 2026 at 09:15, Hotel Tejo <desk@tejo.example> wrote:
+    > About your mail to desk@tejo.example<mailto:desk@tejo.example>.
+    >
+    > We are sorry to say that a burst pipe has closed the hotel, so your booking
+    > is cancelled. Please do not come here. Go to the Hotel Sol across the
+    > square, which is holding a room for you.
+
+- Right: the cancellation stays. The hotel wrote it once, and NOTES.md says that two copies of a
+  message don't count as repetition.
+- Seen: it's in neither message, only in the hotel's removed footer, which `--brief` doesn't show.
+  The same happens if one copy begins with "[EXTERNAL]" and the other with "CAUTION: outside mail."
+
+**9. A second person's quote is shown as the first one's words.**
+
+    From: Ann Lee <ann@lee.example>
+    Date: Wed, 4 Mar 2026 23:40:00 +0000
+
+    On 3 Mar 2026 at 09:15, Hotel Tejo <desk@tejo.example> wrote:
+    > Your room is confirmed.
+
+    Air Azur wrote:
+    > We have cancelled your booking.
+
+- Right: the last line isn't the hotel's, since the email says whose it is. By NOTES.md "Air Azur
+  wrote:" starts no message, so its quote should stay below it, in Ann's text.
+- Seen: the hotel says "Your room is confirmed." and then "We have cancelled your booking.", with no
+  doubt about the sender. Ann's whole message is "Air Azur wrote:".
+
+**10. A name above a closing is removed, though it's the point of the message.**
+
+    From: Ann Lee <ann@lee.example>
+    Date: Wed, 4 Mar 2026 23:40:00 +0000
+
+    The ticket has my maiden name. Please change it to
+
+    Ann Lee
+
+    Kind regards,
+    Ann
+
+    On 3 Mar 2026 at 09:15, Ann Lee <ann@lee.example> wrote:
+    > Please book a flight.
+    >
+    > Kind regards,
+    > Ann Lee
+
+- Right: the first "Ann Lee" stays. NOTES.md says that nothing above a closing goes.
+- Seen: the message reads "Please change it to", and then "Ann".
+
+**11. Booking references are removed as a technical header.**
+
+    From: Ann Lee <ann@lee.example>
+    Date: Wed, 4 Mar 2026 23:40:00 +0000
+
+    Please cancel these.
+    References: X7K9QP and Y2M4RT
+    From: Hotel Tejo <desk@tejo.example>
+    Sent: 3 March 2026 10:00
+    Subject: Booking
+
+    Confirmed.
+
+- Right: the references stay in Ann's text. They're booking codes, and not the ids of messages.
+- Seen: they're only under "Technical headers", which `--brief` doesn't show. The same line also
+  goes if it's the first paragraph below a header that has a blank line after every field.
+
+**12. HTML joins what the reader sees apart, which changes numbers and times.**
+
+    From: Air Azur <info@azur.example>
+    Content-Type: text/html
+
+    Gate 12</br>30 minutes to board
+    <table><tr><td>Departs<br>10:15</td><td>Arrives<br>12:30</td></tr></table>
+
+- Right: "Gate 12" has its own line, since a browser takes `</br>` as a line break. And 10:15 stays
+  with "Departs".
+- Seen: "Gate 1230 minutes to board", and then "Departs", "10:15 Arrives" and "12:30". Text also
+  runs together with no space at `legend`, `fieldset`, `summary` and `display:block`.
+
+**13. An answer in the same minute comes before its question.** An automatic reply is that quick.
+
+    From: Ann Lee <ann@lee.example>
+    Date: Wed, 4 Mar 2026 23:50:00 +0000
+
+    On 4 Mar 2026, 23:40 +0000, Hotel Tejo <desk@tejo.example>, wrote:
+    > Done.
+    >
+    > On 4 March 2026 at 23:40:12 GMT, Ann Lee <ann@lee.example> wrote:
+    >> Please cancel.
+
+- Right: "Please cancel." and then "Done.", with no flag. The hotel's time has no seconds, so it
+  isn't known to be before 23:40:12, and the nesting says that it's after.
+- Seen: "Done." comes first. Both are shown as 23:40, and Ann's is flagged as "dated later than a
+  message that forwards it".
+
+**14. In a reply line, a zone like CST or BST becomes part of the sender's name.**
+
+    From: Ann Lee <ann@lee.example>
+    Date: Wed, 4 Mar 2026 23:40:00 +0000
+
+    On Tuesday, 3 March 2026 at 10:15:00 AM CST, Hotel Tejo <desk@tejo.example> wrote:
+    > Booked.
+
+- Right: the sender is "Hotel Tejo". CST counts as no zone, but it's in the date that the doubt
+  quotes, and with `--clock` NOTES.md asks for "part of the date isn't understood".
+- Seen: the sender is "CST, Hotel Tejo", and the quoted date has no CST. With `--clock
+  Europe/London` the time is 10:15 +00:00, and its only doubt is the assumed zone.
+
+**15. A sentence about a mail to someone starts a message from them.**
+
+    From: Ann Lee <ann@lee.example>
+    Date: Wed, 4 Mar 2026 23:40:00 +0000
+
+    On 3 March 2026 I sent this to Hotel Tejo <desk@tejo.example>:
+    > The room is cancelled.
+
+- Right: it's all Ann's. NOTES.md says that a line whose sender reads like a sentence starts
+  nothing.
+- Seen: a message from "I sent this to Hotel Tejo <desk@tejo.example>", with no doubt about the
+  sender, and Ann's is empty. "Am 3. März 2026 schrieb ich an desk@tejo.example:" needs no quote to
+  do that, and takes all the rest of her text.
+
+**16. A mailbox file isn't split at an email that has only From, Date and Subject.**
+
+    From ann@lee.example Wed Mar 4 23:40:00 2026
+    From: Ann Lee <ann@lee.example>
+    Date: Wed, 4 Mar 2026 23:40:00 +0000
+    Content-Type: text/html
+
+    <p>Please help.</p>
+
+    From desk@tejo.example Wed Mar 4 23:50:00 2026
+    From: Hotel Tejo <desk@tejo.example>
+    Date: Wed, 4 Mar 2026 23:50:00 +0000
+    Subject: Room
+
+    Cancelled.
+
+- Right: two messages, side by side, as NOTES.md says of a mailbox file.
+- Seen: one, with the hotel's whole email as a line of Ann's text. If such an email is the file's
+  first, the others aren't decoded, and a Base64 body is shown as "Q2FuY2VsbGVkLgo=".
+
+**17. A postscript is removed if it's written "P.D." or "P. S.".**
+
+    From: Hotel Tejo <desk@tejo.example>
+    Date: Wed, 4 Mar 2026 23:40:00 +0000
+
+    Moved.
+
+    Saludos,
+    Hotel Tejo
+
+    P.D. Solo efectivo.
+
+    On 3 Mar 2026 at 09:15, Hotel Tejo <desk@tejo.example> wrote:
+    > Confirmed.
+    >
+    > Saludos,
+    > Hotel Tejo
+    >
+    > P.D. Solo efectivo.
+
+- Right: it stays, as it does with "P.S.". NOTES.md says that a postscript always stays, Spanish is
+  built in, and a label list has no name for postscripts.
+- Seen: it goes from both messages. So it does with "PD:", "P. S.", "*PS:*" and "追伸".
+
+**18. A label list accepts words that it then never matches.** With `pm = μ.μ.` and
+`march = Μαρτίου` in a list for `--labels`:
+
+    From: Hotel Plaka <desk@plaka.example>
+    Sent: 3 Μαρτίου 2026 3:15 μ.μ.
+
+    Cancelled.
+
+- Right: 15:15, as with `pm = μμ`, or else the list is refused.
+- Seen: 03:15, with a doubt about the zone alone. And a listed month gives "the date can't be read"
+  if it's Hindi (मार्च), Thai (มีนาคม), Korean (3월) or two words (tháng 3, كانون الثاني).
+
+**19. A no-break space between quote marks hides a message.** Begin the last two lines of bug 13's
+input with `>`, a space, U+00A0 and `>`.
+
+- Right: three messages, as with a plain space there. Before the first mark it counts as one.
+- Seen: two. Ann's reply line and her "Please cancel." stay in the hotel's text.
+
+### For the owner to decide
+Each of these was seen and could hurt a user, but follows the documents or isn't covered by them.
+
+- **Any later line that begins with `>` joins the quote above it,** and loses its mark. Ann's own
+  ">2 hours, I think." becomes the hotel's "2 hours, I think.", and so does a quote below "The
+  airline sent me this:". Unlike bug 9, these look just like answers between quoted lines.
+- **A list of passengers is cut at the sender's name.** If Ann twice lists Bob Lee, Ann Lee and Carl
+  Lee under "Passengers:", with no closing, the history names only Bob.
+- **Lines that differ in stars or spaces count as repeated.** Below a sign-off, `Hotel *****` in one
+  message and `Hotel ***` in the next both go.
+- **An empty table cell leaves no trace.** Under "Item Paid Due", "Room 120" was due and "Taxi 40"
+  was paid.
+- **Some emails are shown undecoded, with exit code 0:** an .eml that begins with a blank line or is
+  saved as UTF-16, and a second .eml that `cat` put after a multipart one.
+- **One `X-` field makes a pasted header a saved email's.** Its "Booking: X7K9QP" and "Status:
+  CANCELLED" are then removed as technical.
+- **A desk can't say that its English dates are month first.** A list with `date-order =
+  month-first` is accepted and changes nothing, even if it repeats the English labels.
+- **A `--zone` that can match nobody is accepted,** as with `*@lee.example=Asia/Tokyo` or
+  `Ann Lee <ann@lee.example>=Asia/Tokyo`.
+- **A notice stays if it wraps inside a Japanese phrase,** or has a zero-width space in it.
+- **Zoho's reply line, `---- On … wrote ----`, starts no message,** and no label list can name it,
+  since it has no colon.

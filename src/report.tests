@@ -1,3 +1,4 @@
+import tasks
 import ./desk { Desk }
 import ./labels
 import ./source
@@ -668,4 +669,12 @@ fn is_after(one: Int?, other: Int?) -> Bool { one is some(a) and other is some(b
 fn june_clock(minute: Int) -> Text {
   (day, rest) = (4 + minute.floor_div(1440), minute.floor_mod(1440))
   "2026-06-0{day} {(rest / 60).zero_pad(2)}:{(rest % 60).zero_pad(2)}"
+}
+
+test "a long address with many paragraphs takes little memory" {
+  from = "From: a@{"x".repeat(100_000)}"
+  points = List.filled_by(5000, at => "Point {at}\n\n").join("")
+  email = "{from}\nSent: 4 May 2026 9:00\n\n{points}{from}\nSent: 3 May 2026 9:00\n\nHi"
+  report = tasks.isolated(limits: tasks.Limits { memory: 64 << 20 }, () => printed(email))
+  expect report.count("    | Point") == 5000
 }

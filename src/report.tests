@@ -678,3 +678,20 @@ test "a long address with many paragraphs takes little memory" {
   report = tasks.isolated(limits: tasks.Limits { memory: 64 << 20 }, () => printed(email))
   expect report.count("    | Point") == 5000
 }
+
+test "nothing long in a header is kept again for each part of its message" {
+  header = each("From: a@LONG", "From: LONG", "From: LONG <a@x>", "From: a@x\nSubject: LONG")
+    .replace("LONG", "x".repeat(100_000))
+  lead = each("", "Regards\n")
+  part = each("Point #\n\n", "Point #\n", "Point #: yes\n\n", "Take care #\n\n")
+  text = lead + List.filled_by(1000, at => part.replace("#", "{at}")).join("")
+  email = [4, 3].map(day => "{header}\nSent: {day} May 2026 9:00\n\nDay {day}\n{text}\n").join("")
+
+  var known = labels.built_in
+  known.add_list("footer = Take care")
+  report = tasks.isolated(limits: tasks.Limits { memory: 16 << 20 }, () => {
+    write(history.unpack(source.decode(email, known), known), false)
+  })
+
+  expect report.starts_with("2 messages") and report.contains(part.replace("#", "999").trim())
+}

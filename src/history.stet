@@ -3,6 +3,7 @@ import ./chain
 import ./dates
 import ./desk { Desk, DeskTime }
 import ./headers { Entry, value_of }
+import ./ids { ids_of }
 import ./labels { DateOrder, Labels }
 import ./ledger { Kept, Place, Removal }
 import ./lines { Line }
@@ -67,14 +68,21 @@ spec fn may_precede(messages: [Message], first: Int, second: Int) -> Bool {
     }
 }
 
+// Says whether each known sender has its own number, which is on all of its letters.
+spec fn are_from(letters: [Letter], from: [Sender]) -> Bool {
+  letters.size == from.size and every at, letter in letters {
+    (letter.sender is none) == (from[at].key is none) and every other in 0..letters.size {
+      (letter.sender == letters[other].sender) == (from[at].key == from[other].key)
+    }
+  }
+}
+
 // Says whether the letters are the messages as they were before their signatures were removed.
 spec fn History.was_written_as(self, letters: [Letter]) -> Bool {
-  letters.size == @messages.size and every at, letter in letters {
-    letter.sender == @messages[at].sender.key
-      and ledger.is_rising(letter.lines)
-      and every line: Size {
-        letter.lines.has(line) == (@messages[at].kept.text.has(line) or @is_signature(line, at))
-      }
+  are_from(letters, @messages.map(message => message.sender)) and every at, letter in letters {
+    ledger.is_rising(letter.lines) and every line: Size {
+      letter.lines.has(line) == (@messages[at].kept.text.has(line) or @is_signature(line, at))
+    }
   }
 }
 
@@ -325,12 +333,12 @@ spec fn are_placed(letters: [Letter], places: [Place]) -> Bool {
 }
 
 fn letters_of(places: [Place], from: [Sender]) -> List<Letter> {
-  claim result.size == from.size and are_placed(result, places)
-  claim every at, letter in result { letter.sender == from[at].key }
+  claim are_from(result, from) and are_placed(result, places)
 
   kept = ledger.gather(places, from.size).messages
+  sender_ids = ids_of(from.map(sender => sender.key))
   List.filled_by(from.size, at => Letter {
-    sender: from[at].key,
+    sender: from[at].key.map(_ => sender_ids[at]),
     name: from[at].name,
     lines: kept[at].text,
   })

@@ -1,6 +1,7 @@
 // Finds which of some passages their senders repeat, anywhere in another message.
+import ./ids { ids_of }
 import ./lines { Line }
-import ./signatures { Letter, key_of }
+import ./signatures { Letter, SenderId, key_of }
 
 // Some of one letter's lines in a row. `start` and `end` are positions among that letter's lines.
 pub data Passage { letter: Size, start: Size, end: Size }
@@ -25,16 +26,15 @@ pub spec fn Passage.is_repeated(self, letters: [Letter], lines: [Line]) -> Bool 
 pub fn repeated(wanted: [Passage], letters: [Letter], lines: [Line]) -> Set<Passage> {
   claim every passage in result { passage.is_repeated(letters, lines) }
 
-  sender_ids = ids_of(letters.map(letter => letter.sender))
   text_ids = ids_of(letters.map(letter => key_of(letter.lines, lines)))
-  sightings = search(wanted, letters, lines, sender_ids, text_ids)
+  sightings = search(wanted, letters, lines, text_ids)
   var found = Set<Passage>()
   for at, passage in wanted {
     if letters[passage.letter].sender is none { continue }
 
     // The search goes by hashes, so what it found is only a proposal.
     for other in sightings[at] {
-      if sender_ids[other.letter] == sender_ids[passage.letter]
+      if letters[other.letter].sender == letters[passage.letter].sender
           and text_ids[other.letter] != text_ids[passage.letter]
           and key_of(other.lines_in(letters), lines) == key_of(passage.lines_in(letters), lines) {
         found.add(passage)
@@ -43,25 +43,6 @@ pub fn repeated(wanted: [Passage], letters: [Letter], lines: [Line]) -> Set<Pass
   }
 
   found
-}
-
-// Gives equal values the same number, so that long ones aren't compared again and again.
-fn ids_of<T: Key + Copy>(values: [T]) -> List<Size> {
-  claim result.size == values.size
-  claim every i in 0..values.size {
-    every j in 0..values.size { (result[i] == result[j]) == (values[i] == values[j]) }
-  }
-
-  var first_seen = Map<T, Size>(), ids = List<Size>()
-  for at, value in values {
-    invariant ids.size == at
-    invariant every key, first in first_seen { first < at and values[first] == key }
-    invariant every i, id in ids { first_seen.get(values[i]) == id }
-
-    ids.push(first_seen.get_or_insert(value, at))
-  }
-
-  ids
 }
 
 // The size and the hash of a key.
@@ -97,22 +78,21 @@ fn search(
   wanted: [Passage],
   letters: [Letter],
   lines: [Line],
-  sender_ids: [Size],
   text_ids: [Size],
 ) -> List<List<Passage>> {
   targets = wanted.map(passage => {
     digests = running_digests(passage.lines_in(letters), lines)
-    (sender_ids[passage.letter], digests[digests.size - 1])
+    (letters[passage.letter].sender, digests[digests.size - 1])
   })
 
-  var seen = Map<(Size, Digest), List<Passage>>(), shifts = Map<Size, Map<Size, u64>>()
+  var seen = Map<(SenderId?, Digest), List<Passage>>(), shifts = Map<SenderId?, Map<Size, u64>>()
   for (sender, digest) in targets {
     seen[(sender, digest)] = []
     shifts.get_or_insert(sender, Map()).put(digest.size, shift_for(digest.size))
   }
 
   for at, letter in letters {
-    sizes = shifts.get(sender_ids[at]) else continue
+    sizes = shifts.get(letter.sender) else continue
     upto = running_digests(letter.lines, lines)
     for size, shift in sizes {
       var end: Size = 0
@@ -125,7 +105,7 @@ fn search(
         if upto[end].size - upto[start].size > size { continue }
 
         digest = Digest { size, hash: upto[end].hash -% upto[start].hash *% shift }
-        edit alike = seen.get((sender_ids[at], digest)) else continue
+        edit alike = seen.get((letter.sender, digest)) else continue
         if alike.size < 2 and alike.all(other => text_ids[other.letter] != text_ids[at]) {
           alike.push(Passage { letter: at, start, end })
         }

@@ -3,7 +3,7 @@ fn repeated_in(written: [(Str, List<Str>)], wanted: [Passage]) -> Set<Passage> {
   var lines = List<Line>(), letters = List<Letter>()
   for (sender, text) in written {
     letters.push(Letter {
-      sender: if sender == "" { none } else { :name(sender) },
+      sender: if sender == "" { none } else { written.find_where(each => each.0 == sender) },
       name: "",
       lines: List.filled_by(text.size, at => Size(lines.size + at)),
     })

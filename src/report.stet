@@ -158,24 +158,26 @@ fn marked(text: Str, is_certain: Bool) -> Text {
 type Group { lines: List<Size> = [], texts: Set<Text> = Set(), is_certain: Bool = true }
 
 fn Page.add_removed(edit self, history: History) {
-  var groups = Map<Text, Group>()
+  // A title can be long, so it's looked up once for each reason.
+  var titles = Map<Text, Size>(), group_of = Map<Reason, Size>(), groups = List<Group>()
+  for removal in history.removed {
+    reason = removal.reason
+    if reason == :blank { continue }
+    index = group_of.get_or_insert_by(reason, () => {
+      titles.get_or_insert(title_of(reason, history), groups.size)
+    })
 
-  // A title can be long, so it's looked up once for each run of lines.
-  listed = history.removed.filter(removal => removal.reason != :blank)
-  for run in listed.chunks_by(removal => removal.reason) {
-    reason = run[0].reason
-    edit group = groups.get_or_insert(title_of(reason, history), Group {})
-    for removal in run {
-      group.lines.push(removal.line)
-      group.texts.add(history.lines[removal.line].text)
-    }
-
+    if index == groups.size { groups.push(Group {}) }
+    edit group = groups[index]
+    group.lines.push(removal.line)
+    group.texts.add(history.lines[removal.line].text)
     if reason is :signature(at) and history.messages[at].sender.doubt is not none {
       group.is_certain = false
     }
   }
 
-  for title, group in groups {
+  for title, index in titles {
+    group = groups[index]
     @add("")
     @add("{marked(title, group.is_certain)} ({line_ranges(group.lines)})")
     for text in group.texts { @add("    | {text}") }

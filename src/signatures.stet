@@ -6,12 +6,14 @@ import unicode
 import ./dates
 import ./labels { Labels, fold }
 import ./lines { Line }
-import ./senders
 import ./tokens { Token }
+
+// A sender is filed with each of its paragraphs, so it goes by a number. An address can be huge.
+pub type SenderId = Size
 
 // One message. `sender` is the same for all of a sender's messages, and `lines` are the indexes of
 // the lines of its text, none of which is blank.
-pub data Letter { sender: senders.Key?, name: Text, lines: List<Size> }
+pub data Letter { sender: SenderId?, name: Text, lines: List<Size> }
 
 // Says whether `own[start..end]` is some of a letter's lines below its first, and has this key.
 spec fn is_passage(own: [Size], start: Int, end: Int, lines: [Line], key: Text) -> Bool {
@@ -68,7 +70,7 @@ pub fn find(letters: [Letter], order: [Size], lines: [Line], labels: Labels) -> 
 }
 
 // The part of a letter where a signature could be. `whole` is the key of all of the letter's text.
-type Ending { sender: senders.Key?, whole: Text, paragraphs: List<Paragraph> }
+type Ending { sender: SenderId?, whole: Text, paragraphs: List<Paragraph> }
 
 // `line_keys` has a key for each line if the paragraph comes after the sender has signed off, and
 // is empty otherwise. `is_contact` says that it's the one with the sender's name and details.
@@ -192,7 +194,16 @@ fn ending_of(letter: Letter, lines: [Line], labels: Labels) -> Ending {
     start = end
   }
 
-  Ending { sender: letter.sender, whole: key_of(own, lines), paragraphs }
+  ending = Ending { sender: letter.sender, whole: key_of(own, lines), paragraphs }
+  proof keys_are_passages(ending, letter, lines)
+  ending
+}
+
+proof fn keys_are_passages(ending: Ending, letter: Letter, lines: [Line]) {
+  require every paragraph in ending.paragraphs { paragraph.is_from(letter, lines) }
+  claim every key: Text {
+    if ending.has_key(key) { letter.has_passage(lines, key) }
+  }
 }
 
 fn keys_by_line(letter: Letter, start: Size, end: Size, lines: [Line]) -> List<Text> {
@@ -216,9 +227,9 @@ proof fn in_passage(letter: Letter, start: Int, end: Int, at: Int, lines: [Line]
 }
 
 // The pairs of a sender and a key that are in the endings of two different messages.
-type Repeats = Set<(senders.Key, Text)>
+type Repeats = Set<(SenderId, Text)>
 
-spec fn is_in_two(endings: [Ending], sender: senders.Key, key: Text) -> Bool {
+spec fn is_in_two(endings: [Ending], sender: SenderId, key: Text) -> Bool {
   any one in endings {
     any other in endings {
       one.sender == sender
@@ -239,7 +250,7 @@ fn Ending.keys(self) -> List<Text> {
 fn repeats_in(endings: [Ending]) -> Repeats {
   claim every (sender, key) in result { is_in_two(endings, sender, key) }
 
-  var wholes = Set<(senders.Key, Text)>(), first_seen = Map<(senders.Key, Text), Int>()
+  var wholes = Set<(SenderId, Text)>(), first_seen = Map<(SenderId, Text), Int>()
   var repeats = Repeats()
   for at, ending in endings {
     invariant every (sender, key), first in first_seen {
@@ -273,7 +284,7 @@ fn repeats_in(endings: [Ending]) -> Repeats {
 // A message that holds all of another may be its copy, with a gateway's warning or a forwarder's
 // footer added. This returns the keys in two messages of which neither holds the other.
 fn shared_by_originals(endings: [Ending]) -> Repeats {
-  var longest_seen = Map<(senders.Key, Text), Int>(), shared = Repeats()
+  var longest_seen = Map<(SenderId, Text), Int>(), shared = Repeats()
   for at, ending in endings {
     sender = ending.sender else continue
 
@@ -349,7 +360,7 @@ fn last_instructions(
 ) -> Set<Size> {
   lost = Set.of(removable.join([]))
   signed = keys_after_sign_offs(endings)
-  var latest = Map<(senders.Key, Text), Size>(), spared = Set<Size>()
+  var latest = Map<(SenderId, Text), Size>(), spared = Set<Size>()
   for at in reverse order {
     sender = endings[at].sender else continue
     for paragraph in endings[at].paragraphs {
@@ -369,8 +380,8 @@ fn last_instructions(
   spared
 }
 
-fn keys_after_sign_offs(endings: [Ending]) -> Set<(senders.Key, Text)> {
-  var keys = Set<(senders.Key, Text)>()
+fn keys_after_sign_offs(endings: [Ending]) -> Set<(SenderId, Text)> {
+  var keys = Set<(SenderId, Text)>()
   for ending in endings {
     sender = ending.sender else continue
     for paragraph in ending.paragraphs {

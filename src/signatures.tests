@@ -10,7 +10,7 @@ fn left_of_each(written: [(Str, Str)]) -> List<Text> {
     }
 
     letters.push(Letter {
-      sender: if sender == "" { none } else { :name(sender) },
+      sender: if sender == "" { none } else { written.find_where(each => each.0 == sender) },
       name: "Ann Lee",
       lines: own,
     })

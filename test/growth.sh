@@ -50,15 +50,23 @@ check 'a From that repeats its address'
 { printf 'From a\nFrom: a@x.example\nReceived: x\n\n'; repeat 200000 'From %d\n\n'; } > email
 check 'a mailbox file with many lines that begin with From'
 
-# The closing keeps the text above it out of the search for signatures, which copies the address
-# for each paragraph that it looks at.
 {
   printf 'From: a@'; repeat 2000000 x; printf '\nSent: 3 May 2026 9:00\n\n'
   repeat 100000 '> From: b@x.example\n> Sent: 3 May 2026 8:00\n\nAnd %d\n\n'
-  printf 'Regards\n'
 } > email
 check 'a long address that forwards many messages' --clock UTC --zone Europe/Paris
 check 'the same as JSON, with no zone for it' --json --clock UTC --zone @y.example=Europe/Paris
+
+long_from() { printf 'From: a@'; repeat 2000000 x; printf '\nSent: %s May 2026 9:00\n\n' "$1"; }
+
+{ long_from 4; repeat 100000 'Point %d\n\n'; long_from 3; echo 'Hi'; } > email
+check 'a long address, with many different paragraphs'
+
+{
+  long_from 4; printf 'One\n--\n'; repeat 200000 '> ---Original Message---\n> Hi\nl%d\n'
+  long_from 3; printf 'Two\n--\n'; repeat 200000 'l%d\n'
+} > email
+check 'a long address, with a signature that many quotes interrupt'
 
 echo 'footer = Take care' > desk.txt
 {

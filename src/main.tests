@@ -1321,3 +1321,58 @@ test "an empty phrase is refused" with scenarios {
       == CommandResult { exit_code: 2, stderr }
   })
 }
+
+test "a status that changes stays, even below the sender's name" with scenarios {
+  input = """
+    From: Hotel Tejo <desk@tejo.example>
+    Sent: 3 March 2026 10:00:00 +0000
+
+    A reminder about your booking.
+
+    Hotel Tejo
+    Status: CANCELLED
+    Tel: +351 21 123 4567
+
+    From: Hotel Tejo <desk@tejo.example>
+    Sent: 2 March 2026 10:00:00 +0000
+
+    Your booking has changed.
+
+    Hotel Tejo
+    Status: CANCELLED
+    Tel: +351 21 123 4567
+
+    From: Hotel Tejo <desk@tejo.example>
+    Sent: 1 March 2026 10:00:00 +0000
+
+    Here is your booking.
+
+    Hotel Tejo
+    Status: CONFIRMED
+    Tel: +351 21 123 4567
+    """
+  stdout = """
+    3 messages, oldest first. A ? marks what is uncertain.
+
+    [1] 2026-03-01 10:00 +00:00  Hotel Tejo <desk@tejo.example>
+        | Here is your booking.
+        |
+        | Status: CONFIRMED
+
+    [2] 2026-03-02 10:00 +00:00  Hotel Tejo <desk@tejo.example>
+        | Your booking has changed.
+        |
+        | Status: CANCELLED
+
+    [3] 2026-03-03 10:00 +00:00  Hotel Tejo <desk@tejo.example>
+        | A reminder about your booking.
+        |
+        | Status: CANCELLED
+
+    Removed: 6 lines of text and 8 blank lines.
+
+    """
+  with_tool(() => {
+    expect run_command("--brief", input: input) == CommandResult { stdout }
+  })
+}

@@ -130,12 +130,16 @@
 - So does a paragraph with a date, a clock time or a booking code. In a paragraph of 30 words or
   more it takes two of those three. In the one with the sender's sign-off, or just below it, it
   takes two of them or a single clock time, since opening hours have two.
+- So does a `Label: value` line, if another message from that sender has that label but not that
+  line, anywhere in its text. The lines around it go as they would have. A label is what's before a
+  line's first colon, unless that colon is in a clock, a link, `<…>` or `[…]`.
 
 **Notices**
 - A notice goes wherever it stands, whatever it holds and however short it is, if a message with
   different text from the same known sender has its text too. There it may be any whole lines, even
-  ones that touch other text. It also goes if all of its lines would go without the phrases. Any
-  other stays whole, even if some of its lines would go.
+  ones that touch other text. It also goes if all of its lines would go without the phrases,
+  or only stay for a label whose value changes. Any other stays whole, even if some of its lines
+  would go.
 - If a message would lose all of its text, its first notice stays.
 - A phrase may end in the middle of a word, and doesn't reach over a blank line.
 - Paragraphs are found before any signature is removed. A quoted message that interrupts a text ends

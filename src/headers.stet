@@ -335,13 +335,26 @@ fn unlisted_entry_at(lines: [Line], at: Size, depth: Size, labels: Labels) -> En
   if not is_plain(lines, at, depth, labels) { return none }
   text = lines[at].text
   (label, value) = try split_label(text)
-  if label.is_empty() or value.is_empty() or value.starts_with("//") { return none }
-
-  is_clock = label.bytes[label.size - 1].is_digit()
-    and value.bytes[0].is_digit()
-    and text.contains("{label}:{value}")
-  if is_clock or label.has('[') { return none }
+  if label.is_empty() or value.is_empty() or label.has('[') { return none }
+  if is_clock_or_link(text, label, value) { return none }
   Entry { field: :other, label, value, start: at, end: at + 1 }
+}
+
+// Returns whether the colon between `label` and `value` is that of a clock or a web link.
+fn is_clock_or_link(text: Str, label: Str, value: Str) -> Bool {
+  value.starts_with("//")
+    or (label.bytes.last()?.is_digit() == true
+      and value.bytes.first()?.is_digit() == true
+      and text.contains("{label}:{value}"))
+}
+
+// Splits a line that begins with any label, listed or not. Its value may be empty. A colon in a
+// clock, a link or brackets, as in "Ann [mailto:a@b]", ends no label.
+pub fn label_and_value(text: Str) -> (Str, Str)? {
+  (label, value) = try split_label(text)
+  is_in_brackets = label.count("<") > label.count(">") or label.count("[") > label.count("]")
+  if label.is_empty() or is_in_brackets or label.lower_ascii().ends_with("mailto") { return none }
+  if is_clock_or_link(text, label, value) { none } else { (label, value) }
 }
 
 fn is_repeat(earlier: Entry, later: Entry) -> Bool {

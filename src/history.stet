@@ -2,6 +2,7 @@
 import ./chain
 import ./dates
 import ./desk { Desk, DeskTime }
+import ./details
 import ./headers { Entry, value_of }
 import ./ids { ids_of }
 import ./labels { DateOrder, Labels }
@@ -92,9 +93,11 @@ spec fn History.is_signature(self, line: Size, at: Int) -> Bool {
   }
 }
 
-// Says whether a line of the letter `at` is in a repeated ending, or in a repeated notice.
+// Says whether a line of the letter `at` is in a repeated ending and is no detail that changes, or
+// else is in a repeated notice.
 spec fn is_footer(letters: [Letter], lines: [Line], labels: Labels, at: Int, line: Size) -> Bool {
-  signatures.is_repeated(letters, lines, at, line)
+  (signatures.is_repeated(letters, lines, at, line)
+      and not details.is_changed(letters, lines, letters[at].sender, line))
     or notices.is_repeated(letters, lines, labels, at, line)
 }
 
@@ -368,8 +371,9 @@ fn footers_of(
     }
   }
 
-  signed = signatures.find(letters, oldest_first, lines, labels)
-  notices.with_notices(signed, letters, lines, labels)
+  repeated = signatures.find(letters, oldest_first, lines, labels)
+  signed = details.unchanged(repeated, letters, lines)
+  notices.with_notices(signed, letters, oldest_first, lines, labels)
 }
 
 fn without_signatures(take places: List<Place>, footers: [List<Size>]) -> List<Place> {

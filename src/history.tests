@@ -282,3 +282,12 @@ test "the phrases remove repeated notices, whole, and change nothing else" (
     expect kept.text.is_empty() == filled[at].is_empty()
   }
 }
+
+test "a changed detail stays in a last paragraph with no sign-off, and the rest of it goes" {
+  parts = parts_of_each([
+    (From.hotel, "Three\n\nYour booking\nStatus: CANCELLED"),
+    (From.hotel, "Two\n\nYour booking\nStatus: CANCELLED"),
+    (From.hotel, "Status:{each(" ", "\n")}CONFIRMED"),
+  ])
+  expect parts[1].0 == ["Two", "Status: CANCELLED"] and parts[1].1 == ["Your booking"]
+}

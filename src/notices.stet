@@ -21,7 +21,8 @@ pub spec fn is_notice(passage: Passage, own: [Size], lines: [Line], labels: Labe
     and begins_with_phrase(own[passage.start..passage.end], lines, labels)
 }
 
-// Says whether a line is in a notice of the letter `at`, which its sender repeats.
+// Says whether a line is in a notice of the letter `at`, which its sender repeats, either whole or
+// line by line.
 pub spec fn is_repeated(
   letters: [Letter],
   lines: [Line],
@@ -32,7 +33,7 @@ pub spec fn is_repeated(
   0 <= at < letters.size and any notice: Passage {
     notice.letter == at
       and is_notice(notice, letters[at].lines, lines, labels)
-      and notice.is_repeated(letters, lines)
+      and (notice.is_repeated(letters, lines) or signatures.is_repeated(letters, lines, at, line))
       and any position in notice.start..notice.end { letters[at].lines[position] == line }
   }
 }
@@ -48,6 +49,7 @@ pub spec fn is_whole(notice: Passage, own: [Size], listed: [Size]) -> Bool {
 pub fn with_notices(
   take signed: List<List<Size>>,
   letters: [Letter],
+  oldest_first: [Size],
   lines: [Line],
   labels: Labels,
 ) -> List<List<Size>> {
@@ -88,8 +90,37 @@ pub fn with_notices(
   if labels.footers.is_empty() { return signed }
 
   notices = List.filled_by(letters.size, at => notices_in(at, letters, lines, labels))
-  repeated = passages.repeated(notices.join([]), letters, lines)
+  repeated = repeated_among(notices.join([]), letters, oldest_first, lines, labels)
   List.filled_by(letters.size, at => lost_by(letters[at].lines, signed[at], notices[at], repeated))
+}
+
+// Returns the notices that are repeated whole, and those whose lines are all in a repeated ending.
+// A label in a notice is no detail of a trip, so it doesn't matter if its value changes.
+fn repeated_among(
+  notices: [Passage],
+  letters: [Letter],
+  oldest_first: [Size],
+  lines: [Line],
+  labels: Labels,
+) -> Set<Passage> {
+  claim every notice in result {
+    notice.is_repeated(letters, lines) or every line in notice.lines_in(letters) {
+      signatures.is_repeated(letters, lines, notice.letter, line)
+    }
+  }
+
+  var repeated = passages.repeated(notices, letters, lines)
+  others = notices.filter(notice => not repeated.has(notice))
+  if others.is_empty() { return repeated }
+
+  endings = signatures.find(letters, oldest_first, lines, labels).map(found => Set.of(found))
+  for notice in others {
+    if notice.lines_in(letters).all(line => endings[notice.letter].has(line)) {
+      repeated.add(notice)
+    }
+  }
+
+  repeated
 }
 
 // Says whether the passages are in order, with no line in common, among the first `size` lines.
@@ -164,8 +195,7 @@ fn lost_by(own: [Size], signed: [Size], notices: [Passage], repeated: Set<Passag
     }
 
     // Below a sign-off, lines go one by one, which mustn't leave part of a notice behind.
-    is_all_signature = own[notice.start..notice.end].all(line => signature.has(line))
-    goes[notice.start..notice.end].fill(is_all_signature or repeated.has(notice))
+    goes[notice.start..notice.end].fill(repeated.has(notice))
   }
 
   if not goes.has(false) and notices.first() is some(first) {

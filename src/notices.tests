@@ -69,3 +69,11 @@ test "a notice that's removed still gives its doubt to the date that it touches"
   expect after.messages[2].time == before.messages[2].time
   expect not after.messages[2].time.is_certain()
 }
+
+test "a notice goes even if another message has its label with another value" {
+  notice = "Take care: no lift\nDesk"
+  second = each(notice, "Desk\nTake care: no lift")
+  texts = ["One\nRegards\n\n{notice}", "Two\nRegards\n\n{second}", "Three\nTake care: wet floor"]
+  left = left_of_each(texts.map(text => ("a@x", text[..])))
+  expect left[0] == "One" and left[2] == "Three/Take care: wet floor"
+}

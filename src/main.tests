@@ -1376,3 +1376,51 @@ test "a status that changes stays, even below the sender's name" with scenarios 
     expect run_command("--brief", input: input) == CommandResult { stdout }
   })
 }
+
+test "two copies of a message keep their news, though their texts differ" with scenarios {
+  input = """
+    From: Ann Lee <ann@lee.example>
+    Date: Wed, 4 Mar 2026 23:40:00 +0000
+
+    On 3 Mar 2026 at 09:15, Hotel Tejo <desk@tejo.example> wrote:
+    > About your mail to desk@tejo.example.
+    >
+    > We are sorry to say that a burst pipe has closed the hotel, so your booking
+    > is cancelled. Please do not come here. Go to the Hotel Sol across the
+    > square, which is holding a room for you.
+
+    On 3 Mar 2026 at 09:15, Hotel Tejo <desk@tejo.example> wrote:
+    > About your mail to desk@tejo.example<mailto:desk@tejo.example>.
+    >
+    > We are sorry to say that a burst pipe has closed the hotel, so your booking
+    > is cancelled. Please do not come here. Go to the Hotel Sol across the
+    > square, which is holding a room for you.
+    """
+  stdout = """
+    3 messages, oldest first. A ? marks what is uncertain.
+
+    [1] 2026-03-03 09:15 ?  Hotel Tejo <desk@tejo.example>
+        ? the time zone isn't known: "3 Mar 2026 at 09:15"
+        | About your mail to desk@tejo.example<mailto:desk@tejo.example>.
+        |
+        | We are sorry to say that a burst pipe has closed the hotel, so your booking
+        | is cancelled. Please do not come here. Go to the Hotel Sol across the
+        | square, which is holding a room for you.
+
+    [2] 2026-03-03 09:15 ?  Hotel Tejo <desk@tejo.example>
+        ? the time zone isn't known: "3 Mar 2026 at 09:15"
+        | About your mail to desk@tejo.example.
+        |
+        | We are sorry to say that a burst pipe has closed the hotel, so your booking
+        | is cancelled. Please do not come here. Go to the Hotel Sol across the
+        | square, which is holding a room for you.
+
+    [3] 2026-03-04 23:40 +00:00  Ann Lee <ann@lee.example>
+
+    Removed: 0 lines of text and 4 blank lines.
+
+    """
+  with_tool(() => {
+    expect run_command("", input: input) == CommandResult { stdout }
+  })
+}

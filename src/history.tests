@@ -191,6 +191,43 @@ test "a repeated line below a sign-off goes, unless its sender also says otherwi
   }
 }
 
+// A written date. Those with the same `minute` have the same day and clock.
+table Dated   | text: Str                        | minute: Int? = none {
+  short       | "3 Mar 2026 at 09:15"            | 1
+  in_words    | "Tuesday, March 3, 2026 9:15 AM" | 1
+  with_zone   | "Tue, 3 Mar 2026 09:15:59 +0100" | 1
+  other_zone  | "03.03.2026 09:15:01 -0500"      | 1
+  next_minute | "3 Mar 2026 09:16:00 +0100"      | 2
+  next_hour   | "3 Mar 2026 10:15:59 +0200"      | 3
+  next_day    | "4 Mar 2026 09:15"               | 4
+  next_year   | "3 Mar 2027 09:15"               | 5
+  no_clock    | "3 Mar 2026"
+  unreadable  | "today"
+}
+
+data Forwarded { is_airline: Bool, date: Dated, sign_off: SignOff?, has_ending: Bool }
+
+test "an ending goes just when its sender has it in two messages of different minutes" (
+  drawn: List<Forwarded>,
+) {
+  ending = "Your booking is cancelled{" and so on".repeat(10)}."
+  var email = ""
+  for at, each in drawn {
+    from = if each.is_airline { From.airline } else { From.hotel }
+    email.add("From: {from.written}\nSent: {each.date.text}\n\nNews {at}.\n\n")
+    if each.has_ending { email.add("{each.sign_off?.text else ""}{ending}\n\n") }
+  }
+
+  history = unpack(source.decode(email, labels.built_in), labels.built_in)
+  expect history.order.size == drawn.size
+  for at, own in drawn {
+    alike = drawn.filter(each => each.is_airline == own.is_airline and each.has_ending)
+    minutes = Set.of(alike.filter_map(each => each.date.minute))
+    originals = minutes.size + alike.count(each => each.date.minute is none)
+    expect history.parts_of(1 + at).1.has(ending) == (own.has_ending and originals >= 2)
+  }
+}
+
 // Lines for the tests of notices. Those that `opens` begin with a phrase by themselves.
 table Said | text: Str                | opens: Bool = false {
   blank    | ""

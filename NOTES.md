@@ -1,11 +1,7 @@
 # Notes
 
 ## Open questions
-- **Should a `footer` phrase remove a notice that its sender doesn't repeat, or that's all of a
-  message?** It doesn't. The ticket asks for every such paragraph to go, but doesn't name rule 6,
-  which forbids those two. So a notice stays if it's in just one of a sender's messages, if its
-  wording differs each time, or if its sender isn't known. Removing them takes a change to rule 6.
-  The risk is that real news which begins like a notice, or touches one, would then go too.
+None.
 
 ## Rules that must always hold
 1. No line is lost: each one is in exactly one message, or in the list of removed material.
@@ -14,8 +10,8 @@
 4. Where a time isn't certain, a forwarded message comes before the one that forwards it, whatever
    their clocks say.
 5. A time or a sender that was guessed, or is missing, is never shown as certain.
-6. Text is removed as a signature or footer only if the same sender repeats it, and that never
-   empties a message.
+6. Text is removed as a signature or footer only if the same sender repeats it in a different
+   message, and that never empties a message. This holds for listed notices too.
 7. Nothing in an email can send commands to my terminal.
 8. A time on the desk's clock is the same moment as the one that was written, in its written or
    assumed zone. A time with neither is never converted.
@@ -119,6 +115,9 @@
   README.md says stays once. It takes two different messages from one known sender, so two copies of
   a message don't count. Unless the text follows a sign-off, nor do two of which one holds all of
   the other.
+- Two messages from one sender are copies if they have the same text, or the same date and clock to
+  the minute, whatever their zones. A date that takes a guess counts both as it's written and as
+  it's shown. A copy of a copy is one too.
 - A sender is known by its address, or by its name if it has none. A bare name that goes with
   several addresses elsewhere in the email is no known sender.
 - After a closing, `--` or the sender's name, any repeated line goes. Otherwise only whole repeated
@@ -138,8 +137,8 @@
 - A notice goes wherever it stands, whatever it holds and however short it is, if a message with
   different text from the same known sender has its text too. There it may be any whole lines, even
   ones that touch other text. It also goes if all of its lines would go without the phrases,
-  or only stay for a label whose value changes. Any other stays whole, even if some of its lines
-  would go.
+  or only stay for a label whose value changes or for two messages of the same minute. Any other
+  stays whole, even if some of its lines would go.
 - If a message would lose all of its text, its first notice stays.
 - A phrase may end in the middle of a word, and doesn't reach over a blank line.
 - Paragraphs are found before any signature is removed. A quoted message that interrupts a text ends

@@ -14,7 +14,7 @@ import ./passages { Passage }
 import ./senders { Sender }
 import ./signatures { Letter }
 import ./source { Source }
-import ./times { Time, is_surely_later }
+import ./times { Minute, Time, is_surely_later }
 
 // `is_contradicted` says that the message is dated later than one that it's nested in.
 // `seems_later` says that, short of that, the desk's clock has it later than its forwarder.
@@ -81,9 +81,11 @@ spec fn are_from(letters: [Letter], from: [Sender]) -> Bool {
 // Says whether the letters are the messages as they were before their signatures were removed.
 spec fn History.was_written_as(self, letters: [Letter]) -> Bool {
   are_from(letters, @messages.map(message => message.sender)) and every at, letter in letters {
-    ledger.is_rising(letter.lines) and every line: Size {
-      letter.lines.has(line) == (@messages[at].kept.text.has(line) or @is_signature(line, at))
-    }
+    @messages[at].time.is_among(letter.minutes)
+      and ledger.is_rising(letter.lines)
+      and every line: Size {
+        letter.lines.has(line) == (@messages[at].kept.text.has(line) or @is_signature(line, at))
+      }
   }
 }
 
@@ -230,7 +232,8 @@ pub fn unpack(source: Source, labels: Labels, desk: Desk? = none) -> History {
 
   desk_times = sent.map(each => if desk is some(its) { its.convert(each) } else { none })
 
-  letters = letters_of(places, from)
+  minutes = List.filled_by(links.size, at => sent[at].minutes(given[at]))
+  letters = letters_of(places, from, minutes)
   footers = footers_of(letters, ordering.order, lines, labels)
   accounts = ledger.gather(without_signatures(places, footers), links.size)
   prove every removal in accounts.removed {
@@ -335,8 +338,10 @@ spec fn are_placed(letters: [Letter], places: [Place]) -> Bool {
   }
 }
 
-fn letters_of(places: [Place], from: [Sender]) -> List<Letter> {
+fn letters_of(places: [Place], from: [Sender], minutes: [List<Minute>]) -> List<Letter> {
+  proved require minutes.size == from.size
   claim are_from(result, from) and are_placed(result, places)
+  claim every at, letter in result { letter.minutes == minutes[at] }
 
   kept = ledger.gather(places, from.size).messages
   sender_ids = ids_of(from.map(sender => sender.key))
@@ -344,6 +349,7 @@ fn letters_of(places: [Place], from: [Sender]) -> List<Letter> {
     sender: from[at].key.map(_ => sender_ids[at]),
     name: from[at].name,
     lines: kept[at].text,
+    minutes: minutes[at],
   })
 }
 

@@ -138,8 +138,8 @@ test "a short ending that's never below a sign-off is still read, where it's lat
     is_latest = not history.order[position + 1..].any(later => alike.has(drawn[later - 1]))
     may_be_news = own.last.words < 30 and alike.all(each => each.sign_off is none)
     (left, _) = history.parts_of(message)
-    expect left.join("\n").ends_with(own.last.text)
-      == (alike.size == 1 or (may_be_news and is_latest))
+    are_copies = alike.all(each => each.hour == own.hour)
+    expect left.join("\n").ends_with(own.last.text) == (are_copies or (may_be_news and is_latest))
   }
 }
 
@@ -327,4 +327,37 @@ test "a changed detail stays in a last paragraph with no sign-off, and the rest 
     (From.hotel, "Status:{each(" ", "\n")}CONFIRMED"),
   ])
   expect parts[1].0 == ["Two", "Status: CANCELLED"] and parts[1].1 == ["Your booking"]
+}
+
+// Returns how many lines go as signatures from messages with these dates and texts.
+fn signature_size(messages: [(Str, Str)]) -> Int {
+  email = messages.map(((date, text)) => "From: a@x\nSent: {date}\n\n{text}\n\n").join("")
+  history = unpack(source.decode(email, labels.built_in), labels.built_in)
+  history.removed.count(removal => removal.reason is :signature(_))
+}
+
+test "two messages of one minute are copies, even if their day takes a guess" {
+  (first, second) = each(
+    ("3 May 9:00", "May 3 9:00"),
+    ("3 May 9:00", "3 May 2026 9:00"),
+    ("03/05/2026 9:00", "3 May 2026 9:00"),
+  )
+  expect signature_size([(first, "One\n--\nDesk"), (second, "Two\n--\nDesk")]) == 0
+
+  // The neighbors lead to a different guess for each.
+  expect signature_size([
+    ("4 May 2026", "Hi"),
+    ("03/05/2026 9:00", "One\n--\nDesk"),
+    ("03/05/2026 9:00", "Two\n--\nDesk"),
+    ("4 March 2026", "Ho"),
+  ]) == 0
+}
+
+test "a copy of a copy is no repetition, but a different message is" {
+  original = ("3 May 2026 9:00", "One\n--\nDesk")
+  with_link = ("3 May 2026 9:00", "One <a>\n--\nDesk")
+  in_another_zone = ("3 May 2026 10:00", "One\n--\nDesk")
+  copies = each([original, with_link, in_another_zone], [with_link, in_another_zone, original])
+  expect signature_size(copies) == 0
+  expect signature_size(copies + [("4 May 2026 9:00", "Two\n--\nDesk")]) == 8
 }

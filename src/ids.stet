@@ -1,4 +1,5 @@
 // Gives equal values the same number, so that long ones aren't copied or compared again and again.
+import graph { UnionFind }
 
 pub fn ids_of<T: Key + Copy>(values: [T]) -> List<Size> {
   claim result.size == values.size
@@ -19,3 +20,26 @@ pub fn ids_of<T: Key + Copy>(values: [T]) -> List<Size> {
 }
 
 expect ids_of([7, 8, 7, 9, 8]) == [0, 1, 0, 3, 1]
+
+// Gives two lists the same number if they share a value, or other lists link them that way.
+pub fn linked_ids<T: Key + Copy>(lists: [List<T>]) -> List<Size> {
+  claim result.size == lists.size
+  claim every i in 0..lists.size {
+    every j in 0..lists.size {
+      every value in lists[i] {
+        if lists[j].has(value) { result[i] == result[j] }
+      }
+    }
+  }
+
+  var first_seen = Map<T, Size>(), sets = UnionFind.new()
+  for at, list in lists {
+    for value in list { _ = sets.union(first_seen.get_or_insert(value, at), at) }
+  }
+
+  var ids = List<Size>()
+  for at in 0..lists.size { ids.push(sets.find(at)) }
+  ids
+}
+
+expect linked_ids<Int>([[7], [8], [], [9], [8, 7], []]) == [0, 0, 2, 3, 0, 5]

@@ -33,9 +33,15 @@ pub spec fn is_repeated(
   0 <= at < letters.size and any notice: Passage {
     notice.letter == at
       and is_notice(notice, letters[at].lines, lines, labels)
-      and (notice.is_repeated(letters, lines) or signatures.is_repeated(letters, lines, at, line))
+      and (notice.is_repeated(letters, lines)
+        or signatures.is_repeated(undated(letters), lines, at, line))
       and any position in notice.start..notice.end { letters[at].lines[position] == line }
   }
+}
+
+// A notice goes even from two copies of a message, so long as their texts differ.
+fn undated(letters: [Letter]) -> List<Letter> {
+  letters.map(letter => Letter { ..letter, minutes: [] })
 }
 
 // Says whether all of a notice's lines are among `listed`, or none is.
@@ -105,7 +111,7 @@ fn repeated_among(
 ) -> Set<Passage> {
   claim every notice in result {
     notice.is_repeated(letters, lines) or every line in notice.lines_in(letters) {
-      signatures.is_repeated(letters, lines, notice.letter, line)
+      signatures.is_repeated(undated(letters), lines, notice.letter, line)
     }
   }
 
@@ -113,7 +119,8 @@ fn repeated_among(
   others = notices.filter(notice => not repeated.has(notice))
   if others.is_empty() { return repeated }
 
-  endings = signatures.find(letters, oldest_first, lines, labels).map(found => Set.of(found))
+  endings =
+    signatures.find(undated(letters), oldest_first, lines, labels).map(found => Set.of(found))
   for notice in others {
     if notice.lines_in(letters).all(line => endings[notice.letter].has(line)) {
       repeated.add(notice)

@@ -77,3 +77,13 @@ test "a notice goes even if another message has its label with another value" {
   left = left_of_each(texts.map(text => ("a@x", text[..])))
   expect left[0] == "One" and left[2] == "Three/Take care: wet floor"
 }
+
+test "a notice goes even from two messages of the same minute" {
+  (header, notice) = ("From: a@x\nSent: 3 May 2026 9:00", "Take care.\nDesk")
+  second = each(notice, "Desk\nTake care.")
+  email = "{header}\n\nOne\nRegards\n\n{notice}\n\n{header}\n\nTwo\nRegards\n\n{second}"
+  var known = labels.built_in
+  known.add_list("footer = Take care")
+  unpacked = history.unpack(source.decode(email, known), known)
+  expect unpacked.text_of(unpacked.messages[1]) == ["One", "Regards"]
+}

@@ -4,24 +4,33 @@
 // repeat what matters most, such as the time of a flight.
 import unicode
 import ./dates
+import ./ids { linked_ids }
 import ./labels { Labels, fold }
 import ./lines { Line }
+import ./times { Minute }
 import ./tokens { Token }
 
 // A sender is filed with each of its paragraphs, so it goes by a number. An address can be huge.
 pub type SenderId = Size
 
 // One message. `sender` is the same for all of a sender's messages, and `lines` are the indexes of
-// the lines of its text, none of which is blank.
-pub data Letter { sender: SenderId?, name: Text, lines: List<Size> }
+// the lines of its text, none of which is blank. `minutes` has the ways to read when it was
+// written.
+pub data Letter { sender: SenderId?, name: Text, lines: List<Size>, minutes: List<Minute> = [] }
+
+// Says whether two letters from one sender are copies of one message.
+spec fn Letter.is_copy_of(self, other: Letter, lines: [Line]) -> Bool {
+  key_of(@lines, lines) == key_of(other.lines, lines)
+    or any minute in @minutes { other.minutes.has(minute) }
+}
 
 // Says whether `own[start..end]` is some of a letter's lines below its first, and has this key.
 spec fn is_passage(own: [Size], start: Int, end: Int, lines: [Line], key: Text) -> Bool {
   1 <= start < end <= own.size and key_of(own[start..end], lines) == key
 }
 
-// Says whether a line is in a passage of the letter `at` that a different letter from the same
-// known sender has too.
+// Says whether a line is in a passage of the letter `at` that the same known sender also has in
+// a letter which is no copy of it.
 pub spec fn is_repeated(letters: [Letter], lines: [Line], at: Int, line: Size) -> Bool {
   claim if result {
     0 <= at < letters.size and letters[at].lines.size > 1 and letters[at].lines[1..].has(line)
@@ -30,7 +39,7 @@ pub spec fn is_repeated(letters: [Letter], lines: [Line], at: Int, line: Size) -
   0 <= at < letters.size and letters[at].sender is not none and any key: Text {
     letters[at].has_line_in(line, lines, key) and any other in letters {
       other.sender == letters[at].sender
-        and key_of(other.lines, lines) != key_of(letters[at].lines, lines)
+        and not other.is_copy_of(letters[at], lines)
         and other.has_passage(lines, key)
     }
   }
@@ -58,8 +67,9 @@ pub fn find(letters: [Letter], order: [Size], lines: [Line], labels: Labels) -> 
   }
 
   endings = letters.map(letter => ending_of(letter, lines, labels))
-  repeated = repeats_in(endings)
-  only_copied = repeated.difference(shared_by_originals(endings))
+  originals = originals_of(letters, lines)
+  repeated = repeats_in(endings, originals)
+  only_copied = repeated.difference(shared_by_originals(endings, originals))
   removable = endings.map(ending => ending.removable(repeated, only_copied, lines, labels))
   prove every at, found in removable {
     every line in found { is_repeated(letters, lines, at, line) }
@@ -67,6 +77,24 @@ pub fn find(letters: [Letter], order: [Size], lines: [Line], labels: Labels) -> 
 
   spared = last_instructions(endings, removable, order, lines)
   removable.map(found => found.filter(line => not spared.has(line)))
+}
+
+// What two copies of a message may have in common.
+type Likeness = text(Text) | minute(Minute)
+
+// Gives all the copies of one message the same number. A copy of a copy is one too.
+fn originals_of(letters: [Letter], lines: [Line]) -> List<Size> {
+  claim result.size == letters.size
+  claim every i, one in letters {
+    every j, other in letters {
+      if one.sender == other.sender and one.is_copy_of(other, lines) { result[i] == result[j] }
+    }
+  }
+
+  linked_ids(letters.map(letter => {
+    letter.minutes.map(minute => (letter.sender, Likeness.minute(minute)))
+      + [(letter.sender, Likeness.text(key_of(letter.lines, lines)))]
+  }))
 }
 
 // The part of a letter where a signature could be. `whole` is the key of all of the letter's text.
@@ -229,12 +257,12 @@ proof fn in_passage(letter: Letter, start: Int, end: Int, at: Int, lines: [Line]
 // The pairs of a sender and a key that are in the endings of two different messages.
 type Repeats = Set<(SenderId, Text)>
 
-spec fn is_in_two(endings: [Ending], sender: SenderId, key: Text) -> Bool {
-  any one in endings {
-    any other in endings {
+spec fn is_in_two(endings: [Ending], originals: [Size], sender: SenderId, key: Text) -> Bool {
+  originals.size == endings.size and any i, one in endings {
+    any j, other in endings {
       one.sender == sender
         and other.sender == sender
-        and one.whole != other.whole
+        and originals[i] != originals[j]
         and one.has_key(key)
         and other.has_key(key)
     }
@@ -247,17 +275,15 @@ fn Ending.keys(self) -> List<Text> {
   @paragraphs.flat_map(paragraph => paragraph.line_keys + [paragraph.key])
 }
 
-fn repeats_in(endings: [Ending]) -> Repeats {
-  claim every (sender, key) in result { is_in_two(endings, sender, key) }
+fn repeats_in(endings: [Ending], originals: [Size]) -> Repeats {
+  proved require originals.size == endings.size
+  claim every (sender, key) in result { is_in_two(endings, originals, sender, key) }
 
   var wholes = Set<(SenderId, Text)>(), first_seen = Map<(SenderId, Text), Int>()
   var repeats = Repeats()
   for at, ending in endings {
     invariant every (sender, key), first in first_seen {
-      0 <= first < at
-        and endings[first].sender == sender
-        and endings[first].has_key(key)
-        and wholes.has((sender, endings[first].whole))
+      0 <= first < at and endings[first].sender == sender and endings[first].has_key(key)
     }
 
     sender = ending.sender else continue
@@ -265,16 +291,13 @@ fn repeats_in(endings: [Ending]) -> Repeats {
     // A second copy of one message says nothing about which part is the signature.
     if not wholes.add((sender, ending.whole)) { continue }
     for key in ending.keys() {
-      invariant every (who, what) in repeats { is_in_two(endings, who, what) }
+      invariant every (who, what) in repeats { is_in_two(endings, originals, who, what) }
       invariant every (who, what), first in first_seen {
-        0 <= first <= at
-          and endings[first].sender == who
-          and endings[first].has_key(what)
-          and wholes.has((who, endings[first].whole))
-          and (first == at or who != sender or endings[first].whole != ending.whole)
+        0 <= first <= at and endings[first].sender == who and endings[first].has_key(what)
       }
 
-      if first_seen.get_or_insert((sender, key), at) != at { repeats.add((sender, key)) }
+      earlier = first_seen.get_or_insert((sender, key), at)
+      if originals[earlier] != originals[at] { repeats.add((sender, key)) }
     }
   }
 
@@ -282,8 +305,8 @@ fn repeats_in(endings: [Ending]) -> Repeats {
 }
 
 // A message that holds all of another may be its copy, with a gateway's warning or a forwarder's
-// footer added. This returns the keys in two messages of which neither holds the other.
-fn shared_by_originals(endings: [Ending]) -> Repeats {
+// footer added. This returns the keys in two different messages of which neither holds the other.
+fn shared_by_originals(endings: [Ending], originals: [Size]) -> Repeats {
   var longest_seen = Map<(SenderId, Text), Int>(), shared = Repeats()
   for at, ending in endings {
     sender = ending.sender else continue
@@ -296,7 +319,9 @@ fn shared_by_originals(endings: [Ending]) -> Repeats {
       edit earlier = longest_seen.get_or_insert((sender, key), at)
       other = endings[earlier].whole
       is_copy = copies.get_or_insert_by(earlier, () => {
-        ending.whole.contains(other) or other.contains(ending.whole)
+        originals[earlier] == originals[at]
+          or ending.whole.contains(other)
+          or other.contains(ending.whole)
       })
 
       if not is_copy { shared.add((sender, key)) }

@@ -86,6 +86,32 @@ pub spec fn Time.is_true_to(self, given: Given) -> Bool {
   }
 }
 
+// A day and a clock, without the seconds or the zone, which some mail programs leave out.
+pub data Minute { day: Day, hour: Int, minute: Int }
+
+// Says whether the date and clock that a time is shown with, if it has both, are in the list.
+pub spec fn Time.is_among(self, minutes: [Minute]) -> Bool {
+  (some(date), some(clock)) = (@date, @clock) else return true
+  minutes.has(Minute { day: :known(date), hour: clock.hour, minute: clock.minute })
+}
+
+// Returns a time's minute with its day as it's written, and as it's shown. The two differ if the
+// day took a guess, which needn't come out the same for two copies of one date.
+pub fn Time.minutes(self, given: Given) -> List<Minute> {
+  claim @is_among(result)
+
+  var minutes = List<Minute>()
+  if given is :written(Written { day, clock: some(clock), .. }, _) {
+    minutes.push(Minute { day, hour: clock.hour, minute: clock.minute })
+  }
+
+  if (@date, @clock) is (some(date), some(clock)) {
+    minutes.push_unique(Minute { day: :known(date), hour: clock.hour, minute: clock.minute })
+  }
+
+  minutes
+}
+
 // `given` is in the email's order, where neighbors tend to be close in time.
 pub fn settle(given: [Given]) -> List<Time> {
   claim result.size == given.size

@@ -8,7 +8,9 @@ repeat() {
   awk -v count="$1" -v text="$2" 'BEGIN { for (n = count; n > 0; n--) printf text, n }'
 }
 
-repeat 50000 'From: a@x.example\nSent: 3 May 2026 9:00\n\nNote %d\n\nRegards\nAnn\n\n' > chain
+# The first message has a minute of its own, or they would all be copies, and keep their signatures.
+note='From: a@x.example\nSent: 3 May 2026 9:00\n\nNote %d\n\nRegards\nAnn\n\n'
+repeat 50000 "$note" | sed '2s/9:00/9:01/' > chain
 timeout 60 "$PROGRAM" --brief chain > out
 repeat 50000 '    | Note %d\n' | tac > expected
 grep '^    |' out | cmp - expected

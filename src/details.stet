@@ -69,7 +69,15 @@ fn steady_lines(letters: [Letter], lines: [Line]) -> Steady {
   for at, letter in letters {
     invariant every earlier in letters[..at] { agrees_with(earlier, steady, lines) }
 
-    for label, keys in keys_by_label(letter.lines, lines) {
+    own = keys_by_label(letter.lines, lines)
+    for label, keys in own {
+      invariant every earlier in letters[..at] { agrees_with(earlier, steady, lines) }
+      invariant every done, _ in own {
+        _rest.has(done)
+          or (steady.get((letter.sender, done)) is some(kept)
+            and every key in kept { has_line(letter.lines, lines, key) })
+      }
+
       shared = if steady.get((letter.sender, label)) is some(so_far) {
         keys.intersection(so_far)
       } else {

@@ -98,7 +98,7 @@ spec fn History.is_signature(self, line: Size, at: Int) -> Bool {
 // Says whether a line of the letter `at` is in a repeated ending and is no detail that changes, or
 // else is in a repeated notice.
 spec fn is_footer(letters: [Letter], lines: [Line], labels: Labels, at: Int, line: Size) -> Bool {
-  (signatures.is_repeated(letters, lines, at, line)
+  (signatures.is_repeated(letters, lines, :same_text_or_minute, at, line)
       and not details.is_changed(letters, lines, letters[at].sender, line))
     or notices.is_repeated(letters, lines, labels, at, line)
 }

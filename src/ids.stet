@@ -34,12 +34,38 @@ pub fn linked_ids<T: Key + Copy>(lists: [List<T>]) -> List<Size> {
 
   var first_seen = Map<T, Size>(), sets = UnionFind.new()
   for at, list in lists {
-    for value in list { _ = sets.union(first_seen.get_or_insert(value, at), at) }
+    invariant every i in 0..at { are_joined(lists[i], i, first_seen, sets) }
+
+    for done, value in list {
+      invariant every i in 0..at { are_joined(lists[i], i, first_seen, sets) }
+      invariant are_joined(list[..done], at, first_seen, sets)
+
+      _ = sets.union(first_seen.get_or_insert(value, at), at)
+    }
   }
 
+  spec joined = sets
   var ids = List<Size>()
-  for at in 0..lists.size { ids.push(sets.find(at)) }
+  for at in 0..lists.size {
+    invariant ids.size == at and sets.has_same_roots(joined)
+    invariant every i, id in ids { id == joined.smallest_in_set(i) }
+
+    ids.push(sets.find(at))
+  }
+
   ids
+}
+
+// Says whether the list `at` is in one set with the first list that has each of its values.
+spec fn are_joined<T: Key + Copy>(
+  values: [T],
+  at: Int,
+  first_seen: Map<T, Size>,
+  sets: UnionFind,
+) -> Bool {
+  every value in values {
+    first_seen.get(value) is some(first) and sets.smallest_in_set(first) == sets.smallest_in_set(at)
+  }
 }
 
 expect linked_ids<Int>([[7], [8], [], [9], [8, 7], []]) == [0, 0, 2, 3, 0, 5]

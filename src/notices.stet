@@ -21,8 +21,14 @@ pub spec fn is_notice(passage: Passage, own: [Size], lines: [Line], labels: Labe
     and begins_with_phrase(own[passage.start..passage.end], lines, labels)
 }
 
-// Says whether a line is in a notice of the letter `at`, which its sender repeats, either whole or
-// line by line.
+// Says whether each line of a notice is in an ending that its sender repeats.
+spec fn is_in_endings(notice: Passage, letters: [Letter], lines: [Line]) -> Bool {
+  notice.is_in(letters) and every line in letters[notice.letter].lines[notice.start..notice.end] {
+    signatures.is_repeated(letters, lines, :same_text, notice.letter, line)
+  }
+}
+
+// Says whether a line is in a notice of the letter `at`, which its sender repeats.
 pub spec fn is_repeated(
   letters: [Letter],
   lines: [Line],
@@ -33,15 +39,9 @@ pub spec fn is_repeated(
   0 <= at < letters.size and any notice: Passage {
     notice.letter == at
       and is_notice(notice, letters[at].lines, lines, labels)
-      and (notice.is_repeated(letters, lines)
-        or signatures.is_repeated(undated(letters), lines, at, line))
+      and (notice.is_repeated(letters, lines) or is_in_endings(notice, letters, lines))
       and any position in notice.start..notice.end { letters[at].lines[position] == line }
   }
-}
-
-// A notice goes even from two copies of a message, so long as their texts differ.
-fn undated(letters: [Letter]) -> List<Letter> {
-  letters.map(letter => Letter { ..letter, minutes: [] })
 }
 
 // Says whether all of a notice's lines are among `listed`, or none is.
@@ -96,13 +96,37 @@ pub fn with_notices(
   if labels.footers.is_empty() { return signed }
 
   notices = List.filled_by(letters.size, at => notices_in(at, letters, lines, labels))
-  repeated = repeated_among(notices.join([]), letters, oldest_first, lines, labels)
+  repeated = recurring(notices.join([]), letters, oldest_first, lines, labels)
+  prove every notice in repeated {
+    if notice.letter < letters.size
+        and is_notice(notice, letters[notice.letter].lines, lines, labels) {
+      every position in notice.start..notice.end {
+        is_repeated(letters, lines, labels, notice.letter, letters[notice.letter].lines[position])
+      }
+    }
+  }
+
+  prove every at, found in notices {
+    every notice in found {
+      notice.letter == at and is_notice(notice, letters[at].lines, lines, labels)
+    }
+  }
+
+  prove every at, found in notices {
+    every notice in found {
+      every position in notice.start..notice.end {
+        if repeated.has(notice) {
+          is_repeated(letters, lines, labels, at, letters[at].lines[position])
+        }
+      }
+    }
+  }
+
   List.filled_by(letters.size, at => lost_by(letters[at].lines, signed[at], notices[at], repeated))
 }
 
-// Returns the notices that are repeated whole, and those whose lines are all in a repeated ending.
-// A label in a notice is no detail of a trip, so it doesn't matter if its value changes.
-fn repeated_among(
+// Returns the notices that their senders repeat, either whole or line by line.
+fn recurring(
   notices: [Passage],
   letters: [Letter],
   oldest_first: [Size],
@@ -110,24 +134,30 @@ fn repeated_among(
   labels: Labels,
 ) -> Set<Passage> {
   claim every notice in result {
-    notice.is_repeated(letters, lines) or every line in notice.lines_in(letters) {
-      signatures.is_repeated(undated(letters), lines, notice.letter, line)
-    }
+    notice.is_repeated(letters, lines) or is_in_endings(notice, letters, lines)
   }
 
-  var repeated = passages.repeated(notices, letters, lines)
-  others = notices.filter(notice => not repeated.has(notice))
-  if others.is_empty() { return repeated }
+  var found = passages.repeated(notices, letters, lines)
+  others = notices.filter(notice => not found.has(notice))
+  found.extend(in_endings(others, letters, oldest_first, lines, labels))
+  found
+}
 
+// Returns the notices whose lines are all in a repeated ending. Unlike a signature, a notice goes
+// even from two messages of the same minute, and whatever labels it has.
+fn in_endings(
+  notices: [Passage],
+  letters: [Letter],
+  oldest_first: [Size],
+  lines: [Line],
+  labels: Labels,
+) -> List<Passage> {
+  claim every notice in result { is_in_endings(notice, letters, lines) }
+
+  if notices.is_empty() { return [] }
   endings =
-    signatures.find(undated(letters), oldest_first, lines, labels).map(found => Set.of(found))
-  for notice in others {
-    if notice.lines_in(letters).all(line => endings[notice.letter].has(line)) {
-      repeated.add(notice)
-    }
-  }
-
-  repeated
+    signatures.find(letters, oldest_first, lines, labels, :same_text).map(found => Set.of(found))
+  notices.filter(notice => notice.lines_in(letters).all(line => endings[notice.letter].has(line)))
 }
 
 // Says whether the passages are in order, with no line in common, among the first `size` lines.

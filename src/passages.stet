@@ -8,7 +8,7 @@ pub data Passage { letter: Size, start: Size, end: Size }
 
 pub fn Passage.lines_in(self, letters: [Letter]) -> [Size] { letters[@letter].lines[@start..@end] }
 
-spec fn Passage.is_in(self, letters: [Letter]) -> Bool {
+pub spec fn Passage.is_in(self, letters: [Letter]) -> Bool {
   @letter < letters.size and @start <= @end <= letters[@letter].lines.size
 }
 

@@ -18,10 +18,12 @@ pub type SenderId = Size
 // written.
 pub data Letter { sender: SenderId?, name: Text, lines: List<Size>, minutes: List<Minute> = [] }
 
-// Says whether two letters from one sender are copies of one message.
-spec fn Letter.is_copy_of(self, other: Letter, lines: [Line]) -> Bool {
+// What makes two letters from one sender copies of one message.
+pub type Copies = same_text | same_text_or_minute
+
+spec fn Letter.is_copy_of(self, other: Letter, lines: [Line], copies: Copies) -> Bool {
   key_of(@lines, lines) == key_of(other.lines, lines)
-    or any minute in @minutes { other.minutes.has(minute) }
+    or (copies == :same_text_or_minute and any minute in @minutes { other.minutes.has(minute) })
 }
 
 // Says whether `own[start..end]` is some of a letter's lines below its first, and has this key.
@@ -31,7 +33,13 @@ spec fn is_passage(own: [Size], start: Int, end: Int, lines: [Line], key: Text) 
 
 // Says whether a line is in a passage of the letter `at` that the same known sender also has in
 // a letter which is no copy of it.
-pub spec fn is_repeated(letters: [Letter], lines: [Line], at: Int, line: Size) -> Bool {
+pub spec fn is_repeated(
+  letters: [Letter],
+  lines: [Line],
+  copies: Copies,
+  at: Int,
+  line: Size,
+) -> Bool {
   claim if result {
     0 <= at < letters.size and letters[at].lines.size > 1 and letters[at].lines[1..].has(line)
   }
@@ -39,7 +47,7 @@ pub spec fn is_repeated(letters: [Letter], lines: [Line], at: Int, line: Size) -
   0 <= at < letters.size and letters[at].sender is not none and any key: Text {
     letters[at].has_line_in(line, lines, key) and any other in letters {
       other.sender == letters[at].sender
-        and not other.is_copy_of(letters[at], lines)
+        and not other.is_copy_of(letters[at], lines, copies)
         and other.has_passage(lines, key)
     }
   }
@@ -60,19 +68,25 @@ spec fn Letter.has_line_in(self, line: Size, lines: [Line], key: Text) -> Bool {
 }
 
 // Returns for each letter the lines to remove. `order` has the letters' indexes, oldest first.
-pub fn find(letters: [Letter], order: [Size], lines: [Line], labels: Labels) -> List<List<Size>> {
+pub fn find(
+  letters: [Letter],
+  order: [Size],
+  lines: [Line],
+  labels: Labels,
+  copies: Copies = :same_text_or_minute,
+) -> List<List<Size>> {
   claim result.size == letters.size
   claim every at, found in result {
-    every line in found { is_repeated(letters, lines, at, line) }
+    every line in found { is_repeated(letters, lines, copies, at, line) }
   }
 
   endings = letters.map(letter => ending_of(letter, lines, labels))
-  originals = originals_of(letters, lines)
+  originals = originals_of(letters, lines, copies)
   repeated = repeats_in(endings, originals)
   only_copied = repeated.difference(shared_by_originals(endings, originals))
   removable = endings.map(ending => ending.removable(repeated, only_copied, lines, labels))
   prove every at, found in removable {
-    every line in found { is_repeated(letters, lines, at, line) }
+    every line in found { is_repeated(letters, lines, copies, at, line) }
   }
 
   spared = last_instructions(endings, removable, order, lines)
@@ -83,17 +97,20 @@ pub fn find(letters: [Letter], order: [Size], lines: [Line], labels: Labels) -> 
 type Likeness = text(Text) | minute(Minute)
 
 // Gives all the copies of one message the same number. A copy of a copy is one too.
-fn originals_of(letters: [Letter], lines: [Line]) -> List<Size> {
+fn originals_of(letters: [Letter], lines: [Line], copies: Copies) -> List<Size> {
   claim result.size == letters.size
   claim every i, one in letters {
     every j, other in letters {
-      if one.sender == other.sender and one.is_copy_of(other, lines) { result[i] == result[j] }
+      if one.sender == other.sender and one.is_copy_of(other, lines, copies) {
+        result[i] == result[j]
+      }
     }
   }
 
   linked_ids(letters.map(letter => {
-    letter.minutes.map(minute => (letter.sender, Likeness.minute(minute)))
-      + [(letter.sender, Likeness.text(key_of(letter.lines, lines)))]
+    text = (letter.sender, Likeness.text(key_of(letter.lines, lines)))
+    if copies == :same_text { return [text] }
+    letter.minutes.map(minute => (letter.sender, Likeness.minute(minute))) + [text]
   }))
 }
 

@@ -210,3 +210,8 @@ test "unlisted fields don't lead a header into the text below it" {
   expect found("--- Forwarded message ---\nFrom: <a@b>Sent: 3 May\nFlight: AZ1\nDate: 9 June")?.end
     == 2
 }
+
+test "a From may wrap after On Behalf Of" {
+  expect shown("From: m@x <m@x> On Behalf Of\nHotel Tejo\nSent: 3 May\nTo: Ann")
+    == "4: from=m@x <m@x> On Behalf Of Hotel Tejo / date=3 May / to=Ann"
+}

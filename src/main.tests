@@ -1424,3 +1424,38 @@ test "two copies of a message keep their news, though their texts differ" with s
     expect run_command("", input: input) == CommandResult { stdout }
   })
 }
+
+test "a From that wraps doesn't hide a message" with scenarios {
+  input = """
+    From: Ann Lee <ann@lee.example>
+    Date: Wed, 4 Mar 2026 23:40:00 +0000
+
+    Please help.
+
+    From: Hotel Tejo Reservations through Booking
+    [mailto:4471982345@property.booking.example]
+    Sent: Tuesday, March 3, 2026 10:00 AM
+    To: Ann Lee
+    Subject: Booking
+
+    We have cancelled your room.
+    """
+  stdout = """
+    2 messages, oldest first. A ? marks what is uncertain.
+
+    [1] 2026-03-03 10:00 ?  Hotel Tejo Reservations through Booking <4471982345@property.booking.example>
+        ? the time zone isn't known: "Tuesday, March 3, 2026 10:00 AM"
+        To: Ann Lee
+        Subject: Booking
+        | We have cancelled your room.
+
+    [2] 2026-03-04 23:40 +00:00  Ann Lee <ann@lee.example>
+        | Please help.
+
+    Removed: 0 lines of text and 3 blank lines.
+
+    """
+  with_tool(() => {
+    expect run_command("", input: input) == CommandResult { stdout }
+  })
+}

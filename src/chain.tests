@@ -234,3 +234,9 @@ test "text between a separator and a reply line is a message of its own" {
   expect outline("--- Original message ---\nb\nOn 3 May 2026, Ann <a@x> wrote:\n> c")
     == ["top: ", "in 0: b", "in 1: c"]
 }
+
+test "an itinerary doesn't take the subject of a header whose From wraps" {
+  header = "Subject: Hi\nFrom: Hotel\n[mailto:a@x]\nSent: 3 May"
+  expect outline("From: Paris\nTo: Rome\nDate: 9 June\n{header}\n\nText")
+    == ["top: From: Paris To: Rome Date: 9 June", "in 0: Text"]
+}

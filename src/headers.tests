@@ -215,3 +215,57 @@ test "a From may wrap after On Behalf Of" {
   expect shown("From: m@x <m@x> On Behalf Of\nHotel Tejo\nSent: 3 May\nTo: Ann")
     == "4: from=m@x <m@x> On Behalf Of Hotel Tejo / date=3 May / to=Ann"
 }
+
+// Returns a header's fields, and how many lines are left below it.
+fn reading_of(lines: [Text]) -> (List<Text>, Int)? {
+  header = try found(lines.join("\n"))
+  (header.entries.map(entry => "{entry.label}: {entry.value}"), lines.size - header.end)
+}
+
+test "a header reads the same wherever its From wraps, if it has a Sent or a subject" {
+  words = each(
+    "Hotel Tejo through Booking [mailto:1@x]",
+    "m@x <m@x> On Behalf Of Hotel Tejo",
+    "m@x [mailto:m@x] On Behalf Of Tejo <d@x<mailto:d@x>>",
+    "Hotel Tejo (Lisbon)",
+    "d@x (Hotel Tejo)",
+  )
+    .words()
+    .list()
+  at = each(1..words.size)
+  (above, below) = each(
+    ("", "Sent: 3 May"),
+    ("", "To: Ann\nDate: 3 May\nSubject: Hi"),
+    ("", "Importance: high\nSent: 3 May"),
+    ("", "Sent: 3 May\nPriority: High\nSubject: Hi"),
+    ("Subject: Hi\n", "Date: 3 May"),
+    ("______\n", "Sent: 3 May"),
+    ("--- Original message ---\n", "Subject: Hi"),
+  )
+
+  marks = each("", "> ")
+  readings = [" ", "\n"].map(gap => {
+    from = "From: {words[..at].join(" ")}{gap}{words[at..].join(" ")}"
+    reading_of("{above}{from}\n{below}\n\nText".lines().map(line => marks + line))
+  })
+
+  expect readings[0] is not none and readings[1] == readings[0]
+}
+
+test "otherwise a line below a From is no part of it" {
+  text = each(
+    "From: Ann <a@b>\nwrote this",
+    "From: Ann\n[mailto:a@b]\nTo: Bob\nDate: 3 May",
+    "From: Paris\nTerminal 2\nTo: Rome\nDate: 9 June",
+    "From: Ann\nLee\n[mailto:a@b]\nSent: 3 May",
+    "From: Ann\n[mailto:a@b]\n\nSent: 3 May",
+    "From: Ann\n> [mailto:a@b]\nSent: 3 May",
+    "From: Ann\nPassenger: Bo\nSent: 3 May",
+    "From: Ann\n[mailto:a@b]\nFrom: Bo\nSent: 3 May",
+    "From: Ann <a@b>\nwrote this\nSubject: Hi\nDate: 3 May\nFrom: c@d",
+  )
+  expect found(text) is none
+  expect shown("Sent: 3 May\nFrom: a@b\nHello\nSent: 4 May") == "2: date=3 May / from=a@b"
+  expect shown("Date: 3 May\nFrom: a@b\nHello\nSubject: Hi\nFrom: c@d")
+    == "2: date=3 May / from=a@b"
+}

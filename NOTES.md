@@ -45,6 +45,9 @@ None.
 - A recipient's address only counts for that if it's on the field's own line, or wraps at its `<`.
   A To or a Date that directly follows an itinerary's From stays with the itinerary. But a header
   takes in a field that it lacks from an itinerary that touches its end.
+- A From may wrap onto one more line that has no label, if a listed field that the header lacks
+  comes directly after, and the header has a "Sent" or a subject. It's read as one line, unless that
+  would make it no header.
 - A bare From, To and Date right below a separator, or next to a stray Subject line, are a header,
   and both its time and its sender are marked.
 - Below a From that has an address, up to three `Label: value` lines in a row that no list names are

@@ -97,7 +97,12 @@ pub fn header_at(lines: [Line], start: Size, labels: Labels) -> Header? {
     start
   }
 
-  entries = block_at(lines, block_start, labels)
+  var entries = block_at(lines, block_start, labels)
+  if with_from_wrapped(entries, lines, labels) is some(wrapped)
+      and is_header(wrapped, lines, has_separator, labels) {
+    entries = wrapped
+  }
+
   if is_header(entries, lines, has_separator, labels) and entries.last() is some(last) {
     date_order = labels.date_order(entries.map(entry => entry.label[..]))
     return Header {
@@ -126,16 +131,24 @@ fn is_header(entries: [Entry], lines: [Line], has_separator: Bool, labels: Label
   if sender is none { return false }
   if has_separator { return true }
 
-  is_mail = entries.any(entry => entry.field == :date and labels.is_sent(entry.label))
+  is_mail = entries.any(entry => entry.is_sent(labels))
     or (others >= 1 and entries.any(entry => entry.has_own_address(lines)))
     or (others >= 2 and has_subject and not has_borrowed_subject(entries, lines, labels))
   is_mail and not ends_itinerary(lines, entries[0], labels)
 }
 
+fn Entry.is_sent(self, labels: Labels) -> Bool { @field == :date and labels.is_sent(@label) }
+
 // Returns whether a block's subject is really the start of the header below, which has an address.
 fn has_borrowed_subject(entries: [Entry], lines: [Line], labels: Labels) -> Bool {
-  subject = entries.first_where(entry => entry.field == :subject) else return false
-  senders.ends_with_address(value_of(block_at(lines, subject.start, labels), :from) else "")
+  from = entries.find_where(entry => entry.field == :from) else return false
+  subject = entries[from..].first_where(entry => entry.field == :subject) else return false
+  below = block_at(lines, subject.start, labels)
+  has_from_address(below) or has_from_address(with_from_wrapped(below, lines, labels) else [])
+}
+
+fn has_from_address(entries: [Entry]) -> Bool {
+  senders.ends_with_address(value_of(entries, :from) else "")
 }
 
 // A line like "Questions? Write to a@b" below "To: Rome" can pass for the rest of the recipients.
@@ -249,8 +262,14 @@ fn entry_at(lines: [Line], at: Size, depth: Size, labels: Labels) -> Entry? {
   Entry { field: try labels.field(label), label, value, start: at, end: at + 1 }
 }
 
-// Returns the fields on consecutive lines from `start`.
-fn block_at(lines: [Line], start: Size, labels: Labels) -> List<Entry> {
+// Returns the fields on consecutive lines from `start`. If `is_from_wrapped`, the From takes in the
+// line below it.
+fn block_at(
+  lines: [Line],
+  start: Size,
+  labels: Labels,
+  is_from_wrapped: Bool = false,
+) -> List<Entry> {
   claim every entry in result { entry.is_written_in(lines, labels) }
 
   depth = lines.get(start)?.depth else return []
@@ -276,6 +295,7 @@ fn block_at(lines: [Line], start: Size, labels: Labels) -> List<Entry> {
     if is_double_spaced and entries.last()?.end == at { return above_unlisted(entries, labels) }
 
     var entry = found
+    if is_from_wrapped and entry.field == :from { entry.add_line(lines[entry.end]) }
     while is_continuation(lines, entry, entries, labels) { entry.add_line(lines[entry.end]) }
 
     // Text that was once HTML may have a blank line after every field.
@@ -286,6 +306,27 @@ fn block_at(lines: [Line], start: Size, labels: Labels) -> List<Entry> {
   }
 
   entries
+}
+
+// Reads a block again, with the line below its From as the rest of that value. Any words could be
+// there, so it takes a further field directly below them, and a "Sent" or a subject.
+fn with_from_wrapped(entries: [Entry], lines: [Line], labels: Labels) -> List<Entry>? {
+  claim if result is some(found) {
+    every entry in found { entry.is_written_in(lines, labels) }
+  }
+
+  at = try entries.find_where(entry => entry.field == :from)
+  from = entries[at]
+  depth = lines[from.start].depth
+  if from.end > from.start + 1 or not is_plain(lines, from.end, depth, labels) { return none }
+  if label_and_value(lines[from.end].text) is not none { return none }
+
+  next = try entry_at(lines, from.end + 1, depth, labels)
+  if untangled(entries[..at + 1], labels).any(field => is_repeat(field, next)) { return none }
+
+  wrapped = block_at(lines, entries[0].start, labels, is_from_wrapped: true)
+  is_mail = wrapped.any(entry => entry.field == :subject or entry.is_sent(labels))
+  if is_mail { wrapped } else { none }
 }
 
 // Returns what stands of a block that turns out to be no header. If it had unlisted fields, they

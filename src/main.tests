@@ -1459,3 +1459,73 @@ test "a From that wraps doesn't hide a message" with scenarios {
     expect run_command("", input: input) == CommandResult { stdout }
   })
 }
+
+test "a reply that begins with a quote keeps its own words" with scenarios {
+  input = """
+    From: Hotel Tejo <desk@tejo.example>
+    Date: Wed, 4 Mar 2026 23:40:00 +0000
+
+    Done.
+
+    > On 4 Mar 2026, at 21:15, Ann Lee <ann@lee.example> wrote:
+    >
+    >> We can cancel the room for a fee.
+    >
+    > No, keep the room.
+    """
+  stdout = """
+    2 messages, oldest first. A ? marks what is uncertain.
+
+    [1] 2026-03-04 21:15 ?  Ann Lee <ann@lee.example>
+        ? the time zone isn't known: "4 Mar 2026, at 21:15"
+        | > We can cancel the room for a fee.
+        |
+        | No, keep the room.
+
+    [2] 2026-03-04 23:40 +00:00  Hotel Tejo <desk@tejo.example>
+        | Done.
+
+    Removed: 0 lines of text and 4 blank lines.
+
+    """
+  with_tool(() => {
+    expect run_command("", input: input) == CommandResult { stdout }
+  })
+}
+
+test "a reply that begins with another reply keeps its own words" with scenarios {
+  input = """
+    From: Hotel Tejo <desk@tejo.example>
+    Date: Wed, 4 Mar 2026 23:40:00 +0000
+
+    Done.
+
+    > On 4 Mar 2026, at 21:15, Ann Lee <ann@lee.example> wrote:
+    >
+    >> On 4 Mar 2026, at 20:00, Hotel Tejo <desk@tejo.example> wrote:
+    >>
+    >> We can cancel the room for a fee.
+    >
+    > No, keep the room.
+    """
+  stdout = """
+    3 messages, oldest first. A ? marks what is uncertain.
+
+    [1] 2026-03-04 20:00 ?  Hotel Tejo <desk@tejo.example>
+        ? the time zone isn't known: "4 Mar 2026, at 20:00"
+        | We can cancel the room for a fee.
+
+    [2] 2026-03-04 21:15 ?  Ann Lee <ann@lee.example>
+        ? the time zone isn't known: "4 Mar 2026, at 21:15"
+        | No, keep the room.
+
+    [3] 2026-03-04 23:40 +00:00  Hotel Tejo <desk@tejo.example>
+        | Done.
+
+    Removed: 0 lines of text and 5 blank lines.
+
+    """
+  with_tool(() => {
+    expect run_command("", input: input) == CommandResult { stdout }
+  })
+}

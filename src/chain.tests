@@ -240,3 +240,65 @@ test "an itinerary doesn't take the subject of a header whose From wraps" {
   expect outline("From: Paris\nTo: Rome\nDate: 9 June\n{header}\n\nText")
     == ["top: From: Paris To: Rome Date: 9 June", "in 0: Text"]
 }
+
+// Where a reply has its own words, around the message that it quotes.
+type Words = above | below | around
+
+data Reply { is_line_in_quote: Bool, is_wrapped: Bool, words: Words }
+
+test "each reply has its own words, wherever its reply line is and whatever it begins with" (
+  drawn: List<Reply>,
+  has_bare_quote: Bool,
+  is_spaced: Bool,
+) {
+  // Each reply quotes the next. The last may quote some words with no reply line.
+  var email: List<(Size, Text)> = [(0, "top")], expected: List<Text> = ["top: top"]
+  for at, reply in drawn {
+    line = "On 3 May 2026 9:00, Ann{if reply.is_wrapped { "\n" } else { " " }}<a@x> wrote:"
+    email.push((if reply.is_line_in_quote { at + 1 } else { at }, line))
+    var own = List<Text>()
+    if reply.words != :below {
+      email.push((at + 1, "above {at}"))
+      own.push("above {at}")
+    }
+
+    if at == drawn.size - 1 and has_bare_quote {
+      email.push((at + 2, "quoted"))
+      own.push("> quoted")
+    }
+
+    if reply.words != :above { own.push("below {at}") }
+    expected.push("in {at}: {own.join(" ")}")
+  }
+
+  for at, reply in reverse drawn {
+    if reply.words != :above { email.push((at + 1, "below {at}")) }
+  }
+
+  var text = ""
+  for (depth, part) in email {
+    marks = "> ".repeat(depth)
+    for line in part.lines() { text.add("{marks}{line}\n") }
+    if is_spaced { text.add("{marks}\n") }
+  }
+
+  expect outline(text) == expected
+}
+
+const by_ann = "On 3 May 2026, Ann <a@x> wrote:"
+const by_bo = "On 4 May 2026, Bo <b@x> wrote:"
+
+test "a reply line in its own quote may follow a separator, or another such quote" {
+  reply = "> {by_ann}\n>> quoted\n> own"
+  expect outline("a\n{each("", "> ")}--- Original message ---\n{reply}")
+    == ["top: a", "in 0: > quoted own"]
+  expect outline("a1\n> {by_bo}\n> b\na2\n{reply}")
+    == ["top: a1 a2", "in 0: b", "in 0: > quoted own"]
+}
+
+test "a reply line is above its quote if it goes on with a quote that's already there" {
+  lead = each(by_bo, "Begin forwarded message:\n> From: b@x\n> To: a@x")
+  expect outline("{lead}\n> b1\na\n> {by_ann}\n>> c\n> b2") == ["top: a", "in 0: b1 b2", "in 1: c"]
+  expect outline("> {by_bo}\n> b\na\n> {by_ann}\n>> c") == ["top: a", "in 0: b", "in 1: c"]
+  expect outline("a\n> b1\n> {by_ann}\n>> c\n> b2") == ["top: a > b1 > b2", "in 0: c"]
+}

@@ -63,6 +63,10 @@ None.
   an unknown sender and time, even if that has no text. So does pasted text above the first header.
 - A line like "On ..., Ann wrote:" starts a message if it has two of these: a readable date, an
   address, and a quote below it. It doesn't if its sender reads like a sentence.
+- When a reply line opens a quote that no header above introduces, the text at its depth is its
+  sender's, and a deeper quote at the start is treated as it would be below their own words. Right
+  below a separator, or after an earlier quote of that kind and depth, this takes some text at its
+  depth. Otherwise the deeper quote is its sender's.
 - Text below a quote, or between its lines, belongs to the message that quotes it. Without quote
   marks, a message runs to the next header, so a footer added at the very bottom falls to the last.
 - A message that was forwarded twice is shown twice.

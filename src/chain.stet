@@ -51,12 +51,17 @@ fn Chain.add_body(edit self, lines: [Line], labels: Labels) {
     line = lines[@places.size]
     if line.is_blank() {
       @places.push(:removed(:blank))
-    } else if header_at(lines, @places.size, labels) is some(header) {
+    } else if header_at(lines, @places.size, labels) is some(found) {
+      var header = found
+      if last_depth < line.depth and @is_in_own_quote(header, lines, open) {
+        header.body_depth = line.depth
+      }
+
       // A header that opens a quote of its own is part of the text above it, and not of an earlier
       // quote of the same depth.
       opens_quote = last_depth < line.depth and header.body_depth == line.depth
-      open.truncate(@count_within(open, if opens_quote { last_depth } else { line.depth }))
-      last_depth = header.body_depth
+      if not opens_quote { last_depth = line.depth }
+      open.truncate(@count_within(open, last_depth))
       if leads_to_reply(header, lines, labels) {
         @places.push(:removed(:separator))
         continue
@@ -64,6 +69,7 @@ fn Chain.add_body(edit self, lines: [Line], labels: Labels) {
 
       @add_message(lines, header, headers.untangled(header.entries, labels), open[open.size - 1])
       open.push(@links.size - 1)
+      last_depth = header.body_depth
     } else {
       // Deeper messages stay open, since a reply can be written between their lines.
       @places.push(:text(open[@count_within(open, line.depth) - 1]))
@@ -74,6 +80,36 @@ fn Chain.add_body(edit self, lines: [Line], labels: Labels) {
 
 fn header_at(lines: [Line], start: Size, labels: Labels) -> Header? {
   headers.header_at(lines, start, labels) else replies.header_at(lines, start, labels)
+}
+
+// Apple Mail puts a reply line inside its quote, so deeper lines below it are someone else's. This
+// decides that for a header that's quoted more deeply than the line above it.
+fn Chain.is_in_own_quote(self, header: Header, lines: [Line], open: [Size]) -> Bool {
+  if not is_reply(header.entries) { return false }
+
+  depth = lines[header.start].depth
+  if open.get(@count_within(open, depth - 1)) is some(earlier) and @links[earlier].depth == depth {
+    // An answer interrupted that message's quote, which now goes on. But a quote that began at its
+    // own reply line may just as well have ended.
+    entries = @links[earlier].entries
+    has_line_inside = is_reply(entries) and lines[entries[0].start].depth == depth
+    return has_line_inside and has_text_at(depth, lines[header.end..])
+  }
+
+  // A separator may quote a reply line that's above its quote.
+  is_below_separator =
+    @places.last_where(place => place != :removed(:blank)) == :removed(:separator)
+  not is_below_separator or has_text_at(depth, lines[header.end..])
+}
+
+// A reply line's fields are the only ones with no label.
+fn is_reply(entries: [Entry]) -> Bool { entries.first()?.label.is_empty() == true }
+
+// Returns whether a quote has text at its own depth, before it ends.
+fn has_text_at(depth: Size, quote: [Line]) -> Bool {
+  next =
+    quote.first_where(line => line.depth < depth or (line.depth == depth and not line.is_blank()))
+  next?.depth == depth
 }
 
 // Returns whether a header is only a separator, whose message begins with the reply line below it.

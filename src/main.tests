@@ -1529,3 +1529,37 @@ test "a reply that begins with another reply keeps its own words" with scenarios
     expect run_command("", input: input) == CommandResult { stdout }
   })
 }
+
+test "HTML keeps apart the numbers that its reader sees apart" with scenarios {
+  input = """
+    From: Air Azur <info@azur.example>
+    Date: Wed, 4 Mar 2026 23:40:00 +0000
+    Content-Type: text/html
+
+    Gate 12</br>30 minutes to board
+    <table><tr><td>Departs<br>10:15</td><td>Arrives<br>12:30</td></tr><tr><td>Seat</td><td>14C</td></tr></table>
+    <span style="display:block">Terminal 1</span><span style="display: block">2 bags</span>
+    <div>Pay EUR 120<sup>50</sup> by the 5<sup>th</sup>.</div>
+    """
+  stdout = """
+    1 message, oldest first. A ? marks what is uncertain.
+
+    [1] 2026-03-04 23:40 +00:00  Air Azur <info@azur.example>
+        | Gate 12
+        | 30 minutes to board
+        | Departs
+        | 10:15
+        | Arrives
+        | 12:30
+        | Seat 14C
+        | Terminal 1
+        | 2 bags
+        | Pay EUR 120^50 by the 5th.
+
+    Removed: 1 line of text and 1 blank line.
+
+    """
+  with_tool(() => {
+    expect run_command("--brief", input: input) == CommandResult { stdout }
+  })
+}

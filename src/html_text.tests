@@ -222,3 +222,95 @@ test "a link that's struck out has its address once" {
     == ["[struck out: Pay <http://x>] now"]
   expect convert(`<a href="http://x"><s>http://x</s></a>`) == ["[struck out: http://x]"]
 }
+
+// An element around some digits, and how a browser sets them off from those around it.
+table Layout | start: Str                            | end: Str         | is_block: Bool = false {
+  bold       | "<b>"                                 | "</b>"
+  inline_box | `<span style="display:inline-block">` | "</span>"
+  classed    | `<span class="display:block">`        | "</span>"
+  raised     | "<SUP>"                               | "</sup>"
+  div        | "<div>"                               | "</div>"         | true
+  fieldset   | "<fieldset>"                          | "</fieldset>"    | true
+  legend     | "<legend>"                            | "</legend>"      | true
+  summary    | "<summary>"                           | "</summary>"     | true
+  details    | "<details>"                           | "</details>"     | true
+  form       | "<form>"                              | "</form>"        | true
+  figcaption | "<figcaption>"                        | "</figcaption>"  | true
+  styled     | `<span style="display:block">`        | "</span>"        | true
+  shouted    | `<a style="top:0; DISPLAY : Block !important">` | "</a>" | true
+  unclosed   | `<i><u style="display:block">`        | "</i>"           | true
+}
+
+type Move = open(Layout) | close | digit | line_break(is_end_tag: Bool)
+
+test "two digits touch just when they do in a browser" (moves: List<Move>) {
+  var page = "", open = List<Layout>(), expected = "", is_new_line = false, last_height = 0
+  for at, move in moves {
+    match move {
+      :open(layout) => {
+        page.add(layout.start)
+        open.push(layout)
+        if layout.is_block { is_new_line = true }
+      }
+      :close => if open.pop() is some(layout) {
+        page.add(layout.end)
+        if layout.is_block { is_new_line = true }
+      }
+      :line_break(is_end_tag) => {
+        page.add(if is_end_tag { "</br>" } else { "<br>" })
+        is_new_line = true
+      }
+      :digit => {
+        height = open.count(layout => layout == :raised)
+        if not expected.is_empty() {
+          expected.add(if is_new_line { "/" } else if height != last_height { "^" } else { "" })
+        }
+
+        page.add("{at % 10}")
+        expected.add("{at % 10}")
+        (is_new_line, last_height) = (false, height)
+      }
+    }
+  }
+
+  expect convert(page).filter(line => line != "").join("/") == expected
+}
+
+test "a cell goes on from the one before it just when that has one line" (
+  rows: List<List<(Bool, Bool)>>,
+  has_end_tags: Bool,
+) {
+  var page = "<table>", expected = List<Text>()
+  for row in rows {
+    page.add("<tr>")
+    var goes_on = false
+    for (has_two_lines, is_heading) in row {
+      name = if is_heading { "th" } else { "td" }
+      page.add("<{name}>a{if has_two_lines { "<br>b" } else { "" }}")
+      if has_end_tags { page.add("</{name}>\n") }
+      if goes_on { expected[expected.size - 1].add(" a") } else { expected.push("a") }
+      if has_two_lines { expected.push("b") }
+      goes_on = not has_two_lines
+    }
+  }
+
+  expect convert(page) == expected
+}
+
+test "a cell has several lines by any means" {
+  inner = each("<div>a</div>", "a</br>", "<table><tr><td>a<td></table>", "<pre>a\n</pre>")
+  expect convert("<table><tr><td>{inner}b<td>c<td>d</table>") == ["a", "b", "c d"]
+}
+
+test "an element that's styled as a block adds no blank line, whatever its kind" {
+  block = `style="display:block"`
+  expect convert("a<img alt=b {block}>c<br {block}>d</br></br>e") == ["a", "b", "c", "d", "", "e"]
+  expect convert("a<s {block}>b</s>c") == ["a", "[struck out: b]", "c"]
+  expect convert("a<a href=http://x {block}>b</a>c") == ["a", "b <http://x>", "c"]
+  expect convert("<table><tr><td>a<td {block}>b<td>c</table>") == ["a", "b", "c"]
+}
+
+test "only a sup between two digits gets a mark" {
+  expect convert("5<sup>th</sup> m<sup>2</sup> 1 <sup>2</sup> 3<sup> 4</sup> 5<sup></sup>6")
+    == ["5th m2 1 2 3 4 56"]
+}

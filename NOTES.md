@@ -32,6 +32,10 @@ None.
 - Of HTML, comments, styles, scripts and the title aren't text, and only a web link shows its
   address. From a tag or a comment that's never closed, the rest is shown as it was written. Text
   that's hidden by its style is shown like any other.
+- `</br>` is a line break. A block such as `legend`, `fieldset`, `summary` or `form` begins and ends
+  a line, and so does an element whose own style makes it one, as `display:block` and `display:flex`
+  do. In a row, the cell after one of several lines starts a new line.
+- Where the start or the end of a `sup` comes between two digits, it's shown as `^`.
 - A strike whose end tag is missing ends with the element around it. But an `s` or a `strike` goes
   on to the end of its table cell or of the page, as in a browser. Quote marks stay outside a mark.
 - The plain report shows a header by what it says, lists a removed text once however often it

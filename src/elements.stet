@@ -1,4 +1,5 @@
-// Follows which elements of a page are open, to tell whether the text in them is struck out.
+// Follows which elements of a page are open, to tell whether the text in them is struck out, raised
+// or on lines of its own.
 import html { Tag }
 import html/appearance
 
@@ -6,17 +7,21 @@ pub table is_block(name: Str) -> Bool {
   "div" or "tr" or "li" or "dt" or "dd" or "table" or "ul" or "ol" or "address" => true
   "h1" or "h2" or "h3" or "h4" or "h5" or "h6" or "section" or "header" or "footer" => true
   "article" or "aside" or "main" or "nav" or "center" or "caption" or "figure" or "option" => true
-  else => false
+  "fieldset" or "legend" or "summary" or "details" or "form" or "figcaption" or "dl" => true
+  "dialog" or "hgroup" or "menu" => true
+  else                           => false
 }
 
 // `is_struck` says that it, or an element around it, strikes its text out. `strikes_outside` is the
 // count of open strikes at its start.
-type Element { name: Text, is_struck: Bool, strikes_outside: Size }
+type Element { name: Text, is_struck: Bool, is_styled_block: Bool, strikes_outside: Size }
 
 pub type OpenElements {
   stack: List<Element> = [],                 // from the outermost in
   positions: Map<Text, List<Size>> = Map(),  // where each name is in the stack
-  strikes: Size = 0,                         // those that are open, which the stack leaves out
+  // The stack leaves out the open strikes. This says of each whether it's styled as a block.
+  strikes: List<Bool> = [],
+  is_at_block_edge: Bool = false,
 }
 
 pub fn OpenElements.new() -> OpenElements { OpenElements {} }
@@ -24,11 +29,24 @@ pub fn OpenElements.new() -> OpenElements { OpenElements {} }
 // A browser carries these on past the end of the element that they're in, unless that's a cell.
 fn is_strike(name: Str) -> Bool { name is "s" | "strike" }
 
-pub fn OpenElements.is_struck(self) -> Bool { @strikes > 0 or @stack.last()?.is_struck == true }
+pub fn OpenElements.is_struck(self) -> Bool {
+  @strikes.size > 0 or @stack.last()?.is_struck == true
+}
+
+// Counts the `sup` elements that are open.
+pub fn OpenElements.height(self) -> Size { @positions.get("sup")?.size else 0 }
+
+// Returns whether an element that's styled as a block has started or ended since the last call.
+pub fn OpenElements.take_block_edge(edit self) -> Bool { replace(edit @is_at_block_edge, false) }
 
 pub fn OpenElements.start(edit self, tag: Tag) {
+  style = tag.get("style").map(own => appearance.read_style(own, none))
+
+  // A line break ends just one line, however it's styled.
+  is_styled_block = style?.is_block == true and tag.name != "br"
+  if is_styled_block { @is_at_block_edge = true }
   if is_strike(tag.name) {
-    @strikes += 1
+    @strikes.push(is_styled_block)
     return
   }
 
@@ -42,17 +60,24 @@ pub fn OpenElements.start(edit self, tag: Tag) {
     else => {}
   }
 
-  if is_block(tag.name) or tag.name is "p" | "pre" | "blockquote" | "hr" | "dl" { @end("p") }
+  if is_block(tag.name) or tag.name is "p" | "pre" | "blockquote" | "hr" { @end("p") }
 
-  is_struck = @stack.last()?.is_struck == true
-    or tag.name == "del"
-    or (tag.get("style") is some(style) and appearance.read_style(style, none).is_struck)
+  is_struck = @stack.last()?.is_struck == true or tag.name == "del" or style?.is_struck == true
   @positions.get_or_insert(tag.name, []).push(@stack.size)
-  @stack.push(Element { name: tag.name, is_struck, strikes_outside: @strikes })
+  @stack.push(Element {
+    name: tag.name,
+    is_struck,
+    is_styled_block,
+    strikes_outside: @strikes.size,
+  })
 }
 
 pub fn OpenElements.end(edit self, name: Str) {
-  if not is_strike(name) { @end_within([name], ["table"]) } else if @strikes > 0 { @strikes -= 1 }
+  if not is_strike(name) {
+    @end_within([name], ["table"])
+  } else if @strikes.pop() == true {
+    @is_at_block_edge = true
+  }
 }
 
 // Ends the innermost element with one of the `names`, and all that's open inside it. It doesn't
@@ -63,7 +88,8 @@ fn OpenElements.end_within(edit self, names: [Str], bounds: [Str]) {
 
   while @stack.size > at and @stack.pop() is some(element) {
     _ = @positions.get_or_insert(element.name, []).pop()
-    if element.name is "td" | "th" { @strikes = min(@strikes, element.strikes_outside) }
+    if element.is_styled_block { @is_at_block_edge = true }
+    if element.name is "td" | "th" { @strikes.truncate(element.strikes_outside) }
   }
 }
 

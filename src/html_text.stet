@@ -11,7 +11,7 @@ pub fn convert(page: Str) -> List<Text> {
     match token {
       :start(tag) => {
         open.start(tag)
-        writer.set_struck(open.is_struck())
+        writer.follow(edit open)
         writer.open(tag)
         if is_address(tag.name) { writer.add(page[token_start..tokens.position]) }
         if html.is_void(tag.name) or (tag.foreign and tag.is_self_closing) { open.end(tag.name) }
@@ -24,7 +24,7 @@ pub fn convert(page: Str) -> List<Text> {
       :comment(_) => if is_open_comment(page[read_to..tokens.position]) { break }
     }
 
-    writer.set_struck(open.is_struck())
+    writer.follow(edit open)
     token_start = tokens.position
     if not writer.is_hidden { read_to = tokens.position }
   }
@@ -57,17 +57,31 @@ type Writer {
   link: Text? = none,               // the address of the link that's open
   struck: List<(Size, Size)> = [],  // where each strike in `line` starts and ends
   struck_from: Size? = none,        // the start of one that hasn't ended
+  has_cell_wrapped: Bool = false,   // a line has ended since the last cell began
+  height: Size = 0,                 // how many times the text is raised
+  last_height: Size = 0,            // that of the last character
 }
 
 // Deeper quotes get no more marks, or a small page could grow into gigabytes of them.
 const max_quote_marks = 200
+
+// Takes on what the open elements do to the text that follows.
+fn Writer.follow(edit self, edit open: OpenElements) {
+  @set_struck(open.is_struck())
+  @height = open.height()
+  if open.take_block_edge() { @end_line() }
+}
 
 fn Writer.open(edit self, tag: Tag) {
   @is_hidden = false
   match tag.name {
     "script" | "style" | "title" => @is_hidden = not tag.is_self_closing
     "br" => @break_line()
-    "td" | "th" => @add(" ")
+    "td" | "th" => {
+      // Beside the last of several lines, a cell would read as the rest of that line.
+      if @has_cell_wrapped { @end_line() } else { @add(" ") }
+      @has_cell_wrapped = false
+    }
     "img" => @add(tag.get("alt") else "")
     "a" => {
       @end_link()
@@ -102,8 +116,13 @@ fn Writer.close(edit self, name: Str) {
   // Hidden text has no tags in it, so any tag ends it. In SVG that may be the picture's own.
   @is_hidden = false
   match name {
+    "br" => @break_line()
     "p" => @end_paragraph()
     "a" => @end_link()
+    "table" => {
+      @end_line()
+      @has_cell_wrapped = true  // This is for the cell that the table is in.
+    }
     "pre" => {
       @end_line()
       @is_preformatted = false
@@ -128,11 +147,20 @@ fn Writer.add(edit self, text: Str) {
     if @is_preformatted and c == '\n' {
       @break_line()
     } else if @is_preformatted or not (c is ' ' | '\t' | '\r' | '\n') {
+      if @height != @last_height and unicode.is_digit(c) and ends_with_digit(@line) {
+        @line.add("^")
+      }
+
+      @last_height = @height
       @line.push_char(c)
     } else if not @line.is_empty() and not @line.ends_with(" ") {
       @line.add(" ")
     }
   }
+}
+
+fn ends_with_digit(text: Str) -> Bool {
+  text.last_bytes(4).char_list() is [.., last] and unicode.is_digit(last)
 }
 
 fn Writer.set_struck(edit self, is_struck: Bool) {
@@ -165,6 +193,7 @@ fn Writer.break_line(edit self) {
   text = with_strikes_marked(@line, @struck)
   @lines.push("> ".repeat(min(@quote_depth, max_quote_marks)) + text.trim_end())
   @is_after_text = not @line.trim_end().bytes.all(byte => byte is '>' | ' ')
+  @has_cell_wrapped = true
   @line.clear()
   @struck.clear()
   @set_struck(is_struck)

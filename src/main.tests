@@ -1563,3 +1563,46 @@ test "HTML keeps apart the numbers that its reader sees apart" with scenarios {
     expect run_command("--brief", input: input) == CommandResult { stdout }
   })
 }
+
+test "a transfer with a contact's address stays in the text" with scenarios {
+  input = """
+    From: Air <ops@air.example>
+    Date: Wed, 4 Mar 2026 18:00:00 +0100
+    Subject: Transfer
+
+    Your transfers:
+
+    From: Airport
+    To: Hotel Tejo, contact desk@tejo.example
+    Date: 5 March 2026 10:00
+
+    From: Hotel Tejo, desk@tejo.example
+    To: Airport
+    Date: 7 March 2026 21:45 WET
+
+    The driver waits at exit B.
+    """
+  stdout = """
+    1 message, oldest first. A ? marks what is uncertain.
+
+    [1] 2026-03-04 18:00 +01:00  Air <ops@air.example>
+        Subject: Transfer
+        | Your transfers:
+        |
+        | From: Airport
+        | To: Hotel Tejo, contact desk@tejo.example
+        | Date: 5 March 2026 10:00
+        |
+        | From: Hotel Tejo, desk@tejo.example
+        | To: Airport
+        | Date: 7 March 2026 21:45 WET
+        |
+        | The driver waits at exit B.
+
+    Removed: 0 lines of text and 4 blank lines.
+
+    """
+  with_tool(() => {
+    expect run_command("", input: input) == CommandResult { stdout }
+  })
+}

@@ -302,3 +302,29 @@ test "a reply line is above its quote if it goes on with a quote that's already 
   expect outline("> {by_bo}\n> b\na\n> {by_ann}\n>> c") == ["top: a", "in 0: b", "in 1: c"]
   expect outline("a\n> b1\n> {by_ann}\n>> c\n> b2") == ["top: a > b1 > b2", "in 0: c"]
 }
+
+// What may follow a place's name in an itinerary's From or To.
+table Contact | text: Str {
+  nothing     | ""
+  address     | ", desk@x"
+  in_words    | ", contact desk@x"
+  two         | ", desk@x; night@x"
+  wrapped     | ",\ndesk@x"
+  after_note  | " (Lisbon), mailto:desk@x"
+  wide_comma  | "，电邮 desk@x"
+}
+
+test "a contact's address makes no header of an itinerary, and gives none of it away" {
+  language = each(Language.english, :french, :chinese)
+  from = "{language.from} Airport{each(Contact.all).text}"
+  to = "{language.to} Hotel Tejo{each(Contact.all).text}"
+  date = ItineraryLine.date.text(language)
+  trip = each([from, to, date], [from, date, to], [date, from, to]).join("\n")
+  words = trip.replace("\n", " ")
+  expect outline("{trip}\n\nBye") == ["top: {words} Bye"]
+
+  // The look back for an itinerary's From only goes over labelled lines.
+  gap = if trip.contains(",\n") { "\n\n" } else { each("\n", "\n\n") }
+  expect outline("{trip}{gap}{language.from} a@x\n{language.subject} Hi\n\nBye")
+    == ["top: {words}", "in 0: Bye"]
+}

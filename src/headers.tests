@@ -269,3 +269,22 @@ test "otherwise a line below a From is no part of it" {
   expect shown("Date: 3 May\nFrom: a@b\nHello\nSubject: Hi\nFrom: c@d")
     == "2: date=3 May / from=a@b"
 }
+
+test "an address still makes a header if it's in brackets, or has no comma before it" {
+  value = each(
+    "Lee, Ann <a@b>",
+    `"Lee, Ann" < a@b >`,
+    "Lee, Ann [mailto:a@b]",
+    "Lee, Ann (a@b)",
+    "Lee, Ann <\na@b>",
+    "Ann a@b",
+    "a@b, c@d",
+    "Lee, Ann <a@b>, c@d",
+  )
+  expect found(each("From: {value}\nTo: Bob", "From: Bob\nTo: {value}"))?.entries.size == 2
+}
+
+test "an address after a comma makes none, even with another on the line below" {
+  expect found("From: Airport\nTo: Hotel, desk@x\nPassenger: Ann <a@b>") is none
+  expect found("From: Lee, Ann a@b\n{each("Sent: 3 May", "To: Bob\nSubject: Hi")}") is not none
+}

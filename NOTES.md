@@ -46,6 +46,8 @@ None.
 **Messages**
 - A header needs a From and a date, recipient or subject. It also needs an address, a "Sent", or a
   subject and a third field. Below a separator, a From or a subject is enough.
+- An address without brackets of its own doesn't count for that if a comma comes before it in its
+  field. Round and square brackets count, and so do the commas of Chinese and Japanese.
 - A recipient's address only counts for that if it's on the field's own line, or wraps at its `<`.
   A To or a Date that directly follows an itinerary's From stays with the itinerary. But a header
   takes in a field that it lacks from an itinerary that touches its end.

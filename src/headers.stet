@@ -69,7 +69,7 @@ spec fn Entry.is_sign_of_mail(self, labels: Labels) -> Bool {
   match @field {
     :subject => true
     :date => labels.is_sent(@label)
-    :from | :to | :cc => senders.ends_with_address(@value)
+    :from | :to | :cc => senders.is_addressed(@value)
     :other | :technical => false
   }
 }
@@ -148,17 +148,17 @@ fn has_borrowed_subject(entries: [Entry], lines: [Line], labels: Labels) -> Bool
 }
 
 fn has_from_address(entries: [Entry]) -> Bool {
-  senders.ends_with_address(value_of(entries, :from) else "")
+  senders.is_addressed(value_of(entries, :from) else "")
 }
 
 // A line like "Questions? Write to a@b" below "To: Rome" can pass for the rest of the recipients.
 // So their address has to be on the field's own line, or wrapped right at its bracket.
 fn Entry.has_own_address(self, lines: [Line]) -> Bool {
-  if @field is not :from | :to | :cc or not senders.ends_with_address(@value) { return false }
+  if @field is not :from | :to | :cc or not senders.is_addressed(@value) { return false }
 
   own = lines[@start].text
   @field == :from
-    or not senders.read(split_label(own)?.1 else "").address.is_empty()
+    or senders.has_mail_address(split_label(own)?.1 else "")
     or own.ends_with("<")
     or (@start + 1 < @end and lines[@start + 1].text.starts_with("<"))
 }
@@ -175,7 +175,7 @@ fn ends_itinerary(lines: [Line], first: Entry, labels: Labels) -> Bool {
     if line.depth != lines[first.start].depth { return false }
     (label, value) = split_label(line.text) else return false
     field = labels.field(label) else continue
-    if field == :from { return not senders.ends_with_address(value) }
+    if field == :from { return not senders.is_addressed(value) }
     if field is not :to | :date or seen.has(field) { return false }
     seen.push(field)
   }

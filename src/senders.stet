@@ -61,8 +61,10 @@ fn name_before(text: Str, address: Str) -> Text {
 
 fn is_opening(c: Char) -> Bool { c is '<' | '[' | '(' | '＜' | '（' }
 
+fn is_closing(c: Char) -> Bool { c is '>' | ']' | ')' | '＞' | '）' }
+
 fn is_delimiter(c: Char) -> Bool {
-  c.is_space() or is_opening(c) or c is '>' | ']' | ')' | '＞' | '）' | '"' | ',' | ';'
+  c.is_space() or is_opening(c) or is_closing(c) or c is '"' | ',' | ';'
 }
 
 fn is_padding(c: Char) -> Bool {
@@ -87,6 +89,20 @@ pub fn ends_with_address(text: Str) -> Bool {
   last = unicode.split_where(text, is_delimiter).last_where(piece => not piece.is_empty())
   is_address(last else return false)
 }
+
+// Returns whether the text has an address as mail programs write one: in brackets, or with no comma
+// before it. The one in "Hotel Tejo, contact desk@tejo.example" only says how to reach a place.
+pub fn has_mail_address(text: Str) -> Bool {
+  (head, _) = unicode.split_prefix_where(text, c => not (c is ',' | '，' | '、'))
+  last_address(head) is not none or unicode.split_where(text, is_opening)[1..].any(rest => {
+    (inside, _) = unicode.split_prefix_where(rest, c => not is_closing(c))
+    words = unicode.split_where(inside, is_delimiter).map(piece => bare(piece))
+    words.first_where(word => not word.is_empty()) is some(first) and is_address(first)
+  })
+}
+
+// Returns whether a field's value has the address that tells a header from an itinerary.
+pub fn is_addressed(value: Str) -> Bool { ends_with_address(value) and has_mail_address(value) }
 
 // A sender is certain just when its own header gives an address, which is then the one shown. The
 // name is always its header's.

@@ -1606,3 +1606,42 @@ test "a transfer with a contact's address stays in the text" with scenarios {
     expect run_command("", input: input) == CommandResult { stdout }
   })
 }
+
+test "a mailbox file is split, though its emails have only From, Date and Subject" with scenarios {
+  input = """
+    From ann@lee.example Wed Mar 4 23:40:00 2026
+    From: Ann Lee <ann@lee.example>
+    Date: Wed, 4 Mar 2026 23:40:00 +0000
+    Subject: Help
+
+    Please help.
+
+    From desk@tejo.example Wed Mar 4 23:50:00 2026
+    From: Hotel Tejo <desk@tejo.example>
+    Date: Wed, 4 Mar 2026 23:50:00 +0000
+    Subject: Room
+
+    Cancelled.
+    """
+  stdout = """
+    2 messages, oldest first. A ? marks what is uncertain.
+
+    [1] 2026-03-04 23:40 +00:00  Ann Lee <ann@lee.example>
+        Subject: Help
+        | Please help.
+
+    [2] 2026-03-04 23:50 +00:00  Hotel Tejo <desk@tejo.example>
+        Subject: Room
+        | Cancelled.
+
+    Removed: 2 lines of text and 3 blank lines.
+
+    Separators (lines 1, 8)
+        | From ann@lee.example Wed Mar 4 23:40:00 2026
+        | From desk@tejo.example Wed Mar 4 23:50:00 2026
+
+    """
+  with_tool(() => {
+    expect run_command("", input: input) == CommandResult { stdout }
+  })
+}

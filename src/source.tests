@@ -243,3 +243,52 @@ test "parts after a closing boundary are shown, and the warning says so" {
   expect source.damage
     == ["a message has more parts after its closing boundary, which are shown undecoded"]
 }
+
+// The line that begins an email, as programs write it.
+table Postmark | text: Str {
+  usual        | "From a@x Tue Mar  3 10:00:00 2026"
+  thunderbird  | "From - Tue Mar 03 10:00:00 2026"
+  daemon       | "From MAILER-DAEMON Fri Jul  8 12:08 2011"
+  gmail        | "From 1234@xxx Wed Mar 04 23:40:00 +0000 2026"
+  archive      | "From a at x.example  Sun Dec 13 01:02:03 2026"
+  mail_date    | "From a@x Wed, 4 Mar 2026 23:40:00 +0000"
+  undated      | "From a@x"
+}
+
+table Written | text: Str {
+  from        | "From: Ann <a@x>"
+  date        | "Date: Wed, 4 Mar 2026 23:40:00 +0000"
+  subject     | "Subject: Hi"
+  unlisted    | "Status: RO"
+  id          | "Message-ID: <1@x>"
+}
+
+test "a mailbox file's emails are side by side, whatever fields they have" (
+  drawn: List<(Postmark, Written, List<Written>)>,
+  has_returns: Bool,
+) {
+  var file = ""
+  for at, (postmark, first, others) in drawn {
+    fields = ([first] + others).map(field => field.text)
+    file.add("{postmark.text}\n{fields.join("\n")}\n\nText {at}\n\n")
+  }
+
+  source = decoded(file.replace("\n", if has_returns { "\r\n" } else { "\n" }))
+  expect source.mails.size == max(drawn.size, 1) and source.damage.is_empty()
+  for at in 0..drawn.size {
+    mail = source.mails[at]
+    expect mail.outer is none and source.lines[mail.body_start] == "Text {at}"
+  }
+}
+
+test "it takes a mailbox's own line, directly above a header, to begin an email" {
+  text = each(
+    "From Lisbon Tue 3 March 2026 10:15\nTo: Rome\nDate: 3 May",
+    "From a@x I have heard this:\nFrom: a@x\nSubject: Hi",
+    "{mailbox_line}\nFrom: a@x\nSubject: Hi",
+    "{mailbox_line}Hello there\nFrom: a@x\nSubject: Hi",
+    "{mailbox_line} Hello\nFrom: a@x\nSubject: Hi",
+  )
+  expect decoded(text).mails[0].entries.is_empty()
+  expect decoded("{mailbox_line}From: b@x\n\nOne\n\n{text}").mails.size == 1
+}

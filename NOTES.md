@@ -26,7 +26,10 @@ None.
   Its plain version is read if it has one that isn't blank, and otherwise its HTML. Attached files
   are only named. Text above its first part is removed as technical, and text below its last is
   read as the end of its body.
-- The emails of a mailbox file stand side by side, and none forwards another.
+- The emails of a mailbox file stand side by side, and none forwards another. Each begins with a
+  `From ` line directly above a header, whatever its fields, and a blank line comes between two.
+  That line has a date like `Tue Mar 3 10:00`, or else an address that's alone or followed by a
+  weekday. Any other `From ` line needs a header that only a saved email has.
 - Text that names no charset is UTF-8 if most of what's beyond ASCII is valid as that. Any other
   byte is Windows-1252.
 - Of HTML, comments, styles, scripts and the title aren't text, and only a web link shows its

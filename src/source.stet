@@ -1,4 +1,5 @@
 // Decodes the input to lines of text. It may be a saved email, or text that was pasted from one.
+import time
 import unicode
 import extra/mime
 import ./headers { Entry }
@@ -24,7 +25,7 @@ const max_depth = mime.Limits {}.max_depth
 pub fn decode(bytes: [u8], labels: Labels) -> Source {
   var source = Source {}
   content = bytes.strip_prefix("\u{feff}") else bytes
-  if is_saved_email(mime.Headers.parse(content)) {
+  if begins_email(content) {
     for email in emails_in(content) { source.add_encoded_mail(email, none, 0, labels) }
   } else {
     text = as_text(bytes)
@@ -49,9 +50,7 @@ fn emails_in(content: [u8]) -> List<[u8]> {
 
   var emails = List<[u8]>(), start = 0, at = 0, is_after_blank = false
   for line in content.split('\n') {
-    if is_after_blank
-        and line.starts_with("From ")
-        and is_saved_email(mime.Headers.parse(content[at..])) {
+    if is_after_blank and line.starts_with("From ") and begins_email(content[at..]) {
       emails.push(content[start..at])
       start = at
     }
@@ -63,6 +62,39 @@ fn emails_in(content: [u8]) -> List<[u8]> {
   emails.push(content[start..])
   emails
 }
+
+// Below a mailbox file's line, any field will do.
+fn begins_email(content: [u8]) -> Bool {
+  if content.cut('\n') is (first, some(rest)) and is_mailbox_line(first) {
+    (second, _) = rest.cut('\n')
+    if not mime.Headers.parse(second).fields().is_empty() { return true }
+  }
+
+  is_saved_email(mime.Headers.parse(content))
+}
+
+// A sentence or an itinerary can begin with "From " too, so it takes a date in the order of
+// "Tue Mar 3 10:00", or an address with nothing after it but a date.
+fn is_mailbox_line(line: [u8]) -> Bool {
+  text = (line.strip_prefix("From ") else return false).utf8_lossy()
+  words = text.words().list()
+  if words is [sender, ..] and sender.has('@') and (words.size == 1 or is_weekday(words[1])) {
+    return true
+  }
+
+  for at in 1..words.size {
+    [weekday, month, _, clock, ..] = words[at..] else break
+    if is_weekday(weekday) and is_month(month) and clock.has(':') { return true }
+  }
+
+  false
+}
+
+fn is_weekday(word: Str) -> Bool {
+  word.trim_suffix(",") is "Mon" | "Tue" | "Wed" | "Thu" | "Fri" | "Sat" | "Sun"
+}
+
+fn is_month(word: Str) -> Bool { time.month_names.any(name => name[..3] == word) }
 
 // Text is taken as UTF-8, as UTF-16 if it has that mark, or else as Windows-1252.
 fn as_text(bytes: [u8]) -> Text { mended_utf8(bytes) else guess_text(bytes) }

@@ -1,5 +1,9 @@
 # Reviews
 
+Bugs 1, 2, 6, 8, 12 and 16 have since been fixed. Of the gaps for the owner, so have the changed
+status that's a `Label: value` line, and the itinerary with an address after a comma. The rule that a
+listed notice needs repeating stands.
+
 ## 2027-01-09, at 6a99f32
 
 Tried, in the built program: headers and reply lines as mail programs write and wrap them, in all ten

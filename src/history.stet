@@ -318,6 +318,8 @@ fn shown_forwarders(links: [chain.Link], places: [Place]) -> List<Size?> {
   links.map(link => if link.forwarder == 0 and not is_first_shown { none } else { link.forwarder })
 }
 
+// The prover can do without this, but it shows why the two nestings agree: by induction on a
+// message's forwarders.
 proof fn nests_alike(messages: [Message], nodes: [Node], inner: Size, outer: Size) {
   require nodes.size == messages.size and inner < nodes.size
   require every at, node in nodes { node.forwarder == messages[at].forwarder }

@@ -34,8 +34,6 @@ pub fn linked_ids<T: Key + Copy>(lists: [List<T>]) -> List<Size> {
 
   var first_seen = Map<T, Size>(), sets = UnionFind.new()
   for at, list in lists {
-    invariant every i in 0..at { are_joined(lists[i], i, first_seen, sets) }
-
     for done, value in list {
       invariant every i in 0..at { are_joined(lists[i], i, first_seen, sets) }
       invariant are_joined(list[..done], at, first_seen, sets)

@@ -299,10 +299,6 @@ fn repeats_in(endings: [Ending], originals: [Size]) -> Repeats {
   var wholes = Set<(SenderId, Text)>(), first_seen = Map<(SenderId, Text), Int>()
   var repeats = Repeats()
   for at, ending in endings {
-    invariant every (sender, key), first in first_seen {
-      0 <= first < at and endings[first].sender == sender and endings[first].has_key(key)
-    }
-
     sender = ending.sender else continue
 
     // A second copy of one message says nothing about which part is the signature.

@@ -11,7 +11,8 @@ None.
    their clocks say.
 5. A time or a sender that was guessed, or is missing, is never shown as certain.
 6. Text is removed as a signature or footer only if the same sender repeats it in a different
-   message, and that never empties a message. This holds for listed notices too.
+   message, and that never empties a message. This holds for listed notices too, for which any
+   message with different text is a different one.
 7. Nothing in an email can send commands to my terminal.
 8. A time on the desk's clock is the same moment as the one that was written, in its written or
    assumed zone. A time with neither is never converted.

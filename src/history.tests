@@ -289,6 +289,21 @@ test "the phrases remove repeated notices, whole, and change nothing else" (
   after = unpack(source.decode(email, known), known)
   expect after.order == before.order and after.messages.size == 3 + drawn.size
 
+  // These lines would go but for a shared minute or a changed label, which don't save a notice.
+  letters = List.filled_by(before.messages.size, at => Letter {
+    sender: if at < 3 or drawn[at - 3].from == :unknown {
+      none
+    } else {
+      Size(Int(drawn[at - 3].from))
+    },
+    name: "Desk",
+    lines: (
+      before.messages[at].kept.text
+        + before.removed.filter(each => each.reason == :signature(at)).map(each => each.line)
+    ).sorted(),
+  })
+
+  endings = signatures.find(letters, before.order, before.lines, labels.built_in, :same_text)
   filled = texts.map(text => text.filter(said => said != :blank))
   for at, text in texts {
     was = before.messages[3 + at]
@@ -311,7 +326,8 @@ test "the phrases remove repeated notices, whole, and change nothing else" (
       }
 
       if first_notice.is_empty() { first_notice = own }
-      if not is_repeated and not stayed.is_empty() { expected.extend(own) }
+      is_ending = own.all(line => endings[3 + at].has(line))
+      if not is_repeated and not is_ending { expected.extend(own) }
     }
 
     kept = Kept { ..was.kept, text: if expected.is_empty() { first_notice } else { expected } }

@@ -17,6 +17,18 @@ fn with_tool(scene: fn()) {
   scenarios.run(main, autostart: false, files: [("in", email)], scene)
 }
 
+// Runs the command once, for the tests in cases/. `list` is the text of a label list to give it.
+pub fn run_on(input: Str, options: Str = "", list: Str? = none) -> CommandResult {
+  var result = CommandResult {}
+  with_tool(() => {
+    if list is some(text) { write_file("desk.txt", text) }
+    labels_option = if list is none { "" } else { "--labels desk.txt " }
+    result = run_command(labels_option + options, input: input)
+  })
+
+  result
+}
+
 test "prints the history, and then the removed material" with scenarios {
   brief = """
     2 messages, oldest first. A ? marks what is uncertain.
@@ -215,6 +227,11 @@ test "input that can't be used ends the tool with 2" with scenarios {
       stderr: "unchain: bad, line 2: a label is written without its colon\n",
     }
   })
+}
+
+test "--brief and --json can't be used together" with scenarios {
+  result = run_on("Help.\n", "--brief --json")
+  expect result.stdout == "" and result.exit_code == 2 and result.stderr.contains("together")
 }
 
 test "a reader that goes away ends the tool with 141" with scenarios {

@@ -1,3 +1,5 @@
+import ./helpers { Language }
+
 fn split_pasted(lines: [Line]) -> Chain {
   split(
     lines,
@@ -85,17 +87,6 @@ test "a date between two senders is the first one's, even below its unlisted fie
   between = each("", "See: below\nand here: too\n")
   expect outline("From: c@x\n{between}Date: 3 May\nFrom: a@x\nCc: b@x\nHi")
     == ["top: ", "in 0: ", "in 1: Hi"]
-}
-
-// The labels of an itinerary's From, To and Date, and of a header's subject.
-table Language | from: Str  | to: Str    | date: Str | subject: Str {
-  english      | "From:"    | "To:"      | "Date:"   | "Subject:"
-  bold         | "*From:*"  | "*To:*"    | "*Date:*" | "*Subject:*"
-  german       | "Von:"     | "An:"      | "Datum:"  | "Betreff:"
-  french       | "De :"     | "À :"      | "Date :"  | "Objet :"
-  italian      | "Da:"      | "A:"       | "Data:"   | "Oggetto:"
-  russian      | "От:"      | "Кому:"    | "Дата:"   | "Тема:"
-  chinese      | "发件人：" | "收件人：" | "日期："  | "主题："
 }
 
 // What else an itinerary may have, among its fields or around them.

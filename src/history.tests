@@ -1,3 +1,5 @@
+import ./helpers { unpacked, with_list }
+
 // A From field, and who it really is. A bare "Desk" could be the hotel's or the airline's.
 table From       | written: Str                     | person: Str? = none {
   ann            | "Ann Lee <ann@lee.example>"      | "ann"
@@ -23,20 +25,13 @@ fn parts_of_each(messages: [(From, Text)]) -> List<(List<Text>, List<Text>)> {
   for from in introductions { text.add(written_by(from, "")) }
   for (from, body) in messages { text.add(written_by(from, body)) }
 
-  email = source.decode(text, labels.built_in)
-  history = unpack(email, labels.built_in)
-  List.filled_by(messages.size, at => history.parts_of(1 + introductions.size + at))
+  history = unpacked(text)
+  first = 1 + introductions.size
+  List.filled_by(messages.size, at => (history.left[first + at], history.lost[first + at]))
 }
 
 fn written_by(from: From, body: Str) -> Text {
   "From: {from.written}\nSent: today\nSubject: Hi\n\n{body}\n\n"
-}
-
-fn History.parts_of(self, at: Size) -> (List<Text>, List<Text>) {
-  (
-    @messages[at].kept.text.map(line => "{@lines[line].text}"),
-    @removed.filter(each => each.reason == :signature(at)).map(each => "{@lines[each.line].text}"),
-  )
 }
 
 test "a footer goes just when one known person wrote both messages" {
@@ -131,13 +126,13 @@ test "a short ending that's never below a sign-off is still read, where it's lat
     text.add("{each.sign_off?.text else ""}{each.last.text}\n\n")
   }
 
-  history = unpack(source.decode(text, labels.built_in), labels.built_in)
+  history = unpacked(text)
   for position, message in history.order {
     own = drawn[message - 1]
     alike = drawn.filter(each => each.is_airline == own.is_airline and each.last == own.last)
     is_latest = not history.order[position + 1..].any(later => alike.has(drawn[later - 1]))
     may_be_news = own.last.words < 30 and alike.all(each => each.sign_off is none)
-    (left, _) = history.parts_of(message)
+    left = history.left[message]
     are_copies = alike.all(each => each.hour == own.hour)
     expect left.join("\n").ends_with(own.last.text) == (are_copies or (may_be_news and is_latest))
   }
@@ -175,9 +170,9 @@ test "a repeated line below a sign-off goes, unless its sender also says otherwi
     email.add("{each.sign_off.text}{each.below.map(detail => detail.text).join("\n")}\n\n")
   }
 
-  history = unpack(source.decode(email, labels.built_in), labels.built_in)
+  history = unpacked(email)
   for at, own in drawn {
-    (_, removed) = history.parts_of(3 + at)
+    removed = history.lost[3 + at]
     alike = drawn.filter(other => other.from == own.from and own.from != :unknown)
     for detail in own.below {
       is_repeated = alike.count(other => other.below.any(its => its.value == detail.value)) >= 2
@@ -218,13 +213,13 @@ test "an ending goes just when its sender has it in two messages of different mi
     if each.has_ending { email.add("{each.sign_off?.text else ""}{ending}\n\n") }
   }
 
-  history = unpack(source.decode(email, labels.built_in), labels.built_in)
+  history = unpacked(email)
   expect history.order.size == drawn.size
   for at, own in drawn {
     alike = drawn.filter(each => each.is_airline == own.is_airline and each.has_ending)
     minutes = Set.of(alike.filter_map(each => each.date.minute))
     originals = minutes.size + alike.count(each => each.date.minute is none)
-    expect history.parts_of(1 + at).1.has(ending) == (own.has_ending and originals >= 2)
+    expect history.lost[1 + at].has(ending) == (own.has_ending and originals >= 2)
   }
 }
 
@@ -283,10 +278,8 @@ test "the phrases remove repeated notices, whole, and change nothing else" (
     texts.push(text)
   }
 
-  var known = labels.built_in
-  known.add_list("footer = caution: | Sent from my")
-  before = unpack(source.decode(email, labels.built_in), labels.built_in)
-  after = unpack(source.decode(email, known), known)
+  before = unpacked(email)
+  after = unpacked(email, with_list("footer = caution: | Sent from my"))
   expect after.order == before.order and after.messages.size == 3 + drawn.size
 
   // These lines would go but for a shared minute or a changed label, which don't save a notice.
@@ -303,7 +296,8 @@ test "the phrases remove repeated notices, whole, and change nothing else" (
     ).sorted(),
   })
 
-  endings = signatures.find(letters, before.order, before.lines, labels.built_in, :same_text)
+  lines = email.lines().map(raw => Line(raw))
+  endings = signatures.find(letters, before.order, lines, labels.built_in, :same_text)
   filled = texts.map(text => text.filter(said => said != :blank))
   for at, text in texts {
     was = before.messages[3 + at]
@@ -348,7 +342,7 @@ test "a changed detail stays in a last paragraph with no sign-off, and the rest 
 // Returns how many lines go as signatures from messages with these dates and texts.
 fn signature_size(messages: [(Str, Str)]) -> Int {
   email = messages.map(((date, text)) => "From: a@x\nSent: {date}\n\n{text}\n\n").join("")
-  history = unpack(source.decode(email, labels.built_in), labels.built_in)
+  history = unpacked(email)
   history.removed.count(removal => removal.reason is :signature(_))
 }
 

@@ -1,10 +1,8 @@
+import ./helpers { from_history, printed }
 import ./labels
-import ./report
-import ./source
 
 fn report_of(text: Str) -> Report {
-  email = source.decode(text, labels.built_in)
-  json.decode<Report>(write(history.unpack(email, labels.built_in)))
+  json.decode<Report>(from_history(text, labels.built_in, none, write))
 }
 
 test "a message has its time, its doubts and its forwarder" {
@@ -61,8 +59,7 @@ test "every line is in exactly one message, or is removed" (drawn: List<(Depth, 
 
 test "the plain report shows every line that isn't in a header" (drawn: List<(Depth, Sample)>) {
   text = lines_of(drawn).join("\n")
-  email = source.decode(text, labels.built_in)
-  shown = report.write(history.unpack(email, labels.built_in), false)
+  shown = printed(text)
   in_headers =
     report_of(text).messages.flat_map(message => message.header_lines.map(each => each.line))
   for at, (_, sample) in drawn { expect in_headers.has(at + 1) or shown.contains(sample.text) }

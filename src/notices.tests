@@ -1,13 +1,10 @@
-import ./history
-import ./source
+import ./helpers { unpacked, with_list }
 
 // Returns what the report shows of each text, with its lines joined by slashes.
 fn left_of_each(written: [(Str, Str)]) -> List<Text> {
-  var known = labels.built_in
-  known.add_list("footer = Take care")
   email = written.map(((from, text)) => "From: {from}\nSent: today\n\n{text}\n\n").join("")
-  unpacked = history.unpack(source.decode(email, known), known)
-  unpacked.messages[1..].map(message => unpacked.text_of(message).join("/"))
+  history = unpacked(email, with_list("footer = Take care"))
+  history.shown[1..].map(text => text.join("/"))
 }
 
 fn left_of(first: Str, second: Str) -> List<Text> {
@@ -61,11 +58,9 @@ test "a quoted message ends a paragraph, and so does a blank line inside a phras
 test "a notice that's removed still gives its doubt to the date that it touches" {
   header = "From: a@x\nTo: b@x\nSubject: Hi\nDate: 3 May 2026 9:00 +0100\nTo: be read with care"
   email = "{header}\n\nOne\n\n{header}\n\nTwo"
-  var known = labels.built_in
-  known.add_list("footer = To: be read")
-  before = history.unpack(source.decode(email, labels.built_in), labels.built_in)
-  after = history.unpack(source.decode(email, known), known)
-  expect after.text_of(after.messages[2]) == ["Two"] and before.messages[2].kept.text.size == 2
+  before = unpacked(email)
+  after = unpacked(email, with_list("footer = To: be read"))
+  expect after.shown[2] == ["Two"] and before.messages[2].kept.text.size == 2
   expect after.messages[2].time == before.messages[2].time
   expect not after.messages[2].time.is_certain()
 }
@@ -82,8 +77,6 @@ test "a notice goes even from two messages of the same minute" {
   (header, notice) = ("From: a@x\nSent: 3 May 2026 9:00", "Take care.\nDesk")
   second = each(notice, "Desk\nTake care.")
   email = "{header}\n\nOne\nRegards\n\n{notice}\n\n{header}\n\nTwo\nRegards\n\n{second}"
-  var known = labels.built_in
-  known.add_list("footer = Take care")
-  unpacked = history.unpack(source.decode(email, known), known)
-  expect unpacked.text_of(unpacked.messages[1]) == ["One", "Regards"]
+  history = unpacked(email, with_list("footer = Take care"))
+  expect history.shown[1] == ["One", "Regards"]
 }

@@ -1,22 +1,14 @@
-// Returns which passages are repeated. Each text comes with its sender, and has no blank line.
-fn repeated_in(written: [(Str, List<Str>)], wanted: [Passage]) -> Set<Passage> {
-  var lines = List<Line>(), letters = List<Letter>()
-  for (sender, text) in written {
-    letters.push(Letter {
-      sender: if sender == "" { none } else { written.find_where(each => each.0 == sender) },
-      name: "",
-      lines: List.filled_by(text.size, at => Size(lines.size + at)),
-    })
+import ./helpers { letters_from }
 
-    for raw in text { lines.push(Line(raw)) }
-  }
-
+// Returns which passages are repeated. Each text comes with its sender.
+fn repeated_in(written: [(Str, Str)], wanted: [Passage]) -> Set<Passage> {
+  (letters, lines) = letters_from(written)
   repeated(wanted, letters, lines)
 }
 
 fn is_top_repeated(first: (Str, Str), second: (Str, Str)) -> Bool {
   top = Passage { letter: 0, start: 0, end: 2 }
-  repeated_in([(first.0, first.1.lines()), (second.0, second.1.lines())], [top]).has(top)
+  repeated_in([first, second], [top]).has(top)
 }
 
 test "a passage is found among other lines, however it's wrapped" {
@@ -59,8 +51,9 @@ test "the search finds just what comparing every two passages does" (
     }
   }
 
+  joined = texts.map(text => text.map(piece => piece.text).join("\n"))
   written = List.filled_by(drawn.size, at => {
-    (if drawn[at].0 { "ann" } else { "bob" }, texts[at].map(piece => piece.text))
+    (if drawn[at].0 { "ann" } else { "bob" }, joined[at][..])
   })
 
   found = repeated_in(written, every_passage)

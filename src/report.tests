@@ -1,12 +1,10 @@
 import tasks
 import ./desk { Desk }
-import ./labels
-import ./source
-import ./tokens
-
-fn printed(text: Str) -> Text {
-  write(history.unpack(source.decode(text, labels.built_in), labels.built_in), false)
+import ./helpers {
+  Closed, Language, NestedChain, from_history, nested_chain, order_in, printed, with_list,
 }
+import ./labels
+import ./tokens
 
 // A date as it's written and as it's shown. `utc` is a certain one's hour and minute, counted from
 // the start of 13 May.
@@ -30,25 +28,14 @@ table Who   | written: Str | shown: Str {
   missing   | ""           | "unknown sender ?"
 }
 
-// How many quotes end above a message.
-type Closed = Int where 0 <= it <= 2
-
 test "the printed order and marks are those of the email" (drawn: List<(Closed, When, Who)>) {
-  // Each message is quoted in the one that forwards it, and its text is its index.
-  var email = "", open = List<Int>(), forwarders = List<List<Int>>()
-  for at, (closed, when, who) in drawn {
-    open.truncate(max(open.size - closed, 0))
-    forwarders.push(open)
-    email.add("{"> ".repeat(open.size)}Begin forwarded message:\n")
-    open.push(at)
-    for line in ["Subject: Hi", "Date: {when.written}", "From: {who.written}", "", "{at}"] {
-      email.add("{"> ".repeat(open.size)}{line}\n")
-    }
-  }
+  NestedChain { email, forwarders } = nested_chain(drawn.map(((closed, when, who)) => {
+    (closed, "Subject: Hi\nDate: {when.written}\nFrom: {who.written}")
+  }))
 
-  lines = printed(email).lines().map(line => "{line}")
-  headings = lines.filter(line => line.starts_with("["))
-  order = lines.filter_map(line => (try line.strip_prefix("    | ")).to_int())
+  shown = printed(email)
+  headings = shown.lines().filter(line => line.starts_with("["))
+  order = order_in(shown)
   expect order.sorted() == List.filled_by(drawn.size, at => at) and headings.size == drawn.size
 
   for position, at in order {
@@ -400,16 +387,8 @@ test "a second month or zone in a date is never passed over" {
 
 const trip_doubt = "    ? it could be the date of a trip, and not of the message"
 
-// The labels of a header, and of the itinerary that touches it.
-table Labelled | from: Str  | to: Str    | date: Str | sent: Str    | subject: Str {
-  english      | "From:"    | "To:"      | "Date:"   | "Sent:"      | "Subject:"
-  bold         | "*From:*"  | "*To:*"    | "*Date:*" | "*Sent:*"    | "*Subject:*"
-  french       | "De :"     | "À :"      | "Date :"  | "Envoyé :"   | "Objet :"
-  chinese      | "发件人：" | "收件人：" | "日期："  | "发送时间：" | "主题："
-}
-
 test "a last date is in doubt just when a From or To goes on from it, or it follows unlisted fields" {
-  its = each(Labelled.all)
+  its = each(Language.all)
   (from, to, subject) = ("{its.from} a@x", "{its.to} b@x", "{its.subject} Hi")
   (above, ends_unlisted) = each(
     ("{from}\n{to}", false),
@@ -447,7 +426,7 @@ test "a date isn't a trip's if the From below it is someone else's text, or it's
 }
 
 test "a date is in doubt if it comes directly after unlisted fields, unless it's a Sent" {
-  its = each(Labelled.all)
+  its = each(Language.all)
   (between, is_after_unlisted) = each(
     ("Flight: AZ1", true),
     ("Flight: AZ1\nSeat: 4A\nGate: B2", true),
@@ -475,13 +454,12 @@ test "a saved email's own date is certain after any field" {
   expect printed("{each(header, attached)}\n\nHi").contains("] 2026-03-09 10:15 +01:00  a@x\n")
 }
 
-// Returns the heading of the oldest message and the line below it, on London's clock.
-fn oldest_in_london(text: Str) -> Text {
-  email = source.decode(text, labels.built_in)
-  write(history.unpack(email, labels.built_in, Desk("Europe/London")), true)
-    .lines()[2..4]
-    .join("\n")
+fn on_london_clock(email: Str, zones: [Text] = []) -> Text {
+  from_history(email, labels.built_in, Desk("Europe/London", zones), its => write(its, true))
 }
+
+// Returns the heading of the oldest message and the line below it, on London's clock.
+fn oldest_in_london(text: Str) -> Text { on_london_clock(text).lines()[2..4].join("\n") }
 
 const zoneless = "From: a@x\nSent: 4 June 2026 09:00\n\nHi"
 
@@ -538,8 +516,7 @@ test "the other doubts stay around an assumed zone" {
 // forwarded by one with the date `outer`.
 fn notes_on(inner: Str, outer: Str) -> Text {
   text = "From: a@x\nSent: {outer}\n\nouter\n\nFrom: b@x\nSent: {inner}\n\ninner"
-  email = source.decode(text, labels.built_in)
-  report = write(history.unpack(email, labels.built_in, Desk("Europe/London")), true)
+  report = on_london_clock(text)
   (report.cut_text("  b@x\n").1 else panic("it has a heading")).cut_text("    | ").0
 }
 
@@ -606,27 +583,18 @@ test "the times, flags and order on the desk's clock are those of a plain model"
   drawn: List<(Closed, Stamp, Person)>,
   has_others: Bool,
 ) {
-  // Each message is quoted in the one that forwards it, and its text is its index.
-  var email = "", open = List<Int>(), forwarders = List<List<Int>>()
-  for at, (closed, stamp, person) in drawn {
-    open.truncate(max(open.size - closed, 0))
-    forwarders.push(open)
-    email.add("{"> ".repeat(open.size)}Begin forwarded message:\n")
-    open.push(at)
-    for line in ["From: {person.written}", "Sent: {stamp.written}", "", "{at}"] {
-      email.add("{"> ".repeat(open.size)}{line}\n")
-    }
-  }
+  NestedChain { email, forwarders } = nested_chain(drawn.map(((closed, stamp, person)) => {
+    (closed, "From: {person.written}\nSent: {stamp.written}")
+  }))
 
   var zones: List<Text> = ["ann@x.example=Asia/Tokyo", "@x.example=America/New_York"]
   if has_others { zones.push("Europe/Athens") }
   others: Int? = if has_others { 180 } else { none }
   minutes = List.filled_by(drawn.size, at => modelled_minute(drawn, forwarders, at, others))
 
-  decoded = source.decode(email, labels.built_in)
-  report = write(history.unpack(decoded, labels.built_in, Desk("Europe/London", zones)), true)
+  report = on_london_clock(email, zones)
   blocks = report.split_text("\n\n").map(block => "{block}").filter(block => block.starts_with("["))
-  order = report.lines().filter_map(line => (try line.strip_prefix("    | ")).to_int())
+  order = order_in(report)
   expect order.sorted() == List.filled_by(drawn.size, at => at) and blocks.size == drawn.size
 
   // These are later than a certain time of a message that they're nested in.
@@ -687,11 +655,7 @@ test "nothing long in a header is kept again for each part of its message" {
   text = lead + List.filled_by(1000, at => part.replace("#", "{at}")).join("")
   email = [4, 3].map(day => "{header}\nSent: {day} May 2026 9:00\n\nDay {day}\n{text}\n").join("")
 
-  var known = labels.built_in
-  known.add_list("footer = Take care")
-  report = tasks.isolated(limits: tasks.Limits { memory: 16 << 20 }, () => {
-    write(history.unpack(source.decode(email, known), known), false)
-  })
-
+  known = with_list("footer = Take care")
+  report = tasks.isolated(limits: tasks.Limits { memory: 16 << 20 }, () => printed(email, known))
   expect report.starts_with("2 messages") and report.contains(part.replace("#", "999").trim())
 }

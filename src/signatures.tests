@@ -1,21 +1,9 @@
+import ./helpers { letters_from }
+
 // Returns what is left of each text, with its lines joined by slashes. Each comes with its sender,
 // and the oldest is first.
 fn left_of_each(written: [(Str, Str)]) -> List<Text> {
-  var lines = List<Line>(), letters = List<Letter>()
-  for (sender, text) in written {
-    var own = List<Size>()
-    for raw in text.lines() {
-      if not raw.is_blank() { own.push(lines.size) }
-      lines.push(Line(raw))
-    }
-
-    letters.push(Letter {
-      sender: if sender == "" { none } else { written.find_where(each => each.0 == sender) },
-      name: "Ann Lee",
-      lines: own,
-    })
-  }
-
+  (letters, lines) = letters_from(written)
   found = find(letters, List.filled_by(letters.size, at => Size(at)), lines, labels.built_in)
   List.filled_by(letters.size, at => {
     letters[at].lines

@@ -1,6 +1,5 @@
 import codec
-import ./history
-import ./report
+import ./helpers { printed }
 
 fn decoded(bytes: [u8]) -> Source { decode(bytes, labels.built_in) }
 
@@ -185,11 +184,12 @@ fn Composer.mail(edit self, shape: Shape) -> Text {
 
 test "every word of a saved email is decoded, and printed" (shape: Shape, has_returns: Bool) {
   var composer = Composer {}
-  source = decoded(composer.mail(shape).replace("\n", if has_returns { "\r\n" } else { "\n" }))
+  email = composer.mail(shape).replace("\n", if has_returns { "\r\n" } else { "\n" })
+  source = decoded(email)
   expect source.damage.is_empty()
   text = source.lines.join("\n")
-  printed = report.write(history.unpack(source, labels.built_in), false)
-  for word in composer.words { expect text.contains(word) and printed.contains(word) }
+  shown = printed(email)
+  for word in composer.words { expect text.contains(word) and shown.contains(word) }
 }
 
 test "text that's cut off in a character is still read as UTF-8" {

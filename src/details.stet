@@ -2,8 +2,8 @@
 // booking's status looks like part of a signature, and it's repeated like one too.
 import ./headers
 import ./labels { fold }
+import ./letters { Letter, SenderId, key_of }
 import ./lines { Line }
-import ./signatures { Letter, SenderId, key_of }
 
 fn label_of(line: Line) -> Text? { fold((try headers.label_and_value(line.text)).0) }
 

@@ -3,9 +3,9 @@ import ./desk { Desk }
 import ./history { History, Message }
 import ./labels { Labels }
 import ./ledger { Removal }
+import ./letters { Letter }
 import ./lines { Line }
 import ./report
-import ./signatures { Letter }
 import ./source
 
 // A history borrows its lines from the decoded email, so this returns what `read` makes of it.

@@ -7,12 +7,12 @@ import ./headers { Entry, value_of }
 import ./ids { ids_of }
 import ./labels { DateOrder, Labels }
 import ./ledger { Kept, Place, Removal }
+import ./letters { Letter, Passage }
 import ./lines { Line }
 import ./notices
 import ./order { Node, Sent }
-import ./passages { Passage }
 import ./senders { Sender }
-import ./signatures { Letter }
+import ./signatures
 import ./source { Source }
 import ./times { Minute, Time, is_surely_later }
 

@@ -3,21 +3,14 @@
 // Like any footer, a notice goes only if its sender repeats it, and never empties a message.
 import ./labels { Labels }
 import ./ledger { is_rising }
+import ./letters { Letter, Passage, are_apart, paragraphs_of }
 import ./lines { Line }
-import ./passages { Passage }
-import ./signatures { Letter }
-
-// Says whether one paragraph ends, and another begins, before this position in a letter's lines.
-spec fn is_break(own: [Size], at: Int) -> Bool {
-  not (0 < at < own.size) or own[at] != own[at - 1] + 1
-}
+import ./passages
+import ./signatures
 
 // Says whether a passage is one whole paragraph of `own`, and begins with a phrase.
 pub spec fn is_notice(passage: Passage, own: [Size], lines: [Line], labels: Labels) -> Bool {
-  passage.start < passage.end <= own.size
-    and is_break(own, passage.start)
-    and is_break(own, passage.end)
-    and (every at in passage.start + 1..passage.end { not is_break(own, at) })
+  passage.is_paragraph_of(own)
     and begins_with_phrase(own[passage.start..passage.end], lines, labels)
 }
 
@@ -39,7 +32,7 @@ pub spec fn is_repeated(
   0 <= at < letters.size and any notice: Passage {
     notice.letter == at
       and is_notice(notice, letters[at].lines, lines, labels)
-      and (notice.is_repeated(letters, lines) or is_in_endings(notice, letters, lines))
+      and (passages.is_repeated(notice, letters, lines) or is_in_endings(notice, letters, lines))
       and any position in notice.start..notice.end { letters[at].lines[position] == line }
   }
 }
@@ -134,7 +127,7 @@ fn recurring(
   labels: Labels,
 ) -> Set<Passage> {
   claim every notice in result {
-    notice.is_repeated(letters, lines) or is_in_endings(notice, letters, lines)
+    passages.is_repeated(notice, letters, lines) or is_in_endings(notice, letters, lines)
   }
 
   var found = passages.repeated(notices, letters, lines)
@@ -160,13 +153,6 @@ fn in_endings(
   notices.filter(notice => notice.lines_in(letters).all(line => endings[notice.letter].has(line)))
 }
 
-// Says whether the passages are in order, with no line in common, among the first `size` lines.
-spec fn are_apart(notices: [Passage], size: Int) -> Bool {
-  every j, notice in notices {
-    notice.start < notice.end <= size and every i in 0..j { notices[i].end <= notice.start }
-  }
-}
-
 fn notices_in(letter: Size, letters: [Letter], lines: [Line], labels: Labels) -> List<Passage> {
   proved require letter < letters.size
   claim every notice: Passage {
@@ -176,27 +162,8 @@ fn notices_in(letter: Size, letters: [Letter], lines: [Line], labels: Labels) ->
 
   claim are_apart(result, letters[letter].lines.size)
 
-  own = letters[letter].lines
-  var notices = List<Passage>(), start: Size = 0
-  for end in 1..own.size + 1 {
-    invariant start < end and is_break(own, start)
-    invariant every at in start + 1..end { not is_break(own, at) }
-    invariant every notice: Passage {
-      notices.has(notice)
-        == (notice.letter == letter
-          and notice.start < start
-          and is_notice(notice, own, lines, labels))
-    }
-
-    if end < own.size and own[end] == own[end - 1] + 1 { continue }
-    if begins_with_phrase(own[start..end], lines, labels) {
-      notices.push(Passage { letter, start, end })
-    }
-
-    start = end
-  }
-
-  notices
+  paragraphs_of(letter, letters)
+    .filter(paragraph => begins_with_phrase(paragraph.lines_in(letters), lines, labels))
 }
 
 fn begins_with_phrase(paragraph: [Size], lines: [Line], labels: Labels) -> Bool {

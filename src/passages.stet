@@ -1,30 +1,21 @@
 // Finds which of some passages their senders repeat, anywhere in another message.
 import ./ids { ids_of }
+import ./letters { Letter, Passage, SenderId, key_of }
 import ./lines { Line }
-import ./signatures { Letter, SenderId, key_of }
-
-// Some of one letter's lines in a row. `start` and `end` are positions among that letter's lines.
-pub data Passage { letter: Size, start: Size, end: Size }
-
-pub fn Passage.lines_in(self, letters: [Letter]) -> [Size] { letters[@letter].lines[@start..@end] }
-
-pub spec fn Passage.is_in(self, letters: [Letter]) -> Bool {
-  @letter < letters.size and @start <= @end <= letters[@letter].lines.size
-}
 
 // Says whether a letter with different text from the same known sender has the passage too.
-pub spec fn Passage.is_repeated(self, letters: [Letter], lines: [Line]) -> Bool {
-  @is_in(letters) and letters[@letter].sender is not none and any other: Passage {
+pub spec fn is_repeated(passage: Passage, letters: [Letter], lines: [Line]) -> Bool {
+  passage.is_in(letters) and letters[passage.letter].sender is not none and any other: Passage {
     other.is_in(letters)
-      and letters[other.letter].sender == letters[@letter].sender
-      and key_of(letters[other.letter].lines, lines) != key_of(letters[@letter].lines, lines)
-      and key_of(other.lines_in(letters), lines) == key_of(@lines_in(letters), lines)
+      and letters[other.letter].sender == letters[passage.letter].sender
+      and key_of(letters[other.letter].lines, lines) != key_of(letters[passage.letter].lines, lines)
+      and key_of(other.lines_in(letters), lines) == key_of(passage.lines_in(letters), lines)
   }
 }
 
 // Returns those of the wanted passages that are repeated.
 pub fn repeated(wanted: [Passage], letters: [Letter], lines: [Line]) -> Set<Passage> {
-  claim every passage in result { passage.is_repeated(letters, lines) }
+  claim every passage in result { is_repeated(passage, letters, lines) }
 
   text_ids = ids_of(letters.map(letter => key_of(letter.lines, lines)))
   sightings = search(wanted, letters, lines, text_ids)

@@ -6,29 +6,17 @@ import unicode
 import ./dates
 import ./ids { linked_ids }
 import ./labels { Labels, fold }
+import ./letters { Letter, Passage, SenderId, in_passage, key_of, paragraphs_of }
 import ./lines { Line }
 import ./times { Minute }
 import ./tokens { Token }
 
-// A sender is filed with each of its paragraphs, so it goes by a number. An address can be huge.
-pub type SenderId = Size
-
-// One message. `sender` is the same for all of a sender's messages, and `lines` are the indexes of
-// the lines of its text, none of which is blank. `minutes` has the ways to read when it was
-// written.
-pub data Letter { sender: SenderId?, name: Text, lines: List<Size>, minutes: List<Minute> = [] }
-
 // What makes two letters from one sender copies of one message.
 pub type Copies = same_text | same_text_or_minute
 
-spec fn Letter.is_copy_of(self, other: Letter, lines: [Line], copies: Copies) -> Bool {
-  key_of(@lines, lines) == key_of(other.lines, lines)
-    or (copies == :same_text_or_minute and any minute in @minutes { other.minutes.has(minute) })
-}
-
-// Says whether `own[start..end]` is some of a letter's lines below its first, and has this key.
-spec fn is_passage(own: [Size], start: Int, end: Int, lines: [Line], key: Text) -> Bool {
-  1 <= start < end <= own.size and key_of(own[start..end], lines) == key
+spec fn are_copies(one: Letter, other: Letter, lines: [Line], copies: Copies) -> Bool {
+  key_of(one.lines, lines) == key_of(other.lines, lines)
+    or (copies == :same_text_or_minute and any minute in one.minutes { other.minutes.has(minute) })
 }
 
 // Says whether a line is in a passage of the letter `at` that the same known sender also has in
@@ -47,22 +35,8 @@ pub spec fn is_repeated(
   0 <= at < letters.size and letters[at].sender is not none and any key: Text {
     letters[at].has_line_in(line, lines, key) and any other in letters {
       other.sender == letters[at].sender
-        and not other.is_copy_of(letters[at], lines, copies)
+        and not are_copies(other, letters[at], lines, copies)
         and other.has_passage(lines, key)
-    }
-  }
-}
-
-spec fn Letter.has_passage(self, lines: [Line], key: Text) -> Bool {
-  any line in @lines { @has_line_in(line, lines, key) }
-}
-
-spec fn Letter.has_line_in(self, line: Size, lines: [Line], key: Text) -> Bool {
-  claim if result { @lines.size > 1 and @lines[1..].has(line) }
-
-  any start in 0..@lines.size {
-    any end in 0..=@lines.size {
-      is_passage(@lines, start, end, lines, key) and @lines[start..end].has(line)
     }
   }
 }
@@ -80,7 +54,10 @@ pub fn find(
     every line in found { is_repeated(letters, lines, copies, at, line) }
   }
 
-  endings = letters.map(letter => ending_of(letter, lines, labels))
+  endings = List.filled_by(letters.size, at => {
+    ending_of(letters[at], paragraphs_of(at, letters), lines, labels)
+  })
+
   originals = originals_of(letters, lines, copies)
   repeated = repeats_in(endings, originals)
   only_copied = repeated.difference(shared_by_originals(endings, originals))
@@ -101,7 +78,7 @@ fn originals_of(letters: [Letter], lines: [Line], copies: Copies) -> List<Size> 
   claim result.size == letters.size
   claim every i, one in letters {
     every j, other in letters {
-      if one.sender == other.sender and one.is_copy_of(other, lines, copies) {
+      if one.sender == other.sender and are_copies(one, other, lines, copies) {
         result[i] == result[j]
       }
     }
@@ -135,11 +112,6 @@ spec fn Ending.files_under(self, line: Size, key: Text) -> Bool {
 
 spec fn Ending.has_key(self, key: Text) -> Bool {
   any paragraph in @paragraphs { paragraph.key == key or paragraph.line_keys.has(key) }
-}
-
-// A key ignores case, bold marks and wrapping, which change as a message is forwarded.
-pub fn key_of(indexes: [Size], lines: [Line]) -> Text {
-  indexes.map(at => fold(lines[at].text).replace(" ", "").replace("*", "")).join("")
 }
 
 // How a line can show that the sender is signing off.
@@ -193,7 +165,8 @@ spec fn Paragraph.is_from(self, letter: Letter, lines: [Line]) -> Bool {
     and every at, key in @line_keys { letter.has_line_in(@lines[at], lines, key) }
 }
 
-fn ending_of(letter: Letter, lines: [Line], labels: Labels) -> Ending {
+fn ending_of(letter: Letter, whole_paragraphs: [Passage], lines: [Line], labels: Labels) -> Ending {
+  proved require every each in whole_paragraphs { each.start < each.end <= letter.lines.size }
   claim result.sender == letter.sender and result.whole == key_of(letter.lines, lines)
   claim every line: Size {
     every key: Text {
@@ -212,36 +185,55 @@ fn ending_of(letter: Letter, lines: [Line], labels: Labels) -> Ending {
 
   // What comes before a closing is the message itself, however often it's repeated.
   first = if has_closing { signed_at } else { opening }
-  var paragraphs = List<Paragraph>(), start: Size = 0
-  for end in 1..own.size + 1 {
-    invariant start < end
+  var paragraphs = List<Paragraph>()
+  for part in cut_further(whole_paragraphs, own, signed_at, lines) {
     invariant every paragraph in paragraphs { paragraph.is_from(letter, lines) }
 
-    goes_on = end < own.size and own[end] == own[end - 1] + 1
-    if goes_on and end != signed_at and not is_postscript(lines[own[end]]) { continue }
-    if start >= first {
-      is_signed = start >= signed_at
-      prove every at in start..end {
-        letter.has_line_in(own[at], lines, key_of(own[start..end], lines))
-      } by {
-        in_passage(letter, start, end, at, lines, key_of(own[start..end], lines))
-      }
-
-      paragraphs.push(Paragraph {
-        lines: own[start..end],
-        key: key_of(own[start..end], lines),
-        line_keys: if is_signed { keys_by_line(letter, start, end, lines) } else { [] },
-        is_contact: marks[start..end].any(mark => mark is not none)
-          or marks[start - 1] is some(:closing | :dashes),
-      })
+    (start, end) = (part.start, part.end)
+    if start < first { continue }
+    prove every at in start..end {
+      letter.has_line_in(own[at], lines, key_of(own[start..end], lines))
+    } by {
+      in_passage(letter, start, end, at, lines, key_of(own[start..end], lines))
     }
 
-    start = end
+    paragraphs.push(Paragraph {
+      lines: own[start..end],
+      key: key_of(own[start..end], lines),
+      line_keys: if start >= signed_at { keys_by_line(letter, start, end, lines) } else { [] },
+      is_contact: marks[start..end].any(mark => mark is not none)
+        or marks[start - 1] is some(:closing | :dashes),
+    })
   }
 
   ending = Ending { sender: letter.sender, whole: key_of(own, lines), paragraphs }
   proof keys_are_passages(ending, letter, lines)
   ending
+}
+
+// In an ending, the sign-off and a postscript begin a paragraph even with no blank line above them.
+fn cut_further(
+  paragraphs: [Passage],
+  own: [Size],
+  signed_at: Size,
+  lines: [Line],
+) -> List<Passage> {
+  proved require every each in paragraphs { each.start < each.end <= own.size }
+  claim every part in result { part.start < part.end <= own.size }
+
+  var parts = List<Passage>()
+  for whole in paragraphs {
+    var start = whole.start
+    for at in whole.start + 1..whole.end {
+      if at != signed_at and not is_postscript(lines[own[at]]) { continue }
+      parts.push(Passage { ..whole, start, end: at })
+      start = at
+    }
+
+    parts.push(Passage { ..whole, start })
+  }
+
+  parts
 }
 
 proof fn keys_are_passages(ending: Ending, letter: Letter, lines: [Line]) {
@@ -264,11 +256,6 @@ fn keys_by_line(letter: Letter, start: Size, end: Size, lines: [Line]) -> List<T
   }
 
   keys
-}
-
-proof fn in_passage(letter: Letter, start: Int, end: Int, at: Int, lines: [Line], key: Text) {
-  require start <= at < end and is_passage(letter.lines, start, end, lines, key)
-  claim letter.has_line_in(letter.lines[at], lines, key)
 }
 
 // The pairs of a sender and a key that are in the endings of two different messages.

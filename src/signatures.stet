@@ -2,14 +2,12 @@
 //
 // Only repetition gets a line removed. The other tests here all hold it back, because people also
 // repeat what matters most, such as the time of a flight.
-import unicode
-import ./dates
+import ./endings { Ending, endings_of }
 import ./ids { linked_ids }
-import ./labels { Labels, fold }
-import ./letters { Letter, Passage, SenderId, in_passage, key_of, paragraphs_of }
+import ./labels { Labels }
+import ./letters { Letter, SenderId, key_of }
 import ./lines { Line }
 import ./times { Minute }
-import ./tokens { Token }
 
 // What makes two letters from one sender copies of one message.
 pub type Copies = same_text | same_text_or_minute
@@ -54,14 +52,11 @@ pub fn find(
     every line in found { is_repeated(letters, lines, copies, at, line) }
   }
 
-  endings = List.filled_by(letters.size, at => {
-    ending_of(letters[at], paragraphs_of(at, letters), lines, labels)
-  })
-
+  endings = endings_of(letters, lines, labels)
   originals = originals_of(letters, lines, copies)
   repeated = repeats_in(endings, originals)
   only_copied = repeated.difference(shared_by_originals(endings, originals))
-  removable = endings.map(ending => ending.removable(repeated, only_copied, lines, labels))
+  removable = endings.map(ending => removable_from(ending, repeated, only_copied, lines, labels))
   prove every at, found in removable {
     every line in found { is_repeated(letters, lines, copies, at, line) }
   }
@@ -91,173 +86,6 @@ fn originals_of(letters: [Letter], lines: [Line], copies: Copies) -> List<Size> 
   }))
 }
 
-// The part of a letter where a signature could be. `whole` is the key of all of the letter's text.
-type Ending { sender: SenderId?, whole: Text, paragraphs: List<Paragraph> }
-
-// `line_keys` has a key for each line if the paragraph comes after the sender has signed off, and
-// is empty otherwise. `is_contact` says that it's the one with the sender's name and details.
-type Paragraph { lines: List<Size>, key: Text, line_keys: List<Text>, is_contact: Bool }
-
-fn Paragraph.is_signed(self) -> Bool { not @line_keys.is_empty() }
-
-// Says whether a line is removed if the sender repeats this key.
-spec fn Paragraph.files_under(self, line: Size, key: Text) -> Bool {
-  (@key == key and @lines.has(line))
-    or any at, each in @line_keys { each == key and @lines.get(at) == line }
-}
-
-spec fn Ending.files_under(self, line: Size, key: Text) -> Bool {
-  any paragraph in @paragraphs { paragraph.files_under(line, key) }
-}
-
-spec fn Ending.has_key(self, key: Text) -> Bool {
-  any paragraph in @paragraphs { paragraph.key == key or paragraph.line_keys.has(key) }
-}
-
-// How a line can show that the sender is signing off.
-type Mark = closing | dashes | name
-
-fn marks_of(letter: Letter, lines: [Line], labels: Labels) -> List<Mark?> {
-  name = fold(letter.name)
-  List.filled_by(letter.lines.size, at => {
-    text = lines[letter.lines[at]].text
-    phrase = unicode.trim_where(text, c => c.is_space() or unicode.is_punctuation_or_symbol(c))
-    if text == "--" { return Mark.dashes }
-    if labels.is_closing(phrase) { return Mark.closing }
-
-    // Below "Passengers:", the sender's name is part of the message.
-    is_listed = at > 0 and lines[letter.lines[at - 1]].text.ends_with(":")
-    (lead, _) = unicode.split_prefix_where(phrase, c => not (c is '|' | '·' | '•'))
-    if not is_listed and not name.is_empty() and fold(lead) == name { Mark.name } else { none }
-  })
-}
-
-// Counts the lines that always stay: the first, and the one after a greeting like "Dear Ann,".
-fn opening_size(letter: Letter, lines: [Line], labels: Labels) -> Size {
-  first = lines[letter.lines.first() else return 0].text
-  min(if is_greeting(first, labels) { 2 } else { 1 }, letter.lines.size)
-}
-
-fn is_greeting(text: Str, labels: Labels) -> Bool {
-  if [",", "，", ":", "："].any(mark => text.ends_with(mark)) { return true }
-
-  // "Hi, any news?" is already the message.
-  (word, rest) = unicode.split_prefix_where(text, c => unicode.is_letter(c))
-  labels.is_greeting(word) and not rest.ends_with("?") and not rest.ends_with(".")
-}
-
-// Returns where the sender signs off, and whether that's by a closing like "Kind regards".
-fn sign_off(marks: [Mark?], opening: Size) -> (Size, Bool) {
-  rest = marks[opening..]
-  closing = rest.find_last_where(mark => mark == :closing)
-  var at = closing
-    else rest.find_where(mark => mark == :dashes)
-    else rest.find_last_where(mark => mark == :name)
-    else rest.size
-  while 0 < at < rest.size and rest[at - 1] is not none { at -= 1 }
-  (opening + at, closing is not none)
-}
-
-spec fn Paragraph.is_from(self, letter: Letter, lines: [Line]) -> Bool {
-  @lines.size > 0
-    and @line_keys.size <= @lines.size
-    and (every line in @lines { letter.has_line_in(line, lines, @key) })
-    and every at, key in @line_keys { letter.has_line_in(@lines[at], lines, key) }
-}
-
-fn ending_of(letter: Letter, whole_paragraphs: [Passage], lines: [Line], labels: Labels) -> Ending {
-  proved require every each in whole_paragraphs { each.start < each.end <= letter.lines.size }
-  claim result.sender == letter.sender and result.whole == key_of(letter.lines, lines)
-  claim every line: Size {
-    every key: Text {
-      if result.files_under(line, key) { letter.has_line_in(line, lines, key) }
-    }
-  }
-
-  claim every key: Text {
-    if result.has_key(key) { letter.has_passage(lines, key) }
-  }
-
-  own = letter.lines
-  marks = marks_of(letter, lines, labels)
-  opening = opening_size(letter, lines, labels)
-  (signed_at, has_closing) = sign_off(marks, opening)
-
-  // What comes before a closing is the message itself, however often it's repeated.
-  first = if has_closing { signed_at } else { opening }
-  var paragraphs = List<Paragraph>()
-  for part in cut_further(whole_paragraphs, own, signed_at, lines) {
-    invariant every paragraph in paragraphs { paragraph.is_from(letter, lines) }
-
-    (start, end) = (part.start, part.end)
-    if start < first { continue }
-    prove every at in start..end {
-      letter.has_line_in(own[at], lines, key_of(own[start..end], lines))
-    } by {
-      in_passage(letter, start, end, at, lines, key_of(own[start..end], lines))
-    }
-
-    paragraphs.push(Paragraph {
-      lines: own[start..end],
-      key: key_of(own[start..end], lines),
-      line_keys: if start >= signed_at { keys_by_line(letter, start, end, lines) } else { [] },
-      is_contact: marks[start..end].any(mark => mark is not none)
-        or marks[start - 1] is some(:closing | :dashes),
-    })
-  }
-
-  ending = Ending { sender: letter.sender, whole: key_of(own, lines), paragraphs }
-  proof keys_are_passages(ending, letter, lines)
-  ending
-}
-
-// In an ending, the sign-off and a postscript begin a paragraph even with no blank line above them.
-fn cut_further(
-  paragraphs: [Passage],
-  own: [Size],
-  signed_at: Size,
-  lines: [Line],
-) -> List<Passage> {
-  proved require every each in paragraphs { each.start < each.end <= own.size }
-  claim every part in result { part.start < part.end <= own.size }
-
-  var parts = List<Passage>()
-  for whole in paragraphs {
-    var start = whole.start
-    for at in whole.start + 1..whole.end {
-      if at != signed_at and not is_postscript(lines[own[at]]) { continue }
-      parts.push(Passage { ..whole, start, end: at })
-      start = at
-    }
-
-    parts.push(Passage { ..whole, start })
-  }
-
-  parts
-}
-
-proof fn keys_are_passages(ending: Ending, letter: Letter, lines: [Line]) {
-  require every paragraph in ending.paragraphs { paragraph.is_from(letter, lines) }
-  claim every key: Text {
-    if ending.has_key(key) { letter.has_passage(lines, key) }
-  }
-}
-
-fn keys_by_line(letter: Letter, start: Size, end: Size, lines: [Line]) -> List<Text> {
-  proved require 1 <= start <= end <= letter.lines.size
-  claim result.size == end - start
-  claim every at, key in result { letter.has_line_in(letter.lines[start + at], lines, key) }
-
-  var keys = List<Text>()
-  for at in start..end {
-    key = key_of(letter.lines[at..at + 1], lines)
-    proof in_passage(letter, at, at + 1, at, lines, key)
-    keys.push(key)
-  }
-
-  keys
-}
-
 // The pairs of a sender and a key that are in the endings of two different messages.
 type Repeats = Set<(SenderId, Text)>
 
@@ -271,12 +99,6 @@ spec fn is_in_two(endings: [Ending], originals: [Size], sender: SenderId, key: T
         and other.has_key(key)
     }
   }
-}
-
-fn Ending.keys(self) -> List<Text> {
-  claim every key in result { @has_key(key) }
-
-  @paragraphs.flat_map(paragraph => paragraph.line_keys + [paragraph.key])
 }
 
 fn repeats_in(endings: [Ending], originals: [Size]) -> Repeats {
@@ -333,23 +155,23 @@ fn shared_by_originals(endings: [Ending], originals: [Size]) -> Repeats {
 }
 
 // Without a sign-off to show where the message ends, a paragraph that's `only_copied` stays.
-fn Ending.removable(
-  self,
+fn removable_from(
+  ending: Ending,
   repeats: Repeats,
   only_copied: Repeats,
   lines: [Line],
   labels: Labels,
 ) -> List<Size> {
   claim every line in result {
-    @sender is some(sender)
-      and any key: Text { @files_under(line, key) and repeats.has((sender, key)) }
+    ending.sender is some(sender)
+      and any key: Text { ending.files_under(line, key) and repeats.has((sender, key)) }
   }
 
-  sender = @sender else return []
+  sender = ending.sender else return []
   var found = List<Size>(), is_at_end = true
-  for paragraph in reverse @paragraphs {
+  for paragraph in reverse ending.paragraphs {
     invariant every line in found {
-      any key: Text { @files_under(line, key) and repeats.has((sender, key)) }
+      any key: Text { ending.files_under(line, key) and repeats.has((sender, key)) }
     }
 
     if not paragraph.is_signed() and (not is_at_end or only_copied.has((sender, paragraph.key))) {
@@ -364,7 +186,7 @@ fn Ending.removable(
       is_at_end = false
       for at, key in paragraph.line_keys {
         invariant every line in found {
-          any its: Text { @files_under(line, its) and repeats.has((sender, its)) }
+          any its: Text { ending.files_under(line, its) and repeats.has((sender, its)) }
         }
 
         if repeats.has((sender, key)) { found.push(paragraph.lines[at]) }
@@ -416,53 +238,4 @@ fn keys_after_sign_offs(endings: [Ending]) -> Set<(SenderId, Text)> {
   }
 
   keys
-}
-
-fn is_postscript(line: Line) -> Bool {
-  (word, _) = unicode.split_prefix_where(line.text, c => c == '.' or unicode.is_letter(c))
-  word.replace(".", "").upper_ascii() is "PS" | "PPS" | "NB"
-}
-
-// From this many words on, a paragraph may be small print, even if it has one date or code.
-const small_print_words = 30
-
-fn Paragraph.is_long(self, lines: [Line]) -> Bool {
-  @lines.sum(at => unicode.words(lines[at].text).size) >= small_print_words
-}
-
-// A postscript stays, and so do the details of a trip.
-fn Paragraph.must_stay(self, lines: [Line], labels: Labels) -> Bool {
-  if is_postscript(lines[@lines[0]]) { return true }
-
-  text = @lines.map(at => lines[at].text).join(" ")
-  words = unicode.split_where(text, c => not (c is '0'..='9') and not unicode.is_letter(c))
-  clocks = count_clocks(text)
-  details = [
-    @lines.any(at => dates.read(lines[at].text, labels) is not none),
-    clocks > 0,
-    words.any(word => is_booking_code(word)),
-  ]
-  found = details.count(is_there => is_there)
-  if @is_long(lines) { return found >= 2 }
-
-  // Contact details may have a company's number, or opening hours, which take two clocks.
-  if @is_contact { found >= 2 or clocks == 1 } else { found >= 1 }
-}
-
-fn count_clocks(text: Str) -> Int {
-  parts = tokens.split(text)
-  var count = 0
-  for at in 0..parts.size {
-    [hour, Token { text: ":" | "h", .. }, minute, ..] = parts[at..] else continue
-    if hour.number(1, 2) is not none and minute.number(2, 2) is not none { count += 1 }
-  }
-
-  count
-}
-
-// A flight number or a reference, such as LH1234 or X7K9QP.
-fn is_booking_code(word: Str) -> Bool {
-  digits = word.bytes.count(byte => byte.is_digit())
-  capitals = word.bytes.count(byte => byte is 'A'..='Z')
-  5 <= word.size <= 8 and digits > 0 and capitals > 0 and digits + capitals == word.size
 }

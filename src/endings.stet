@@ -7,8 +7,8 @@ import ./letters { Letter, Passage, SenderId, in_passage, key_of, paragraphs_of 
 import ./lines { Line }
 import ./tokens { Token }
 
-// The part of a letter where a signature could be. `whole` is the key of all of the letter's text.
-pub data Ending { sender: SenderId?, whole: Text, paragraphs: List<Paragraph> }
+// The part of a letter where a signature could be.
+pub data Ending { sender: SenderId?, paragraphs: List<Paragraph> }
 
 // `line_keys` has a key for each line if the paragraph comes after the sender has signed off, and
 // is empty otherwise. `is_contact` says that it's the one with the sender's name and details.
@@ -39,7 +39,6 @@ pub fn Ending.keys(self) -> List<Text> {
 // Says whether an ending has its letter's sender, and is filed under passages of that letter.
 pub spec fn Ending.is_of(self, letter: Letter, lines: [Line]) -> Bool {
   @sender == letter.sender
-    and @whole == key_of(letter.lines, lines)
     and (every line: Size {
       every key: Text {
         if @files_under(line, key) { letter.has_line_in(line, lines, key) }
@@ -91,7 +90,7 @@ fn ending_of(letter: Letter, whole_paragraphs: [Passage], lines: [Line], labels:
     })
   }
 
-  ending = Ending { sender: letter.sender, whole: key_of(own, lines), paragraphs }
+  ending = Ending { sender: letter.sender, paragraphs }
   proof keys_are_passages(ending, letter, lines)
   ending
 }

@@ -1,5 +1,6 @@
 // Turns the lines of an email into the messages that they hold.
 import ./chain
+import ./copies { have_same_minute, have_same_text }
 import ./dates
 import ./desk { Desk, DeskTime }
 import ./details
@@ -98,8 +99,11 @@ spec fn History.is_signature(self, line: Size, at: Int) -> Bool {
 // Says whether a line of the letter `at` is in a repeated ending and is no detail that changes, or
 // else is in a repeated notice.
 spec fn is_footer(letters: [Letter], lines: [Line], labels: Labels, at: Int, line: Size) -> Bool {
-  (signatures.is_repeated(letters, lines, :same_text_or_minute, at, line)
-      and not details.is_changed(letters, lines, letters[at].sender, line))
+  ((any other in 0..letters.size {
+    signatures.is_shared(letters, lines, at, other, line)
+      and not have_same_text(letters[other], letters[at], lines)
+      and not have_same_minute(letters[other], letters[at])
+  }) and not details.is_changed(letters, lines, letters[at].sender, line))
     or notices.is_repeated(letters, lines, labels, at, line)
 }
 
@@ -379,9 +383,10 @@ fn footers_of(
     }
   }
 
-  repeated = signatures.find(letters, oldest_first, lines, labels)
+  same_text = copies.by_text(letters, lines)
+  repeated = signatures.find(letters, same_text.or_by_minute(letters), oldest_first, lines, labels)
   signed = details.unchanged(repeated, letters, lines)
-  notices.with_notices(signed, letters, oldest_first, lines, labels)
+  notices.with_notices(signed, letters, same_text, oldest_first, lines, labels)
 }
 
 fn without_signatures(take places: List<Place>, footers: [List<Size>]) -> List<Place> {

@@ -297,7 +297,8 @@ test "the phrases remove repeated notices, whole, and change nothing else" (
   })
 
   lines = email.lines().map(raw => Line(raw))
-  endings = signatures.find(letters, before.order, lines, labels.built_in, :same_text)
+  endings =
+    signatures.find(letters, copies.by_text(letters, lines), before.order, lines, labels.built_in)
   filled = texts.map(text => text.filter(said => said != :blank))
   for at, text in texts {
     was = before.messages[3 + at]

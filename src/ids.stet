@@ -1,6 +1,7 @@
 // Gives equal values the same number, so that long ones aren't copied or compared again and again.
 import graph { UnionFind }
 
+// Returns for each value the index of the first that's equal to it.
 pub fn ids_of<T: Key + Copy>(values: [T]) -> List<Size> {
   claim result.size == values.size
   claim every i in 0..values.size {

@@ -1,6 +1,7 @@
 // Removes the notices that the desk names: paragraphs that begin with a `footer` phrase.
 //
 // Like any footer, a notice goes only if its sender repeats it, and never empties a message.
+import ./copies { Copies, have_same_text }
 import ./labels { Labels }
 import ./ledger { is_rising }
 import ./letters { Letter, Passage, are_apart, paragraphs_of }
@@ -17,7 +18,10 @@ pub spec fn is_notice(passage: Passage, own: [Size], lines: [Line], labels: Labe
 // Says whether each line of a notice is in an ending that its sender repeats.
 spec fn is_in_endings(notice: Passage, letters: [Letter], lines: [Line]) -> Bool {
   notice.is_in(letters) and every line in letters[notice.letter].lines[notice.start..notice.end] {
-    signatures.is_repeated(letters, lines, :same_text, notice.letter, line)
+    any other in 0..letters.size {
+      signatures.is_shared(letters, lines, notice.letter, other, line)
+        and not have_same_text(letters[other], letters[notice.letter], lines)
+    }
   }
 }
 
@@ -48,11 +52,12 @@ pub spec fn is_whole(notice: Passage, own: [Size], listed: [Size]) -> Bool {
 pub fn with_notices(
   take signed: List<List<Size>>,
   letters: [Letter],
+  same_text: Copies,
   oldest_first: [Size],
   lines: [Line],
   labels: Labels,
 ) -> List<List<Size>> {
-  proved require signed.size == letters.size
+  proved require signed.size == letters.size and same_text.joins_texts(letters, lines)
   proved require every at, letter in letters {
     is_rising(letter.lines)
       and every line in signed[at] { letter.lines.size > 1 and letter.lines[1..].has(line) }
@@ -89,7 +94,7 @@ pub fn with_notices(
   if labels.footers.is_empty() { return signed }
 
   notices = List.filled_by(letters.size, at => notices_in(at, letters, lines, labels))
-  repeated = recurring(notices.join([]), letters, oldest_first, lines, labels)
+  repeated = recurring(notices.join([]), letters, same_text, oldest_first, lines, labels)
   prove every notice in repeated {
     if notice.letter < letters.size
         and is_notice(notice, letters[notice.letter].lines, lines, labels) {
@@ -122,17 +127,19 @@ pub fn with_notices(
 fn recurring(
   notices: [Passage],
   letters: [Letter],
+  same_text: Copies,
   oldest_first: [Size],
   lines: [Line],
   labels: Labels,
 ) -> Set<Passage> {
+  proved require same_text.joins_texts(letters, lines)
   claim every notice in result {
     passages.is_repeated(notice, letters, lines) or is_in_endings(notice, letters, lines)
   }
 
-  var found = passages.repeated(notices, letters, lines)
+  var found = passages.repeated(notices, letters, same_text, lines)
   others = notices.filter(notice => not found.has(notice))
-  found.extend(in_endings(others, letters, oldest_first, lines, labels))
+  found.extend(in_endings(others, letters, same_text, oldest_first, lines, labels))
   found
 }
 
@@ -141,15 +148,17 @@ fn recurring(
 fn in_endings(
   notices: [Passage],
   letters: [Letter],
+  same_text: Copies,
   oldest_first: [Size],
   lines: [Line],
   labels: Labels,
 ) -> List<Passage> {
+  proved require same_text.joins_texts(letters, lines)
   claim every notice in result { is_in_endings(notice, letters, lines) }
 
   if notices.is_empty() { return [] }
   endings =
-    signatures.find(letters, oldest_first, lines, labels, :same_text).map(found => Set.of(found))
+    signatures.find(letters, same_text, oldest_first, lines, labels).map(found => Set.of(found))
   notices.filter(notice => notice.lines_in(letters).all(line => endings[notice.letter].has(line)))
 }
 

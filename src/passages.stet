@@ -1,5 +1,5 @@
 // Finds which of some passages their senders repeat, anywhere in another message.
-import ./ids { ids_of }
+import ./copies { Copies, have_same_text }
 import ./letters { Letter, Passage, SenderId, key_of }
 import ./lines { Line }
 
@@ -8,17 +8,22 @@ pub spec fn is_repeated(passage: Passage, letters: [Letter], lines: [Line]) -> B
   passage.is_in(letters) and letters[passage.letter].sender is not none and any other: Passage {
     other.is_in(letters)
       and letters[other.letter].sender == letters[passage.letter].sender
-      and key_of(letters[other.letter].lines, lines) != key_of(letters[passage.letter].lines, lines)
+      and not have_same_text(letters[other.letter], letters[passage.letter], lines)
       and key_of(other.lines_in(letters), lines) == key_of(passage.lines_in(letters), lines)
   }
 }
 
 // Returns those of the wanted passages that are repeated.
-pub fn repeated(wanted: [Passage], letters: [Letter], lines: [Line]) -> Set<Passage> {
+pub fn repeated(
+  wanted: [Passage],
+  letters: [Letter],
+  copies: Copies,
+  lines: [Line],
+) -> Set<Passage> {
+  proved require copies.joins_texts(letters, lines)
   claim every passage in result { is_repeated(passage, letters, lines) }
 
-  text_ids = ids_of(letters.map(letter => key_of(letter.lines, lines)))
-  sightings = search(wanted, letters, lines, text_ids)
+  sightings = search(wanted, letters, copies, lines)
   var found = Set<Passage>()
   for at, passage in wanted {
     if letters[passage.letter].sender is none { continue }
@@ -26,7 +31,7 @@ pub fn repeated(wanted: [Passage], letters: [Letter], lines: [Line]) -> Set<Pass
     // The search goes by hashes, so what it found is only a proposal.
     for other in sightings[at] {
       if letters[other.letter].sender == letters[passage.letter].sender
-          and text_ids[other.letter] != text_ids[passage.letter]
+          and not copies.are_copies(other.letter, passage.letter)
           and key_of(other.lines_in(letters), lines) == key_of(passage.lines_in(letters), lines) {
         found.add(passage)
       }
@@ -68,8 +73,8 @@ fn shift_for(size: Size) -> u64 {
 fn search(
   wanted: [Passage],
   letters: [Letter],
+  copies: Copies,
   lines: [Line],
-  text_ids: [Size],
 ) -> List<List<Passage>> {
   targets = wanted.map(passage => {
     digests = running_digests(passage.lines_in(letters), lines)
@@ -97,7 +102,7 @@ fn search(
 
         digest = Digest { size, hash: upto[end].hash -% upto[start].hash *% shift }
         edit alike = seen.get((letter.sender, digest)) else continue
-        if alike.size < 2 and alike.all(other => text_ids[other.letter] != text_ids[at]) {
+        if alike.size < 2 and alike.all(other => not copies.are_copies(other.letter, at)) {
           alike.push(Passage { letter: at, start, end })
         }
       }

@@ -3,7 +3,7 @@ import ./helpers { letters_from }
 // Returns which passages are repeated. Each text comes with its sender.
 fn repeated_in(written: [(Str, Str)], wanted: [Passage]) -> Set<Passage> {
   (letters, lines) = letters_from(written)
-  repeated(wanted, letters, lines)
+  repeated(wanted, letters, copies.by_text(letters, lines), lines)
 }
 
 fn is_top_repeated(first: (Str, Str), second: (Str, Str)) -> Bool {

@@ -2,88 +2,53 @@
 //
 // Only repetition gets a line removed. The other tests here all hold it back, because people also
 // repeat what matters most, such as the time of a flight.
+import ./copies { Copies }
 import ./endings { Ending, endings_of }
-import ./ids { linked_ids }
 import ./labels { Labels }
 import ./letters { Letter, SenderId, key_of }
 import ./lines { Line }
-import ./times { Minute }
 
-// What makes two letters from one sender copies of one message.
-pub type Copies = same_text | same_text_or_minute
-
-spec fn are_copies(one: Letter, other: Letter, lines: [Line], copies: Copies) -> Bool {
-  key_of(one.lines, lines) == key_of(other.lines, lines)
-    or (copies == :same_text_or_minute and any minute in one.minutes { other.minutes.has(minute) })
-}
-
-// Says whether a line is in a passage of the letter `at` that the same known sender also has in
-// a letter which is no copy of it.
-pub spec fn is_repeated(
-  letters: [Letter],
-  lines: [Line],
-  copies: Copies,
-  at: Int,
-  line: Size,
-) -> Bool {
+// Says whether a line is in a passage of the letter `at` that the letter `other` has too, and they
+// have the same known sender.
+pub spec fn is_shared(letters: [Letter], lines: [Line], at: Int, other: Int, line: Size) -> Bool {
   claim if result {
     0 <= at < letters.size and letters[at].lines.size > 1 and letters[at].lines[1..].has(line)
   }
 
-  0 <= at < letters.size and letters[at].sender is not none and any key: Text {
-    letters[at].has_line_in(line, lines, key) and any other in letters {
-      other.sender == letters[at].sender
-        and not are_copies(other, letters[at], lines, copies)
-        and other.has_passage(lines, key)
+  0 <= at < letters.size
+    and 0 <= other < letters.size
+    and letters[at].sender is not none
+    and letters[other].sender == letters[at].sender
+    and any key: Text {
+      letters[at].has_line_in(line, lines, key) and letters[other].has_passage(lines, key)
     }
-  }
 }
 
 // Returns for each letter the lines to remove. `order` has the letters' indexes, oldest first.
 pub fn find(
   letters: [Letter],
+  copies: Copies,
   order: [Size],
   lines: [Line],
   labels: Labels,
-  copies: Copies = :same_text_or_minute,
 ) -> List<List<Size>> {
+  proved require copies.originals.size == letters.size
   claim result.size == letters.size
   claim every at, found in result {
-    every line in found { is_repeated(letters, lines, copies, at, line) }
-  }
-
-  endings = endings_of(letters, lines, labels)
-  originals = originals_of(letters, lines, copies)
-  repeated = repeats_in(endings, originals)
-  only_copied = repeated.difference(shared_by_originals(endings, originals))
-  removable = endings.map(ending => removable_from(ending, repeated, only_copied, lines, labels))
-  prove every at, found in removable {
-    every line in found { is_repeated(letters, lines, copies, at, line) }
-  }
-
-  spared = last_instructions(endings, removable, order, lines)
-  removable.map(found => found.filter(line => not spared.has(line)))
-}
-
-// What two copies of a message may have in common.
-type Likeness = text(Text) | minute(Minute)
-
-// Gives all the copies of one message the same number. A copy of a copy is one too.
-fn originals_of(letters: [Letter], lines: [Line], copies: Copies) -> List<Size> {
-  claim result.size == letters.size
-  claim every i, one in letters {
-    every j, other in letters {
-      if one.sender == other.sender and are_copies(one, other, lines, copies) {
-        result[i] == result[j]
+    every line in found {
+      any other in 0..letters.size {
+        is_shared(letters, lines, at, other, line)
+          and copies.originals[other] != copies.originals[at]
       }
     }
   }
 
-  linked_ids(letters.map(letter => {
-    text = (letter.sender, Likeness.text(key_of(letter.lines, lines)))
-    if copies == :same_text { return [text] }
-    letter.minutes.map(minute => (letter.sender, Likeness.minute(minute))) + [text]
-  }))
+  endings = endings_of(letters, lines, labels)
+  repeated = repeats_in(endings, copies)
+  only_copied = repeated.difference(shared_by_originals(endings, copies))
+  removable = endings.map(ending => removable_from(ending, repeated, only_copied, lines, labels))
+  spared = last_instructions(endings, removable, order, lines)
+  removable.map(found => found.filter(line => not spared.has(line)))
 }
 
 // The pairs of a sender and a key that are in the endings of two different messages.
@@ -101,53 +66,45 @@ spec fn is_in_two(endings: [Ending], originals: [Size], sender: SenderId, key: T
   }
 }
 
-fn repeats_in(endings: [Ending], originals: [Size]) -> Repeats {
-  proved require originals.size == endings.size
-  claim every (sender, key) in result { is_in_two(endings, originals, sender, key) }
+fn repeats_in(endings: [Ending], copies: Copies) -> Repeats {
+  proved require copies.originals.size == endings.size
+  claim every (sender, key) in result { is_in_two(endings, copies.originals, sender, key) }
 
-  var wholes = Set<(SenderId, Text)>(), first_seen = Map<(SenderId, Text), Int>()
-  var repeats = Repeats()
+  var first_seen = Map<(SenderId, Text), Int>(), repeats = Repeats()
   for at, ending in endings {
     sender = ending.sender else continue
 
-    // A second copy of one message says nothing about which part is the signature.
-    if not wholes.add((sender, ending.whole)) { continue }
+    // A text only counts as it's first laid out, though a copy may cut it into other paragraphs.
+    if copies.is_text_seen_before(at) { continue }
     for key in ending.keys() {
-      invariant every (who, what) in repeats { is_in_two(endings, originals, who, what) }
+      invariant every (who, what) in repeats { is_in_two(endings, copies.originals, who, what) }
       invariant every (who, what), first in first_seen {
         0 <= first <= at and endings[first].sender == who and endings[first].has_key(what)
       }
 
       earlier = first_seen.get_or_insert((sender, key), at)
-      if originals[earlier] != originals[at] { repeats.add((sender, key)) }
+      if not copies.are_copies(earlier, at) { repeats.add((sender, key)) }
     }
   }
 
   repeats
 }
 
-// A message that holds all of another may be its copy, with a gateway's warning or a forwarder's
-// footer added. This returns the keys in two different messages of which neither holds the other.
-fn shared_by_originals(endings: [Ending], originals: [Size]) -> Repeats {
+// Returns the keys that are in two letters which are surely no copies.
+fn shared_by_originals(endings: [Ending], copies: Copies) -> Repeats {
   var longest_seen = Map<(SenderId, Text), Int>(), shared = Repeats()
   for at, ending in endings {
     sender = ending.sender else continue
 
     // Two messages are compared once, however many paragraphs they share.
-    var copies = Map<Int, Bool>()
+    var verdicts = Map<Int, Bool>()
     for key in ending.keys() {
       if shared.has((sender, key)) { continue }
 
       edit earlier = longest_seen.get_or_insert((sender, key), at)
-      other = endings[earlier].whole
-      is_copy = copies.get_or_insert_by(earlier, () => {
-        originals[earlier] == originals[at]
-          or ending.whole.contains(other)
-          or other.contains(ending.whole)
-      })
-
-      if not is_copy { shared.add((sender, key)) }
-      if ending.whole.size > other.size { earlier = at }
+      may_be_copy = verdicts.get_or_insert_by(earlier, () => copies.may_be_copies(at, earlier))
+      if not may_be_copy { shared.add((sender, key)) }
+      if copies.text_size(at) > copies.text_size(earlier) { earlier = at }
     }
   }
 

@@ -1,9 +1,8 @@
 // Turns the lines of an email into the messages that they hold.
 import ./chain
-import ./copies { have_same_minute, have_same_text }
 import ./dates
 import ./desk { Desk, DeskTime }
-import ./details
+import ./footers { is_footer }
 import ./headers { Entry, value_of }
 import ./ids { ids_of }
 import ./labels { DateOrder, Labels }
@@ -13,7 +12,6 @@ import ./lines { Line }
 import ./notices
 import ./order { Node, Sent }
 import ./senders { Sender }
-import ./signatures
 import ./source { Source }
 import ./times { Minute, Time, is_surely_later }
 
@@ -94,17 +92,6 @@ spec fn History.is_signature(self, line: Size, at: Int) -> Bool {
   any removal in @removed {
     removal.line == line and removal.reason is :signature(its) and its == at
   }
-}
-
-// Says whether a line of the letter `at` is in a repeated ending and is no detail that changes, or
-// else is in a repeated notice.
-spec fn is_footer(letters: [Letter], lines: [Line], labels: Labels, at: Int, line: Size) -> Bool {
-  ((any other in 0..letters.size {
-    signatures.is_shared(letters, lines, at, other, line)
-      and not have_same_text(letters[other], letters[at], lines)
-      and not have_same_minute(letters[other], letters[at])
-  }) and not details.is_changed(letters, lines, letters[at].sender, line))
-    or notices.is_repeated(letters, lines, labels, at, line)
 }
 
 pub fn unpack(source: Source, labels: Labels, desk: Desk? = none) -> History {
@@ -238,19 +225,17 @@ pub fn unpack(source: Source, labels: Labels, desk: Desk? = none) -> History {
 
   minutes = List.filled_by(links.size, at => sent[at].minutes(given[at]))
   letters = letters_of(places, from, minutes)
-  footers = footers_of(letters, ordering.order, lines, labels)
-  accounts = ledger.gather(without_signatures(places, footers), links.size)
+  signed = footers.find(letters, ordering.order, lines, labels)
+  accounts = ledger.gather(without_signatures(places, signed), links.size)
   prove every removal in accounts.removed {
-    if removal.reason is :signature(at) { at < footers.size and footers[at].has(removal.line) }
+    if removal.reason is :signature(at) { at < signed.size and signed[at].has(removal.line) }
   }
 
   prove every at, letter in letters {
-    every line in letter.lines {
-      footers[at].has(line) != accounts.messages[at].text.has(line)
-    }
+    every line in letter.lines { signed[at].has(line) != accounts.messages[at].text.has(line) }
   }
 
-  prove every at, lost in footers {
+  prove every at, lost in signed {
     if not lost.is_empty() {
       any line in letters[at].lines { accounts.messages[at].text.has(line) }
     }
@@ -357,36 +342,6 @@ fn letters_of(places: [Place], from: [Sender], minutes: [List<Minute>]) -> List<
     lines: kept[at].text,
     minutes: minutes[at],
   })
-}
-
-// Returns for each letter the lines that go as its signature or as notices.
-fn footers_of(
-  letters: [Letter],
-  oldest_first: [Size],
-  lines: [Line],
-  labels: Labels,
-) -> List<List<Size>> {
-  proved require every letter in letters { ledger.is_rising(letter.lines) }
-  claim result.size == letters.size
-  claim every at, lost in result {
-    every line in lost {
-      letters[at].lines.has(line)
-        and is_footer(letters, lines, labels, at, line)
-        and any other in letters[at].lines { not lost.has(other) }
-    }
-  }
-
-  claim every notice: Passage {
-    if notice.letter < letters.size
-        and notices.is_notice(notice, letters[notice.letter].lines, lines, labels) {
-      notices.is_whole(notice, letters[notice.letter].lines, result[notice.letter])
-    }
-  }
-
-  same_text = copies.by_text(letters, lines)
-  repeated = signatures.find(letters, same_text.or_by_minute(letters), oldest_first, lines, labels)
-  signed = details.unchanged(repeated, letters, lines)
-  notices.with_notices(signed, letters, same_text, oldest_first, lines, labels)
 }
 
 fn without_signatures(take places: List<Place>, footers: [List<Size>]) -> List<Place> {

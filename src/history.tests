@@ -1,4 +1,5 @@
 import ./helpers { unpacked, with_list }
+import ./repeats { Survey }
 
 // A From field, and who it really is. A bare "Desk" could be the hotel's or the airline's.
 table From       | written: Str                     | person: Str? = none {
@@ -297,8 +298,8 @@ test "the phrases remove repeated notices, whole, and change nothing else" (
   })
 
   lines = email.lines().map(raw => Line(raw))
-  endings =
-    signatures.find(letters, copies.by_text(letters, lines), before.order, lines, labels.built_in)
+  survey = Survey(letters, before.order, lines, labels.built_in)
+  endings = repeats.find(survey, survey.same_text, letters, lines, labels.built_in)
   filled = texts.map(text => text.filter(said => said != :blank))
   for at, text in texts {
     was = before.messages[3 + at]

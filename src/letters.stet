@@ -97,6 +97,22 @@ pub proof fn in_passage(letter: Letter, start: Int, end: Int, at: Int, lines: [L
   claim letter.has_line_in(letter.lines[at], lines, key)
 }
 
+// Says whether a line is in a passage of the letter `at` that the letter `other` has too, and they
+// have the same known sender.
+pub spec fn is_shared(letters: [Letter], lines: [Line], at: Int, other: Int, line: Size) -> Bool {
+  claim if result {
+    0 <= at < letters.size and letters[at].lines.size > 1 and letters[at].lines[1..].has(line)
+  }
+
+  0 <= at < letters.size
+    and 0 <= other < letters.size
+    and letters[at].sender is not none
+    and letters[other].sender == letters[at].sender
+    and any key: Text {
+      letters[at].has_line_in(line, lines, key) and letters[other].has_passage(lines, key)
+    }
+}
+
 test "a letter is cut wherever its lines aren't neighbors" {
   letters = [Letter { sender: none, name: "", lines: [2, 3, 5, 9, 10] }]
   expect paragraphs_of(0, letters).map(each => (each.start, each.end)) == [(0, 2), (2, 3), (3, 5)]

@@ -1,13 +1,13 @@
 // Removes the notices that the desk names: paragraphs that begin with a `footer` phrase.
 //
 // Like any footer, a notice goes only if its sender repeats it, and never empties a message.
-import ./copies { Copies, have_same_text }
+import ./copies { have_same_text }
 import ./labels { Labels }
 import ./ledger { is_rising }
-import ./letters { Letter, Passage, are_apart, paragraphs_of }
+import ./letters { Letter, Passage, are_apart, is_shared, paragraphs_of }
 import ./lines { Line }
 import ./passages
-import ./signatures
+import ./repeats { Survey }
 
 // Says whether a passage is one whole paragraph of `own`, and begins with a phrase.
 pub spec fn is_notice(passage: Passage, own: [Size], lines: [Line], labels: Labels) -> Bool {
@@ -15,13 +15,17 @@ pub spec fn is_notice(passage: Passage, own: [Size], lines: [Line], labels: Labe
     and begins_with_phrase(own[passage.start..passage.end], lines, labels)
 }
 
-// Says whether each line of a notice is in an ending that its sender repeats.
+// Says whether each line of a notice is shared with a letter that has another text.
 spec fn is_in_endings(notice: Passage, letters: [Letter], lines: [Line]) -> Bool {
   notice.is_in(letters) and every line in letters[notice.letter].lines[notice.start..notice.end] {
-    any other in 0..letters.size {
-      signatures.is_shared(letters, lines, notice.letter, other, line)
-        and not have_same_text(letters[other], letters[notice.letter], lines)
-    }
+    is_in_other_text(letters, lines, notice.letter, line)
+  }
+}
+
+spec fn is_in_other_text(letters: [Letter], lines: [Line], at: Int, line: Size) -> Bool {
+  any other in 0..letters.size {
+    is_shared(letters, lines, at, other, line)
+      and not have_same_text(letters[other], letters[at], lines)
   }
 }
 
@@ -51,13 +55,12 @@ pub spec fn is_whole(notice: Passage, own: [Size], listed: [Size]) -> Bool {
 // Returns for each letter the lines to remove. `signed` has those that go without the phrases.
 pub fn with_notices(
   take signed: List<List<Size>>,
+  survey: Survey,
   letters: [Letter],
-  same_text: Copies,
-  oldest_first: [Size],
   lines: [Line],
   labels: Labels,
 ) -> List<List<Size>> {
-  proved require signed.size == letters.size and same_text.joins_texts(letters, lines)
+  proved require survey.is_of(letters, lines) and signed.size == letters.size
   proved require every at, letter in letters {
     is_rising(letter.lines)
       and every line in signed[at] { letter.lines.size > 1 and letter.lines[1..].has(line) }
@@ -94,7 +97,7 @@ pub fn with_notices(
   if labels.footers.is_empty() { return signed }
 
   notices = List.filled_by(letters.size, at => notices_in(at, letters, lines, labels))
-  repeated = recurring(notices.join([]), letters, same_text, oldest_first, lines, labels)
+  repeated = recurring(notices.join([]), survey, letters, lines, labels)
   prove every notice in repeated {
     if notice.letter < letters.size
         and is_notice(notice, letters[notice.letter].lines, lines, labels) {
@@ -123,43 +126,46 @@ pub fn with_notices(
   List.filled_by(letters.size, at => lost_by(letters[at].lines, signed[at], notices[at], repeated))
 }
 
-// Returns the notices that their senders repeat, either whole or line by line.
+// Returns the notices that their senders repeat in a letter with another text: either whole and
+// anywhere in it, or line by line in its ending.
 fn recurring(
   notices: [Passage],
+  survey: Survey,
   letters: [Letter],
-  same_text: Copies,
-  oldest_first: [Size],
   lines: [Line],
   labels: Labels,
 ) -> Set<Passage> {
-  proved require same_text.joins_texts(letters, lines)
+  proved require survey.is_of(letters, lines)
   claim every notice in result {
     passages.is_repeated(notice, letters, lines) or is_in_endings(notice, letters, lines)
   }
 
-  var found = passages.repeated(notices, letters, same_text, lines)
+  var found = passages.repeated(notices, letters, survey.same_text, lines)
   others = notices.filter(notice => not found.has(notice))
-  found.extend(in_endings(others, letters, same_text, oldest_first, lines, labels))
+  if not others.is_empty() {
+    found.extend(in_endings(others, survey, letters, lines, labels))
+  }
+
   found
 }
 
-// Returns the notices whose lines are all in a repeated ending. Unlike a signature, a notice goes
-// even from two messages of the same minute, and whatever labels it has.
 fn in_endings(
   notices: [Passage],
+  survey: Survey,
   letters: [Letter],
-  same_text: Copies,
-  oldest_first: [Size],
   lines: [Line],
   labels: Labels,
 ) -> List<Passage> {
-  proved require same_text.joins_texts(letters, lines)
+  proved require survey.is_of(letters, lines)
   claim every notice in result { is_in_endings(notice, letters, lines) }
 
-  if notices.is_empty() { return [] }
-  endings =
-    signatures.find(letters, same_text, oldest_first, lines, labels).map(found => Set.of(found))
-  notices.filter(notice => notice.lines_in(letters).all(line => endings[notice.letter].has(line)))
+  repeated = repeats.find(survey, survey.same_text, letters, lines, labels)
+  prove every at, found in repeated {
+    every line in found { is_in_other_text(letters, lines, at, line) }
+  }
+
+  sets = repeated.map(found => Set.of(found))
+  notices.filter(notice => notice.lines_in(letters).all(line => sets[notice.letter].has(line)))
 }
 
 fn notices_in(letter: Size, letters: [Letter], lines: [Line], labels: Labels) -> List<Passage> {

@@ -5,7 +5,8 @@ import ./helpers { letters_from }
 fn left_of_each(written: [(Str, Str)]) -> List<Text> {
   (letters, lines) = letters_from(written)
   oldest_first = List.filled_by(letters.size, at => Size(at))
-  found = find(letters, copies.by_text(letters, lines), oldest_first, lines, labels.built_in)
+  found =
+    find(Survey(letters, oldest_first, lines, labels.built_in), letters, lines, labels.built_in)
   List.filled_by(letters.size, at => {
     letters[at].lines
       .filter(line => not found[at].has(line))

@@ -1,9 +1,9 @@
 // Finds the headers that are embedded in an email's text: a block of labelled lines, a separator
 // such as "--- Forwarded message ---", or both.
 import unicode
+import ./addresses
 import ./labels { DateOrder, Field, Labels }
 import ./lines { Line, skip_blanks }
-import ./senders
 
 // One field of a header, on the lines `start..end`.
 pub data Entry { field: Field, label: Text, value: Text, start: Size, end: Size }
@@ -28,7 +28,7 @@ pub fn may_be_itinerary(entries: [Entry], labels: Labels) -> Bool {
   value_of(entries, :from) is not none
     and value_of(entries, :to) is not none
     and entries.all(entry => match entry.field {
-      :from | :to | :cc => senders.read(entry.value).address.is_empty()
+      :from | :to | :cc => not addresses.is_anywhere_in(entry.value)
       :date => not labels.is_sent(entry.label)
       :subject | :other => true
       :technical => false
@@ -69,7 +69,7 @@ spec fn Entry.is_sign_of_mail(self, labels: Labels) -> Bool {
   match @field {
     :subject => true
     :date => labels.is_sent(@label)
-    :from | :to | :cc => senders.is_addressed(@value)
+    :from | :to | :cc => addresses.shows_mail(@value)
     :other | :technical => false
   }
 }
@@ -148,17 +148,17 @@ fn has_borrowed_subject(entries: [Entry], lines: [Line], labels: Labels) -> Bool
 }
 
 fn has_from_address(entries: [Entry]) -> Bool {
-  senders.is_addressed(value_of(entries, :from) else "")
+  addresses.shows_mail(value_of(entries, :from) else "")
 }
 
 // A line like "Questions? Write to a@b" below "To: Rome" can pass for the rest of the recipients.
 // So their address has to be on the field's own line, or wrapped right at its bracket.
 fn Entry.has_own_address(self, lines: [Line]) -> Bool {
-  if @field is not :from | :to | :cc or not senders.is_addressed(@value) { return false }
+  if @field is not :from | :to | :cc or not addresses.shows_mail(@value) { return false }
 
   own = lines[@start].text
   @field == :from
-    or senders.has_mail_address(split_label(own)?.1 else "")
+    or addresses.is_more_than_contact_in(split_label(own)?.1 else "")
     or own.ends_with("<")
     or (@start + 1 < @end and lines[@start + 1].text.starts_with("<"))
 }
@@ -175,7 +175,7 @@ fn ends_itinerary(lines: [Line], first: Entry, labels: Labels) -> Bool {
     if line.depth != lines[first.start].depth { return false }
     (label, value) = split_label(line.text) else return false
     field = labels.field(label) else continue
-    if field == :from { return not senders.is_addressed(value) }
+    if field == :from { return not addresses.shows_mail(value) }
     if field is not :to | :date or seen.has(field) { return false }
     seen.push(field)
   }
@@ -361,7 +361,7 @@ fn unlisted_at(
 
   next = try entry_at(lines, at, depth, labels)
   fields = untangled(earlier, labels)
-  if senders.read(try value_of(fields, :from)).address.is_empty() { return none }
+  if not addresses.is_anywhere_in(try value_of(fields, :from)) { return none }
   if fields.any(field => is_repeat(field, next)) { return none }
 
   // After a blank line, a bare To or Date is as likely an itinerary's, in the message's text.

@@ -1,11 +1,11 @@
 // Finds the one-line header that mail programs put above a quoted reply, such as
 // "On 3 May 2026, Ann <ann@lee.example> wrote:".
 import unicode
+import ./addresses
 import ./dates
 import ./headers { Entry, Header }
 import ./labels { DateOrder, Labels }
 import ./lines { Line, skip_blanks }
-import ./senders
 import ./templates { Template }
 
 type Attribution { date: Text, sender: Text, date_order: DateOrder? }
@@ -82,7 +82,7 @@ fn header_on(lines: [Line], start: Size, end: Size, labels: Labels) -> Header? {
 fn attribution(text: Str, is_quote_next: Bool, labels: Labels) -> Attribution? {
   for reply in labels.replies {
     (date, sender) = fill(reply.template, text, labels) else continue
-    has_address = senders.ends_with_address(sender)
+    has_address = addresses.is_at_end_of(sender)
     if is_sentence(sender) { continue }
     if not has_address and unicode.words(sender).size > max_name_words { continue }
 
@@ -95,7 +95,7 @@ fn attribution(text: Str, is_quote_next: Bool, labels: Labels) -> Attribution? {
 
   // In some languages Gmail writes a date, a sender and no words, which takes all three signs.
   (date, sender) = try split_after_date(text, labels)
-  if not is_quote_next or not senders.ends_with_address(sender) { return none }
+  if not is_quote_next or not addresses.is_at_end_of(sender) { return none }
 
   // An address with no brackets comes alone, or after one word for "from".
   if is_sentence(sender) or not (sender.ends_with(">") or unicode.words(sender).size <= 2) {

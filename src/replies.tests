@@ -1,3 +1,5 @@
+import ./senders
+
 fn found(text: Str) -> Header? {
   header_at(text.lines().map(raw => Line(raw)), 0, labels.built_in)
 }

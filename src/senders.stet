@@ -1,5 +1,6 @@
 // Reads who a message is from, and works out which messages share a sender.
 import unicode
+import ./addresses { bare, is_delimiter, is_opening, is_padding }
 import ./labels
 
 // A sender as one header writes it. Either part may be empty.
@@ -21,7 +22,9 @@ pub data Sender { name: Text, address: Text, doubt: Doubt?, key: Key? }
 // "A <a@b> on behalf of C <c@d>" the last address is the author's, but not in "a@b (via c@d)".
 pub fn read(text: Str) -> Written {
   head = if text.ends_with(")") { text.cut_last('(').0 } else { text }
-  address = last_address(head) else last_address(text) else return Written { name: tidy(text) }
+  address = addresses.last_in(head)
+    else addresses.last_in(text)
+    else return Written { name: tidy(text) }
 
   // The rest is the name, even what follows the address, such as "on behalf of the front desk".
   (before, after) = text.cut_last_text(address)
@@ -32,17 +35,6 @@ pub fn read(text: Str) -> Written {
   }
 
   Written { name: tidy("{name} {note}"), address }
-}
-
-fn last_address(text: Str) -> Str? {
-  unicode.split_where(text, is_delimiter).map(piece => bare(piece)).last_where(is_address)
-}
-
-// Takes the quotes, and a mailto: or an SMTP:, off a word.
-fn bare(word: Str) -> Str {
-  trimmed = unicode.trim_where(word, is_padding)
-  (scheme, some(rest)) = trimmed.cut(':') else return trimmed
-  if scheme.lower_ascii() is "mailto" | "smtp" { rest } else { trimmed }
 }
 
 // Returns the text before an address, without the brackets and repeats that lead up to it.
@@ -59,50 +51,10 @@ fn name_before(text: Str, address: Str) -> Text {
   }
 }
 
-fn is_opening(c: Char) -> Bool { c is '<' | '[' | '(' | '＜' | '（' }
-
-fn is_closing(c: Char) -> Bool { c is '>' | ']' | ')' | '＞' | '）' }
-
-fn is_delimiter(c: Char) -> Bool {
-  c.is_space() or is_opening(c) or is_closing(c) or c is '"' | ',' | ';'
-}
-
-fn is_padding(c: Char) -> Bool {
-  is_delimiter(c) or c == '\'' or unicode.is_default_ignorable(c)
-}
-
-fn is_address(word: Str) -> Bool {
-  (user, some(host)) = word.cut('@') else return false
-
-  // The colon rules out a departure like CDG@10:15.
-  not user.is_empty() and not host.is_empty() and not host.has('@') and not host.has(':')
-}
-
 fn tidy(name: Str) -> Text {
   trimmed = unicode.trim_where(name, c => c.is_space() or c is '<' | '>' | '[' | ']' | '"' | '\'')
   unicode.words(trimmed).join(" ")
 }
-
-// Returns whether the text ends with an address, as a header's value does and a sentence that
-// mentions one usually doesn't.
-pub fn ends_with_address(text: Str) -> Bool {
-  last = unicode.split_where(text, is_delimiter).last_where(piece => not piece.is_empty())
-  is_address(last else return false)
-}
-
-// Returns whether the text has an address as mail programs write one: in brackets, or with no comma
-// before it. The one in "Hotel Tejo, contact desk@tejo.example" only says how to reach a place.
-pub fn has_mail_address(text: Str) -> Bool {
-  (head, _) = unicode.split_prefix_where(text, c => not (c is ',' | '，' | '、'))
-  last_address(head) is not none or unicode.split_where(text, is_opening)[1..].any(rest => {
-    (inside, _) = unicode.split_prefix_where(rest, c => not is_closing(c))
-    words = unicode.split_where(inside, is_delimiter).map(piece => bare(piece))
-    words.first_where(word => not word.is_empty()) is some(first) and is_address(first)
-  })
-}
-
-// Returns whether a field's value has the address that tells a header from an itinerary.
-pub fn is_addressed(value: Str) -> Bool { ends_with_address(value) and has_mail_address(value) }
 
 // A sender is certain just when its own header gives an address, which is then the one shown. The
 // name is always its header's.

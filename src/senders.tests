@@ -21,8 +21,6 @@ test "a sender may lack a name or an address" {
 
 expect read("bot@mail.example on behalf of Ann <a@b.example>").address == "a@b.example"
 expect read("Rex <a@b.example> on behalf of Bo").name == "Rex on behalf of Bo"
-expect ends_with_address("Ann [mailto:a@b.example] ")
-expect not ends_with_address("a@b.example I've heard nothing")
 
 fn doubts(texts: [Str]) -> List<Doubt?> {
   identify(texts.map(text => read(text))).map(sender => sender.doubt)

@@ -1,10 +1,12 @@
 // Cuts an email into its messages, and works out which one forwards which.
-import ./headers { Entry, Header }
+import ./fields { Entry }
+import ./headers { Header }
 import ./labels { DateOrder, Labels }
 import ./ledger { Place }
 import ./lines { Line, skip_blanks }
 import ./replies
 import ./source { Mail }
+import ./tangles
 
 // One message. `forwarder` is the message that it's nested in, which always comes earlier in the
 // list. `depth` is how deeply its text is quoted.
@@ -67,7 +69,7 @@ fn Chain.add_body(edit self, lines: [Line], labels: Labels) {
         continue
       }
 
-      @add_message(lines, header, headers.untangled(header.entries, labels), open[open.size - 1])
+      @add_message(lines, header, tangles.untangled(header.entries, labels), open[open.size - 1])
       open.push(@links.size - 1)
       last_depth = header.body_depth
     } else {

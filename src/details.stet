@@ -1,14 +1,14 @@
 // Keeps the `Label: value` lines that change between a sender's messages. Below a letterhead, a
 // booking's status looks like part of a signature, and it's repeated like one too.
-import ./headers
+import ./fields { label_and_value }
 import ./labels { fold }
 import ./letters { Letter, SenderId, key_of }
 import ./lines { Line }
 
-fn label_of(line: Line) -> Text? { fold((try headers.label_and_value(line.text)).0) }
+fn label_of(line: Line) -> Text? { fold((try label_and_value(line.text)).0) }
 
 fn has_value(line: Line) -> Bool {
-  headers.label_and_value(line.text) is some((_, value)) and not value.is_empty()
+  label_and_value(line.text) is some((_, value)) and not value.is_empty()
 }
 
 // Says whether a line is a `Label: value`, and another letter from the same sender has that label

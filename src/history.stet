@@ -2,9 +2,10 @@
 import ./chain
 import ./dates
 import ./desk { Desk, DeskTime }
+import ./fields { Entry, value_of }
 import ./footers { is_footer }
-import ./headers { Entry, value_of }
 import ./ids { ids_of }
+import ./itineraries
 import ./labels { DateOrder, Labels }
 import ./ledger { Kept, Place, Removal }
 import ./letters { Letter, Passage }
@@ -132,7 +133,7 @@ pub fn unpack(source: Source, labels: Labels, desk: Desk? = none) -> History {
   claim every message in result.messages {
     if message.entries.last() is some(last)
         and message.kept.text.has(last.end)
-        and headers.may_begin_itinerary(last, result.lines[last.end], labels) {
+        and itineraries.may_begin_itinerary(last, result.lines[last.end], labels) {
       not message.time.doubts.is_empty()
     }
   }
@@ -202,7 +203,7 @@ pub fn unpack(source: Source, labels: Labels, desk: Desk? = none) -> History {
   touches_itinerary = List.filled_by(links.size, at => {
     links[at].entries.last() is some(last)
       and places.get(last.end) == :text(at)
-      and headers.may_begin_itinerary(last, lines[last.end], labels)
+      and itineraries.may_begin_itinerary(last, lines[last.end], labels)
   })
 
   given = List.filled_by(links.size, at => {
@@ -392,8 +393,8 @@ fn given_date(
   if text.is_empty() { return :nothing }
   written = dates.read(text, labels, date_order) else return :unreadable
   may_be_trip = touches_itinerary
-    or headers.may_be_itinerary(entries, labels)
-    or headers.has_date_after_unlisted(entries, labels)
+    or itineraries.may_be_itinerary(entries, labels)
+    or itineraries.has_date_after_unlisted(entries, labels)
   :written(written, may_be_trip)
 }
 

@@ -3,7 +3,8 @@
 import unicode
 import ./addresses
 import ./dates
-import ./headers { Entry, Header }
+import ./fields { Entry, value_of }
+import ./headers { Header }
 import ./labels { DateOrder, Labels }
 import ./lines { Line, skip_blanks }
 import ./templates { Template }
@@ -34,9 +35,7 @@ pub fn header_at(lines: [Line], start: Size, labels: Labels) -> Header? {
   // tail of a wrapped one can look like "Ann <ann@lee.example> wrote:", which has no date.
   alone = header_on(lines, start + 1, start + 2, labels) else return header
   if date_of(header).is_empty() or not date_of(alone).is_empty() { return none }
-  if headers.value_of(header.entries, :from) == headers.value_of(alone.entries, :from) {
-    return header
-  }
+  if value_of(header.entries, :from) == value_of(alone.entries, :from) { return header }
 
   // The first line has more than a date. That's the start of the name, or else it's a sentence.
   has_clock = dates.read(date_of(header), labels)?.clock is not none
@@ -44,7 +43,7 @@ pub fn header_at(lines: [Line], start: Size, labels: Labels) -> Header? {
   if has_clock and is_cut_in_sender { header } else { none }
 }
 
-fn date_of(header: Header) -> Str { headers.value_of(header.entries, :date) else "" }
+fn date_of(header: Header) -> Str { value_of(header.entries, :date) else "" }
 
 fn ends_sentence(text: Str) -> Bool { [".", "!", "?"].any(mark => text.ends_with(mark)) }
 

@@ -1,6 +1,6 @@
 // Writes a history for a person to read.
 import unicode
-import ./headers { value_of }
+import ./fields { value_of }
 import ./history { History, Message }
 import ./ledger { Reason }
 import ./terminal_text { is_harmless, is_safe }

@@ -2,7 +2,7 @@
 import time
 import unicode
 import extra/mime
-import ./headers { Entry }
+import ./fields { Entry }
 import ./html_text
 import ./labels { Field, Labels }
 

@@ -64,7 +64,7 @@ test "files are named, and attached emails are read" {
   source = decoded(with_attachments)
   expect source.mails.map(mail => source.lines[mail.body_start..mail.end].join("/"))
     == ["See these.", "First", "Second"]
-  expect headers.value_of(source.mails[0].entries, :other) == "ticket.pdf"
+  expect fields.value_of(source.mails[0].entries, :other) == "ticket.pdf"
   expect source.mails.map(mail => mail.outer) == [none, 0, 0]
   expect source.damage.is_empty()
 }

@@ -1,6 +1,6 @@
 // Finds the headers that are embedded in an email's text: a block of labelled lines, a separator
 // such as "--- Forwarded message ---", or both.
-import ./blocks { block_at, with_from_wrapped }
+import ./blocks { readings_at }
 import ./fields { Entry, value_of }
 import ./itineraries { ends_itinerary, has_borrowed_subject }
 import ./labels { DateOrder, Labels }
@@ -40,20 +40,14 @@ pub fn header_at(lines: [Line], start: Size, labels: Labels) -> Header? {
     start
   }
 
-  var entries = block_at(lines, block_start, labels)
-  if with_from_wrapped(entries, lines, labels) is some(wrapped)
-      and is_header(wrapped, lines, has_separator, labels) {
-    entries = wrapped
-  }
-
-  if is_header(entries, lines, has_separator, labels) and entries.last() is some(last) {
-    date_order = labels.date_order(entries.map(entry => entry.label[..]))
+  for entries in take readings_at(lines, block_start, labels) {
+    if not is_header(entries, lines, has_separator, labels) { continue }
     return Header {
       start,
-      end: last.end,
+      end: entries[entries.size - 1].end,
       body_depth: lines[block_start].depth,
+      date_order: labels.date_order(entries.map(entry => entry.label[..])),
       entries,
-      date_order,
     }
   }
 

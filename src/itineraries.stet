@@ -1,7 +1,7 @@
 // An itinerary has a From, a To and a Date too. This finds where one could be taken for a header,
 // or for part of one.
 import ./addresses
-import ./blocks { block_at, with_from_wrapped }
+import ./blocks { readings_at }
 import ./fields { Entry, split_label, value_of }
 import ./labels { Field, Labels }
 import ./lines { Line }
@@ -30,12 +30,8 @@ pub fn ends_itinerary(lines: [Line], first: Entry, labels: Labels) -> Bool {
 pub fn has_borrowed_subject(entries: [Entry], lines: [Line], labels: Labels) -> Bool {
   from = entries.find_where(entry => entry.field == :from) else return false
   subject = entries[from..].first_where(entry => entry.field == :subject) else return false
-  below = block_at(lines, subject.start, labels)
-  has_from_address(below) or has_from_address(with_from_wrapped(below, lines, labels) else [])
-}
-
-fn has_from_address(entries: [Entry]) -> Bool {
-  addresses.shows_mail(value_of(entries, :from) else "")
+  readings_at(lines, subject.start, labels)
+    .any(below => addresses.shows_mail(value_of(below, :from) else ""))
 }
 
 // Returns whether these could be an itinerary's From, To and Date, with a separator or a subject

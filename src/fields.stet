@@ -84,30 +84,45 @@ pub fn split_label(text: Str) -> (Str, Str)? {
 
 pub fn trim_bold(text: Str) -> Str { unicode.trim_where(text, c => c.is_space() or c == '*') }
 
-// Reads a line like "Priority: High". A colon in a clock, a link or "[struck out: …]" ends no
-// label.
+// Splits a line at a label that no list has to name. The colon of a clock or a web link ends none.
+fn split_any_label(text: Str) -> (Str, Str)? {
+  (label, value) = try split_label(text)
+  is_clock = label.bytes.last()?.is_digit() == true
+    and value.bytes.first()?.is_digit() == true
+    and text.contains("{label}:{value}")
+  if label.is_empty() or is_clock or value.starts_with("//") { none } else { (label, value) }
+}
+
+// Reads a line like "Priority: High" as a field. A wrong guess moves a line of text into a header,
+// so any [ in the label rules it out, as in "Gate [struck out: B2]". An open < doesn't, so a header
+// can go on below a line like "Tejo <mailto:a@b>".
 pub fn unlisted_entry_at(lines: [Line], at: Size, depth: Size, labels: Labels) -> Entry? {
   if not is_plain(lines, at, depth, labels) { return none }
-  text = lines[at].text
-  (label, value) = try split_label(text)
-  if label.is_empty() or value.is_empty() or label.has('[') { return none }
-  if is_clock_or_link(text, label, value) { return none }
+  (label, value) = try split_any_label(lines[at].text)
+  if value.is_empty() or label.has('[') { return none }
   Entry { field: :other, label, value, start: at, end: at + 1 }
 }
 
-// Splits a line that begins with any label, listed or not. Its value may be empty. A colon in a
-// clock, a link or brackets, as in "Ann [mailto:a@b]", ends no label.
+// Splits a line of text that has a label of its own, and perhaps no value. Missing one can remove a
+// detail that changes, so brackets may close inside it, as in "Price [EUR]: 50". But a colon inside
+// brackets or after "mailto" is an address's, which may be the rest of a wrapped From.
 pub fn label_and_value(text: Str) -> (Str, Str)? {
-  (label, value) = try split_label(text)
+  (label, value) = try split_any_label(text)
   is_in_brackets = label.count("<") > label.count(">") or label.count("[") > label.count("]")
-  if label.is_empty() or is_in_brackets or label.lower_ascii().ends_with("mailto") { return none }
-  if is_clock_or_link(text, label, value) { none } else { (label, value) }
+  if is_in_brackets or label.lower_ascii().ends_with("mailto") { none } else { (label, value) }
 }
 
-// Returns whether the colon between `label` and `value` is that of a clock or a web link.
-fn is_clock_or_link(text: Str, label: Str, value: Str) -> Bool {
-  value.starts_with("//")
-    or (label.bytes.last()?.is_digit() == true
-      and value.bytes.first()?.is_digit() == true
-      and text.contains("{label}:{value}"))
+test "an unlisted field and a labelled line of text differ on brackets, mailto and empty values" {
+  (text, is_field, has_label) = each(
+    ("Priority: High", true, true),
+    ("Price [EUR]: 50", false, true),
+    ("Status:", false, true),
+    ("Tejo <mailto:a@b>", true, false),
+    ("mailto:a@b", true, false),
+    ("Gate [struck out: B2]", false, false),
+    ("It leaves at 10:15", false, false),
+    ("See https://x.example", false, false),
+  )
+  expect (unlisted_entry_at([Line(text)], 0, 0, labels.built_in) is not none) == is_field
+  expect (label_and_value(text) is not none) == has_label
 }

@@ -1,16 +1,14 @@
 // Cuts an email into its messages, and works out which one forwards which.
-import ./fields { Entry }
 import ./headers { Header }
-import ./labels { DateOrder, Labels }
+import ./labels { Labels }
 import ./ledger { Place }
-import ./lines { Line, skip_blanks }
+import ./lines { Line, next_depth, skip_blanks }
 import ./replies
 import ./source { Mail }
-import ./tangles
 
 // One message. `forwarder` is the message that it's nested in, which always comes earlier in the
 // list. `depth` is how deeply its text is quoted.
-pub data Link { forwarder: Size?, entries: List<Entry>, depth: Size, date_order: DateOrder? = none }
+pub data Link { forwarder: Size?, header: Header, depth: Size }
 
 // `places` has an item for each line. The first link is for the email itself, and has no lines if
 // that's pasted text which begins with a header.
@@ -22,15 +20,8 @@ pub fn split(lines: [Line], mails: [Mail], labels: Labels) -> Chain {
   var chain = Chain { links: [], places: [] }, mail_links = List<Size>()
   for mail in mails {
     mail_links.push(chain.links.size)
-    header = Header {
-      start: mail.start,
-      end: mail.body_start,
-      body_depth: 0,
-      entries: mail.entries,
-      date_order: none,
-    }
-
-    chain.add_message(lines, header, mail.entries, mail.outer.map(outer => mail_links[outer]))
+    header = Header { form: :saved, start: mail.start, end: mail.body_start, entries: mail.entries }
+    chain.add_message(header, 0, mail.outer.map(outer => mail_links[outer]), lines, labels)
     chain.add_body(lines[..mail.end], labels)
   }
 
@@ -40,7 +31,7 @@ pub fn split(lines: [Line], mails: [Mail], labels: Labels) -> Chain {
 // Places the rest of `lines`, which are the body of the message that was added last.
 fn Chain.add_body(edit self, lines: [Line], labels: Labels) {
   // Nothing but a warranted header or the line above a reply starts a message.
-  claim before Chain.add_message(_, _, header, _, _) {
+  claim before Chain.add_message(_, header, _, _, _, _) {
     header.is_warranted(lines, labels) or replies.is_reply_line(header, lines)
   }
 
@@ -53,15 +44,12 @@ fn Chain.add_body(edit self, lines: [Line], labels: Labels) {
     line = lines[@places.size]
     if line.is_blank() {
       @places.push(:removed(:blank))
-    } else if header_at(lines, @places.size, labels) is some(found) {
-      var header = found
-      if last_depth < line.depth and @is_in_own_quote(header, lines, open) {
-        header.body_depth = line.depth
-      }
+    } else if header_at(lines, @places.size, labels) is some(header) {
+      body_depth = @body_depth_of(header, last_depth, open, lines)
 
       // A header that opens a quote of its own is part of the text above it, and not of an earlier
       // quote of the same depth.
-      opens_quote = last_depth < line.depth and header.body_depth == line.depth
+      opens_quote = last_depth < line.depth and body_depth == line.depth
       if not opens_quote { last_depth = line.depth }
       open.truncate(@count_within(open, last_depth))
       if leads_to_reply(header, lines, labels) {
@@ -69,9 +57,9 @@ fn Chain.add_body(edit self, lines: [Line], labels: Labels) {
         continue
       }
 
-      @add_message(lines, header, tangles.untangled(header.entries, labels), open[open.size - 1])
+      @add_message(header, body_depth, open[open.size - 1], lines, labels)
       open.push(@links.size - 1)
-      last_depth = header.body_depth
+      last_depth = body_depth
     } else {
       // Deeper messages stay open, since a reply can be written between their lines.
       @places.push(:text(open[@count_within(open, line.depth) - 1]))
@@ -84,17 +72,36 @@ fn header_at(lines: [Line], start: Size, labels: Labels) -> Header? {
   headers.header_at(lines, start, labels) else replies.header_at(lines, start, labels)
 }
 
-// Apple Mail puts a reply line inside its quote, so deeper lines below it are someone else's. This
-// decides that for a header that's quoted more deeply than the line above it.
-fn Chain.is_in_own_quote(self, header: Header, lines: [Line], open: [Size]) -> Bool {
-  if not is_reply(header.entries) { return false }
+// Returns how deeply the text below a header is quoted. `last_depth` is that of the text above it.
+fn Chain.body_depth_of(
+  self,
+  header: Header,
+  last_depth: Size,
+  open: [Size],
+  lines: [Line],
+) -> Size {
+  depth = lines[header.start].depth
+  match header.form {
+    :saved => 0
+    :block => lines[header.end - 1].depth
+    :separator => max(depth, next_depth(lines, header.end))
+    :reply_line => {
+      is_above_quote = next_depth(lines, header.end) > depth
+        and not (last_depth < depth and @is_in_own_quote(header, lines, open))
+      if is_above_quote { depth + 1 } else { depth }
+    }
+  }
+}
 
+// Apple Mail puts a reply line inside its quote, so deeper lines below it are someone else's. This
+// decides that for a reply line that's quoted more deeply than the line above it.
+fn Chain.is_in_own_quote(self, header: Header, lines: [Line], open: [Size]) -> Bool {
   depth = lines[header.start].depth
   if open.get(@count_within(open, depth - 1)) is some(earlier) and @links[earlier].depth == depth {
     // An answer interrupted that message's quote, which now goes on. But a quote that began at its
     // own reply line may just as well have ended.
-    entries = @links[earlier].entries
-    has_line_inside = is_reply(entries) and lines[entries[0].start].depth == depth
+    above = @links[earlier].header
+    has_line_inside = above.form == :reply_line and lines[above.start].depth == depth
     return has_line_inside and has_text_at(depth, lines[header.end..])
   }
 
@@ -103,9 +110,6 @@ fn Chain.is_in_own_quote(self, header: Header, lines: [Line], open: [Size]) -> B
     @places.last_where(place => place != :removed(:blank)) == :removed(:separator)
   not is_below_separator or has_text_at(depth, lines[header.end..])
 }
-
-// A reply line's fields are the only ones with no label.
-fn is_reply(entries: [Entry]) -> Bool { entries.first()?.label.is_empty() == true }
 
 // Returns whether a quote has text at its own depth, before it ends.
 fn has_text_at(depth: Size, quote: [Line]) -> Bool {
@@ -116,7 +120,7 @@ fn has_text_at(depth: Size, quote: [Line]) -> Bool {
 
 // Returns whether a header is only a separator, whose message begins with the reply line below it.
 fn leads_to_reply(header: Header, lines: [Line], labels: Labels) -> Bool {
-  if not header.entries.is_empty() { return false }
+  if header.form != :separator { return false }
   next = skip_blanks(lines, header.end)
   next < lines.size and replies.header_at(lines, next, labels) is not none
 }
@@ -126,11 +130,17 @@ fn Chain.count_within(self, open: [Size], depth: Size) -> Size {
   open.partition_point(message => @links[message].depth <= depth)
 }
 
-// `entries` are the header's, as the message is to have them.
-fn Chain.add_message(edit self, lines: [Line], header: Header, entries: [Entry], forwarder: Size?) {
+fn Chain.add_message(
+  edit self,
+  header: Header,
+  body_depth: Size,
+  forwarder: Size?,
+  lines: [Line],
+  labels: Labels,
+) {
   message = @links.size
-  depth = max(header.body_depth, forwarder.map(outer => @links[outer].depth) else 0)
-  @links.push(Link { forwarder, entries, depth, date_order: header.date_order })
+  depth = max(body_depth, forwarder.map(outer => @links[outer].depth) else 0)
+  @links.push(Link { forwarder, header: header.untangled(labels), depth })
   for line in lines[header.start..header.end] {
     @places.push(:removed(if line.is_blank() { :blank } else { :separator }))
   }

@@ -42,6 +42,16 @@ test "a quote with no header stays in its message, with its marks" {
     == ["top: ", "in 0: > which hotel? The Rex"]
 }
 
+test "a message's text is as deep as its fields, or as the quote below its reply line" {
+  (text, depth) = each(
+    ("Début du message transféré :\n\n> De: Ann\n> Objet: Vol", 1),
+    ("Begin forwarded message:\n\n>> Hi", 2),
+    ("On 3 May 2026, Ann <a@b> wrote:\n>> Hi", 1),
+    ("On 3 May 2026, Ann <a@b> wrote:\nHi", 0),
+  )
+  expect split_pasted(text.lines().map(raw => Line(raw))).links[1].depth == depth
+}
+
 test "a header's lines are kept, apart from its separator and technical fields" {
   text = "--- Forwarded message ---\n\nFrom: b@x\nMessage-ID: <1@x>\nTo: a@x\nHi"
   expect split_pasted(text.lines().map(raw => Line(raw))).places == [

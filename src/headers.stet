@@ -6,20 +6,31 @@ import ./itineraries { ends_itinerary, has_borrowed_subject }
 import ./labels { DateOrder, Labels }
 import ./lines { Line, skip_blanks }
 import ./separators { is_rule, is_separator }
+import ./tangles
 
-// A header on the lines `start..end`. `body_depth` is how deeply its message's text is quoted, and
-// `date_order` is that of its language.
+// A `saved` header is an email's own. A `block` is of labelled lines in its text, perhaps below a
+// separator, and a `separator` has no such lines.
+pub type Form = saved | block | separator | reply_line
+
+// A header on the lines `start..end`. `date_order` is that of its language.
 pub data Header {
+  form: Form,
   start: Size,
   end: Size,
-  body_depth: Size,
-  entries: List<Entry>,
-  date_order: DateOrder?,
+  entries: List<Entry> = [],
+  date_order: DateOrder? = none,
+}
+
+// Takes any other fields out of the From. A saved email's were told apart as it was decoded.
+pub fn Header.untangled(self, labels: Labels) -> Header {
+  if @form == :saved { return self }
+  Header { ..self, entries: tangles.untangled(@entries, labels) }
 }
 
 // Says whether a header is a separator, or else has a From, a second field and a sign of mail.
 pub spec fn Header.is_warranted(self, lines: [Line], labels: Labels) -> Bool {
-  @start < lines.size
+  @form is :block | :separator
+    and @start < lines.size
     and (every entry in @entries { entry.is_written_in(lines, labels) })
     and (is_separator(lines[@start].text, labels)
       or (@entries.any(entry => entry.field == :from)
@@ -43,9 +54,9 @@ pub fn header_at(lines: [Line], start: Size, labels: Labels) -> Header? {
   for entries in take readings_at(lines, block_start, labels) {
     if not is_header(entries, lines, has_separator, labels) { continue }
     return Header {
+      form: :block,
       start,
       end: entries[entries.size - 1].end,
-      body_depth: lines[block_start].depth,
       date_order: labels.date_order(entries.map(entry => entry.label[..])),
       entries,
     }
@@ -54,8 +65,7 @@ pub fn header_at(lines: [Line], start: Size, labels: Labels) -> Header? {
   if not has_separator { return none }
 
   // Something was forwarded, though its header is gone.
-  body_depth = max(first.depth, lines.get(block_start)?.depth else 0)
-  Header { start, end: start + 1, body_depth, entries: [], date_order: none }
+  Header { form: :separator, start, end: start + 1 }
 }
 
 // Decides whether labelled lines are a header. An itinerary has From, To and Date too, so they

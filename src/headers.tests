@@ -46,7 +46,7 @@ test "a Sent label shows that it's mail, even with no address or subject" {
 test "a separator or a rule belongs to the header below it" {
   expect shown("---------- Forwarded message ---------\nFrom: Ann\n\nHi") == "2: from=Ann"
   expect shown("________\nFrom: a@b\nTo: Bob") == "3: from=a@b / to=Bob"
-  expect found("Début du message transféré :\n\n> De: Ann\n> Objet: Vol")?.body_depth == 1
+  expect found("Début du message transféré :\n\n> De: Ann\n> Objet: Vol")?.end == 4
 }
 
 test "a separator starts a message even if the header is gone" {

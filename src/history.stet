@@ -2,11 +2,12 @@
 import ./chain
 import ./dates
 import ./desk { Desk, DeskTime }
-import ./fields { Entry, value_of }
+import ./fields { value_of }
 import ./footers { is_footer }
+import ./headers { Header }
 import ./ids { ids_of }
 import ./itineraries
-import ./labels { DateOrder, Labels }
+import ./labels { Labels }
 import ./ledger { Kept, Place, Removal }
 import ./letters { Letter, Passage }
 import ./lines { Line }
@@ -26,8 +27,7 @@ pub data Message {
   desk_time: DeskTime?,
   is_contradicted: Bool,
   seems_later: Bool,
-  entries: List<Entry>,
-  date_order: DateOrder?,
+  header: Header,
   touches_itinerary: Bool,
   kept: Kept,
   depth: Size,
@@ -123,17 +123,20 @@ pub fn unpack(source: Source, labels: Labels, desk: Desk? = none) -> History {
 
   // A time or a sender is certain only by what the message's own header says.
   claim every message in result.messages {
-    message.sender.is_true_to(written_sender(message.entries))
-      and message.time.is_true_to(
-        given_date(message.entries, message.date_order, message.touches_itinerary, labels)
-      )
+    message.sender.is_true_to(written_sender(message.header))
+      and message.time.is_true_to(given_date(message.header, message.touches_itinerary, labels))
   }
 
   // It's never certain if the message's text goes on from that date as an itinerary would.
   claim every message in result.messages {
-    if message.entries.last() is some(last)
+    if message.header.entries.last() is some(last)
         and message.kept.text.has(last.end)
-        and itineraries.may_begin_itinerary(last, result.lines[last.end], labels) {
+        and itineraries.may_begin_itinerary(
+          message.header.form,
+          last,
+          result.lines[last.end],
+          labels,
+        ) {
       not message.time.doubts.is_empty()
     }
   }
@@ -165,7 +168,7 @@ pub fn unpack(source: Source, labels: Labels, desk: Desk? = none) -> History {
   // Senders are told apart by their own From fields.
   claim every message in result.messages {
     message.sender.is_rightly_known(
-      written_sender(message.entries),
+      written_sender(message.header),
       written_senders(result.messages),
     )
   }
@@ -198,16 +201,16 @@ pub fn unpack(source: Source, labels: Labels, desk: Desk? = none) -> History {
   chain.Chain { links, places } = chain.split(lines, source.mails, labels)
   if places.size != lines.size { panic("the mails cover all of the lines") }
 
-  written = links.map(link => written_sender(link.entries))
+  written = links.map(link => written_sender(link.header))
   from = senders.identify(written)
   touches_itinerary = List.filled_by(links.size, at => {
-    links[at].entries.last() is some(last)
+    links[at].header.entries.last() is some(last)
       and places.get(last.end) == :text(at)
-      and itineraries.may_begin_itinerary(last, lines[last.end], labels)
+      and itineraries.may_begin_itinerary(links[at].header.form, last, lines[last.end], labels)
   })
 
   given = List.filled_by(links.size, at => {
-    given_date(links[at].entries, links[at].date_order, touches_itinerary[at], labels)
+    given_date(links[at].header, touches_itinerary[at], labels)
   })
 
   var sent = times.settle(given)
@@ -252,8 +255,7 @@ pub fn unpack(source: Source, labels: Labels, desk: Desk? = none) -> History {
       and links[at].forwarder is some(outer)
       and (desk_times[at], desk_times[outer]) is (some(own), some(forwarders))
       and own.is_later_minute_than(forwarders),
-    entries: links[at].entries,
-    date_order: links[at].date_order,
+    header: links[at].header,
     touches_itinerary: touches_itinerary[at],
     kept: accounts.messages[at],
     depth: links[at].depth,
@@ -376,25 +378,20 @@ spec fn may_become(was: Place, now: Place, footers: [List<Size>], line: Size) ->
 }
 
 fn written_senders(messages: [Message]) -> List<senders.Written> {
-  messages.map(message => written_sender(message.entries))
+  messages.map(message => written_sender(message.header))
 }
 
-fn written_sender(entries: [Entry]) -> senders.Written {
-  senders.read(value_of(entries, :from) else "")
+fn written_sender(header: Header) -> senders.Written {
+  senders.read(value_of(header.entries, :from) else "")
 }
 
-fn given_date(
-  entries: [Entry],
-  date_order: DateOrder?,
-  touches_itinerary: Bool,
-  labels: Labels,
-) -> times.Given {
-  text = value_of(entries, :date) else return :nothing
+fn given_date(header: Header, touches_itinerary: Bool, labels: Labels) -> times.Given {
+  text = value_of(header.entries, :date) else return :nothing
   if text.is_empty() { return :nothing }
-  written = dates.read(text, labels, date_order) else return :unreadable
+  written = dates.read(text, labels, header.date_order) else return :unreadable
   may_be_trip = touches_itinerary
-    or itineraries.may_be_itinerary(entries, labels)
-    or itineraries.has_date_after_unlisted(entries, labels)
+    or itineraries.may_be_itinerary(header.entries, labels)
+    or itineraries.has_date_after_unlisted(header.entries, labels)
   :written(written, may_be_trip)
 }
 

@@ -3,6 +3,7 @@
 import ./addresses
 import ./blocks { readings_at }
 import ./fields { Entry, split_label, value_of }
+import ./headers { Form }
 import ./labels { Field, Labels }
 import ./lines { Line }
 
@@ -48,10 +49,10 @@ pub fn may_be_itinerary(entries: [Entry], labels: Labels) -> Bool {
 }
 
 // Returns whether a header's last field could be the Date of an itinerary that goes on in `next`,
-// the first line of its text. The line above a reply has no label, and its date is its own.
-pub fn may_begin_itinerary(last: Entry, next: Line, labels: Labels) -> Bool {
-  last.field == :date
-    and not last.label.is_empty()
+// the first line of its text. A reply line's date is its own.
+pub fn may_begin_itinerary(form: Form, last: Entry, next: Line, labels: Labels) -> Bool {
+  form != :reply_line
+    and last.field == :date
     and not labels.is_sent(last.label)
     and split_label(next.text) is some((label, _))
     and labels.field(label) is some(:from | :to)

@@ -112,7 +112,7 @@ fn item_of(history: History, at: Size, numbers: Map<Int, Int>) -> Item {
     desk_time: history.clock.map(_ => message.desk_time?.iso_8601()),
     assumed_zone: history.clock.map(_ => message.time.assumed.map(assumed => "{assumed.name}")),
     time_doubts: time_doubts(message),
-    fields: message.entries
+    fields: message.header.entries
       .filter(entry => entry.field != :technical)
       .map(entry => Field { kind: entry.field.name, label: entry.label, value: entry.value }),
     text: history.text_of(message).join("\n"),

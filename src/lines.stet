@@ -36,6 +36,11 @@ pub fn skip_blanks(lines: [Line], start: Size) -> Size {
   start + (lines[start..].find_where(line => not line.is_blank()) else lines.size - start)
 }
 
+// Returns how deeply the first such line is quoted, or 0 if there's none.
+pub fn next_depth(lines: [Line], start: Size) -> Size {
+  lines.get(skip_blanks(lines, start))?.depth else 0
+}
+
 test "quote marks may have spaces among them" {
   line = Line(" >> >   a > b ")
   expect line.depth == 3 and line.text == "a > b"

@@ -6,7 +6,7 @@ import ./dates
 import ./fields { Entry, value_of }
 import ./headers { Header }
 import ./labels { DateOrder, Labels }
-import ./lines { Line, skip_blanks }
+import ./lines { Line, next_depth }
 import ./templates { Template }
 
 type Attribution { date: Text, sender: Text, date_order: DateOrder? }
@@ -16,7 +16,8 @@ const max_name_words = 6
 
 // Says whether a header is one or two lines that end with a colon.
 pub spec fn is_reply_line(header: Header, lines: [Line]) -> Bool {
-  header.start < header.end <= min(header.start + 2, lines.size)
+  header.form == :reply_line
+    and header.start < header.end <= min(header.start + 2, lines.size)
     and (lines[header.end - 1].text.ends_with(":") or lines[header.end - 1].text.ends_with("："))
 }
 
@@ -63,13 +64,12 @@ fn header_on(lines: [Line], start: Size, end: Size, labels: Labels) -> Header? {
   claim if result is some(header) { header.start == start and is_reply_line(header, lines) }
 
   text = try templates.without_colon(lines[start..end].map(line => line.text).join(" "))
-  depth = lines[start].depth
-  is_quote_next = (lines.get(skip_blanks(lines, end))?.depth else 0) > depth
+  is_quote_next = next_depth(lines, end) > lines[start].depth
   found = try attribution(text, is_quote_next, labels)
   Header {
+    form: :reply_line,
     start,
     end,
-    body_depth: if is_quote_next { depth + 1 } else { depth },
     entries: [
       Entry { field: :from, label: "", value: found.sender, start, end },
       Entry { field: :date, label: "", value: found.date, start, end },

@@ -41,7 +41,7 @@ test "one of the address, the date and the quote may be missing" {
   expect shown("On 3/3/26 10:15, Ann wrote:\n> Hi") == "3/3/26 10:15 / Ann / "
   expect shown("On Monday, Ann <a@b> wrote:\n> Hi") == "Monday / Ann / a@b"
   expect shown("Ann <a@b> wrote:\n> Hi") == " / Ann / a@b"
-  expect found("On 3 May 2026, Ann <a@b> wrote:\nHi")?.body_depth == 0
+  expect found("On 3 May 2026, Ann <a@b> wrote:\nHi")?.end == 1
 }
 
 test "a sentence isn't a header" {

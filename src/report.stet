@@ -76,7 +76,7 @@ fn Page.add_message(edit self, history: History, message: Message, number: Int) 
   @add(heading(message, number, history.clock is not none))
   if not message.time.is_certain() {
     doubts = message.time.doubts.map(doubt => worded(doubt, message, history)).join("; ")
-    written = value_of(message.entries, :date) else ""
+    written = value_of(message.header.entries, :date) else ""
     @add("    ? {doubts}{if written.is_empty() { "" } else { ": \"{written}\"" }}")
   } else if message.desk_time is some(converted) and converted.offset != message.time.offset {
     @add("    = {message.time.shown()}")
@@ -89,7 +89,7 @@ fn Page.add_message(edit self, history: History, message: Message, number: Int) 
   }
 
   if message.sender.doubt is some(doubt) { @add("    ? {doubt.message}") }
-  for entry in message.entries {
+  for entry in message.header.entries {
     match entry.field {
       :from | :date | :technical => {}
       :to => @add("    To: {entry.value}")

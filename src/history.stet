@@ -15,18 +15,15 @@ import ./notices
 import ./order { Node, Sent }
 import ./senders { Sender }
 import ./source { Source }
-import ./times { Minute, Time, is_surely_later }
+import ./times { Flag, Minute, Time, is_surely_later }
 
-// `is_contradicted` says that the message is dated later than one that it's nested in.
-// `seems_later` says that, short of that, the desk's clock has it later than its forwarder.
 // `touches_itinerary` says that its header's date could be the first line of one in its text.
 pub data Message {
   forwarder: Size?,
   sender: Sender,
   time: Time,
   desk_time: DeskTime?,
-  is_contradicted: Bool,
-  seems_later: Bool,
+  flag: Flag?,
   header: Header,
   touches_itinerary: Bool,
   kept: Kept,
@@ -115,7 +112,7 @@ pub fn unpack(source: Source, labels: Labels, desk: Desk? = none) -> History {
 
   // A message is flagged just when it's surely later than one that it's nested in.
   claim every at, message in result.messages {
-    message.is_contradicted == any outer in 0..at {
+    (message.flag == :later_than_forwarder) == any outer in 0..at {
       is_inside(result.messages, at, outer)
         and is_surely_later(message.time, result.messages[outer].time)
     }
@@ -250,11 +247,15 @@ pub fn unpack(source: Source, labels: Labels, desk: Desk? = none) -> History {
     sender: from[at],
     time: sent[at],
     desk_time: desk_times[at],
-    is_contradicted: ordering.is_contradicted[at],
-    seems_later: not ordering.is_contradicted[at]
-      and links[at].forwarder is some(outer)
-      and (desk_times[at], desk_times[outer]) is (some(own), some(forwarders))
-      and own.is_later_minute_than(forwarders),
+    flag: if ordering.is_contradicted[at] {
+      :later_than_forwarder
+    } else if links[at].forwarder is some(outer)
+        and (desk_times[at], desk_times[outer]) is (some(own), some(forwarders))
+        and own.is_later_minute_than(forwarders) {
+      :seems_later_than_forwarder
+    } else {
+      none
+    },
     header: links[at].header,
     touches_itinerary: touches_itinerary[at],
     kept: accounts.messages[at],

@@ -40,10 +40,7 @@ pub fn write(history: History) -> Text {
 
 // Says whether an item has its message's time and sender, with a doubt just where that has one.
 spec fn Item.stands_for(self, message: Message) -> Bool {
-  @time_doubts.is_empty()
-      == (message.time.doubts.is_empty()
-        and not message.is_contradicted
-        and not message.seems_later)
+  @time_doubts.is_empty() == (message.time.doubts.is_empty() and message.flag is none)
     and (@sender_doubt is none) == (message.sender.doubt is none)
     and (@name, @address) == (message.sender.name, message.sender.address)
 }
@@ -123,8 +120,7 @@ fn item_of(history: History, at: Size, numbers: Map<Int, Int>) -> Item {
 
 fn time_doubts(message: Message) -> List<Text> {
   var doubts = message.time.doubts.map(doubt => "{doubt.name}")
-  if message.is_contradicted { doubts.push("later_than_forwarder") }
-  if message.seems_later { doubts.push("seems_later_than_forwarder") }
+  if message.flag is some(flag) { doubts.push(flag.name) }
   doubts
 }
 

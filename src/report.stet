@@ -82,12 +82,7 @@ fn Page.add_message(edit self, history: History, message: Message, number: Int) 
     @add("    = {message.time.shown()}")
   }
 
-  if message.is_contradicted {
-    @add("    ? it's dated later than a message that forwards it")
-  } else if message.seems_later {
-    @add("    ? it seems to be later than the message that forwards it")
-  }
-
+  if message.flag is some(flag) { @add("    ? {flag.message}") }
   if message.sender.doubt is some(doubt) { @add("    ? {doubt.message}") }
   for entry in message.header.entries {
     match entry.field {
@@ -119,20 +114,12 @@ fn worded(doubt: Doubt, message: Message, history: History) -> Text {
 
 fn heading(message: Message, number: Int, has_clock: Bool) -> Text {
   // A ? follows the time, and the sender, just when it's in doubt.
-  spec time_mark = if message.time.doubts.is_empty()
-      and not message.is_contradicted
-      and not message.seems_later {
-    ""
-  } else {
-    " ?"
-  }
-
+  spec time_mark = if message.time.doubts.is_empty() and message.flag is none { "" } else { " ?" }
   spec sender_mark = if message.sender.doubt is none { "" } else { " ?" }
   claim result
     == "[{number}] {shown_time(message, has_clock)}{time_mark}  {message.sender.shown()}{sender_mark}"
 
-  is_flagged = message.is_contradicted or message.seems_later
-  when = marked(shown_time(message, has_clock), message.time.is_certain() and not is_flagged)
+  when = marked(shown_time(message, has_clock), message.time.is_certain() and message.flag is none)
   "[{number}] {when}  {marked(message.sender.shown(), message.sender.doubt is none)}"
 }
 

@@ -17,6 +17,13 @@ pub table Doubt | message: Str {
   itinerary     | "it could be the date of a trip, and not of the message"
 }
 
+// Why a time is flagged against those of the messages that forward it. The first takes two certain
+// times, and the second only two that are on the desk's clock.
+pub table Flag               | message: Str {
+  later_than_forwarder       | "it's dated later than a message that forwards it"
+  seems_later_than_forwarder | "it seems to be later than the message that forwards it"
+}
+
 // What a message's header says of its date, and whether that header may really be an itinerary.
 pub type Given = nothing | unreadable | written(Written, may_be_itinerary: Bool)
 

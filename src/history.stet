@@ -1,8 +1,6 @@
 // Turns the lines of an email into the messages that they hold.
-import ./chain
-import ./dates
+import ./chain { Chain, Link }
 import ./desk { Desk, DeskTime }
-import ./fields { value_of }
 import ./footers { is_footer }
 import ./headers { Header }
 import ./ids { ids_of }
@@ -12,10 +10,11 @@ import ./ledger { Kept, Place, Removal }
 import ./letters { Letter, Passage }
 import ./lines { Line }
 import ./notices
-import ./order { Node, Sent }
+import ./order { Node, Ordering, Sent }
 import ./senders { Sender }
 import ./source { Source }
-import ./times { Flag, Minute, Time, is_surely_later }
+import ./stamps { Stamp, given_date, is_converted_rightly, stamps_of, written_in, written_sender }
+import ./times { Flag, Time, is_surely_later }
 
 // `touches_itinerary` says that its header's date could be the first line of one in its text.
 pub data Message {
@@ -141,25 +140,7 @@ pub fn unpack(source: Source, labels: Labels, desk: Desk? = none) -> History {
   // Times are only converted for a desk, which the history names, and stay the same moment.
   claim result.clock == desk?.clock.name
   claim every message in result.messages {
-    if message.desk_time is some(converted) {
-      desk is not none and converted.is_moment_of(message.time)
-    }
-  }
-
-  // An assumed zone is always a doubt, so by the claim on the order it can't overrule the nesting.
-  claim every message in result.messages {
-    if message.time.assumed is not none {
-      desk is not none and message.time.doubts.has(:assumed_zone)
-    }
-  }
-
-  // With a desk's clock, every time that has a zone is converted, unless its year is 0 or 9999.
-  claim every message in result.messages {
-    if desk is not none
-        and (message.time.date, message.time.clock) is (some(date), some(_))
-        and 0 < date.year < 9999 {
-      (message.desk_time is none) == (message.time.offset is none and message.time.assumed is none)
-    }
+    is_converted_rightly(message.time, message.desk_time, desk)
   }
 
   // Senders are told apart by their own From fields.
@@ -195,37 +176,18 @@ pub fn unpack(source: Source, labels: Labels, desk: Desk? = none) -> History {
   }
 
   lines = source.lines.map(raw => Line(raw))
-  chain.Chain { links, places } = chain.split(lines, source.mails, labels)
+  Chain { links, places } = chain.split(lines, source.mails, labels)
   if places.size != lines.size { panic("the mails cover all of the lines") }
 
-  written = links.map(link => written_sender(link.header))
-  from = senders.identify(written)
-  touches_itinerary = List.filled_by(links.size, at => {
-    links[at].header.entries.last() is some(last)
-      and places.get(last.end) == :text(at)
-      and itineraries.may_begin_itinerary(links[at].header.form, last, lines[last.end], labels)
-  })
-
-  given = List.filled_by(links.size, at => {
-    given_date(links[at].header, touches_itinerary[at], labels)
-  })
-
-  var sent = times.settle(given)
-  if desk is some(its) {
-    sent = its.with_zones(sent, given, from, shown_forwarders(links, places))
-  }
-
+  stamps = stamps_of(links, places, lines, labels, desk)
   nodes = List.filled_by(links.size, at => Node {
     forwarder: links[at].forwarder,
-    sent: weighed(sent[at]),
+    sent: weighed(stamps[at].time),
   })
 
   ordering = order.arrange(nodes)
 
-  desk_times = sent.map(each => if desk is some(its) { its.convert(each) } else { none })
-
-  minutes = List.filled_by(links.size, at => sent[at].minutes(given[at]))
-  letters = letters_of(places, from, minutes)
+  letters = letters_of(places, stamps)
   signed = footers.find(letters, ordering.order, lines, labels)
   accounts = ledger.gather(without_signatures(places, signed), links.size)
   prove every removal in accounts.removed {
@@ -244,20 +206,12 @@ pub fn unpack(source: Source, labels: Labels, desk: Desk? = none) -> History {
 
   messages = List.filled_by(links.size, at => Message {
     forwarder: links[at].forwarder,
-    sender: from[at],
-    time: sent[at],
-    desk_time: desk_times[at],
-    flag: if ordering.is_contradicted[at] {
-      :later_than_forwarder
-    } else if links[at].forwarder is some(outer)
-        and (desk_times[at], desk_times[outer]) is (some(own), some(forwarders))
-        and own.is_later_minute_than(forwarders) {
-      :seems_later_than_forwarder
-    } else {
-      none
-    },
+    sender: stamps[at].sender,
+    time: stamps[at].time,
+    desk_time: stamps[at].desk_time,
+    flag: flag_of(at, links, stamps, ordering),
     header: links[at].header,
-    touches_itinerary: touches_itinerary[at],
+    touches_itinerary: stamps[at].touches_itinerary,
     kept: accounts.messages[at],
     depth: links[at].depth,
   })
@@ -266,8 +220,6 @@ pub fn unpack(source: Source, labels: Labels, desk: Desk? = none) -> History {
     every outer in 0..links.size {
       is_inside(messages, inner, outer) == order.is_inside(nodes, inner, outer)
     }
-  } by {
-    nests_alike(messages, nodes, inner, outer)
   }
 
   prove every one in 0..links.size {
@@ -291,7 +243,7 @@ pub fn unpack(source: Source, labels: Labels, desk: Desk? = none) -> History {
     removed: accounts.removed,
   }
 
-  prove identical(written_senders(history.messages), written)
+  prove identical(written_senders(history.messages), written_in(links))
 
   // These are the letters that the claim on signatures asks for.
   prove history.was_written_as(letters)
@@ -305,25 +257,6 @@ pub fn unpack(source: Source, labels: Labels, desk: Desk? = none) -> History {
   history
 }
 
-// The email itself forwards nothing if it has no lines, since it's then left out of the history.
-fn shown_forwarders(links: [chain.Link], places: [Place]) -> List<Size?> {
-  is_first_shown = places.any(place => place is :header(0) | :text(0))
-  links.map(link => if link.forwarder == 0 and not is_first_shown { none } else { link.forwarder })
-}
-
-// The prover can do without this, but it shows why the two nestings agree: by induction on a
-// message's forwarders.
-proof fn nests_alike(messages: [Message], nodes: [Node], inner: Size, outer: Size) {
-  require nodes.size == messages.size and inner < nodes.size
-  require every at, node in nodes { node.forwarder == messages[at].forwarder }
-  decreases inner
-  claim is_inside(messages, inner, outer) == order.is_inside(nodes, inner, outer)
-
-  if nodes[inner].forwarder is some(next) and next < inner {
-    nests_alike(messages, nodes, next, outer)
-  }
-}
-
 // Says whether each letter has, in order, just the lines that are placed as its message's text.
 spec fn are_placed(letters: [Letter], places: [Place]) -> Bool {
   every at, letter in letters {
@@ -333,19 +266,26 @@ spec fn are_placed(letters: [Letter], places: [Place]) -> Bool {
   }
 }
 
-fn letters_of(places: [Place], from: [Sender], minutes: [List<Minute>]) -> List<Letter> {
-  proved require minutes.size == from.size
-  claim are_from(result, from) and are_placed(result, places)
-  claim every at, letter in result { letter.minutes == minutes[at] }
+fn letters_of(places: [Place], stamps: [Stamp]) -> List<Letter> {
+  claim are_from(result, stamps.map(stamp => stamp.sender)) and are_placed(result, places)
+  claim every at, letter in result { letter.minutes == stamps[at].minutes }
 
-  kept = ledger.gather(places, from.size).messages
-  sender_ids = ids_of(from.map(sender => sender.key))
-  List.filled_by(from.size, at => Letter {
-    sender: from[at].key.map(_ => sender_ids[at]),
-    name: from[at].name,
+  kept = ledger.gather(places, stamps.size).messages
+  sender_ids = ids_of(stamps.map(stamp => stamp.sender.key))
+  List.filled_by(stamps.size, at => Letter {
+    sender: stamps[at].sender.key.map(_ => sender_ids[at]),
+    name: stamps[at].sender.name,
     lines: kept[at].text,
-    minutes: minutes[at],
+    minutes: stamps[at].minutes,
   })
+}
+
+fn flag_of(at: Size, links: [Link], stamps: [Stamp], ordering: Ordering) -> Flag? {
+  if ordering.is_contradicted[at] { return :later_than_forwarder }
+
+  forwarders = try stamps[try links[at].forwarder].desk_time
+  own = try stamps[at].desk_time
+  if own.is_later_minute_than(forwarders) { :seems_later_than_forwarder } else { none }
 }
 
 fn without_signatures(take places: List<Place>, footers: [List<Size>]) -> List<Place> {
@@ -380,20 +320,6 @@ spec fn may_become(was: Place, now: Place, footers: [List<Size>], line: Size) ->
 
 fn written_senders(messages: [Message]) -> List<senders.Written> {
   messages.map(message => written_sender(message.header))
-}
-
-fn written_sender(header: Header) -> senders.Written {
-  senders.read(value_of(header.entries, :from) else "")
-}
-
-fn given_date(header: Header, touches_itinerary: Bool, labels: Labels) -> times.Given {
-  text = value_of(header.entries, :date) else return :nothing
-  if text.is_empty() { return :nothing }
-  written = dates.read(text, labels, header.date_order) else return :unreadable
-  may_be_trip = touches_itinerary
-    or itineraries.may_be_itinerary(header.entries, labels)
-    or itineraries.has_date_after_unlisted(header.entries, labels)
-  :written(written, may_be_trip)
 }
 
 fn weighed(time: Time) -> Sent {

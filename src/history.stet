@@ -1,12 +1,11 @@
 // Turns the lines of an email into the messages that they hold.
 import ./chain { Chain, Link }
 import ./desk { Desk, DeskTime }
-import ./footers { is_footer }
+import ./footers { are_from, is_footer, is_removed_from }
 import ./headers { Header }
-import ./ids { ids_of }
 import ./itineraries
 import ./labels { Labels }
-import ./ledger { Kept, Place, Removal }
+import ./ledger { Kept, Removal }
 import ./letters { Letter, Passage }
 import ./lines { Line }
 import ./notices
@@ -65,30 +64,20 @@ spec fn may_precede(messages: [Message], first: Int, second: Int) -> Bool {
     }
 }
 
-// Says whether each known sender has its own number, which is on all of its letters.
-spec fn are_from(letters: [Letter], from: [Sender]) -> Bool {
-  letters.size == from.size and every at, letter in letters {
-    (letter.sender is none) == (from[at].key is none) and every other in 0..letters.size {
-      (letter.sender == letters[other].sender) == (from[at].key == from[other].key)
-    }
-  }
-}
-
 // Says whether the letters are the messages as they were before their signatures were removed.
 spec fn History.was_written_as(self, letters: [Letter]) -> Bool {
   are_from(letters, @messages.map(message => message.sender)) and every at, letter in letters {
     @messages[at].time.is_among(letter.minutes)
       and ledger.is_rising(letter.lines)
       and every line: Size {
-        letter.lines.has(line) == (@messages[at].kept.text.has(line) or @is_signature(line, at))
+        letter.lines.has(line)
+          == (@messages[at].kept.text.has(line) or is_removed_from(@removed, at, line))
       }
   }
 }
 
-spec fn History.is_signature(self, line: Size, at: Int) -> Bool {
-  any removal in @removed {
-    removal.line == line and removal.reason is :signature(its) and its == at
-  }
+fn written_senders(messages: [Message]) -> List<senders.Written> {
+  messages.map(message => written_sender(message.header))
 }
 
 pub fn unpack(source: Source, labels: Labels, desk: Desk? = none) -> History {
@@ -187,23 +176,8 @@ pub fn unpack(source: Source, labels: Labels, desk: Desk? = none) -> History {
 
   ordering = order.arrange(nodes)
 
-  letters = letters_of(places, stamps)
-  signed = footers.find(letters, ordering.order, lines, labels)
-  accounts = ledger.gather(without_signatures(places, signed), links.size)
-  prove every removal in accounts.removed {
-    if removal.reason is :signature(at) { at < signed.size and signed[at].has(removal.line) }
-  }
-
-  prove every at, letter in letters {
-    every line in letter.lines { signed[at].has(line) != accounts.messages[at].text.has(line) }
-  }
-
-  prove every at, lost in signed {
-    if not lost.is_empty() {
-      any line in letters[at].lines { accounts.messages[at].text.has(line) }
-    }
-  }
-
+  letters = footers.letters_of(places, stamps)
+  accounts = footers.remove(letters, places, ordering.order, lines, labels)
   messages = List.filled_by(links.size, at => Message {
     forwarder: links[at].forwarder,
     sender: stamps[at].sender,
@@ -257,69 +231,12 @@ pub fn unpack(source: Source, labels: Labels, desk: Desk? = none) -> History {
   history
 }
 
-// Says whether each letter has, in order, just the lines that are placed as its message's text.
-spec fn are_placed(letters: [Letter], places: [Place]) -> Bool {
-  every at, letter in letters {
-    ledger.is_rising(letter.lines) and every line: Size {
-      letter.lines.has(line) == (line < places.size and places[line] is :text(its) and its == at)
-    }
-  }
-}
-
-fn letters_of(places: [Place], stamps: [Stamp]) -> List<Letter> {
-  claim are_from(result, stamps.map(stamp => stamp.sender)) and are_placed(result, places)
-  claim every at, letter in result { letter.minutes == stamps[at].minutes }
-
-  kept = ledger.gather(places, stamps.size).messages
-  sender_ids = ids_of(stamps.map(stamp => stamp.sender.key))
-  List.filled_by(stamps.size, at => Letter {
-    sender: stamps[at].sender.key.map(_ => sender_ids[at]),
-    name: stamps[at].sender.name,
-    lines: kept[at].text,
-    minutes: stamps[at].minutes,
-  })
-}
-
 fn flag_of(at: Size, links: [Link], stamps: [Stamp], ordering: Ordering) -> Flag? {
   if ordering.is_contradicted[at] { return :later_than_forwarder }
 
   forwarders = try stamps[try links[at].forwarder].desk_time
   own = try stamps[at].desk_time
   if own.is_later_minute_than(forwarders) { :seems_later_than_forwarder } else { none }
-}
-
-fn without_signatures(take places: List<Place>, footers: [List<Size>]) -> List<Place> {
-  proved require every at, lost in footers {
-    every line in lost { places.get(line) == :text(at) }
-  }
-
-  claim result.size == (old places).size
-  claim every line, place in result { may_become((old places)[line], place, footers, line) }
-  claim are_removed(footers, result)
-
-  for message, found in footers {
-    for removed in found { places[removed] = :removed(:signature(message)) }
-  }
-
-  places
-}
-
-spec fn are_removed(footers: [List<Size>], places: [Place]) -> Bool {
-  every lost in footers {
-    every line in lost { places.get(line) is some(:removed(_)) }
-  }
-}
-
-spec fn may_become(was: Place, now: Place, footers: [List<Size>], line: Size) -> Bool {
-  now == was
-    or (now is :removed(:signature(at))
-      and was == :text(at)
-      and at < footers.size
-      and footers[at].has(line))
-}
-
-fn written_senders(messages: [Message]) -> List<senders.Written> {
-  messages.map(message => written_sender(message.header))
 }
 
 fn weighed(time: Time) -> Sent {

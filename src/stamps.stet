@@ -47,15 +47,21 @@ pub fn stamps_of(
   claim result.size == links.size
   claim every at, stamp in result {
     stamp.sender.is_true_to(written_sender(links[at].header))
-      and stamp.sender.is_rightly_known(written_sender(links[at].header), written_in(links))
       and stamp.time.is_true_to(given_date(links[at].header, stamp.touches_itinerary, labels))
       and stamp.touches_itinerary == is_touching(links[at].header, at, places, lines, labels)
       and stamp.time.is_among(stamp.minutes)
   }
 
+  claim any all: List<senders.Written> {
+    all.size == links.size and every at, stamp in result {
+      all[at] == written_sender(links[at].header) and stamp.sender.is_rightly_known(all[at], all)
+    }
+  }
+
   claim every stamp in result { is_converted_rightly(stamp.time, stamp.desk_time, desk) }
 
-  from = senders.identify(written_in(links))
+  written = links.map(link => written_sender(link.header))
+  from = senders.identify(written)
   touching =
     List.filled_by(links.size, at => is_touching(links[at].header, at, places, lines, labels))
   given = List.filled_by(links.size, at => given_date(links[at].header, touching[at], labels))
@@ -71,10 +77,6 @@ pub fn stamps_of(
     touches_itinerary: touching[at],
     minutes: sent[at].minutes(given[at]),
   })
-}
-
-pub fn written_in(links: [Link]) -> List<senders.Written> {
-  links.map(link => written_sender(link.header))
 }
 
 // Returns whether a message's text goes on from its header's date as an itinerary would.

@@ -99,24 +99,39 @@ fn weighed(time: Time) -> Sent {
 }
 
 // Puts together what each step found out about each message.
-fn messages_of(links: [Link], stamps: [Stamp], ordering: Ordering, kept: [Kept]) -> List<Message> {
-  List.filled_by(links.size, at => Message {
-    forwarder: links[at].forwarder,
-    sender: stamps[at].sender,
-    time: stamps[at].time,
-    desk_time: stamps[at].desk_time,
-    flag: flag_of(at, links, stamps, ordering),
-    header: links[at].header,
-    touches_itinerary: stamps[at].touches_itinerary,
-    kept: kept[at],
-    depth: links[at].depth,
-  })
+fn messages_of(
+  take links: List<Link>,
+  stamps: [Stamp],
+  ordering: Ordering,
+  kept: [Kept],
+) -> List<Message> {
+  claim result.size == (old links).size
+  claim every at, message in result {
+    (message.sender, message.time, message.kept) == (stamps[at].sender, stamps[at].time, kept[at])
+  }
+
+  var messages = List<Message>()
+  for at, link in take links {
+    messages.push(Message {
+      forwarder: link.forwarder,
+      sender: stamps[at].sender,
+      time: stamps[at].time,
+      desk_time: stamps[at].desk_time,
+      flag: flag_of(at, link.forwarder, stamps, ordering),
+      touches_itinerary: stamps[at].touches_itinerary,
+      kept: kept[at],
+      depth: link.depth,
+      header: link.header,
+    })
+  }
+
+  messages
 }
 
-fn flag_of(at: Size, links: [Link], stamps: [Stamp], ordering: Ordering) -> Flag? {
+fn flag_of(at: Size, forwarder: Size?, stamps: [Stamp], ordering: Ordering) -> Flag? {
   if ordering.is_contradicted[at] { return :later_than_forwarder }
 
-  forwarders = try stamps[try links[at].forwarder].desk_time
+  forwarders = try stamps[try forwarder].desk_time
   own = try stamps[at].desk_time
   if own.is_later_minute_than(forwarders) { :seems_later_than_forwarder } else { none }
 }

@@ -109,3 +109,21 @@ pub fn nested_chain(messages: [(Closed, Text)]) -> NestedChain {
 pub fn order_in(shown: Str) -> List<Int> {
   shown.lines().filter_map(line => (try line.strip_prefix("    | ")).to_int())
 }
+
+// Two senders with one name, and that name alone, which could be either.
+pub table Writer | written: Str {
+  hotel          | "Desk <desk@hotel.example>"
+  airline        | "Desk <desk@air.example>"
+  unknown        | "Desk"
+}
+
+// The ways that a message can be signed off.
+pub table SignOff | text: Str {
+  closing         | "Regards\n\n"
+  touching        | "Regards\n"
+  dashes          | "--\n"
+  name            | "Desk\n\n"
+}
+
+// There are few, so that messages often share one.
+pub type Hour = Int where 1 <= it <= 4

@@ -1,4 +1,6 @@
-import ./helpers { unpacked, with_list }
+import ./helpers { Hour, Writer, unpacked, with_list }
+import ./history { Message }
+import ./ledger { Kept }
 
 // Returns what the report shows of each text, with its lines joined by slashes.
 fn left_of_each(written: [(Str, Str)]) -> List<Text> {
@@ -79,4 +81,106 @@ test "a notice goes even from two messages of the same minute" {
   email = "{header}\n\nOne\nRegards\n\n{notice}\n\n{header}\n\nTwo\nRegards\n\n{second}"
   history = unpacked(email, with_list("footer = Take care"))
   expect history.shown[1] == ["One", "Regards"]
+}
+
+// The lines of a drawn message. Those that `opens` begin with a phrase by themselves.
+table Said | text: Str                | opens: Bool = false {
+  blank    | ""
+  news     | "No rooms."
+  greeting | "Dear Bo,"
+  closing  | "Kind regards"
+  flight   | "It leaves at 10:15."
+  caution  | "CAUTION: from outside." | true
+  law      | "Cautión:  law of 3 May" | true
+  head     | "Sent from"
+  tail     | "my phone"
+  phone    | "Sent from my phone"     | true
+}
+
+data Noticed { from: Writer, hour: Hour, has_zone: Bool, is_quoted: Bool, own: List<Said> }
+
+fn is_listed(paragraph: [Said]) -> Bool { paragraph is [:head, :tail, ..] or paragraph[0].opens }
+
+fn plain_key(said: [Said]) -> Text { said.map(each => each.text.replace(" ", "")).join("") }
+
+fn has_passage(text: [Said], passage: [Said]) -> Bool {
+  for size in 1..text.size + 1 {
+    for start in 0..text.size - size + 1 {
+      if plain_key(text[start..start + size]) == plain_key(passage) { return true }
+    }
+  }
+
+  false
+}
+
+test "the phrases remove repeated notices, whole, and change nothing else" (
+  drawn: List<Noticed>,
+  top: Said?,
+  bottom: List<Said>,
+) {
+  var email = "", texts = List<List<Said>>(), starts = List<Int>()
+  for from in [Writer.hotel, :airline] { email.add("From: {from.written}\nSent: today\n\n") }
+  for each in drawn {
+    // Messages seldom have the same notice by chance, so they share a top and a bottom.
+    text = [top else :blank, :blank] + each.own.first_items(6) + [:blank] + bottom.first_items(4)
+    quote = if each.is_quoted { "> " } else { "" }
+    zone = if each.has_zone { " +0100" } else { "" }
+    email.add("\n{quote}From: {each.from.written}\n{quote}Subject: Hi\n")
+    email.add("{quote}Date: 3 May 2026 {each.hour}:00{zone}\n{quote}\n")
+    starts.push(email.count("\n"))
+    for said in text { email.add("{quote}{said.text}\n") }
+    texts.push(text)
+  }
+
+  before = unpacked(email)
+  after = unpacked(email, with_list("footer = caution: | Sent from my"))
+  expect after.order == before.order and after.messages.size == 3 + drawn.size
+
+  // These lines would go but for a shared minute or a changed label, which don't save a notice.
+  letters = List.filled_by(before.messages.size, at => Letter {
+    sender: if at < 3 or drawn[at - 3].from == :unknown {
+      none
+    } else {
+      Size(Int(drawn[at - 3].from))
+    },
+    name: "Desk",
+    lines: (
+      before.messages[at].kept.text
+        + before.removed.filter(each => each.reason == :signature(at)).map(each => each.line)
+    ).sorted(),
+  })
+
+  lines = email.lines().map(raw => Line(raw))
+  survey = Survey(letters, before.order, lines, labels.built_in)
+  endings = repeats.find(survey, survey.same_text, letters, lines, labels.built_in)
+  filled = texts.map(text => text.filter(said => said != :blank))
+  for at, text in texts {
+    was = before.messages[3 + at]
+    var expected = List<Size>(), first_notice = List<Size>(), start = 0
+    for paragraph in text.split_where(said => said == :blank) {
+      own = List.filled_by(paragraph.size, n => Size(starts[at] + start + n))
+      start += paragraph.size + 1
+      if paragraph.is_empty() { continue }
+
+      stayed = own.filter(line => was.kept.text.has(line))
+      if not is_listed(paragraph) {
+        expected.extend(stayed)
+        continue
+      }
+
+      is_repeated = drawn[at].from != :unknown and any other in 0..drawn.size {
+        drawn[other].from == drawn[at].from
+          and plain_key(filled[other]) != plain_key(filled[at])
+          and has_passage(filled[other], paragraph)
+      }
+
+      if first_notice.is_empty() { first_notice = own }
+      is_ending = own.all(line => endings[3 + at].has(line))
+      if not is_repeated and not is_ending { expected.extend(own) }
+    }
+
+    kept = Kept { ..was.kept, text: if expected.is_empty() { first_notice } else { expected } }
+    expect after.messages[3 + at] == Message { ..was, kept }
+    expect kept.text.is_empty() == filled[at].is_empty()
+  }
 }

@@ -1,8 +1,8 @@
-import ./helpers { letters_from }
+import ./helpers { Hour, SignOff, letters_from, unpacked }
 
 // Returns what is left of each text, with its lines joined by slashes. Each comes with its sender,
 // and the oldest is first.
-fn left_of_each(written: [(Str, Str)]) -> List<Text> {
+pub fn left_of_each(written: [(Str, Str)]) -> List<Text> {
   (letters, lines) = letters_from(written)
   oldest_first = List.filled_by(letters.size, at => Size(at))
   found =
@@ -15,7 +15,7 @@ fn left_of_each(written: [(Str, Str)]) -> List<Text> {
   })
 }
 
-fn left_of(first: Str, second: Str) -> List<Text> {
+pub fn left_of(first: Str, second: Str) -> List<Text> {
   left_of_each([("ann", first), ("ann", second)])
 }
 
@@ -107,11 +107,6 @@ test "a message keeps its first words, even after a greeting" {
     == ["Hi Bo/No rooms.", "Hi, any news?/No rooms./Desk"]
 }
 
-test "two copies of one message aren't a repetition" {
-  text = "Hello\n\nNo rooms.\n\nDesk"
-  expect left_of(text, text) == ["Hello/No rooms./Desk", "Hello/No rooms./Desk"]
-}
-
 table Phrase | text: Str {
   blank      | ""
   news       | "news"
@@ -165,37 +160,132 @@ test "what a traveler needs stays, wherever it is among the lines of a signature
   expect left_of("One\n\n{ending}", "Two\n\n{ending}").all(left => left.contains(detail))
 }
 
-test "a copy with a warning on top isn't a repetition" {
-  text = "Dear Ann,\n\nWe have news.\n\nYour room is cancelled."
-  expect left_of("CAUTION: external.\n\n{text}", text).all(left => left.ends_with("cancelled."))
+// A From field, and who it really is. A bare "Desk" could be the hotel's or the airline's.
+pub table From   | written: Str                     | person: Str? = none {
+  ann            | "Ann Lee <ann@lee.example>"      | "ann"
+  ann_shouted    | "ANN@LEE.EXAMPLE"                | "ann"
+  ann_in_outlook | "Lee [mailto:ann@lee.example]"   | "ann"
+  ann_by_name    | "ann lee"                        | "ann"
+  near_ann       | "ann@lee.example.net"            | "other"
+  ann_as_a_name  | "ａｎｎ＠ｌｅｅ．ｅｘａｍｐｌｅ" | "wide"
+  hotel          | "Desk <desk@hotel.example>"      | "hotel"
+  airline        | "Desk <desk@air.example>"        | "airline"
+  for_airline    | "x@y for <desk@air.example>"     | "airline"
+  desk           | "Desk"
+  bo             | "Bo"                             | "bo"
+  nobody         | "<>"
 }
 
-type Paragraphs = Int where 0 <= it <= 3
+// These tie the bare names to their addresses, and have no text to repeat.
+const introductions = [From.ann, :hotel, :airline]
 
-fn paragraphs(word: Str, count: Paragraphs) -> Text {
-  List.filled_by(count, at => "{word} {at}\n\n").join("")
+// Returns for each message the lines that are left, and those that were removed as its signature.
+pub fn parts_of_each(messages: [(From, Text)]) -> List<(List<Text>, List<Text>)> {
+  var text = ""
+  for from in introductions { text.add(written_by(from, "")) }
+  for (from, body) in messages { text.add(written_by(from, body)) }
+
+  history = unpacked(text)
+  first = 1 + introductions.size
+  List.filled_by(messages.size, at => (history.left[first + at], history.lost[first + at]))
 }
 
-test "what's added around a copy takes nothing from the message" {
-  text = "Dear Ann,\n\nNews\n\n{paragraphs("Point", each(1..=3))}"
-  wrapped = paragraphs("Warning", each(0..=2)) + text + paragraphs("Footer", each(0..=2))
-  (first, second) = each((text[..], wrapped[..]), (wrapped[..], text[..]))
-  for left in left_of(first, second) { expect left.contains(text.trim().replace("\n\n", "/")) }
+fn written_by(from: From, body: Str) -> Text {
+  "From: {from.written}\nSent: today\nSubject: Hi\n\n{body}\n\n"
 }
 
-test "a footer still goes if a third message has it, whatever their order" {
-  (one, copied, other) =
-    ("One\n\nNo liability.", "Warning\n\nOne\n\nNo liability.", "Two\n\nNo liability.")
-  texts = each([one, copied, other], [copied, other, one], [other, one, copied])
-  expect left_of_each(texts.map(text => ("ann", text))).map(left => left.contains("liability"))
-    == [false, false, true]
+test "a footer goes just when one known person wrote both messages" {
+  (one, other) = (each(From.all), each(From.all))
+  footer = "No liability{" and so on".repeat(10)}."
+  parts = parts_of_each([(one, "One\n\n{footer}"), (other, "Two\n\n{footer}")])
+  is_same = one.person is not none and one.person == other.person
+  for at, first in ["One", "Two"] {
+    (left, removed) = parts[at]
+    expect left.join("/") == if is_same { first } else { "{first}/{footer}" }
+    expect removed.join("/") == if is_same { footer } else { "" }
+  }
 }
 
-test "a footer still goes if one message has nothing else" {
-  footer = "The Rex\n\nNo liability."
-  expect left_of_each([
-    ("ann", footer),
-    ("ann", "One\n\n{footer}"),
-    ("ann", "Two\n\n{footer}"),
-  ])[1..] == ["One", "Two/The Rex/No liability."]
+// A line of a message. Notes that differ in one character must not be taken for each other.
+type Drawn = blank | note(Digit) | stock(Stock)
+type Digit = Int where 0 <= it <= 2
+
+// Lines that have a meaning of their own.
+table Stock  | text: Str {
+  greeting   | "Dear Bo,"
+  closing    | "Kind regards"
+  dashes     | "--"
+  name       | "Ann Lee"
+  postscript | "P.S. No lift."
+  flight     | "It leaves at 10:15."
+}
+
+fn Drawn.text(self) -> Text {
+  match self {
+    :blank => ""
+    :note(digit) => "Gate {digit}."
+    :stock(stock) => stock.text
+  }
+}
+
+test "only what a person repeats is removed, and never a first line" (
+  drawn: List<(From, List<Drawn>, Bool)>,
+  ending: List<Drawn>,
+) {
+  // Messages seldom end alike by chance, so some get the same ending.
+  texts = drawn.map(((_, own, has_ending)) => {
+    (if has_ending { own + [:blank] + ending } else { own }).map(line => line.text())
+  })
+
+  parts = parts_of_each(List.filled_by(drawn.size, at => (drawn[at].0, texts[at].join("\n"))))
+  words = texts.map(text => text.filter(line => line != ""))
+  for at, (from, _, _) in drawn {
+    (left, removed) = parts[at]
+    expect (left + removed).sorted() == words[at].sorted()
+    expect left.first() == words[at].first()
+    alike = List
+      .filled_by(drawn.size, other => other)
+      .filter(other => drawn[other].0.person == from.person and words[other] != words[at])
+    for line in removed {
+      expect from.person is not none and alike.any(other => words[other].has(line))
+    }
+  }
+}
+
+test "endings that differ in one letter, digit or sign aren't a repetition" {
+  signs = "0123456789abcdefghijklmnopqrstuvwxyz+-.,€$ж東".char_list()
+  parts = parts_of_each(signs.map(sign => (From.ann, "Note {Int(sign)}\n\nGate {sign} now")))
+  expect parts.all(((left, removed)) => left.size == 2 and removed.is_empty())
+}
+
+// A paragraph that may end a message.
+table Last    | text: Str                              | words: Int {
+  instruction | "Do not go to the airport. Wait here." | 8
+  phone       | "Sent from my phone"                   | 4
+  longest     | "a b c d e f g h i j k l m n o p q r s t u v w x y z a b c" | 29
+  small_print | "z y x w v u t s r q p o n m l k j i h g f e d c b a z y x w" | 30
+}
+
+data Ended { is_airline: Bool, hour: Hour, sign_off: SignOff?, last: Last }
+
+test "a short ending that's never below a sign-off is still read, where it's latest" (
+  drawn: List<Ended>,
+) {
+  var text = ""
+  for at, each in drawn {
+    from = if each.is_airline { From.airline } else { From.hotel }
+    text.add("From: {from.written}\nSent: 3 May 2026 {each.hour}:00 +0000\n\nNews {at}.\n\n")
+    text.add("{each.sign_off?.text else ""}{each.last.text}\n\n")
+  }
+
+  history = unpacked(text)
+  for position, message in history.order {
+    own = drawn[message - 1]
+    alike = drawn.filter(each => each.is_airline == own.is_airline and each.last == own.last)
+    is_latest = not history.order[position + 1..].any(later => alike.has(drawn[later - 1]))
+    may_be_news = own.last.words < 30 and alike.all(each => each.sign_off is none)
+    left = history.left[message]
+    are_copies = alike.all(each => each.hour == own.hour)
+    expect left.join("\n").ends_with(own.last.text) == (are_copies or (may_be_news and is_latest))
+  }
 }

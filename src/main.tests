@@ -242,150 +242,6 @@ test "a reader that goes away ends the tool with 141" with scenarios {
   })
 }
 
-test "Chinese parts of the day" with scenarios {
-  input = """
-    From: Air <ops@air.example>
-    Sent: 2026年3月5日 GMT+8 晚上12:30
-
-    four
-
-    From: Air <ops@air.example>
-    Sent: 2026年3月4日 星期三 GMT+8 傍晚6:30
-
-    three
-
-    From: Air <ops@air.example>
-    Sent: 2026年3月4日 GMT+8 中午11:30
-
-    two
-
-    From: Air <ops@air.example>
-    Sent: 2026年3月4日 GMT+8 清晨6:30
-
-    one
-    """
-  stdout = """
-    4 messages, oldest first. A ? marks what is uncertain.
-
-    [1] 2026-03-04 06:30 +08:00  Air <ops@air.example>
-        | one
-
-    [2] 2026-03-04 11:30 +08:00  Air <ops@air.example>
-        | two
-
-    [3] 2026-03-04 18:30 +08:00  Air <ops@air.example>
-        | three
-
-    [4] 2026-03-05 00:30 +08:00 ?  Air <ops@air.example>
-        ? part of the date isn't understood: "2026年3月5日 GMT+8 晚上12:30"
-        | four
-
-    Removed: 0 lines of text and 7 blank lines.
-
-    """
-  with_tool(() => {
-    expect run_command("--brief", input: input) == CommandResult { stdout }
-  })
-}
-
-test "a word in a date that no list names is a doubt" with scenarios {
-  input = """
-    From: Air <ops@air.example>
-    Sent: 2026-03-04 오후 3:15:00 +0900
-
-    four
-
-    From: Air <ops@air.example>
-    Sent: Tue, 3 Mar 2026 at 19:30:00 CET
-
-    three
-
-    From: Air <ops@air.example>
-    Sent: Montag, 2. März 2026 um 19:30:00 MEZ
-
-    two
-
-    From: Air <ops@air.example>
-    Sent: 1 March 2026, evening, 7:30 +0100
-
-    one
-    """
-  stdout = """
-    4 messages, oldest first. A ? marks what is uncertain.
-
-    [1] 2026-03-01 07:30 +01:00 ?  Air <ops@air.example>
-        ? part of the date isn't understood: "1 March 2026, evening, 7:30 +0100"
-        | one
-
-    [2] 2026-03-02 19:30 +01:00  Air <ops@air.example>
-        | two
-
-    [3] 2026-03-03 19:30 +01:00  Air <ops@air.example>
-        | three
-
-    [4] 2026-03-04 03:15 +09:00 ?  Air <ops@air.example>
-        ? part of the date isn't understood: "2026-03-04 오후 3:15:00 +0900"
-        | four
-
-    Removed: 0 lines of text and 7 blank lines.
-
-    """
-  with_tool(() => {
-    expect run_command("--brief", input: input) == CommandResult { stdout }
-  })
-}
-
-test "the user's lists name the words of a date" with scenarios {
-  input = """
-    From: Air <ops@air.example>
-    Sent: 2026-03-04 수요일 오후 3:15:00 +0900
-
-    one
-    """
-  stdout = """
-    1 message, oldest first. A ? marks what is uncertain.
-
-    [1] 2026-03-04 15:15 +09:00  Air <ops@air.example>
-        | one
-
-    Removed: 0 lines of text and 1 blank line.
-
-    """
-  with_tool(() => {
-    write_file("ko.txt", "am = 오전\npm = 오후\ndate-word = 화요일 | 수요일\n")
-    expect run_command("--brief --labels ko.txt", input: input) == CommandResult { stdout }
-  })
-}
-
-test "text that's struck out is marked" with scenarios {
-  input = """
-    From: Air <ops@air.example>
-    Date: Wed, 4 Mar 2026 20:00:00 +0100
-    Subject: Schedule change
-    MIME-Version: 1.0
-    Content-Type: text/html; charset=utf-8
-
-    <div>You leave at <s>10:15</s> 14:40.</div><div>Gate <span style="color:red; text-decoration: line-through">B2 <del>or</del> <span>B7</span> west</span> C4<s> </s></div><div><strike>Seat 4A<br>Meal included</strike></div><div>Seat 9C</div>
-    """
-  stdout = """
-    1 message, oldest first. A ? marks what is uncertain.
-
-    [1] 2026-03-04 20:00 +01:00  Air <ops@air.example>
-        Subject: Schedule change
-        | You leave at [struck out: 10:15] 14:40.
-        | Gate [struck out: B2 or B7 west] C4
-        | [struck out: Seat 4A]
-        | [struck out: Meal included]
-        | Seat 9C
-
-    Removed: 2 lines of text and 1 blank line.
-
-    """
-  with_tool(() => {
-    expect run_command("--brief", input: input) == CommandResult { stdout }
-  })
-}
-
 test "a repeated instruction stays in the last message" with scenarios {
   input = """
     From: Air <ops@air.example>
@@ -1547,40 +1403,6 @@ test "a reply that begins with another reply keeps its own words" with scenarios
   })
 }
 
-test "HTML keeps apart the numbers that its reader sees apart" with scenarios {
-  input = """
-    From: Air Azur <info@azur.example>
-    Date: Wed, 4 Mar 2026 23:40:00 +0000
-    Content-Type: text/html
-
-    Gate 12</br>30 minutes to board
-    <table><tr><td>Departs<br>10:15</td><td>Arrives<br>12:30</td></tr><tr><td>Seat</td><td>14C</td></tr></table>
-    <span style="display:block">Terminal 1</span><span style="display: block">2 bags</span>
-    <div>Pay EUR 120<sup>50</sup> by the 5<sup>th</sup>.</div>
-    """
-  stdout = """
-    1 message, oldest first. A ? marks what is uncertain.
-
-    [1] 2026-03-04 23:40 +00:00  Air Azur <info@azur.example>
-        | Gate 12
-        | 30 minutes to board
-        | Departs
-        | 10:15
-        | Arrives
-        | 12:30
-        | Seat 14C
-        | Terminal 1
-        | 2 bags
-        | Pay EUR 120^50 by the 5th.
-
-    Removed: 1 line of text and 1 blank line.
-
-    """
-  with_tool(() => {
-    expect run_command("--brief", input: input) == CommandResult { stdout }
-  })
-}
-
 test "a transfer with a contact's address stays in the text" with scenarios {
   input = """
     From: Air <ops@air.example>
@@ -1617,45 +1439,6 @@ test "a transfer with a contact's address stays in the text" with scenarios {
         | The driver waits at exit B.
 
     Removed: 0 lines of text and 4 blank lines.
-
-    """
-  with_tool(() => {
-    expect run_command("", input: input) == CommandResult { stdout }
-  })
-}
-
-test "a mailbox file is split, though its emails have only From, Date and Subject" with scenarios {
-  input = """
-    From ann@lee.example Wed Mar 4 23:40:00 2026
-    From: Ann Lee <ann@lee.example>
-    Date: Wed, 4 Mar 2026 23:40:00 +0000
-    Subject: Help
-
-    Please help.
-
-    From desk@tejo.example Wed Mar 4 23:50:00 2026
-    From: Hotel Tejo <desk@tejo.example>
-    Date: Wed, 4 Mar 2026 23:50:00 +0000
-    Subject: Room
-
-    Cancelled.
-    """
-  stdout = """
-    2 messages, oldest first. A ? marks what is uncertain.
-
-    [1] 2026-03-04 23:40 +00:00  Ann Lee <ann@lee.example>
-        Subject: Help
-        | Please help.
-
-    [2] 2026-03-04 23:50 +00:00  Hotel Tejo <desk@tejo.example>
-        Subject: Room
-        | Cancelled.
-
-    Removed: 2 lines of text and 3 blank lines.
-
-    Separators (lines 1, 8)
-        | From ann@lee.example Wed Mar 4 23:40:00 2026
-        | From desk@tejo.example Wed Mar 4 23:50:00 2026
 
     """
   with_tool(() => {

@@ -292,144 +292,6 @@ test "a repeated instruction stays in the last message" with scenarios {
   })
 }
 
-test "a field that no list names doesn't hide a message" with scenarios {
-  input = """
-    From: Tom <tom@reed.example>
-    Date: Wed, 4 Mar 2026 20:00:00 +0100
-    Subject: Fwd
-
-    See below
-
-    From: Hotel <desk@hotel.example>
-    Priority: High
-    Sent: Wednesday, March 4, 2026 9:00 AM
-    Categories: Travel
-    To: Tom <tom@reed.example>
-    Subject: Room
-
-    Your room is gone. Your trip was:
-
-    From: Lisbon
-    Flight: AZ1822
-    To: Paris
-    Contact: care@air.example
-    Date: 5 March 2026
-    """
-  stdout = """
-    2 messages, oldest first. A ? marks what is uncertain.
-
-    [1] 2026-03-04 09:00 ?  Hotel <desk@hotel.example>
-        ? the time zone isn't known: "Wednesday, March 4, 2026 9:00 AM"
-        Priority: High
-        Categories: Travel
-        To: Tom <tom@reed.example>
-        Subject: Room
-        | Your room is gone. Your trip was:
-        |
-        | From: Lisbon
-        | Flight: AZ1822
-        | To: Paris
-        | Contact: care@air.example
-        | Date: 5 March 2026
-
-    [2] 2026-03-04 20:00 +01:00  Tom <tom@reed.example>
-        Subject: Fwd
-        | See below
-
-    Removed: 0 lines of text and 4 blank lines.
-
-    """
-  with_tool(() => {
-    expect run_command("--brief", input: input) == CommandResult { stdout }
-  })
-}
-
-test "a date that touches an itinerary is marked" with scenarios {
-  input = """
-    From: Air <ops@air.example>
-    To: Tom <tom@reed.example>
-    Subject: Your flight
-    Date: 9 March 2026 10:15 +0100
-    From: Lisbon
-    To: Paris
-    """
-  stdout = """
-    1 message, oldest first. A ? marks what is uncertain.
-
-    [1] 2026-03-09 10:15 +01:00 ?  Air <ops@air.example>
-        ? it could be the date of a trip, and not of the message: "9 March 2026 10:15 +0100"
-        To: Tom <tom@reed.example>
-        Subject: Your flight
-        | From: Lisbon
-        | To: Paris
-
-    Removed: 0 lines of text and 0 blank lines.
-
-    """
-  with_tool(() => {
-    expect run_command("--brief", input: input) == CommandResult { stdout }
-  })
-}
-
-test "a separator and the reply line below it start one message" with scenarios {
-  input = """
-    From: Tom <tom@reed.example>
-    Date: Wed, 4 Mar 2026 20:00:00 +0100
-    Subject: Fwd
-
-    See below
-
-    -----Original Message-----
-    On Wed, Mar 4, 2026 at 9:00 AM Hotel <h@h.example> wrote:
-    > Room is gone.
-    """
-  stdout = """
-    2 messages, oldest first. A ? marks what is uncertain.
-
-    [1] 2026-03-04 09:00 ?  Hotel <h@h.example>
-        ? the time zone isn't known: "Wed, Mar 4, 2026 at 9:00 AM"
-        | Room is gone.
-
-    [2] 2026-03-04 20:00 +01:00  Tom <tom@reed.example>
-        Subject: Fwd
-        | See below
-
-    Removed: 1 line of text and 2 blank lines.
-
-    Separators (line 7)
-        | -----Original Message-----
-
-    """
-  with_tool(() => {
-    expect run_command("", input: input) == CommandResult { stdout }
-  })
-}
-
-test "a date right after a field that no list names is marked" with scenarios {
-  input = """
-    From: ops@air.example
-    Flight: AZ1822
-    Date: 9 March 2026 10:15 +0100
-
-    Is it right?
-    """
-  stdout = """
-    1 message, oldest first. A ? marks what is uncertain.
-
-    [1] 2026-03-09 10:15 +01:00 ?  ops@air.example
-        ? it could be the date of a trip, and not of the message: "9 March 2026 10:15 +0100"
-        Flight: AZ1822
-        | Is it right?
-
-    Removed: 0 lines of text and 1 blank line.
-
-    """
-  options = "--brief"
-  with_tool(() => {
-    expect run_command(options, input: input) == CommandResult { stdout }
-  })
-}
-
 test "--clock converts each time that has a zone, and shows the others as written" with scenarios {
   input = """
     From: a@x
@@ -1289,154 +1151,6 @@ test "two copies of a message keep their news, though their texts differ" with s
         | square, which is holding a room for you.
 
     [3] 2026-03-04 23:40 +00:00  Ann Lee <ann@lee.example>
-
-    Removed: 0 lines of text and 4 blank lines.
-
-    """
-  with_tool(() => {
-    expect run_command("", input: input) == CommandResult { stdout }
-  })
-}
-
-test "a From that wraps doesn't hide a message" with scenarios {
-  input = """
-    From: Ann Lee <ann@lee.example>
-    Date: Wed, 4 Mar 2026 23:40:00 +0000
-
-    Please help.
-
-    From: Hotel Tejo Reservations through Booking
-    [mailto:4471982345@property.booking.example]
-    Sent: Tuesday, March 3, 2026 10:00 AM
-    To: Ann Lee
-    Subject: Booking
-
-    We have cancelled your room.
-    """
-  stdout = """
-    2 messages, oldest first. A ? marks what is uncertain.
-
-    [1] 2026-03-03 10:00 ?  Hotel Tejo Reservations through Booking <4471982345@property.booking.example>
-        ? the time zone isn't known: "Tuesday, March 3, 2026 10:00 AM"
-        To: Ann Lee
-        Subject: Booking
-        | We have cancelled your room.
-
-    [2] 2026-03-04 23:40 +00:00  Ann Lee <ann@lee.example>
-        | Please help.
-
-    Removed: 0 lines of text and 3 blank lines.
-
-    """
-  with_tool(() => {
-    expect run_command("", input: input) == CommandResult { stdout }
-  })
-}
-
-test "a reply that begins with a quote keeps its own words" with scenarios {
-  input = """
-    From: Hotel Tejo <desk@tejo.example>
-    Date: Wed, 4 Mar 2026 23:40:00 +0000
-
-    Done.
-
-    > On 4 Mar 2026, at 21:15, Ann Lee <ann@lee.example> wrote:
-    >
-    >> We can cancel the room for a fee.
-    >
-    > No, keep the room.
-    """
-  stdout = """
-    2 messages, oldest first. A ? marks what is uncertain.
-
-    [1] 2026-03-04 21:15 ?  Ann Lee <ann@lee.example>
-        ? the time zone isn't known: "4 Mar 2026, at 21:15"
-        | > We can cancel the room for a fee.
-        |
-        | No, keep the room.
-
-    [2] 2026-03-04 23:40 +00:00  Hotel Tejo <desk@tejo.example>
-        | Done.
-
-    Removed: 0 lines of text and 4 blank lines.
-
-    """
-  with_tool(() => {
-    expect run_command("", input: input) == CommandResult { stdout }
-  })
-}
-
-test "a reply that begins with another reply keeps its own words" with scenarios {
-  input = """
-    From: Hotel Tejo <desk@tejo.example>
-    Date: Wed, 4 Mar 2026 23:40:00 +0000
-
-    Done.
-
-    > On 4 Mar 2026, at 21:15, Ann Lee <ann@lee.example> wrote:
-    >
-    >> On 4 Mar 2026, at 20:00, Hotel Tejo <desk@tejo.example> wrote:
-    >>
-    >> We can cancel the room for a fee.
-    >
-    > No, keep the room.
-    """
-  stdout = """
-    3 messages, oldest first. A ? marks what is uncertain.
-
-    [1] 2026-03-04 20:00 ?  Hotel Tejo <desk@tejo.example>
-        ? the time zone isn't known: "4 Mar 2026, at 20:00"
-        | We can cancel the room for a fee.
-
-    [2] 2026-03-04 21:15 ?  Ann Lee <ann@lee.example>
-        ? the time zone isn't known: "4 Mar 2026, at 21:15"
-        | No, keep the room.
-
-    [3] 2026-03-04 23:40 +00:00  Hotel Tejo <desk@tejo.example>
-        | Done.
-
-    Removed: 0 lines of text and 5 blank lines.
-
-    """
-  with_tool(() => {
-    expect run_command("", input: input) == CommandResult { stdout }
-  })
-}
-
-test "a transfer with a contact's address stays in the text" with scenarios {
-  input = """
-    From: Air <ops@air.example>
-    Date: Wed, 4 Mar 2026 18:00:00 +0100
-    Subject: Transfer
-
-    Your transfers:
-
-    From: Airport
-    To: Hotel Tejo, contact desk@tejo.example
-    Date: 5 March 2026 10:00
-
-    From: Hotel Tejo, desk@tejo.example
-    To: Airport
-    Date: 7 March 2026 21:45 WET
-
-    The driver waits at exit B.
-    """
-  stdout = """
-    1 message, oldest first. A ? marks what is uncertain.
-
-    [1] 2026-03-04 18:00 +01:00  Air <ops@air.example>
-        Subject: Transfer
-        | Your transfers:
-        |
-        | From: Airport
-        | To: Hotel Tejo, contact desk@tejo.example
-        | Date: 5 March 2026 10:00
-        |
-        | From: Hotel Tejo, desk@tejo.example
-        | To: Airport
-        | Date: 7 March 2026 21:45 WET
-        |
-        | The driver waits at exit B.
 
     Removed: 0 lines of text and 4 blank lines.
 

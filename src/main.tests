@@ -1,4 +1,5 @@
-// These tests run the real main on a simulated machine.
+// These tests run the real main on a simulated machine. Those here are of the command line, the
+// exit codes and the terminal, and those in cases/ have whole reports, by topic.
 import json
 import server/scenarios { CommandResult, run_command, start_command, write_file }
 
@@ -242,56 +243,6 @@ test "a reader that goes away ends the tool with 141" with scenarios {
   })
 }
 
-test "a repeated instruction stays in the last message" with scenarios {
-  input = """
-    From: Air <ops@air.example>
-    Date: Wed, 4 Mar 2026 20:00:00 +0100
-    Subject: Update
-
-    Dear Mr Reed,
-
-    Your flight is delayed again.
-
-    Do not go to the airport. Wait at your hotel for our call.
-
-    From: Air <ops@air.example>
-    Date: Wed, 4 Mar 2026 18:00:00 +0100
-    Subject: Update
-
-    Dear Mr Reed,
-
-    Your flight is delayed.
-
-    Do not go to the airport. Wait at your hotel for our call.
-    """
-  stdout = """
-    2 messages, oldest first. A ? marks what is uncertain.
-
-    [1] 2026-03-04 18:00 +01:00  Air <ops@air.example>
-        Subject: Update
-        | Dear Mr Reed,
-        |
-        | Your flight is delayed.
-
-    [2] 2026-03-04 20:00 +01:00  Air <ops@air.example>
-        Subject: Update
-        | Dear Mr Reed,
-        |
-        | Your flight is delayed again.
-        |
-        | Do not go to the airport. Wait at your hotel for our call.
-
-    Removed: 1 line of text and 7 blank lines.
-
-    Signature or footer of Air <ops@air.example> (line 19)
-        | Do not go to the airport. Wait at your hotel for our call.
-
-    """
-  with_tool(() => {
-    expect run_command("", input: input) == CommandResult { stdout }
-  })
-}
-
 test "a wrong zone ends the tool with 2, and is named" with scenarios {
   unknown = `"Europe/Lisboa" isn't a known time zone, such as Europe/London`
   (options, message) = each(
@@ -310,385 +261,5 @@ test "a wrong zone ends the tool with 2, and is named" with scenarios {
     result =
       run_command(options, input: "From: Tom <tom@reed.example>\nSent: 4 March 2026 19:40\n\none\n")
     expect result == CommandResult { exit_code: 2, stderr: "unchain: {message}\n" }
-  })
-}
-
-fn run_with_list(list: Str, options: Str, input: Str) -> CommandResult {
-  write_file("desk.txt", list)
-  run_command("--labels desk.txt {options}", input: input)
-}
-
-test "a notice goes from the top of each message" with scenarios {
-  list = "footer = CAUTION: This email originated\n"
-  input = """
-    From: Hotel Tejo <desk@tejo.example>
-    Date: Wed, 4 Mar 2026 23:40:00 +0000
-    Subject: RE: Booking
-
-    CAUTION: This email originated from outside of the organization.
-    Do not click links.
-
-    We have cancelled your booking.
-
-    On 4 Mar 2026 at 09:15:00 +0000, Hotel Tejo <desk@tejo.example> wrote:
-    > CAUTION: This email originated from outside of the organization.
-    > Do not click links.
-    >
-    > Your booking is confirmed.
-    """
-  stdout = """
-    2 messages, oldest first. A ? marks what is uncertain.
-
-    [1] 2026-03-04 09:15 +00:00  Hotel Tejo <desk@tejo.example>
-        | Your booking is confirmed.
-
-    [2] 2026-03-04 23:40 +00:00  Hotel Tejo <desk@tejo.example>
-        Subject: RE: Booking
-        | We have cancelled your booking.
-
-    Removed: 4 lines of text and 4 blank lines.
-
-    Signature or footer of Hotel Tejo <desk@tejo.example> (lines 5-6, 11-12)
-        | CAUTION: This email originated from outside of the organization.
-        | Do not click links.
-
-    """
-  with_tool(() => {
-    expect run_with_list(list, "", input) == CommandResult { stdout }
-  })
-}
-
-test "a notice goes though it's wrapped and has a date" with scenarios {
-  list = "# The desk's notices\nfooter = CAUTION: This email | esta  MENSAGEM e confidencial\n"
-  input = """
-    From: Hotel Tejo <desk@tejo.example>
-    Date: Wed, 4 Mar 2026 23:40:00 +0000
-    Subject: RE: Booking
-
-    We have cancelled your booking.
-
-    Kind regards,
-    Hotel Tejo
-
-    Esta mensagem é confidencial. Regulamento de 27 de abril de 2016.
-
-    On 4 Mar 2026 at 09:15:00 +0000, Hotel Tejo <desk@tejo.example> wrote:
-    > Your booking is confirmed.
-    >
-    > Kind regards,
-    > Hotel Tejo
-    >
-    > Esta mensagem
-    > é confidencial. Regulamento de
-    > 27 de abril de 2016.
-    """
-  stdout = """
-    2 messages, oldest first. A ? marks what is uncertain.
-
-    [1] 2026-03-04 09:15 +00:00  Hotel Tejo <desk@tejo.example>
-        | Your booking is confirmed.
-
-    [2] 2026-03-04 23:40 +00:00  Hotel Tejo <desk@tejo.example>
-        Subject: RE: Booking
-        | We have cancelled your booking.
-
-    Removed: 8 lines of text and 6 blank lines.
-
-    Signature or footer of Hotel Tejo <desk@tejo.example> (lines 7-8, 10, 15-16, 18-20)
-        | Kind regards,
-        | Hotel Tejo
-        | Esta mensagem é confidencial. Regulamento de 27 de abril de 2016.
-        | Esta mensagem
-        | é confidencial. Regulamento de
-        | 27 de abril de 2016.
-
-    """
-  with_tool(() => {
-    expect run_with_list(list, "", input) == CommandResult { stdout }
-  })
-}
-
-test "a notice goes below a greeting and above a closing" with scenarios {
-  list = "footer = Download our app\n"
-  input = """
-    From: Air Azur <info@azur.example>
-    Date: Wed, 4 Mar 2026 18:02:00 +0100
-    Subject: Your flight
-
-    Dear Ms Lee,
-
-    Download our app before 23:59 and win a trip!
-
-    Your flight is cancelled.
-
-    Kind regards,
-    Air Azur
-
-    On 3 Mar 2026 at 10:00:00 +0100, Air Azur <info@azur.example> wrote:
-    > Dear Ms Lee,
-    >
-    > Check-in is open.
-    >
-    > Download our app before 23:59 and win a trip!
-    >
-    > Kind regards,
-    > Air Azur
-    """
-  stdout = """
-    2 messages, oldest first. A ? marks what is uncertain.
-
-    [1] 2026-03-03 10:00 +01:00  Air Azur <info@azur.example>
-        | Dear Ms Lee,
-        |
-        | Check-in is open.
-
-    [2] 2026-03-04 18:02 +01:00  Air Azur <info@azur.example>
-        Subject: Your flight
-        | Dear Ms Lee,
-        |
-        | Your flight is cancelled.
-
-    Removed: 6 lines of text and 8 blank lines.
-
-    Signature or footer of Air Azur <info@azur.example> (lines 7, 11-12, 19, 21-22)
-        | Download our app before 23:59 and win a trip!
-        | Kind regards,
-        | Air Azur
-
-    """
-  with_tool(() => {
-    expect run_with_list(list, "", input) == CommandResult { stdout }
-  })
-}
-
-test "a phrase that doesn't begin a paragraph removes nothing" with scenarios {
-  list = "footer = CAUTION:\n"
-  input = """
-    From: Hotel Tejo <desk@tejo.example>
-    Date: Wed, 4 Mar 2026 23:40:00 +0000
-    Subject: CAUTION: wet floor
-
-    Use the side door.
-    CAUTION: the lobby is flooded.
-
-    We have moved you to the annex.
-
-    On 4 Mar 2026 at 09:15:00 +0000, Hotel Tejo <desk@tejo.example> wrote:
-    > Use the side door.
-    > CAUTION: the lobby is flooded.
-    >
-    > Your booking is confirmed.
-    """
-  stdout = """
-    2 messages, oldest first. A ? marks what is uncertain.
-
-    [1] 2026-03-04 09:15 +00:00  Hotel Tejo <desk@tejo.example>
-        | Use the side door.
-        | CAUTION: the lobby is flooded.
-        |
-        | Your booking is confirmed.
-
-    [2] 2026-03-04 23:40 +00:00  Hotel Tejo <desk@tejo.example>
-        Subject: CAUTION: wet floor
-        | Use the side door.
-        | CAUTION: the lobby is flooded.
-        |
-        | We have moved you to the annex.
-
-    Removed: 0 lines of text and 4 blank lines.
-
-    """
-  with_tool(() => {
-    expect run_with_list(list, "--brief", input) == CommandResult { stdout }
-  })
-}
-
-const from_a_phone = """
-  From: Tom Reed <tom@reed.example>
-  Date: Thu, 5 Mar 2026 01:12:00 +0000
-  Subject: Fwd: Late
-
-  The hotel says no room.
-
-  Sent from my iPhone
-
-  On 4 Mar 2026 at 18:02:00 +0000, Tom Reed <tom@reed.example> wrote:
-  > My flight is late.
-  >
-  > Sent from my iPhone
-  """
-
-test "a short notice doesn't stay in its last message" with scenarios {
-  list = "footer = Get Outlook for\nfooter = Sent from my\n"
-  stdout = """
-    2 messages, oldest first, on the clock of Europe/Paris. A ? marks what is uncertain.
-
-    [1] 2026-03-04 19:02 +01:00  Tom Reed <tom@reed.example>
-        = 2026-03-04 18:02 +00:00
-        | My flight is late.
-
-    [2] 2026-03-05 02:12 +01:00  Tom Reed <tom@reed.example>
-        = 2026-03-05 01:12 +00:00
-        Subject: Fwd: Late
-        | The hotel says no room.
-
-    Removed: 2 lines of text and 4 blank lines.
-
-    """
-  with_tool(() => {
-    expect run_with_list(list, "--clock Europe/Paris --brief", from_a_phone)
-      == CommandResult { stdout }
-  })
-}
-
-test "the JSON lists a notice as a signature" with scenarios {
-  report = """
-    \{"messages": [
-      \{"number": 1, "forwarded_in": 2, "name": "Tom Reed", "address": "tom@reed.example",
-       "sender_doubt": null, "time": "2026-03-04T18:02:00+00:00", "time_doubts": [],
-       "fields": [
-         \{"kind": "from", "label": "", "value": "Tom Reed <tom@reed.example>"},
-         \{"kind": "date", "label": "", "value": "4 Mar 2026 at 18:02:00 +0000"}],
-       "text": "My flight is late.",
-       "header_lines": [
-         \{"line": 9, "text": "On 4 Mar 2026 at 18:02:00 +0000, Tom Reed <tom@reed.example> wrote:"}],
-       "text_lines": [
-         \{"line": 10, "text": "> My flight is late."}]},
-      \{"number": 2, "forwarded_in": null, "name": "Tom Reed", "address": "tom@reed.example",
-       "sender_doubt": null, "time": "2026-03-05T01:12:00+00:00", "time_doubts": [],
-       "fields": [
-         \{"kind": "from", "label": "From", "value": "Tom Reed <tom@reed.example>"},
-         \{"kind": "date", "label": "Date", "value": "Thu, 5 Mar 2026 01:12:00 +0000"},
-         \{"kind": "subject", "label": "Subject", "value": "Fwd: Late"}],
-       "text": "The hotel says no room.",
-       "header_lines": [
-         \{"line": 1, "text": "From: Tom Reed <tom@reed.example>"},
-         \{"line": 2, "text": "Date: Thu, 5 Mar 2026 01:12:00 +0000"},
-         \{"line": 3, "text": "Subject: Fwd: Late"}],
-       "text_lines": [
-         \{"line": 5, "text": "The hotel says no room."}]}],
-     "removed": [
-      \{"line": 4, "text": "", "reason": "blank"},
-      \{"line": 6, "text": "", "reason": "blank"},
-      \{"line": 7, "text": "Sent from my iPhone", "reason": "signature", "message": 2},
-      \{"line": 8, "text": "", "reason": "blank"},
-      \{"line": 11, "text": ">", "reason": "blank"},
-      \{"line": 12, "text": "> Sent from my iPhone", "reason": "signature", "message": 1}]}
-    """
-  stdout = json.pretty(report) + "\n"
-  with_tool(() => {
-    expect run_with_list("footer = Sent from my\n", "--json", from_a_phone)
-      == CommandResult { stdout }
-  })
-}
-
-test "an empty phrase is refused" with scenarios {
-  stderr = "unchain: desk.txt, line 1: a value is empty\n"
-  with_tool(() => {
-    expect run_with_list("footer = Sent from my |\n", "", from_a_phone)
-      == CommandResult { exit_code: 2, stderr }
-  })
-}
-
-test "a status that changes stays, even below the sender's name" with scenarios {
-  input = """
-    From: Hotel Tejo <desk@tejo.example>
-    Sent: 3 March 2026 10:00:00 +0000
-
-    A reminder about your booking.
-
-    Hotel Tejo
-    Status: CANCELLED
-    Tel: +351 21 123 4567
-
-    From: Hotel Tejo <desk@tejo.example>
-    Sent: 2 March 2026 10:00:00 +0000
-
-    Your booking has changed.
-
-    Hotel Tejo
-    Status: CANCELLED
-    Tel: +351 21 123 4567
-
-    From: Hotel Tejo <desk@tejo.example>
-    Sent: 1 March 2026 10:00:00 +0000
-
-    Here is your booking.
-
-    Hotel Tejo
-    Status: CONFIRMED
-    Tel: +351 21 123 4567
-    """
-  stdout = """
-    3 messages, oldest first. A ? marks what is uncertain.
-
-    [1] 2026-03-01 10:00 +00:00  Hotel Tejo <desk@tejo.example>
-        | Here is your booking.
-        |
-        | Status: CONFIRMED
-
-    [2] 2026-03-02 10:00 +00:00  Hotel Tejo <desk@tejo.example>
-        | Your booking has changed.
-        |
-        | Status: CANCELLED
-
-    [3] 2026-03-03 10:00 +00:00  Hotel Tejo <desk@tejo.example>
-        | A reminder about your booking.
-        |
-        | Status: CANCELLED
-
-    Removed: 6 lines of text and 8 blank lines.
-
-    """
-  with_tool(() => {
-    expect run_command("--brief", input: input) == CommandResult { stdout }
-  })
-}
-
-test "two copies of a message keep their news, though their texts differ" with scenarios {
-  input = """
-    From: Ann Lee <ann@lee.example>
-    Date: Wed, 4 Mar 2026 23:40:00 +0000
-
-    On 3 Mar 2026 at 09:15, Hotel Tejo <desk@tejo.example> wrote:
-    > About your mail to desk@tejo.example.
-    >
-    > We are sorry to say that a burst pipe has closed the hotel, so your booking
-    > is cancelled. Please do not come here. Go to the Hotel Sol across the
-    > square, which is holding a room for you.
-
-    On 3 Mar 2026 at 09:15, Hotel Tejo <desk@tejo.example> wrote:
-    > About your mail to desk@tejo.example<mailto:desk@tejo.example>.
-    >
-    > We are sorry to say that a burst pipe has closed the hotel, so your booking
-    > is cancelled. Please do not come here. Go to the Hotel Sol across the
-    > square, which is holding a room for you.
-    """
-  stdout = """
-    3 messages, oldest first. A ? marks what is uncertain.
-
-    [1] 2026-03-03 09:15 ?  Hotel Tejo <desk@tejo.example>
-        ? the time zone isn't known: "3 Mar 2026 at 09:15"
-        | About your mail to desk@tejo.example<mailto:desk@tejo.example>.
-        |
-        | We are sorry to say that a burst pipe has closed the hotel, so your booking
-        | is cancelled. Please do not come here. Go to the Hotel Sol across the
-        | square, which is holding a room for you.
-
-    [2] 2026-03-03 09:15 ?  Hotel Tejo <desk@tejo.example>
-        ? the time zone isn't known: "3 Mar 2026 at 09:15"
-        | About your mail to desk@tejo.example.
-        |
-        | We are sorry to say that a burst pipe has closed the hotel, so your booking
-        | is cancelled. Please do not come here. Go to the Hotel Sol across the
-        | square, which is holding a room for you.
-
-    [3] 2026-03-04 23:40 +00:00  Ann Lee <ann@lee.example>
-
-    Removed: 0 lines of text and 4 blank lines.
-
-    """
-  with_tool(() => {
-    expect run_command("", input: input) == CommandResult { stdout }
   })
 }

@@ -120,6 +120,17 @@ test "the example, which has three languages and three mail programs" with scena
   })
 }
 
+const readme: Str = embed "../README.md"
+
+fn readme_between(start: Str, end: Str) -> Text {
+  (readme.cut_text(start).1 else panic("README.md has an example")).cut_text(end).0
+}
+
+test "the example in README.md runs as it's shown" with scenarios {
+  expect run_on(readme_between("<<'END'\n", "END\n"))
+    == CommandResult { stdout: readme_between("```text\n", "```") }
+}
+
 test "an empty email has no messages" with scenarios {
   with_tool(() => {
     expect run_command("", input: "").stdout.starts_with("0 messages")

@@ -105,12 +105,6 @@ pub fn remove(
     if removal.reason is :signature(at) { at < footers.size and footers[at].has(removal.line) }
   }
 
-  prove every at, letter in letters {
-    every line in letter.lines {
-      footers[at].has(line) != accounts.messages[at].text.has(line)
-    }
-  }
-
   prove every at, lost in footers {
     if not lost.is_empty() {
       any line in letters[at].lines { accounts.messages[at].text.has(line) }

@@ -16,9 +16,9 @@ spec fn History.shows_each_message_with_lines(self) -> Bool {
 }
 
 // The messages are in order, by the times that they're shown with and by their nesting.
-spec fn History.is_in_order(self) -> Bool {
-  every j in 0..@order.size {
-    every i in 0..j { may_precede(@messages, @order[i], @order[j]) }
+spec fn is_in_order(messages: [Message], shown: [Size]) -> Bool {
+  every j in 0..shown.size {
+    every i in 0..j { may_precede(messages, shown[i], shown[j]) }
   }
 }
 
@@ -49,10 +49,10 @@ spec fn may_precede(messages: [Message], first: Int, second: Int) -> Bool {
 }
 
 // A message is flagged as dated later just when it's surely later than one that it's nested in.
-spec fn History.flags_contradictions(self) -> Bool {
-  every at, message in @messages {
+spec fn flags_contradictions(messages: [Message]) -> Bool {
+  every at, message in messages {
     (message.flag == :later_than_forwarder) == any outer in 0..at {
-      is_inside(@messages, at, outer) and is_surely_later(message.time, @messages[outer].time)
+      is_inside(messages, at, outer) and is_surely_later(message.time, messages[outer].time)
     }
   }
 }
@@ -128,21 +128,25 @@ spec fn History.was_written_as(self, letters: [Letter]) -> Bool {
 }
 
 // The order is worked out on nodes, which nest and compare just as their messages do.
-proof fn nodes_stand_for(messages: [Message], nodes: [Node]) {
-  require nodes.size == messages.size
+proof fn order_carries_over(messages: [Message], nodes: [Node], ordering: Ordering) {
+  require nodes.size == messages.size and ordering == order.arrange(nodes)
   require every at, message in messages {
     nodes[at].forwarder == message.forwarder
       and nodes[at].sent == weighed(message.time)
       and message.time.is_whole_or_doubted()
+      and (message.flag == :later_than_forwarder) == ordering.is_contradicted[at]
   }
 
-  claim every one in 0..nodes.size {
+  claim is_in_order(messages, ordering.order)
+  claim flags_contradictions(messages)
+
+  prove every one in 0..nodes.size {
     every other in 0..nodes.size {
       is_inside(messages, one, other) == order.is_inside(nodes, one, other)
     }
   }
 
-  claim every one in 0..nodes.size {
+  prove every one in 0..nodes.size {
     every other in 0..nodes.size {
       is_surely_later(messages[one].time, messages[other].time)
         == order.is_surely_later(nodes[one], nodes[other])

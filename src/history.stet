@@ -44,8 +44,8 @@ pub fn unpack(source: Source, labels: Labels, desk: Desk? = none) -> History {
   claim result.has_lines_of(source)
   claim result.lists_each_line_once()
   claim result.shows_each_message_with_lines()
-  claim result.is_in_order()
-  claim result.flags_contradictions()
+  claim is_in_order(result.messages, result.order)
+  claim flags_contradictions(result.messages)
   claim result.is_true_to_headers(labels)
   claim result.doubts_itinerary_dates(labels)
   claim result.is_on_clock_of(desk)
@@ -63,7 +63,7 @@ pub fn unpack(source: Source, labels: Labels, desk: Desk? = none) -> History {
   letters = footers.letters_of(places, stamps)
   accounts = footers.remove(letters, places, ordering.order, lines, labels)
   messages = messages_of(links, stamps, ordering, accounts.messages)
-  proof nodes_stand_for(messages, nodes)
+  proof order_carries_over(messages, nodes, ordering)
 
   // Pasted text that begins with a header has no text outside it.
   shown = ordering.order.filter(at => at > 0 or messages[at].kept != Kept {})
@@ -107,7 +107,14 @@ fn messages_of(
 ) -> List<Message> {
   claim result.size == (old links).size
   claim every at, message in result {
-    (message.sender, message.time, message.kept) == (stamps[at].sender, stamps[at].time, kept[at])
+    message.forwarder == (old links)[at].forwarder
+      and identical(message.header, (old links)[at].header)
+      and identical(message.sender, stamps[at].sender)
+      and identical(message.time, stamps[at].time)
+      and message.desk_time == stamps[at].desk_time
+      and message.touches_itinerary == stamps[at].touches_itinerary
+      and identical(message.kept, kept[at])
+      and (message.flag == :later_than_forwarder) == ordering.is_contradicted[at]
   }
 
   var messages = List<Message>()

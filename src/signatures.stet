@@ -36,9 +36,5 @@ pub fn find(survey: Survey, letters: [Letter], lines: [Line], labels: Labels) ->
 
   same_message = survey.same_text.or_by_minute(letters)
   repeated = repeats.find(survey, same_message, letters, lines, labels)
-  prove every at, found in repeated {
-    every line in found { is_in_other_message(letters, lines, at, line) }
-  }
-
   details.unchanged(repeated, letters, lines)
 }

@@ -70,13 +70,19 @@ pub fn stamps_of(
     sent = its.with_zones(sent, given, from, shown_forwarders(links, places))
   }
 
-  List.filled_by(links.size, at => Stamp {
-    sender: from[at],
-    time: sent[at],
-    desk_time: if desk is some(its) { its.convert(sent[at]) } else { none },
-    touches_itinerary: touching[at],
-    minutes: sent[at].minutes(given[at]),
-  })
+  // An address can be huge, so each sender is moved and not copied.
+  var stamps = List<Stamp>()
+  for at, sender in take from {
+    stamps.push(Stamp {
+      sender,
+      time: sent[at],
+      desk_time: if desk is some(its) { its.convert(sent[at]) } else { none },
+      touches_itinerary: touching[at],
+      minutes: sent[at].minutes(given[at]),
+    })
+  }
+
+  stamps
 }
 
 // Returns whether a message's text goes on from its header's date as an itinerary would.
